@@ -1,0 +1,42 @@
+// A peer in a backup cooperative. README.md describes its protocol.
+import cli
+import net
+import system
+import tasks
+import server/config
+import server/listener
+import server/saved_state
+import ./state { database }
+import ./talk
+
+// Trades disk space with the members of a backup cooperative.
+data Options is cli.Cli {
+  listen: net.Address,  // where the owner and the partners connect
+  tokens: cli.File,     // a line for each member: name, role (1 for the owner, else 0) and token
+  data: cli.File,       // the folder for the node's records and pieces
+}
+
+// The exit code is 2 for a bad setting, 3 if the data is in use, 4 if it's damaged, and 1 for any
+// other failure.
+fn main() {
+  system.private_file_modes()  // so that this machine's other users can't read what it saves
+  options = cli.read<Options>("swap-partner")
+  tokens_file = options.tokens.path()
+  var tokens = config.LiveTokensState.new(config.tokens_from_file(tokens_file))
+  with config.LiveTokens = edit tokens, saved_state.Store = database.open_in(options.data.path()) {
+    database.upkeep().run(() => run_listener(options.listen, tokens_file))
+  }
+}
+
+fn run_listener(address: net.Address, tokens_file: Path) {
+  has_listened = listener.serve(
+    address.host,
+    address.port,
+    talk.options,
+    port => Console.line("listening on {address.line_with_port(port)}"),
+    connection => talk.handle_connection(edit connection),
+    talk.send_goodbye,
+    background: () => config.reload_tokens(tokens_file, forever),
+  )
+  if not has_listened { tasks.quit(1) }
+}

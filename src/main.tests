@@ -1,0 +1,57 @@
+// Signing in, and the connection's rules.
+import server/scenarios { checkpoint, power_loss, reload_config, send_sigterm, start, write_bytes }
+import ./scene { ask, send, with_node }
+
+with scenarios
+
+test "the space that's set aside survives a power cut" {
+  with_node(() => {
+    expect ask("owner", "SPACE") == "OK set_aside=0 promised=0"
+    expect ask("owner", "SPACE 500") == "OK set_aside=500 promised=0"
+    power_loss()
+    start([])
+    expect ask("owner", "SPACE") == "OK set_aside=500 promised=0"
+  })
+}
+
+test "nothing runs without a member's token" {
+  with_node(() => {
+    for first_line, refusal in Map.of_pairs([("HELLO guess", "token"), ("SPACE 5", "syntax")]) {
+      reply = write_bytes(first_line, "{first_line}\nSPACE 5\n", 1s)
+      expect reply.bytes() == "ERR {refusal}\n" and reply.is_closed()
+    }
+
+    expect ask("owner", "SPACE") == "OK set_aside=0 promised=0"
+  })
+}
+
+test "a partner can't use the owner's commands" {
+  with_node(() => { expect ask("ana", "SPACE 5") == "ERR forbidden" })
+}
+
+test "a token that's taken away stops working on an open connection" {
+  with_node(() => {
+    expect send("old", "HELLO secret-token-of-owner\n") == "OK owner\n"
+    reload_config([("tokens", "owner 1 secret-token-of-new-laptop\n")])
+    expect send("old", "SPACE 5\n") == "ERR token\n"
+    expect ask("new-laptop", "SPACE") == "OK set_aside=0 promised=0"
+  })
+}
+
+test "a bad line closes the connection, and the lines after it aren't run" {
+  with_node(() => {
+    line = each("", "space 5", "SPACE -1", "SPACE 1073741825", "SPACE 1 2", "x".repeat(600))
+    reply = write_bytes("owner", "HELLO secret-token-of-owner\n{line}\nSPACE 5\n", 1s)
+    expect reply.bytes() == "OK owner\nERR syntax\n" and reply.is_closed()
+  })
+}
+
+test "a shutdown doesn't wait for an idle client" {
+  with_node(() => {
+    expect send("ana", "HELLO secret-token-of-ana\n") == "OK partner ana\n"
+    since = checkpoint()
+    send_sigterm()
+    expect since.exit_codes() == [0]
+    expect checkpoint().at - since.at < 1000
+  })
+}

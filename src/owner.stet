@@ -1,0 +1,14 @@
+// Carries out the owner's requests.
+import server/listener { Connection }
+import ./protocol { OwnerRequest }
+import ./state { change, database }
+
+pub fn serve(edit connection: Connection, request: OwnerRequest) {
+  match request {
+    :space(wanted) => {
+      if wanted is some(space) { change(state => state.swaps.set_space(space)) }
+      swaps = copy database.state().swaps
+      connection.send("OK set_aside={swaps.set_aside} promised={swaps.promised()}\n")
+    }
+  }
+}

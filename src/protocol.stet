@@ -1,0 +1,27 @@
+// Parses a line into a request. README.md lists the commands.
+import ./refusal { Refusal }
+import ./units { Mib }
+
+pub type Request = of_owner(OwnerRequest)
+
+pub type OwnerRequest = space(Mib?)
+
+// Returns the token from a connection's first line.
+pub fn parse_hello(line: [u8]) -> Text {
+  ["HELLO", token] = words_of(line) else fail Refusal.syntax
+  token
+}
+
+pub fn parse(line: [u8]) -> Request {
+  match words_of(line) {
+    ["SPACE"] => :of_owner(:space(none))
+    ["SPACE", space] => :of_owner(:space(parse_mib(space)))
+    else => fail Refusal.syntax
+  }
+}
+
+fn words_of(line: [u8]) -> List<Str> { (line.utf8() else fail Refusal.syntax).words().list() }
+
+fn parse_number(word: Str) -> Int { word.parse_digits(10) else fail Refusal.syntax }
+
+fn parse_mib(word: Str) -> Mib { Mib.of(parse_number(word)) else fail Refusal.syntax }

@@ -1,0 +1,11 @@
+// Why a request was refused. The client gets "ERR" and the case's name.
+pub type Refusal =
+  | syntax     // It isn't a command, or an argument is malformed or out of range.
+  | token      // The token isn't a member's.
+  | forbidden  // The command is for the owner and a partner sent it, or the other way round.
+  | promised   // More space than that is already promised.
+  | busy       // Nothing was done, and it may work later.
+  | down       // The disk failed, and the request may or may not have taken effect.
+
+// After these, the next bytes on the connection can't be trusted to be a command.
+pub fn Refusal.ends_connection(self) -> Bool { self is :syntax | :token | :busy | :down }

@@ -1,0 +1,80 @@
+// Handles one connection: it finds out who is calling, and passes each request on.
+import net
+import server/auth_throttle
+import server/config
+import server/listener { Connection }
+import ./owner
+import ./protocol
+import ./refusal { Refusal }
+import ./units { Name }
+
+const max_line_size = 512
+const owner_role = 1
+
+pub const options: listener.Options = listener.Options {
+  idle_timeout: 5m,
+  read_timeout: 1m,
+  request_read_timeout: 30m,
+  shutdown_timeout: 4s,
+}
+
+type Caller = owner | partner(Name)
+
+pub fn handle_connection(edit connection: Connection) {
+  converse(edit connection) catch Refusal(reason) { connection.send("ERR {reason.name}\n") }
+}
+
+fn converse(edit connection: Connection) {
+  token = protocol.parse_hello(next_line(edit connection))
+  match identify(connection, token) {
+    :owner => connection.send("OK owner\n")
+    :partner(name) => connection.send("OK partner {name}\n")
+  }
+
+  loop {
+    line = next_line(edit connection)
+
+    // A connection can outlive its token, so each request is checked again.
+    caller = identify(connection, token)
+    serve(edit connection, caller, protocol.parse(line)) catch Refusal(reason) {
+      if reason.ends_connection() { fail reason }
+      connection.send("ERR {reason.name}\n")
+    }
+  }
+}
+
+fn next_line(edit connection: Connection) -> List<u8> {
+  connection.mark_idle()  // A shutdown doesn't wait for a connection that is between requests.
+  connection.read_line(max_line_size)
+}
+
+fn identify(connection: Connection, token: Str) -> Caller {
+  tokens = config.LiveTokens.tokens()
+  name = match auth_throttle.verify_token_text(connection.socket, token, tokens.value) {
+    :valid(name) => name
+    :invalid => fail Refusal.token
+    :try_later => fail Refusal.busy
+  }
+
+  if tokens.value.names_with(owner_role).has(name) { return :owner }
+  :partner(Name.of(name) else {
+    Log.line("can't sign in {name}: a partner's name may have only a-z, 0-9 and -")
+    fail Refusal.token
+  })
+}
+
+fn serve(edit connection: Connection, caller: Caller, request: protocol.Request) {
+  match (caller, request) {
+    (:owner, :of_owner(asked)) => owner.serve(edit connection, asked)
+    (:partner(_), :of_owner(_)) => fail Refusal.forbidden
+  }
+}
+
+// The listener calls this whenever a connection ends, unless handle_connection returned normally.
+pub fn send_goodbye(socket: net.Conn, reason: listener.EndReason) {
+  match reason {
+    :full => _ = Net.write(socket, "ERR busy\n")
+    :too_long => _ = Net.write(socket, "ERR syntax\n")
+    :draining | :idle | :stopped(_) | :closed | :aborted => {}
+  }
+}
