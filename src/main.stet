@@ -6,6 +6,7 @@ import tasks
 import server/config
 import server/listener
 import server/saved_state
+import ./hourly
 import ./state { database }
 import ./talk
 
@@ -36,7 +37,9 @@ fn run_listener(address: net.Address, tokens_file: Path) {
     port => Console.line("listening on {address.line_with_port(port)}"),
     connection => talk.handle_connection(edit connection),
     talk.send_goodbye,
-    background: () => config.reload_tokens(tokens_file, forever),
+    background: () => {
+      _ = tasks.all(hourly.run, () => config.reload_tokens(tokens_file, forever))
+    },
   )
   if not has_listened { tasks.quit(1) }
 }

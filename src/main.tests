@@ -25,8 +25,11 @@ test "nothing runs without a member's token" {
   })
 }
 
-test "a partner can't use the owner's commands" {
-  with_node(() => { expect ask("ana", "SPACE 5") == "ERR forbidden" })
+test "a partner can't use the owner's commands, nor the owner a partner's" {
+  with_node(() => {
+    expect ask("ana", "SPACE 5") == "ERR forbidden"
+    expect ask("owner", "POLL") == "ERR forbidden"
+  })
 }
 
 test "a token that's taken away stops working on an open connection" {

@@ -2,9 +2,11 @@
 import ./refusal { Refusal }
 import ./units { Mib }
 
-pub type Request = of_owner(OwnerRequest)
+pub type Request = of_owner(OwnerRequest) | of_partner(PartnerRequest)
 
 pub type OwnerRequest = space(Mib?)
+
+pub type PartnerRequest = poll
 
 // Returns the token from a connection's first line.
 pub fn parse_hello(line: [u8]) -> Text {
@@ -16,6 +18,7 @@ pub fn parse(line: [u8]) -> Request {
   match words_of(line) {
     ["SPACE"] => :of_owner(:space(none))
     ["SPACE", space] => :of_owner(:space(parse_mib(space)))
+    ["POLL"] => :of_partner(:poll)
     else => fail Refusal.syntax
   }
 }

@@ -1,5 +1,5 @@
 // Helpers for tests that run the real main on a simulated network, disk and clock.
-import server/scenarios { close, write_bytes }
+import server/scenarios { close, wait, write_bytes }
 import ./main
 
 pub const tokens = """
@@ -33,4 +33,12 @@ pub fn ask(member: Str, request: Str, body: Str = "") -> Text {
   reply = if greeting.starts_with("OK") { send(connection, "{request}\n{body}") } else { "" }
   close(connection)
   reply.trim_suffix("\n")
+}
+
+// Lets the node run for this many hours, in each of which these members poll.
+pub fn pass_hours(count: Int, polling: [Str] = []) {
+  for _ in 0..count {
+    for member in polling { expect ask(member, "POLL").starts_with("OK") }
+    wait(1h, jumps: 1)
+  }
 }

@@ -4,10 +4,16 @@ import error
 import server/rules
 import server/saved_state
 import server/store
+import ./attendance { Attendance }
 import ./refusal { Refusal }
 import ./swaps { Swaps }
+import ./units { Hour, Name, Percent }
 
-pub type State { pub swaps: Swaps = Swaps() }
+pub type State {
+  pub readonly hour: Hour = 0,
+  pub swaps: Swaps = Swaps(),
+  attendance: store.Table<Name, Attendance> = store.Table(),
+}
 
 pub State is store.Tables
 
@@ -16,7 +22,10 @@ pub const database = saved_state.Database<State>.new()
 pub fn State.new() -> State { State {} }
 
 pub State is saved_state.Stored {
-  fn rules(_before: State, _after: State, edit _tx: saved_state.Tx) {}
+  // This runs after every change, and nothing is saved if a rule is broken.
+  fn rules(before: State, after: State, edit tx: saved_state.Tx) {
+    tx.guard_rule("time passes an hour at a time", 0 <= after.hour - before.hour <= 1)
+  }
 }
 
 // Runs `apply` on a draft of the State, and waits until its edits are on disk. If it fails, they're
@@ -28,4 +37,21 @@ pub fn change<T: Copy + Owned>(
     Log.line("can't save a change: {failure}")
     fail Refusal.down
   }
+}
+
+pub fn State.begin_next_hour(edit self) { @hour += 1 }
+
+// ## Availability
+
+pub fn State.attendance_of(self, name: Name) -> Attendance {
+  @attendance.get(name) else Attendance(@hour)
+}
+
+pub fn State.availability(self, name: Name) -> Percent { @attendance_of(name).availability(@hour) }
+
+pub fn State.mark_seen(edit self, name: Name) {
+  var attendance = @attendance_of(name)
+  if attendance.was_seen(@hour, @hour + 1) { return }
+  attendance.mark_seen(@hour)
+  @attendance.put(name, attendance)
 }

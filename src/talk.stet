@@ -4,6 +4,7 @@ import server/auth_throttle
 import server/config
 import server/listener { Connection }
 import ./owner
+import ./partner
 import ./protocol
 import ./refusal { Refusal }
 import ./units { Name }
@@ -66,7 +67,8 @@ fn identify(connection: Connection, token: Str) -> Caller {
 fn serve(edit connection: Connection, caller: Caller, request: protocol.Request) {
   match (caller, request) {
     (:owner, :of_owner(asked)) => owner.serve(edit connection, asked)
-    (:partner(_), :of_owner(_)) => fail Refusal.forbidden
+    (:partner(name), :of_partner(asked)) => partner.serve(edit connection, name, asked)
+    (:owner, :of_partner(_)) | (:partner(_), :of_owner(_)) => fail Refusal.forbidden
   }
 }
 

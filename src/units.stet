@@ -14,3 +14,9 @@ pub type Location = Text where is_plain_word(it)
 fn is_plain_word(text: Str) -> Bool {
   1 <= text.size <= 64 and text.bytes.all(c => c is 'a'..='z' | '0'..='9' | '-')
 }
+
+// How many whole hours the node has run. It's the only clock that the rules use, so time in which
+// the node was off counts against nobody, and a wrong date can't shorten a deadline.
+pub type Hour = Int where 0 <= it <= 1 << 40
+
+pub type Percent = Int where 0 <= it <= 100

@@ -1,0 +1,35 @@
+// What the node has seen of one member's availability.
+import server/store
+import ./units { Hour, Percent }
+
+const window_hours = 30 * 24
+
+// Until a member has been watched for this long, the missing hours count as half present, so that
+// one lucky or unlucky hour doesn't decide its first swap.
+const settling_hours = 7 * 24
+
+// `seen` has the recent hours in which the member polled, in order.
+pub type Attendance { first_seen: Hour, seen: List<Hour> }
+
+pub Attendance is store.Row
+
+pub fn Attendance.new(now: Hour) -> Attendance { Attendance { first_seen: now, seen: [] } }
+
+pub fn Attendance.was_seen(self, from: Int, until: Int) -> Bool {
+  @seen.any(hour => from <= hour < until)
+}
+
+pub fn Attendance.mark_seen(edit self, now: Hour) {
+  @seen.retain(hour => hour >= now - window_hours)
+  @seen.push_unique(now)
+}
+
+// The share of the recent hours in which the member polled. The current hour isn't over, so it's
+// left out.
+pub fn Attendance.availability(self, now: Hour) -> Percent {
+  from = max(@first_seen, now - window_hours)
+  present = @seen.count(hour => from <= hour < now)
+  watched = now - from
+  unwatched = max(settling_hours - watched, 0)
+  (100 * present + 50 * unwatched) / (watched + unwatched)
+}

@@ -1,0 +1,15 @@
+// The work that the node does after each hour of running.
+import tasks
+import ./state { change }
+
+// A sleep follows the steady clock, and starts afresh after a restart. So an Hour can be longer
+// than sixty minutes, but never shorter. For the same reason, a tick that fails isn't tried again.
+pub fn run() {
+  while tasks.sleep(1h) is :woke {
+    tick() catch _ {
+      Log.line("the hour's upkeep didn't finish, and goes on in an hour")
+    }
+  }
+}
+
+fn tick() { change(state => state.begin_next_hour()) }
