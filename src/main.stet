@@ -7,12 +7,15 @@ import server/config
 import server/listener
 import server/saved_state
 import ./hourly
+import ./node { Node }
 import ./state { database }
 import ./talk
+import ./units { Location }
 
 // Trades disk space with the members of a backup cooperative.
 data Options is cli.Cli {
   listen: net.Address,  // where the owner and the partners connect
+  home: Location,       // where this computer is, in a-z, 0-9 and -, as in rosario
   tokens: cli.File,     // a line for each member: name, role (1 for the owner, else 0) and token
   data: cli.File,       // the folder for the node's records and pieces
 }
@@ -22,20 +25,21 @@ data Options is cli.Cli {
 fn main() {
   system.private_file_modes()  // so that this machine's other users can't read what it saves
   options = cli.read<Options>("swap-partner")
+  node = Node { home: options.home }
   tokens_file = options.tokens.path()
   var tokens = config.LiveTokensState.new(config.tokens_from_file(tokens_file))
   with config.LiveTokens = edit tokens, saved_state.Store = database.open_in(options.data.path()) {
-    database.upkeep().run(() => run_listener(options.listen, tokens_file))
+    database.upkeep().run(() => run_listener(node, options.listen, tokens_file))
   }
 }
 
-fn run_listener(address: net.Address, tokens_file: Path) {
+fn run_listener(node: Node, address: net.Address, tokens_file: Path) {
   has_listened = listener.serve(
     address.host,
     address.port,
     talk.options,
     port => Console.line("listening on {address.line_with_port(port)}"),
-    connection => talk.handle_connection(edit connection),
+    connection => talk.handle_connection(edit connection, node),
     talk.send_goodbye,
     background: () => {
       _ = tasks.all(hourly.run, () => config.reload_tokens(tokens_file, forever))

@@ -1,10 +1,11 @@
 // Carries out a partner's requests.
 import server/listener { Connection }
+import ./node { Node }
 import ./protocol { PartnerRequest }
 import ./state { change }
 import ./units { Name }
 
-pub fn serve(edit connection: Connection, name: Name, request: PartnerRequest) {
+pub fn serve(edit connection: Connection, node: Node, name: Name, request: PartnerRequest) {
   match request {
     :poll => {
       availability = change(state => {
@@ -13,6 +14,13 @@ pub fn serve(edit connection: Connection, name: Name, request: PartnerRequest) {
       })
 
       connection.send("OK availability={availability}\n")
+    }
+    :propose(location, offer) => {
+      connection.send(match change(state => state.propose(name, location, offer, node.home)) {
+        :accept => "OK accepted\n"
+        :counter(terms) => "OK counter {terms.gives} {terms.takes}\n"
+        :decline(objection) => "OK declined {objection.name}\n"
+      })
     }
   }
 }

@@ -1,12 +1,13 @@
 // Parses a line into a request. README.md lists the commands.
 import ./refusal { Refusal }
-import ./units { Mib }
+import ./swaps { Terms }
+import ./units { Location, Mib }
 
 pub type Request = of_owner(OwnerRequest) | of_partner(PartnerRequest)
 
 pub type OwnerRequest = space(Mib?)
 
-pub type PartnerRequest = poll
+pub type PartnerRequest = poll | propose(Location, Terms)
 
 // Returns the token from a connection's first line.
 pub fn parse_hello(line: [u8]) -> Text {
@@ -19,6 +20,10 @@ pub fn parse(line: [u8]) -> Request {
     ["SPACE"] => :of_owner(:space(none))
     ["SPACE", space] => :of_owner(:space(parse_mib(space)))
     ["POLL"] => :of_partner(:poll)
+    ["PROPOSE", location, gives, takes] => :of_partner(:propose(parse_location(location), Terms {
+      gives: parse_mib(gives),
+      takes: parse_mib(takes),
+    }))
     else => fail Refusal.syntax
   }
 }
@@ -28,3 +33,5 @@ fn words_of(line: [u8]) -> List<Str> { (line.utf8() else fail Refusal.syntax).wo
 fn parse_number(word: Str) -> Int { word.parse_digits(10) else fail Refusal.syntax }
 
 fn parse_mib(word: Str) -> Mib { Mib.of(parse_number(word)) else fail Refusal.syntax }
+
+fn parse_location(word: Str) -> Location { Location.of(word) else fail Refusal.syntax }

@@ -14,7 +14,9 @@ pub const tokens = """
 pub fn with_node(scene: fn()) {
   scenarios.run(
     main.main,
-    settings: ["--listen", "127.0.0.1:8090", "--tokens", "tokens", "--data", "data"],
+    settings: [
+      "--listen", "127.0.0.1:8090", "--home", "rosario", "--tokens", "tokens", "--data", "data",
+    ],
     files: [("tokens", tokens)],
     scene,
   )

@@ -5,9 +5,10 @@ import server/rules
 import server/saved_state
 import server/store
 import ./attendance { Attendance }
+import ./offers
 import ./refusal { Refusal }
-import ./swaps { Swaps }
-import ./units { Hour, Name, Percent }
+import ./swaps { Swaps, Terms }
+import ./units { Hour, Location, Name, Percent }
 
 pub type State {
   pub readonly hour: Hour = 0,
@@ -54,4 +55,30 @@ pub fn State.mark_seen(edit self, name: Name) {
   if attendance.was_seen(@hour, @hour + 1) { return }
   attendance.mark_seen(@hour)
   @attendance.put(name, attendance)
+}
+
+// ## Offers
+
+// `home` is where this node is. Only an offer that's accepted changes anything.
+pub fn State.propose(
+  edit self,
+  name: Name,
+  location: Location,
+  offer: Terms,
+  home: Location,
+) -> offers.Decision {
+  decision = offers.decide(offer, offers.Facts {
+    availability: @availability(name),
+    is_new_location: location != home and not @swaps.covers(location, except: name),
+    room: @swaps.room_for(name),
+  })
+
+  if decision is :accept {
+    @swaps.agree(name, location, offer)
+
+    // This starts the watch on a partner who has never polled.
+    @attendance.put(name, @attendance_of(name))
+  }
+
+  decision
 }

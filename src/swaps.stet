@@ -31,3 +31,20 @@ pub fn Swaps.set_space(edit self, space: Mib) {
   if space < @promised() { fail Refusal.promised }
   @set_aside = space
 }
+
+// The most that this partner could be promised.
+pub fn Swaps.room_for(self, name: Name) -> Mib {
+  @set_aside - @promised() + (@by_partner.get(name)?.terms.takes else 0)
+}
+
+// Whether any other partner is already there.
+pub fn Swaps.covers(self, location: Location, except: Name) -> Bool {
+  @by_partner.any((name, swap) => name != except and swap.location == location)
+}
+
+// Begins a swap, or gives one new terms.
+pub fn Swaps.agree(edit self, name: Name, location: Location, terms: Terms) {
+  require terms.takes <= @room_for(name)
+
+  @by_partner[name] = Swap { location, terms }
+}

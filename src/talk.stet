@@ -3,6 +3,7 @@ import net
 import server/auth_throttle
 import server/config
 import server/listener { Connection }
+import ./node { Node }
 import ./owner
 import ./partner
 import ./protocol
@@ -21,11 +22,11 @@ pub const options: listener.Options = listener.Options {
 
 type Caller = owner | partner(Name)
 
-pub fn handle_connection(edit connection: Connection) {
-  converse(edit connection) catch Refusal(reason) { connection.send("ERR {reason.name}\n") }
+pub fn handle_connection(edit connection: Connection, node: Node) {
+  converse(edit connection, node) catch Refusal(reason) { connection.send("ERR {reason.name}\n") }
 }
 
-fn converse(edit connection: Connection) {
+fn converse(edit connection: Connection, node: Node) {
   token = protocol.parse_hello(next_line(edit connection))
   match identify(connection, token) {
     :owner => connection.send("OK owner\n")
@@ -37,7 +38,7 @@ fn converse(edit connection: Connection) {
 
     // A connection can outlive its token, so each request is checked again.
     caller = identify(connection, token)
-    serve(edit connection, caller, protocol.parse(line)) catch Refusal(reason) {
+    serve(edit connection, node, caller, protocol.parse(line)) catch Refusal(reason) {
       if reason.ends_connection() { fail reason }
       connection.send("ERR {reason.name}\n")
     }
@@ -64,10 +65,10 @@ fn identify(connection: Connection, token: Str) -> Caller {
   })
 }
 
-fn serve(edit connection: Connection, caller: Caller, request: protocol.Request) {
+fn serve(edit connection: Connection, node: Node, caller: Caller, request: protocol.Request) {
   match (caller, request) {
     (:owner, :of_owner(asked)) => owner.serve(edit connection, asked)
-    (:partner(name), :of_partner(asked)) => partner.serve(edit connection, name, asked)
+    (:partner(name), :of_partner(asked)) => partner.serve(edit connection, node, name, asked)
     (:owner, :of_partner(_)) | (:partner(_), :of_owner(_)) => fail Refusal.forbidden
   }
 }

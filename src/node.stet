@@ -1,0 +1,4 @@
+// The settings that every request can see.
+import ./units { Location }
+
+pub data Node { home: Location }
