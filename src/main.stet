@@ -1,5 +1,6 @@
 // A peer in a backup cooperative. README.md describes its protocol.
 import cli
+import io
 import net
 import system
 import tasks
@@ -11,6 +12,7 @@ import ./node { Node }
 import ./state { database }
 import ./talk
 import ./units { Location }
+import ./vault
 
 // Trades disk space with the members of a backup cooperative.
 data Options is cli.Cli {
@@ -25,10 +27,11 @@ data Options is cli.Cli {
 fn main() {
   system.private_file_modes()  // so that this machine's other users can't read what it saves
   options = cli.read<Options>("swap-partner")
-  node = Node { home: options.home }
+  node = Node { home: options.home, pieces_folder: "{options.data.path()}/pieces" }
   tokens_file = options.tokens.path()
   var tokens = config.LiveTokensState.new(config.tokens_from_file(tokens_file))
   with config.LiveTokens = edit tokens, saved_state.Store = database.open_in(options.data.path()) {
+    io.make_folders(node.pieces_folder)
     database.upkeep().run(() => run_listener(node, options.listen, tokens_file))
   }
 }
@@ -42,7 +45,11 @@ fn run_listener(node: Node, address: net.Address, tokens_file: Path) {
     connection => talk.handle_connection(edit connection, node),
     talk.send_goodbye,
     background: () => {
-      _ = tasks.all(hourly.run, () => config.reload_tokens(tokens_file, forever))
+      _ = tasks.all(
+        hourly.run,
+        () => vault.sweep(node),
+        () => config.reload_tokens(tokens_file, forever),
+      )
     },
   )
   if not has_listened { tasks.quit(1) }

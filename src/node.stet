@@ -1,4 +1,4 @@
 // The settings that every request can see.
 import ./units { Location }
 
-pub data Node { home: Location }
+pub data Node { home: Location, pieces_folder: Path }

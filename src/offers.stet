@@ -9,10 +9,11 @@ pub const min_availability = 20
 pub data Facts {
   availability: Percent,
   is_new_location: Bool,
-  room: Mib,  // the space that isn't promised to anyone else
+  in_use: Terms,  // what the pieces that are already stored on each side need
+  room: Mib,      // the space that isn't promised to anyone else
 }
 
-pub type Objection = unavailable | no_space | too_small
+pub type Objection = unavailable | no_space | too_small | in_use
 pub type Decision = accept | counter(Terms) | decline(Objection)
 
 // The MiB here that 100 MiB at the partner's are worth.
@@ -34,10 +35,11 @@ pub fn decide(offer: Terms, facts: Facts) -> Decision {
   rate = exchange_rate(facts)
   takes = min(offer.takes, min(offer.gives * rate / 100, facts.room))
   if takes == 0 { return :decline(:too_small) }
+  if takes < facts.in_use.takes or offer.gives < facts.in_use.gives { return :decline(:in_use) }
   if takes == offer.takes { return :accept }
 
   // Ask only for as much as earns the smaller amount.
-  :counter(Terms { gives: (takes * 100).ceil_div(rate), takes })
+  :counter(Terms { gives: max((takes * 100).ceil_div(rate), facts.in_use.gives), takes })
 }
 
 // A MiB is worth the share of the time that it can be reached, and twice that in a new location.
@@ -45,6 +47,8 @@ spec fn is_fair(terms: Terms, facts: Facts) -> Bool {
   worth = terms.gives * facts.availability
   facts.availability >= 20
     and 0 < terms.takes <= facts.room
+    and terms.takes >= facts.in_use.takes
+    and terms.gives >= facts.in_use.gives
     and 100 * terms.takes <= (if facts.is_new_location { 2 * worth } else { worth })
 }
 

@@ -1,4 +1,4 @@
-const newcomer = Facts { availability: 50, is_new_location: true, room: 1000 }
+const newcomer = Facts { availability: 50, is_new_location: true, in_use: terms(0, 0), room: 1000 }
 
 fn terms(gives: Mib, takes: Mib) -> Terms { Terms { gives, takes } }
 
@@ -26,4 +26,12 @@ test "an offer that no counter can mend is declined" {
 
 test "a counter is accepted when it's proposed" (offer: Terms, facts: Facts) {
   if decide(offer, facts) is :counter(counter) { expect decide(counter, facts) == :accept }
+}
+
+test "new terms leave room for what's already stored" {
+  partner = Facts { ..newcomer, in_use: terms(80, 60) }
+  expect decide(terms(80, 60), partner) == :accept
+  expect decide(terms(80, 59), partner) == :decline(:in_use)
+  expect decide(terms(79, 60), partner) == :decline(:in_use)
+  expect decide(terms(100, 100), Facts { ..partner, room: 60 }) == :counter(terms(80, 60))
 }

@@ -1,13 +1,17 @@
 // Parses a line into a request. README.md lists the commands.
 import ./refusal { Refusal }
 import ./swaps { Terms }
-import ./units { Location, Mib }
+import ./units { Location, Mib, PieceId, PieceSize }
 
 pub type Request = of_owner(OwnerRequest) | of_partner(PartnerRequest)
 
 pub type OwnerRequest = space(Mib?)
 
-pub type PartnerRequest = poll | propose(Location, Terms)
+pub type PartnerRequest =
+  | poll
+  | propose(Location, Terms)
+  | deposit(PieceId, PieceSize)
+  | fetch(PieceId)
 
 // Returns the token from a connection's first line.
 pub fn parse_hello(line: [u8]) -> Text {
@@ -24,6 +28,8 @@ pub fn parse(line: [u8]) -> Request {
       gives: parse_mib(gives),
       takes: parse_mib(takes),
     }))
+    ["DEPOSIT", id, size] => :of_partner(:deposit(parse_id(id), parse_size(size)))
+    ["FETCH", id] => :of_partner(:fetch(parse_id(id)))
     else => fail Refusal.syntax
   }
 }
@@ -35,3 +41,7 @@ fn parse_number(word: Str) -> Int { word.parse_digits(10) else fail Refusal.synt
 fn parse_mib(word: Str) -> Mib { Mib.of(parse_number(word)) else fail Refusal.syntax }
 
 fn parse_location(word: Str) -> Location { Location.of(word) else fail Refusal.syntax }
+
+fn parse_id(word: Str) -> PieceId { PieceId.of(word) else fail Refusal.syntax }
+
+fn parse_size(word: Str) -> PieceSize { PieceSize.of(parse_number(word)) else fail Refusal.syntax }

@@ -4,8 +4,16 @@ pub type Refusal =
   | token      // The token isn't a member's.
   | forbidden  // The command is for the owner and a partner sent it, or the other way round.
   | promised   // More space than that is already promised.
+  | no_swap    // The member has no swap with this node.
+  | quota      // The member has no room left for that piece.
+  | missing    // There's no such piece.
+  | mismatch   // The bytes don't have the id that was given.
+  | damaged    // This node's copy of the piece can't be read, or has changed.
+  | full       // This node's disk or memory is full.
   | busy       // Nothing was done, and it may work later.
   | down       // The disk failed, and the request may or may not have taken effect.
 
 // After these, the next bytes on the connection can't be trusted to be a command.
-pub fn Refusal.ends_connection(self) -> Bool { self is :syntax | :token | :busy | :down }
+pub fn Refusal.ends_connection(self) -> Bool {
+  self is :syntax | :token | :forbidden | :busy | :down
+}

@@ -1,6 +1,7 @@
 // Helpers for tests that run the real main on a simulated network, disk and clock.
-import server/scenarios { close, wait, write_bytes }
+import server/scenarios { close, main_host, wait, write_bytes }
 import ./main
+import ./units { id_of }
 
 pub const tokens = """
   owner 1 secret-token-of-owner
@@ -42,5 +43,29 @@ pub fn pass_hours(count: Int, polling: [Str] = []) {
   for _ in 0..count {
     for member in polling { expect ask(member, "POLL").starts_with("OK") }
     wait(1h, jumps: 1)
+  }
+}
+
+// Sends a command such as DEPOSIT, with a piece.
+pub fn upload(member: Str, command: Str, piece: Str) -> Text {
+  ask(member, "{command} {id_of(piece)} {piece.size}", piece)
+}
+
+// Gives each member a swap of 1 MiB each way, in a location of its own.
+pub fn make_swaps(members: [Str]) {
+  expect ask("owner", "SPACE 100").starts_with("OK")
+  for member in members {
+    expect ask(member, "PROPOSE {member}-town 1 1") == "OK accepted"
+  }
+}
+
+pub fn piece_files() -> List<Text> {
+  main_host().edit_disk(disk => disk.files.keys().filter(path => path.contains("pieces/")))
+}
+
+// Changes a byte in each piece's file.
+pub fn damage_piece_files() {
+  for path in piece_files() {
+    main_host().edit_disk(disk => { disk.files[path][0] ^= 1 })
   }
 }

@@ -5,15 +5,24 @@ import server/rules
 import server/saved_state
 import server/store
 import ./attendance { Attendance }
+import ./deposits { Deposit, Deposits }
 import ./offers
 import ./refusal { Refusal }
 import ./swaps { Swaps, Terms }
-import ./units { Hour, Location, Name, Percent }
+import ./units { FileId, Hour, Location, Name, Percent, PieceId, bytes_in, mib_for }
+
+// The most rows that background work edits in one change, since other changes wait for it.
+const batch_size = 1000
+
+// A file that no piece's row holds.
+type LooseFile = being_written(since: Hour) | unneeded
 
 pub type State {
   pub readonly hour: Hour = 0,
   pub swaps: Swaps = Swaps(),
   attendance: store.Table<Name, Attendance> = store.Table(),
+  pub readonly deposits: Deposits = Deposits(),
+  loose_files: store.Table<FileId, LooseFile> = store.Table(),
 }
 
 pub State is store.Tables
@@ -26,21 +35,52 @@ pub State is saved_state.Stored {
   // This runs after every change, and nothing is saved if a rule is broken.
   fn rules(before: State, after: State, edit tx: saved_state.Tx) {
     tx.guard_rule("time passes an hour at a time", 0 <= after.hour - before.hour <= 1)
+
+    only_unheld_files_go = after.loose_files.all_changes(
+      before.loose_files,
+      (file, _, loose) => loose is none or not after.holds_file(file),
+    )
+    tx.guard_rule("a file that holds a piece is never deleted", only_unheld_files_go)
+
+    within_promises = after.swaps.by_partner.all((name, swap) => {
+      after.deposits.bytes_used_by(name) <= bytes_in(swap.terms.takes)
+    })
+
+    tx.guard_rule("no partner stores more than it was promised", within_promises)
   }
 }
+
+pub type Change<T: Any> = pure fn(edit State) -> T fails Refusal allowing clock.Rerunnable
 
 // Runs `apply` on a draft of the State, and waits until its edits are on disk. If it fails, they're
-// discarded.
-pub fn change<T: Copy + Owned>(
-  apply: pure fn(edit State) -> T fails Refusal allowing clock.Rerunnable,
-) -> T {
-  database.change(rules.no_caller(), (state, _) => apply(edit state)) catch error.Error(failure) {
+// discarded. It may use the store's reserve, so that a full disk doesn't make a partner look
+// absent.
+pub fn change<T: Copy + Owned>(apply: Change<T>) -> T { save(may_use_reserve: true, apply) }
+
+// Like `change`, for work that should be refused when the disk or the memory is nearly full.
+pub fn change_if_room<T: Copy + Owned>(apply: Change<T>) -> T {
+  save(may_use_reserve: false, apply)
+}
+
+fn save<T: Copy + Owned>(may_use_reserve: Bool, apply: Change<T>) -> T {
+  database.change(rules.no_caller(), (state, tx) => {
+    if may_use_reserve { tx.allow_when_full() }
+    apply(edit state)
+  }) catch error.Error(failure) {
     Log.line("can't save a change: {failure}")
-    fail Refusal.down
+    if not failure.had_no_effect() { fail Refusal.down }
+    fail if failure.status == 507 { Refusal.full } else { Refusal.busy }
   }
 }
 
-pub fn State.begin_next_hour(edit self) { @hour += 1 }
+pub fn State.begin_next_hour(edit self) {
+  @hour += 1
+
+  // A write that's this old was cut off, as by a crash.
+  for (file, loose) in @loose_files.all().to_list() {
+    if loose is :being_written(since) and @hour - since >= 2 { @abandon_file(file) }
+  }
+}
 
 // ## Availability
 
@@ -70,6 +110,7 @@ pub fn State.propose(
   decision = offers.decide(offer, offers.Facts {
     availability: @availability(name),
     is_new_location: location != home and not @swaps.covers(location, except: name),
+    in_use: Terms { gives: 0, takes: mib_for(@deposits.bytes_used_by(name)) },
     room: @swaps.room_for(name),
   })
 
@@ -81,4 +122,45 @@ pub fn State.propose(
   }
 
   decision
+}
+
+// ## Partners' pieces
+
+pub fn State.deposit(edit self, name: Name, id: PieceId, deposit: Deposit) {
+  if @deposits.put(@swaps, name, id, deposit) is some(replaced) { @release_file(replaced) }
+}
+
+// ## Files
+
+fn State.holds_file(self, file: FileId) -> Bool { @deposits.rows.count_by(it => it.file, file) > 0 }
+
+pub fn State.begin_file(edit self, file: FileId) {
+  @loose_files.insert(file, :being_written(@hour))
+}
+
+// Call this in the change that puts the file in a row.
+pub fn State.finish_file(edit self, file: FileId) {
+  if @loose_files.get(file) is not some(:being_written(_)) { fail Refusal.busy }
+  @loose_files.remove(file)
+}
+
+// This does nothing to a file that was finished after all, by a change whose outcome was unknown.
+pub fn State.abandon_file(edit self, file: FileId) {
+  if @loose_files.has(file) { @release_file(file) }
+}
+
+fn State.release_file(edit self, file: FileId) { @loose_files.put(file, :unneeded) }
+
+pub fn State.unneeded_files(self) -> List<FileId> {
+  var files = List<FileId>()
+  for row in @loose_files.all() {
+    if row.value() is :unneeded { files.push(row.key()) }
+    if files.size == batch_size { break }
+  }
+
+  files
+}
+
+pub fn State.forget_files(edit self, deleted: [FileId]) {
+  for file in deleted { @loose_files.remove(file) }
 }

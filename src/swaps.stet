@@ -32,6 +32,8 @@ pub fn Swaps.set_space(edit self, space: Mib) {
   @set_aside = space
 }
 
+pub fn Swaps.get(self, name: Name) -> Swap { @by_partner.get(name) else fail Refusal.no_swap }
+
 // The most that this partner could be promised.
 pub fn Swaps.room_for(self, name: Name) -> Mib {
   @set_aside - @promised() + (@by_partner.get(name)?.terms.takes else 0)

@@ -8,6 +8,7 @@ import ./owner
 import ./partner
 import ./protocol
 import ./refusal { Refusal }
+import ./transfers
 import ./units { Name }
 
 const max_line_size = 512
@@ -16,7 +17,7 @@ const owner_role = 1
 pub const options: listener.Options = listener.Options {
   idle_timeout: 5m,
   read_timeout: 1m,
-  request_read_timeout: 30m,
+  request_read_timeout: transfers.time_limit,
   shutdown_timeout: 4s,
 }
 

@@ -1,5 +1,7 @@
 // Names and amounts. Each one's range is part of its type, so it's checked once, where it's read
 // from a request or from the disk.
+import codec
+import sha256
 
 // Swaps are agreed in mebibytes.
 pub type Mib = Int where 0 <= it <= 1 << 30
@@ -20,3 +22,33 @@ fn is_plain_word(text: Str) -> Bool {
 pub type Hour = Int where 0 <= it <= 1 << 40
 
 pub type Percent = Int where 0 <= it <= 100
+
+pub const max_piece_size = 16 << 20
+pub type PieceSize = Int where 1 <= it <= max_piece_size
+
+// The SHA-256 of a piece's bytes.
+pub type PieceId = Text where is_hex(it, 64)
+
+// The name of a file that holds a piece. It's random, and is never used for a second write.
+pub type FileId = Text where is_hex(it, 32)
+
+fn is_hex(text: Str, size: Size) -> Bool {
+  text.size == size and text.bytes.all(c => c is '0'..='9' | 'a'..='f')
+}
+
+pub fn id_of(bytes: [u8]) -> PieceId { codec.hex(sha256.sha256(bytes)) }
+
+// The bytes of a swap that a piece uses. It's whole disk blocks, or else a heap of tiny pieces
+// could take far more of the disk than was promised.
+pub fn footprint(size: PieceSize) -> Size {
+  claim size <= result < size + 4096
+
+  size.round_up(4096)
+}
+
+pub fn bytes_in(space: Mib) -> Size { space * (1 << 20) }
+
+pub fn mib_for(bytes: Size) -> Mib { bytes.ceil_div(1 << 20) }
+
+// Each member may have this many pieces. It bounds the node's memory.
+pub const max_pieces = 100_000

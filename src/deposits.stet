@@ -1,0 +1,49 @@
+// The pieces that this node holds for its partners.
+import server/store
+import ./refusal { Refusal }
+import ./swaps { Swaps }
+import ./units { FileId, Name, PieceId, PieceSize, bytes_in, footprint, max_pieces }
+
+pub data Deposit { size: PieceSize, file: FileId }
+
+pub type DepositKey = (Name, PieceId)
+
+pub data DepositIndexes { usage: store.Index<Name>, file: store.Index<FileId> }
+
+pub DepositIndexes is store.Indexes<DepositKey, Deposit> {
+  fn add_keys(edit self, key: DepositKey, deposit: Deposit) {
+    @usage.add_amount(key.0, footprint(deposit.size))
+    @file.add_unique(deposit.file)
+  }
+}
+
+pub type Deposits {
+  pub readonly rows: store.Table<DepositKey, Deposit, store.InMemory, DepositIndexes> =
+    store.Table(),
+}
+
+pub Deposits is store.Tables
+
+pub fn Deposits.new() -> Deposits { Deposits {} }
+
+pub fn Deposits.bytes_used_by(self, name: Name) -> Size { @rows.sum_by(it => it.usage, name) }
+
+pub fn Deposits.get(self, name: Name, id: PieceId) -> Deposit {
+  @rows.get((name, id)) else fail Refusal.missing
+}
+
+// A piece that's already here needs no more room, so a deposit can always be repeated.
+pub fn Deposits.check_room(self, swaps: Swaps, name: Name, id: PieceId, size: PieceSize) {
+  promised = bytes_in(swaps.get(name).terms.takes)
+  if @rows.has((name, id)) { return }
+  if footprint(size) > promised - @bytes_used_by(name) { fail Refusal.quota }
+  if @rows.count_under(name) >= max_pieces { fail Refusal.quota }
+}
+
+// Returns the file that held this piece before, if any.
+pub fn Deposits.put(edit self, swaps: Swaps, name: Name, id: PieceId, deposit: Deposit) -> FileId? {
+  @check_room(swaps, name, id, deposit.size)
+  replaced = @rows.get((name, id))?.file
+  @rows.put((name, id), deposit)
+  replaced
+}

@@ -1,0 +1,101 @@
+// The pieces that partners deposit, on the whole node.
+import tasks
+import server/scenarios { close, power_loss, set_disk_fault, start, wait }
+import ./scene {
+  ask, damage_piece_files, make_swaps, pass_hours, piece_files, send, upload, with_node,
+}
+import ./units { id_of }
+
+with scenarios
+
+test "a deposit survives a power cut, and only its partner can fetch it" {
+  with_node(() => {
+    make_swaps(["ana", "beto"])
+    expect upload("ana", "DEPOSIT", "two\nlines") == "OK"
+    power_loss()
+    start([])
+    expect ask("ana", "FETCH {id_of("two\nlines")}") == "OK 9\ntwo\nlines"
+    expect ask("beto", "FETCH {id_of("two\nlines")}") == "ERR missing"
+  })
+}
+
+test "the bytes of a refused deposit aren't run as commands" {
+  with_node(() => {
+    _ = send("ana", "HELLO secret-token-of-ana\n")
+    expect send("ana", "DEPOSIT {id_of("POLL\n")} 5\nPOLL\n") == "ERR no_swap\n"
+    expect send("ana", "DEPOSIT {id_of("other")} 5\nPOLL\n") == "ERR mismatch\n"
+    expect ask("owner", "DEPOSIT {id_of("SPACE\n")} 6", "SPACE\n") == "ERR forbidden"
+    expect piece_files().is_empty()
+  })
+}
+
+test "a partner can fill its space exactly, and repeat a deposit when it's full" {
+  with_node(() => {
+    make_swaps(["ana"])
+    expect upload("ana", "DEPOSIT", "a".repeat((1 << 20) - 4096)) == "OK"
+    expect upload("ana", "DEPOSIT", "b".repeat(4097)) == "ERR quota"
+    expect upload("ana", "DEPOSIT", "b") == "OK"
+    expect upload("ana", "DEPOSIT", "c") == "ERR quota"
+    expect upload("ana", "DEPOSIT", "b") == "OK"
+    expect piece_files().size == 2
+
+    expect ask("ana", "PROPOSE salta 2 2") == "OK accepted"
+    expect upload("ana", "DEPOSIT", "c") == "OK"
+    expect ask("ana", "PROPOSE salta 2 1") == "OK declined in_use"
+  })
+}
+
+test "when two deposits want the last of the space at once, one of them gets it" {
+  with_node(() => {
+    make_swaps(["ana"])
+    expect upload("ana", "DEPOSIT", "a".repeat((1 << 20) - 4096)) == "OK"
+    replies =
+      simulate(only: [], () => tasks.map(["b", "c"], piece => upload("ana", "DEPOSIT", piece)))
+    expect replies.sorted() == ["ERR quota", "OK"]
+    wait(1m)
+    expect piece_files().size == 2
+  })
+}
+
+test "a damaged piece is never sent, and a new deposit mends it" {
+  with_node(() => {
+    make_swaps(["ana"])
+    expect upload("ana", "DEPOSIT", "work") == "OK"
+    damage_piece_files()
+    expect ask("ana", "FETCH {id_of("work")}") == "ERR damaged"
+    expect upload("ana", "DEPOSIT", "work") == "OK"
+    expect ask("ana", "FETCH {id_of("work")}") == "OK 4\nwork"
+  })
+}
+
+test "a deposit that's cut off, or finds the disk full, leaves nothing" {
+  with_node(() => {
+    make_swaps(["ana"])
+    _ = send("ana", "HELLO secret-token-of-ana\nDEPOSIT {id_of("work")} 4\nwo")
+    close("ana")
+    set_disk_fault(:full)
+    expect upload("ana", "DEPOSIT", "work") == "ERR full"
+    set_disk_fault(:ok)
+    pass_hours(3)
+    expect ask("ana", "FETCH {id_of("work")}") == "ERR missing"
+    expect piece_files().is_empty()
+  })
+}
+
+test "whatever fails, a confirmed deposit is kept, and no stray file is left" {
+  with_node(() => {
+    make_swaps(["ana"])
+    expect upload("ana", "DEPOSIT", "old") == "OK"
+    reply = simulate(() => {
+      _ = upload("ana", "DEPOSIT", "old")
+      upload("ana", "DEPOSIT", "new")
+    })
+
+    pass_hours(3)
+    expect ask("ana", "FETCH {id_of("old")}") == "OK 3\nold"
+    fetched = ask("ana", "FETCH {id_of("new")}")
+    was_kept = fetched == "OK 3\nnew"
+    expect was_kept or (fetched == "ERR missing" and reply != "OK")
+    expect piece_files().size == (if was_kept { 2 } else { 1 })
+  })
+}

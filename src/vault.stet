@@ -1,0 +1,86 @@
+// The files that hold the pieces' bytes. The store decides which of them exist: it lists a file
+// before the file is written, and marks it as unneeded before it's deleted. So a crash leaves no
+// stray file, and a file that the store doesn't know is never touched.
+import codec
+import io
+import tasks
+import ./node { Node }
+import ./refusal { Refusal }
+import ./state { State, change, change_if_room, database }
+import ./units { FileId, PieceId, id_of }
+
+// Writes a new file, and once it's safely on disk, runs the change `keep`, which puts it in a row.
+pub fn store(
+  node: Node,
+  bytes: [u8],
+  keep: pure fn(edit State, FileId) fails Refusal uses nothing,
+) {
+  file: FileId = codec.hex(Random.bytes(16))
+  change_if_room(state => state.begin_file(file))
+  {
+    write(path_of(node, file), bytes)
+    change(state => {
+      state.finish_file(file)
+      keep(edit state, file)
+    })
+  } catch refusal {
+    change(state => state.abandon_file(file)) catch _ {}  // The hourly upkeep tries again.
+    fail refusal
+  }
+}
+
+fn path_of(node: Node, file: FileId) -> Path { "{node.pieces_folder}/{file}" }
+
+fn write(path: Path, bytes: [u8]) {
+  {
+    output = io.create_new(path, none)
+    output.write_at_yielding(0, bytes)
+    output.sync()
+    io.sync_parent(path)
+  } catch failure {
+    Log.line("can't write a piece: {failure}")
+    fail if failure.reason is :full { Refusal.full } else { Refusal.busy }
+  }
+}
+
+// Returns the piece's exact bytes, or fails.
+pub fn load(node: Node, file: FileId, id: PieceId) -> List<u8> {
+  claim if succeeds { id_of(result) == id }
+
+  bytes = io.read(path_of(node, file)) catch failure { fail refusal_for(failure) }
+  if id_of(bytes) != id {
+    Log.line("the file {file} no longer holds the piece {id}")
+    fail Refusal.damaged
+  }
+
+  bytes
+}
+
+fn refusal_for(failure: io.Error) -> Refusal {
+  Log.line("can't read a piece: {failure}")
+  if failure.reason.is_transient() or failure.reason is :canceled { :busy } else { :damaged }
+}
+
+// Deletes the files that are marked as unneeded, until the node stops.
+pub fn sweep(node: Node) {
+  while not tasks.is_canceled() {
+    sweep_once(node) catch _ { _ = tasks.sleep(1m) }
+  }
+}
+
+fn sweep_once(node: Node) {
+  news = database.watch(state => not state.unneeded_files().is_empty())
+  if not news.key.wait_until(test: () => news.is_due()) { return }
+
+  files = database.state().unneeded_files()
+  for file in files {
+    io.remove(path_of(node, file), durable: false) catch failure {
+      if failure.reason is :missing { continue }
+      Log.line("can't delete a piece: {failure}")
+      fail failure
+    }
+  }
+
+  io.sync(node.pieces_folder)
+  change(state => state.forget_files(files))
+}
