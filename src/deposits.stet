@@ -2,7 +2,7 @@
 import server/store
 import ./refusal { Refusal }
 import ./swaps { Swaps }
-import ./units { FileId, Name, PieceId, PieceSize, bytes_in, footprint, max_pieces }
+import ./units { FileId, Name, PieceId, PieceSize, bytes_in, footprint, max_pieces, page_size }
 
 pub data Deposit { size: PieceSize, file: FileId }
 
@@ -46,4 +46,18 @@ pub fn Deposits.put(edit self, swaps: Swaps, name: Name, id: PieceId, deposit: D
   replaced = @rows.get((name, id))?.file
   @rows.put((name, id), deposit)
   replaced
+}
+
+// The partner's own request to delete a piece. Returns the file that held it.
+pub fn Deposits.withdraw(edit self, name: Name, id: PieceId) -> FileId {
+  claim @rows.differs_only_at(old @rows, (name, id))
+
+  file = @get(name, id).file
+  @rows.remove((name, id))
+  file
+}
+
+pub fn Deposits.page(self, name: Name, after: PieceId?) -> List<(DepositKey, Deposit)> {
+  rows = @rows.all().under(name).limit(page_size)
+  if after is some(id) { rows.after((name, id)).to_list() } else { rows.to_list() }
 }

@@ -99,3 +99,41 @@ test "whatever fails, a confirmed deposit is kept, and no stray file is left" {
     expect piece_files().size == (if was_kept { 2 } else { 1 })
   })
 }
+
+test "a partner can withdraw its own piece, which frees the space and the file" {
+  with_node(() => {
+    make_swaps(["ana", "beto"])
+    large = "a".repeat(1 << 20)
+    expect upload("ana", "DEPOSIT", large) == "OK"
+    expect ask("beto", "WITHDRAW {id_of(large)}") == "ERR missing"
+    expect ask("ana", "WITHDRAW {id_of(large)}") == "OK"
+    expect piece_files().is_empty()
+    expect upload("ana", "DEPOSIT", "b") == "OK"
+  })
+}
+
+test "a partner who has lost everything can list its own pieces, a page at a time" {
+  with_node(() => {
+    make_swaps(["ana", "beto"])
+    expect upload("beto", "DEPOSIT", "other") == "OK"
+    pieces = List.filled_by(101, i => i.zero_pad(3))
+    for piece in pieces { expect upload("ana", "DEPOSIT", piece) == "OK" }
+
+    ids = pieces.map(piece => id_of(piece)).sorted()
+    expect ask("ana", "LIST") == "OK lines=100\n" + ids[..100].map(id => "{id} 3").join("\n")
+    expect ask("ana", "LIST {ids[99]}") == "OK lines=1\n{ids[100]} 3"
+    expect ask("ana", "LIST {ids[100]}") == "OK lines=0"
+  })
+}
+
+test "a partner can spot-check this node" {
+  with_node(() => {
+    make_swaps(["ana", "beto"])
+    expect upload("ana", "DEPOSIT", "homework") == "OK"
+    nonce = "7".repeat(32)
+    question = "PROVE {id_of("homework")} {nonce}"
+    expect ask("ana", "{question} 4 4") == "OK {id_of("{nonce}work")}"
+    expect ask("ana", "{question} 5 4") == "ERR range"
+    expect ask("beto", "{question} 4 4") == "ERR missing"
+  })
+}

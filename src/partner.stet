@@ -3,9 +3,11 @@ import server/listener { Connection }
 import ./deposits { Deposit }
 import ./node { Node }
 import ./protocol { PartnerRequest }
+import ./refusal { Refusal }
+import ./spots { Spot }
 import ./state { change, database }
 import ./transfers
-import ./units { Name, PieceId }
+import ./units { Digest, Name, PieceId }
 import ./vault
 
 pub fn serve(edit connection: Connection, node: Node, name: Name, request: PartnerRequest) {
@@ -28,6 +30,15 @@ pub fn serve(edit connection: Connection, node: Node, name: Name, request: Partn
     :deposit(id, size) =>
       transfers.receive(edit connection, id, size, bytes => deposit(node, name, id, bytes))
     :fetch(id) => transfers.send(edit connection, () => fetch(node, name, id))
+    :withdraw(id) => {
+      change(state => state.withdraw(name, id))
+      connection.send("OK\n")
+    }
+    :list(after) => {
+      page = database.state().deposits.page(name, after)
+      connection.send(protocol.listing(page.map(((key, held)) => "{key.1} {held.size}")))
+    }
+    :prove_spot(id, spot) => connection.send("OK {prove_spot(node, name, id, spot)}\n")
   }
 }
 
@@ -44,5 +55,20 @@ fn deposit(node: Node, name: Name, id: PieceId, bytes: [u8]) {
 }
 
 fn fetch(node: Node, name: Name, id: PieceId) -> List<u8> {
-  vault.load(node, database.state().deposits.get(name, id).file, id)
+  read_deposit(name, id, held => vault.load(node, held.file, id))
+}
+
+fn prove_spot(node: Node, name: Name, id: PieceId, spot: Spot) -> Digest {
+  read_deposit(name, id, held => {
+    if spot.offset > held.size - spot.length { fail Refusal.range }
+    vault.answer(node, held.file, spot)
+  })
+}
+
+fn read_deposit<T: Owned>(name: Name, id: PieceId, read: fn(Deposit) -> T fails Refusal) -> T {
+  held = database.state().deposits.get(name, id)
+  read(held) catch refusal {
+    // If another request replaced the file meanwhile, the piece itself isn't damaged.
+    fail if database.state().deposits.get(name, id) == held { refusal } else { Refusal.busy }
+  }
 }

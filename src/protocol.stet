@@ -1,7 +1,8 @@
-// Parses a line into a request. README.md lists the commands.
+// Parses a line into a request, and lays out long replies. README.md lists the commands.
 import ./refusal { Refusal }
+import ./spots { Spot }
 import ./swaps { Terms }
-import ./units { Location, Mib, PieceId, PieceSize }
+import ./units { Location, Mib, Nonce, PieceId, PieceSize }
 
 pub type Request = of_owner(OwnerRequest) | of_partner(PartnerRequest)
 
@@ -12,6 +13,9 @@ pub type PartnerRequest =
   | propose(Location, Terms)
   | deposit(PieceId, PieceSize)
   | fetch(PieceId)
+  | withdraw(PieceId)
+  | list(after: PieceId?)
+  | prove_spot(PieceId, Spot)
 
 // Returns the token from a connection's first line.
 pub fn parse_hello(line: [u8]) -> Text {
@@ -30,6 +34,11 @@ pub fn parse(line: [u8]) -> Request {
     }))
     ["DEPOSIT", id, size] => :of_partner(:deposit(parse_id(id), parse_size(size)))
     ["FETCH", id] => :of_partner(:fetch(parse_id(id)))
+    ["WITHDRAW", id] => :of_partner(:withdraw(parse_id(id)))
+    ["LIST"] => :of_partner(:list(none))
+    ["LIST", after] => :of_partner(:list(parse_id(after)))
+    ["PROVE", id, nonce, offset, length] =>
+      :of_partner(:prove_spot(parse_id(id), parse_spot(nonce, offset, length)))
     else => fail Refusal.syntax
   }
 }
@@ -45,3 +54,19 @@ fn parse_location(word: Str) -> Location { Location.of(word) else fail Refusal.s
 fn parse_id(word: Str) -> PieceId { PieceId.of(word) else fail Refusal.syntax }
 
 fn parse_size(word: Str) -> PieceSize { PieceSize.of(parse_number(word)) else fail Refusal.syntax }
+
+fn parse_nonce(word: Str) -> Nonce { Nonce.of(word) else fail Refusal.syntax }
+
+fn parse_spot(nonce: Str, offset: Str, length: Str) -> Spot {
+  Spot {
+    nonce: parse_nonce(nonce),
+    offset: Size.of(parse_number(offset)) else fail Refusal.syntax,
+    length: spots.Length.of(parse_number(length)) else fail Refusal.syntax,
+  }
+}
+
+// A reply of several lines. The first ends with the number that follow it.
+pub fn listing(lines: [Text], fields: [Text] = []) -> Text {
+  first = (["OK"] + fields + ["lines={lines.size}"]).join(" ")
+  ([first] + lines).join("\n") + "\n"
+}

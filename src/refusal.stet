@@ -7,6 +7,7 @@ pub type Refusal =
   | no_swap    // The member has no swap with this node.
   | quota      // The member has no room left for that piece.
   | missing    // There's no such piece.
+  | range      // The spot goes past the end of the piece.
   | mismatch   // The bytes don't have the id that was given.
   | damaged    // This node's copy of the piece can't be read, or has changed.
   | full       // This node's disk or memory is full.

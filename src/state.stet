@@ -130,6 +130,10 @@ pub fn State.deposit(edit self, name: Name, id: PieceId, deposit: Deposit) {
   if @deposits.put(@swaps, name, id, deposit) is some(replaced) { @release_file(replaced) }
 }
 
+pub fn State.withdraw(edit self, name: Name, id: PieceId) {
+  @release_file(@deposits.withdraw(name, id))
+}
+
 // ## Files
 
 fn State.holds_file(self, file: FileId) -> Bool { @deposits.rows.count_by(it => it.file, file) > 0 }

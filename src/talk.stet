@@ -15,6 +15,7 @@ const max_line_size = 512
 const owner_role = 1
 
 pub const options: listener.Options = listener.Options {
+  memory_per_connection: 256 << 10,
   idle_timeout: 5m,
   read_timeout: 1m,
   request_read_timeout: transfers.time_limit,

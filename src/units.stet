@@ -26,8 +26,9 @@ pub type Percent = Int where 0 <= it <= 100
 pub const max_piece_size = 16 << 20
 pub type PieceSize = Int where 1 <= it <= max_piece_size
 
-// The SHA-256 of a piece's bytes.
-pub type PieceId = Text where is_hex(it, 64)
+pub type Digest = Text where is_hex(it, 64)
+pub type PieceId = Digest  // The SHA-256 of the piece's bytes.
+pub type Nonce = Text where is_hex(it, 32)
 
 // The name of a file that holds a piece. It's random, and is never used for a second write.
 pub type FileId = Text where is_hex(it, 32)
@@ -52,3 +53,6 @@ pub fn mib_for(bytes: Size) -> Mib { bytes.ceil_div(1 << 20) }
 
 // Each member may have this many pieces. It bounds the node's memory.
 pub const max_pieces = 100_000
+
+// The most lines in one reply.
+pub const page_size = 100

@@ -6,8 +6,9 @@ import io
 import tasks
 import ./node { Node }
 import ./refusal { Refusal }
+import ./spots { Spot }
 import ./state { State, change, change_if_room, database }
-import ./units { FileId, PieceId, id_of }
+import ./units { Digest, FileId, PieceId, id_of }
 
 // Writes a new file, and once it's safely on disk, runs the change `keep`, which puts it in a row.
 pub fn store(
@@ -54,6 +55,15 @@ pub fn load(node: Node, file: FileId, id: PieceId) -> List<u8> {
   }
 
   bytes
+}
+
+// Answers a spot check from the file as it is. Only that spot is read.
+pub fn answer(node: Node, file: FileId, spot: Spot) -> Digest {
+  bytes = io.open(path_of(node, file)).read_exact(spot.offset, spot.length) catch failure {
+    fail refusal_for(failure)
+  }
+
+  spot.answer(bytes else fail Refusal.damaged)
 }
 
 fn refusal_for(failure: io.Error) -> Refusal {
