@@ -20,6 +20,8 @@ pub DepositIndexes is store.Indexes<DepositKey, Deposit> {
 pub type Deposits {
   pub readonly rows: store.Table<DepositKey, Deposit, store.InMemory, DepositIndexes> =
     store.Table(),
+  // How many pieces partners have withdrawn. `State.rules` tells a withdrawal from a discard by it.
+  pub readonly withdrawals: Size = 0,
 }
 
 pub Deposits is store.Tables
@@ -34,9 +36,12 @@ pub fn Deposits.get(self, name: Name, id: PieceId) -> Deposit {
 
 // A piece that's already here needs no more room, so a deposit can always be repeated.
 pub fn Deposits.check_room(self, swaps: Swaps, name: Name, id: PieceId, size: PieceSize) {
-  promised = bytes_in(swaps.get(name).terms.takes)
+  swap = swaps.get(name)
+
+  // A piece that arrived after the notice wouldn't get a full grace period.
+  if swap.notice is not none { fail Refusal.ending }
   if @rows.has((name, id)) { return }
-  if footprint(size) > promised - @bytes_used_by(name) { fail Refusal.quota }
+  if footprint(size) > bytes_in(swap.terms.takes) - @bytes_used_by(name) { fail Refusal.quota }
   if @rows.count_under(name) >= max_pieces { fail Refusal.quota }
 }
 
@@ -54,7 +59,13 @@ pub fn Deposits.withdraw(edit self, name: Name, id: PieceId) -> FileId {
 
   file = @get(name, id).file
   @rows.remove((name, id))
+  @withdrawals += 1
   file
+}
+
+// Discards up to `limit` of a partner's pieces, and returns the files that held them.
+pub fn Deposits.discard(edit self, name: Name, limit: Size) -> List<FileId> {
+  @rows.remove_range(:under(name), limit).map(((_, held)) => held.file)
 }
 
 pub fn Deposits.page(self, name: Name, after: PieceId?) -> List<(DepositKey, Deposit)> {

@@ -1,6 +1,6 @@
 // The work that the node does after each hour of running.
 import tasks
-import ./state { change }
+import ./state { change, database }
 
 // A sleep follows the steady clock, and starts afresh after a restart. So an Hour can be longer
 // than sixty minutes, but never shorter. For the same reason, a tick that fails isn't tried again.
@@ -12,4 +12,11 @@ pub fn run() {
   }
 }
 
-fn tick() { change(state => state.begin_next_hour()) }
+fn tick() {
+  change(state => state.begin_next_hour())
+
+  for name in database.state().ended_swaps() {
+    while not change(state => state.clear_out(name)) {}
+    Log.line("the swap with {name} has ended, and its pieces were discarded")
+  }
+}

@@ -1,6 +1,7 @@
 // Carries out the owner's requests.
 import server/listener { Connection }
 import ./protocol { OwnerRequest }
+import ./replies { confirm }
 import ./state { change, database }
 
 pub fn serve(edit connection: Connection, request: OwnerRequest) {
@@ -10,5 +11,9 @@ pub fn serve(edit connection: Connection, request: OwnerRequest) {
       swaps = copy database.state().swaps
       connection.send("OK set_aside={swaps.set_aside} promised={swaps.promised()}\n")
     }
+    :partners => connection.send(replies.partners(database.state()))
+    :end(name) => confirm(edit connection, state => state.swaps.give_notice(name, :owner_asked))
+    :told(name) => confirm(edit connection, state => state.swaps.receive_notice(name, state.hour))
+    :pardon(name) => confirm(edit connection, state => state.swaps.pardon(name, state.hour))
   }
 }

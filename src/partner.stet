@@ -4,6 +4,7 @@ import ./deposits { Deposit }
 import ./node { Node }
 import ./protocol { PartnerRequest }
 import ./refusal { Refusal }
+import ./replies { confirm }
 import ./spots { Spot }
 import ./state { change, database }
 import ./transfers
@@ -12,14 +13,10 @@ import ./vault
 
 pub fn serve(edit connection: Connection, node: Node, name: Name, request: PartnerRequest) {
   match request {
-    :poll => {
-      availability = change(state => {
-        state.mark_seen(name)
-        state.availability(name)
-      })
-
-      connection.send("OK availability={availability}\n")
-    }
+    :poll => connection.send(change(state => {
+      state.mark_seen(name)
+      replies.listing([], fields: replies.standing(state, name))
+    }))
     :propose(location, offer) => {
       connection.send(match change(state => state.propose(name, location, offer, node.home)) {
         :accept => "OK accepted\n"
@@ -27,16 +24,18 @@ pub fn serve(edit connection: Connection, node: Node, name: Name, request: Partn
         :decline(objection) => "OK declined {objection.name}\n"
       })
     }
+    :acknowledge => confirm(edit connection, state => state.swaps.receive_notice(name, state.hour))
+    :leave => confirm(edit connection, state => {
+      state.swaps.give_notice(name, :partner_asked)
+      state.swaps.receive_notice(name, state.hour)
+    })
     :deposit(id, size) =>
       transfers.receive(edit connection, id, size, bytes => deposit(node, name, id, bytes))
     :fetch(id) => transfers.send(edit connection, () => fetch(node, name, id))
-    :withdraw(id) => {
-      change(state => state.withdraw(name, id))
-      connection.send("OK\n")
-    }
+    :withdraw(id) => confirm(edit connection, state => state.withdraw(name, id))
     :list(after) => {
       page = database.state().deposits.page(name, after)
-      connection.send(protocol.listing(page.map(((key, held)) => "{key.1} {held.size}")))
+      connection.send(replies.listing(page.map(((key, held)) => "{key.1} {held.size}")))
     }
     :prove_spot(id, spot) => connection.send("OK {prove_spot(node, name, id, spot)}\n")
   }

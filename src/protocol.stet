@@ -1,16 +1,18 @@
-// Parses a line into a request, and lays out long replies. README.md lists the commands.
+// Parses a line into a request. README.md lists the commands.
 import ./refusal { Refusal }
 import ./spots { Spot }
 import ./swaps { Terms }
-import ./units { Location, Mib, Nonce, PieceId, PieceSize }
+import ./units { Location, Mib, Name, Nonce, PieceId, PieceSize }
 
 pub type Request = of_owner(OwnerRequest) | of_partner(PartnerRequest)
 
-pub type OwnerRequest = space(Mib?)
+pub type OwnerRequest = space(Mib?) | partners | end(Name) | told(Name) | pardon(Name)
 
 pub type PartnerRequest =
   | poll
   | propose(Location, Terms)
+  | acknowledge
+  | leave
   | deposit(PieceId, PieceSize)
   | fetch(PieceId)
   | withdraw(PieceId)
@@ -27,11 +29,17 @@ pub fn parse(line: [u8]) -> Request {
   match words_of(line) {
     ["SPACE"] => :of_owner(:space(none))
     ["SPACE", space] => :of_owner(:space(parse_mib(space)))
+    ["PARTNERS"] => :of_owner(:partners)
+    ["END", name] => :of_owner(:end(parse_name(name)))
+    ["TOLD", name] => :of_owner(:told(parse_name(name)))
+    ["PARDON", name] => :of_owner(:pardon(parse_name(name)))
     ["POLL"] => :of_partner(:poll)
     ["PROPOSE", location, gives, takes] => :of_partner(:propose(parse_location(location), Terms {
       gives: parse_mib(gives),
       takes: parse_mib(takes),
     }))
+    ["ACK"] => :of_partner(:acknowledge)
+    ["LEAVE"] => :of_partner(:leave)
     ["DEPOSIT", id, size] => :of_partner(:deposit(parse_id(id), parse_size(size)))
     ["FETCH", id] => :of_partner(:fetch(parse_id(id)))
     ["WITHDRAW", id] => :of_partner(:withdraw(parse_id(id)))
@@ -49,6 +57,8 @@ fn parse_number(word: Str) -> Int { word.parse_digits(10) else fail Refusal.synt
 
 fn parse_mib(word: Str) -> Mib { Mib.of(parse_number(word)) else fail Refusal.syntax }
 
+fn parse_name(word: Str) -> Name { Name.of(word) else fail Refusal.syntax }
+
 fn parse_location(word: Str) -> Location { Location.of(word) else fail Refusal.syntax }
 
 fn parse_id(word: Str) -> PieceId { PieceId.of(word) else fail Refusal.syntax }
@@ -63,10 +73,4 @@ fn parse_spot(nonce: Str, offset: Str, length: Str) -> Spot {
     offset: Size.of(parse_number(offset)) else fail Refusal.syntax,
     length: spots.Length.of(parse_number(length)) else fail Refusal.syntax,
   }
-}
-
-// A reply of several lines. The first ends with the number that follow it.
-pub fn listing(lines: [Text], fields: [Text] = []) -> Text {
-  first = (["OK"] + fields + ["lines={lines.size}"]).join(" ")
-  ([first] + lines).join("\n") + "\n"
 }

@@ -5,6 +5,9 @@ pub type Refusal =
   | forbidden  // The command is for the owner and a partner sent it, or the other way round.
   | promised   // More space than that is already promised.
   | no_swap    // The member has no swap with this node.
+  | no_notice  // The swap isn't under notice.
+  | ending     // The swap is under notice, so it takes no more pieces.
+  | ended      // The swap's grace period is over.
   | quota      // The member has no room left for that piece.
   | missing    // There's no such piece.
   | range      // The spot goes past the end of the piece.

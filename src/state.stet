@@ -47,7 +47,39 @@ pub State is saved_state.Stored {
     })
 
     tx.guard_rule("no partner stores more than it was promised", within_promises)
+
+    no_backdating = after.swaps.by_partner.all((name, swap) => {
+      received = swap.notice?.received
+      received is none
+        or received == after.hour
+        or received == before.swaps.by_partner.get(name)?.notice?.received
+    })
+
+    tx.guard_rule("a grace period never starts in the past", no_backdating)
+
+    is_withdrawal = after.deposits.withdrawals > before.deposits.withdrawals
+    only_after_grace = after.deposits.rows.all_changes(
+      before.deposits.rows,
+      (key, _, held) => held is not none or is_withdrawal or has_had_full_grace(before, key.0),
+    )
+    tx.guard_rule(
+      "pieces are discarded only after notice and a full grace period",
+      only_after_grace,
+    )
+
+    promises_are_kept = before.swaps.by_partner.all((name, _) => {
+      after.swaps.by_partner.has(name)
+        or (has_had_full_grace(before, name) and after.deposits.rows.count_under(name) == 0)
+    })
+
+    tx.guard_rule("a swap's space is freed only once it has ended and is empty", promises_are_kept)
   }
+}
+
+// **Rule 2.** This is kept apart from `Swap.has_ended`, so that one slip can't change both.
+fn has_had_full_grace(state: State, name: Name) -> Bool {
+  state.swaps.by_partner.get(name)?.notice?.received is some(received)
+    and state.hour - (received + 1) >= 720
 }
 
 pub type Change<T: Any> = pure fn(edit State) -> T fails Refusal allowing clock.Rerunnable
@@ -107,6 +139,8 @@ pub fn State.propose(
   offer: Terms,
   home: Location,
 ) -> offers.Decision {
+  if @swaps.by_partner.get(name)?.notice is not none { return :decline(:ending) }
+
   decision = offers.decide(offer, offers.Facts {
     availability: @availability(name),
     is_new_location: location != home and not @swaps.covers(location, except: name),
@@ -115,7 +149,7 @@ pub fn State.propose(
   })
 
   if decision is :accept {
-    @swaps.agree(name, location, offer)
+    @swaps.agree(name, location, offer, @hour)
 
     // This starts the watch on a partner who has never polled.
     @attendance.put(name, @attendance_of(name))
@@ -132,6 +166,22 @@ pub fn State.deposit(edit self, name: Name, id: PieceId, deposit: Deposit) {
 
 pub fn State.withdraw(edit self, name: Name, id: PieceId) {
   @release_file(@deposits.withdraw(name, id))
+}
+
+// ## Winding down
+
+pub fn State.ended_swaps(self) -> List<Name> {
+  @swaps.by_partner.filter_map((name, swap) => if swap.has_ended(@hour) { name } else { none })
+}
+
+// Discards a batch of what an ended swap has left here. Returns true once the swap is closed.
+pub fn State.clear_out(edit self, name: Name) -> Bool {
+  if not @swaps.get(name).has_ended(@hour) { panic("a swap that has ended can't be pardoned") }
+  for file in @deposits.discard(name, batch_size) { @release_file(file) }
+  if @deposits.rows.count_under(name) > 0 { return false }
+
+  @swaps.close(name)
+  true
 }
 
 // ## Files

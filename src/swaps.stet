@@ -1,14 +1,31 @@
 // The space that the owner has set aside, and the swaps that it's promised to.
 import server/store
 import ./refusal { Refusal }
-import ./units { Location, Mib, Name }
+import ./units { Hour, Location, Mib, Name }
+
+pub const grace_hours = 30 * 24
 
 pub data Terms {
   gives: Mib,  // what the partner holds for the owner
   takes: Mib,  // what this node holds for the partner
 }
 
-pub data Swap { location: Location, terms: Terms }
+pub type Reason = unavailable | owner_asked | partner_asked
+
+// The grace period starts only once the partner has received the notice.
+pub data Notice { reason: Reason, received: Hour? = none }
+
+pub data Swap {
+  location: Location,
+  terms: Terms,
+  began: Hour,  // when it was first agreed, or last pardoned
+  notice: Notice? = none,
+}
+
+// The hour in which the notice was received had already begun, so it isn't part of the period.
+pub fn Swap.last_hour(self) -> Int? { (try @notice?.received) + grace_hours }
+
+pub fn Swap.has_ended(self, now: Hour) -> Bool { @last_hour() is some(last) and now > last }
 
 pub type Swaps { pub readonly set_aside: Mib = 0, pub readonly by_partner: Map<Name, Swap> = Map() }
   // **Rule 1.** Space promised never exceeds the space set aside.
@@ -39,14 +56,46 @@ pub fn Swaps.room_for(self, name: Name) -> Mib {
   @set_aside - @promised() + (@by_partner.get(name)?.terms.takes else 0)
 }
 
-// Whether any other partner is already there.
+// Whether any other partner is there, and is staying.
 pub fn Swaps.covers(self, location: Location, except: Name) -> Bool {
-  @by_partner.any((name, swap) => name != except and swap.location == location)
+  @by_partner.any(
+    (name, swap) => name != except and swap.location == location and swap.notice is none
+  )
 }
 
 // Begins a swap, or gives one new terms.
-pub fn Swaps.agree(edit self, name: Name, location: Location, terms: Terms) {
+pub fn Swaps.agree(edit self, name: Name, location: Location, terms: Terms, now: Hour) {
   require terms.takes <= @room_for(name)
 
-  @by_partner[name] = Swap { location, terms }
+  earlier = @by_partner.get(name) else Swap { location, terms, began: now }
+  @by_partner[name] = Swap { ..earlier, location, terms }
 }
+
+// ## Winding down
+
+// If there's a notice already, only its reason changes.
+pub fn Swaps.give_notice(edit self, name: Name, reason: Reason) {
+  swap = @get(name)
+  @by_partner[name] = Swap { ..swap, notice: Notice { reason, received: swap.notice?.received } }
+}
+
+// Starts the grace period, unless it has started already.
+pub fn Swaps.receive_notice(edit self, name: Name, now: Hour) {
+  swap = @get(name)
+  notice = swap.notice else fail Refusal.no_notice
+  @by_partner[name] = Swap {
+    ..swap,
+    notice: Notice { ..notice, received: notice.received else now },
+  }
+}
+
+// Takes a notice back, and gives the partner a fresh start.
+pub fn Swaps.pardon(edit self, name: Name, now: Hour) {
+  swap = @get(name)
+  if swap.notice is none { fail Refusal.no_notice }
+  if swap.has_ended(now) { fail Refusal.ended }
+  @by_partner[name] = Swap { location: swap.location, terms: swap.terms, began: now }
+}
+
+// Frees the space of a swap that has ended.
+pub fn Swaps.close(edit self, name: Name) { @by_partner.retain((partner, _) => partner != name) }

@@ -1,0 +1,51 @@
+// These tests break each rule in `State.rules` on purpose, which the commands never do.
+
+const piece: PieceId = "a".repeat(64)
+const file: FileId = "f".repeat(32)
+
+// Ana has a deposit, and received notice in hour 10.
+fn state_at(hour: Hour) -> State {
+  var state = State { hour }
+  state.swaps.set_space(10)
+  state.swaps.agree("ana", "salta", Terms { gives: 1, takes: 1 }, 0)
+  state.deposit("ana", piece, Deposit { size: 5, file })
+  state.swaps.give_notice("ana", :owner_asked)
+  state.swaps.receive_notice("ana", 10)
+  state
+}
+
+fn is_allowed(hour: Hour, make_edit: fn(edit State) fails Refusal) -> Bool {
+  before = state_at(hour)
+  var after = copy before, tx = saved_state.fake_tx("", Moment.epoch())
+  make_edit(edit after)
+  saved_state.run_rules(before, after, edit tx)
+  tx.broken_rule is none
+}
+
+test "pieces can't be discarded an hour early, but their partner can withdraw them" {
+  expect not is_allowed(730, state => { _ = state.deposits.discard("ana", 1) })
+  expect is_allowed(731, state => { _ = state.deposits.discard("ana", 1) })
+  expect is_allowed(11, state => state.withdraw("ana", piece))
+}
+
+test "a grace period can't be cut short by backdating it or by skipping hours" {
+  expect not is_allowed(20, state => { state.hour += 2 })
+  expect not is_allowed(20, state => {
+    state.swaps.pardon("ana", 20)
+    state.swaps.give_notice("ana", :owner_asked)
+    state.swaps.receive_notice("ana", 9)
+  })
+}
+
+test "a swap can't be closed or shrunk from under its pieces" {
+  expect not is_allowed(731, state => state.swaps.close("ana"))
+  expect not is_allowed(
+    20,
+    state => state.swaps.agree("ana", "salta", Terms { gives: 1, takes: 0 }, 20),
+  )
+  expect is_allowed(731, state => { _ = state.clear_out("ana") })
+}
+
+test "a piece's file can't be marked for deletion" {
+  expect not is_allowed(20, state => state.release_file(file))
+}
