@@ -1,10 +1,13 @@
 // Carries out the owner's requests.
 import server/listener { Connection }
+import ./node { Node }
+import ./originals
 import ./protocol { OwnerRequest }
 import ./replies { confirm }
 import ./state { change, database }
+import ./transfers
 
-pub fn serve(edit connection: Connection, request: OwnerRequest) {
+pub fn serve(edit connection: Connection, node: Node, request: OwnerRequest) {
   match request {
     :space(wanted) => {
       if wanted is some(space) { change(state => state.swaps.set_space(space)) }
@@ -15,5 +18,10 @@ pub fn serve(edit connection: Connection, request: OwnerRequest) {
     :end(name) => confirm(edit connection, state => state.swaps.give_notice(name, :owner_asked))
     :told(name) => confirm(edit connection, state => state.swaps.receive_notice(name, state.hour))
     :pardon(name) => confirm(edit connection, state => state.swaps.pardon(name, state.hour))
+    :add(id, size) =>
+      transfers.receive(edit connection, id, size, bytes => originals.add(node, id, bytes))
+    :get(id) => transfers.send(edit connection, () => originals.load(node, id))
+    :forget(id) => confirm(edit connection, state => state.forget_piece(id))
+    :pieces(after) => connection.send(replies.pieces(database.state(), after))
   }
 }

@@ -6,7 +6,16 @@ import ./units { Location, Mib, Name, Nonce, PieceId, PieceSize }
 
 pub type Request = of_owner(OwnerRequest) | of_partner(PartnerRequest)
 
-pub type OwnerRequest = space(Mib?) | partners | end(Name) | told(Name) | pardon(Name)
+pub type OwnerRequest =
+  | space(Mib?)
+  | partners
+  | end(Name)
+  | told(Name)
+  | pardon(Name)
+  | add(PieceId, PieceSize)
+  | get(PieceId)
+  | forget(PieceId)
+  | pieces(after: PieceId?)
 
 pub type PartnerRequest =
   | poll
@@ -33,6 +42,11 @@ pub fn parse(line: [u8]) -> Request {
     ["END", name] => :of_owner(:end(parse_name(name)))
     ["TOLD", name] => :of_owner(:told(parse_name(name)))
     ["PARDON", name] => :of_owner(:pardon(parse_name(name)))
+    ["ADD", id, size] => :of_owner(:add(parse_id(id), parse_size(size)))
+    ["GET", id] => :of_owner(:get(parse_id(id)))
+    ["FORGET", id] => :of_owner(:forget(parse_id(id)))
+    ["PIECES"] => :of_owner(:pieces(none))
+    ["PIECES", after] => :of_owner(:pieces(parse_id(after)))
     ["POLL"] => :of_partner(:poll)
     ["PROPOSE", location, gives, takes] => :of_partner(:propose(parse_location(location), Terms {
       gives: parse_mib(gives),

@@ -1,7 +1,7 @@
 // The wording of replies.
 import server/listener { Connection }
 import ./state { Change, State, change }
-import ./units { Name }
+import ./units { Name, PieceId }
 
 // Makes a change, and says OK once it's on disk.
 pub fn confirm(edit connection: Connection, apply: Change<()>) {
@@ -35,4 +35,8 @@ pub fn standing(state: State, name: Name) -> List<Text> {
 
 pub fn partners(state: State) -> Text {
   listing(state.swaps.by_partner.map((name, _) => "{name} {standing(state, name).join(" ")}"))
+}
+
+pub fn pieces(state: State, after: PieceId?) -> Text {
+  listing(state.pieces.page(after).map(((id, piece)) => "{id} {piece.size}"))
 }

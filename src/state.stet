@@ -7,9 +7,10 @@ import server/store
 import ./attendance { Attendance }
 import ./deposits { Deposit, Deposits }
 import ./offers
+import ./pieces { Pieces }
 import ./refusal { Refusal }
 import ./swaps { Swaps, Terms }
-import ./units { FileId, Hour, Location, Name, Percent, PieceId, bytes_in, mib_for }
+import ./units { FileId, Hour, Location, Name, Percent, PieceId, PieceSize, bytes_in, mib_for }
 
 // The most rows that background work edits in one change, since other changes wait for it.
 const batch_size = 1000
@@ -22,6 +23,7 @@ pub type State {
   pub swaps: Swaps = Swaps(),
   attendance: store.Table<Name, Attendance> = store.Table(),
   pub readonly deposits: Deposits = Deposits(),
+  pub pieces: Pieces = Pieces(),
   loose_files: store.Table<FileId, LooseFile> = store.Table(),
 }
 
@@ -168,6 +170,14 @@ pub fn State.withdraw(edit self, name: Name, id: PieceId) {
   @release_file(@deposits.withdraw(name, id))
 }
 
+// ## The owner's pieces
+
+pub fn State.add_piece(edit self, id: PieceId, size: PieceSize, file: FileId) {
+  if @pieces.put(id, size, file) is some(replaced) { @release_file(replaced) }
+}
+
+pub fn State.forget_piece(edit self, id: PieceId) { @release_file(@pieces.forget(id)) }
+
 // ## Winding down
 
 pub fn State.ended_swaps(self) -> List<Name> {
@@ -186,7 +196,9 @@ pub fn State.clear_out(edit self, name: Name) -> Bool {
 
 // ## Files
 
-fn State.holds_file(self, file: FileId) -> Bool { @deposits.rows.count_by(it => it.file, file) > 0 }
+fn State.holds_file(self, file: FileId) -> Bool {
+  @deposits.rows.count_by(it => it.file, file) > 0 or @pieces.rows.count_by(it => it.file, file) > 0
+}
 
 pub fn State.begin_file(edit self, file: FileId) {
   @loose_files.insert(file, :being_written(@hour))

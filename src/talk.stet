@@ -69,7 +69,7 @@ fn identify(connection: Connection, token: Str) -> Caller {
 
 fn serve(edit connection: Connection, node: Node, caller: Caller, request: protocol.Request) {
   match (caller, request) {
-    (:owner, :of_owner(asked)) => owner.serve(edit connection, asked)
+    (:owner, :of_owner(asked)) => owner.serve(edit connection, node, asked)
     (:partner(name), :of_partner(asked)) => partner.serve(edit connection, node, name, asked)
     (:owner, :of_partner(_)) | (:partner(_), :of_owner(_)) => fail Refusal.forbidden
   }
