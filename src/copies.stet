@@ -1,0 +1,106 @@
+// One partner's copy of one of the owner's pieces, and how its spot checks have gone.
+import codec
+import server/store
+import ./spots { Spot }
+import ./units { Hour, Nonce, PieceSize }
+
+pub const hours_between_checks = 48
+pub const hours_to_answer = 72
+
+pub type Stage =
+  | assigned  // The partner has to collect the piece.
+  | sent      // It has collected it, and hasn't passed a check since.
+  | held
+
+pub type Failure =
+  | wrong   // The answer was wrong.
+  | missed  // No answer came in time.
+  | lost    // The partner had to collect the piece again.
+
+// The result of the latest spot check.
+pub type Verdict = unchecked | passed(Hour) | failed(Failure)
+
+// A copy always has its next check ready, which stays secret until it opens.
+pub data SpotCheck { opens: Hour, nonce: Nonce, draw: Size }
+
+fn new_check(opens: Hour) -> SpotCheck {
+  claim result.opens == opens
+
+  SpotCheck { opens, nonce: codec.hex(Random.bytes(16)), draw: Random.below(1 << 40) }
+}
+
+// Each block of the piece is equally likely to be asked for.
+pub fn SpotCheck.spot(self, size: PieceSize) -> Spot {
+  claim result.offset + result.length <= size
+
+  offset = @draw % size.ceil_div(spots.max_length) * spots.max_length
+  Spot { nonce: @nonce, offset, length: min(size - offset, spots.max_length) }
+}
+
+pub type RemoteCopy {
+  pub readonly stage: Stage,
+  pub readonly verdict: Verdict,
+  pub readonly next_check: SpotCheck,
+}
+  // Nothing but a right answer can make a copy look good.
+  claim every method except [judge] { @verdict is :failed(_) or @verdict == old @verdict }
+
+pub RemoteCopy is store.Row
+
+pub fn RemoteCopy.new(now: Hour) -> RemoteCopy {
+  claim result.verdict is :unchecked
+
+  RemoteCopy { stage: :assigned, verdict: :unchecked, next_check: new_check(now) }
+}
+
+pub fn RemoteCopy.is_check_open(self, now: Hour) -> Bool { @next_check.opens <= now }
+
+pub fn RemoteCopy.is_overdue(self, now: Hour) -> Bool { now >= @next_check.opens + hours_to_answer }
+
+// Records that the piece is being sent. A partner who needs it again can't have kept it, and could
+// otherwise pass every check by downloading the piece first. Returns true in that case.
+pub fn RemoteCopy.hand_out(edit self, now: Hour) -> Bool {
+  claim result == (old @stage is :held)
+  claim if result { @verdict is :failed(:lost) }
+
+  // Collecting over and over doesn't put a deadline off.
+  claim result or @next_check == old @next_check
+
+  was_held = @stage is :held
+  if was_held {
+    @verdict = :failed(:lost)
+    @next_check = new_check(now)
+  }
+
+  @stage = :sent
+  was_held
+}
+
+pub fn RemoteCopy.judge(edit self, is_right: Bool, now: Hour) {
+  claim if is_right { @verdict == :passed(now) } else { @verdict is :failed(:wrong) }
+
+  if is_right {
+    @verdict = :passed(now)
+    @stage = :held
+    @next_check = new_check(now + hours_between_checks)
+  } else {
+    // The partner has to start again, so that it can't keep trying until it meets a block it has.
+    @verdict = :failed(:wrong)
+    @stage = :assigned
+    @next_check = new_check(now)
+  }
+}
+
+// A partner who was away can answer the new check when it's back, without collecting again.
+pub fn RemoteCopy.miss(edit self, now: Hour) {
+  claim @verdict is :failed(:missed)
+
+  @verdict = :failed(:missed)
+  @next_check = new_check(now)
+}
+
+// Whether this copy counts toward the owner's protection. A pass lapses by itself when the next
+// answer is overdue, even if that hasn't been recorded.
+pub fn RemoteCopy.counts(self, now: Hour) -> Bool {
+  @verdict is :passed(hour) and now < hour + hours_between_checks + hours_to_answer
+}
