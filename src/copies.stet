@@ -55,7 +55,9 @@ pub fn RemoteCopy.new(now: Hour) -> RemoteCopy {
 
 pub fn RemoteCopy.is_check_open(self, now: Hour) -> Bool { @next_check.opens <= now }
 
-pub fn RemoteCopy.is_overdue(self, now: Hour) -> Bool { now >= @next_check.opens + hours_to_answer }
+pub fn RemoteCopy.is_asked(self, nonce: Nonce, now: Hour) -> Bool {
+  @stage is not :assigned and @is_check_open(now) and @next_check.nonce == nonce
+}
 
 // Records that the piece is being sent. A partner who needs it again can't have kept it, and could
 // otherwise pass every check by downloading the piece first. Returns true in that case.

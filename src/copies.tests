@@ -17,8 +17,8 @@ test "a copy counts only once it has passed a check" {
 test "the next check opens after two days, and the pass lapses three days later" {
   remote = passed_at(10)
   expect not remote.is_check_open(57) and remote.is_check_open(58)
-  expect remote.counts(129) and not remote.is_overdue(129)
-  expect not remote.counts(130) and remote.is_overdue(130)
+  expect remote.counts(129)
+  expect not remote.counts(130)
 }
 
 test "each kind of failure stops a copy from counting, and changes the question" {

@@ -1,6 +1,7 @@
 // The owner's pieces and their copies, on the whole node.
+import tasks
 import server/scenarios { power_loss, start }
-import ./scene { ask, make_swaps, piece_files, upload, with_node }
+import ./scene { ask, make_swaps, pass_hours, piece_files, tasks_of, upload, with_node }
 import ./units { id_of }
 
 with scenarios
@@ -31,5 +32,62 @@ test "the owner and a partner who store the same bytes don't share them" {
     expect ask("owner", "FORGET {work}") == "OK"
     expect ask("owner", "GET {work}") == "ERR missing"
     expect ask("ana", "FETCH {work}") == "OK 4\nwork"
+  })
+}
+
+test "a partner can collect only what's entrusted to it" {
+  with_node(() => {
+    make_swaps(["ana", "beto"])
+    expect upload("owner", "ADD", "work") == "OK"
+    expect tasks_of("ana") == ["collect {work} 4"]
+    expect tasks_of("dani") == []
+    expect ask("ana", "COLLECT {work}") == "OK 4\nwork"
+    for name in ["beto", "dani"] { expect ask(name, "COLLECT {work}") == "ERR missing" }
+  })
+}
+
+test "when four partners poll at once, a piece goes to three" {
+  with_node(() => {
+    members = ["ana", "beto", "caro", "dani"]
+    make_swaps(members)
+    expect upload("owner", "ADD", "work") == "OK"
+    counts = simulate(only: [], () => tasks.map(members, name => tasks_of(name).size))
+    expect counts.sorted() == [0, 1, 1, 1]
+  })
+}
+
+test "a partner is told to release a forgotten piece until it confirms" {
+  with_node(() => {
+    make_swaps(["ana"])
+    expect upload("owner", "ADD", "work") == "OK"
+    _ = tasks_of("ana")
+    expect ask("owner", "FORGET {work}") == "OK"
+    for _ in 0..2 { expect tasks_of("ana") == ["release {work}"] }
+    expect ask("ana", "RELEASED {work}") == "OK"
+    expect tasks_of("ana") == []
+  })
+}
+
+test "a piece that's entrusted again is no longer released" {
+  with_node(() => {
+    make_swaps(["ana"])
+    expect upload("owner", "ADD", "work") == "OK"
+    _ = tasks_of("ana")
+    expect ask("owner", "FORGET {work}") == "OK"
+    expect upload("owner", "ADD", "work") == "OK"
+    expect tasks_of("ana") == ["collect {work} 4"]
+  })
+}
+
+test "a swap that has ended leaves no copies behind" {
+  with_node(() => {
+    make_swaps(["ana"])
+    for piece in ["work", "old"] { expect upload("owner", "ADD", piece) == "OK" }
+    expect tasks_of("ana").size == 2
+    expect ask("owner", "FORGET {id_of("old")}") == "OK"
+    expect ask("ana", "LEAVE") == "OK"
+    pass_hours(721)
+    expect ask("ana", "POLL").ends_with("swap=none lines=0")
+    expect ask("ana", "COLLECT {work}") == "ERR missing"
   })
 }

@@ -15,6 +15,10 @@ pub fn run() {
 fn tick() {
   change(state => state.begin_next_hour())
 
+  for name in database.state().swaps.by_partner.keys() {
+    while not change(state => state.expire_checks(name)) {}
+  }
+
   for name in database.state().ended_swaps() {
     while not change(state => state.clear_out(name)) {}
     Log.line("the swap with {name} has ended, and its pieces were discarded")

@@ -2,6 +2,7 @@
 import server/listener { Connection }
 import ./deposits { Deposit }
 import ./node { Node }
+import ./originals
 import ./protocol { PartnerRequest }
 import ./refusal { Refusal }
 import ./replies { confirm }
@@ -15,7 +16,8 @@ pub fn serve(edit connection: Connection, node: Node, name: Name, request: Partn
   match request {
     :poll => connection.send(change(state => {
       state.mark_seen(name)
-      replies.listing([], fields: replies.standing(state, name))
+      state.place_pieces(name, node.home)
+      replies.tasks_for(state, name)
     }))
     :propose(location, offer) => {
       connection.send(match change(state => state.propose(name, location, offer, node.home)) {
@@ -38,6 +40,12 @@ pub fn serve(edit connection: Connection, node: Node, name: Name, request: Partn
       connection.send(replies.listing(page.map(((key, held)) => "{key.1} {held.size}")))
     }
     :prove_spot(id, spot) => connection.send("OK {prove_spot(node, name, id, spot)}\n")
+    :collect(id) => transfers.send(edit connection, () => originals.hand_out(node, name, id))
+    :answer(id, nonce, digest) => {
+      has_passed = originals.judge(node, name, id, nonce, digest)
+      connection.send(if has_passed { "OK passed\n" } else { "OK failed\n" })
+    }
+    :released(id) => confirm(edit connection, state => state.pieces.confirm_release(name, id))
   }
 }
 

@@ -2,7 +2,7 @@
 import ./refusal { Refusal }
 import ./spots { Spot }
 import ./swaps { Terms }
-import ./units { Location, Mib, Name, Nonce, PieceId, PieceSize }
+import ./units { Digest, Location, Mib, Name, Nonce, PieceId, PieceSize }
 
 pub type Request = of_owner(OwnerRequest) | of_partner(PartnerRequest)
 
@@ -27,6 +27,9 @@ pub type PartnerRequest =
   | withdraw(PieceId)
   | list(after: PieceId?)
   | prove_spot(PieceId, Spot)
+  | collect(PieceId)
+  | answer(PieceId, Nonce, Digest)
+  | released(PieceId)
 
 // Returns the token from a connection's first line.
 pub fn parse_hello(line: [u8]) -> Text {
@@ -42,11 +45,11 @@ pub fn parse(line: [u8]) -> Request {
     ["END", name] => :of_owner(:end(parse_name(name)))
     ["TOLD", name] => :of_owner(:told(parse_name(name)))
     ["PARDON", name] => :of_owner(:pardon(parse_name(name)))
-    ["ADD", id, size] => :of_owner(:add(parse_id(id), parse_size(size)))
-    ["GET", id] => :of_owner(:get(parse_id(id)))
-    ["FORGET", id] => :of_owner(:forget(parse_id(id)))
+    ["ADD", id, size] => :of_owner(:add(parse_digest(id), parse_size(size)))
+    ["GET", id] => :of_owner(:get(parse_digest(id)))
+    ["FORGET", id] => :of_owner(:forget(parse_digest(id)))
     ["PIECES"] => :of_owner(:pieces(none))
-    ["PIECES", after] => :of_owner(:pieces(parse_id(after)))
+    ["PIECES", after] => :of_owner(:pieces(parse_digest(after)))
     ["POLL"] => :of_partner(:poll)
     ["PROPOSE", location, gives, takes] => :of_partner(:propose(parse_location(location), Terms {
       gives: parse_mib(gives),
@@ -54,13 +57,17 @@ pub fn parse(line: [u8]) -> Request {
     }))
     ["ACK"] => :of_partner(:acknowledge)
     ["LEAVE"] => :of_partner(:leave)
-    ["DEPOSIT", id, size] => :of_partner(:deposit(parse_id(id), parse_size(size)))
-    ["FETCH", id] => :of_partner(:fetch(parse_id(id)))
-    ["WITHDRAW", id] => :of_partner(:withdraw(parse_id(id)))
+    ["DEPOSIT", id, size] => :of_partner(:deposit(parse_digest(id), parse_size(size)))
+    ["FETCH", id] => :of_partner(:fetch(parse_digest(id)))
+    ["WITHDRAW", id] => :of_partner(:withdraw(parse_digest(id)))
     ["LIST"] => :of_partner(:list(none))
-    ["LIST", after] => :of_partner(:list(parse_id(after)))
+    ["LIST", after] => :of_partner(:list(parse_digest(after)))
     ["PROVE", id, nonce, offset, length] =>
-      :of_partner(:prove_spot(parse_id(id), parse_spot(nonce, offset, length)))
+      :of_partner(:prove_spot(parse_digest(id), parse_spot(nonce, offset, length)))
+    ["COLLECT", id] => :of_partner(:collect(parse_digest(id)))
+    ["ANSWER", id, nonce, digest] =>
+      :of_partner(:answer(parse_digest(id), parse_nonce(nonce), parse_digest(digest)))
+    ["RELEASED", id] => :of_partner(:released(parse_digest(id)))
     else => fail Refusal.syntax
   }
 }
@@ -75,7 +82,7 @@ fn parse_name(word: Str) -> Name { Name.of(word) else fail Refusal.syntax }
 
 fn parse_location(word: Str) -> Location { Location.of(word) else fail Refusal.syntax }
 
-fn parse_id(word: Str) -> PieceId { PieceId.of(word) else fail Refusal.syntax }
+fn parse_digest(word: Str) -> Digest { Digest.of(word) else fail Refusal.syntax }
 
 fn parse_size(word: Str) -> PieceSize { PieceSize.of(parse_number(word)) else fail Refusal.syntax }
 

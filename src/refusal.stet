@@ -11,6 +11,7 @@ pub type Refusal =
   | quota      // The member has no room left for that piece.
   | missing    // There's no such piece.
   | range      // The spot goes past the end of the piece.
+  | no_check   // No check with that nonce is open. It may have been answered already.
   | mismatch   // The bytes don't have the id that was given.
   | damaged    // This node's copy of the piece can't be read, or has changed.
   | full       // This node's disk or memory is full.

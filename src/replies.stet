@@ -1,7 +1,8 @@
 // The wording of replies.
 import server/listener { Connection }
+import ./copies { Verdict }
 import ./state { Change, State, change }
-import ./units { Name, PieceId }
+import ./units { Name, PieceId, page_size }
 
 // Makes a change, and says OK once it's on disk.
 pub fn confirm(edit connection: Connection, apply: Change<()>) {
@@ -24,6 +25,7 @@ pub fn standing(state: State, name: Name) -> List<Text> {
     "gives={swap.terms.gives}",
     "takes={swap.terms.takes}",
     "deposited={state.deposits.bytes_used_by(name)}",
+    "entrusted={state.pieces.bytes_entrusted_to(name)}",
   ])
 
   notice = swap.notice else return fields + ["swap=active"]
@@ -33,10 +35,38 @@ pub fn standing(state: State, name: Name) -> List<Text> {
   fields + ["swap=grace", "hours_left={last_hour - state.hour}"]
 }
 
+// The reply to a poll: the member's standing, and a line for each thing that it should do.
+pub fn tasks_for(state: State, name: Name) -> Text {
+  var lines = state.pieces.releases_for(name).map(id => "release {id}")
+  for id in state.pieces.checks_open_by(name, state.hour, page_size) {
+    size = state.pieces.get(id).size
+    remote = state.pieces.copy_at(id, name)
+    if remote.stage is :assigned {
+      lines.push("collect {id} {size}")
+    } else {
+      spot = remote.next_check.spot(size)
+      lines.push("check {id} {spot.nonce} {spot.offset} {spot.length}")
+    }
+  }
+
+  listing(lines, fields: standing(state, name))
+}
+
 pub fn partners(state: State) -> Text {
   listing(state.swaps.by_partner.map((name, _) => "{name} {standing(state, name).join(" ")}"))
 }
 
 pub fn pieces(state: State, after: PieceId?) -> Text {
-  listing(state.pieces.page(after).map(((id, piece)) => "{id} {piece.size}"))
+  listing(state.pieces.page(after).map(((id, piece)) => {
+    verdicts = piece.copies.map((name, remote) => "{name}:{verdict_name(remote.verdict)}")
+    (["{id} {piece.size}"] + verdicts).join(" ")
+  }))
+}
+
+fn verdict_name(verdict: Verdict) -> Text {
+  match verdict {
+    :unchecked => "unchecked"
+    :passed(_) => "passed"
+    :failed(failure) => failure.name
+  }
 }

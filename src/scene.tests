@@ -42,7 +42,7 @@ pub fn ask(member: Str, request: Str, body: Str = "") -> Text {
 pub fn pass_hours(count: Int, polling: [Str] = []) {
   for _ in 0..count {
     for member in polling { expect ask(member, "POLL").starts_with("OK") }
-    wait(1h, jumps: 1)
+    wait(1h + 200ms, jumps: 1)  // The node's next hour starts only when its upkeep is done.
   }
 }
 
@@ -67,5 +67,34 @@ pub fn piece_files() -> List<Text> {
 pub fn damage_piece_files() {
   for path in piece_files() {
     main_host().edit_disk(disk => { disk.files[path][0] ^= 1 })
+  }
+}
+
+// Polls, and returns the lines that say what to do.
+pub fn tasks_of(member: Str) -> List<Text> {
+  ask(member, "POLL").lines()[1..].map(line => Text(line))
+}
+
+// Returns the request that answers a "check" line from these bytes.
+pub fn answer_to(task: Str, piece: Str) -> Text {
+  ["check", id, nonce, offset, length] = task.words().list() else panic("{task} isn't a check")
+  start = offset.to_int() else panic("the offset is a number")
+  end = start + (length.to_int() else panic("the length is a number"))
+  "ANSWER {id} {nonce} {id_of("{nonce}{piece[start..end]}")}"
+}
+
+// Does all that an honest partner is asked to, if the owner has these pieces.
+pub fn do_tasks(member: Str, pieces: [Str]) {
+  loop {
+    tasks = tasks_of(member)
+    if tasks.is_empty() { return }
+    for task in tasks {
+      piece = pieces.first_where(each => task.contains(id_of(each))) else panic("unknown: {task}")
+      if task.starts_with("collect") {
+        expect ask(member, "COLLECT {id_of(piece)}") == "OK {piece.size}\n{piece}"
+      } else {
+        expect ask(member, answer_to(task, piece)) == "OK passed"
+      }
+    }
   }
 }

@@ -5,12 +5,16 @@ import server/rules
 import server/saved_state
 import server/store
 import ./attendance { Attendance }
+import ./copies { hours_to_answer }
 import ./deposits { Deposit, Deposits }
 import ./offers
 import ./pieces { Pieces }
+import ./placement
 import ./refusal { Refusal }
 import ./swaps { Swaps, Terms }
-import ./units { FileId, Hour, Location, Name, Percent, PieceId, PieceSize, bytes_in, mib_for }
+import ./units {
+  FileId, Hour, Location, Name, Nonce, Percent, PieceId, PieceSize, bytes_in, mib_for,
+}
 
 // The most rows that background work edits in one change, since other changes wait for it.
 const batch_size = 1000
@@ -49,6 +53,12 @@ pub State is saved_state.Stored {
     })
 
     tx.guard_rule("no partner stores more than it was promised", within_promises)
+
+    within_offers = after.swaps.by_partner.all((name, swap) => {
+      after.pieces.bytes_entrusted_to(name) <= bytes_in(swap.terms.gives)
+    })
+
+    tx.guard_rule("no partner is asked to hold more than it offered", within_offers)
 
     no_backdating = after.swaps.by_partner.all((name, swap) => {
       received = swap.notice?.received
@@ -146,7 +156,10 @@ pub fn State.propose(
   decision = offers.decide(offer, offers.Facts {
     availability: @availability(name),
     is_new_location: location != home and not @swaps.covers(location, except: name),
-    in_use: Terms { gives: 0, takes: mib_for(@deposits.bytes_used_by(name)) },
+    in_use: Terms {
+      gives: mib_for(@pieces.bytes_entrusted_to(name)),
+      takes: mib_for(@deposits.bytes_used_by(name)),
+    },
     room: @swaps.room_for(name),
   })
 
@@ -178,6 +191,37 @@ pub fn State.add_piece(edit self, id: PieceId, size: PieceSize, file: FileId) {
 
 pub fn State.forget_piece(edit self, id: PieceId) { @release_file(@pieces.forget(id)) }
 
+// A partner is given more pieces once it has dealt with those that it has.
+pub fn State.place_pieces(edit self, name: Name, home: Location) {
+  if not @swaps.by_partner.has(name) { return }
+  if not @pieces.checks_open_by(name, @hour, 1).is_empty() { return }
+
+  for id in placement.choose(@pieces, @swaps, name, home) { @pieces.entrust(id, name, @hour) }
+}
+
+pub fn State.hand_out(edit self, name: Name, id: PieceId) {
+  now = @hour
+  _ = @pieces.update_copy(id, name, remote => remote.hand_out(now))
+}
+
+// A check is judged once, so of several answers only the first counts.
+pub fn State.judge_answer(edit self, name: Name, id: PieceId, nonce: Nonce, is_right: Bool) {
+  now = @hour
+  @pieces.update_copy(id, name, remote => {
+    if not remote.is_asked(nonce, now) { fail Refusal.no_check }
+    remote.judge(is_right, now)
+  })
+}
+
+// Fails a batch of a partner's overdue checks. Returns true if none are left.
+pub fn State.expire_checks(edit self, name: Name) -> Bool {
+  now = @hour
+  opened = Hour.of(now - hours_to_answer) else return true
+  overdue = @pieces.checks_open_by(name, opened, batch_size)
+  for id in overdue { @pieces.update_copy(id, name, remote => remote.miss(now)) }
+  overdue.size < batch_size
+}
+
 // ## Winding down
 
 pub fn State.ended_swaps(self) -> List<Name> {
@@ -188,7 +232,8 @@ pub fn State.ended_swaps(self) -> List<Name> {
 pub fn State.clear_out(edit self, name: Name) -> Bool {
   if not @swaps.get(name).has_ended(@hour) { panic("a swap that has ended can't be pardoned") }
   for file in @deposits.discard(name, batch_size) { @release_file(file) }
-  if @deposits.rows.count_under(name) > 0 { return false }
+  has_no_copies = @pieces.forget_partner(name, batch_size)
+  if not has_no_copies or @deposits.rows.count_under(name) > 0 { return false }
 
   @swaps.close(name)
   true

@@ -47,7 +47,7 @@ test "a notice that reached nobody starts no grace period, until the owner passe
     expect ask("owner", "TOLD ana") == "OK"
     expect ask("owner", "PARTNERS") == """
       OK lines=1
-      ana availability=0 location=ana-town gives=1 takes=1 deposited=4096 reason=owner_asked swap=grace hours_left=720
+      ana availability=0 location=ana-town gives=1 takes=1 deposited=4096 entrusted=0 reason=owner_asked swap=grace hours_left=720
       """
   })
 }

@@ -1,0 +1,102 @@
+// Spot checks on the owner's pieces, on the whole node.
+import tasks
+import server/scenarios { day, kill, power_loss, start, wait }
+import ./scene { answer_to, ask, do_tasks, make_swaps, pass_hours, tasks_of, upload, with_node }
+import ./units { id_of }
+
+with scenarios
+
+const work = id_of("work")
+
+// Ana has passed a check on the owner's one piece, and the next has just opened.
+fn with_open_check(scene: fn(Str)) {
+  with_node(() => {
+    make_swaps(["ana"])
+    expect upload("owner", "ADD", "work") == "OK"
+    do_tasks("ana", ["work"])
+    pass_hours(47)
+    expect tasks_of("ana") == []
+    pass_hours(1)
+    [task] = tasks_of("ana") else panic("one check is open")
+    scene(task)
+  })
+}
+
+fn verdict() -> Text {
+  ask("owner", "PIECES").cut_last(':').1 else panic("there's a copy")
+}
+
+test "a check can be answered once, and only by the partner who was asked" {
+  with_open_check(task => {
+    expect ask("beto", answer_to(task, "work")) == "ERR missing"
+    expect ask("ana", answer_to(task, "work")) == "OK passed"
+    expect ask("ana", answer_to(task, "junk")) == "ERR no_check"
+    expect verdict() == "passed"
+  })
+}
+
+test "after a wrong answer, the partner has to collect the piece and pass a new check" {
+  with_open_check(task => {
+    expect ask("ana", answer_to(task, "junk")) == "OK failed"
+    power_loss()
+    start([])
+    expect verdict() == "wrong"
+    expect ask("ana", answer_to(task, "work")) == "ERR no_check"
+    expect tasks_of("ana") == ["collect {work} 4"]
+    expect ask("ana", "COLLECT {work}") == "OK 4\nwork"
+    expect verdict() == "wrong"
+    do_tasks("ana", ["work"])
+    expect verdict() == "passed"
+  })
+}
+
+test "a partner can't pass a check by collecting the piece again" {
+  with_open_check(task => {
+    expect ask("ana", "COLLECT {work}") == "OK 4\nwork"
+    expect ask("ana", answer_to(task, "work")) == "ERR no_check"
+    expect verdict() == "lost"
+  })
+}
+
+test "a check fails after three days without an answer, and a new one can be answered at once" {
+  with_open_check(_ => {
+    kill()
+    wait(day * 30)
+    start([])
+    pass_hours(71)
+    expect verdict() == "passed"
+    pass_hours(1)
+    expect verdict() == "missed"
+    expect ask("ana", answer_to(tasks_of("ana")[0], "work")) == "OK passed"
+  })
+}
+
+test "of several guesses at once, only one is judged" {
+  with_open_check(task => {
+    replies = simulate(
+      only: [],
+      () => tasks.map(["work", "junk"], guess => ask("ana", answer_to(task, guess))),
+    )
+    expect (replies == ["OK passed", "ERR no_check"] and verdict() == "passed")
+      or (replies == ["ERR no_check", "OK failed"] and verdict() == "wrong")
+  })
+}
+
+test "checks on a large piece ask about different parts of it" {
+  with_node(() => {
+    make_swaps(["ana"])
+    piece = List.filled_by(40_000, i => i.zero_pad(5)).join("")
+    expect upload("owner", "ADD", piece) == "OK"
+    do_tasks("ana", [piece])
+
+    var offsets = Set<Text>()
+    for _ in 0..12 {
+      pass_hours(48)
+      task = copy tasks_of("ana")[0]
+      offsets.add(task.words().list()[3])
+      expect ask("ana", answer_to(task, piece)) == "OK passed"
+    }
+
+    expect offsets.size > 1
+  })
+}
