@@ -100,3 +100,50 @@ test "checks on a large piece ask about different parts of it" {
     expect offsets.size > 1
   })
 }
+
+test "a piece is protected by three copies that passed, and no longer once one fails" {
+  with_node(() => {
+    make_swaps(["ana", "beto", "caro", "dani"])
+    expect upload("owner", "ADD", "work") == "OK"
+    _ = tasks_of("ana")
+    expect ask("ana", "COLLECT {work}") == "OK 4\nwork"
+    expect ask("owner", "REPORT") == "OK protected=0 weak=0 unprotected=1"
+
+    for name in ["ana", "beto"] { do_tasks(name, ["work"]) }
+    expect ask("owner", "REPORT") == "OK protected=0 weak=1 unprotected=0"
+    do_tasks("caro", ["work"])
+    expect ask("owner", "REPORT") == "OK protected=1 weak=0 unprotected=0"
+
+    pass_hours(48)
+    expect ask("beto", answer_to(tasks_of("beto")[0], "junk")) == "OK failed"
+    expect ask("owner", "REPORT") == "OK protected=0 weak=1 unprotected=0"
+    expect ask("owner", "PIECES")
+      == "OK lines=1\n{work} 4 weak copies=2 locations=2 ana:passed beto:wrong caro:passed"
+
+    do_tasks("dani", ["work"])
+    expect ask("owner", "REPORT") == "OK protected=1 weak=0 unprotected=0"
+  })
+}
+
+test "three copies in one place away from home are weak" {
+  with_node(() => {
+    _ = ask("owner", "SPACE 100")
+    expect upload("owner", "ADD", "work") == "OK"
+    for (name, location) in [("ana", "salta"), ("beto", "salta"), ("caro", "rosario")] {
+      expect ask(name, "PROPOSE {location} 2 1") == "OK accepted"
+      do_tasks(name, ["work"])
+    }
+
+    expect ask("owner", "PIECES").contains("weak copies=3 locations=1")
+  })
+}
+
+test "whatever fails, a copy stays uncounted once its partner was told that it failed" {
+  with_open_check(task => {
+    reply = simulate(() => ask("ana", answer_to(task, "junk")))
+    expect reply != "OK passed"
+    if reply == "OK failed" {
+      expect ask("owner", "REPORT") == "OK protected=0 weak=0 unprotected=1"
+    }
+  })
+}

@@ -9,7 +9,7 @@ pub data Coverage { copies: Size, locations: Size }
 
 // `holders` has the location of each copy.
 pub fn Coverage.of(holders: [Location], home: Location) -> Coverage {
-  claim result.copies == holders.size
+  claim result.copies == holders.size and result.locations <= result.copies
 
   var away = List<Location>()
   for location in holders {

@@ -15,6 +15,7 @@ pub type OwnerRequest =
   | add(PieceId, PieceSize)
   | get(PieceId)
   | forget(PieceId)
+  | report
   | pieces(after: PieceId?)
 
 pub type PartnerRequest =
@@ -48,6 +49,7 @@ pub fn parse(line: [u8]) -> Request {
     ["ADD", id, size] => :of_owner(:add(parse_digest(id), parse_size(size)))
     ["GET", id] => :of_owner(:get(parse_digest(id)))
     ["FORGET", id] => :of_owner(:forget(parse_digest(id)))
+    ["REPORT"] => :of_owner(:report)
     ["PIECES"] => :of_owner(:pieces(none))
     ["PIECES", after] => :of_owner(:pieces(parse_digest(after)))
     ["POLL"] => :of_partner(:poll)

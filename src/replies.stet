@@ -1,8 +1,9 @@
 // The wording of replies.
 import server/listener { Connection }
 import ./copies { Verdict }
+import ./protection
 import ./state { Change, State, change }
-import ./units { Name, PieceId, page_size }
+import ./units { Location, Name, PieceId, page_size }
 
 // Makes a change, and says OK once it's on disk.
 pub fn confirm(edit connection: Connection, apply: Change<()>) {
@@ -56,10 +57,17 @@ pub fn partners(state: State) -> Text {
   listing(state.swaps.by_partner.map((name, _) => "{name} {standing(state, name).join(" ")}"))
 }
 
-pub fn pieces(state: State, after: PieceId?) -> Text {
+pub fn report(state: State, home: Location) -> Text {
+  summary = protection.summarize(state.pieces, state.swaps, state.hour, home)
+  "OK protected={summary.protected} weak={summary.weak} unprotected={summary.unprotected}\n"
+}
+
+pub fn pieces(state: State, after: PieceId?, home: Location) -> Text {
   listing(state.pieces.page(after).map(((id, piece)) => {
     verdicts = piece.copies.map((name, remote) => "{name}:{verdict_name(remote.verdict)}")
-    (["{id} {piece.size}"] + verdicts).join(" ")
+    protection.Protection { level, coverage } = protection.of(piece, state.swaps, state.hour, home)
+    counts = "copies={coverage.copies} locations={coverage.locations}"
+    (["{id} {piece.size} {level.name} {counts}"] + verdicts).join(" ")
   }))
 }
 
