@@ -17,6 +17,11 @@ fn tick() {
 
   for name in database.state().swaps.by_partner.keys() {
     while not change(state => state.expire_checks(name)) {}
+    match change(state => state.review(name)) {
+      :carry_on => {}
+      :give_notice(reason) => Log.line("the swap with {name} is under notice: {reason.name}")
+      :take_notice_back => Log.line("{name} is back, so its notice was withdrawn")
+    }
   }
 
   for name in database.state().ended_swaps() {

@@ -27,6 +27,7 @@ pub fn standing(state: State, name: Name) -> List<Text> {
     "takes={swap.terms.takes}",
     "deposited={state.deposits.bytes_used_by(name)}",
     "entrusted={state.pieces.bytes_entrusted_to(name)}",
+    "strikes={swap.recent_strikes(state.hour)}",
   ])
 
   notice = swap.notice else return fields + ["swap=active"]

@@ -5,6 +5,7 @@ import server/rules
 import server/saved_state
 import server/store
 import ./attendance { Attendance }
+import ./conduct
 import ./copies { hours_to_answer }
 import ./deposits { Deposit, Deposits }
 import ./offers
@@ -201,7 +202,8 @@ pub fn State.place_pieces(edit self, name: Name, home: Location) {
 
 pub fn State.hand_out(edit self, name: Name, id: PieceId) {
   now = @hour
-  _ = @pieces.update_copy(id, name, remote => remote.hand_out(now))
+  was_lost = @pieces.update_copy(id, name, remote => remote.hand_out(now))
+  if was_lost { @swaps.add_strike(name, now) }
 }
 
 // A check is judged once, so of several answers only the first counts.
@@ -211,6 +213,8 @@ pub fn State.judge_answer(edit self, name: Name, id: PieceId, nonce: Nonce, is_r
     if not remote.is_asked(nonce, now) { fail Refusal.no_check }
     remote.judge(is_right, now)
   })
+
+  if not is_right { @swaps.add_strike(name, now) }
 }
 
 // Fails a batch of a partner's overdue checks. Returns true if none are left.
@@ -218,11 +222,27 @@ pub fn State.expire_checks(edit self, name: Name) -> Bool {
   now = @hour
   opened = Hour.of(now - hours_to_answer) else return true
   overdue = @pieces.checks_open_by(name, opened, batch_size)
-  for id in overdue { @pieces.update_copy(id, name, remote => remote.miss(now)) }
+  attendance = @attendance_of(name)
+  for id in overdue {
+    if conduct.was_ignored(@pieces.copy_at(id, name), attendance) { @swaps.add_strike(name, now) }
+    @pieces.update_copy(id, name, remote => remote.miss(now))
+  }
+
   overdue.size < batch_size
 }
 
 // ## Winding down
+
+pub fn State.review(edit self, name: Name) -> conduct.Step {
+  step = conduct.review(@swaps.get(name), @availability(name), @hour)
+  match step {
+    :carry_on => {}
+    :give_notice(reason) => @swaps.give_notice(name, reason)
+    :take_notice_back => @swaps.pardon(name, @hour)
+  }
+
+  step
+}
 
 pub fn State.ended_swaps(self) -> List<Name> {
   @swaps.by_partner.filter_map((name, swap) => if swap.has_ended(@hour) { name } else { none })

@@ -5,12 +5,16 @@ import ./units { Hour, Location, Mib, Name }
 
 pub const grace_hours = 30 * 24
 
+// One accident, such as a dead disk, fails many checks over several days, but is only one strike.
+const hours_between_strikes = 5 * 24
+const strike_lifetime_hours = 30 * 24
+
 pub data Terms {
   gives: Mib,  // what the partner holds for the owner
   takes: Mib,  // what this node holds for the partner
 }
 
-pub type Reason = unavailable | owner_asked | partner_asked
+pub type Reason = unavailable | failed_checks | owner_asked | partner_asked
 
 // The grace period starts only once the partner has received the notice.
 pub data Notice { reason: Reason, received: Hour? = none }
@@ -20,12 +24,17 @@ pub data Swap {
   terms: Terms,
   began: Hour,  // when it was first agreed, or last pardoned
   notice: Notice? = none,
+  strikes: List<Hour> = [],  // when it failed spot checks
 }
 
 // The hour in which the notice was received had already begun, so it isn't part of the period.
 pub fn Swap.last_hour(self) -> Int? { (try @notice?.received) + grace_hours }
 
 pub fn Swap.has_ended(self, now: Hour) -> Bool { @last_hour() is some(last) and now > last }
+
+pub fn Swap.recent_strikes(self, now: Hour) -> Size {
+  @strikes.count(hour => now - hour < strike_lifetime_hours)
+}
 
 pub type Swaps { pub readonly set_aside: Mib = 0, pub readonly by_partner: Map<Name, Swap> = Map() }
   // **Rule 1.** Space promised never exceeds the space set aside.
@@ -68,10 +77,18 @@ pub fn Swaps.agree(edit self, name: Name, location: Location, terms: Terms, now:
   require terms.takes <= @room_for(name)
 
   earlier = @by_partner.get(name) else Swap { location, terms, began: now }
-  @by_partner[name] = Swap { ..earlier, location, terms }
+  @by_partner[name] = Swap { ..copy earlier, location, terms }
 }
 
 // ## Winding down
+
+pub fn Swaps.add_strike(edit self, name: Name, now: Hour) {
+  var swap = @get(name)
+  if swap.strikes.any(hour => now - hour < hours_between_strikes) { return }
+  swap.strikes.retain(hour => now - hour < strike_lifetime_hours)
+  swap.strikes.push(now)
+  @by_partner[name] = swap
+}
 
 // If there's a notice already, only its reason changes.
 pub fn Swaps.give_notice(edit self, name: Name, reason: Reason) {

@@ -1,7 +1,9 @@
 // Notices and grace periods, on the whole node.
 import tasks
 import server/scenarios { day, kill, move_clock, power_loss, start, wait }
-import ./scene { ask, make_swaps, pass_hours, piece_files, upload, with_node }
+import ./scene {
+  answer_to, ask, do_tasks, make_swaps, pass_hours, piece_files, tasks_of, upload, with_node,
+}
 import ./units { id_of }
 
 with scenarios
@@ -47,7 +49,7 @@ test "a notice that reached nobody starts no grace period, until the owner passe
     expect ask("owner", "TOLD ana") == "OK"
     expect ask("owner", "PARTNERS") == """
       OK lines=1
-      ana availability=0 location=ana-town gives=1 takes=1 deposited=4096 entrusted=0 reason=owner_asked swap=grace hours_left=720
+      ana availability=0 location=ana-town gives=1 takes=1 deposited=4096 entrusted=0 strikes=0 reason=owner_asked swap=grace hours_left=720
       """
   })
 }
@@ -96,5 +98,86 @@ test "a pardon that meets an acknowledgment leaves no grace period running" {
       () => tasks.all(() => ask("ana", "ACK"), () => ask("owner", "PARDON ana")),
     )
     expect ask("ana", "POLL").contains("swap=active")
+  })
+}
+
+// ## Notices that the node gives by itself
+
+fn standing() -> Text { ask("owner", "PARTNERS") }
+
+test "a partner who stays away gets notice after a week, which is withdrawn if it comes back" {
+  with_deposit(() => {
+    pass_hours(167)
+    expect standing().contains("swap=active")
+    pass_hours(1)
+    expect standing().contains("reason=unavailable swap=notice")
+    expect ask("ana", "ACK") == "OK"
+
+    pass_hours(71, polling: ["ana"])
+    expect standing().contains("availability=29") and standing().contains("swap=grace")
+    pass_hours(1, polling: ["ana"])
+    expect standing().contains("swap=active")
+  })
+}
+
+test "a notice that the owner gave isn't withdrawn when the partner comes back" {
+  with_deposit(() => {
+    pass_hours(168)
+    expect ask("owner", "END ana") == "OK"
+    pass_hours(80, polling: ["ana"])
+    expect standing().contains("reason=owner_asked swap=notice")
+  })
+}
+
+test "a partner who keeps losing pieces gets notice, but not for one accident" {
+  with_deposit(() => {
+    pieces = ["one", "two", "three"]
+    for piece in pieces { expect upload("owner", "ADD", piece) == "OK" }
+    do_tasks("ana", pieces)
+
+    for round in 1..=3 {
+      for piece in pieces {
+        expect ask("ana", "COLLECT {id_of(piece)}").starts_with("OK")
+      }
+
+      do_tasks("ana", pieces)
+      pass_hours(1)
+      expect standing().contains("strikes={round}")
+      expect standing()
+        .contains(if round < 3 { "swap=active" } else { "failed_checks swap=notice" })
+      for _ in 0..120 {
+        do_tasks("ana", pieces)
+        pass_hours(1)
+      }
+    }
+
+    expect is_kept()
+    expect ask("owner", "PARDON ana") == "OK"
+    pass_hours(1)
+    expect standing().contains("strikes=0 swap=active")
+  })
+}
+
+test "a wrong answer is a strike, and a holiday isn't" {
+  with_deposit(() => {
+    expect upload("owner", "ADD", "mine") == "OK"
+    do_tasks("ana", ["mine"])
+    pass_hours(125)
+    expect ask("owner", "PIECES").ends_with("ana:missed") and standing().contains("strikes=0")
+    expect ask("ana", answer_to(tasks_of("ana")[0], "junk")) == "OK failed"
+    expect standing().contains("strikes=1")
+  })
+}
+
+test "a partner who polls but never collects gets notice, however it times its polls" {
+  with_deposit(() => {
+    expect upload("owner", "ADD", "mine") == "OK"
+    _ = tasks_of("ana")
+    for _ in 0..5 {
+      pass_hours(48)
+      pass_hours(24, polling: ["ana"])
+    }
+
+    expect standing().contains("reason=failed_checks swap=notice")
   })
 }

@@ -1,0 +1,50 @@
+// Decides when a partnership has gone bad, and when it has recovered.
+import ./attendance { Attendance }
+import ./copies { RemoteCopy, hours_to_answer }
+import ./offers { min_availability }
+import ./swaps { Reason, Swap }
+import ./units { Hour, Percent }
+
+const max_strikes = 3
+const trial_hours = 7 * 24
+
+// This is above `min_availability`, so that a notice doesn't come and go by the hour.
+const recovered_availability = 30
+
+pub type Step = carry_on | give_notice(Reason) | take_notice_back
+
+pub fn review(swap: Swap, availability: Percent, now: Hour) -> Step {
+  // A partner who is there, and whose checks pass, is never given notice.
+  claim if swap.strikes.size < 3 and availability >= 20 { result is not :give_notice(_) }
+
+  // The node takes back only a notice that it gave, for absence.
+  claim if result is :take_notice_back { swap.notice?.reason == :unavailable }
+
+  has_struck_out = swap.recent_strikes(now) >= max_strikes
+  if swap.notice is some(notice) {
+    has_recovered = notice.reason is :unavailable and availability >= recovered_availability
+    is_in_time = not swap.has_ended(now)
+    return if has_recovered and is_in_time and not has_struck_out {
+      :take_notice_back
+    } else {
+      :carry_on
+    }
+  }
+
+  if has_struck_out { return :give_notice(:failed_checks) }
+  if availability < min_availability and now >= swap.began + trial_hours {
+    return :give_notice(:unavailable)
+  }
+
+  :carry_on
+}
+
+// Whether the partner was shown an overdue check with a day to spare. If not, it was just away,
+// which its availability already reflects.
+pub fn was_ignored(remote: RemoteCopy, attendance: Attendance) -> Bool {
+  opens = remote.next_check.opens
+
+  // A poll on the last day of a check that was missed counts toward the one that replaced it.
+  from = if remote.verdict is :failed(:missed) { opens - 24 } else { opens }
+  attendance.was_seen(from, opens + hours_to_answer - 24)
+}
