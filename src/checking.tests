@@ -107,21 +107,21 @@ test "a piece is protected by three copies that passed, and no longer once one f
     expect upload("owner", "ADD", "work") == "OK"
     _ = tasks_of("ana")
     expect ask("ana", "COLLECT {work}") == "OK 4\nwork"
-    expect ask("owner", "REPORT") == "OK protected=0 weak=0 unprotected=1"
+    expect ask("owner", "REPORT") == "OK protected=0 weak=0 unprotected=1 wanted=0"
 
     for name in ["ana", "beto"] { do_tasks(name, ["work"]) }
-    expect ask("owner", "REPORT") == "OK protected=0 weak=1 unprotected=0"
+    expect ask("owner", "REPORT") == "OK protected=0 weak=1 unprotected=0 wanted=0"
     do_tasks("caro", ["work"])
-    expect ask("owner", "REPORT") == "OK protected=1 weak=0 unprotected=0"
+    expect ask("owner", "REPORT") == "OK protected=1 weak=0 unprotected=0 wanted=0"
 
     pass_hours(48)
     expect ask("beto", answer_to(tasks_of("beto")[0], "junk")) == "OK failed"
-    expect ask("owner", "REPORT") == "OK protected=0 weak=1 unprotected=0"
+    expect ask("owner", "REPORT") == "OK protected=0 weak=1 unprotected=0 wanted=0"
     expect ask("owner", "PIECES")
-      == "OK lines=1\n{work} 4 weak copies=2 locations=2 ana:passed beto:wrong caro:passed"
+      == "OK lines=1\n{work} 4 here weak copies=2 locations=2 ana:passed beto:wrong caro:passed"
 
     do_tasks("dani", ["work"])
-    expect ask("owner", "REPORT") == "OK protected=1 weak=0 unprotected=0"
+    expect ask("owner", "REPORT") == "OK protected=1 weak=0 unprotected=0 wanted=0"
   })
 }
 
@@ -143,7 +143,7 @@ test "whatever fails, a copy stays uncounted once its partner was told that it f
     reply = simulate(() => ask("ana", answer_to(task, "junk")))
     expect reply != "OK passed"
     if reply == "OK failed" {
-      expect ask("owner", "REPORT") == "OK protected=0 weak=0 unprotected=1"
+      expect ask("owner", "REPORT") == "OK protected=0 weak=0 unprotected=1 wanted=0"
     }
   })
 }

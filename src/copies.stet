@@ -101,6 +101,11 @@ pub fn RemoteCopy.miss(edit self, now: Hour) {
   @next_check = new_check(now)
 }
 
+// Gives the partner its full time again for a check that the node couldn't judge.
+pub fn RemoteCopy.restart_check(edit self, now: Hour) {
+  if @is_check_open(now) { @next_check = new_check(now) }
+}
+
 // Whether this copy counts toward the owner's protection. A pass lapses by itself when the next
 // answer is overdue, even if that hasn't been recorded.
 pub fn RemoteCopy.counts(self, now: Hour) -> Bool {

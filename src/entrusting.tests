@@ -87,7 +87,7 @@ test "a swap that has ended leaves no copies behind" {
     expect ask("owner", "FORGET {id_of("old")}") == "OK"
     expect ask("ana", "LEAVE") == "OK"
     pass_hours(721)
-    expect ask("ana", "POLL").ends_with("swap=none lines=0")
+    expect ask("ana", "POLL").ends_with("swap=none wanted=0 lines=0")
     expect ask("ana", "COLLECT {work}") == "ERR missing"
   })
 }

@@ -2,18 +2,33 @@
 import ./node { Node }
 import ./refusal { Refusal }
 import ./state { change, database }
-import ./units { Digest, Name, Nonce, PieceId }
+import ./transfers
+import ./units { Digest, FileId, Name, Nonce, PieceId }
 import ./vault
 
 pub fn add(node: Node, id: PieceId, bytes: [u8]) {
   vault.store(node, bytes, (state, file) => state.add_piece(id, bytes.size, file))
 }
 
+// Takes a wanted piece back from a member. Its id has shown that it's the right one.
+pub fn take_back(node: Node, id: PieceId, bytes: [u8]) {
+  database.state().pieces.check_wanted(id)
+  vault.store(node, bytes, (state, file) => {
+    state.pieces.check_wanted(id)
+    state.add_piece(id, bytes.size, file)
+  })
+}
+
 pub fn load(node: Node, id: PieceId) -> List<u8> {
-  file = database.state().pieces.get(id).file
-  vault.load(node, file, id) catch refusal {
-    // If another request replaced the file meanwhile, the piece itself isn't damaged.
-    fail if database.state().pieces.get(id).file == file { refusal } else { Refusal.busy }
+  file = database.state().pieces.get(id).file else fail Refusal.wanted
+  read_file(id, file, () => vault.load(node, file, id))
+}
+
+// If the file turns out to be damaged, the partners are asked for the piece.
+fn read_file<T: Owned>(id: PieceId, file: FileId, read: fn() -> T fails Refusal) -> T {
+  read() catch :damaged {
+    change(state => state.pieces.mark_damaged(id, file))
+    fail Refusal.wanted
   }
 }
 
@@ -31,9 +46,19 @@ pub fn judge(node: Node, name: Name, id: PieceId, nonce: Nonce, answer: Digest) 
   piece = saved.pieces.get(id)
   remote = saved.pieces.copy_at(id, name)
   if not remote.is_asked(nonce, saved.hour) { fail Refusal.no_check }
+  file = piece.file else fail Refusal.wanted
 
   spot = remote.next_check.spot(piece.size)
-  is_right = answer == vault.answer(node, piece.file, spot)
+  var is_right = answer == read_file(id, file, () => vault.answer(node, file, spot))
+  if not is_right {
+    // **Rule 6.** It may be this node's copy that's wrong. So before the partner is blamed, the
+    // answer is worked out again, from bytes that have been checked against the piece's id.
+    transfers.in_turn(() => {
+      bytes = read_file(id, file, () => vault.load(node, file, id))
+      is_right = answer == spot.answer(bytes[spot.offset..spot.offset + spot.length])
+    })
+  }
+
   change(state => state.judge_answer(name, id, nonce, is_right))
   is_right
 }

@@ -22,6 +22,7 @@ pub fn serve(edit connection: Connection, node: Node, request: OwnerRequest) {
       transfers.receive(edit connection, id, size, bytes => originals.add(node, id, bytes))
     :get(id) => transfers.send(edit connection, () => originals.load(node, id))
     :forget(id) => confirm(edit connection, state => state.forget_piece(id))
+    :recall(id, size) => confirm(edit connection, state => state.pieces.recall(id, size))
     :report => connection.send(replies.report(database.state(), node.home))
     :pieces(after) => connection.send(replies.pieces(database.state(), after, node.home))
   }

@@ -46,6 +46,9 @@ pub fn serve(edit connection: Connection, node: Node, name: Name, request: Partn
       connection.send(if has_passed { "OK passed\n" } else { "OK failed\n" })
     }
     :released(id) => confirm(edit connection, state => state.pieces.confirm_release(name, id))
+    :wanted(after) => connection.send(replies.listing(database.state().pieces.wanted_page(after)))
+    :give_back(id, size) =>
+      transfers.receive(edit connection, id, size, bytes => originals.take_back(node, id, bytes))
   }
 }
 

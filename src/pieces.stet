@@ -4,20 +4,27 @@ import ./copies { RemoteCopy }
 import ./refusal { Refusal }
 import ./units { FileId, Hour, Name, PieceId, PieceSize, footprint, max_pieces, page_size }
 
-pub data Piece { size: PieceSize, file: FileId, copies: Map<Name, RemoteCopy> = Map() }
+pub data Piece {
+  size: PieceSize,
+  file: FileId?,
+  copies: Map<Name, RemoteCopy> = Map(),
+  is_wanted: Bool = false,  // The file is damaged or absent, so checks wait until it's returned.
+}
 
 pub data PieceIndexes {
   file: store.Index<FileId>,
+  wanted: store.Index<PieceId>,
   usage: store.Index<Name>,
   checks: store.Index<(Name, Hour)>,  // by partner, and by when the next check opens
 }
 
 pub PieceIndexes is store.Indexes<PieceId, Piece> {
-  fn add_keys(edit self, _id: PieceId, piece: Piece) {
-    @file.add_unique(piece.file)
+  fn add_keys(edit self, id: PieceId, piece: Piece) {
+    if piece.file is some(file) { @file.add_unique(file) }
+    if piece.is_wanted { @wanted.add(id) }
     for name, remote in piece.copies {
       @usage.add_amount(name, footprint(piece.size))
-      @checks.add((name, remote.next_check.opens))
+      if not piece.is_wanted { @checks.add((name, remote.next_check.opens)) }
     }
   }
 }
@@ -43,19 +50,54 @@ pub fn Pieces.page(self, after: PieceId?) -> List<(PieceId, Piece)> {
 }
 
 // Returns the file that held this piece before, if any.
-pub fn Pieces.put(edit self, id: PieceId, size: PieceSize, file: FileId) -> FileId? {
-  earlier = @rows.get(id)
-  if earlier is none and @rows.size() >= max_pieces { fail Refusal.quota }
-  @rows.put(id, Piece { size, file, copies: earlier?.copies else Map() })
-  earlier?.file
+pub fn Pieces.put(edit self, id: PieceId, size: PieceSize, file: FileId, now: Hour) -> FileId? {
+  @check_room(id)
+  earlier = @rows.get(id) else Piece { size, file: none }
+  var copies = copy earlier.copies
+  if earlier.is_wanted {
+    for _, edit remote in copies { remote.restart_check(now) }
+  }
+
+  @rows.put(id, Piece { size, file, copies })
+  earlier.file
 }
 
-// Returns the file that held it.
-pub fn Pieces.forget(edit self, id: PieceId) -> FileId {
+fn Pieces.check_room(self, id: PieceId) {
+  if not @rows.has(id) and @rows.size() >= max_pieces { fail Refusal.quota }
+}
+
+// Returns the file that held it, if any.
+pub fn Pieces.forget(edit self, id: PieceId) -> FileId? {
   piece = @get(id)
   @rows.remove(id)
   for name, _ in piece.copies { @releases.put((name, id), Release {}) }
   piece.file
+}
+
+// ## Getting pieces back
+
+// Asks for a piece that this node doesn't know, as after the loss of its disk.
+pub fn Pieces.recall(edit self, id: PieceId, size: PieceSize) {
+  @check_room(id)
+  if not @rows.has(id) { @rows.put(id, Piece { size, file: none, is_wanted: true }) }
+}
+
+// The file is kept until the piece is returned, since the fault may pass.
+pub fn Pieces.mark_damaged(edit self, id: PieceId, file: FileId) {
+  piece = @get(id)
+  if piece.file != file { fail Refusal.busy }  // Another request has just replaced it.
+  @rows.put(id, Piece { ..piece, is_wanted: true })
+}
+
+pub fn Pieces.check_wanted(self, id: PieceId) {
+  if not @get(id).is_wanted { fail Refusal.missing }
+}
+
+pub fn Pieces.wanted_count(self) -> Size { @rows.all_by(it => it.wanted).count() }
+
+pub fn Pieces.wanted_page(self, after: PieceId?) -> List<PieceId> {
+  rows = @rows.all_by(it => it.wanted).limit(page_size)
+  if after is some(id) { rows.after(id).keys() } else { rows.keys() }
 }
 
 // ## Copies

@@ -13,7 +13,7 @@ pub fn choose(pieces: Pieces, swaps: Swaps, name: Name, home: Location) -> List<
   var by_copies = List.filled(wanted_copies + 1, List<(PieceId, Size)>())
   for row in pieces.rows.all() {
     piece = row.value()
-    if piece.copies.has(name) or footprint(piece.size) > room { continue }
+    if piece.is_wanted or piece.copies.has(name) or footprint(piece.size) > room { continue }
 
     holders = expected_holders(piece, swaps)
     edit candidates = by_copies[min(holders.size, wanted_copies)]

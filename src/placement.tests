@@ -19,7 +19,7 @@ fn all_swaps() -> Swaps {
 }
 
 fn add(edit pieces: Pieces, label: Str, size: Int, holders: [Str]) {
-  _ = pieces.put(id_of(label), size, id_of(label)[..32])
+  _ = pieces.put(id_of(label), size, id_of(label)[..32], 0)
   for name in holders { pieces.entrust(id_of(label), name, 0) }
 }
 

@@ -15,6 +15,7 @@ pub type OwnerRequest =
   | add(PieceId, PieceSize)
   | get(PieceId)
   | forget(PieceId)
+  | recall(PieceId, PieceSize)
   | report
   | pieces(after: PieceId?)
 
@@ -31,6 +32,8 @@ pub type PartnerRequest =
   | collect(PieceId)
   | answer(PieceId, Nonce, Digest)
   | released(PieceId)
+  | wanted(after: PieceId?)
+  | give_back(PieceId, PieceSize)
 
 // Returns the token from a connection's first line.
 pub fn parse_hello(line: [u8]) -> Text {
@@ -49,6 +52,7 @@ pub fn parse(line: [u8]) -> Request {
     ["ADD", id, size] => :of_owner(:add(parse_digest(id), parse_size(size)))
     ["GET", id] => :of_owner(:get(parse_digest(id)))
     ["FORGET", id] => :of_owner(:forget(parse_digest(id)))
+    ["RECALL", id, size] => :of_owner(:recall(parse_digest(id), parse_size(size)))
     ["REPORT"] => :of_owner(:report)
     ["PIECES"] => :of_owner(:pieces(none))
     ["PIECES", after] => :of_owner(:pieces(parse_digest(after)))
@@ -70,6 +74,9 @@ pub fn parse(line: [u8]) -> Request {
     ["ANSWER", id, nonce, digest] =>
       :of_partner(:answer(parse_digest(id), parse_nonce(nonce), parse_digest(digest)))
     ["RELEASED", id] => :of_partner(:released(parse_digest(id)))
+    ["WANTED"] => :of_partner(:wanted(none))
+    ["WANTED", after] => :of_partner(:wanted(parse_digest(after)))
+    ["RETURN", id, size] => :of_partner(:give_back(parse_digest(id), parse_size(size)))
     else => fail Refusal.syntax
   }
 }

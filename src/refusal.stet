@@ -13,7 +13,8 @@ pub type Refusal =
   | range      // The spot goes past the end of the piece.
   | no_check   // No check with that nonce is open. It may have been answered already.
   | mismatch   // The bytes don't have the id that was given.
-  | damaged    // This node's copy of the piece can't be read, or has changed.
+  | damaged    // This node's copy of the deposit can't be read, or has changed.
+  | wanted     // The node has no good copy of the owner's piece, and is asking members for it.
   | full       // This node's disk or memory is full.
   | busy       // Nothing was done, and it may work later.
   | down       // The disk failed, and the request may or may not have taken effect.

@@ -51,7 +51,7 @@ pub fn tasks_for(state: State, name: Name) -> Text {
     }
   }
 
-  listing(lines, fields: standing(state, name))
+  listing(lines, fields: standing(state, name) + ["wanted={state.pieces.wanted_count()}"])
 }
 
 pub fn partners(state: State) -> Text {
@@ -60,7 +60,8 @@ pub fn partners(state: State) -> Text {
 
 pub fn report(state: State, home: Location) -> Text {
   summary = protection.summarize(state.pieces, state.swaps, state.hour, home)
-  "OK protected={summary.protected} weak={summary.weak} unprotected={summary.unprotected}\n"
+  levels = "protected={summary.protected} weak={summary.weak} unprotected={summary.unprotected}"
+  "OK {levels} wanted={state.pieces.wanted_count()}\n"
 }
 
 pub fn pieces(state: State, after: PieceId?, home: Location) -> Text {
@@ -68,7 +69,8 @@ pub fn pieces(state: State, after: PieceId?, home: Location) -> Text {
     verdicts = piece.copies.map((name, remote) => "{name}:{verdict_name(remote.verdict)}")
     protection.Protection { level, coverage } = protection.of(piece, state.swaps, state.hour, home)
     counts = "copies={coverage.copies} locations={coverage.locations}"
-    (["{id} {piece.size} {level.name} {counts}"] + verdicts).join(" ")
+    original = if piece.is_wanted { "wanted" } else { "here" }
+    (["{id} {piece.size} {original} {level.name} {counts}"] + verdicts).join(" ")
   }))
 }
 

@@ -187,10 +187,12 @@ pub fn State.withdraw(edit self, name: Name, id: PieceId) {
 // ## The owner's pieces
 
 pub fn State.add_piece(edit self, id: PieceId, size: PieceSize, file: FileId) {
-  if @pieces.put(id, size, file) is some(replaced) { @release_file(replaced) }
+  if @pieces.put(id, size, file, @hour) is some(replaced) { @release_file(replaced) }
 }
 
-pub fn State.forget_piece(edit self, id: PieceId) { @release_file(@pieces.forget(id)) }
+pub fn State.forget_piece(edit self, id: PieceId) {
+  if @pieces.forget(id) is some(file) { @release_file(file) }
+}
 
 // A partner is given more pieces once it has dealt with those that it has.
 pub fn State.place_pieces(edit self, name: Name, home: Location) {

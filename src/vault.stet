@@ -1,6 +1,7 @@
 // The files that hold the pieces' bytes. The store decides which of them exist: it lists a file
 // before the file is written, and marks it as unneeded before it's deleted. So a crash leaves no
 // stray file, and a file that the store doesn't know is never touched.
+import clock
 import codec
 import io
 import tasks
@@ -14,7 +15,7 @@ import ./units { Digest, FileId, PieceId, id_of }
 pub fn store(
   node: Node,
   bytes: [u8],
-  keep: pure fn(edit State, FileId) fails Refusal uses nothing,
+  keep: pure fn(edit State, FileId) fails Refusal allowing clock.Rerunnable,
 ) {
   file: FileId = codec.hex(Random.bytes(16))
   change_if_room(state => state.begin_file(file))
