@@ -14,7 +14,8 @@ import ./talk
 import ./units { Location }
 import ./vault
 
-// Trades disk space with the members of a backup cooperative.
+// Trades disk space with the members of a backup cooperative. Set TLS_CERT and TLS_KEY to the files
+// of its certificate and key, or set PLAINTEXT=1 on a network that you trust.
 data Options is cli.Cli {
   listen: net.Address,  // where the owner and the partners connect
   home: Location,       // where this computer is, in a-z, 0-9 and -, as in rosario
@@ -27,7 +28,8 @@ data Options is cli.Cli {
 fn main() {
   system.private_file_modes()  // so that this machine's other users can't read what it saves
   options = cli.read<Options>("swap-partner")
-  node = Node { home: options.home, pieces_folder: "{options.data.path()}/pieces" }
+  identity = config.identity_from_settings("PLAINTEXT", "TLS_CERT", "TLS_KEY")
+  node = Node { home: options.home, pieces_folder: "{options.data.path()}/pieces", identity }
   tokens_file = options.tokens.path()
   var tokens = config.LiveTokensState.new(config.tokens_from_file(tokens_file))
   with config.LiveTokens = edit tokens, saved_state.Store = database.open_in(options.data.path()) {

@@ -1,4 +1,5 @@
 // The settings that every request can see.
+import tls
 import ./units { Location }
 
-pub data Node { home: Location, pieces_folder: Path }
+pub data Node { home: Location, pieces_folder: Path, identity: tls.Identity? }

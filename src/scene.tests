@@ -16,7 +16,8 @@ pub fn with_node(scene: fn()) {
   scenarios.run(
     main.main,
     settings: [
-      "--listen", "127.0.0.1:8090", "--home", "rosario", "--tokens", "tokens", "--data", "data",
+      "PLAINTEXT=1", "--listen", "127.0.0.1:8090", "--home", "rosario", "--tokens", "tokens",
+      "--data", "data",
     ],
     files: [("tokens", tokens)],
     scene,

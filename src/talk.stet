@@ -1,5 +1,6 @@
 // Handles one connection: it finds out who is calling, and passes each request on.
 import net
+import tls
 import server/auth_throttle
 import server/config
 import server/listener { Connection }
@@ -25,6 +26,10 @@ pub const options: listener.Options = listener.Options {
 type Caller = owner | partner(Name)
 
 pub fn handle_connection(edit connection: Connection, node: Node) {
+  if node.identity is some(identity) {
+    connection.start_tls(socket => Tls.accept(socket, identity, [], none) is :secured)
+  }
+
   converse(edit connection, node) catch Refusal(reason) { connection.send("ERR {reason.name}\n") }
 }
 
