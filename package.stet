@@ -5,3 +5,9 @@ limits src/main.stet
   may listen on $--listen
   may read $--tokens, $BACKUP_SENT, $TLS_CERT, $TLS_KEY
   may edit $--data
+
+  // The grace period's rules let a withdrawal through, so only a partner's request may make one.
+  only src/partner may use src/state.State.withdraw
+  only src/state may use src/deposits.Deposits.withdraw
+  only src/hourly may use src/state.State.begin_next_hour
+  nobody may use saved_state.Tx.skip_proof

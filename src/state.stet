@@ -41,7 +41,7 @@ pub fn State.new() -> State { State {} }
 pub State is saved_state.Stored {
   // This runs after every change, and nothing is saved if a rule is broken.
   fn rules(before: State, after: State, edit tx: saved_state.Tx) {
-    tx.guard_rule("time passes an hour at a time", 0 <= after.hour - before.hour <= 1)
+    space_rules(after, edit tx)
 
     only_unheld_files_go = after.loose_files.all_changes(
       before.loose_files,
@@ -49,17 +49,9 @@ pub State is saved_state.Stored {
     )
     tx.guard_rule("a file that holds a piece is never deleted", only_unheld_files_go)
 
-    within_promises = after.swaps.by_partner.all((name, swap) => {
-      after.deposits.bytes_used_by(name) <= bytes_in(swap.terms.takes)
-    })
-
-    tx.guard_rule("no partner stores more than it was promised", within_promises)
-
-    within_offers = after.swaps.by_partner.all((name, swap) => {
-      after.pieces.bytes_entrusted_to(name) <= bytes_in(swap.terms.gives)
-    })
-
-    tx.guard_rule("no partner is asked to hold more than it offered", within_offers)
+    // **Rule 2.** Its four parts are also proved, for every change that the node can make.
+    kept_pace = tx.keeps_rule("time passes an hour at a time", 0 <= after.hour - before.hour <= 1)
+    proved require kept_pace
 
     no_backdating = after.swaps.by_partner.all((name, swap) => {
       received = swap.notice?.received
@@ -68,28 +60,40 @@ pub State is saved_state.Stored {
         or received == before.swaps.by_partner.get(name)?.notice?.received
     })
 
-    tx.guard_rule("a grace period never starts in the past", no_backdating)
+    kept_start = tx.keeps_rule("a grace period never starts in the past", no_backdating)
+    proved require kept_start
 
     is_withdrawal = after.deposits.withdrawals > before.deposits.withdrawals
     only_after_grace = after.deposits.rows.all_changes(
       before.deposits.rows,
       (key, _, held) => held is not none or is_withdrawal or has_had_full_grace(before, key.0),
     )
-    tx.guard_rule(
-      "pieces are discarded only after notice and a full grace period",
-      only_after_grace,
-    )
+    kept_pieces =
+      tx.keeps_rule("pieces are discarded only after a full grace period", only_after_grace)
+    proved require kept_pieces
 
-    promises_are_kept = before.swaps.by_partner.all((name, _) => {
+    only_when_empty = before.swaps.by_partner.all((name, _) => {
       after.swaps.by_partner.has(name)
         or (has_had_full_grace(before, name) and after.deposits.rows.count_under(name) == 0)
     })
 
-    tx.guard_rule("a swap's space is freed only once it has ended and is empty", promises_are_kept)
+    kept_space =
+      tx.keeps_rule("a swap is closed only once it has ended and is empty", only_when_empty)
+    proved require kept_space
   }
 }
 
-// **Rule 2.** This is kept apart from `Swap.has_ended`, so that one slip can't change both.
+fn space_rules(after: State, edit tx: saved_state.Tx) {
+  for name, swap in after.swaps.by_partner {
+    is_within_promise = after.deposits.bytes_used_by(name) <= bytes_in(swap.terms.takes)
+    tx.guard_rule("no partner stores more than it was promised", is_within_promise)
+
+    is_within_offer = after.pieces.bytes_entrusted_to(name) <= bytes_in(swap.terms.gives)
+    tx.guard_rule("no partner is asked to hold more than it offered", is_within_offer)
+  }
+}
+
+// This is kept apart from `Swap.has_ended`, so that one slip can't change both.
 fn has_had_full_grace(state: State, name: Name) -> Bool {
   state.swaps.by_partner.get(name)?.notice?.received is some(received)
     and state.hour - (received + 1) >= 720
@@ -225,11 +229,11 @@ pub fn State.expire_checks(edit self, name: Name) -> Bool {
   opened = Hour.of(now - hours_to_answer) else return true
   overdue = @pieces.checks_open_by(name, opened, batch_size)
   attendance = @attendance_of(name)
-  for id in overdue {
-    if conduct.was_ignored(@pieces.copy_at(id, name), attendance) { @swaps.add_strike(name, now) }
-    @pieces.update_copy(id, name, remote => remote.miss(now))
+  if overdue.any(id => conduct.was_ignored(@pieces.copy_at(id, name), attendance)) {
+    @swaps.add_strike(name, now)
   }
 
+  for id in overdue { @pieces.update_copy(id, name, remote => remote.miss(now)) }
   overdue.size < batch_size
 }
 

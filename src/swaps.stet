@@ -44,11 +44,7 @@ pub Swaps is store.Row
 
 pub fn Swaps.new() -> Swaps { Swaps {} }
 
-pub fn Swaps.promised(self) -> Mib {
-  claim result == @by_partner.values().sum(swap => swap.terms.takes)
-
-  @by_partner.values().sum(swap => swap.terms.takes)
-}
+pub fn Swaps.promised(self) -> Mib { @by_partner.values().sum(swap => swap.terms.takes) }
 
 pub fn Swaps.set_space(edit self, space: Mib) {
   claim succeeds == (space >= old @promised())
@@ -115,4 +111,4 @@ pub fn Swaps.pardon(edit self, name: Name, now: Hour) {
 }
 
 // Frees the space of a swap that has ended.
-pub fn Swaps.close(edit self, name: Name) { @by_partner.retain((partner, _) => partner != name) }
+pub fn Swaps.close(edit self, name: Name) { _ = @by_partner.swap_remove(name) }

@@ -17,6 +17,9 @@ pub fn store(
   bytes: [u8],
   keep: pure fn(edit State, FileId) fails Refusal allowing clock.Rerunnable,
 ) {
+  // **Rule 4.** A piece is confirmed only once its bytes and its file's name are on disk.
+  claim if succeeds { io.File.sync returned _ and io.sync_parent returned _ }
+
   file: FileId = codec.hex(Random.bytes(16))
   change_if_room(state => state.begin_file(file))
   {
