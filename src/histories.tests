@@ -1,0 +1,170 @@
+// Runs generated histories on the State, and compares it with a plain model of the three rules in
+// the brief. After each step, `State.rules` also has to accept the change.
+import codec
+import server/saved_state
+import ./deposits { Deposit, DepositKey }
+import ./protection
+import ./refusal { Refusal }
+import ./state { State }
+import ./swaps { Terms }
+import ./units { id_of }
+
+type Member = ana | beto
+type Label = one | two
+type Amount = Int where 1 <= it <= 3
+
+table Delay | hours: Int {
+  an_hour   | 1
+  two_days  | 48
+  five_days | 120
+  a_month   | 720
+}
+
+type Step =
+  | set_space(Amount)
+  | propose(Member, Amount)
+  | deposit(Member, Label)
+  | withdraw(Member, Label)
+  | end(Member, is_received: Bool)
+  | pardon(Member)
+  | add(Label)
+  | forget(Label)
+  | work(Member, is_honest: Bool)
+  | collect(Member, Label)
+  | pass(Delay)
+
+data Model {
+  hour: Int = 0,
+  space: Int = 3,
+  promised: Map<Text, Int> = Map(),
+  noticed: Map<Text, Int> = Map(),
+  deposits: Set<DepositKey> = Set(),
+  passes: Map<(Text, Text), Int> = Map(),  // the copies whose latest check passed, and when
+}
+
+// Makes one change as the store would. Returns false if it was refused.
+fn attempt(edit state: State, apply: fn(edit State) fails Refusal) -> Bool {
+  var draft = copy state, tx = saved_state.fake_tx("", Moment.epoch())
+  apply(edit draft) catch _ { return false }
+  saved_state.run_rules(state, draft, edit tx)
+  expect tx.broken_rule is none
+  state = draft
+  true
+}
+
+fn new_file() -> Text { codec.hex(Random.bytes(16)) }
+
+fn take_step(edit state: State, edit model: Model, step: Step) {
+  match step {
+    :set_space(space) => {
+      is_allowed = space >= model.promised.values().sum()
+      expect attempt(edit state, draft => draft.swaps.set_space(space)) == is_allowed
+      if is_allowed { model.space = space }
+    }
+    :propose(member, takes) => {
+      terms = Terms { gives: 10, takes }
+      if state.propose(member.name, member.name, terms, "home") is :accept {
+        model.promised[member.name] = takes
+      }
+    }
+    :deposit(member, label) => {
+      id = id_of(label.name)
+      held = Deposit { size: 1 << 20, file: new_file() }
+      if attempt(edit state, draft => draft.deposit(member.name, id, held)) {
+        model.deposits.add((member.name, id))
+      }
+    }
+    :withdraw(member, label) => {
+      id = id_of(label.name)
+      _ = attempt(edit state, draft => draft.withdraw(member.name, id))
+      model.deposits.swap_remove((member.name, id))
+    }
+    :end(member, is_received) => {
+      if attempt(edit state, draft => draft.swaps.give_notice(member.name, :owner_asked))
+          and is_received {
+        expect attempt(edit state, draft => draft.swaps.receive_notice(member.name, draft.hour))
+        _ = model.noticed.get_or_insert(member.name, model.hour)
+      }
+    }
+    :pardon(member) => {
+      _ = attempt(edit state, draft => draft.swaps.pardon(member.name, draft.hour))
+      _ = model.noticed.swap_remove(member.name)
+    }
+    :add(label) =>
+      expect attempt(edit state, draft => draft.add_piece(id_of(label.name), 5, new_file()))
+    :forget(label) => {
+      _ = attempt(edit state, draft => draft.forget_piece(id_of(label.name)))
+      model.passes.retain((key, _) => key.1 != id_of(label.name))
+    }
+    :work(member, is_honest) => work(edit state, edit model, member.name, is_honest)
+    :collect(member, label) => {
+      _ = attempt(edit state, draft => draft.hand_out(member.name, id_of(label.name)))
+      _ = model.passes.swap_remove((member.name, id_of(label.name)))
+    }
+    :pass(delay) => pass(edit state, edit model, delay.hours)
+  }
+}
+
+fn work(edit state: State, edit model: Model, name: Str, is_honest: Bool) {
+  state.mark_seen(name)
+  expect attempt(edit state, draft => draft.place_pieces(name, "home"))
+  for id in state.pieces.checks_open_by(name, state.hour, 100) {
+    remote = state.pieces.copy_at(id, name)
+    if remote.stage is :assigned { state.hand_out(name, id) }
+    expect attempt(
+      edit state,
+      draft => draft.judge_answer(name, id, remote.next_check.nonce, is_honest),
+    )
+    if is_honest {
+      model.passes[(name, id)] = model.hour
+    } else {
+      _ = model.passes.swap_remove((name, id))
+    }
+  }
+}
+
+// The upkeep runs only after the last of these hours, as if it had failed in the others.
+fn pass(edit state: State, edit model: Model, hours: Int) {
+  for _ in 0..hours { state.begin_next_hour() }
+  for name in state.swaps.by_partner.keys() {
+    expect attempt(edit state, draft => { _ = draft.expire_checks(name) })
+    expect attempt(edit state, draft => { _ = draft.review(name) })
+  }
+
+  for name in state.ended_swaps() {
+    expect attempt(edit state, draft => { _ = draft.clear_out(name) })
+  }
+
+  model.hour += hours
+  for name, noticed in copy model.noticed {
+    if model.hour - noticed <= 720 { continue }
+    _ = model.noticed.swap_remove(name)
+    _ = model.promised.swap_remove(name)
+    model.deposits.retain(key => key.0 != name)
+    model.passes.retain((key, _) => key.0 != name)
+  }
+}
+
+test "any history agrees with the model" (steps: List<Step>) {
+  var state = State(), model = Model {}
+  opening: List<Step> = [
+    :set_space(3),
+    :propose(:ana, 1),
+    :propose(:beto, 1),
+    :deposit(:ana, :one),
+    :add(:one),
+    :work(:ana, true),
+  ]
+
+  for step in opening + steps {
+    take_step(edit state, edit model, step)
+
+    expect state.swaps.promised() == model.promised.values().sum() <= model.space
+    expect Set.of(state.deposits.rows.all().keys()) == model.deposits
+    for name, space in model.promised { expect model.deposits.count(key => key.0 == name) <= space }
+    for (id, piece) in state.pieces.page(none) {
+      good = model.passes.count((key, passed) => key.1 == id and model.hour - passed < 120)
+      expect protection.of(piece, state.swaps, state.hour, "home").coverage.copies == good
+    }
+  }
+}
