@@ -49,3 +49,24 @@ test "a swap can't be closed or shrunk from under its pieces" {
 test "a piece's file can't be marked for deletion" {
   expect not is_allowed(20, state => state.release_file(file))
 }
+
+test "upkeep that takes more than one batch is finished by the next" {
+  var state = State {}
+  state.swaps.set_space(10)
+  state.swaps.agree("ana", "salta", Terms { gives: 10, takes: 10 }, 0)
+  for i in 0..=batch_size {
+    state.deposit("ana", i.zero_pad(64), Deposit { size: 1, file: i.zero_pad(32) })
+    state.add_piece(i.zero_pad(64), 1, "a{i.zero_pad(31)}")
+    state.pieces.entrust(i.zero_pad(64), "ana", 0)
+  }
+
+  state.swaps.give_notice("ana", :owner_asked)
+  state.swaps.receive_notice("ana", 0)
+  state.hour = 721
+  expect not state.expire_checks("ana") and state.expire_checks("ana")
+  expect state.pieces.rows.all().values().all(row => row.copies["ana"].verdict is :failed(:missed))
+
+  expect not state.clear_out("ana") and state.swaps.promised() == 10
+  expect state.clear_out("ana") and state.swaps.promised() == 0
+  expect state.pieces.bytes_entrusted_to("ana") == 0 and state.loose_files.size() == batch_size + 1
+}
