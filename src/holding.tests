@@ -1,6 +1,6 @@
 // The pieces that partners deposit, on the whole node.
 import tasks
-import server/scenarios { close, power_loss, set_disk_fault, start, wait }
+import server/scenarios { close, main_host, power_loss, set_disk_fault, start, wait }
 import ./scene {
   ask, damage_piece_files, make_swaps, pass_hours, piece_files, send, upload, with_node,
 }
@@ -135,5 +135,24 @@ test "a partner can spot-check this node" {
     expect ask("ana", "{question} 4 4") == "OK {id_of("{nonce}work")}"
     expect ask("ana", "{question} 5 4") == "ERR range"
     expect ask("beto", "{question} 4 4") == "ERR missing"
+  })
+}
+
+test "a file that can't be deleted doesn't keep the others from being deleted" {
+  with_node(() => {
+    make_swaps(["ana"])
+    pieces = ["a", "b", "c", "d"]
+    for piece in pieces { expect upload("ana", "DEPOSIT", piece) == "OK" }
+
+    // The sweep goes in the order of the names, and can't remove a folder.
+    stuck = copy piece_files().sorted()[0]
+    main_host().edit_disk(disk => {
+      _ = disk.files.swap_remove(stuck)
+      disk.files["{stuck}/inside"] = []
+    })
+
+    for piece in pieces { expect ask("ana", "WITHDRAW {id_of(piece)}") == "OK" }
+    wait(2m)
+    expect piece_files() == ["{stuck}/inside"]
   })
 }

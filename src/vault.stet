@@ -18,7 +18,7 @@ pub fn store(
   keep: pure fn(edit State, FileId) fails Refusal allowing clock.Rerunnable,
 ) {
   // **Rule 4.** A piece is confirmed only once its bytes and its file's name are on disk.
-  claim if succeeds { io.File.sync returned _ and io.sync_parent returned _ }
+  claim if succeeds { write returned _ }
 
   file: FileId = codec.hex(Random.bytes(16))
   change_if_room(state => state.begin_file(file))
@@ -37,6 +37,8 @@ pub fn store(
 fn path_of(node: Node, file: FileId) -> Path { "{node.pieces_folder}/{file}" }
 
 fn write(path: Path, bytes: [u8]) {
+  claim if succeeds { io.File.sync returned _ and io.sync_parent returned _ }
+
   {
     output = io.create_new(path, none)
     output.write_at_yielding(0, bytes)
@@ -86,15 +88,25 @@ fn sweep_once(node: Node) {
   news = database.watch(state => not state.unneeded_files().is_empty())
   if not news.key.wait_until(test: () => news.is_due()) { return }
 
+  // A file that can't be deleted is tried again later, and doesn't hold up the rest.
   files = database.state().unneeded_files()
+  var deleted = List<FileId>()
   for file in files {
-    io.remove(path_of(node, file), durable: false) catch failure {
-      if failure.reason is :missing { continue }
-      Log.line("can't delete a piece: {failure}")
-      fail failure
-    }
+    if delete(path_of(node, file)) { deleted.push(file) }
   }
 
   io.sync(node.pieces_folder)
-  change(state => state.forget_files(files))
+  change(state => state.forget_files(deleted))
+  if deleted.size < files.size { fail Refusal.busy }
+}
+
+// Returns true if the file is gone.
+fn delete(path: Path) -> Bool {
+  io.remove(path, durable: false) catch failure {
+    if failure.reason is :missing { return true }
+    Log.line("can't delete a piece: {failure}")
+    return false
+  }
+
+  true
 }
