@@ -154,6 +154,7 @@ test "any history agrees with the model" (steps: List<Step>) {
     :deposit(:ana, :one),
     :add(:one),
     :work(:ana, true),
+    :pass(:two_days),  // Ana's copy counts, and her next check is open.
   ]
 
   for step in opening + steps {
