@@ -20,6 +20,7 @@ pub fn store(
   // **Rule 4.** A piece is confirmed only once its bytes and its file's name are on disk.
   claim if succeeds { write returned _ }
 
+  // allow(slow-guard): it looks at 32 bytes, once for each piece.
   file: FileId = codec.hex(Random.bytes(16))
   change_if_room(state => state.begin_file(file))
   {
