@@ -13,3 +13,16 @@
 4. A piece that the node confirmed comes back byte for byte, even after a power cut, and only to whoever stored it.
 5. No partner stores more than it was promised.
 6. I'm never blamed for the node's own faults, such as its being off or its own copy being damaged.
+
+## Other rules
+- Each member may have 100,000 pieces, and a piece uses its size rounded up to 4 KiB of a swap.
+- The node keeps its own copy of each of the owner's pieces. That isn't part of the space set aside, and the node doesn't check that the disk really has that space.
+- Whoever has a token may trade. A partner whose swap has ended may propose another, so to keep one out, remove its token after the grace period. Without a token it can't fetch its pieces.
+- A partner may take all the free space with one offer, and a swap isn't valued again until the partner proposes new terms. Those have to leave room for what's already stored on both sides.
+- A swap under notice takes no deposits and no new terms, but its copies are still checked, and count until it ends. A pardon clears the strikes and starts a new trial week.
+- The node's hour starts afresh at each restart. It runs even if the owner's Internet connection is down, so after a long outage the owner should pardon whoever is under notice.
+- A pass doesn't age while the node is off.
+- A spot check shows that a partner can get at the bytes, and not where it keeps them.
+- While the node's own copy of a piece is damaged, that piece isn't checked or placed, and its copies stop counting as their passes lapse. `ADD` or `RETURN` mends it.
+- A partner deletes a piece of the owner's only when a poll names it, or when its swap has ended. `swap=none` alone isn't a reason, since a node that lost its disk says that too.
+- Eight pieces are transferred at a time, and three for one address. Each has 30 minutes.
