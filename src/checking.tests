@@ -1,7 +1,9 @@
 // Spot checks on the owner's pieces, on the whole node.
 import tasks
 import server/scenarios { day, kill, power_loss, start, wait }
-import ./scene { answer_to, ask, do_tasks, make_swaps, pass_hours, tasks_of, upload, with_node }
+import ./scene {
+  answer_to, ask, do_tasks, make_swaps, pass_hours, send, tasks_of, upload, with_node,
+}
 import ./units { id_of }
 
 with scenarios
@@ -47,6 +49,19 @@ test "after a wrong answer, the partner has to collect the piece and pass a new 
     expect verdict() == "wrong"
     do_tasks("ana", ["work"])
     expect verdict() == "passed"
+  })
+}
+
+test "a wrong answer is recorded at once, however many slow transfers are going" {
+  with_open_check(task => {
+    for connection in ["first", "second", "third"] {
+      _ = send(connection, "HELLO secret-token-of-ana\nDEPOSIT {id_of("slow")} 4\ns")
+    }
+
+    expect ask("ana", answer_to(task, "junk")) == "OK failed"
+    expect ask("ana", answer_to(task, "work")) == "ERR no_check"
+    expect ask("owner", "REPORT") == "OK protected=0 weak=0 unprotected=1 wanted=0"
+    expect ask("owner", "PARTNERS").contains("strikes=1")
   })
 }
 

@@ -1,10 +1,14 @@
 // Reads and writes the node's own copies of the owner's pieces.
+import server/slots
 import ./node { Node }
 import ./refusal { Refusal }
 import ./state { change, database }
-import ./transfers
 import ./units { Digest, FileId, Name, Nonce, PieceId }
 import ./vault
+
+// A recheck holds a whole piece in memory. It has slots of its own, since a client can keep a
+// transfer's slot for as long as it goes on sending.
+const max_rechecks = 2
 
 pub fn add(node: Node, id: PieceId, bytes: [u8]) {
   vault.store(node, bytes, (state, file) => state.add_piece(id, bytes.size, file))
@@ -53,10 +57,10 @@ pub fn judge(node: Node, name: Name, id: PieceId, nonce: Nonce, answer: Digest) 
   if not is_right {
     // **Rule 6.** It may be this node's copy that's wrong. So before the partner is blamed, the
     // answer is worked out again, from bytes that have been checked against the piece's id.
-    transfers.in_turn(() => {
+    slots.run_when_free("rechecks", () => max_rechecks, 1m, () => {
       bytes = read_file(id, file, () => vault.load(node, file, id))
       is_right = answer == spot.answer(bytes[spot.offset..spot.offset + spot.length])
-    })
+    }) else fail Refusal.busy
   }
 
   change(state => state.judge_answer(name, id, nonce, is_right))
