@@ -47,12 +47,11 @@ pub fn hand_out(node: Node, name: Name, id: PieceId) -> List<u8> {
 // Judges a partner's answer to a spot check, and returns true if it passed.
 pub fn judge(node: Node, name: Name, id: PieceId, nonce: Nonce, answer: Digest) -> Bool {
   saved = database.state()
+  saved.pieces.check_asked(id, name, nonce, saved.hour)
   piece = saved.pieces.get(id)
-  remote = saved.pieces.copy_at(id, name)
-  if not remote.is_asked(nonce, saved.hour) { fail Refusal.no_check }
   file = piece.file else fail Refusal.wanted
 
-  spot = remote.next_check.spot(piece.size)
+  spot = saved.pieces.copy_at(id, name).next_check.spot(piece.size)
   var is_right = answer == read_file(id, file, () => vault.answer(node, file, spot))
   if not is_right {
     // **Rule 6.** It may be this node's copy that's wrong. So before the partner is blamed, the

@@ -2,7 +2,7 @@
 import server/store
 import ./copies { RemoteCopy }
 import ./refusal { Refusal }
-import ./units { FileId, Hour, Name, PieceId, PieceSize, footprint, max_pieces, page_size }
+import ./units { FileId, Hour, Name, Nonce, PieceId, PieceSize, footprint, max_pieces, page_size }
 
 pub data Piece {
   size: PieceSize,
@@ -106,6 +106,13 @@ pub fn Pieces.bytes_entrusted_to(self, name: Name) -> Size { @rows.sum_by(it => 
 
 pub fn Pieces.copy_at(self, id: PieceId, name: Name) -> RemoteCopy {
   @get(id).copies.get(name) else fail Refusal.missing
+}
+
+// Fails unless this check is waiting for its answer. No answer is taken while the node's own copy
+// is damaged, since a wrong one couldn't be recorded, and the partner could try again.
+pub fn Pieces.check_asked(self, id: PieceId, name: Name, nonce: Nonce, now: Hour) {
+  if not @copy_at(id, name).is_asked(nonce, now) { fail Refusal.no_check }
+  if @get(id).is_wanted { fail Refusal.wanted }
 }
 
 pub fn Pieces.entrust(edit self, id: PieceId, name: Name, now: Hour) {

@@ -37,6 +37,23 @@ test "a partner isn't blamed for the node's own damaged copy, and can mend it" {
   })
 }
 
+test "a check that the node couldn't judge gives the partner no second try" {
+  with_node(() => {
+    make_swaps(["ana"])
+    expect upload("owner", "ADD", "work") == "OK"
+    do_tasks("ana", ["work"])
+    pass_hours(48)
+    task = copy tasks_of("ana")[0]
+    damage_piece_files()
+    expect ask("ana", answer_to(task, "junk")) == "ERR wanted"
+
+    damage_piece_files()  // This undoes the damage, like a fault that passes.
+    expect ask("ana", answer_to(task, "work")) == "ERR wanted"
+    expect upload("owner", "ADD", "work") == "OK"
+    expect ask("ana", answer_to(task, "work")) == "ERR no_check"
+  })
+}
+
 test "a damaged piece is never handed out" {
   with_node(() => {
     make_swaps(["ana"])

@@ -215,11 +215,8 @@ pub fn State.hand_out(edit self, name: Name, id: PieceId) {
 // A check is judged once, so of several answers only the first counts.
 pub fn State.judge_answer(edit self, name: Name, id: PieceId, nonce: Nonce, is_right: Bool) {
   now = @hour
-  @pieces.update_copy(id, name, remote => {
-    if not remote.is_asked(nonce, now) { fail Refusal.no_check }
-    remote.judge(is_right, now)
-  })
-
+  @pieces.check_asked(id, name, nonce, now)
+  @pieces.update_copy(id, name, remote => remote.judge(is_right, now))
   if not is_right { @swaps.add_strike(name, now) }
 }
 
