@@ -1,8 +1,9 @@
 // Spot checks on the owner's pieces, on the whole node.
 import tasks
-import server/scenarios { day, kill, power_loss, start, wait }
+import server/scenarios { day, kill, power_loss, set_disk_fault, start, wait }
 import ./scene {
-  answer_to, ask, do_tasks, make_swaps, pass_hours, send, tasks_of, upload, with_node,
+  answer_to, ask, damage_piece_files, do_tasks, make_swaps, pass_hours, send, tasks_of, upload,
+  with_node,
 }
 import ./units { id_of }
 
@@ -62,6 +63,48 @@ test "a wrong answer is recorded at once, however many slow transfers are going"
     expect ask("ana", answer_to(task, "work")) == "ERR no_check"
     expect ask("owner", "REPORT") == "OK protected=0 weak=0 unprotected=1 wanted=0"
     expect ask("owner", "PARTNERS").contains("strikes=1")
+  })
+}
+
+// The node saves that an answer doesn't match, and goes down before it can save a verdict.
+fn interrupt_answer(request: Str) {
+  set_disk_fault(:error_after(1))
+  expect ask("ana", request) == "ERR down"
+  power_loss()
+  set_disk_fault(:ok)
+  start([])
+  expect verdict() == "doubted"
+  expect ask("owner", "REPORT") == "OK protected=0 weak=0 unprotected=1 wanted=0"
+}
+
+test "a wrong answer that the node didn't get to judge can't be changed, and ends in a strike" {
+  with_open_check(task => {
+    interrupt_answer(answer_to(task, "junk"))
+    expect ask("ana", answer_to(task, "work")) == "ERR no_check"
+    if each(true, false) {
+      expect ask("ana", answer_to(task, "junk")) == "OK failed"
+    } else {
+      pass_hours(72)
+      expect verdict() == "missed"
+    }
+
+    expect ask("owner", "PARTNERS").contains("strikes=1")
+  })
+}
+
+test "a right answer that was doubted because of the node's own copy costs the partner nothing" {
+  with_open_check(task => {
+    damage_piece_files()
+    interrupt_answer(answer_to(task, "work"))
+    if each(true, false) {
+      expect ask("ana", answer_to(task, "work")) == "ERR wanted"
+    } else {
+      expect upload("owner", "ADD", "work") == "OK"
+      expect ask("ana", answer_to(task, "work")) == "OK passed"
+    }
+
+    expect verdict() == "passed"
+    expect ask("owner", "PARTNERS").contains("strikes=0")
   })
 }
 

@@ -2,7 +2,7 @@
 import codec
 import server/store
 import ./spots { Spot }
-import ./units { Hour, Nonce, PieceSize }
+import ./units { Digest, Hour, Nonce, PieceSize }
 
 pub const hours_between_checks = 48
 pub const hours_to_answer = 72
@@ -21,10 +21,16 @@ pub type Failure =
 pub type Verdict = unchecked | passed(Hour) | failed(Failure)
 
 // A copy always has its next check ready, which stays secret until it opens.
-pub data SpotCheck { opens: Hour, nonce: Nonce, draw: Size }
+pub data SpotCheck {
+  opens: Hour,
+  nonce: Nonce,
+  draw: Size,
+  // An answer that didn't match, kept while the node makes sure of its own copy of the piece.
+  doubted: Digest? = none,
+}
 
 fn new_check(opens: Hour) -> SpotCheck {
-  claim result.opens == opens
+  claim result.opens == opens and result.doubted is none
 
   SpotCheck { opens, nonce: codec.hex(Random.bytes(16)), draw: Random.below(1 << 40) }
 }
@@ -37,12 +43,14 @@ pub fn SpotCheck.spot(self, size: PieceSize) -> Spot {
   Spot { nonce: @nonce, offset, length: min(size - offset, spots.max_length) }
 }
 
+pub data Answer { nonce: Nonce, digest: Digest }
+
 pub type RemoteCopy {
   pub readonly stage: Stage,
   pub readonly verdict: Verdict,
   pub readonly next_check: SpotCheck,
 }
-  // Nothing but a right answer can make a copy look good.
+  // Nothing but a right answer records a pass.
   claim every method except [judge] { @verdict is :failed(_) or @verdict == old @verdict }
 
 pub RemoteCopy is store.Row
@@ -55,9 +63,16 @@ pub fn RemoteCopy.new(now: Hour) -> RemoteCopy {
 
 pub fn RemoteCopy.is_check_open(self, now: Hour) -> Bool { @next_check.opens <= now }
 
-pub fn RemoteCopy.is_asked(self, nonce: Nonce, now: Hour) -> Bool {
-  @stage is not :assigned and @is_check_open(now) and @next_check.nonce == nonce
+// An answer that's in doubt can be sent again, but can't be changed.
+pub fn RemoteCopy.takes_answer(self, answer: Answer, now: Hour) -> Bool {
+  is_asked = @stage is not :assigned and @is_check_open(now) and @next_check.nonce == answer.nonce
+  is_asked and (@next_check.doubted is none or @next_check.doubted == answer.digest)
 }
+
+pub fn RemoteCopy.doubt(edit self, digest: Digest) { @next_check.doubted = digest }
+
+// The node's own copy is damaged, so the mismatch says nothing about the partner's.
+pub fn RemoteCopy.drop_doubt(edit self) { @next_check.doubted = none }
 
 // Records that the piece is being sent. A partner who needs it again can't have kept it, and could
 // otherwise pass every check by downloading the piece first. Returns true in that case.
@@ -109,5 +124,6 @@ pub fn RemoteCopy.restart_check(edit self, now: Hour) {
 // Whether this copy counts toward the owner's protection. A pass lapses by itself when the next
 // answer is overdue, even if that hasn't been recorded.
 pub fn RemoteCopy.counts(self, now: Hour) -> Bool {
+  if @next_check.doubted is not none { return false }
   @verdict is :passed(hour) and now < hour + hours_between_checks + hours_to_answer
 }

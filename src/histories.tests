@@ -2,6 +2,7 @@
 // the brief. After each step, `State.rules` also has to accept the change.
 import codec
 import server/saved_state
+import ./copies { Answer }
 import ./deposits { Deposit, DepositKey }
 import ./protection
 import ./refusal { Refusal }
@@ -111,10 +112,8 @@ fn work(edit state: State, edit model: Model, name: Str, is_honest: Bool) {
   for id in state.pieces.checks_open_by(name, state.hour, 100) {
     remote = state.pieces.copy_at(id, name)
     if remote.stage is :assigned { state.hand_out(name, id) }
-    expect attempt(
-      edit state,
-      draft => draft.judge_answer(name, id, remote.next_check.nonce, is_honest),
-    )
+    answer = Answer { nonce: remote.next_check.nonce, digest: id_of("any") }
+    expect attempt(edit state, draft => draft.judge_answer(name, id, answer, is_honest))
     if is_honest {
       model.passes[(name, id)] = model.hour
     } else {

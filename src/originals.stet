@@ -1,9 +1,11 @@
 // Reads and writes the node's own copies of the owner's pieces.
 import server/slots
+import ./copies { Answer }
 import ./node { Node }
 import ./refusal { Refusal }
+import ./spots { Spot }
 import ./state { change, database }
-import ./units { Digest, FileId, Name, Nonce, PieceId }
+import ./units { Digest, FileId, Name, PieceId }
 import ./vault
 
 // A recheck holds a whole piece in memory. It has slots of its own, since a client can keep a
@@ -45,23 +47,29 @@ pub fn hand_out(node: Node, name: Name, id: PieceId) -> List<u8> {
 }
 
 // Judges a partner's answer to a spot check, and returns true if it passed.
-pub fn judge(node: Node, name: Name, id: PieceId, nonce: Nonce, answer: Digest) -> Bool {
+pub fn judge(node: Node, name: Name, id: PieceId, answer: Answer) -> Bool {
   saved = database.state()
-  saved.pieces.check_asked(id, name, nonce, saved.hour)
+  saved.pieces.check_asked(id, name, answer, saved.hour)
   piece = saved.pieces.get(id)
   file = piece.file else fail Refusal.wanted
 
   spot = saved.pieces.copy_at(id, name).next_check.spot(piece.size)
-  var is_right = answer == read_file(id, file, () => vault.answer(node, file, spot))
+  var is_right = answer.digest == read_file(id, file, () => vault.answer(node, file, spot))
   if not is_right {
-    // **Rule 6.** It may be this node's copy that's wrong. So before the partner is blamed, the
-    // answer is worked out again, from bytes that have been checked against the piece's id.
-    slots.run_when_free("rechecks", () => max_rechecks, 1m, () => {
-      bytes = read_file(id, file, () => vault.load(node, file, id))
-      is_right = answer == spot.answer(bytes[spot.offset..spot.offset + spot.length])
-    }) else fail Refusal.busy
+    // **Rule 3.** The mismatch is saved first, so that it stands whatever stops the recheck.
+    change(state => state.doubt_answer(name, id, answer))
+    is_right = answer.digest == recheck(node, id, file, spot)
   }
 
-  change(state => state.judge_answer(name, id, nonce, is_right))
+  change(state => state.judge_answer(name, id, answer, is_right))
   is_right
+}
+
+// **Rule 6.** It may be this node's copy that's wrong. So before the partner is blamed, the answer
+// is worked out again, from bytes that have been checked against the piece's id.
+fn recheck(node: Node, id: PieceId, file: FileId, spot: Spot) -> Digest {
+  slots.run_when_free("rechecks", () => max_rechecks, 1m, () => {
+    bytes = read_file(id, file, () => vault.load(node, file, id))
+    spot.answer(bytes[spot.offset..spot.offset + spot.length])
+  }) else fail Refusal.busy
 }

@@ -41,8 +41,8 @@ pub fn serve(edit connection: Connection, node: Node, name: Name, request: Partn
     }
     :prove_spot(id, spot) => connection.send("OK {prove_spot(node, name, id, spot)}\n")
     :collect(id) => transfers.send(edit connection, () => originals.hand_out(node, name, id))
-    :answer(id, nonce, digest) => {
-      has_passed = originals.judge(node, name, id, nonce, digest)
+    :answer(id, answer) => {
+      has_passed = originals.judge(node, name, id, answer)
       connection.send(if has_passed { "OK passed\n" } else { "OK failed\n" })
     }
     :released(id) => confirm(edit connection, state => state.pieces.confirm_release(name, id))

@@ -1,8 +1,8 @@
 // The owner's pieces. The node keeps its own copy of each, to hand out and to judge answers by.
 import server/store
-import ./copies { RemoteCopy }
+import ./copies { Answer, RemoteCopy }
 import ./refusal { Refusal }
-import ./units { FileId, Hour, Name, Nonce, PieceId, PieceSize, footprint, max_pieces, page_size }
+import ./units { FileId, Hour, Name, PieceId, PieceSize, footprint, max_pieces, page_size }
 
 pub data Piece {
   size: PieceSize,
@@ -84,9 +84,11 @@ pub fn Pieces.recall(edit self, id: PieceId, size: PieceSize) {
 
 // The file is kept until the piece is returned, since the fault may pass.
 pub fn Pieces.mark_damaged(edit self, id: PieceId, file: FileId) {
-  piece = @get(id)
+  var piece = @get(id)
   if piece.file != file { fail Refusal.busy }  // Another request has just replaced it.
-  @rows.put(id, Piece { ..piece, is_wanted: true })
+  piece.is_wanted = true
+  for _, edit remote in piece.copies { remote.drop_doubt() }
+  @rows.put(id, piece)
 }
 
 pub fn Pieces.check_wanted(self, id: PieceId) {
@@ -108,10 +110,10 @@ pub fn Pieces.copy_at(self, id: PieceId, name: Name) -> RemoteCopy {
   @get(id).copies.get(name) else fail Refusal.missing
 }
 
-// Fails unless this check is waiting for its answer. No answer is taken while the node's own copy
-// is damaged, since a wrong one couldn't be recorded, and the partner could try again.
-pub fn Pieces.check_asked(self, id: PieceId, name: Name, nonce: Nonce, now: Hour) {
-  if not @copy_at(id, name).is_asked(nonce, now) { fail Refusal.no_check }
+// Fails unless a check is waiting for this answer. No answer is taken while the node's own copy is
+// damaged, since a wrong one couldn't be recorded, and the partner could try again.
+pub fn Pieces.check_asked(self, id: PieceId, name: Name, answer: Answer, now: Hour) {
+  if not @copy_at(id, name).takes_answer(answer, now) { fail Refusal.no_check }
   if @get(id).is_wanted { fail Refusal.wanted }
 }
 

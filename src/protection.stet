@@ -40,10 +40,12 @@ pub fn of(piece: Piece, swaps: Swaps, now: Hour, home: Location) -> Protection {
   Protection { level, coverage }
 }
 
-// It passed within the last five days, and the partner still has to keep it.
+// It passed within the last five days, no answer since is in doubt, and the partner still has to
+// keep it.
 spec fn is_good(remote: RemoteCopy, swaps: Swaps, name: Name, now: Hour) -> Bool {
   remote.verdict is :passed(hour)
     and now - hour < 120
+    and remote.next_check.doubted is none
     and swaps.by_partner.get(name) is some(swap)
     and not swap.has_ended(now)
 }

@@ -1,4 +1,5 @@
 // Parses a line into a request. README.md lists the commands.
+import ./copies { Answer }
 import ./refusal { Refusal }
 import ./spots { Spot }
 import ./swaps { Terms }
@@ -30,7 +31,7 @@ pub type PartnerRequest =
   | list(after: PieceId?)
   | prove_spot(PieceId, Spot)
   | collect(PieceId)
-  | answer(PieceId, Nonce, Digest)
+  | answer(PieceId, Answer)
   | released(PieceId)
   | wanted(after: PieceId?)
   | give_back(PieceId, PieceSize)
@@ -71,8 +72,10 @@ pub fn parse(line: [u8]) -> Request {
     ["PROVE", id, nonce, offset, length] =>
       :of_partner(:prove_spot(parse_digest(id), parse_spot(nonce, offset, length)))
     ["COLLECT", id] => :of_partner(:collect(parse_digest(id)))
-    ["ANSWER", id, nonce, digest] =>
-      :of_partner(:answer(parse_digest(id), parse_nonce(nonce), parse_digest(digest)))
+    ["ANSWER", id, nonce, digest] => :of_partner(:answer(parse_digest(id), Answer {
+      nonce: parse_nonce(nonce),
+      digest: parse_digest(digest),
+    }))
     ["RELEASED", id] => :of_partner(:released(parse_digest(id)))
     ["WANTED"] => :of_partner(:wanted(none))
     ["WANTED", after] => :of_partner(:wanted(parse_digest(after)))

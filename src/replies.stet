@@ -1,6 +1,6 @@
 // The wording of replies.
 import server/listener { Connection }
-import ./copies { Verdict }
+import ./copies { RemoteCopy }
 import ./protection
 import ./state { Change, State, change }
 import ./units { Location, Name, PieceId, page_size }
@@ -66,7 +66,7 @@ pub fn report(state: State, home: Location) -> Text {
 
 pub fn pieces(state: State, after: PieceId?, home: Location) -> Text {
   listing(state.pieces.page(after).map(((id, piece)) => {
-    verdicts = piece.copies.map((name, remote) => "{name}:{verdict_name(remote.verdict)}")
+    verdicts = piece.copies.map((name, remote) => "{name}:{verdict_name(remote)}")
     protection.Protection { level, coverage } = protection.of(piece, state.swaps, state.hour, home)
     counts = "copies={coverage.copies} locations={coverage.locations}"
     original = if piece.is_wanted { "wanted" } else { "here" }
@@ -74,8 +74,9 @@ pub fn pieces(state: State, after: PieceId?, home: Location) -> Text {
   }))
 }
 
-fn verdict_name(verdict: Verdict) -> Text {
-  match verdict {
+fn verdict_name(remote: RemoteCopy) -> Text {
+  if remote.next_check.doubted is not none { return "doubted" }
+  match remote.verdict {
     :unchecked => "unchecked"
     :passed(_) => "passed"
     :failed(failure) => failure.name

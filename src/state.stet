@@ -6,16 +6,14 @@ import server/saved_state
 import server/store
 import ./attendance { Attendance }
 import ./conduct
-import ./copies { hours_to_answer }
+import ./copies { Answer, hours_to_answer }
 import ./deposits { Deposit, Deposits }
 import ./offers
 import ./pieces { Pieces }
 import ./placement
 import ./refusal { Refusal }
 import ./swaps { Swaps, Terms }
-import ./units {
-  FileId, Hour, Location, Name, Nonce, Percent, PieceId, PieceSize, bytes_in, mib_for,
-}
+import ./units { FileId, Hour, Location, Name, Percent, PieceId, PieceSize, bytes_in, mib_for }
 
 // The most rows that background work edits in one change, since other changes wait for it.
 const batch_size = 1000
@@ -212,10 +210,16 @@ pub fn State.hand_out(edit self, name: Name, id: PieceId) {
   if was_lost { @swaps.add_strike(name, now) }
 }
 
+// Stops a copy from counting until this answer has been judged.
+pub fn State.doubt_answer(edit self, name: Name, id: PieceId, answer: Answer) {
+  @pieces.check_asked(id, name, answer, @hour)
+  @pieces.update_copy(id, name, remote => remote.doubt(answer.digest))
+}
+
 // A check is judged once, so of several answers only the first counts.
-pub fn State.judge_answer(edit self, name: Name, id: PieceId, nonce: Nonce, is_right: Bool) {
+pub fn State.judge_answer(edit self, name: Name, id: PieceId, answer: Answer, is_right: Bool) {
   now = @hour
-  @pieces.check_asked(id, name, nonce, now)
+  @pieces.check_asked(id, name, answer, now)
   @pieces.update_copy(id, name, remote => remote.judge(is_right, now))
   if not is_right { @swaps.add_strike(name, now) }
 }
