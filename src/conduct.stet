@@ -44,7 +44,13 @@ pub fn review(swap: Swap, availability: Percent, now: Hour) -> Step {
 pub fn was_ignored(remote: RemoteCopy, attendance: Attendance) -> Bool {
   opens = remote.next_check.opens
 
-  // A poll on the last day of a check that was missed counts toward the one that replaced it.
-  from = if remote.verdict is :failed(:missed) { opens - 24 } else { opens }
+  from = if remote.next_check.is_restarted {
+    opens + 1  // **Rule 6.** Polls showed no check until partway through that hour.
+  } else if remote.verdict is :failed(:missed) {
+    opens - 24  // A poll on the last day of a missed check counts toward the one that replaced it.
+  } else {
+    opens
+  }
+
   attendance.was_seen(from, opens + hours_to_answer - 24)
 }

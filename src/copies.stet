@@ -27,6 +27,7 @@ pub data SpotCheck {
   draw: Size,
   // An answer that didn't match, kept while the node makes sure of its own copy of the piece.
   doubted: Digest? = none,
+  is_restarted: Bool = false,  // It replaced a check that the node couldn't judge.
 }
 
 fn new_check(opens: Hour) -> SpotCheck {
@@ -118,7 +119,9 @@ pub fn RemoteCopy.miss(edit self, now: Hour) {
 
 // Gives the partner its full time again for a check that the node couldn't judge.
 pub fn RemoteCopy.restart_check(edit self, now: Hour) {
-  if @is_check_open(now) { @next_check = new_check(now) }
+  if @is_check_open(now) {
+    @next_check = SpotCheck { ..new_check(now), is_restarted: true }
+  }
 }
 
 // Whether this copy counts toward the owner's protection. A pass lapses by itself when the next

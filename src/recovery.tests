@@ -54,6 +54,27 @@ test "a check that the node couldn't judge gives the partner no second try" {
   })
 }
 
+test "after a piece is mended, a partner is blamed only for a check that it was shown" {
+  with_node(() => {
+    make_swaps(["ana"])
+    expect upload("owner", "ADD", "work") == "OK"
+    do_tasks("ana", ["work"])
+    pass_hours(each(48, 120))  // A check is open, or one was missed and has been replaced.
+    damage_piece_files()
+    expect ask("owner", "GET {work}") == "ERR wanted"
+    pass_hours(1, polling: ["ana"])
+    expect tasks_of("ana") == []
+    expect upload("owner", "ADD", "work") == "OK"
+
+    pass_hours(1)
+    is_shown = each(true, false)
+    if is_shown { expect tasks_of("ana").size == 1 }
+    pass_hours(71)
+    expect ask("owner", "PIECES").ends_with("ana:missed")
+    expect ask("owner", "PARTNERS").contains(if is_shown { "strikes=1" } else { "strikes=0" })
+  })
+}
+
 test "a damaged piece is never handed out" {
   with_node(() => {
     make_swaps(["ana"])
