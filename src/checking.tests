@@ -196,6 +196,23 @@ test "three copies in one place away from home are weak" {
   })
 }
 
+test "a copy that failed doesn't lend its location to the others" {
+  with_node(() => {
+    _ = ask("owner", "SPACE 100")
+    expect upload("owner", "ADD", "work") == "OK"
+    for name in ["ana", "beto", "caro", "dani"] {
+      expect ask(name, "PROPOSE {if name == "dani" { "jujuy" } else { "salta" }} 2 1")
+        == "OK accepted"
+      do_tasks(name, ["work"])
+    }
+
+    expect ask("owner", "REPORT") == "OK protected=1 weak=0 unprotected=0 wanted=0"
+    expect ask("dani", "COLLECT {work}") == "OK 4\nwork"
+    expect ask("owner", "REPORT") == "OK protected=0 weak=1 unprotected=0 wanted=0"
+    expect ask("owner", "PIECES").contains("weak copies=3 locations=1")
+  })
+}
+
 test "whatever fails, a copy stays uncounted once its partner was told that it failed" {
   with_open_check(task => {
     reply = simulate(() => ask("ana", answer_to(task, "junk")))

@@ -10,13 +10,37 @@ pub data Coverage { copies: Size, locations: Size }
 // `holders` has the location of each copy.
 pub fn Coverage.of(holders: [Location], home: Location) -> Coverage {
   claim result.copies == holders.size and result.locations <= result.copies
+  claim result.locations == count_away(holders, home)
+  claim (result.locations >= 2) == has_two_away(holders, home)
 
   var away = List<Location>()
-  for location in holders {
+  for at, location in holders {
+    invariant away.size == count_away(holders[..at], home)
+    invariant every place: Location {
+      away.has(place) == (place != home and holders[..at].has(place))
+    }
+
+    invariant every j in 0..away.size {
+      every i in 0..j { away[i] != away[j] }
+    }
+
     if location != home { away.push_unique(location) }
   }
 
   Coverage { copies: holders.size, locations: away.size }
+}
+
+// How many different locations there are, apart from home.
+pub spec fn count_away(locations: [Location], home: Location) -> Int {
+  last = locations.last() else return 0
+  earlier = locations[..locations.size - 1]
+  count_away(earlier, home) + (if last == home or earlier.has(last) { 0 } else { 1 })
+}
+
+pub spec fn has_two_away(locations: [Location], home: Location) -> Bool {
+  any one in locations {
+    any other in locations { one != other and one != home and other != home }
+  }
 }
 
 pub fn Coverage.is_enough(self) -> Bool {
