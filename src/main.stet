@@ -9,10 +9,16 @@ import server/listener
 import server/saved_state
 import ./hourly
 import ./node { Node }
+import ./owner
+import ./partner
 import ./state { database }
+import ./swaps { Swaps }
 import ./talk
 import ./units { Location }
 import ./vault
+
+// **Rule 2.** A grace period starts only at a request, and these two functions' claims say which.
+claim never uses Swaps.receive_notice except [owner.serve, partner.serve]
 
 // Trades disk space with the members of a backup cooperative. Set TLS_CERT and TLS_KEY to the files
 // of its certificate and key, or set PLAINTEXT=1 on a network that you trust.

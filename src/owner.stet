@@ -5,9 +5,13 @@ import ./originals
 import ./protocol { OwnerRequest }
 import ./replies { confirm }
 import ./state { change, database }
+import ./swaps { Swaps }
 import ./transfers
 
 pub fn serve(edit connection: Connection, node: Node, request: OwnerRequest) {
+  // **Rule 2.** The owner starts a grace period only by saying that this partner was told.
+  claim before Swaps.receive_notice(_, noticed, _) { request is :told(named) and noticed == named }
+
   match request {
     :space(wanted) => {
       if wanted is some(space) { change(state => state.swaps.set_space(space)) }

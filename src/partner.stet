@@ -8,11 +8,17 @@ import ./refusal { Refusal }
 import ./replies { confirm }
 import ./spots { Spot }
 import ./state { change, database }
+import ./swaps { Swaps }
 import ./transfers
 import ./units { Digest, Name, PieceId }
 import ./vault
 
 pub fn serve(edit connection: Connection, node: Node, name: Name, request: PartnerRequest) {
+  // **Rule 2.** A partner starts only its own grace period, and only by saying so.
+  claim before Swaps.receive_notice(_, noticed, _) {
+    noticed == name and request is :acknowledge | :leave
+  }
+
   match request {
     :poll => connection.send(change(state => {
       state.mark_seen(name)

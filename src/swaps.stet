@@ -39,6 +39,15 @@ pub fn Swap.recent_strikes(self, now: Hour) -> Size {
 pub type Swaps { pub readonly set_aside: Mib = 0, pub readonly by_partner: Map<Name, Swap> = Map() }
   // **Rule 1.** Space promised never exceeds the space set aside.
   claim @by_partner.values().sum(swap => swap.terms.takes) <= @set_aside
+  // **Rule 2.** There's only one way to start a grace period.
+  claim every method except [receive_notice] {
+    every name, swap in @by_partner { starts_no_grace(old self, name, swap) }
+  }
+
+spec fn starts_no_grace(before: Swaps, name: Name, swap: Swap) -> Bool {
+  received = swap.notice?.received
+  received is none or received == before.by_partner.get(name)?.notice?.received
+}
 
 pub Swaps is store.Row
 
@@ -94,6 +103,10 @@ pub fn Swaps.give_notice(edit self, name: Name, reason: Reason) {
 
 // Starts the grace period, unless it has started already.
 pub fn Swaps.receive_notice(edit self, name: Name, now: Hour) {
+  claim succeeds == (old @by_partner.get(name)?.notice is not none)
+  claim if succeeds { @by_partner.get(name)?.notice?.received is not none }
+  claim every other, swap in @by_partner { other == name or starts_no_grace(old self, other, swap) }
+
   swap = @get(name)
   notice = swap.notice else fail Refusal.no_notice
   @by_partner[name] = Swap {

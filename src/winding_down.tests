@@ -54,6 +54,45 @@ test "a notice that reached nobody starts no grace period, until the owner passe
   })
 }
 
+test "no other request starts the grace period" {
+  with_deposit(() => {
+    make_swaps(["beto"])
+    (work, mine) = (id_of("work"), id_of("mine"))
+    expect upload("owner", "ADD", "mine") == "OK"
+    _ = tasks_of("ana")
+    for name in ["ana", "beto"] { expect ask("owner", "END {name}") == "OK" }
+
+    do_tasks("ana", ["mine"])
+    expect upload("ana", "DEPOSIT", "more") == "ERR ending"
+    expect upload("ana", "RETURN", "mine") == "ERR missing"
+    requests = [
+      ("ana", "PROPOSE salta 1 1"),
+      ("ana", "FETCH {work}"),
+      ("ana", "LIST"),
+      ("ana", "WANTED"),
+      ("ana", "PROVE {work} {"7".repeat(32)} 0 4"),
+      ("ana", "WITHDRAW {work}"),
+      ("owner", "END ana"),
+      ("owner", "SPACE 50"),
+      ("owner", "REPORT"),
+      ("owner", "PIECES"),
+      ("owner", "GET {mine}"),
+      ("owner", "FORGET {mine}"),
+      ("owner", "RECALL {mine} 4"),
+      ("ana", "RELEASED {mine}"),
+      ("beto", "ACK"),
+      ("beto", "LEAVE"),
+      ("owner", "TOLD beto"),
+    ]
+
+    for (member, request) in requests { expect ask(member, request).starts_with("OK") }
+    expect ask("ana", "TOLD ana") == "ERR forbidden"
+    pass_hours(1)
+    expect standing().lines()[1].ends_with("swap=notice")
+    expect ask("ana", "POLL").contains("swap=notice")
+  })
+}
+
 test "neither the node's being off nor a wrong date uses up a grace period" {
   with_deposit(() => {
     expect ask("ana", "LEAVE") == "OK"
