@@ -20,8 +20,10 @@ pub DepositIndexes is store.Indexes<DepositKey, Deposit> {
 pub type Deposits {
   pub readonly rows: store.Table<DepositKey, Deposit, store.InMemory, DepositIndexes> =
     store.Table(),
-  // How many pieces partners have withdrawn. `State.rules` tells a withdrawal from a discard by it.
+  // How many pieces partners have withdrawn, and the latest. `State.rules` tells a withdrawal from
+  // a discard by these.
   pub readonly withdrawals: Size = 0,
+  pub readonly last_withdrawn: DepositKey? = none,
 }
 
 pub Deposits is store.Tables
@@ -56,10 +58,12 @@ pub fn Deposits.put(edit self, swaps: Swaps, name: Name, id: PieceId, deposit: D
 // The partner's own request to delete a piece. Returns the file that held it.
 pub fn Deposits.withdraw(edit self, name: Name, id: PieceId) -> FileId {
   claim @rows.differs_only_at(old @rows, (name, id))
+  claim if succeeds { @last_withdrawn == (name, id) and not @rows.has((name, id)) }
 
   file = @get(name, id).file
   @rows.remove((name, id))
   @withdrawals += 1
+  @last_withdrawn = (name, id)
   file
 }
 

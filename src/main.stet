@@ -7,6 +7,7 @@ import tasks
 import server/config
 import server/listener
 import server/saved_state
+import ./deposits { Deposits }
 import ./hourly
 import ./node { Node }
 import ./owner
@@ -17,8 +18,10 @@ import ./talk
 import ./units { Location }
 import ./vault
 
-// **Rule 2.** A grace period starts only at a request, and these two functions' claims say which.
+// **Rule 2.** It takes a request to start a grace period or to withdraw a piece, and these
+// functions' claims say which.
 claim never uses Swaps.receive_notice except [owner.serve, partner.serve]
+claim never uses Deposits.withdraw except [partner.serve]
 
 // Trades disk space with the members of a backup cooperative. Set TLS_CERT and TLS_KEY to the files
 // of its certificate and key, or set PLAINTEXT=1 on a network that you trust.

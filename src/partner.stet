@@ -1,6 +1,6 @@
 // Carries out a partner's requests.
 import server/listener { Connection }
-import ./deposits { Deposit }
+import ./deposits { Deposit, Deposits }
 import ./node { Node }
 import ./originals
 import ./protocol { PartnerRequest }
@@ -17,6 +17,11 @@ pub fn serve(edit connection: Connection, node: Node, name: Name, request: Partn
   // **Rule 2.** A partner starts only its own grace period, and only by saying so.
   claim before Swaps.receive_notice(_, noticed, _) {
     noticed == name and request is :acknowledge | :leave
+  }
+
+  // A piece is withdrawn only if it's the caller's own, and is the one that was named.
+  claim before Deposits.withdraw(_, holder, id) {
+    holder == name and request is :withdraw(named) and id == named
   }
 
   match request {

@@ -62,10 +62,11 @@ pub State is saved_state.Stored {
     proved require kept_start
 
     is_withdrawal = after.deposits.withdrawals > before.deposits.withdrawals
-    only_after_grace = after.deposits.rows.all_changes(
-      before.deposits.rows,
-      (key, _, held) => held is not none or is_withdrawal or has_had_full_grace(before, key.0),
-    )
+    only_after_grace = after.deposits.rows.all_changes(before.deposits.rows, (key, _, held) => {
+      was_withdrawn = is_withdrawal and after.deposits.last_withdrawn == key
+      held is not none or was_withdrawn or has_had_full_grace(before, key.0)
+    })
+
     kept_pieces =
       tx.keeps_rule("pieces are discarded only after a full grace period", only_after_grace)
     proved require kept_pieces

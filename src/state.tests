@@ -15,7 +15,10 @@ fn state_at(hour: Hour) -> State {
 }
 
 fn is_allowed(hour: Hour, make_edit: fn(edit State) fails Refusal) -> Bool {
-  before = state_at(hour)
+  is_allowed_from(state_at(hour), make_edit)
+}
+
+fn is_allowed_from(before: State, make_edit: fn(edit State) fails Refusal) -> Bool {
   var after = copy before, tx = saved_state.fake_tx("", Moment.epoch())
   make_edit(edit after)
   saved_state.run_rules(before, after, edit tx)
@@ -26,6 +29,25 @@ test "pieces can't be discarded an hour early, but their partner can withdraw th
   expect not is_allowed(730, state => { _ = state.deposits.discard("ana", 1) })
   expect is_allowed(731, state => { _ = state.deposits.discard("ana", 1) })
   expect is_allowed(11, state => state.withdraw("ana", piece))
+}
+
+test "a withdrawal excuses only its own piece, and only in its own change" {
+  other: PieceId = "b".repeat(64)
+  var before = state_at(11)
+  before.swaps.agree("beto", "jujuy", Terms { gives: 1, takes: 1 }, 0)
+  before.deposit("beto", piece, Deposit { size: 5, file: "1".repeat(32) })
+  before.deposit("beto", other, Deposit { size: 5, file: "2".repeat(32) })
+  expect is_allowed_from(before, state => state.withdraw("beto", piece))
+
+  victim = each("ana", "beto")
+  expect not is_allowed_from(before, state => {
+    state.withdraw("beto", piece)
+    _ = state.deposits.discard(victim, 1)
+  })
+
+  before.withdraw("beto", piece)
+  before.deposit("beto", piece, Deposit { size: 5, file: "3".repeat(32) })
+  expect not is_allowed_from(before, state => { _ = state.deposits.discard("beto", 1) })
 }
 
 test "a grace period can't be cut short by backdating it or by skipping hours" {
