@@ -1,19 +1,33 @@
 // The work that the node does after each hour of running.
 import tasks
-import ./state { change, database }
+import ./state { State, change, database }
 
 // A sleep follows the steady clock, and starts afresh after a restart. So an Hour can be longer
 // than sixty minutes, but never shorter. For the same reason, a tick that fails isn't tried again.
 pub fn run() {
-  while tasks.sleep(1h) is :woke {
+  // **Rule 2.** Each hour that's counted follows a whole hour's sleep of its own.
+  claim before tick() {
+    last has_slept(time) returned true and time >= 1h and tick.calls.size < has_slept.calls.size
+  }
+
+  claim never uses State.begin_next_hour except [tick]
+
+  while has_slept(1h) {
     tick() catch _ {
       Log.line("the hour's upkeep didn't finish, and goes on in an hour")
     }
   }
 }
 
+fn has_slept(time: Duration) -> Bool { tasks.sleep(time) is :woke }
+
+fn count_hour() { change(state => state.begin_next_hour()) }
+
 fn tick() {
-  change(state => state.begin_next_hour())
+  claim count_hour.calls.size <= 1
+  claim never uses State.begin_next_hour except [count_hour]
+
+  count_hour()
 
   for name in database.state().swaps.by_partner.keys() {
     while not change(state => state.expire_checks(name)) {}

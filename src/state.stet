@@ -47,7 +47,7 @@ pub State is saved_state.Stored {
     )
     tx.guard_rule("a file that holds a piece is never deleted", only_unheld_files_go)
 
-    // **Rule 2.** Its four parts are also proved, for every change that the node can make.
+    // **Rule 2.** Its parts are also proved, for every change that the node can make.
     kept_pace = tx.keeps_rule("time passes an hour at a time", 0 <= after.hour - before.hour <= 1)
     proved require kept_pace
 
@@ -70,6 +70,20 @@ pub State is saved_state.Stored {
     kept_pieces =
       tx.keeps_rule("pieces are discarded only after a full grace period", only_after_grace)
     proved require kept_pieces
+
+    // A piece that came later wouldn't get a full grace period, and one without a swap would get
+    // none.
+    only_before_notice = after.deposits.rows.all_changes(
+      before.deposits.rows,
+      (key, earlier, _) => {
+        earlier is not none
+          or (after.swaps.by_partner.get(key.0) is some(swap) and swap.notice is none)
+      },
+    )
+
+    kept_intake =
+      tx.keeps_rule("pieces are taken only by a swap that isn't under notice", only_before_notice)
+    proved require kept_intake
 
     only_when_empty = before.swaps.by_partner.all((name, _) => {
       after.swaps.by_partner.has(name)

@@ -59,6 +59,16 @@ test "a grace period can't be cut short by backdating it or by skipping hours" {
   })
 }
 
+test "a piece can't be taken under notice, or without a swap" {
+  name = each("ana", "beto")
+  var open = Swaps()
+  open.set_space(1)
+  open.agree(name, "salta", Terms { gives: 1, takes: 1 }, 0)
+  expect not is_allowed(20, state => {
+    _ = state.deposits.put(open, name, "b".repeat(64), Deposit { size: 5, file: "1".repeat(32) })
+  })
+}
+
 test "a swap can't be closed or shrunk from under its pieces" {
   expect not is_allowed(731, state => state.swaps.close("ana"))
   expect not is_allowed(

@@ -2,7 +2,7 @@
 import tasks
 import server/scenarios { day, kill, move_clock, power_loss, start, wait }
 import ./scene {
-  answer_to, ask, do_tasks, make_swaps, pass_hours, piece_files, tasks_of, upload, with_node,
+  answer_to, ask, do_tasks, make_swaps, pass_hours, piece_files, send, tasks_of, upload, with_node,
 }
 import ./units { id_of }
 
@@ -103,6 +103,27 @@ test "neither the node's being off nor a wrong date uses up a grace period" {
     pass_hours(2)
     expect ask("ana", "POLL").contains("reason=partner_asked swap=grace hours_left=718")
     expect is_kept()
+  })
+}
+
+test "restarts never make the hours pass sooner" {
+  with_deposit(() => {
+    expect ask("ana", "LEAVE") == "OK"
+    for _ in 0..3 {
+      wait(59m, jumps: 1)
+      kill()
+      start([])
+    }
+
+    expect ask("ana", "POLL").contains("hours_left=720")
+  })
+}
+
+test "a deposit that's still arriving when notice is given is refused" {
+  with_deposit(() => {
+    _ = send("slow", "HELLO secret-token-of-ana\nDEPOSIT {id_of("late")} 4\nla")
+    expect ask("owner", "END ana") == "OK"
+    expect send("slow", "te") == "ERR ending\n"
   })
 }
 
