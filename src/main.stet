@@ -7,12 +7,14 @@ import tasks
 import server/config
 import server/listener
 import server/saved_state
+import ./copies { RemoteCopy }
 import ./deposits { Deposits }
 import ./hourly
 import ./node { Node }
+import ./originals
 import ./owner
 import ./partner
-import ./state { database }
+import ./state { State, database }
 import ./swaps { Swaps }
 import ./talk
 import ./units { Location }
@@ -22,6 +24,10 @@ import ./vault
 // functions' claims say which.
 claim never uses Swaps.receive_notice except [owner.serve, partner.serve]
 claim never uses Deposits.withdraw except [partner.serve]
+
+// **Rule 3.** It takes an answer that was judged to record a pass.
+claim never uses RemoteCopy.judge except [State.judge_answer]
+claim never uses State.judge_answer except [originals.judge]
 
 // Trades disk space with the members of a backup cooperative. Set TLS_CERT and TLS_KEY to the files
 // of its certificate and key, or set PLAINTEXT=1 on a network that you trust.

@@ -4,7 +4,7 @@ import ./copies { Answer }
 import ./node { Node }
 import ./refusal { Refusal }
 import ./spots { Spot }
-import ./state { change, database }
+import ./state { State, change, database }
 import ./units { Digest, FileId, Name, PieceId }
 import ./vault
 
@@ -40,6 +40,8 @@ fn read_file<T: Owned>(id: PieceId, file: FileId, read: fn() -> T fails Refusal)
 
 // Returns a piece for the partner that it's entrusted to. That's recorded before a byte is sent.
 pub fn hand_out(node: Node, name: Name, id: PieceId) -> List<u8> {
+  claim if succeeds { State.hand_out called }
+
   _ = database.state().pieces.copy_at(id, name)
   bytes = load(node, id)
   change(state => state.hand_out(name, id))
@@ -48,6 +50,24 @@ pub fn hand_out(node: Node, name: Name, id: PieceId) -> List<u8> {
 
 // Judges a partner's answer to a spot check, and returns true if it passed.
 pub fn judge(node: Node, name: Name, id: PieceId, answer: Answer) -> Bool {
+  // **Rule 3.** Only an answer that matches the node's own passes, and one that doesn't is saved
+  // before anything else can go wrong.
+  claim before State.judge_answer(_, who, which, given, is_right) {
+    who == name
+      and which == id
+      and given == answer
+      and (not is_right or vault.answer returned answer.digest or recheck returned answer.digest)
+  }
+
+  claim after vault.answer(_, _, _) returned own { own == answer.digest or save_doubt called }
+  claim before recheck(_, _, _, _) { save_doubt returned _ }
+
+  // **Rule 6.** An answer is judged wrong only by bytes that have the piece's id.
+  claim before State.judge_answer(_, _, _, _, is_right) {
+    is_right
+      or any recheck(_, checked, _, _) returned own { checked == id and own != answer.digest }
+  }
+
   saved = database.state()
   saved.pieces.check_asked(id, name, answer, saved.hour)
   piece = saved.pieces.get(id)
@@ -56,8 +76,7 @@ pub fn judge(node: Node, name: Name, id: PieceId, answer: Answer) -> Bool {
   spot = saved.pieces.copy_at(id, name).next_check.spot(piece.size)
   var is_right = answer.digest == read_file(id, file, () => vault.answer(node, file, spot))
   if not is_right {
-    // **Rule 3.** The mismatch is saved first, so that it stands whatever stops the recheck.
-    change(state => state.doubt_answer(name, id, answer))
+    save_doubt(name, id, answer)
     is_right = answer.digest == recheck(node, id, file, spot)
   }
 
@@ -65,9 +84,19 @@ pub fn judge(node: Node, name: Name, id: PieceId, answer: Answer) -> Bool {
   is_right
 }
 
-// **Rule 6.** It may be this node's copy that's wrong. So before the partner is blamed, the answer
-// is worked out again, from bytes that have been checked against the piece's id.
+fn save_doubt(name: Name, id: PieceId, answer: Answer) {
+  change(state => state.doubt_answer(name, id, answer))
+}
+
+// It may be this node's copy that's wrong. So before the partner is blamed, the answer is worked
+// out again, from bytes that have been checked against the piece's id.
 fn recheck(node: Node, id: PieceId, file: FileId, spot: Spot) -> Digest {
+  claim if succeeds {
+    any vault.load(_, _, checked) returned bytes {
+      checked == id and result == spot.answer(bytes[spot.offset..spot.offset + spot.length])
+    }
+  }
+
   slots.run_when_free("rechecks", () => max_rechecks, 1m, () => {
     bytes = read_file(id, file, () => vault.load(node, file, id))
     spot.answer(bytes[spot.offset..spot.offset + spot.length])

@@ -117,6 +117,17 @@ pub fn Pieces.check_asked(self, id: PieceId, name: Name, answer: Answer, now: Ho
   if @get(id).is_wanted { fail Refusal.wanted }
 }
 
+pub spec fn Pieces.adds_no_pass(self, before: Pieces) -> Bool {
+  every id: PieceId {
+    if @rows.row(id) is some(piece) {
+      every name, remote in piece.copies {
+        remote.verdict is not :passed(_)
+          or before.rows.row(id)?.copies.get(name)?.verdict == remote.verdict
+      }
+    }
+  }
+}
+
 pub fn Pieces.entrust(edit self, id: PieceId, name: Name, now: Hour) {
   var piece = @get(id)
   piece.copies[name] = RemoteCopy(now)
@@ -151,6 +162,8 @@ pub fn Pieces.confirm_release(edit self, name: Name, id: PieceId) { @releases.re
 // Removes up to `limit` of the records about a former partner. Returns true if none are left.
 pub fn Pieces.forget_partner(edit self, name: Name, limit: Size) -> Bool {
   for id in @rows.all_with_key(it => it.usage, name).limit(limit).keys() {
+    invariant @adds_no_pass(old self)
+
     _ = @rows.update(id, piece => piece.copies.retain((holder, _) => holder != name))
   }
 

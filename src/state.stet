@@ -6,7 +6,7 @@ import server/saved_state
 import server/store
 import ./attendance { Attendance }
 import ./conduct
-import ./copies { Answer, hours_to_answer }
+import ./copies { Answer, RemoteCopy, hours_to_answer }
 import ./deposits { Deposit, Deposits }
 import ./offers
 import ./pieces { Pieces }
@@ -93,6 +93,18 @@ pub State is saved_state.Stored {
     kept_space =
       tx.keeps_rule("a swap is closed only once it has ended and is empty", only_when_empty)
     proved require kept_space
+
+    // **Rule 3.** No change brings back an old pass over a failure, or makes one up.
+    only_fresh_passes = after.pieces.rows.all_changes(before.pieces.rows, (_, earlier, piece) => {
+      changed = piece else return true
+      changed.copies.all((name, remote) => {
+        is_fair_verdict(earlier?.copies.get(name), remote, after.hour)
+      })
+    })
+
+    kept_passes =
+      tx.keeps_rule("a copy passes only in this hour, on an open check", only_fresh_passes)
+    proved require kept_passes
   }
 }
 
@@ -110,6 +122,13 @@ fn space_rules(after: State, edit tx: saved_state.Tx) {
 fn has_had_full_grace(state: State, name: Name) -> Bool {
   state.swaps.by_partner.get(name)?.notice?.received is some(received)
     and state.hour - (received + 1) >= 720
+}
+
+fn is_fair_verdict(earlier: RemoteCopy?, remote: RemoteCopy, now: Hour) -> Bool {
+  :passed(hour) = remote.verdict else return true
+  asked = earlier else return false
+  asked.verdict == remote.verdict
+    or (hour == now and asked.stage is not :assigned and asked.next_check.opens <= now)
 }
 
 pub type Change<T: Any> = pure fn(edit State) -> T fails Refusal allowing clock.Rerunnable
@@ -216,10 +235,18 @@ pub fn State.place_pieces(edit self, name: Name, home: Location) {
   if not @swaps.by_partner.has(name) { return }
   if not @pieces.checks_open_by(name, @hour, 1).is_empty() { return }
 
-  for id in placement.choose(@pieces, @swaps, name, home) { @pieces.entrust(id, name, @hour) }
+  for id in placement.choose(@pieces, @swaps, name, home) {
+    invariant @pieces.adds_no_pass(old @pieces)
+
+    @pieces.entrust(id, name, @hour)
+  }
 }
 
 pub fn State.hand_out(edit self, name: Name, id: PieceId) {
+  claim if succeeds and copy_in(old self, id, name)?.stage == :held {
+    copy_in(self, id, name)?.verdict == :failed(:lost)
+  }
+
   now = @hour
   was_lost = @pieces.update_copy(id, name, remote => remote.hand_out(now))
   if was_lost { @swaps.add_strike(name, now) }
@@ -227,16 +254,32 @@ pub fn State.hand_out(edit self, name: Name, id: PieceId) {
 
 // Stops a copy from counting until this answer has been judged.
 pub fn State.doubt_answer(edit self, name: Name, id: PieceId, answer: Answer) {
+  claim if succeeds { copy_in(self, id, name)?.next_check.doubted == answer.digest }
+
   @pieces.check_asked(id, name, answer, @hour)
   @pieces.update_copy(id, name, remote => remote.doubt(answer.digest))
 }
 
 // A check is judged once, so of several answers only the first counts.
 pub fn State.judge_answer(edit self, name: Name, id: PieceId, answer: Answer, is_right: Bool) {
+  claim if succeeds {
+    copy_in(old self, id, name) is some(asked)
+      and asked.next_check.nonce == answer.nonce
+      and (asked.next_check.doubted else answer.digest) == answer.digest
+  }
+
+  claim if succeeds {
+    copy_in(self, id, name)?.verdict == if is_right { :passed(@hour) } else { :failed(:wrong) }
+  }
+
   now = @hour
   @pieces.check_asked(id, name, answer, now)
   @pieces.update_copy(id, name, remote => remote.judge(is_right, now))
   if not is_right { @swaps.add_strike(name, now) }
+}
+
+spec fn copy_in(state: State, id: PieceId, name: Name) -> RemoteCopy? {
+  state.pieces.rows.row(id)?.copies.get(name)
 }
 
 // Fails a batch of a partner's overdue checks. Returns true if none are left.
@@ -249,7 +292,12 @@ pub fn State.expire_checks(edit self, name: Name) -> Bool {
     @swaps.add_strike(name, now)
   }
 
-  for id in overdue { @pieces.update_copy(id, name, remote => remote.miss(now)) }
+  for id in overdue {
+    invariant @pieces.adds_no_pass(old @pieces)
+
+    @pieces.update_copy(id, name, remote => remote.miss(now))
+  }
+
   overdue.size < batch_size
 }
 

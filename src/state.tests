@@ -78,6 +78,31 @@ test "a swap can't be closed or shrunk from under its pieces" {
   expect is_allowed(731, state => { _ = state.clear_out("ana") })
 }
 
+test "a pass can't be made up, dated ahead, or brought back after a failure" {
+  var before = state_at(20)
+  before.add_piece(piece, 5, "1".repeat(32))
+  before.pieces.entrust(piece, "ana", 20)
+  expect not is_allowed_from(before, state => record_pass(edit state, 20))
+
+  before.hand_out("ana", piece)
+  expect not is_allowed_from(before, state => record_pass(edit state, 21))
+  expect is_allowed_from(before, state => record_pass(edit state, 20))
+
+  record_pass(edit before, 20)
+  passed = before.pieces.copy_at(piece, "ana")
+  before.hour = 21
+  expect not is_allowed_from(before, state => record_pass(edit state, 21))
+
+  before.hand_out("ana", piece)
+  expect not is_allowed_from(before, state => state.pieces.update_copy(piece, "ana", remote => {
+    remote = passed
+  }))
+}
+
+fn record_pass(edit state: State, hour: Hour) {
+  state.pieces.update_copy(piece, "ana", remote => remote.judge(true, hour))
+}
+
 test "a piece's file can't be marked for deletion" {
   expect not is_allowed(20, state => state.release_file(file))
 }
