@@ -23,6 +23,23 @@ test "the owner's piece is kept until it's forgotten" {
   })
 }
 
+test "whatever fails, a piece that the owner added is kept, and no stray file is left" {
+  with_node(() => {
+    expect upload("owner", "ADD", "work") == "OK"
+    reply = simulate(() => {
+      _ = upload("owner", "ADD", "work")
+      upload("owner", "ADD", "new")
+    })
+
+    pass_hours(3)
+    expect ask("owner", "GET {work}") == "OK 4\nwork"
+    got = ask("owner", "GET {id_of("new")}")
+    was_kept = got == "OK 3\nnew"
+    expect was_kept or (got == "ERR missing" and reply != "OK")
+    expect piece_files().size == (if was_kept { 2 } else { 1 })
+  })
+}
+
 test "the owner and a partner who store the same bytes don't share them" {
   with_node(() => {
     make_swaps(["ana"])

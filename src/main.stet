@@ -29,6 +29,17 @@ claim never uses Deposits.withdraw except [partner.serve]
 claim never uses RemoteCopy.judge except [State.judge_answer]
 claim never uses State.judge_answer except [originals.judge]
 
+// **Rule 4.** Nothing but the vault writes or deletes a piece's file.
+claim never uses files except [
+  files.read,
+  io.make_folders,
+  saved_state.Database.open_in,
+  saved_state.Database.attend,
+  saved_state.Store,
+  vault.sweep_once,
+  vault.write,
+]
+
 // Trades disk space with the members of a backup cooperative. Set TLS_CERT and TLS_KEY to the files
 // of its certificate and key, or set PLAINTEXT=1 on a network that you trust.
 data Options is cli.Cli {

@@ -5,7 +5,7 @@ import ./node { Node }
 import ./refusal { Refusal }
 import ./spots { Spot }
 import ./state { State, change, database }
-import ./units { Digest, FileId, Name, PieceId }
+import ./units { Digest, FileId, Name, PieceId, id_of }
 import ./vault
 
 // A recheck holds a whole piece in memory. It has slots of its own, since a client can keep a
@@ -13,11 +13,15 @@ import ./vault
 const max_rechecks = 2
 
 pub fn add(node: Node, id: PieceId, bytes: [u8]) {
+  proved require id_of(bytes) == id
+
   vault.store(node, bytes, (state, file) => state.add_piece(id, bytes.size, file))
 }
 
 // Takes a wanted piece back from a member. Its id has shown that it's the right one.
 pub fn take_back(node: Node, id: PieceId, bytes: [u8]) {
+  proved require id_of(bytes) == id
+
   database.state().pieces.check_wanted(id)
   vault.store(node, bytes, (state, file) => {
     state.pieces.check_wanted(id)
@@ -26,6 +30,8 @@ pub fn take_back(node: Node, id: PieceId, bytes: [u8]) {
 }
 
 pub fn load(node: Node, id: PieceId) -> List<u8> {
+  claim if succeeds { id_of(result) == id }
+
   file = database.state().pieces.get(id).file else fail Refusal.wanted
   read_file(id, file, () => vault.load(node, file, id))
 }
@@ -40,7 +46,7 @@ fn read_file<T: Owned>(id: PieceId, file: FileId, read: fn() -> T fails Refusal)
 
 // Returns a piece for the partner that it's entrusted to. That's recorded before a byte is sent.
 pub fn hand_out(node: Node, name: Name, id: PieceId) -> List<u8> {
-  claim if succeeds { State.hand_out called }
+  claim if succeeds { State.hand_out called and id_of(result) == id }
 
   _ = database.state().pieces.copy_at(id, name)
   bytes = load(node, id)

@@ -10,7 +10,7 @@ import ./spots { Spot }
 import ./state { change, database }
 import ./swaps { Swaps }
 import ./transfers
-import ./units { Digest, Name, PieceId }
+import ./units { Digest, Name, PieceId, id_of }
 import ./vault
 
 pub fn serve(edit connection: Connection, node: Node, name: Name, request: PartnerRequest) {
@@ -65,6 +65,8 @@ pub fn serve(edit connection: Connection, node: Node, name: Name, request: Partn
 
 // A piece that's already here is written afresh, which mends a damaged copy.
 fn deposit(node: Node, name: Name, id: PieceId, bytes: [u8]) {
+  proved require id_of(bytes) == id
+
   // The change checks this too. Checking now spares the disk a write that would be refused.
   saved = database.state()
   saved.deposits.check_room(saved.swaps, name, id, bytes.size)
@@ -76,6 +78,8 @@ fn deposit(node: Node, name: Name, id: PieceId, bytes: [u8]) {
 }
 
 fn fetch(node: Node, name: Name, id: PieceId) -> List<u8> {
+  claim if succeeds { id_of(result) == id }
+
   read_deposit(name, id, held => vault.load(node, held.file, id))
 }
 

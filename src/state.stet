@@ -40,12 +40,7 @@ pub State is saved_state.Stored {
   // This runs after every change, and nothing is saved if a rule is broken.
   fn rules(before: State, after: State, edit tx: saved_state.Tx) {
     space_rules(after, edit tx)
-
-    only_unheld_files_go = after.loose_files.all_changes(
-      before.loose_files,
-      (file, _, loose) => loose is none or not after.holds_file(file),
-    )
-    tx.guard_rule("a file that holds a piece is never deleted", only_unheld_files_go)
+    file_rules(before, after, edit tx)
 
     // **Rule 2.** Its parts are also proved, for every change that the node can make.
     kept_pace = tx.keeps_rule("time passes an hour at a time", 0 <= after.hour - before.hour <= 1)
@@ -116,6 +111,31 @@ fn space_rules(after: State, edit tx: saved_state.Tx) {
     is_within_offer = after.pieces.bytes_entrusted_to(name) <= bytes_in(swap.terms.gives)
     tx.guard_rule("no partner is asked to hold more than it offered", is_within_offer)
   }
+}
+
+fn file_rules(before: State, after: State, edit tx: saved_state.Tx) {
+  only_unheld_files_go = after.loose_files.all_changes(
+    before.loose_files,
+    (file, _, loose) => loose is none or not after.holds_file(file),
+  )
+  tx.guard_rule("a file that holds a piece is never deleted", only_unheld_files_go)
+
+  // The sweep may already have read that a file is unneeded, so it can't be taken back.
+  only_kept_files = after.deposits.rows.all_new_values(
+    before.deposits.rows,
+    held => held.file,
+    file => can_be_held(before, after, file),
+  )
+    and after.pieces.rows.all_new_values(
+      before.pieces.rows,
+      piece => piece.file,
+      file => file.map(named => can_be_held(before, after, named)) else true,
+    )
+  tx.guard_rule("no piece is put in a file that may be deleted", only_kept_files)
+}
+
+fn can_be_held(before: State, after: State, file: FileId) -> Bool {
+  before.loose_files.get(file) != :unneeded and not after.loose_files.has(file)
 }
 
 // This is kept apart from `Swap.has_ended`, so that one slip can't change both.
@@ -353,6 +373,8 @@ pub fn State.abandon_file(edit self, file: FileId) {
 fn State.release_file(edit self, file: FileId) { @loose_files.put(file, :unneeded) }
 
 pub fn State.unneeded_files(self) -> List<FileId> {
+  claim every file in result { @loose_files.row(file) == :unneeded }
+
   var files = List<FileId>()
   for row in @loose_files.all() {
     if row.value() is :unneeded { files.push(row.key()) }

@@ -107,6 +107,36 @@ test "a piece's file can't be marked for deletion" {
   expect not is_allowed(20, state => state.release_file(file))
 }
 
+test "a piece can't be put in a file that's unfinished, or marked for deletion" {
+  loose: FileId = "1".repeat(32)
+  var before = state_at(20)
+  before.swaps.pardon("ana", 20)
+  before.begin_file(loose)
+  is_deposit = each(true, false)
+  expect is_allowed_from(before, state => {
+    state.finish_file(loose)
+    put_piece(edit state, is_deposit, loose)
+  })
+
+  expect not is_allowed_from(before, state => put_piece(edit state, is_deposit, loose))
+
+  // A write that takes two hours is given up.
+  for _ in 0..2 { before.begin_next_hour() }
+  expect before.finish_file(loose) fails :busy
+  expect not is_allowed_from(before, state => {
+    state.forget_files([loose])
+    put_piece(edit state, is_deposit, loose)
+  })
+}
+
+fn put_piece(edit state: State, is_deposit: Bool, holder: FileId) {
+  if is_deposit {
+    state.deposit("ana", piece, Deposit { size: 5, file: holder })
+  } else {
+    state.add_piece(piece, 5, holder)
+  }
+}
+
 test "upkeep that takes more than one batch is finished by the next" {
   var state = State {}
   state.swaps.set_space(10)

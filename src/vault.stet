@@ -5,6 +5,7 @@ import clock
 import codec
 import io
 import tasks
+import server/saved_state
 import ./node { Node }
 import ./refusal { Refusal }
 import ./spots { Spot }
@@ -19,6 +20,9 @@ pub fn store(
 ) {
   // **Rule 4.** A piece is confirmed only once its bytes and its file's name are on disk.
   claim if succeeds { write returned _ }
+  claim before State.finish_file(_, finished) {
+    any write(path, written) returned _ { path == path_of(node, finished) and written == bytes }
+  }
 
   // allow(slow-guard): it looks at 32 bytes, once for each piece.
   file: FileId = codec.hex(Random.bytes(16))
@@ -39,6 +43,13 @@ fn path_of(node: Node, file: FileId) -> Path { "{node.pieces_folder}/{file}" }
 
 fn write(path: Path, bytes: [u8]) {
   claim if succeeds { io.File.sync returned _ and io.sync_parent returned _ }
+  claim before io.File.sync(_) {
+    any io.File.write_at_yielding(_, offset, written) returned _ {
+      offset == 0 and written == bytes
+    }
+  }
+
+  claim before io.sync_parent(synced) { synced == path and io.File.sync returned _ }
 
   {
     output = io.create_new(path, none)
@@ -86,6 +97,14 @@ pub fn sweep(node: Node) {
 }
 
 fn sweep_once(node: Node) {
+  // **Rule 2.** A file is deleted only if the records list it as unneeded.
+  claim never uses files except [delete, io.sync, saved_state.Store]
+  claim before delete(path) {
+    any State.unneeded_files(_) returned listed {
+      any file in listed { path == path_of(node, file) }
+    }
+  }
+
   news = database.watch(state => not state.unneeded_files().is_empty())
   if not news.key.wait_until(test: () => news.is_due()) { return }
 
