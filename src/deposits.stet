@@ -33,6 +33,13 @@ pub fn Deposits.new() -> Deposits { Deposits {} }
 pub fn Deposits.bytes_used_by(self, name: Name) -> Size { @rows.sum_by(it => it.usage, name) }
 
 pub fn Deposits.get(self, name: Name, id: PieceId) -> Deposit {
+  // Neither the answer nor the refusal depends on anyone else's pieces.
+  claim if @rows.row((name, id)) is some(held) {
+    succeeds and result == held
+  } else {
+    fails :missing
+  }
+
   @rows.get((name, id)) else fail Refusal.missing
 }
 
@@ -73,6 +80,8 @@ pub fn Deposits.discard(edit self, name: Name, limit: Size) -> List<FileId> {
 }
 
 pub fn Deposits.page(self, name: Name, after: PieceId?) -> List<(DepositKey, Deposit)> {
+  claim every (key, held) in result { key.0 == name and @rows.row(key) == held }
+
   rows = @rows.all().under(name).limit(page_size)
   if after is some(id) { rows.after((name, id)).to_list() } else { rows.to_list() }
 }

@@ -19,6 +19,47 @@ test "a deposit survives a power cut, and only its partner can fetch it" {
   })
 }
 
+// All that Beto can learn by asking about a piece that he doesn't have. It leaves nothing changed.
+fn probe(piece: Str) -> List<Text> {
+  (id, nonce) = (id_of(piece), "7".repeat(32))
+  questions = [
+    "POLL",
+    "LIST",
+    "LIST {"0".repeat(64)}",
+    "LIST {id}",
+    "WANTED",
+    "FETCH {id}",
+    "WITHDRAW {id}",
+    "PROVE {id} {nonce} 0 1",
+    "PROVE {id} {nonce} 999 1",
+    "COLLECT {id}",
+    "RELEASED {id}",
+    "ANSWER {id} {nonce} {id}",
+    "PROPOSE beto-town 1 1",
+    "PROPOSE beto-town 999 999",
+  ]
+
+  var replies = questions.map(question => ask("beto", question))
+  replies.push(upload("beto", "RETURN", piece))
+  replies.push(upload("beto", "DEPOSIT", piece))
+  replies.append(["POLL", "LIST", "WITHDRAW {id}"].map(question => ask("beto", question)))
+  replies
+}
+
+test "no reply tells a partner what another has deposited" {
+  with_node(() => {
+    make_swaps(["ana", "beto", "caro"])
+    expect upload("beto", "DEPOSIT", each("small", "full".repeat(1 << 18))) == "OK"
+    before = probe("diary")
+
+    // Their names come before and after his, in the order of the table.
+    for name in ["ana", "caro"] { expect upload(name, "DEPOSIT", "diary") == "OK" }
+    expect probe("diary") == before
+    for name in ["ana", "caro"] { expect ask(name, "FETCH {id_of("diary")}") == "OK 5\ndiary" }
+    expect ask("owner", "GET {id_of("diary")}") == "ERR missing"
+  })
+}
+
 test "the bytes of a refused deposit aren't run as commands" {
   with_node(() => {
     _ = send("ana", "HELLO secret-token-of-ana\n")

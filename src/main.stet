@@ -20,6 +20,10 @@ import ./talk
 import ./units { Location }
 import ./vault
 
+// Every request goes through the check of who is asking.
+claim never uses owner.serve except [talk.serve]
+claim never uses partner.serve except [talk.serve]
+
 // **Rule 2.** It takes a request to start a grace period or to withdraw a piece, and these
 // functions' claims say which.
 claim never uses Swaps.receive_notice except [owner.serve, partner.serve]

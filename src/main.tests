@@ -32,6 +32,28 @@ test "a partner can't use the owner's commands, nor the owner a partner's" {
   })
 }
 
+test "every one of the owner's commands is closed to a partner" {
+  with_node(() => {
+    id = "a".repeat(64)
+    requests = [
+      "SPACE",
+      "PARTNERS",
+      "END beto",
+      "TOLD beto",
+      "PARDON ana",
+      "ADD {id} 1",
+      "GET {id}",
+      "FORGET {id}",
+      "RECALL {id} 1",
+      "REPORT",
+      "PIECES",
+      "PIECES {id}",
+    ]
+
+    for request in requests { expect ask("ana", request) == "ERR forbidden" }
+  })
+}
+
 test "a token that's taken away stops working on an open connection" {
   with_node(() => {
     expect send("old", "HELLO secret-token-of-owner\n") == "OK owner\n"

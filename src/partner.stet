@@ -24,6 +24,11 @@ pub fn serve(edit connection: Connection, node: Node, name: Name, request: Partn
     holder == name and request is :withdraw(named) and id == named
   }
 
+  // **Rule 4.** Pieces are looked up, listed and stored only under the caller's own name.
+  claim before Deposits.get(_, holder, _) { holder == name }
+  claim before Deposits.page(_, holder, _) { holder == name }
+  claim before Deposits.put(_, _, holder, _, _) { holder == name }
+
   match request {
     :poll => connection.send(change(state => {
       state.mark_seen(name)

@@ -73,6 +73,11 @@ fn identify(connection: Connection, token: Str) -> Caller {
 }
 
 fn serve(edit connection: Connection, node: Node, caller: Caller, request: protocol.Request) {
+  claim before owner.serve(_, _, asked) { caller is :owner and request == :of_owner(asked) }
+  claim before partner.serve(_, _, name, asked) {
+    caller == :partner(name) and request == :of_partner(asked)
+  }
+
   match (caller, request) {
     (:owner, :of_owner(asked)) => owner.serve(edit connection, node, asked)
     (:partner(name), :of_partner(asked)) => partner.serve(edit connection, node, name, asked)
