@@ -24,6 +24,10 @@ import ./vault
 claim never uses owner.serve except [talk.serve]
 claim never uses partner.serve except [talk.serve]
 
+// **Rule 1.** Only the owner sets space aside, and only an offer that's accepted promises any.
+claim never uses Swaps.set_space except [owner.serve]
+claim never uses Swaps.agree except [State.propose]
+
 // **Rule 2.** It takes a request to start a grace period or to withdraw a piece, and these
 // functions' claims say which.
 claim never uses Swaps.receive_notice except [owner.serve, partner.serve]

@@ -9,6 +9,9 @@ import ./swaps { Swaps }
 import ./transfers
 
 pub fn serve(edit connection: Connection, node: Node, request: OwnerRequest) {
+  // **Rule 1.** The space set aside is what the owner said.
+  claim before Swaps.set_space(_, space) { request == :space(space) }
+
   // **Rule 2.** The owner starts a grace period only by saying that this partner was told.
   claim before Swaps.receive_notice(_, noticed, _) { request is :told(named) and noticed == named }
 

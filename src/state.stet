@@ -208,6 +208,18 @@ pub fn State.propose(
   offer: Terms,
   home: Location,
 ) -> offers.Decision {
+  // **Rule 1.** What's recorded as promised is just what the partner is told.
+  claim if result is :accept {
+    @swaps.by_partner.get(name)?.terms == offer
+  } else {
+    identical(@swaps, old @swaps)
+  }
+
+  claim @swaps.set_aside == old @swaps.set_aside
+  claim every other: Name {
+    other == name or @swaps.by_partner.get(other) == (old @swaps).by_partner.get(other)
+  }
+
   if @swaps.by_partner.get(name)?.notice is not none { return :decline(:ending) }
 
   decision = offers.decide(offer, offers.Facts {

@@ -39,6 +39,11 @@ pub fn Swap.recent_strikes(self, now: Hour) -> Size {
 pub type Swaps { pub readonly set_aside: Mib = 0, pub readonly by_partner: Map<Name, Swap> = Map() }
   // **Rule 1.** Space promised never exceeds the space set aside.
   claim @by_partner.values().sum(swap => swap.terms.takes) <= @set_aside
+  // Neither side of that changes by the way, as when a strike or a notice is recorded.
+  claim every method except [set_space] { @set_aside == old @set_aside }
+  claim every method except [agree] {
+    every name, swap in @by_partner { swap.terms == (old @by_partner).get(name)?.terms }
+  }
   // **Rule 2.** There's only one way to start a grace period.
   claim every method except [receive_notice] {
     every name, swap in @by_partner { starts_no_grace(old self, name, swap) }
