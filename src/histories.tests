@@ -6,6 +6,7 @@ import ./copies { Answer }
 import ./deposits { Deposit, DepositKey }
 import ./protection
 import ./refusal { Refusal }
+import ./replies
 import ./state { State }
 import ./swaps { Terms }
 import ./units { id_of }
@@ -32,6 +33,8 @@ type Step =
   | forget(Label)
   | work(Member, is_honest: Bool)
   | collect(Member, Label)
+  | doubt(Member)
+  | damage(Label)
   | pass(Delay)
 
 data Model {
@@ -41,6 +44,7 @@ data Model {
   noticed: Map<Text, Int> = Map(),
   deposits: Set<DepositKey> = Set(),
   passes: Map<(Text, Text), Int> = Map(),  // the copies whose latest check passed, and when
+  doubted: Set<(Text, Text)> = Set(),      // the copies with an answer that hasn't been judged
 }
 
 // Makes one change as the store would. Returns false if it was refused.
@@ -71,9 +75,11 @@ fn take_step(edit state: State, edit model: Model, step: Step) {
     :deposit(member, label) => {
       id = id_of(label.name)
       held = Deposit { size: 1 << 20, file: new_file() }
-      if attempt(edit state, draft => draft.deposit(member.name, id, held)) {
-        model.deposits.add((member.name, id))
-      }
+      others = model.deposits.count(key => key.0 == member.name and key.1 != id)
+      is_allowed = others < (model.promised.get(member.name) else 0)
+        and state.swaps.get(member.name).notice is none
+      expect attempt(edit state, draft => draft.deposit(member.name, id, held)) == is_allowed
+      if is_allowed { model.deposits.add((member.name, id)) }
     }
     :withdraw(member, label) => {
       id = id_of(label.name)
@@ -102,6 +108,13 @@ fn take_step(edit state: State, edit model: Model, step: Step) {
       _ = attempt(edit state, draft => draft.hand_out(member.name, id_of(label.name)))
       _ = model.passes.swap_remove((member.name, id_of(label.name)))
     }
+    :doubt(member) => doubt(edit state, edit model, member.name)
+    :damage(label) => {
+      id = id_of(label.name)
+      file = state.pieces.rows.get(id)?.file else return
+      expect attempt(edit state, draft => draft.pieces.mark_damaged(id, file))
+      model.doubted.retain(key => key.1 != id)
+    }
     :pass(delay) => pass(edit state, edit model, delay.hours)
   }
 }
@@ -114,10 +127,35 @@ fn work(edit state: State, edit model: Model, name: Str, is_honest: Bool) {
     if remote.stage is :assigned { state.hand_out(name, id) }
     answer = Answer { nonce: remote.next_check.nonce, digest: id_of("any") }
     expect attempt(edit state, draft => draft.judge_answer(name, id, answer, is_honest))
+    model.doubted.swap_remove((name, id))
     if is_honest {
       model.passes[(name, id)] = model.hour
     } else {
       _ = model.passes.swap_remove((name, id))
+    }
+  }
+}
+
+// The partner answers its open checks, and the node is stopped before it has judged them.
+fn doubt(edit state: State, edit model: Model, name: Str) {
+  for id in state.pieces.checks_open_by(name, state.hour, 100) {
+    answer = Answer { nonce: state.pieces.copy_at(id, name).next_check.nonce, digest: id_of("any") }
+    if attempt(edit state, draft => draft.doubt_answer(name, id, answer)) {
+      model.doubted.add((name, id))
+    }
+  }
+}
+
+// A partner who knew a check early, or another's check, could keep just that block of the piece.
+fn expect_checks_secret(state: State) {
+  for member in Member.all {
+    reply = replies.tasks_for(state, member.name)
+    for (_, piece) in state.pieces.page(none) {
+      for name, remote in piece.copies {
+        is_open = remote.next_check.opens <= state.hour and not piece.is_wanted
+        may_know = name == member.name and is_open and remote.stage is not :assigned
+        expect reply.contains(remote.next_check.nonce) == may_know
+      }
     }
   }
 }
@@ -159,11 +197,14 @@ test "any history agrees with the model" (steps: List<Step>) {
   for step in opening + steps {
     take_step(edit state, edit model, step)
 
+    expect_checks_secret(state)
     expect state.swaps.promised() == model.promised.values().sum() <= model.space
     expect Set.of(state.deposits.rows.all().keys()) == model.deposits
     for name, space in model.promised { expect model.deposits.count(key => key.0 == name) <= space }
     for (id, piece) in state.pieces.page(none) {
-      good = model.passes.count((key, passed) => key.1 == id and model.hour - passed < 120)
+      good = model.passes.count(
+        (key, passed) => key.1 == id and model.hour - passed < 120 and not model.doubted.has(key)
+      )
       expect protection.of(piece, state.swaps, state.hour, "home").coverage.copies == good
     }
   }
