@@ -2,7 +2,7 @@
 import tasks
 import server/scenarios { close, main_host, power_loss, set_disk_fault, start, wait }
 import ./scene {
-  ask, damage_piece_files, make_swaps, pass_hours, piece_files, send, upload, with_node,
+  Loss, ask, make_swaps, pass_hours, piece_files, send, spoil_piece_files, upload, with_node,
 }
 import ./units { id_of }
 
@@ -102,10 +102,11 @@ test "a damaged piece is never sent, and a new deposit mends it" {
   with_node(() => {
     make_swaps(["ana"])
     expect upload("ana", "DEPOSIT", "work") == "OK"
-    damage_piece_files()
+    spoil_piece_files(each(Loss.all))
     expect ask("ana", "FETCH {id_of("work")}") == "ERR damaged"
     expect upload("ana", "DEPOSIT", "work") == "OK"
     expect ask("ana", "FETCH {id_of("work")}") == "OK 4\nwork"
+    expect piece_files().size == 1
   })
 }
 

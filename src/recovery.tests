@@ -1,7 +1,8 @@
 // Getting the owner's pieces back from partners, on the whole node.
 import server/scenarios
 import ./scene {
-  answer_to, ask, damage_piece_files, do_tasks, make_swaps, pass_hours, tasks_of, upload, with_node,
+  Loss, answer_to, ask, damage_piece_files, do_tasks, make_swaps, pass_hours, spoil_piece_files,
+  tasks_of, upload, with_node,
 }
 import ./units { id_of }
 
@@ -15,7 +16,7 @@ test "a partner isn't blamed for the node's own damaged copy, and can mend it" {
     expect upload("owner", "ADD", "work") == "OK"
     do_tasks("ana", ["work"])
     pass_hours(48)
-    damage_piece_files()
+    spoil_piece_files(each(Loss.all))
     expect ask("ana", answer_to(tasks_of("ana")[0], "work")) == "ERR wanted"
     expect ask("owner", "GET {work}") == "ERR wanted"
     expect ask("owner", "REPORT") == "OK protected=0 weak=1 unprotected=0 wanted=1"
@@ -91,6 +92,7 @@ test "a new node can recall a piece, and takes back only the very bytes that it 
   with_node(() => {
     expect upload("ana", "RETURN", "work") == "ERR missing"
     expect ask("owner", "RECALL {work} 4") == "OK"
+    expect ask("owner", "GET {work}") == "ERR wanted"
     expect ask("ana", "WANTED {work}") == "OK lines=0"
     expect ask("ana", "RETURN {work} 4", "junk") == "ERR mismatch"
     expect upload("ana", "RETURN", "work") == "OK"

@@ -71,6 +71,17 @@ pub fn damage_piece_files() {
   }
 }
 
+pub type Loss = changed | shortened | removed
+
+pub fn spoil_piece_files(loss: Loss) {
+  if loss is :changed { return damage_piece_files() }
+  for path in piece_files() {
+    main_host().edit_disk(disk => {
+      if loss is :shortened { _ = disk.files[path].pop() } else { _ = disk.files.swap_remove(path) }
+    })
+  }
+}
+
 // Polls, and returns the lines that say what to do.
 pub fn tasks_of(member: Str) -> List<Text> {
   ask(member, "POLL").lines()[1..].map(line => Text(line))

@@ -59,6 +59,27 @@ test "a grace period can't be cut short by backdating it or by skipping hours" {
   })
 }
 
+test "a swap that has ended can't be pardoned, since some of its pieces may be gone" {
+  var state = state_at(731)
+  expect state.swaps.pardon("ana", 731) fails :ended
+  expect state.swaps.pardon("ana", 730) succeeds
+}
+
+test "a partner can't be asked to hold more than it offered" {
+  size = each(1 << 20, (1 << 20) + 1)
+  expect (size == 1 << 20) == is_allowed(20, state => {
+    state.add_piece(piece, size, "1".repeat(32))
+    state.pieces.entrust(piece, "ana", 20)
+  })
+}
+
+test "damage to a file that has been replaced isn't held against the new one" {
+  var state = State {}
+  for holder in ["1", "2"] { state.add_piece(piece, 5, holder.repeat(32)) }
+  expect state.pieces.mark_damaged(piece, "1".repeat(32)) fails :busy
+  expect state.pieces.wanted_count() == 0
+}
+
 test "a piece can't be taken under notice, or without a swap" {
   name = each("ana", "beto")
   var open = Swaps()

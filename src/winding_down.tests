@@ -137,6 +137,20 @@ test "a swap under notice takes no new pieces or terms, and its location is open
   })
 }
 
+test "a restart in the last hour discards nothing, and a pardon is still in time" {
+  with_deposit(() => {
+    expect ask("ana", "LEAVE") == "OK"
+    pass_hours(720)
+    power_loss()
+    start([])
+    wait(59m, jumps: 1)
+    expect is_kept()
+    expect ask("owner", "PARDON ana") == "OK"
+    pass_hours(2)
+    expect is_kept()
+  })
+}
+
 test "after a pardon, a second notice gets a whole new grace period" {
   with_deposit(() => {
     expect ask("ana", "LEAVE") == "OK"
