@@ -1,6 +1,6 @@
 // Spot checks on the owner's pieces, on the whole node.
 import tasks
-import server/scenarios { day, kill, power_loss, set_disk_fault, start, wait }
+import server/scenarios { day, kill, main_host, power_loss, set_disk_fault, start, wait }
 import ./scene {
   answer_to, ask, damage_piece_files, do_tasks, make_swaps, pass_hours, send, tasks_of, upload,
   with_node,
@@ -108,6 +108,14 @@ test "a right answer that was doubted because of the node's own copy costs the p
   })
 }
 
+test "new terms clear neither a strike nor a failure" {
+  with_open_check(task => {
+    expect ask("ana", answer_to(task, "junk")) == "OK failed"
+    expect ask("ana", "PROPOSE salta 9 1") == "OK accepted"
+    expect ask("owner", "PARTNERS").contains("strikes=1") and verdict() == "wrong"
+  })
+}
+
 test "a partner can't pass a check by collecting the piece again" {
   with_open_check(task => {
     expect ask("ana", "COLLECT {work}") == "OK 4\nwork"
@@ -193,6 +201,17 @@ test "three copies in one place away from home are weak" {
     }
 
     expect ask("owner", "PIECES").contains("weak copies=3 locations=1")
+    expect ask("owner", "REPORT") == "OK protected=0 weak=1 unprotected=0 wanted=0"
+  })
+}
+
+test "a disk that's too full for deposits still records polls and wrong answers" {
+  with_open_check(task => {
+    main_host().edit_disk(disk => { disk.free_bytes = 0 })
+    expect upload("ana", "DEPOSIT", "more") == "ERR full"
+    pass_hours(1, polling: ["ana"])
+    expect ask("ana", answer_to(task, "junk")) == "OK failed"
+    expect verdict() == "wrong"
   })
 }
 

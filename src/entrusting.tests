@@ -73,6 +73,16 @@ test "when four partners poll at once, a piece goes to three" {
   })
 }
 
+test "a partner can't shrink its offer from under the owner's pieces" {
+  with_node(() => {
+    make_swaps(["ana"])
+    expect ask("ana", "PROPOSE salta 2 1") == "OK accepted"
+    for piece in ["work", "a".repeat(1 << 20)] { expect upload("owner", "ADD", piece) == "OK" }
+    expect tasks_of("ana").size == 2
+    expect ask("ana", "PROPOSE salta 1 1") == "OK declined in_use"
+  })
+}
+
 test "a partner is told to release a forgotten piece until it confirms" {
   with_node(() => {
     make_swaps(["ana"])

@@ -84,6 +84,7 @@ test "a damaged piece is never handed out" {
     damage_piece_files()
     expect ask("ana", "COLLECT {work}") == "ERR wanted"
     expect upload("owner", "ADD", "work") == "OK"
+    expect tasks_of("ana") == ["collect {work} 4"]
     do_tasks("ana", ["work"])
   })
 }

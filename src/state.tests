@@ -126,6 +126,10 @@ fn record_pass(edit state: State, hour: Hour) {
 
 test "a piece's file can't be marked for deletion" {
   expect not is_allowed(20, state => state.release_file(file))
+
+  var before = state_at(20)
+  before.add_piece(piece, 5, "1".repeat(32))
+  expect not is_allowed_from(before, state => state.release_file("1".repeat(32)))
 }
 
 test "a piece can't be put in a file that's unfinished, or marked for deletion" {
