@@ -49,6 +49,10 @@ class Member:
         expect(status, "OK")
         return self.input.read(int(size))
 
+    def only_task(self):
+        expect(self.ask("POLL").split("lines=")[1], "1")
+        return self.line().split()
+
     def do_tasks(self):
         held = {}
         while count := int(self.ask("POLL").split("lines=")[1]):
@@ -105,6 +109,21 @@ try:
     for piece, reply in zip(pieces, replies):
         if reply == "OK":
             expect(digest(ana.download(f"FETCH {digest(piece)}")), digest(piece))
+
+    # A wrong answer about the largest piece is judged while its sender holds all its transfer slots.
+    extra = os.urandom(LARGEST)
+    expect(owner.upload("ADD", extra), "OK")
+    piece = digest(extra)
+    expect(ana.only_task(), ["collect", piece, str(LARGEST)])
+    ana.download(f"COLLECT {piece}")
+    nonce = ana.only_task()[2]
+    slow = [Member("ana") for _ in range(3)]
+    for member in slow:
+        member.socket.sendall(f"DEPOSIT {piece} {LARGEST}\n".encode() + extra[:-1])
+    expect(ana.ask(f"ANSWER {piece} {nonce} {digest(b'guess')}"), "OK failed")
+    assert "strikes=1" in ana.ask("POLL")
+    for member in slow:
+        member.socket.shutdown(socket.SHUT_RDWR)
 
     # A token that's sent in the clear gets nowhere.
     with socket.create_connection(("127.0.0.1", PORT), timeout=60) as plain:
