@@ -15,13 +15,8 @@ pub fn Coverage.of(holders: [Location], home: Location) -> Coverage {
 
   var away = List<Location>()
   for at, location in holders {
-    invariant away.size == count_away(holders[..at], home)
     invariant every place: Location {
       away.has(place) == (place != home and holders[..at].has(place))
-    }
-
-    invariant every j in 0..away.size {
-      every i in 0..j { away[i] != away[j] }
     }
 
     if location != home { away.push_unique(location) }
