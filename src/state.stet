@@ -121,17 +121,20 @@ fn file_rules(before: State, after: State, edit tx: saved_state.Tx) {
   tx.guard_rule("a file that holds a piece is never deleted", only_unheld_files_go)
 
   // The sweep may already have read that a file is unneeded, so it can't be taken back.
-  only_kept_files = after.deposits.rows.all_new_values(
+  deposits_are_safe = after.deposits.rows.all_new_values(
     before.deposits.rows,
     held => held.file,
     file => can_be_held(before, after, file),
   )
-    and after.pieces.rows.all_new_values(
-      before.pieces.rows,
-      piece => piece.file,
-      file => file.map(named => can_be_held(before, after, named)) else true,
-    )
-  tx.guard_rule("no piece is put in a file that may be deleted", only_kept_files)
+  pieces_are_safe = after.pieces.rows.all_new_values(
+    before.pieces.rows,
+    piece => piece.file,
+    file => file.map(named => can_be_held(before, after, named)) else true,
+  )
+  tx.guard_rule(
+    "no piece is put in a file that may be deleted",
+    deposits_are_safe and pieces_are_safe,
+  )
 }
 
 fn can_be_held(before: State, after: State, file: FileId) -> Bool {
