@@ -14,6 +14,7 @@ import ./node { Node }
 import ./originals
 import ./owner
 import ./partner
+import ./pieces { Pieces }
 import ./state { State, database }
 import ./swaps { Swaps }
 import ./talk
@@ -37,7 +38,16 @@ claim never uses Deposits.withdraw except [partner.serve]
 claim never uses RemoteCopy.judge except [State.judge_answer]
 claim never uses State.judge_answer except [originals.judge]
 
-// **Rule 4.** Nothing but the vault writes or deletes a piece's file.
+// **Rule 4.** A piece is put in the records only with a file that has just been written.
+claim before Deposits.put(_, _, _, _, held) inside vault.store {
+  any State.finish_file(_, file) returned _ { file == held.file }
+}
+
+claim before Pieces.put(_, _, _, held, _) inside vault.store {
+  any State.finish_file(_, file) returned _ { file == held }
+}
+
+// Nothing but the vault writes or deletes a piece's file.
 claim never uses files except [
   files.read,
   io.make_folders,

@@ -290,6 +290,9 @@ pub fn State.hand_out(edit self, name: Name, id: PieceId) {
 // Stops a copy from counting until this answer has been judged.
 pub fn State.doubt_answer(edit self, name: Name, id: PieceId, answer: Answer) {
   claim if succeeds { copy_in(self, id, name)?.next_check.doubted == answer.digest }
+  claim if succeeds {
+    (copy_in(old self, id, name)?.next_check.doubted else answer.digest) == answer.digest
+  }
 
   @pieces.check_asked(id, name, answer, @hour)
   @pieces.update_copy(id, name, remote => remote.doubt(answer.digest))

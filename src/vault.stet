@@ -43,6 +43,12 @@ fn path_of(node: Node, file: FileId) -> Path { "{node.pieces_folder}/{file}" }
 
 fn write(path: Path, bytes: [u8]) {
   claim if succeeds { io.File.sync returned _ and io.sync_parent returned _ }
+  claim never uses files except [
+    io.create_new,
+    io.File.write_at_yielding,
+    io.File.sync,
+    io.sync_parent,
+  ]
   claim before io.File.sync(_) {
     any io.File.write_at_yielding(_, offset, written) returned _ {
       offset == 0 and written == bytes
@@ -122,6 +128,9 @@ fn sweep_once(node: Node) {
 
 // Returns true if the file is gone.
 fn delete(path: Path) -> Bool {
+  claim never uses files except [io.remove]
+  claim before io.remove(removed, _) { removed == path }
+
   io.remove(path, durable: false) catch failure {
     if failure.reason is :missing { return true }
     Log.line("can't delete a piece: {failure}")
