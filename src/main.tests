@@ -63,6 +63,21 @@ test "a token that's taken away stops working on an open connection" {
   })
 }
 
+test "a token has the role on its own line, even if the owner has the same name" {
+  with_node(() => {
+    var lines: List<Text> = [
+      "ana 1 secret-token-of-owner\n",
+      "ana {each(0, 2, 3)} secret-token-of-ana\n",
+    ]
+
+    if each(false, true) { lines.reverse() }
+    reload_config([("tokens", lines.join(""))])
+    expect send("partner", "HELLO secret-token-of-ana\n") == "OK partner ana\n"
+    expect ask("ana", "SPACE 5") == "ERR forbidden"
+    expect ask("owner", "SPACE") == "OK set_aside=0 promised=0"
+  })
+}
+
 test "a bad line closes the connection, and the lines after it aren't run" {
   with_node(() => {
     line = each("", "space 5", "SPACE -1", "SPACE 1073741825", "SPACE 1 2", "x".repeat(600))
