@@ -1,8 +1,10 @@
 // Handles one connection: it finds out who is calling, and passes each request on.
 import net
 import tls
+import server/auth
 import server/auth_throttle
 import server/config
+import server/credentials
 import server/listener { Connection }
 import ./node { Node }
 import ./owner
@@ -65,7 +67,10 @@ fn identify(connection: Connection, token: Str) -> Caller {
     :try_later => fail Refusal.busy
   }
 
-  if tokens.value.names_with(owner_role).has(name) { return :owner }
+  // A name can be on several lines of the file, so the role has to be the token's own.
+  :known(member) =
+    auth.by_token(credentials.any_from_text(token), tokens.value) else fail Refusal.token
+  if member.role == owner_role { return :owner }
   :partner(Name.of(name) else {
     Log.line("can't sign in {name}: a partner's name may have only a-z, 0-9 and -")
     fail Refusal.token
