@@ -103,3 +103,29 @@ test "a new node can recall a piece, and takes back only the very bytes that it 
     expect ask("owner", "GET {work}") == "OK 4\nwork"
   })
 }
+
+test "a partner isn't told to delete a piece that the owner wants back" {
+  with_node(() => {
+    make_swaps(["ana"])
+    expect upload("owner", "ADD", "work") == "OK"
+    do_tasks("ana", ["work"])
+    expect ask("owner", "FORGET {work}") == "OK"
+    if each(true, false) {
+      expect ask("owner", "RECALL {work} 4") == "OK"
+    } else {
+      expect upload("owner", "ADD", "work") == "OK"
+      damage_piece_files()
+      expect ask("owner", "GET {work}") == "ERR wanted"
+    }
+
+    expect ask("ana", "POLL").ends_with("wanted=1 lines=0")
+    if each(true, false) {
+      expect upload("ana", "RETURN", "work") == "OK"
+      expect ask("owner", "GET {work}") == "OK 4\nwork"
+      expect tasks_of("ana") == ["collect {work} 4"]
+    } else {
+      expect ask("owner", "FORGET {work}") == "OK"
+      expect tasks_of("ana") == ["release {work}"]
+    }
+  })
+}
