@@ -13,6 +13,7 @@
 4. A piece that the node confirmed comes back byte for byte, even after a power cut, and only to whoever stored it.
 5. No partner stores more than it was promised.
 6. I'm never blamed for the node's own faults, such as its being off or its own copy being damaged.
+7. A partner is told to delete a piece of mine only if I forgot it, and never while the node is asking for it back.
 
 ## Other rules
 - Each member may have 100,000 pieces, and a piece uses its size rounded up to 4 KiB of a swap.

@@ -31,6 +31,7 @@ type Step =
   | pardon(Member)
   | add(Label)
   | forget(Label)
+  | recall(Label)
   | work(Member, is_honest: Bool)
   | collect(Member, Label)
   | doubt(Member)
@@ -44,7 +45,8 @@ data Model {
   noticed: Map<Text, Int> = Map(),
   deposits: Set<DepositKey> = Set(),
   passes: Map<(Text, Text), Int> = Map(),  // the copies whose latest check passed, and when
-  doubted: Set<(Text, Text)> = Set(),      // the copies with an answer that hasn't been judged
+  doubted: Set<(Text, Text)> = Set(),  // the copies with an answer that hasn't been judged
+  entrusted: Set<(Text, Text)> = Set(),  // the copies that partners were given, and may still have
 }
 
 // Makes one change as the store would. Returns false if it was refused.
@@ -103,6 +105,7 @@ fn take_step(edit state: State, edit model: Model, step: Step) {
       _ = attempt(edit state, draft => draft.forget_piece(id_of(label.name)))
       model.passes.retain((key, _) => key.1 != id_of(label.name))
     }
+    :recall(label) => expect attempt(edit state, draft => draft.pieces.recall(id_of(label.name), 5))
     :work(member, is_honest) => work(edit state, edit model, member.name, is_honest)
     :collect(member, label) => {
       _ = attempt(edit state, draft => draft.hand_out(member.name, id_of(label.name)))
@@ -123,6 +126,7 @@ fn work(edit state: State, edit model: Model, name: Str, is_honest: Bool) {
   state.mark_seen(name)
   expect attempt(edit state, draft => draft.place_pieces(name, "home"))
   for id in state.pieces.checks_open_by(name, state.hour, 100) {
+    model.entrusted.add((name, id))
     remote = state.pieces.copy_at(id, name)
     if remote.stage is :assigned { state.hand_out(name, id) }
     answer = Answer { nonce: remote.next_check.nonce, digest: id_of("any") }
@@ -160,6 +164,19 @@ fn expect_checks_secret(state: State) {
   }
 }
 
+// A partner is told to delete each copy that's no longer tracked, unless the owner wants it back.
+fn expect_right_releases(state: State, model: Model) {
+  for member in Member.all {
+    reply = replies.tasks_for(state, member.name)
+    for id in Label.all.map(label => id_of(label.name)) {
+      is_of_use = state.pieces.rows.get(id) is some(piece)
+        and (piece.is_wanted or piece.copies.has(member.name))
+      expect reply.contains("release {id}")
+        == (model.entrusted.has((member.name, id)) and not is_of_use)
+    }
+  }
+}
+
 // The upkeep runs only after the last of these hours, as if it had failed in the others.
 fn pass(edit state: State, edit model: Model, hours: Int) {
   for _ in 0..hours { state.begin_next_hour() }
@@ -179,6 +196,7 @@ fn pass(edit state: State, edit model: Model, hours: Int) {
     _ = model.promised.swap_remove(name)
     model.deposits.retain(key => key.0 != name)
     model.passes.retain((key, _) => key.0 != name)
+    model.entrusted.retain(key => key.0 != name)
   }
 }
 
@@ -198,6 +216,7 @@ test "any history agrees with the model" (steps: List<Step>) {
     take_step(edit state, edit model, step)
 
     expect_checks_secret(state)
+    expect_right_releases(state, model)
     expect state.swaps.promised() == model.promised.values().sum() <= model.space
     expect Set.of(state.deposits.rows.all().keys()) == model.deposits
     for name, space in model.promised { expect model.deposits.count(key => key.0 == name) <= space }

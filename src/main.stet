@@ -47,6 +47,9 @@ claim before Pieces.put(_, _, _, held, _) inside vault.store {
   any State.finish_file(_, file) returned _ { file == held }
 }
 
+// **Rule 7.** Only the owner drops one of the owner's pieces.
+claim never uses Pieces.forget except [owner.serve]
+
 // Nothing but the vault writes or deletes a piece's file.
 claim never uses files except [
   files.read,

@@ -2,6 +2,7 @@
 import server/listener { Connection }
 import ./node { Node }
 import ./originals
+import ./pieces { Pieces }
 import ./protocol { OwnerRequest }
 import ./replies { confirm }
 import ./state { change, database }
@@ -14,6 +15,9 @@ pub fn serve(edit connection: Connection, node: Node, request: OwnerRequest) {
 
   // **Rule 2.** The owner starts a grace period only by saying that this partner was told.
   claim before Swaps.receive_notice(_, noticed, _) { request is :told(named) and noticed == named }
+
+  // **Rule 7.** A piece is dropped only if the owner named it.
+  claim before Pieces.forget(_, id) { request is :forget(named) and id == named }
 
   match request {
     :space(wanted) => {

@@ -154,6 +154,9 @@ pub fn Pieces.checks_open_by(self, name: Name, hour: Hour, limit: Size) -> List<
 }
 
 pub fn Pieces.releases_for(self, name: Name) -> List<PieceId> {
+  // **Rule 7.** A partner's copy may be the last, so it's never told to delete one that's wanted.
+  claim every id in result { @releases.has((name, id)) and @rows.row(id)?.is_wanted != true }
+
   @releases.all().under(name).limit(page_size).keys().map(key => key.1)
 }
 
