@@ -155,9 +155,18 @@ pub fn Pieces.checks_open_by(self, name: Name, hour: Hour, limit: Size) -> List<
 
 pub fn Pieces.releases_for(self, name: Name) -> List<PieceId> {
   // **Rule 7.** A partner's copy may be the last, so it's never told to delete one that's wanted.
-  claim every id in result { @releases.has((name, id)) and @rows.row(id)?.is_wanted != true }
+  claim every id in result {
+    @releases.has((name, id)) and @rows.row(id)?.is_wanted != true
+  }
 
-  @releases.all().under(name).limit(page_size).keys().map(key => key.1)
+  var ids = List<PieceId>()
+  for row in @releases.all().under(name) {
+    id = row.key().1
+    if @rows.get(id)?.is_wanted != true { ids.push(id) }
+    if ids.size == page_size { break }
+  }
+
+  ids
 }
 
 pub fn Pieces.confirm_release(edit self, name: Name, id: PieceId) { @releases.remove((name, id)) }

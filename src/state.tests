@@ -182,3 +182,15 @@ test "upkeep that takes more than one batch is finished by the next" {
   expect state.clear_out("ana") and state.swaps.promised() == 0
   expect state.pieces.bytes_entrusted_to("ana") == 0 and state.loose_files.size() == batch_size + 1
 }
+
+test "releases that are held back don't take up the page" {
+  var state = state_at(20)
+  for i in 0..250 {
+    state.add_piece(i.zero_pad(64), 1, i.zero_pad(32))
+    state.pieces.entrust(i.zero_pad(64), "ana", 20)
+    state.forget_piece(i.zero_pad(64))
+    if i < 120 { state.pieces.recall(i.zero_pad(64), 1) }
+  }
+
+  expect state.pieces.releases_for("ana") == List.filled_by(100, i => (120 + i).zero_pad(64))
+}
