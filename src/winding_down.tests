@@ -232,6 +232,42 @@ test "a partner who keeps losing pieces gets notice, but not for one accident" {
   })
 }
 
+// Ana loses the owner's piece, collects it again, and then stays away for these hours.
+fn lose_piece_and_leave(hours: Int) {
+  expect ask("ana", "COLLECT {id_of("mine")}") == "OK 4\nmine"
+  do_tasks("ana", ["mine"])
+  pass_hours(hours)
+}
+
+test "coming back from an absence clears no strikes" {
+  with_deposit(() => {
+    expect upload("owner", "ADD", "mine") == "OK"
+    do_tasks("ana", ["mine"])
+    lose_piece_and_leave(120)
+    lose_piece_and_leave(48)
+    expect standing().contains("strikes=2 reason=unavailable swap=notice")
+    for _ in 0..72 {
+      do_tasks("ana", ["mine"])
+      pass_hours(1)
+    }
+
+    expect standing().contains("strikes=2 swap=active")
+    lose_piece_and_leave(1)
+    expect standing().contains("strikes=3 reason=failed_checks swap=notice")
+  })
+}
+
+test "a third strike turns a notice for absence into one that stays" {
+  with_deposit(() => {
+    expect upload("owner", "ADD", "mine") == "OK"
+    do_tasks("ana", ["mine"])
+    for _ in 0..2 { lose_piece_and_leave(120) }
+    expect ask("ana", "ACK") == "OK"
+    lose_piece_and_leave(1)
+    expect standing().contains("strikes=3 reason=failed_checks swap=grace hours_left=719")
+  })
+}
+
 test "a wrong answer is a strike, and a holiday isn't" {
   with_deposit(() => {
     expect upload("owner", "ADD", "mine") == "OK"
