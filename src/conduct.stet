@@ -17,6 +17,12 @@ pub fn review(swap: Swap, availability: Percent, now: Hour) -> Step {
   // A partner who is there, and whose checks pass, is never given notice.
   claim if swap.strikes.size < 3 and availability >= 20 { result is not :give_notice(_) }
 
+  // Three strikes always leave a partner under a notice that only the owner can take back.
+  claim if swap.recent_strikes(now) >= 3 {
+    result is :give_notice(:failed_checks)
+      or (result is :carry_on and swap.notice is some(notice) and notice.reason is not :unavailable)
+  }
+
   // The node takes back only a notice that it gave, for absence.
   claim if result is :take_notice_back { swap.notice?.reason == :unavailable }
 

@@ -34,6 +34,9 @@ claim never uses Swaps.agree except [State.propose]
 claim never uses Swaps.receive_notice except [owner.serve, partner.serve]
 claim never uses Deposits.withdraw except [partner.serve]
 
+// Only the owner forgives a partner's strikes.
+claim never uses Swaps.pardon except [owner.serve]
+
 // **Rule 3.** It takes an answer that was judged to record a pass.
 claim never uses RemoteCopy.judge except [State.judge_answer]
 claim never uses State.judge_answer except [originals.judge]

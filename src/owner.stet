@@ -16,6 +16,9 @@ pub fn serve(edit connection: Connection, node: Node, request: OwnerRequest) {
   // **Rule 2.** The owner starts a grace period only by saying that this partner was told.
   claim before Swaps.receive_notice(_, noticed, _) { request is :told(named) and noticed == named }
 
+  // Only the partner who was named is pardoned.
+  claim before Swaps.pardon(_, pardoned, _) { request is :pardon(named) and pardoned == named }
+
   // **Rule 7.** A piece is dropped only if the owner named it.
   claim before Pieces.forget(_, id) { request is :forget(named) and id == named }
 

@@ -44,6 +44,12 @@ pub type Swaps { pub readonly set_aside: Mib = 0, pub readonly by_partner: Map<N
   claim every method except [agree] {
     every name, swap in @by_partner { swap.terms == (old @by_partner).get(name)?.terms }
   }
+  // Strikes leave with time, or with a pardon.
+  claim every method except [add_strike, pardon] {
+    every name, swap in @by_partner {
+      if (old @by_partner).get(name) is some(earlier) { swap.strikes == earlier.strikes }
+    }
+  }
   // **Rule 2.** There's only one way to start a grace period.
   claim every method except [receive_notice] {
     every name, swap in @by_partner { starts_no_grace(old self, name, swap) }
