@@ -20,7 +20,7 @@
 - The node keeps its own copy of each of the owner's pieces. That isn't part of the space set aside, and the node doesn't check that the disk really has that space.
 - Whoever has a token may trade. A partner whose swap has ended may propose another, so to keep one out, remove its token after the grace period. Without a token it can't fetch its pieces.
 - A partner may take all the free space with one offer, and a swap isn't valued again until the partner proposes new terms. Those have to leave room for what's already stored on both sides.
-- A swap under notice takes no deposits and no new terms, but its copies are still checked, and count until it ends. A pardon clears the strikes and starts a new trial week.
+- A swap under notice takes no deposits and no new terms, but its copies are still checked, and count until it ends. The owner's pardon clears the strikes and starts a new trial week, and coming back from an absence does neither.
 - The node's hour starts afresh at each restart. It runs even if the owner's Internet connection is down, so after a long outage the owner should pardon whoever is under notice.
 - A pass doesn't age while the node is off.
 - A spot check shows that a partner can get at the bytes, and not where it keeps them.

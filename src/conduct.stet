@@ -26,18 +26,14 @@ pub fn review(swap: Swap, availability: Percent, now: Hour) -> Step {
   // The node takes back only a notice that it gave, for absence.
   claim if result is :take_notice_back { swap.notice?.reason == :unavailable }
 
-  has_struck_out = swap.recent_strikes(now) >= max_strikes
-  if swap.notice is some(notice) {
-    has_recovered = notice.reason is :unavailable and availability >= recovered_availability
-    is_in_time = not swap.has_ended(now)
-    return if has_recovered and is_in_time and not has_struck_out {
-      :take_notice_back
-    } else {
-      :carry_on
-    }
+  if swap.notice is some(notice) and notice.reason is not :unavailable { return :carry_on }
+  if swap.recent_strikes(now) >= max_strikes { return :give_notice(:failed_checks) }
+
+  if swap.notice is not none {
+    has_recovered = availability >= recovered_availability and not swap.has_ended(now)
+    return if has_recovered { :take_notice_back } else { :carry_on }
   }
 
-  if has_struck_out { return :give_notice(:failed_checks) }
   if availability < min_availability and now >= swap.began + trial_hours {
     return :give_notice(:unavailable)
   }

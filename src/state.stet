@@ -346,7 +346,7 @@ pub fn State.review(edit self, name: Name) -> conduct.Step {
   match step {
     :carry_on => {}
     :give_notice(reason) => @swaps.give_notice(name, reason)
-    :take_notice_back => @swaps.pardon(name, @hour)
+    :take_notice_back => @swaps.take_notice_back(name, @hour)
   }
 
   step

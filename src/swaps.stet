@@ -126,12 +126,17 @@ pub fn Swaps.receive_notice(edit self, name: Name, now: Hour) {
   }
 }
 
-// Takes a notice back, and gives the partner a fresh start.
-pub fn Swaps.pardon(edit self, name: Name, now: Hour) {
+pub fn Swaps.take_notice_back(edit self, name: Name, now: Hour) {
   swap = @get(name)
   if swap.notice is none { fail Refusal.no_notice }
   if swap.has_ended(now) { fail Refusal.ended }
-  @by_partner[name] = Swap { location: swap.location, terms: swap.terms, began: now }
+  @by_partner[name] = Swap { ..swap, notice: none }
+}
+
+// Takes a notice back, and gives the partner a fresh start.
+pub fn Swaps.pardon(edit self, name: Name, now: Hour) {
+  @take_notice_back(name, now)
+  @by_partner[name] = Swap { ..@get(name), began: now, strikes: [] }
 }
 
 // Frees the space of a swap that has ended.
