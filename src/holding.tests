@@ -1,8 +1,9 @@
 // The pieces that partners deposit, on the whole node.
 import tasks
-import server/scenarios { close, main_host, power_loss, set_disk_fault, start, wait }
+import server/scenarios { close, main_host, power_loss, set_disk_fault, start, wait, write_bytes }
 import ./scene {
-  Loss, ask, make_swaps, pass_hours, piece_files, send, spoil_piece_files, upload, with_node,
+  Loss, ask, make_swaps, pass_hours, piece_files, send, spoil_piece_files, tasks_of, upload,
+  with_node,
 }
 import ./units { id_of }
 
@@ -121,6 +122,38 @@ test "a deposit that's cut off, or finds the disk full, leaves nothing" {
     pass_hours(3)
     expect ask("ana", "FETCH {id_of("work")}") == "ERR missing"
     expect piece_files().is_empty()
+  })
+}
+
+test "however one member stalls its transfers, the others' go through" {
+  with_node(() => {
+    make_swaps(["ana", "beto"])
+
+    // It's more than a connection buffers for a client that won't read.
+    large = "a".repeat(200_000)
+    id = id_of(large)
+    expect upload("owner", "ADD", large) == "OK"
+    expect upload("beto", "DEPOSIT", large) == "OK"
+    for name in ["ana", "beto"] { expect tasks_of(name) == ["collect {id} 200000"] }
+
+    (staller, request) = each(
+      ("beto", "DEPOSIT {id} 200000\na"),
+      ("dani", "DEPOSIT {id} 200000\na"),
+      ("beto", "RETURN {id} 200000\na"),
+      ("beto", "FETCH {id}\n"),
+      ("beto", "COLLECT {id}\n"),
+      ("owner", "ADD {id} 200000\na"),
+      ("owner", "GET {id}\n"),
+    )
+    for i in 0..9 {
+      _ = send("stalled-{i}", "HELLO secret-token-of-{staller}\n")
+      _ = write_bytes("stalled-{i}", request, 0s)
+    }
+
+    expect upload("ana", "DEPOSIT", "work") == "OK"
+    expect ask("ana", "FETCH {id_of("work")}") == "OK 4\nwork"
+    expect ask("ana", "COLLECT {id}") == "OK 200000\n{large}"
+    if staller != "owner" { expect upload("owner", "ADD", "mine") == "OK" }
   })
 }
 
