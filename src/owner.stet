@@ -33,8 +33,8 @@ pub fn serve(edit connection: Connection, node: Node, request: OwnerRequest) {
     :told(name) => confirm(edit connection, state => state.swaps.receive_notice(name, state.hour))
     :pardon(name) => confirm(edit connection, state => state.swaps.pardon(name, state.hour))
     :add(id, size) =>
-      transfers.receive(edit connection, id, size, bytes => originals.add(node, id, bytes))
-    :get(id) => transfers.send(edit connection, () => originals.load(node, id))
+      transfers.receive(edit connection, :owner, id, size, bytes => originals.add(node, id, bytes))
+    :get(id) => transfers.send(edit connection, :owner, () => originals.load(node, id))
     :forget(id) => confirm(edit connection, state => state.forget_piece(id))
     :recall(id, size) => confirm(edit connection, state => state.pieces.recall(id, size))
     :report => connection.send(replies.report(database.state(), node.home))

@@ -10,7 +10,7 @@ import ./spots { Spot }
 import ./state { change, database }
 import ./swaps { Swaps }
 import ./transfers
-import ./units { Digest, Name, PieceId, id_of }
+import ./units { Caller, Digest, Name, PieceId, id_of }
 import ./vault
 
 pub fn serve(edit connection: Connection, node: Node, name: Name, request: PartnerRequest) {
@@ -29,6 +29,7 @@ pub fn serve(edit connection: Connection, node: Node, name: Name, request: Partn
   claim before Deposits.page(_, holder, _) { holder == name }
   claim before Deposits.put(_, _, holder, _, _) { holder == name }
 
+  caller = Caller.partner(name)
   match request {
     :poll => connection.send(change(state => {
       state.mark_seen(name)
@@ -48,23 +49,29 @@ pub fn serve(edit connection: Connection, node: Node, name: Name, request: Partn
       state.swaps.receive_notice(name, state.hour)
     })
     :deposit(id, size) =>
-      transfers.receive(edit connection, id, size, bytes => deposit(node, name, id, bytes))
-    :fetch(id) => transfers.send(edit connection, () => fetch(node, name, id))
+      transfers.receive(edit connection, caller, id, size, bytes => deposit(node, name, id, bytes))
+    :fetch(id) => transfers.send(edit connection, caller, () => fetch(node, name, id))
     :withdraw(id) => confirm(edit connection, state => state.withdraw(name, id))
     :list(after) => {
       page = database.state().deposits.page(name, after)
       connection.send(replies.listing(page.map(((key, held)) => "{key.1} {held.size}")))
     }
     :prove_spot(id, spot) => connection.send("OK {prove_spot(node, name, id, spot)}\n")
-    :collect(id) => transfers.send(edit connection, () => originals.hand_out(node, name, id))
+    :collect(id) =>
+      transfers.send(edit connection, caller, () => originals.hand_out(node, name, id))
     :answer(id, answer) => {
       has_passed = originals.judge(node, name, id, answer)
       connection.send(if has_passed { "OK passed\n" } else { "OK failed\n" })
     }
     :released(id) => confirm(edit connection, state => state.pieces.confirm_release(name, id))
     :wanted(after) => connection.send(replies.listing(database.state().pieces.wanted_page(after)))
-    :give_back(id, size) =>
-      transfers.receive(edit connection, id, size, bytes => originals.take_back(node, id, bytes))
+    :give_back(id, size) => transfers.receive(
+      edit connection,
+      caller,
+      id,
+      size,
+      bytes => originals.take_back(node, id, bytes),
+    )
   }
 }
 

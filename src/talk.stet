@@ -12,7 +12,7 @@ import ./partner
 import ./protocol
 import ./refusal { Refusal }
 import ./transfers
-import ./units { Name }
+import ./units { Caller, Name }
 
 const max_line_size = 512
 const owner_role = 1
@@ -24,8 +24,6 @@ pub const options: listener.Options = listener.Options {
   request_read_timeout: transfers.time_limit,
   shutdown_timeout: 4s,
 }
-
-type Caller = owner | partner(Name)
 
 pub fn handle_connection(edit connection: Connection, node: Node) {
   if node.identity is some(identity) {

@@ -9,6 +9,8 @@ pub type Mib = Int where 0 <= it <= 1 << 30
 // A member's name, from the tokens file.
 pub type Name = Text where is_plain_word(it)
 
+pub type Caller = owner | partner(Name)
+
 // A town or a neighborhood. There's one way to spell each, so that "Cordoba" can't pass for a
 // different place than "cordoba".
 pub type Location = Text where is_plain_word(it)
