@@ -1,7 +1,7 @@
 // The owner's pieces and their copies, on the whole node.
 import tasks
-import server/scenarios { power_loss, start }
-import ./scene { ask, make_swaps, pass_hours, piece_files, tasks_of, upload, with_node }
+import server/scenarios { main_host, power_loss, start, write_bytes }
+import ./scene { ask, make_swaps, pass_hours, piece_files, send, tasks_of, upload, with_node }
 import ./units { id_of }
 
 with scenarios
@@ -70,6 +70,23 @@ test "when four partners poll at once, a piece goes to three" {
     expect upload("owner", "ADD", "work") == "OK"
     counts = simulate(only: [], () => tasks.map(members, name => tasks_of(name).size))
     expect counts.sorted() == [0, 1, 1, 1]
+  })
+}
+
+test "a request doesn't wait for a poll from each of one member's connections" {
+  with_node(() => {
+    make_swaps(["ana"])
+    flood = List.filled_by(30, i => "ana-{i}")
+    for connection in flood { _ = send(connection, "HELLO secret-token-of-ana\n") }
+    _ = send("owner", "HELLO secret-token-of-owner\n")
+
+    // The node finds all of these waiting. A poll's `wanted=` shows whether it came first.
+    main_host().pause(5s)
+    for connection in flood { _ = write_bytes(connection, "POLL\n", 0s) }
+    expect send("owner", "RECALL {work} 4\n") == "OK\n"
+    replies = flood.map(connection => send(connection, ""))
+    expect replies.all(reply => reply.starts_with("OK"))
+    expect replies.count(reply => reply.contains("wanted=0")) <= 2
   })
 }
 
