@@ -7,6 +7,7 @@ import tasks
 import server/config
 import server/listener
 import server/saved_state
+import server/slots
 import ./copies { RemoteCopy }
 import ./deposits { Deposits }
 import ./hourly
@@ -15,6 +16,7 @@ import ./originals
 import ./owner
 import ./partner
 import ./pieces { Pieces }
+import ./placement
 import ./state { State, database }
 import ./swaps { Swaps }
 import ./talk
@@ -52,6 +54,10 @@ claim before Pieces.put(_, _, _, held, _) inside vault.store {
 
 // **Rule 7.** Only the owner drops one of the owner's pieces.
 claim never uses Pieces.forget except [owner.serve]
+
+// Every change waits while pieces are placed, so no request does that without taking its turn.
+claim before State.place_pieces(_, _, _) inside slots.run_when_free { true }
+claim never uses placement.choose except [State.place_pieces]
 
 // Nothing but the vault writes or deletes a piece's file.
 claim never uses files except [
