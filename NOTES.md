@@ -27,4 +27,4 @@
 - While the node's own copy of a piece is damaged, that piece isn't checked or placed, and its copies stop counting as their passes lapse. An answer that couldn't be judged because of it is dropped, so the earlier pass stands. `ADD` or `RETURN` mends it, and a check that was open starts again. Missing that one is a strike only if the partner polled in a later hour.
 - If an answer is left `doubted`, as by a crash, and the partner doesn't send it again, its check is missed.
 - A partner deletes a piece of the owner's only when a poll names it, or when its swap has ended. `swap=none` alone isn't a reason, since a node that lost its disk says that too.
-- Eight pieces are transferred at a time, and three for one member. Each has 30 minutes. Judging an answer never waits for them.
+- Eight pieces are transferred at a time, and three for one member. Each has 30 minutes. Judging an answer never waits for them. A member's polls are answered one at a time. A request that has waited a minute for a turn gets `ERR busy`.

@@ -1,5 +1,6 @@
 // Carries out a partner's requests.
 import server/listener { Connection }
+import server/slots
 import ./deposits { Deposit, Deposits }
 import ./node { Node }
 import ./originals
@@ -31,11 +32,7 @@ pub fn serve(edit connection: Connection, node: Node, name: Name, request: Partn
 
   caller = Caller.partner(name)
   match request {
-    :poll => connection.send(change(state => {
-      state.mark_seen(name)
-      state.place_pieces(name, node.home)
-      replies.tasks_for(state, name)
-    }))
+    :poll => connection.send(poll(node, name))
     :propose(location, offer) => {
       connection.send(match change(state => state.propose(name, location, offer, node.home)) {
         :accept => "OK accepted\n"
@@ -73,6 +70,16 @@ pub fn serve(edit connection: Connection, node: Node, name: Name, request: Partn
       bytes => originals.take_back(node, id, bytes),
     )
   }
+}
+
+// A poll may look through all of the owner's pieces while other changes wait. So a member's polls
+// go one at a time, however many connections it has.
+fn poll(node: Node, name: Name) -> Text {
+  slots.run_when_free("polls of {name}", () => 1, 1m, () => change(state => {
+    state.mark_seen(name)
+    state.place_pieces(name, node.home)
+    replies.tasks_for(state, name)
+  })) else fail Refusal.busy
 }
 
 // A piece that's already here is written afresh, which mends a damaged copy.
