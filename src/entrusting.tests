@@ -1,7 +1,9 @@
 // The owner's pieces and their copies, on the whole node.
 import tasks
-import server/scenarios { main_host, power_loss, start, write_bytes }
-import ./scene { ask, make_swaps, pass_hours, piece_files, send, tasks_of, upload, with_node }
+import server/scenarios { main_host, power_loss, start, wait, write_bytes }
+import ./scene {
+  answer_to, ask, make_swaps, pass_hours, piece_files, send, tasks_of, upload, with_node,
+}
 import ./units { id_of }
 
 with scenarios
@@ -60,6 +62,26 @@ test "a partner can collect only what's entrusted to it" {
     expect tasks_of("dani") == []
     expect ask("ana", "COLLECT {work}") == "OK 4\nwork"
     for name in ["beto", "dani"] { expect ask(name, "COLLECT {work}") == "ERR missing" }
+  })
+}
+
+test "a partner whose download was cut off collects again, with no strike" {
+  with_node(() => {
+    make_swaps(["ana"])
+    large = "a".repeat(200_000)  // It's more than a connection buffers.
+    expect upload("owner", "ADD", large) == "OK"
+    _ = tasks_of("ana")
+    _ = send("cut", "HELLO secret-token-of-ana\n")
+    _ = write_bytes("cut", "COLLECT {id_of(large)}\n", 0s)
+    wait(1s)
+    power_loss()
+    start([])
+
+    [task] = tasks_of("ana") else panic("there's one piece")
+    expect task.starts_with("check")
+    expect ask("ana", "COLLECT {id_of(large)}") == "OK 200000\n{large}"
+    expect ask("ana", answer_to(task, large)) == "OK passed"
+    expect ask("ana", "POLL").contains("strikes=0")
   })
 }
 
