@@ -43,6 +43,10 @@ claim never uses Swaps.pardon except [owner.serve]
 claim never uses RemoteCopy.judge except [State.judge_answer]
 claim never uses State.judge_answer except [originals.judge]
 
+// A doubt is dropped only when the node's own copy couldn't be read.
+claim never uses RemoteCopy.drop_doubt except [Pieces.mark_damaged]
+claim never uses Pieces.mark_damaged except [originals.read_file]
+
 // **Rule 4.** A piece is put in the records only with a file that has just been written.
 claim before Deposits.put(_, _, _, _, held) inside vault.store {
   any State.finish_file(_, file) returned _ { file == held.file }
