@@ -1,5 +1,5 @@
 #!/usr/bin/env python3
-"""Checks that one member can't crowd the others out of the built node, from any number of addresses.
+"""Checks that one member can't hold all of the built node's transfers, from however many addresses.
 
 The test runner sets PROGRAM and PORT, and starts this in an empty folder.
 """
