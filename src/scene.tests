@@ -9,6 +9,7 @@ pub const tokens = """
   beto 0 secret-token-of-beto
   caro 0 secret-token-of-caro
   dani 0 secret-token-of-dani
+  bystander 0 secret-token-of-bystander
 
   """
 
@@ -39,10 +40,19 @@ pub fn ask(member: Str, request: Str, body: Str = "") -> Text {
   reply.trim_suffix("\n")
 }
 
-// Lets the node run for this many hours, in each of which these members poll.
+// Lets the node run for this many hours, in each of which these members poll. They're all counted,
+// since a member with no swap also polls once a day.
 pub fn pass_hours(count: Int, polling: [Str] = []) {
-  for _ in 0..count {
+  for hour in 0..count {
+    if hour % 24 == 0 { expect ask("bystander", "POLL").starts_with("OK") }
     for member in polling { expect ask(member, "POLL").starts_with("OK") }
+    pass_silent_hours(1)
+  }
+}
+
+// Lets the node run for this many hours, in which nobody calls.
+pub fn pass_silent_hours(count: Int) {
+  for _ in 0..count {
     wait(1h + 200ms, jumps: 1)  // The node's next hour starts only when its upkeep is done.
   }
 }
