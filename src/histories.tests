@@ -36,10 +36,12 @@ type Step =
   | collect(Member, Label)
   | doubt(Member)
   | damage(Label)
-  | pass(Delay)
+  | pass(Delay, is_reachable: Bool)
 
 data Model {
   hour: Int = 0,
+  silent_hours: Int = 0,     // how many have been counted in a row with no poll
+  was_polled: Bool = false,  // in this hour
   space: Int = 3,
   promised: Map<Text, Int> = Map(),
   noticed: Map<Text, Int> = Map(),
@@ -118,12 +120,17 @@ fn take_step(edit state: State, edit model: Model, step: Step) {
       expect attempt(edit state, draft => draft.pieces.mark_damaged(id, file))
       model.doubted.retain(key => key.1 != id)
     }
-    :pass(delay) => pass(edit state, edit model, delay.hours)
+    :pass(delay, is_reachable) => pass(edit state, edit model, delay.hours, is_reachable)
   }
 }
 
-fn work(edit state: State, edit model: Model, name: Str, is_honest: Bool) {
+fn mark_seen(edit state: State, edit model: Model, name: Str) {
   state.mark_seen(name)
+  model.was_polled = true
+}
+
+fn work(edit state: State, edit model: Model, name: Str, is_honest: Bool) {
+  mark_seen(edit state, edit model, name)
   expect attempt(edit state, draft => draft.place_pieces(name, "home"))
   for id in state.pieces.checks_open_by(name, state.hour, 100) {
     model.entrusted.add((name, id))
@@ -178,8 +185,19 @@ fn expect_right_releases(state: State, model: Model) {
 }
 
 // The upkeep runs only after the last of these hours, as if it had failed in the others.
-fn pass(edit state: State, edit model: Model, hours: Int) {
-  for _ in 0..hours { state.begin_next_hour() }
+fn pass(edit state: State, edit model: Model, hours: Int, is_reachable: Bool) {
+  for hour in 0..hours {
+    if is_reachable and hour % 24 == 0 { mark_seen(edit state, edit model, "bystander") }
+    state.begin_next_hour()
+
+    if model.was_polled or model.silent_hours < 24 {
+      model.hour += 1
+      model.silent_hours = if model.was_polled { 0 } else { model.silent_hours + 1 }
+      model.was_polled = false
+    }
+  }
+
+  expect state.hour == model.hour
   for name in state.swaps.by_partner.keys() {
     expect attempt(edit state, draft => { _ = draft.expire_checks(name) })
     expect attempt(edit state, draft => { _ = draft.review(name) })
@@ -189,7 +207,6 @@ fn pass(edit state: State, edit model: Model, hours: Int) {
     expect attempt(edit state, draft => { _ = draft.clear_out(name) })
   }
 
-  model.hour += hours
   for name, noticed in copy model.noticed {
     if model.hour - noticed <= 720 { continue }
     _ = model.noticed.swap_remove(name)
@@ -209,7 +226,7 @@ test "any history agrees with the model" (steps: List<Step>) {
     :deposit(:ana, :one),
     :add(:one),
     :work(:ana, true),
-    :pass(:two_days),  // Ana's copy counts, and her next check is open.
+    :pass(:two_days, true),  // Ana's copy counts, and her next check is open.
   ]
 
   for step in opening + steps {

@@ -46,6 +46,11 @@ pub State is saved_state.Stored {
     kept_pace = tx.keeps_rule("time passes an hour at a time", 0 <= after.hour - before.hour <= 1)
     proved require kept_pace
 
+    // **Rule 8.** An outage costs a partner a day at most.
+    only_within_reach = after.hour == before.hour or was_polled_within_a_day(before)
+    kept_reach = tx.keeps_rule("at most 24 hours in a row count without a poll", only_within_reach)
+    proved require kept_reach
+
     no_backdating = after.swaps.by_partner.all((name, swap) => {
       received = swap.notice?.received
       received is none
@@ -145,6 +150,12 @@ fn can_be_held(before: State, after: State, file: FileId) -> Bool {
 fn has_had_full_grace(state: State, name: Name) -> Bool {
   state.swaps.by_partner.get(name)?.notice?.received is some(received)
     and state.hour - (received + 1) >= 720
+}
+
+// Whether there was a poll in this hour or the 24 before it. A new node has its first 24 hours.
+fn was_polled_within_a_day(state: State) -> Bool {
+  state.hour < 24
+    or state.attendance.all().values().any(member => member.was_seen(state.hour - 24, state.hour + 1))
 }
 
 fn is_fair_verdict(earlier: RemoteCopy?, remote: RemoteCopy, now: Hour) -> Bool {
