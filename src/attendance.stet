@@ -16,6 +16,9 @@ pub Attendance is store.Row
 pub fn Attendance.new(now: Hour) -> Attendance { Attendance { first_seen: now, seen: [] } }
 
 pub fn Attendance.was_seen(self, from: Int, until: Int) -> Bool {
+  // The rule on silent hours in `State.rules` rests on this.
+  claim result == any hour: Hour { @seen.has(hour) and from <= hour < until }
+
   @seen.any(hour => from <= hour < until)
 }
 

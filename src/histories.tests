@@ -125,7 +125,7 @@ fn take_step(edit state: State, edit model: Model, step: Step) {
 }
 
 fn mark_seen(edit state: State, edit model: Model, name: Str) {
-  state.mark_seen(name)
+  _ = state.mark_seen(name)
   model.was_polled = true
 }
 
@@ -188,7 +188,7 @@ fn expect_right_releases(state: State, model: Model) {
 fn pass(edit state: State, edit model: Model, hours: Int, is_reachable: Bool) {
   for hour in 0..hours {
     if is_reachable and hour % 24 == 0 { mark_seen(edit state, edit model, "bystander") }
-    state.begin_next_hour()
+    _ = state.begin_next_hour()
 
     if model.was_polled or model.silent_hours < 24 {
       model.hour += 1

@@ -13,6 +13,7 @@ pub fn run() {
 
   claim never uses State.begin_next_hour except [tick]
 
+  if not database.state().is_counting_hours() { report_stop() }
   while has_slept(1h) {
     tick() catch _ {
       Log.line("the hour's upkeep didn't finish, and goes on in an hour")
@@ -22,7 +23,14 @@ pub fn run() {
 
 fn has_slept(time: Duration) -> Bool { tasks.sleep(time) is :woke }
 
-fn count_hour() { change(state => state.begin_next_hour()) }
+fn count_hour() {
+  has_stopped = change(state => state.begin_next_hour())
+  if has_stopped { report_stop() }
+}
+
+fn report_stop() {
+  Log.line("nobody has polled for a day, so hours aren't being counted")
+}
 
 fn tick() {
   claim count_hour.calls.size <= 1

@@ -8,6 +8,7 @@ import server/config
 import server/listener
 import server/saved_state
 import server/slots
+import ./attendance { Attendance }
 import ./copies { RemoteCopy }
 import ./deposits { Deposits }
 import ./hourly
@@ -58,6 +59,9 @@ claim before Pieces.put(_, _, _, held, _) inside vault.store {
 
 // **Rule 7.** Only the owner drops one of the owner's pieces.
 claim never uses Pieces.forget except [owner.serve]
+
+// **Rule 8.** Nothing that the owner does keeps the hours running.
+claim never uses Attendance.mark_seen except [partner.serve]
 
 // Every change waits while pieces are placed, so no request does that without taking its turn.
 claim before State.place_pieces(_, _, _) inside slots.run_when_free { true }

@@ -91,6 +91,10 @@ test "the log says when the hours stop, and when a poll starts them again" {
     expect since.log_lines().count(line => line.contains("hours aren't being counted")) == 1
     expect not since.was_logged("hours are being counted again")
 
+    restarted = checkpoint()
+    start([])
+    expect restarted.was_logged("hours aren't being counted")
+
     for name in ["dani", "dani", "ana"] { expect tasks_of(name) == [] }
     expect since.log_lines().count(line => line.contains("hours are being counted again")) == 1
     pass_silent_hours(1)

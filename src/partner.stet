@@ -8,7 +8,7 @@ import ./protocol { PartnerRequest }
 import ./refusal { Refusal }
 import ./replies { confirm }
 import ./spots { Spot }
-import ./state { change, database }
+import ./state { State, change, database }
 import ./swaps { Swaps }
 import ./transfers
 import ./units { Caller, Digest, Name, PieceId, id_of }
@@ -29,6 +29,9 @@ pub fn serve(edit connection: Connection, node: Node, name: Name, request: Partn
   claim before Deposits.get(_, holder, _) { holder == name }
   claim before Deposits.page(_, holder, _) { holder == name }
   claim before Deposits.put(_, _, holder, _, _) { holder == name }
+
+  // **Rule 8.** Only a poll shows that the node can be reached.
+  claim before State.mark_seen(_, seen) { seen == name and request is :poll }
 
   caller = Caller.partner(name)
   match request {
@@ -75,11 +78,19 @@ pub fn serve(edit connection: Connection, node: Node, name: Name, request: Partn
 // A poll may look through all of the owner's pieces while other changes wait. So a member's polls
 // go one at a time, however many connections it has.
 fn poll(node: Node, name: Name) -> Text {
-  slots.run_when_free("polls of {name}", () => 1, 1m, () => change(state => {
-    state.mark_seen(name)
-    state.place_pieces(name, node.home)
-    replies.tasks_for(state, name)
-  })) else fail Refusal.busy
+  slots.run_when_free("polls of {name}", () => 1, 1m, () => {
+    (has_resumed, reply) = change(state => {
+      was_stopped = state.mark_seen(name)
+      state.place_pieces(name, node.home)
+      (was_stopped, replies.tasks_for(state, name))
+    })
+
+    if has_resumed {
+      Log.line("{name} has polled, so hours are being counted again")
+    }
+
+    reply
+  }) else fail Refusal.busy
 }
 
 // A piece that's already here is written afresh, which mends a damaged copy.

@@ -18,11 +18,15 @@ import ./units { FileId, Hour, Location, Name, Percent, PieceId, PieceSize, byte
 // The most rows that background work edits in one change, since other changes wait for it.
 const batch_size = 1000
 
-// A file that no piece's row holds.
+// After this many hours in a row with no poll, it may be the node that can't be reached.
+const max_silent_hours = 24
+
+// A file that no piece's row holds. `since` is in `State.hours_run`.
 type LooseFile = being_written(since: Hour) | unneeded
 
 pub type State {
   pub readonly hour: Hour = 0,
+  uncounted_hours: Hour = 0,  // those in which the node ran with its count stopped
   pub swaps: Swaps = Swaps(),
   attendance: store.Table<Name, Attendance> = store.Table(),
   pub readonly deposits: Deposits = Deposits(),
@@ -155,7 +159,9 @@ fn has_had_full_grace(state: State, name: Name) -> Bool {
 // Whether there was a poll in this hour or the 24 before it. A new node has its first 24 hours.
 fn was_polled_within_a_day(state: State) -> Bool {
   state.hour < 24
-    or state.attendance.all().values().any(member => member.was_seen(state.hour - 24, state.hour + 1))
+    or state.attendance.all()
+      .values()
+      .any(member => member.was_seen(state.hour - 24, state.hour + 1))
 }
 
 fn is_fair_verdict(earlier: RemoteCopy?, remote: RemoteCopy, now: Hour) -> Bool {
@@ -188,13 +194,26 @@ fn save<T: Copy + Owned>(may_use_reserve: Bool, apply: Change<T>) -> T {
   }
 }
 
-pub fn State.begin_next_hour(edit self) {
-  @hour += 1
+// ## Hours
+
+pub fn State.is_counting_hours(self) -> Bool {
+  from = @hour - max_silent_hours
+  from < 0 or @attendance.all().values().any(member => member.was_seen(from, @hour + 1))
+}
+
+fn State.hours_run(self) -> Hour { @hour + @uncounted_hours }
+
+// Call this after each hour of running. Returns true if the count has just stopped.
+pub fn State.begin_next_hour(edit self) -> Bool {
+  was_counting = @is_counting_hours()
+  if was_counting { @hour += 1 } else { @uncounted_hours += 1 }
 
   // A write that's this old was cut off, as by a crash.
   for (file, loose) in @loose_files.all().to_list() {
-    if loose is :being_written(since) and @hour - since >= 2 { @abandon_file(file) }
+    if loose is :being_written(since) and @hours_run() - since >= 2 { @abandon_file(file) }
   }
+
+  was_counting and not @is_counting_hours()
 }
 
 // ## Availability
@@ -205,11 +224,15 @@ pub fn State.attendance_of(self, name: Name) -> Attendance {
 
 pub fn State.availability(self, name: Name) -> Percent { @attendance_of(name).availability(@hour) }
 
-pub fn State.mark_seen(edit self, name: Name) {
+// Records a poll. Returns true if it started the count of hours again.
+pub fn State.mark_seen(edit self, name: Name) -> Bool {
   var attendance = @attendance_of(name)
-  if attendance.was_seen(@hour, @hour + 1) { return }
+  if attendance.was_seen(@hour, @hour + 1) { return false }
+
+  was_stopped = not @is_counting_hours()
   attendance.mark_seen(@hour)
   @attendance.put(name, attendance)
+  was_stopped
 }
 
 // ## Offers
@@ -385,7 +408,7 @@ fn State.holds_file(self, file: FileId) -> Bool {
 }
 
 pub fn State.begin_file(edit self, file: FileId) {
-  @loose_files.insert(file, :being_written(@hour))
+  @loose_files.insert(file, :being_written(@hours_run()))
 }
 
 // Call this in the change that puts the file in a row.

@@ -59,6 +59,25 @@ test "a grace period can't be cut short by backdating it or by skipping hours" {
   })
 }
 
+test "an hour can't be counted after 24 with no poll" {
+  expect is_allowed(23, state => { state.hour += 1 })
+  expect not is_allowed(24, state => { state.hour += 1 })
+
+  var before = state_at(100)
+  _ = before.mark_seen("beto")
+  before.hour = each(124, 125)
+  expect is_allowed_from(before, state => { state.hour += 1 }) == (before.hour == 124)
+}
+
+test "a write that was cut off is given up after two hours, even if they aren't counted" {
+  var state = State { hour: each(0, 23, 24), uncounted_hours: each(0, 9) }
+  state.begin_file(file)
+  _ = state.begin_next_hour()
+  expect state.unneeded_files() == []
+  _ = state.begin_next_hour()
+  expect state.unneeded_files() == [file]
+}
+
 test "a swap that has ended can't be pardoned, since some of its pieces may be gone" {
   var state = state_at(731)
   expect state.swaps.pardon("ana", 731) fails :ended
@@ -146,7 +165,7 @@ test "a piece can't be put in a file that's unfinished, or marked for deletion" 
   expect not is_allowed_from(before, state => put_piece(edit state, is_deposit, loose))
 
   // A write that takes two hours is given up.
-  for _ in 0..2 { before.begin_next_hour() }
+  for _ in 0..2 { _ = before.begin_next_hour() }
   expect before.finish_file(loose) fails :busy
   expect not is_allowed_from(before, state => {
     state.forget_files([loose])

@@ -19,8 +19,8 @@ fn is_plain_word(text: Str) -> Bool {
   1 <= text.size <= 64 and text.bytes.all(c => c is 'a'..='z' | '0'..='9' | '-')
 }
 
-// How many whole hours the node has run. It's the only clock that the rules use, so time in which
-// the node was off counts against nobody, and a wrong date can't shorten a deadline.
+// How many whole hours the node has counted. Every deadline is in these, so time in which the node
+// was off or out of reach counts against nobody, and a wrong date can't shorten one.
 pub type Hour = Int where 0 <= it <= 1 << 40
 
 pub type Percent = Int where 0 <= it <= 100
