@@ -107,3 +107,99 @@ test "a check that the clock opened stays open for 72 counted hours, wherever th
     }
   })
 }
+
+// ## Generated timelines
+
+table Span         | hours: Int {
+  an_hour          | 1
+  under_two_days   | 47
+  under_three_days | 71
+  five_days        | 120
+}
+
+type Event =
+  | off(Span)
+  | run(Span, is_reachable: Bool)
+  | set_clock(Span, is_forward: Bool)
+  | poll(answers: Bool)
+
+// Ana's one copy. `hour` is the counted hours, and `clock` is the computer's, in hours.
+data Timeline {
+  hour: Int = 0,
+  clock: Int = 0,
+  last_poll: Int = 0,
+  passed: (Int, Int)? = (0, 0),  // the hour and the clock, unless a check was missed since
+  opens: Int = 48,
+}
+
+// By whichever is further along.
+fn Timeline.age(self) -> Int? {
+  (at_hour, at_clock) = try @passed
+  max(@hour - at_hour, @clock - at_clock)
+}
+
+fn Timeline.run(edit self, hours: Int, is_reachable: Bool) {
+  for done in 0..hours {
+    if is_reachable and done % 24 == 0 { @last_poll = @hour }
+    if @hour - @last_poll <= 24 { @hour += 1 }
+    @clock += 1
+    if @hour == @opens + 72 {
+      @passed = none
+      @opens = @hour
+    }
+  }
+}
+
+fn play(edit model: Timeline, event: Event) {
+  match event {
+    :off(span) => {
+      switch_off(hour * span.hours)
+      model.clock += span.hours
+    }
+    :run(span, is_reachable) => {
+      if is_reachable { pass_hours(span.hours) } else { pass_silent_hours(span.hours) }
+      model.run(span.hours, is_reachable)
+    }
+    :set_clock(span, is_forward) => {
+      hours = if is_forward { span.hours } else { -span.hours }
+      move_clock(hour * hours)
+      model.clock += hours
+    }
+    :poll(answers) => {
+      model.last_poll = model.hour
+      if model.age() is some(age) and age >= 48 { model.opens = min(model.opens, model.hour) }
+      if model.hour < model.opens {
+        expect tasks_of("ana") == []
+        return
+      }
+
+      task = only_check("ana")
+      if not answers { return }
+      expect ask("ana", answer_to(task, "work")) == "OK passed"
+      model.passed = (model.hour, model.clock)
+      model.opens = model.hour + 48
+    }
+  }
+}
+
+type Events = List<Event> where it.size <= 10
+
+test "on any timeline, a pass counts and a check is asked for just when it should" (
+  events: Events,
+) {
+  with_node(() => {
+    make_swaps(["ana"])
+    expect upload("owner", "ADD", "work") == "OK"
+    do_tasks("ana", ["work"])
+
+    var model = Timeline {}
+    for event in events + [:poll(true)] {
+      play(edit model, event)
+      expect ask("owner", "PIECES").ends_with(match model.age() {
+        none => "here unprotected copies=0 locations=0 ana:missed"
+        some(age) if age >= 120 => "here unprotected copies=0 locations=0 ana:lapsed"
+        some(_) => "here weak copies=1 locations=1 ana:passed"
+      })
+    }
+  })
+}
