@@ -130,7 +130,7 @@ test "a check fails after three days without an answer, and a new one can be ans
     wait(day * 30)
     start([])
     pass_hours(71)
-    expect verdict() == "passed"
+    expect verdict() == "lapsed"
     pass_hours(1)
     expect verdict() == "missed"
     expect ask("ana", answer_to(tasks_of("ana")[0], "work")) == "OK passed"

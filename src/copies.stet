@@ -2,10 +2,11 @@
 import codec
 import server/store
 import ./spots { Spot }
-import ./units { Digest, Hour, Nonce, PieceSize }
+import ./units { Digest, Hour, Nonce, PieceSize, Time }
 
 pub const hours_between_checks = 48
 pub const hours_to_answer = 72
+const pass_lifetime_hours = hours_between_checks + hours_to_answer
 
 pub type Stage =
   | assigned  // The partner has to collect the piece.
@@ -18,7 +19,7 @@ pub type Failure =
   | lost    // The partner had to collect the piece again.
 
 // The result of the latest spot check.
-pub type Verdict = unchecked | passed(Hour) | failed(Failure)
+pub type Verdict = unchecked | passed(Time) | failed(Failure)
 
 // A copy always has its next check ready, which stays secret until it opens.
 pub data SpotCheck {
@@ -64,6 +65,14 @@ pub fn RemoteCopy.new(now: Hour) -> RemoteCopy {
 
 pub fn RemoteCopy.is_check_open(self, now: Hour) -> Bool { @next_check.opens <= now }
 
+// Opens the next check ahead of its hour.
+pub fn RemoteCopy.open_check(edit self, now: Hour) {
+  // **Rule 10.** The time to answer starts now, unless it had started already.
+  claim @next_check.opens == if (old self).is_check_open(now) { old @next_check.opens } else { now }
+
+  @next_check.opens = min(@next_check.opens, now)
+}
+
 // An answer that's in doubt can be sent again, but can't be changed.
 pub fn RemoteCopy.takes_answer(self, answer: Answer, now: Hour) -> Bool {
   is_asked = @stage is not :assigned and @is_check_open(now) and @next_check.nonce == answer.nonce
@@ -94,18 +103,18 @@ pub fn RemoteCopy.hand_out(edit self, now: Hour) -> Bool {
   was_held
 }
 
-pub fn RemoteCopy.judge(edit self, is_right: Bool, now: Hour) {
+pub fn RemoteCopy.judge(edit self, is_right: Bool, now: Time) {
   claim if is_right { @verdict == :passed(now) } else { @verdict is :failed(:wrong) }
 
   if is_right {
     @verdict = :passed(now)
     @stage = :held
-    @next_check = new_check(now + hours_between_checks)
+    @next_check = new_check(now.hour + hours_between_checks)
   } else {
     // The partner has to start again, so that it can't keep trying until it meets a block it has.
     @verdict = :failed(:wrong)
     @stage = :assigned
-    @next_check = new_check(now)
+    @next_check = new_check(now.hour)
   }
 }
 
@@ -124,9 +133,13 @@ pub fn RemoteCopy.restart_check(edit self, now: Hour) {
   }
 }
 
-// Whether this copy counts toward the owner's protection. A pass lapses by itself when the next
-// answer is overdue, even if that hasn't been recorded.
-pub fn RemoteCopy.counts(self, now: Hour) -> Bool {
+// Whether a pass is too old to count, in counted hours or by the clock.
+pub fn has_lapsed(pass: Time, now: Time) -> Bool {
+  now.hour - pass.hour >= pass_lifetime_hours or now.date - pass.date >= 1h * pass_lifetime_hours
+}
+
+// Whether this copy counts toward the owner's protection.
+pub fn RemoteCopy.counts(self, now: Time) -> Bool {
   if @next_check.doubted is not none { return false }
-  @verdict is :passed(hour) and now < hour + hours_between_checks + hours_to_answer
+  @verdict is :passed(pass) and not has_lapsed(pass, now)
 }

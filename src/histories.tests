@@ -9,7 +9,7 @@ import ./refusal { Refusal }
 import ./replies
 import ./state { State }
 import ./swaps { Terms }
-import ./units { id_of }
+import ./units { Time, id_of }
 
 type Member = ana | beto
 type Label = one | two
@@ -37,16 +37,18 @@ type Step =
   | doubt(Member)
   | damage(Label)
   | pass(Delay, is_reachable: Bool)
+  | set_clock(Delay, is_forward: Bool)
 
 data Model {
   hour: Int = 0,
+  date: Moment = Moment.epoch(),
   silent_hours: Int = 0,     // how many have been counted in a row with no poll
   was_polled: Bool = false,  // in this hour
   space: Int = 3,
   promised: Map<Text, Int> = Map(),
   noticed: Map<Text, Int> = Map(),
   deposits: Set<DepositKey> = Set(),
-  passes: Map<(Text, Text), Int> = Map(),  // the copies whose latest check passed, and when
+  passes: Map<(Text, Text), Time> = Map(),  // the copies whose latest check passed, and when
   doubted: Set<(Text, Text)> = Set(),  // the copies with an answer that hasn't been judged
   entrusted: Set<(Text, Text)> = Set(),  // the copies that partners were given, and may still have
 }
@@ -121,6 +123,8 @@ fn take_step(edit state: State, edit model: Model, step: Step) {
       model.doubted.retain(key => key.1 != id)
     }
     :pass(delay, is_reachable) => pass(edit state, edit model, delay.hours, is_reachable)
+    :set_clock(delay, is_forward) =>
+      model.date += 1h * (if is_forward { delay.hours } else { -delay.hours })
   }
 }
 
@@ -131,16 +135,17 @@ fn mark_seen(edit state: State, edit model: Model, name: Str) {
 
 fn work(edit state: State, edit model: Model, name: Str, is_honest: Bool) {
   mark_seen(edit state, edit model, name)
+  expect attempt(edit state, draft => draft.open_due_checks(name, model.date))
   expect attempt(edit state, draft => draft.place_pieces(name, "home"))
   for id in state.pieces.checks_open_by(name, state.hour, 100) {
     model.entrusted.add((name, id))
     remote = state.pieces.copy_at(id, name)
     if remote.stage is :assigned { state.hand_out(name, id) }
     answer = Answer { nonce: remote.next_check.nonce, digest: id_of("any") }
-    expect attempt(edit state, draft => draft.judge_answer(name, id, answer, is_honest))
+    expect attempt(edit state, draft => draft.judge_answer(name, id, answer, is_honest, model.date))
     model.doubted.swap_remove((name, id))
     if is_honest {
-      model.passes[(name, id)] = model.hour
+      model.passes[(name, id)] = Time { hour: model.hour, date: model.date }
     } else {
       _ = model.passes.swap_remove((name, id))
     }
@@ -197,6 +202,7 @@ fn pass(edit state: State, edit model: Model, hours: Int, is_reachable: Bool) {
     }
   }
 
+  model.date += 1h * hours
   expect state.hour == model.hour
   for name in state.swaps.by_partner.keys() {
     expect attempt(edit state, draft => { _ = draft.expire_checks(name) })
@@ -238,10 +244,13 @@ test "any history agrees with the model" (steps: List<Step>) {
     expect Set.of(state.deposits.rows.all().keys()) == model.deposits
     for name, space in model.promised { expect model.deposits.count(key => key.0 == name) <= space }
     for (id, piece) in state.pieces.page(none) {
-      good = model.passes.count(
-        (key, passed) => key.1 == id and model.hour - passed < 120 and not model.doubted.has(key)
-      )
-      expect protection.of(piece, state.swaps, state.hour, "home").coverage.copies == good
+      good = model.passes.count((key, passed) => {
+        is_recent = model.hour - passed.hour < 120 and model.date - passed.date < 120h
+        key.1 == id and is_recent and not model.doubted.has(key)
+      })
+
+      expect protection.of(piece, state.swaps, state.time_at(model.date), "home").coverage.copies
+        == good
     }
   }
 }

@@ -58,7 +58,7 @@ pub fn hand_out(node: Node, name: Name, id: PieceId) -> List<u8> {
 pub fn judge(node: Node, name: Name, id: PieceId, answer: Answer) -> Bool {
   // **Rule 3.** Only an answer that matches the node's own passes, and one that doesn't is saved
   // before anything else can go wrong.
-  claim before State.judge_answer(_, who, which, given, is_right) {
+  claim before State.judge_answer(_, who, which, given, is_right, _) {
     who == name
       and which == id
       and given == answer
@@ -69,7 +69,7 @@ pub fn judge(node: Node, name: Name, id: PieceId, answer: Answer) -> Bool {
   claim before recheck(_, _, _, _) { save_doubt returned _ }
 
   // **Rule 6.** An answer is judged wrong only by bytes that have the piece's id.
-  claim before State.judge_answer(_, _, _, _, is_right) {
+  claim before State.judge_answer(_, _, _, _, is_right, _) {
     is_right
       or any recheck(_, checked, _, _) returned own { checked == id and own != answer.digest }
   }
@@ -86,7 +86,7 @@ pub fn judge(node: Node, name: Name, id: PieceId, answer: Answer) -> Bool {
     is_right = answer.digest == recheck(node, id, file, spot)
   }
 
-  change(state => state.judge_answer(name, id, answer, is_right))
+  change(state => state.judge_answer(name, id, answer, is_right, Clock.now()))
   is_right
 }
 

@@ -81,6 +81,7 @@ fn poll(node: Node, name: Name) -> Text {
   slots.run_when_free("polls of {name}", () => 1, 1m, () => {
     (has_resumed, reply) = change(state => {
       was_stopped = state.mark_seen(name)
+      state.open_due_checks(name, Clock.now())
       state.place_pieces(name, node.home)
       (was_stopped, replies.tasks_for(state, name))
     })

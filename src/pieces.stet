@@ -15,7 +15,8 @@ pub data PieceIndexes {
   file: store.Index<FileId>,
   wanted: store.Index<PieceId>,
   usage: store.Index<Name>,
-  checks: store.Index<(Name, Hour)>,  // by partner, and by when the next check opens
+  checks: store.Index<(Name, Hour)>,    // by partner, and by when the next check opens
+  passes: store.Index<(Name, Moment)>,  // by partner, and by the date of the pass
 }
 
 pub PieceIndexes is store.Indexes<PieceId, Piece> {
@@ -24,7 +25,9 @@ pub PieceIndexes is store.Indexes<PieceId, Piece> {
     if piece.is_wanted { @wanted.add(id) }
     for name, remote in piece.copies {
       @usage.add_amount(name, footprint(piece.size))
-      if not piece.is_wanted { @checks.add((name, remote.next_check.opens)) }
+      if piece.is_wanted { continue }
+      @checks.add((name, remote.next_check.opens))
+      if remote.verdict is :passed(pass) { @passes.add((name, pass.date)) }
     }
   }
 }
@@ -151,6 +154,11 @@ pub fn Pieces.update_copy<T: Owned>(
 // The pieces whose check with this partner had opened by that hour, oldest first.
 pub fn Pieces.checks_open_by(self, name: Name, hour: Hour, limit: Size) -> List<PieceId> {
   @rows.all_by(it => it.checks).under(name).through((name, hour)).limit(limit).keys()
+}
+
+// The pieces whose latest check with this partner had passed by that date, oldest first.
+pub fn Pieces.passed_by(self, name: Name, date: Moment, limit: Size) -> List<PieceId> {
+  @rows.all_by(it => it.passes).under(name).through((name, date)).limit(limit).keys()
 }
 
 pub fn Pieces.releases_for(self, name: Name) -> List<PieceId> {

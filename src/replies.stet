@@ -1,9 +1,9 @@
 // The wording of replies.
 import server/listener { Connection }
-import ./copies { RemoteCopy }
+import ./copies { RemoteCopy, has_lapsed }
 import ./protection
 import ./state { Change, State, change }
-import ./units { Location, Name, PieceId, page_size }
+import ./units { Location, Name, PieceId, Time, page_size }
 
 // Makes a change, and says OK once it's on disk.
 pub fn confirm(edit connection: Connection, apply: Change<()>) {
@@ -59,26 +59,32 @@ pub fn partners(state: State) -> Text {
 }
 
 pub fn report(state: State, home: Location) -> Text {
-  summary = protection.summarize(state.pieces, state.swaps, state.hour, home)
+  // **Rule 9.** Passes are aged by the clock as it reads now.
+  claim before protection.summarize(_, _, now, _) { Clock.now() returned now.date }
+
+  summary = protection.summarize(state.pieces, state.swaps, state.time_at(Clock.now()), home)
   levels = "protected={summary.protected} weak={summary.weak} unprotected={summary.unprotected}"
   "OK {levels} wanted={state.pieces.wanted_count()}\n"
 }
 
 pub fn pieces(state: State, after: PieceId?, home: Location) -> Text {
+  claim before protection.of(_, _, given, _) { Clock.now() returned given.date }
+
+  now = state.time_at(Clock.now())
   listing(state.pieces.page(after).map(((id, piece)) => {
-    verdicts = piece.copies.map((name, remote) => "{name}:{verdict_name(remote)}")
-    protection.Protection { level, coverage } = protection.of(piece, state.swaps, state.hour, home)
+    verdicts = piece.copies.map((name, remote) => "{name}:{verdict_name(remote, now)}")
+    protection.Protection { level, coverage } = protection.of(piece, state.swaps, now, home)
     counts = "copies={coverage.copies} locations={coverage.locations}"
     original = if piece.is_wanted { "wanted" } else { "here" }
     (["{id} {piece.size} {original} {level.name} {counts}"] + verdicts).join(" ")
   }))
 }
 
-fn verdict_name(remote: RemoteCopy) -> Text {
+fn verdict_name(remote: RemoteCopy, now: Time) -> Text {
   if remote.next_check.doubted is not none { return "doubted" }
   match remote.verdict {
     :unchecked => "unchecked"
-    :passed(_) => "passed"
+    :passed(pass) => if has_lapsed(pass, now) { "lapsed" } else { "passed" }
     :failed(failure) => failure.name
   }
 }

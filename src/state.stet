@@ -6,14 +6,16 @@ import server/saved_state
 import server/store
 import ./attendance { Attendance }
 import ./conduct
-import ./copies { Answer, RemoteCopy, hours_to_answer }
+import ./copies { Answer, RemoteCopy, hours_between_checks, hours_to_answer }
 import ./deposits { Deposit, Deposits }
 import ./offers
 import ./pieces { Pieces }
 import ./placement
 import ./refusal { Refusal }
 import ./swaps { Swaps, Terms }
-import ./units { FileId, Hour, Location, Name, Percent, PieceId, PieceSize, bytes_in, mib_for }
+import ./units {
+  FileId, Hour, Location, Name, Percent, PieceId, PieceSize, Time, bytes_in, mib_for, page_size,
+}
 
 // The most rows that background work edits in one change, since other changes wait for it.
 const batch_size = 1000
@@ -165,10 +167,10 @@ fn was_polled_within_a_day(state: State) -> Bool {
 }
 
 fn is_fair_verdict(earlier: RemoteCopy?, remote: RemoteCopy, now: Hour) -> Bool {
-  :passed(hour) = remote.verdict else return true
+  :passed(pass) = remote.verdict else return true
   asked = earlier else return false
   asked.verdict == remote.verdict
-    or (hour == now and asked.stage is not :assigned and asked.next_check.opens <= now)
+    or (pass.hour == now and asked.stage is not :assigned and asked.next_check.opens <= now)
 }
 
 pub type Change<T: Any> = pure fn(edit State) -> T fails Refusal allowing clock.Rerunnable
@@ -200,6 +202,8 @@ pub fn State.is_counting_hours(self) -> Bool {
   from = @hour - max_silent_hours
   from < 0 or @attendance.all().values().any(member => member.was_seen(from, @hour + 1))
 }
+
+pub fn State.time_at(self, date: Moment) -> Time { Time { hour: @hour, date } }
 
 fn State.hours_run(self) -> Hour { @hour + @uncounted_hours }
 
@@ -311,6 +315,18 @@ pub fn State.place_pieces(edit self, name: Name, home: Location) {
   }
 }
 
+// Opens a page of the partner's checks that are due by the clock. That waits for its poll, and is
+// saved, so that its time to answer doesn't depend on where the clock goes next.
+pub fn State.open_due_checks(edit self, name: Name, date: Moment) {
+  now = @hour
+  for id in @pieces.passed_by(name, date - 1h * hours_between_checks, page_size) {
+    invariant @pieces.adds_no_pass(old @pieces)
+
+    if @pieces.copy_at(id, name).is_check_open(now) { continue }
+    @pieces.update_copy(id, name, remote => remote.open_check(now))
+  }
+}
+
 pub fn State.hand_out(edit self, name: Name, id: PieceId) {
   claim if succeeds and copy_in(old self, id, name)?.stage == :held {
     copy_in(self, id, name)?.verdict == :failed(:lost)
@@ -333,7 +349,14 @@ pub fn State.doubt_answer(edit self, name: Name, id: PieceId, answer: Answer) {
 }
 
 // A check is judged once, so of several answers only the first counts.
-pub fn State.judge_answer(edit self, name: Name, id: PieceId, answer: Answer, is_right: Bool) {
+pub fn State.judge_answer(
+  edit self,
+  name: Name,
+  id: PieceId,
+  answer: Answer,
+  is_right: Bool,
+  date: Moment,
+) {
   claim if succeeds {
     copy_in(old self, id, name) is some(asked)
       and asked.next_check.nonce == answer.nonce
@@ -341,13 +364,14 @@ pub fn State.judge_answer(edit self, name: Name, id: PieceId, answer: Answer, is
   }
 
   claim if succeeds {
-    copy_in(self, id, name)?.verdict == if is_right { :passed(@hour) } else { :failed(:wrong) }
+    copy_in(self, id, name)?.verdict
+      == if is_right { :passed(Time { hour: @hour, date }) } else { :failed(:wrong) }
   }
 
-  now = @hour
-  @pieces.check_asked(id, name, answer, now)
+  now = @time_at(date)
+  @pieces.check_asked(id, name, answer, now.hour)
   @pieces.update_copy(id, name, remote => remote.judge(is_right, now))
-  if not is_right { @swaps.add_strike(name, now) }
+  if not is_right { @swaps.add_strike(name, now.hour) }
 }
 
 spec fn copy_in(state: State, id: PieceId, name: Name) -> RemoteCopy? {

@@ -130,6 +130,7 @@ test "a pass can't be made up, dated ahead, or brought back after a failure" {
 
   record_pass(edit before, 20)
   passed = before.pieces.copy_at(piece, "ana")
+  expect not is_allowed_from(before, state => record_pass(edit state, 20, Moment.epoch() + 1h))
   before.hour = 21
   expect not is_allowed_from(before, state => record_pass(edit state, 21))
 
@@ -139,8 +140,8 @@ test "a pass can't be made up, dated ahead, or brought back after a failure" {
   }))
 }
 
-fn record_pass(edit state: State, hour: Hour) {
-  state.pieces.update_copy(piece, "ana", remote => remote.judge(true, hour))
+fn record_pass(edit state: State, hour: Hour, date: Moment = Moment.epoch()) {
+  state.pieces.update_copy(piece, "ana", remote => remote.judge(true, Time { hour, date }))
 }
 
 test "a piece's file can't be marked for deletion" {
@@ -200,6 +201,28 @@ test "upkeep that takes more than one batch is finished by the next" {
   expect not state.clear_out("ana") and state.swaps.promised() == 10
   expect state.clear_out("ana") and state.swaps.promised() == 0
   expect state.pieces.bytes_entrusted_to("ana") == 0 and state.loose_files.size() == batch_size + 1
+}
+
+test "checks that are due by the clock open a page at a time, until all are answered" {
+  var state = state_at(20)
+  passed = state.time_at(Moment.epoch())
+  for i in 0..250 {
+    id: PieceId = i.zero_pad(64)
+    state.add_piece(id, 1, i.zero_pad(32))
+    state.pieces.entrust(id, "ana", 20)
+    state.pieces.update_copy(id, "ana", remote => remote.judge(true, passed))
+  }
+
+  due = Moment.epoch() + 48h
+  for (date, count) in [(due - 1us, 0), (due, 100), (due, 100), (due, 50), (due, 0)] {
+    for _ in 0..2 { state.open_due_checks("ana", date) }
+    open = state.pieces.checks_open_by("ana", 20, 250)
+    expect open.size == count
+    for id in open {
+      answer = Answer { nonce: state.pieces.copy_at(id, "ana").next_check.nonce, digest: id }
+      state.judge_answer("ana", id, answer, true, date)
+    }
+  }
 }
 
 test "releases that are held back don't take up the page" {

@@ -2,6 +2,7 @@
 // from a request or from the disk.
 import codec
 import sha256
+import server/store
 
 // Swaps are agreed in mebibytes.
 pub type Mib = Int where 0 <= it <= 1 << 30
@@ -22,6 +23,15 @@ fn is_plain_word(text: Str) -> Bool {
 // How many whole hours the node has counted. Every deadline is in these, so time in which the node
 // was off or out of reach counts against nobody, and a wrong date can't shorten one.
 pub type Hour = Int where 0 <= it <= 1 << 40
+
+// A time by both the node's count and the computer's clock. The date is used only to age a pass.
+pub data Time { hour: Hour, date: Moment }
+
+// A pass used to be saved with just its hour. It's read as older than any date on the clock.
+pub Time is store.Row {
+  version = 2
+  fn upgrade(take old: Hour) -> Time { Time { hour: old, date: Moment.epoch() - forever } }
+}
 
 pub type Percent = Int where 0 <= it <= 100
 
