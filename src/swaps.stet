@@ -44,6 +44,12 @@ pub type Swaps { pub readonly set_aside: Mib = 0, pub readonly by_partner: Map<N
   claim every method except [agree] {
     every name, swap in @by_partner { swap.terms == (old @by_partner).get(name)?.terms }
   }
+  // **Rule 11.** A swap stays where it began.
+  claim every method {
+    every name, swap in @by_partner {
+      if (old @by_partner).get(name) is some(earlier) { swap.location == earlier.location }
+    }
+  }
   // Strikes leave with time, or with a pardon.
   claim every method except [add_strike, pardon] {
     every name, swap in @by_partner {
