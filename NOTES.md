@@ -4,7 +4,6 @@
 - **Who calls whom?** The brief has partners call this node, and never the reverse. So the node dials nobody, and a partner's side of a swap is a client of the protocol in README.md. Two nodes don't call each other by themselves.
 - **When has a partner had notice?** Here it's when the partner acknowledges it, or when the owner records having told them some other way. A member whose computer has died is the one who most needs the backup, so a notice that reached nobody starts no grace period, and that space stays promised until the owner acts.
 - **How long is the grace period?** The brief doesn't say. Here it's 720 hours in which the node is running, since pieces can't be fetched while it's off. That's 30 days on a computer that's always on, and longer on any other.
-- **Who says where a partner is?** The partner does, in its offer. The node takes its word, and shows the owner. So a new offer from another town can turn a `weak` piece `protected` with no new check. The owner could instead record each member's location.
 - **Should a partner be trusted to keep its copy at home?** A spot check shows that it can get at the bytes, and not where they are. It can deposit the owner's piece back on this node and answer with `PROVE`, and that copy counts. Refusing such a deposit wouldn't help, since it could be encrypted first. Timing the answers might.
 - **Should an answer that the node couldn't judge stop a copy from counting?** If the node's own copy is damaged, the answer is dropped and the earlier pass stands for up to 72 more hours, even if the answer was junk. Otherwise an honest partner's copy would stop counting.
 - **Should the owner approve each swap?** Whoever has a token may trade. One offer may take all the free space, on a promise that's tested only as pieces are placed. A partner whose swap has ended may propose another with no strikes, so to keep one out, remove its token after the grace period.
@@ -21,6 +20,7 @@
 8. At most 24 hours in a row without any poll count against me.
 9. A pass that's 120 hours old by the clock never counts toward my protection.
 10. Setting the clock forward or back never shortens my grace period or my time to answer.
+11. A partner can't change its swap's location.
 
 ## Other rules
 - Each member may have 100,000 pieces, and a piece uses its size rounded up to 4 KiB of a swap.

@@ -111,7 +111,7 @@ test "a right answer that was doubted because of the node's own copy costs the p
 test "new terms clear neither a strike nor a failure" {
   with_open_check(task => {
     expect ask("ana", answer_to(task, "junk")) == "OK failed"
-    expect ask("ana", "PROPOSE salta 9 1") == "OK accepted"
+    expect ask("ana", "PROPOSE ana-town 9 1") == "OK accepted"
     expect ask("owner", "PARTNERS").contains("strikes=1") and verdict() == "wrong"
   })
 }

@@ -115,10 +115,10 @@ test "a request doesn't wait for a poll from each of one member's connections" {
 test "a partner can't shrink its offer from under the owner's pieces" {
   with_node(() => {
     make_swaps(["ana"])
-    expect ask("ana", "PROPOSE salta 2 1") == "OK accepted"
+    expect ask("ana", "PROPOSE ana-town 2 1") == "OK accepted"
     for piece in ["work", "a".repeat(1 << 20)] { expect upload("owner", "ADD", piece) == "OK" }
     expect tasks_of("ana").size == 2
-    expect ask("ana", "PROPOSE salta 1 1") == "OK declined in_use"
+    expect ask("ana", "PROPOSE ana-town 1 1") == "OK declined in_use"
   })
 }
 

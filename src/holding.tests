@@ -81,9 +81,9 @@ test "a partner can fill its space exactly, and repeat a deposit when it's full"
     expect upload("ana", "DEPOSIT", "b") == "OK"
     expect piece_files().size == 2
 
-    expect ask("ana", "PROPOSE salta 2 2") == "OK accepted"
+    expect ask("ana", "PROPOSE ana-town 2 2") == "OK accepted"
     expect upload("ana", "DEPOSIT", "c") == "OK"
-    expect ask("ana", "PROPOSE salta 2 1") == "OK declined in_use"
+    expect ask("ana", "PROPOSE ana-town 2 1") == "OK declined in_use"
   })
 }
 

@@ -29,6 +29,14 @@ test "partners can't make a piece look safe by naming other towns" {
   })
 }
 
+test "only an offer that's accepted records a location" {
+  with_copies_at_home(() => {
+    expect ask("dani", "PROPOSE salta 100 999") == "OK counter 100 100"
+    expect ask("dani", "PROPOSE jujuy 100 100") == "OK accepted"
+    expect ask("dani", "PROPOSE salta 100 100") == "OK declined moved"
+  })
+}
+
 test "an offer from elsewhere is declined whatever its terms, and changes nothing" {
   with_copies_at_home(() => {
     before = ask("owner", "PARTNERS")

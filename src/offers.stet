@@ -13,7 +13,7 @@ pub data Facts {
   room: Mib,      // the space that isn't promised to anyone else
 }
 
-pub type Objection = ending | unavailable | no_space | too_small | in_use
+pub type Objection = ending | moved | unavailable | no_space | too_small | in_use
 pub type Decision = accept | counter(Terms) | decline(Objection)
 
 // The MiB here that 100 MiB at the partner's are worth.

@@ -261,7 +261,13 @@ pub fn State.propose(
     other == name or @swaps.by_partner.get(other) == (old @swaps).by_partner.get(other)
   }
 
-  if @swaps.by_partner.get(name)?.notice is not none { return :decline(:ending) }
+  // **Rule 11.** An offer is accepted only for the location that's on record.
+  claim if result is :accept { @swaps.by_partner.get(name)?.location == location }
+
+  if @swaps.by_partner.get(name) is some(swap) {
+    if swap.notice is not none { return :decline(:ending) }
+    if swap.location != location { return :decline(:moved) }
+  }
 
   decision = offers.decide(offer, offers.Facts {
     availability: @availability(name),

@@ -94,12 +94,12 @@ pub fn Swaps.covers(self, location: Location, except: Name) -> Bool {
   )
 }
 
-// Begins a swap, or gives one new terms.
+// Begins a swap in that location, or gives one new terms.
 pub fn Swaps.agree(edit self, name: Name, location: Location, terms: Terms, now: Hour) {
   require terms.takes <= @room_for(name)
 
   earlier = @by_partner.get(name) else Swap { location, terms, began: now }
-  @by_partner[name] = Swap { ..copy earlier, location, terms }
+  @by_partner[name] = Swap { ..copy earlier, terms }
 }
 
 // ## Winding down
