@@ -20,7 +20,7 @@
 8. At most 24 hours in a row without any poll count against me.
 9. A pass that's 120 hours old by the clock never counts toward my protection.
 10. Setting the clock forward or back never shortens my grace period or my time to answer.
-11. A partner can't change its swap's location.
+11. Only I, the owner, can change a swap's location.
 
 ## Other rules
 - Each member may have 100,000 pieces, and a piece uses its size rounded up to 4 KiB of a swap.

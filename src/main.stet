@@ -63,6 +63,9 @@ claim never uses Pieces.forget except [owner.serve]
 // **Rule 8.** Nothing that the owner does keeps the hours running.
 claim never uses Attendance.mark_seen except [partner.serve]
 
+// **Rule 11.** Only the owner changes a swap's location.
+claim never uses Swaps.locate except [owner.serve]
+
 // Every change waits while pieces are placed, so no request does that without taking its turn.
 claim before State.place_pieces(_, _, _) inside slots.run_when_free { true }
 claim never uses placement.choose except [State.place_pieces]

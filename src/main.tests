@@ -41,6 +41,7 @@ test "every one of the owner's commands is closed to a partner" {
       "END beto",
       "TOLD beto",
       "PARDON ana",
+      "LOCATE ana salta",
       "ADD {id} 1",
       "GET {id}",
       "FORGET {id}",

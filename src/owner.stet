@@ -22,6 +22,9 @@ pub fn serve(edit connection: Connection, node: Node, request: OwnerRequest) {
   // **Rule 7.** A piece is dropped only if the owner named it.
   claim before Pieces.forget(_, id) { request is :forget(named) and id == named }
 
+  // **Rule 11.** A swap moves only to where the owner said.
+  claim before Swaps.locate(_, moved, location) { request == :locate(moved, location) }
+
   match request {
     :space(wanted) => {
       if wanted is some(space) { change(state => state.swaps.set_space(space)) }
@@ -32,6 +35,7 @@ pub fn serve(edit connection: Connection, node: Node, request: OwnerRequest) {
     :end(name) => confirm(edit connection, state => state.swaps.give_notice(name, :owner_asked))
     :told(name) => confirm(edit connection, state => state.swaps.receive_notice(name, state.hour))
     :pardon(name) => confirm(edit connection, state => state.swaps.pardon(name, state.hour))
+    :locate(name, location) => confirm(edit connection, state => state.swaps.locate(name, location))
     :add(id, size) =>
       transfers.receive(edit connection, :owner, id, size, bytes => originals.add(node, id, bytes))
     :get(id) => transfers.send(edit connection, :owner, () => originals.load(node, id))

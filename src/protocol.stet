@@ -13,6 +13,7 @@ pub type OwnerRequest =
   | end(Name)
   | told(Name)
   | pardon(Name)
+  | locate(Name, Location)
   | add(PieceId, PieceSize)
   | get(PieceId)
   | forget(PieceId)
@@ -50,6 +51,7 @@ pub fn parse(line: [u8]) -> Request {
     ["END", name] => :of_owner(:end(parse_name(name)))
     ["TOLD", name] => :of_owner(:told(parse_name(name)))
     ["PARDON", name] => :of_owner(:pardon(parse_name(name)))
+    ["LOCATE", name, location] => :of_owner(:locate(parse_name(name), parse_location(location)))
     ["ADD", id, size] => :of_owner(:add(parse_digest(id), parse_size(size)))
     ["GET", id] => :of_owner(:get(parse_digest(id)))
     ["FORGET", id] => :of_owner(:forget(parse_digest(id)))

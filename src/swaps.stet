@@ -44,8 +44,8 @@ pub type Swaps { pub readonly set_aside: Mib = 0, pub readonly by_partner: Map<N
   claim every method except [agree] {
     every name, swap in @by_partner { swap.terms == (old @by_partner).get(name)?.terms }
   }
-  // **Rule 11.** A swap stays where it began.
-  claim every method {
+  // **Rule 11.** There's only one way to move a swap.
+  claim every method except [locate] {
     every name, swap in @by_partner {
       if (old @by_partner).get(name) is some(earlier) { swap.location == earlier.location }
     }
@@ -100,6 +100,18 @@ pub fn Swaps.agree(edit self, name: Name, location: Location, terms: Terms, now:
 
   earlier = @by_partner.get(name) else Swap { location, terms, began: now }
   @by_partner[name] = Swap { ..copy earlier, terms }
+}
+
+pub fn Swaps.locate(edit self, name: Name, location: Location) {
+  claim succeeds == (old @by_partner).has(name)
+
+  // Nothing else changes, in this swap or any other.
+  claim every other: Name {
+    @by_partner.get(other) == (old @by_partner).get(other)
+      .map(swap => if other == name { Swap { ..swap, location } } else { swap })
+  }
+
+  @by_partner[name] = Swap { ..@get(name), location }
 }
 
 // ## Winding down

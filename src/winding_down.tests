@@ -73,6 +73,7 @@ test "no other request starts the grace period" {
       ("ana", "PROVE {work} {"7".repeat(32)} 0 4"),
       ("ana", "WITHDRAW {work}"),
       ("owner", "END ana"),
+      ("owner", "LOCATE ana salta"),
       ("owner", "SPACE 50"),
       ("owner", "REPORT"),
       ("owner", "PIECES"),
