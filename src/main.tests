@@ -1,5 +1,8 @@
 // Signing in, and the connection's rules.
-import server/scenarios { checkpoint, power_loss, reload_config, send_sigterm, start, write_bytes }
+import fake_net
+import server/scenarios {
+  checkpoint, power_loss, reload_config, send_sigterm, start, wait, write_bytes,
+}
 import ./scene { ask, send, with_node }
 
 with scenarios
@@ -22,6 +25,32 @@ test "nothing runs without a member's token" {
     }
 
     expect ask("owner", "SPACE") == "OK set_aside=0 promised=0"
+  })
+}
+
+// Sends a token on a new connection, and returns the reply. The scene's own connections are local,
+// so they're never throttled.
+fn sign_in_from_afar(token: Str) -> Text {
+  fake_net.at(fake_net.nth_address(1))
+  :ok(socket) = Net.connect("127.0.0.1", scenarios.port) else panic("the node is listening")
+  expect Net.write(socket, "HELLO {token}\n") is :sent
+  var reply = List<u8>()
+  while not reply.ends_with("\n") { expect Net.read(socket, edit reply, 100) is :ok(_) }
+  reply.utf8_lossy()
+}
+
+test "a public address that keeps guessing has to wait, and can't tell when it's right" {
+  with_node(() => {
+    reload_config([("tokens", "owner 1 secret-token-of-owner\nana 0 short\n")])
+    since = checkpoint()
+    replies = List.filled_by(100, i => sign_in_from_afar("guess-{i}"))
+    expect checkpoint().at - since.at < 1000
+    expect replies[0] == "ERR token\n" and replies[99] == "ERR busy\n"
+
+    expect sign_in_from_afar("short") == "ERR busy\n"
+    expect sign_in_from_afar("secret-token-of-owner") == "OK owner\n"
+    wait(1m)
+    expect sign_in_from_afar("short") == "OK partner ana\n"
   })
 }
 
