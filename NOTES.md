@@ -21,6 +21,7 @@
 9. A pass that's 120 hours old by the clock never counts toward my protection.
 10. Setting the clock forward or back never shortens my grace period or my time to answer.
 11. Only I, the owner, can change a swap's location.
+12. Wrong tokens stay throttled, so nobody on the Internet can guess mine at speed.
 
 ## Other rules
 - Each member may have 100,000 pieces, and a piece uses its size rounded up to 4 KiB of a swap.

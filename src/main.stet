@@ -4,7 +4,10 @@ import io
 import net
 import system
 import tasks
+import server/auth
+import server/auth_throttle
 import server/config
+import server/credentials
 import server/listener
 import server/saved_state
 import server/slots
@@ -27,6 +30,11 @@ import ./vault
 // Every request goes through the check of who is asking.
 claim never uses owner.serve except [talk.serve]
 claim never uses partner.serve except [talk.serve]
+
+// **Rule 12.** No token is looked up except where the guesses are throttled.
+claim never uses credentials.any_from_text except [talk.identify]
+claim never uses auth.by_token except [talk.identify]
+claim never uses auth.verify_token_text except [auth_throttle.verify_token_text]
 
 // **Rule 1.** Only the owner sets space aside, and only an offer that's accepted promises any.
 claim never uses Swaps.set_space except [owner.serve]

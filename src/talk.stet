@@ -58,6 +58,17 @@ fn next_line(edit connection: Connection) -> List<u8> {
 }
 
 fn identify(connection: Connection, token: Str) -> Caller {
+  // **Rule 12.** Nothing slows down the lookup of a role, so it only ever sees a token that has
+  // just passed the throttled check for this connection.
+  claim before credentials.any_from_text(text) {
+    text == token
+      and auth_throttle.verify_token_text(connection.socket, token, _) returned :valid(_)
+  }
+
+  claim if succeeds {
+    auth_throttle.verify_token_text(connection.socket, token, _) returned :valid(_)
+  }
+
   tokens = config.LiveTokens.tokens()
   name = match auth_throttle.verify_token_text(connection.socket, token, tokens.value) {
     :valid(name) => name
