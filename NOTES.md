@@ -1,13 +1,7 @@
 # Notes
 
 ## Open questions
-- **Who calls whom?** The brief has partners call this node, and never the reverse. So the node dials nobody, and a partner's side of a swap is a client of the protocol in README.md. Two nodes don't call each other by themselves.
-- **When has a partner had notice?** Here it's when the partner acknowledges it, or when the owner records having told them some other way. A member whose computer has died is the one who most needs the backup, so a notice that reached nobody starts no grace period, and that space stays promised until the owner acts.
-- **How long is the grace period?** The brief doesn't say. Here it's 720 hours in which the node is running, since pieces can't be fetched while it's off. That's 30 days on a computer that's always on, and longer on any other.
-- **Should a partner be trusted to keep its copy at home?** A spot check shows that it can get at the bytes, and not where they are. It can deposit the owner's piece back on this node and answer with `PROVE`, and that copy counts. Refusing such a deposit wouldn't help, since it could be encrypted first. Timing the answers might.
-- **Should an answer that the node couldn't judge stop a copy from counting?** If the node's own copy is damaged, the answer is dropped and the earlier pass stands for up to 72 more hours, even if the answer was junk. Otherwise an honest partner's copy would stop counting.
-- **Should the owner approve each swap?** Whoever has a token may trade. One offer may take all the free space, on a promise that's tested only as pieces are placed. A partner whose swap has ended may propose another with no strikes, so to keep one out, remove its token after the grace period.
-- **Should the node reserve the space on disk?** It doesn't check that the disk has what's set aside, and its own copies of the owner's pieces come on top of that. So a promised deposit can get `ERR full`.
+None.
 
 ## Rules that must always hold
 1. I never promise more space than I set aside.
@@ -15,15 +9,20 @@
 3. A copy that failed its latest spot check never counts toward my protection.
 4. A piece that the node confirmed comes back byte for byte, even after a power cut, and only to whoever stored it.
 5. No partner stores more than it was promised.
-6. I'm never blamed for the node's own faults, such as its being off or its own copy being damaged.
+6. I'm never blamed for the node's own faults, such as its being off or its own copy being damaged. Rule 8 gives the limit for an outage.
 7. A partner is told to delete a piece of mine only if I forgot it, and never while the node is asking for it back.
 8. At most 24 hours in a row without any poll count against me.
 9. A pass that's 120 hours old by the clock never counts toward my protection.
 10. Setting the clock forward or back never shortens my grace period or my time to answer.
-11. Only I, the owner, can change a swap's location.
+11. No partner can change its swap's location. Only I can, with `LOCATE`.
 12. Wrong tokens stay throttled, so nobody on the Internet can guess mine at speed.
 
 ## Other rules
+- The node dials nobody. A partner's side of a swap is a client of the protocol in README.md, so two nodes don't call each other by themselves.
+- A notice that's neither acknowledged nor recorded with `TOLD` starts no grace period, and that space stays promised until the owner acts.
+- Whoever has a token may trade, with no approval from the owner. One offer may take all the free space, on a promise that's tested only as pieces are placed.
+- A partner whose swap has ended may propose another, with no strikes and from any location. To keep one out, remove its token after the grace period.
+- If the node's own copy is damaged, an answer is dropped even if it was junk, and the earlier pass stands until it lapses.
 - Each member may have 100,000 pieces, and a piece uses its size rounded up to 4 KiB of a swap.
 - Without a token, a partner can't fetch its pieces.
 - A swap isn't valued again until the partner proposes new terms. Those have to leave room for what's already stored on both sides.

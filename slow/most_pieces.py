@@ -92,7 +92,8 @@ try:
     node = timed("restarting", start)
     owner, ana = Member("owner"), Member("ana")
     timed("REPORT", lambda: owner.ask("REPORT", status=f"OK protected={MOST} "))
-    for member, request in [(owner, "PIECES"), (owner, "PARTNERS"), (ana, "POLL"), (ana, "LIST")]:
+    for member, request in [(owner, "PIECES"), (owner, "PARTNERS"), (owner, "LOCATE ana salta"),
+                            (ana, "POLL"), (ana, "LIST")]:
         timed(request, lambda: member.ask(request))
 finally:
     node.kill()
