@@ -68,8 +68,9 @@ claim before Pieces.put(_, _, _, held, _) inside vault.store {
 // **Rule 7.** Only the owner drops one of the owner's pieces.
 claim never uses Pieces.forget except [owner.serve]
 
-// **Rule 8.** Nothing that the owner does keeps the hours running.
-claim never uses Attendance.mark_seen except [partner.serve]
+// **Rule 8.** It takes a partner's poll to keep the hours running.
+claim never uses Attendance.mark_seen except [State.mark_seen]
+claim never uses State.mark_seen except [partner.serve]
 
 // **Rule 11.** Only the owner changes a swap's location.
 claim never uses Swaps.locate except [owner.serve]
