@@ -1,7 +1,8 @@
 # Notes
 
 ## Open questions
-None.
+- Should `RESTORE` have a limit? It needs no swap, so no offer bounds it. For now it stores whatever the other node lists, up to the owner's 100,000 pieces, and rule 14 is read as being about that node's own pieces.
+- Should a node be able to poll without a swap? If I lose my disk and stay away until the other node gives notice, my new offer is declined as `ending`. For now its owner has to pardon me. `RESTORE` still works.
 
 ## Rules that must always hold
 1. I never promise more space than I set aside.
@@ -16,10 +17,13 @@ None.
 10. Setting the clock forward or back never shortens my grace period or my time to answer.
 11. No partner can change its swap's location. Only I can, with `LOCATE`.
 12. Wrong tokens stay throttled, so nobody on the Internet can guess mine at speed.
+13. A call sends my token and pieces only to a node with the certificate that I named, unless I said `plain`.
+14. Whatever a called node says, it can't make mine store more than I offered it, or delete any piece but its own.
+15. A node that hangs or sends junk holds up no other member's calls or requests.
+16. No reply and no line of the log has the token that I gave with `PEER`.
 
 ## Other rules
-- The node dials nobody. A partner's side of a swap is a client of the protocol in README.md, so two nodes don't call each other by themselves.
-- A notice that's neither acknowledged nor recorded with `TOLD` starts no grace period, and that space stays promised until the owner acts.
+- A notice that's neither acknowledged, confirmed as a `LEAVE` nor recorded with `TOLD` starts no grace period, and that space stays promised until the owner acts.
 - Whoever has a token may trade, with no approval from the owner. One offer may take all the free space, on a promise that's tested only as pieces are placed.
 - A partner whose swap has ended may propose another, with no strikes and from any location. To keep one out, remove its token after the grace period.
 - If the node's own copy is damaged, an answer is dropped even if it was junk, and the earlier pass stands until it lapses.
@@ -35,3 +39,16 @@ None.
 - If an answer is left `doubted`, as by a crash, and the partner doesn't send it again, its check is missed.
 - A partner deletes a piece of the owner's only when a poll names it, or when its swap has ended. `swap=none` alone isn't a reason, since a node that lost its disk says that too. A poll says `swap=ended` only for a moment, so a partner has to go by `hours_left`, or ask the owner.
 - Eight pieces are transferred at a time, and three for one member. Each has 30 minutes. Judging an answer never waits for them. A member's polls are answered one at a time. A request that has waited a minute for a turn gets `ERR busy`.
+
+## Other rules for calls
+- `OFFER`, `CALL`, `RESTORE` and the node's own calls go one at a time for each member, and the owner's wait for as long as that takes. A call moves one piece at a time, outside the eight transfers.
+- A call fails after two minutes of silence, 30 minutes on one request, a reply that isn't in the protocol, or a refused `HELLO`, `POLL`, `PROPOSE` or `LIST`. After any other refusal that closes the connection, it dials again.
+- A call stops if `PEER` changes that member's details. One that was saved as `plain` isn't called while the node runs with TLS.
+- An offer holds no space while it waits for its answer. If the space has gone by then, or the member has proposed its own swap, the offer is refused here though the other node accepted it, and the log says so. If that node answers `ERR called`, so does `OFFER`.
+- A call ends when a poll brings nothing new. It collects each piece once at most, and stops collecting when it has taken as much as the swap holds.
+- If I'm asked about a piece that I lack or can't read, the call collects it again.
+- Copies that a call can't settle don't stop new placements until there are 100 of them. A copy that missed its check is checked again, and not sent again.
+- `swap=none` is a strike if a copy had been sent. Nothing is placed, collected or released there until an `OFFER` is accepted again, and meanwhile the lost copies miss their checks.
+- Nothing is deposited under notice, and a copy that misses its check for that reason isn't a strike. A third strike turns the other node's notice into one of mine.
+- My notice counts as sent from just before `LEAVE` goes out, and is sent again whenever the other node says `swap=active`.
+- `RESTORE` notes each listed piece that I have, even one that it didn't fetch. It becomes a copy at a poll under a swap with room for it, whichever side calls, and is withdrawn if I forget it.
