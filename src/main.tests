@@ -78,6 +78,7 @@ test "every one of the owner's commands is closed to a partner" {
       "REPORT",
       "PIECES",
       "PIECES {id}",
+      "PEER beto beto:8090 plain secret",
     ]
 
     for request in requests { expect ask("ana", request) == "ERR forbidden" }

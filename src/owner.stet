@@ -4,6 +4,7 @@ import ./node { Node }
 import ./originals
 import ./pieces { Pieces }
 import ./protocol { OwnerRequest }
+import ./refusal { Refusal }
 import ./replies { confirm }
 import ./state { change, database }
 import ./swaps { Swaps }
@@ -43,5 +44,9 @@ pub fn serve(edit connection: Connection, node: Node, request: OwnerRequest) {
     :recall(id, size) => confirm(edit connection, state => state.pieces.recall(id, size))
     :report => connection.send(replies.report(database.state(), node.home))
     :pieces(after) => connection.send(replies.pieces(database.state(), after, node.home))
+    :peer(name, peer) => {
+      if not node.allows(peer.security) { fail Refusal.syntax }
+      confirm(edit connection, state => state.peers.put(name, peer))
+    }
   }
 }

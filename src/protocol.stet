@@ -1,5 +1,7 @@
 // Parses a line into a request. README.md lists the commands.
+import net
 import ./copies { Answer }
+import ./peers { Peer }
 import ./refusal { Refusal }
 import ./spots { Spot }
 import ./swaps { Terms }
@@ -20,6 +22,7 @@ pub type OwnerRequest =
   | recall(PieceId, PieceSize)
   | report
   | pieces(after: PieceId?)
+  | peer(Name, Peer)
 
 pub type PartnerRequest =
   | poll
@@ -59,6 +62,8 @@ pub fn parse(line: [u8]) -> Request {
     ["REPORT"] => :of_owner(:report)
     ["PIECES"] => :of_owner(:pieces(none))
     ["PIECES", after] => :of_owner(:pieces(parse_digest(after)))
+    ["PEER", name, address, fingerprint, token] =>
+      :of_owner(:peer(parse_name(name), parse_peer(address, fingerprint, token)))
     ["POLL"] => :of_partner(:poll)
     ["PROPOSE", location, gives, takes] => :of_partner(:propose(parse_location(location), Terms {
       gives: parse_mib(gives),
@@ -107,5 +112,15 @@ fn parse_spot(nonce: Str, offset: Str, length: Str) -> Spot {
     nonce: parse_nonce(nonce),
     offset: Size.of(parse_number(offset)) else fail Refusal.syntax,
     length: spots.Length.of(parse_number(length)) else fail Refusal.syntax,
+  }
+}
+
+fn parse_peer(address: Str, fingerprint: Str, token: Str) -> Peer {
+  (host, port) = net.any_host(address).split_port() else fail Refusal.syntax
+  Peer {
+    host: "{host}",
+    port: peers.PortNumber.of(port) else fail Refusal.syntax,
+    security: if fingerprint == "plain" { :plain } else { :certificate(parse_digest(fingerprint)) },
+    token,
   }
 }

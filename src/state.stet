@@ -9,6 +9,7 @@ import ./conduct
 import ./copies { Answer, RemoteCopy, hours_between_checks, hours_to_answer }
 import ./deposits { Deposit, Deposits }
 import ./offers
+import ./peers { Peer }
 import ./pieces { Pieces }
 import ./placement
 import ./refusal { Refusal }
@@ -34,6 +35,7 @@ pub type State {
   pub readonly deposits: Deposits = Deposits(),
   pub pieces: Pieces = Pieces(),
   loose_files: store.Table<FileId, LooseFile> = store.Table(),
+  pub peers: store.Table<Name, Peer> = store.Table(),
 }
 
 pub State is store.Tables
