@@ -38,7 +38,7 @@ claim never uses auth.verify_token_text except [auth_throttle.verify_token_text]
 
 // **Rule 1.** Only the owner sets space aside, and only an offer that's accepted promises any.
 claim never uses Swaps.set_space except [owner.serve]
-claim never uses Swaps.agree except [State.propose]
+claim never uses Swaps.agree except [State.propose, State.record_offer]
 
 // **Rule 2.** It takes a request to start a grace period or to withdraw a piece, and these
 // functions' claims say which.

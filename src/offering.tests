@@ -1,5 +1,7 @@
 // Offering a swap to another member's node, with a whole node on each side.
-import server/scenarios
+import tasks
+import server/scenarios { checkpoint, host, wait }
+import ./nodes { ask_at, mine, offer_to, start_node, start_peer, tell, with_my_node }
 import ./scene { ask, with_node }
 
 with scenarios
@@ -9,5 +11,92 @@ test "a peer can be saved and replaced" {
     expect ask("owner", "PEER ana ana:8090 plain secret") == "OK"
     expect ask("owner", "PEER ana 10.0.0.2:8090 {"a".repeat(64)} secret") == "OK"
     expect ask("owner", "PEER ana ana plain secret") == "ERR syntax"
+  })
+}
+
+test "an offer that the other node accepts makes a swap on both sides" {
+  with_my_node(() => {
+    start_peer("ana")
+    host("ana").kill()
+    expect mine("OFFER ana cordoba 80 1001") == "OK declined no_space"
+    host("ana").start()
+    for _ in 0..2 { expect mine("OFFER ana cordoba 80 100") == "OK accepted" }
+    expect mine("PARTNERS").contains("ana availability=50 location=cordoba gives=80 takes=100 ")
+    expect tell("ana", "PARTNERS").contains("location=rosario gives=100 takes=80 ")
+    expect mine("SPACE") == "OK set_aside=1000 promised=100"
+    expect tell("ana", "SPACE") == "OK set_aside=1000 promised=80"
+
+    expect mine("OFFER ana salta 80 100") == "OK declined moved"
+    expect mine("OFFER ana cordoba 900 1000") == "OK accepted"
+    expect mine("SPACE") == "OK set_aside=1000 promised=1000"
+  })
+}
+
+test "a counter or a refusal is passed on, and changes nothing" {
+  with_my_node(() => {
+    start_peer("dani")
+    expect mine("OFFER dani rosario 80 100") == "OK counter 50 100"
+    expect mine("OFFER dani rosario 0 100") == "OK declined too_small"
+    expect mine("PARTNERS") == "OK lines=0"
+    expect mine("OFFER dani rosario 50 100") == "OK accepted"
+    expect mine("OFFER dani rosario 900 200") == "OK counter 100 200"
+    expect mine("PARTNERS").contains("gives=50 takes=100 ")
+  })
+}
+
+test "my node's own objections come in order" {
+  with_my_node(() => {
+    expect mine("OFFER nadie salta 80 1001") == "ERR no_peer"
+    start_peer("ana")
+    offer_to("ana")
+    host("ana").kill()
+    expect mine("OFFER ana salta 80 1001") == "OK declined moved"
+    expect mine("END ana") == "OK"
+    expect mine("OFFER ana salta 80 1001") == "OK declined ending"
+  })
+}
+
+test "a call that fails is logged with its reason, and without the token" {
+  with_my_node(() => {
+    start_node("ana")
+    (address, why) = each(("ana:8091", "can't connect"), ("ana:8090", "HELLO with ERR token"))
+    since = checkpoint()
+    expect mine("PEER ana {address} plain a-wrong-token") == "OK"
+    expect mine("OFFER ana cordoba 80 100") == "ERR call_failed"
+    expect since.was_logged(why, on: host("rosa"))
+    expect not since.was_logged("a-wrong-token", on: host("rosa"))
+    expect mine("PARTNERS") == "OK lines=0"
+  })
+}
+
+test "offers that wait at the same time can't promise the same space" {
+  with_my_node(() => {
+    members = ["ana", "beto", "caro"]
+    for member in members { start_peer(member) }
+    for member in members { host(member).set_disk_fault(:slow(1s)) }
+    replies = tasks.map(members, member => mine("OFFER {member} {member}-town 400 400"))
+    expect replies.sorted() == ["OK accepted", "OK accepted", "OK declined no_space"]
+    expect mine("SPACE") == "OK set_aside=1000 promised=800"
+  })
+}
+
+test "a member who proposed its own swap can't be offered one, even while the offer waits" {
+  with_my_node(() => {
+    start_peer("beto")
+    host("beto").set_disk_fault(:slow(5s))
+    delay = each(0s, 2s)
+    (offered, proposed) = tasks.all(
+      () => {
+        wait(1s)
+        mine("OFFER beto salta 10 10")
+      },
+      () => {
+        wait(delay)
+        ask_at("rosa", "beto", "PROPOSE salta 20 20\n")
+      },
+    )
+
+    expect (offered, proposed) == ("ERR called", "OK accepted")
+    expect mine("SPACE") == "OK set_aside=1000 promised=20"
   })
 }

@@ -1,5 +1,6 @@
 // Carries out the owner's requests.
 import server/listener { Connection }
+import ./calls
 import ./node { Node }
 import ./originals
 import ./pieces { Pieces }
@@ -48,5 +49,7 @@ pub fn serve(edit connection: Connection, node: Node, request: OwnerRequest) {
       if not node.allows(peer.security) { fail Refusal.syntax }
       confirm(edit connection, state => state.peers.put(name, peer))
     }
+    :offer(name, location, terms) =>
+      connection.send(replies.decision(calls.offer(node, name, location, terms)))
   }
 }

@@ -37,11 +37,8 @@ pub fn serve(edit connection: Connection, node: Node, name: Name, request: Partn
   match request {
     :poll => connection.send(poll(node, name))
     :propose(location, offer) => {
-      connection.send(match change(state => state.propose(name, location, offer, node.home)) {
-        :accept => "OK accepted\n"
-        :counter(terms) => "OK counter {terms.gives} {terms.takes}\n"
-        :decline(objection) => "OK declined {objection.name}\n"
-      })
+      decision = change(state => state.propose(name, location, offer, node.home))
+      connection.send(replies.decision(decision))
     }
     :acknowledge => confirm(edit connection, state => state.swaps.receive_notice(name, state.hour))
     :leave => confirm(edit connection, state => {

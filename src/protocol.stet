@@ -23,6 +23,7 @@ pub type OwnerRequest =
   | report
   | pieces(after: PieceId?)
   | peer(Name, Peer)
+  | offer(Name, Location, Terms)
 
 pub type PartnerRequest =
   | poll
@@ -64,11 +65,11 @@ pub fn parse(line: [u8]) -> Request {
     ["PIECES", after] => :of_owner(:pieces(parse_digest(after)))
     ["PEER", name, address, fingerprint, token] =>
       :of_owner(:peer(parse_name(name), parse_peer(address, fingerprint, token)))
+    ["OFFER", name, location, gives, takes] =>
+      :of_owner(:offer(parse_name(name), parse_location(location), parse_terms(gives, takes)))
     ["POLL"] => :of_partner(:poll)
-    ["PROPOSE", location, gives, takes] => :of_partner(:propose(parse_location(location), Terms {
-      gives: parse_mib(gives),
-      takes: parse_mib(takes),
-    }))
+    ["PROPOSE", location, gives, takes] =>
+      :of_partner(:propose(parse_location(location), parse_terms(gives, takes)))
     ["ACK"] => :of_partner(:acknowledge)
     ["LEAVE"] => :of_partner(:leave)
     ["DEPOSIT", id, size] => :of_partner(:deposit(parse_digest(id), parse_size(size)))
@@ -96,6 +97,10 @@ fn words_of(line: [u8]) -> List<Str> { (line.utf8() else fail Refusal.syntax).wo
 fn parse_number(word: Str) -> Int { word.parse_digits(10) else fail Refusal.syntax }
 
 fn parse_mib(word: Str) -> Mib { Mib.of(parse_number(word)) else fail Refusal.syntax }
+
+fn parse_terms(gives: Str, takes: Str) -> Terms {
+  Terms { gives: parse_mib(gives), takes: parse_mib(takes) }
+}
 
 fn parse_name(word: Str) -> Name { Name.of(word) else fail Refusal.syntax }
 

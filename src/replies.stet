@@ -1,6 +1,7 @@
 // The wording of replies.
 import server/listener { Connection }
 import ./copies { RemoteCopy, has_lapsed }
+import ./offers { Decision }
 import ./protection
 import ./state { Change, State, change }
 import ./units { Location, Name, PieceId, Time, page_size }
@@ -15,6 +16,14 @@ pub fn confirm(edit connection: Connection, apply: Change<()>) {
 pub fn listing(lines: [Text], fields: [Text] = []) -> Text {
   first = (["OK"] + fields + ["lines={lines.size}"]).join(" ")
   ([first] + lines).join("\n") + "\n"
+}
+
+pub fn decision(made: Decision) -> Text {
+  match made {
+    :accept => "OK accepted\n"
+    :counter(terms) => "OK counter {terms.gives} {terms.takes}\n"
+    :decline(objection) => "OK declined {objection.name}\n"
+  }
 }
 
 // What the node makes of a member, as fields that both the member and the owner are shown.

@@ -274,10 +274,7 @@ pub fn State.propose(
   decision = offers.decide(offer, offers.Facts {
     availability: @availability(name),
     is_new_location: location != home and not @swaps.covers(location, except: name),
-    in_use: Terms {
-      gives: mib_for(@pieces.bytes_entrusted_to(name)),
-      takes: mib_for(@deposits.bytes_used_by(name)),
-    },
+    in_use: @space_in_use(name),
     room: @swaps.room_for(name),
   })
 
@@ -289,6 +286,44 @@ pub fn State.propose(
   }
 
   decision
+}
+
+fn State.space_in_use(self, name: Name) -> Terms {
+  Terms {
+    gives: mib_for(@pieces.bytes_entrusted_to(name)),
+    takes: mib_for(@deposits.bytes_used_by(name)),
+  }
+}
+
+// Why the owner can't make this offer, if there's a reason. It isn't valued.
+pub fn State.objection_to_offer(
+  self,
+  name: Name,
+  location: Location,
+  offer: Terms,
+) -> offers.Objection? {
+  if @swaps.by_partner.get(name) is some(swap) {
+    if not swap.is_offered { fail Refusal.called }
+    if swap.notice is not none { return :ending }
+    if swap.location != location { return :moved }
+  }
+
+  if offer.takes > @swaps.room_for(name) { return :no_space }
+  in_use = @space_in_use(name)
+  if offer.takes < in_use.takes or offer.gives < in_use.gives { :in_use } else { none }
+}
+
+// Records an offer of the owner's that the member's node has accepted.
+pub fn State.record_offer(
+  edit self,
+  name: Name,
+  location: Location,
+  offer: Terms,
+) -> offers.Decision {
+  if @objection_to_offer(name, location, offer) is some(objection) { return :decline(objection) }
+  @swaps.agree(name, location, offer, @hour, is_offered: true)
+  @attendance.put(name, @attendance_of(name))
+  :accept
 }
 
 // ## Partners' pieces

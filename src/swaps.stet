@@ -25,6 +25,7 @@ pub data Swap {
   began: Hour,  // when it was first agreed, or last pardoned
   notice: Notice? = none,
   strikes: List<Hour> = [],  // when it failed spot checks
+  is_offered: Bool = false,  // The owner offered it, so this node makes the calls.
 }
 
 // The hour in which the notice was received had already begun, so it isn't part of the period.
@@ -82,6 +83,8 @@ pub fn Swaps.set_space(edit self, space: Mib) {
 
 pub fn Swaps.get(self, name: Name) -> Swap { @by_partner.get(name) else fail Refusal.no_swap }
 
+pub fn Swaps.is_offered(self, name: Name) -> Bool { @by_partner.get(name)?.is_offered == true }
+
 // The most that this partner could be promised.
 pub fn Swaps.room_for(self, name: Name) -> Mib {
   @set_aside - @promised() + (@by_partner.get(name)?.terms.takes else 0)
@@ -95,10 +98,17 @@ pub fn Swaps.covers(self, location: Location, except: Name) -> Bool {
 }
 
 // Begins a swap in that location, or gives one new terms.
-pub fn Swaps.agree(edit self, name: Name, location: Location, terms: Terms, now: Hour) {
+pub fn Swaps.agree(
+  edit self,
+  name: Name,
+  location: Location,
+  terms: Terms,
+  now: Hour,
+  is_offered: Bool = false,
+) {
   require terms.takes <= @room_for(name)
 
-  earlier = @by_partner.get(name) else Swap { location, terms, began: now }
+  earlier = @by_partner.get(name) else Swap { location, terms, began: now, is_offered }
   @by_partner[name] = Swap { ..copy earlier, terms }
 }
 

@@ -1,0 +1,124 @@
+// A connection to another member's node, on which this node is the client.
+import codec
+import net
+import tasks
+import tls
+import server/listener { Connection }
+import ./node { Node }
+import ./peers { Peer }
+import ./refusal { Refusal }
+import ./state { database }
+import ./transfers
+import ./units { Digest, Name }
+
+const max_line_size = 512
+
+// An honest node may take a minute to say that it's busy.
+const max_silence = 2m
+
+// The other node answered ERR. `reason` is none for a word that this node doesn't know.
+pub data Refused { reason: Refusal? }
+
+// Why a call can't go on. **Rule 16.** It never holds the other node's own words, since those could
+// repeat the token.
+pub type CallFailure =
+  | unreachable(why: Text)
+  | handshake(why: Text)
+  | wrong_certificate
+  | unencrypted
+  | peer_changed
+  | not_admitted(Refused)
+  | cut_off(listener.EndReason)
+  | junk
+
+pub Refused is Shown {
+  fn text(self) -> LogLine { "ERR {@reason?.name else "unknown"}" }
+}
+
+pub CallFailure is Shown {
+  fn text(self) -> LogLine {
+    match self {
+      :unreachable(why) => "can't connect: {why}"
+      :handshake(why) => "can't start TLS: {why}"
+      :wrong_certificate => "its certificate isn't the one that PEER named"
+      :unencrypted => "PEER said plain, and this node now runs with TLS"
+      :peer_changed => "PEER has changed how to reach it"
+      :not_admitted(refused) => "it answered HELLO with {refused}"
+      :cut_off(reason) => "the connection ended: {reason}"
+      :junk => "its reply isn't in the protocol"
+    }
+  }
+}
+
+// The connection stays open for as long as `socket` is kept.
+type Session { socket: net.Conn, connection: Connection }
+
+// It dials when there's a request to send.
+pub type Link { pub readonly name: Name, peer: Peer, is_allowed: Bool, session: Session? = none }
+
+pub fn Link.new(node: Node, name: Name) -> Link {
+  peer = database.state().peers.get(name) else fail Refusal.no_peer
+  Link { name, is_allowed: node.allows(peer.security), peer }
+}
+
+// Sends a request, and returns the words that follow OK.
+pub fn Link.ask(edit self, request: Str) -> List<Text> {
+  if not @is_allowed { fail CallFailure.unencrypted }
+
+  // A connection can outlive the certificate that it was checked against.
+  if database.state().peers.get(@name) != @peer { fail CallFailure.peer_changed }
+
+  tasks.limit_waits(transfers.time_limit, () => {
+    if @session is none { @session = sign_in(@peer) }
+    edit session = @session else panic("it has just been opened")
+    round_trip(edit session.connection, request)
+  }) catch listener.EndReason(reason) {
+    fail CallFailure.cut_off(reason)
+  }
+}
+
+fn sign_in(peer: Peer) -> Session {
+  socket = dial(peer)
+  var connection = listener.wrap_outgoing(socket.id(), max_silence)
+  _ = round_trip(edit connection, "HELLO {peer.token}") catch Refused(refused) {
+    fail CallFailure.not_admitted(refused)
+  }
+
+  Session { socket, connection }
+}
+
+fn dial(peer: Peer) -> net.Conn {
+  host = net.any_host(peer.host)
+  port = net.Port.of(peer.port) else panic("a PortNumber is a port")
+  socket = net.connect(host, port) catch failure { fail CallFailure.unreachable("{failure}") }
+  :certificate(named) = peer.security else return socket
+
+  // The fingerprint takes the place of an authority. The handshake shows who holds the key.
+  outcome = Tls.connect(socket, host, [], Tls.any_trust(), none)
+  if outcome is not :secured {
+    fail CallFailure.handshake("{tls.describe_connect(outcome)}")
+  }
+
+  if fingerprint_of(socket) != named { fail CallFailure.wrong_certificate }
+  socket
+}
+
+fn fingerprint_of(socket: net.Conn) -> Text? {
+  codec.hex((try Tls.peer_certificate(socket)).sha256)
+}
+
+fn round_trip(edit connection: Connection, request: Str) -> List<Text> {
+  connection.send("{request}\n")
+  connection.flush()
+  words = read_words(edit connection)
+  match words {
+    ["OK", ..] => words[1..]
+    ["ERR", word] => fail Refused { reason: Refusal.from_name(word) }
+    else => fail CallFailure.junk
+  }
+}
+
+fn read_words(edit connection: Connection) -> List<Text> {
+  line = connection.read_line(max_line_size)
+  (line.utf8() else fail CallFailure.junk).words().map(word => Text(word))
+}

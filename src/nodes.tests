@@ -1,0 +1,64 @@
+// Helpers for tests that run several whole nodes. Mine is the scene's own, and the others know me
+// as the partner rosa.
+import net
+import server/scenarios { host }
+import ./main
+import ./scene { tokens }
+import ./units { id_of }
+
+table home_of(member: Str) -> Str {
+  "ana"  => "cordoba"
+  "beto" => "salta"
+  "caro" => "jujuy"
+  else   => "rosario"
+}
+
+pub fn with_my_node(scene: fn()) {
+  scenarios.run(main.main, autostart: false, () => {
+    start_node("rosa")
+    scene()
+  })
+}
+
+// Starts a member's node on a machine of that name, with 1000 MiB set aside.
+pub fn start_node(member: Str) {
+  machine = host(member)
+  machine.write_file("tokens", "{tokens}rosa 0 secret-token-of-rosa\n")
+  machine.start_service(
+    "PLAINTEXT=1 --listen 0.0.0.0:8090 --home {home_of(member)} --tokens tokens --data data"
+  )
+  expect tell(member, "SPACE 1000").starts_with("OK")
+}
+
+// Starts a member's node, and tells mine how to reach it.
+pub fn start_peer(member: Str) {
+  start_node(member)
+  expect mine("PEER {member} {member}:8090 plain secret-token-of-rosa") == "OK"
+}
+
+// Sends requests to a member's node on one connection. Returns what follows the greeting, without
+// its last line break.
+pub fn ask_at(node: Str, member: Str, requests: Str) -> Text {
+  :ok(socket) = Net.connect(net.any_host(node), scenarios.port) else panic("the node is listening")
+
+  // A line that isn't a command has the node close the connection, once it has done the rest.
+  socket.add("HELLO secret-token-of-{member}\n{requests}BYE\n")
+  var replies = List<u8>()
+  while socket.next() is some(bytes) { replies.append(bytes) }
+  (replies.utf8_lossy().cut('\n').1 else "").trim_suffix("ERR syntax\n").trim_suffix("\n")
+}
+
+// Makes a request of a member's node, as its owner.
+pub fn tell(member: Str, request: Str, body: Str = "") -> Text {
+  ask_at(member, "owner", "{request}\n{body}")
+}
+
+pub fn mine(request: Str) -> Text { tell("rosa", request) }
+
+pub fn add(member: Str, piece: Str) {
+  expect tell(member, "ADD {id_of(piece)} {piece.size}", piece) == "OK"
+}
+
+pub fn offer_to(member: Str) {
+  expect mine("OFFER {member} {home_of(member)} 80 100") == "OK accepted"
+}
