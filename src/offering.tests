@@ -3,6 +3,7 @@ import tasks
 import server/scenarios { checkpoint, host, wait }
 import ./nodes { ask_at, mine, offer_to, start_node, start_peer, tell, with_my_node }
 import ./scene { ask, with_node }
+import ./units { id_of }
 
 with scenarios
 
@@ -98,5 +99,37 @@ test "a member who proposed its own swap can't be offered one, even while the of
 
     expect (offered, proposed) == ("ERR called", "OK accepted")
     expect mine("SPACE") == "OK set_aside=1000 promised=20"
+  })
+}
+
+test "a member whose swap I offered can only list and fetch" {
+  with_my_node(() => {
+    start_peer("ana")
+    offer_to("ana")
+    id = id_of("LIST\n")
+    nonce = "0".repeat(32)
+    requests = [
+      "POLL\n",
+      "PROPOSE cordoba 10 10\n",
+      "ACK\n",
+      "LEAVE\n",
+      "DEPOSIT {id} 5\nLIST\n",
+      "WITHDRAW {id}\n",
+      "PROVE {id} {nonce} 0 1\n",
+      "COLLECT {id}\n",
+      "ANSWER {id} {nonce} {id}\n",
+      "RELEASED {id}\n",
+      "WANTED\n",
+      "RETURN {id} 5\njunk\n",
+    ]
+
+    expect ask_at("rosa", "ana", "{requests.join("")}LIST\nFETCH {id}\n")
+      == "{"ERR called\n".repeat(requests.size)}OK lines=0\nERR missing"
+
+    // Her node has no swap that it offered, so it asks mine.
+    expect tell("ana", "PEER rosa-too rosa:8090 plain secret-token-of-ana") == "OK"
+    expect tell("ana", "OFFER rosa-too rosario 10 10") == "ERR called"
+    expect mine("PARTNERS")
+      .ends_with("gives=80 takes=100 deposited=0 entrusted=0 strikes=0 swap=active")
   })
 }

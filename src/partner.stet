@@ -34,6 +34,16 @@ pub fn serve(edit connection: Connection, node: Node, name: Name, request: Partn
   claim before State.mark_seen(_, seen) { seen == name and request is :poll }
 
   caller = Caller.partner(name)
+
+  // Only one side of a swap calls. The other can still get its pieces back.
+  if database.state().swaps.is_offered(name) and request is not :list(_) | :fetch(_) {
+    if request is :deposit(_, size) | :give_back(_, size) {
+      transfers.skip(edit connection, caller, size)
+    }
+
+    fail Refusal.called
+  }
+
   match request {
     :poll => connection.send(poll(node, name))
     :propose(location, offer) => {

@@ -252,7 +252,7 @@ pub fn State.propose(
   home: Location,
 ) -> offers.Decision {
   // **Rule 1.** What's recorded as promised is just what the partner is told.
-  claim if result is :accept {
+  claim if succeeds and result is :accept {
     @swaps.by_partner.get(name)?.terms == offer
   } else {
     identical(@swaps, old @swaps)
@@ -264,9 +264,10 @@ pub fn State.propose(
   }
 
   // **Rule 11.** An offer is accepted only for the location that's on record.
-  claim if result is :accept { @swaps.by_partner.get(name)?.location == location }
+  claim if succeeds and result is :accept { @swaps.by_partner.get(name)?.location == location }
 
   if @swaps.by_partner.get(name) is some(swap) {
+    if swap.is_offered { fail Refusal.called }
     if swap.notice is not none { return :decline(:ending) }
     if swap.location != location { return :decline(:moved) }
   }

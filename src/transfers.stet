@@ -37,6 +37,12 @@ pub fn receive(
   connection.send("OK\n")
 }
 
+// Reads past the bytes of a request that's refused, so that they aren't taken for commands.
+pub fn skip(edit connection: Connection, caller: Caller, size: PieceSize) {
+  connection.flush()
+  in_turn(caller, () => { _ = connection.read_exact(size) })
+}
+
 pub fn send(edit connection: Connection, caller: Caller, load: fn() -> List<u8> fails Refusal) {
   connection.flush()
   in_turn(caller, () => {
