@@ -7,8 +7,8 @@ limits src/main.stet
   may read $--tokens, $BACKUP_SENT, $TLS_CERT, $TLS_KEY
   may edit $--data
 
-  // The grace period's rules let a withdrawal through, so only a partner's request may make one.
-  only src/partner may use src/state.State.withdraw
+  // The grace period's rules let a withdrawal through, so only the partner's own word may make one.
+  only src/partner, src/duties may use src/state.State.withdraw
   only src/state may use src/deposits.Deposits.withdraw
   only src/hourly may use src/state.State.begin_next_hour
 

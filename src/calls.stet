@@ -5,6 +5,7 @@ import ./node { Node }
 import ./offers { Decision }
 import ./refusal { Refusal }
 import ./requests
+import ./rounds
 import ./state { change, database }
 import ./swaps { Terms }
 import ./units { Location, Name }
@@ -28,6 +29,8 @@ fn in_turn<T: Owned>(
     }
   }) else fail Refusal.busy
 }
+
+pub fn call(node: Node, name: Name) { in_turn(node, name, link => rounds.run(node, edit link)) }
 
 pub fn offer(node: Node, name: Name, location: Location, terms: Terms) -> Decision {
   in_turn(node, name, link => {

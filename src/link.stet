@@ -9,7 +9,7 @@ import ./peers { Peer }
 import ./refusal { Refusal }
 import ./state { database }
 import ./transfers
-import ./units { Digest, Name }
+import ./units { Name, PieceId, PieceSize, id_of, max_piece_size, max_pieces }
 
 const max_line_size = 512
 
@@ -61,8 +61,48 @@ pub fn Link.new(node: Node, name: Name) -> Link {
   Link { name, is_allowed: node.allows(peer.security), peer }
 }
 
-// Sends a request, and returns the words that follow OK.
-pub fn Link.ask(edit self, request: Str) -> List<Text> {
+// Sends a request and any bytes that go with it, and returns the words that follow OK.
+pub fn Link.ask(edit self, request: Str, body: [u8] = []) -> List<Text> {
+  @exchange(request, body, (_, words) => words)
+}
+
+// Returns the bytes that come in reply, if they have that id.
+pub fn Link.download(edit self, request: Str, id: PieceId) -> List<u8> {
+  claim if succeeds { id_of(result) == id and 1 <= result.size <= max_piece_size }
+
+  bytes = @exchange(request, [], (connection, words) => {
+    [word] = words else fail CallFailure.junk
+    connection.read_exact(PieceSize.of(parse_number(word)) else fail CallFailure.junk)
+  })
+
+  if id_of(bytes) != id { fail Refusal.mismatch }
+  bytes
+}
+
+// Returns the fields of a reply that ends with `lines=N`, and what `parse` makes of each line.
+pub fn Link.listing<T: Owned>(
+  edit self,
+  request: Str,
+  parse: fn([Text]) -> T fails CallFailure,
+) -> (List<Text>, List<T>) {
+  @exchange(request, [], (connection, fields) => {
+    count = parse_number(fields.last()?.strip_prefix("lines=") else fail CallFailure.junk)
+    if count > max_pieces { fail CallFailure.junk }
+
+    var items = List<T>()
+    for _ in 0..count { items.push(parse(read_words(edit connection))) }
+    (fields, items)
+  })
+}
+
+pub fn parse_number(word: Str) -> Int { word.parse_digits(10) else fail CallFailure.junk }
+
+fn Link.exchange<T: Owned>(
+  edit self,
+  request: Str,
+  body: [u8],
+  read_rest: fn(edit Connection, take List<Text>) -> T fails CallFailure | listener.EndReason,
+) -> T {
   if not @is_allowed { fail CallFailure.unencrypted }
 
   // A connection can outlive the certificate that it was checked against.
@@ -71,9 +111,17 @@ pub fn Link.ask(edit self, request: Str) -> List<Text> {
   tasks.limit_waits(transfers.time_limit, () => {
     if @session is none { @session = sign_in(@peer) }
     edit session = @session else panic("it has just been opened")
-    round_trip(edit session.connection, request)
-  }) catch listener.EndReason(reason) {
-    fail CallFailure.cut_off(reason)
+    words = round_trip(edit session.connection, request, body)
+    read_rest(edit session.connection, words)
+  }) catch failure {
+    match failure {
+      Refused(refused) => {
+        if refused.reason?.ends_connection() != false { @session = none }
+        fail refused
+      }
+      CallFailure(why) => fail why
+      listener.EndReason(reason) => fail CallFailure.cut_off(reason)
+    }
   }
 }
 
@@ -107,8 +155,9 @@ fn fingerprint_of(socket: net.Conn) -> Text? {
   codec.hex((try Tls.peer_certificate(socket)).sha256)
 }
 
-fn round_trip(edit connection: Connection, request: Str) -> List<Text> {
+fn round_trip(edit connection: Connection, request: Str, body: [u8] = []) -> List<Text> {
   connection.send("{request}\n")
+  connection.send(body)
   connection.flush()
   words = read_words(edit connection)
   match words {

@@ -14,6 +14,7 @@ import server/slots
 import ./attendance { Attendance }
 import ./copies { RemoteCopy }
 import ./deposits { Deposits }
+import ./duties
 import ./hourly
 import ./node { Node }
 import ./originals
@@ -21,6 +22,7 @@ import ./owner
 import ./partner
 import ./pieces { Pieces }
 import ./placement
+import ./rounds
 import ./state { State, database }
 import ./swaps { Swaps }
 import ./talk
@@ -43,7 +45,7 @@ claim never uses Swaps.agree except [State.propose, State.record_offer]
 // **Rule 2.** It takes a request to start a grace period or to withdraw a piece, and these
 // functions' claims say which.
 claim never uses Swaps.receive_notice except [owner.serve, partner.serve]
-claim never uses Deposits.withdraw except [partner.serve]
+claim never uses Deposits.withdraw except [partner.serve, duties.release]
 
 // Only the owner forgives a partner's strikes.
 claim never uses Swaps.pardon except [owner.serve]
@@ -70,7 +72,7 @@ claim never uses Pieces.forget except [owner.serve]
 
 // **Rule 8.** It takes a partner's poll to keep the hours running.
 claim never uses Attendance.mark_seen except [State.mark_seen]
-claim never uses State.mark_seen except [partner.serve]
+claim never uses State.mark_seen except [partner.serve, rounds.Call.poll]
 
 // **Rule 11.** Only the owner changes a swap's location.
 claim never uses Swaps.locate except [owner.serve]

@@ -62,3 +62,33 @@ pub fn add(member: Str, piece: Str) {
 pub fn offer_to(member: Str) {
   expect mine("OFFER {member} {home_of(member)} 80 100") == "OK accepted"
 }
+
+// Ana and I have a swap, and a piece each.
+pub fn swap_with_ana() {
+  start_peer("ana")
+  offer_to("ana")
+  add("rosa", "my work")
+  add("ana", "her work")
+  call("ana")
+}
+
+pub fn call(member: Str) { expect mine("CALL {member}") == "OK" }
+
+// Changes the file in which a member's node has that piece. With no bytes, the file is removed.
+pub fn overwrite(member: Str, piece: Str, bytes: Str?) {
+  host(member).edit_disk(disk => {
+    path = disk.files.keys()
+        .first_where(each => each.contains("pieces/") and disk.files[each] == piece.bytes)
+      else panic("{member} doesn't have {piece}")
+    if bytes is some(other) {
+      disk.files[path] = copy other.bytes
+    } else {
+      _ = disk.files.swap_remove(path)
+    }
+  })
+}
+
+// Sets the clocks of these members' machines forward.
+pub fn move_clocks(members: [Str], by: Duration) {
+  for member in members { host(member).move_clock(by) }
+}

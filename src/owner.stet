@@ -51,5 +51,9 @@ pub fn serve(edit connection: Connection, node: Node, request: OwnerRequest) {
     }
     :offer(name, location, terms) =>
       connection.send(replies.decision(calls.offer(node, name, location, terms)))
+    :call(name) => {
+      calls.call(node, name)
+      connection.send("OK\n")
+    }
   }
 }

@@ -1,9 +1,9 @@
 // Carries out a partner's requests.
 import server/listener { Connection }
-import server/slots
 import ./deposits { Deposit, Deposits }
 import ./node { Node }
 import ./originals
+import ./polls
 import ./protocol { PartnerRequest }
 import ./refusal { Refusal }
 import ./replies { confirm }
@@ -82,27 +82,15 @@ pub fn serve(edit connection: Connection, node: Node, name: Name, request: Partn
   }
 }
 
-// A poll may look through all of the owner's pieces while other changes wait. So a member's polls
-// go one at a time, however many connections it has.
 fn poll(node: Node, name: Name) -> Text {
-  slots.run_when_free("polls of {name}", () => 1, 1m, () => {
-    (has_resumed, reply) = change(state => {
-      was_stopped = state.mark_seen(name)
-      state.open_due_checks(name, Clock.now())
-      state.place_pieces(name, node.home)
-      (was_stopped, replies.tasks_for(state, name))
-    })
-
-    if has_resumed {
-      Log.line("{name} has polled, so hours are being counted again")
-    }
-
-    reply
-  }) else fail Refusal.busy
+  polls.record(name, state => {
+    state.place_pieces(name, node.home)
+    replies.tasks_for(state, name)
+  })
 }
 
 // A piece that's already here is written afresh, which mends a damaged copy.
-fn deposit(node: Node, name: Name, id: PieceId, bytes: [u8]) {
+pub fn deposit(node: Node, name: Name, id: PieceId, bytes: [u8]) {
   proved require id_of(bytes) == id
 
   // The change checks this too. Checking now spares the disk a write that would be refused.
@@ -115,13 +103,13 @@ fn deposit(node: Node, name: Name, id: PieceId, bytes: [u8]) {
   }))
 }
 
-fn fetch(node: Node, name: Name, id: PieceId) -> List<u8> {
+pub fn fetch(node: Node, name: Name, id: PieceId) -> List<u8> {
   claim if succeeds { id_of(result) == id }
 
   read_deposit(name, id, held => vault.load(node, held.file, id))
 }
 
-fn prove_spot(node: Node, name: Name, id: PieceId, spot: Spot) -> Digest {
+pub fn prove_spot(node: Node, name: Name, id: PieceId, spot: Spot) -> Digest {
   read_deposit(name, id, held => {
     if spot.offset > held.size - spot.length { fail Refusal.range }
     vault.answer(node, held.file, spot)

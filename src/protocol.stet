@@ -24,6 +24,7 @@ pub type OwnerRequest =
   | pieces(after: PieceId?)
   | peer(Name, Peer)
   | offer(Name, Location, Terms)
+  | call(Name)
 
 pub type PartnerRequest =
   | poll
@@ -67,6 +68,7 @@ pub fn parse(line: [u8]) -> Request {
       :of_owner(:peer(parse_name(name), parse_peer(address, fingerprint, token)))
     ["OFFER", name, location, gives, takes] =>
       :of_owner(:offer(parse_name(name), parse_location(location), parse_terms(gives, takes)))
+    ["CALL", name] => :of_owner(:call(parse_name(name)))
     ["POLL"] => :of_partner(:poll)
     ["PROPOSE", location, gives, takes] =>
       :of_partner(:propose(parse_location(location), parse_terms(gives, takes)))

@@ -1,8 +1,16 @@
 // The requests that this node makes of another, and what their replies mean. README.md lists them.
-import ./link { CallFailure, Link }
+import ./link { CallFailure, Link, parse_number }
 import ./offers { Decision, Objection }
+import ./spots { Spot }
 import ./swaps { Terms }
-import ./units { Location, Mib }
+import ./units { Digest, Location, Mib, Nonce, PieceId, PieceSize, max_pieces }
+
+// What the other node says of the swap.
+pub type Standing = no_swap | active | notice | grace
+
+pub type Task = release(PieceId) | collect(PieceId, PieceSize) | check(PieceId, Spot)
+
+pub data Poll { standing: Standing, wants_pieces: Bool, tasks: List<Task> }
 
 // Both the offer and a counter are as this node sees them, so each is turned around on the way.
 pub fn propose(edit link: Link, home: Location, offer: Terms) -> Decision {
@@ -15,6 +23,57 @@ pub fn propose(edit link: Link, home: Location, offer: Terms) -> Decision {
   }
 }
 
-fn parse_number(word: Str) -> Int { word.parse_digits(10) else fail CallFailure.junk }
+pub fn poll(edit link: Link) -> Poll {
+  (fields, tasks) = link.listing("POLL", parse_task)
+  standing: Standing = match field_in(fields, "swap=") {
+    "none" => :no_swap
+    "active" => :active
+    "notice" => :notice
+    "grace" | "ended" => :grace
+    else => fail CallFailure.junk
+  }
+
+  Poll { standing, wants_pieces: parse_number(field_in(fields, "wanted=")) > 0, tasks }
+}
+
+fn field_in(fields: [Text], prefix: Str) -> Text {
+  field = fields.first_where(each => each.starts_with(prefix)) else fail CallFailure.junk
+  field.trim_prefix(prefix)
+}
+
+fn parse_task(words: [Text]) -> Task {
+  match words {
+    ["release", id] => :release(parse_digest(id))
+    ["collect", id, size] =>
+      :collect(parse_digest(id), PieceSize.of(parse_number(size)) else fail CallFailure.junk)
+    ["check", id, nonce, offset, length] => :check(parse_digest(id), Spot {
+      nonce: Nonce.of(nonce) else fail CallFailure.junk,
+      offset: Size.of(parse_number(offset)) else fail CallFailure.junk,
+      length: spots.Length.of(parse_number(length)) else fail CallFailure.junk,
+    })
+    else => fail CallFailure.junk
+  }
+}
+
+// Returns the ids on all the pages of a listing, in order.
+pub fn list_all(edit link: Link, command: Str) -> List<PieceId> {
+  var ids = List<PieceId>()
+  loop {
+    request = if ids.last() is some(after) { "{command} {after}" } else { "{command}" }
+    (_, page) =
+      link.listing(request, words => parse_digest(words.first() else fail CallFailure.junk))
+
+    // Each page has to get further, so the listing ends whatever the other node says.
+    size_before = ids.size
+    for id in page.sorted() {
+      if ids.last().map(last => id > last) != false { ids.push(id) }
+    }
+
+    if ids.size == size_before { return ids }
+    if ids.size > max_pieces { fail CallFailure.junk }
+  }
+}
+
+fn parse_digest(word: Str) -> Digest { Digest.of(word) else fail CallFailure.junk }
 
 fn parse_mib(word: Str) -> Mib { Mib.of(parse_number(word)) else fail CallFailure.junk }
