@@ -16,7 +16,7 @@ pub type Stage =
 pub type Failure =
   | wrong   // The answer was wrong.
   | missed  // No answer came in time.
-  | lost    // The partner had to collect the piece again.
+  | lost    // The partner had to collect the piece again, or its node said that it was gone.
 
 // The result of the latest spot check.
 pub type Verdict = unchecked | passed(Time) | failed(Failure)
@@ -116,6 +116,14 @@ pub fn RemoteCopy.judge(edit self, is_right: Bool, now: Time) {
     @stage = :assigned
     @next_check = new_check(now.hour)
   }
+}
+
+pub fn RemoteCopy.lose(edit self, now: Hour) {
+  claim @verdict is :failed(:lost) and @stage is :assigned
+
+  @verdict = :failed(:lost)
+  @stage = :assigned
+  @next_check = new_check(now)
 }
 
 // A partner who was away can answer the new check when it's back, without collecting again.

@@ -1,10 +1,13 @@
 // Helpers for tests that run several whole nodes. Mine is the scene's own, and the others know me
 // as the partner rosa.
 import net
+import system { FakeDisk }
 import server/scenarios { host }
 import ./main
 import ./scene { tokens }
 import ./units { id_of }
+
+const all_tokens = "{tokens}rosa 0 secret-token-of-rosa\n"
 
 table home_of(member: Str) -> Str {
   "ana"  => "cordoba"
@@ -23,7 +26,7 @@ pub fn with_my_node(scene: fn()) {
 // Starts a member's node on a machine of that name, with 1000 MiB set aside.
 pub fn start_node(member: Str) {
   machine = host(member)
-  machine.write_file("tokens", "{tokens}rosa 0 secret-token-of-rosa\n")
+  machine.write_file("tokens", all_tokens)
   machine.start_service(
     "PLAINTEXT=1 --listen 0.0.0.0:8090 --home {home_of(member)} --tokens tokens --data data"
   )
@@ -91,4 +94,13 @@ pub fn overwrite(member: Str, piece: Str, bytes: Str?) {
 // Sets the clocks of these members' machines forward.
 pub fn move_clocks(members: [Str], by: Duration) {
   for member in members { host(member).move_clock(by) }
+}
+
+// Replaces a member's node with a new one, whose disk is empty.
+pub fn lose_disk(member: Str) {
+  host(member).kill()
+  host(member).edit_disk(disk => { disk = FakeDisk.new() })
+  host(member).write_file("tokens", all_tokens)
+  host(member).start()
+  expect tell(member, "SPACE 1000") == "OK set_aside=1000 promised=0"
 }

@@ -105,6 +105,8 @@ pub fn Pieces.wanted_page(self, after: PieceId?) -> List<PieceId> {
   if after is some(id) { rows.after(id).keys() } else { rows.keys() }
 }
 
+pub fn Pieces.all_wanted(self) -> List<PieceId> { @rows.all_by(it => it.wanted).keys() }
+
 // ## Copies
 
 pub fn Pieces.bytes_entrusted_to(self, name: Name) -> Size { @rows.sum_by(it => it.usage, name) }
@@ -156,12 +158,37 @@ pub fn Pieces.checks_open_by(self, name: Name, hour: Hour, limit: Size) -> List<
   @rows.all_by(it => it.checks).under(name).through((name, hour)).limit(limit).keys()
 }
 
+// A page of the same, without those in `skipped`.
+pub fn Pieces.other_open_checks(
+  self,
+  name: Name,
+  hour: Hour,
+  skipped: Set<PieceId>,
+) -> List<PieceId> {
+  var ids = List<PieceId>()
+  for row in @rows.all_by(it => it.checks).under(name).through((name, hour)) {
+    if not skipped.has(row.key()) { ids.push(row.key()) }
+    if ids.size == page_size { break }
+  }
+
+  ids
+}
+
+pub fn Pieces.not_lost_at(self, name: Name) -> List<PieceId> {
+  var ids = List<PieceId>()
+  for row in @rows.all_with_key(it => it.usage, name) {
+    if row.value().copies.get(name)?.verdict != :failed(:lost) { ids.push(row.key()) }
+  }
+
+  ids
+}
+
 // The pieces whose latest check with this partner had passed by that date, oldest first.
 pub fn Pieces.passed_by(self, name: Name, date: Moment, limit: Size) -> List<PieceId> {
   @rows.all_by(it => it.passes).under(name).through((name, date)).limit(limit).keys()
 }
 
-pub fn Pieces.releases_for(self, name: Name) -> List<PieceId> {
+pub fn Pieces.releases_for(self, name: Name, limit: Size = page_size) -> List<PieceId> {
   // **Rule 7.** A partner's copy may be the last, so it's never told to delete one that's wanted.
   claim every id in result {
     @releases.has((name, id)) and @rows.row(id)?.is_wanted != true
@@ -170,11 +197,17 @@ pub fn Pieces.releases_for(self, name: Name) -> List<PieceId> {
   var ids = List<PieceId>()
   for row in @releases.all().under(name) {
     id = row.key().1
-    if @rows.get(id)?.is_wanted != true { ids.push(id) }
-    if ids.size == page_size { break }
+    if @is_released(name, id) { ids.push(id) }
+    if ids.size == limit { break }
   }
 
   ids
+}
+
+pub fn Pieces.is_released(self, name: Name, id: PieceId) -> Bool {
+  claim result == (@releases.has((name, id)) and @rows.row(id)?.is_wanted != true)
+
+  @releases.has((name, id)) and @rows.get(id)?.is_wanted != true
 }
 
 pub fn Pieces.confirm_release(edit self, name: Name, id: PieceId) { @releases.remove((name, id)) }

@@ -55,6 +55,14 @@ fn parse_task(words: [Text]) -> Task {
   }
 }
 
+pub fn prove_spot(edit link: Link, id: PieceId, spot: Spot) -> Digest {
+  [word] =
+    link.ask("PROVE {id} {spot.nonce} {spot.offset} {spot.length}") else fail CallFailure.junk
+  parse_digest(word)
+}
+
+pub fn withdraw(edit link: Link, id: PieceId) { _ = link.ask("WITHDRAW {id}") }
+
 // Returns the ids on all the pages of a listing, in order.
 pub fn list_all(edit link: Link, command: Str) -> List<PieceId> {
   var ids = List<PieceId>()

@@ -1,62 +1,78 @@
 // The course of one call: a poll and then a round of work, until a round does nothing new.
 import ./duties { Duties }
+import ./errands
 import ./link { CallFailure, Link, Refused }
 import ./node { Node }
 import ./polls
 import ./refusal { Refusal }
-import ./requests { Poll }
+import ./requests { Poll, Task }
 import ./state { database }
+import ./units { Name, PieceId }
 
 // How often a partner has to poll.
 pub const poll_interval = 30m
 
 type Call {
-  node: Node,
   polled_at: MonotonicTime,
-  setbacks: Set<Text> = Set(),  // those that have been logged
-  has_advanced: Bool = false,   // This round has done something new.
+  setbacks: Set<Text> = Set(),      // those that have been logged
+  unsettled: Set<PieceId> = Set(),  // the copies that didn't pass, and wait for the next call
+  has_advanced: Bool = false,       // This round has done something new.
 }
 
 pub fn run(node: Node, edit link: Link) {
-  var call = Call { node, polled_at: Clock.monotonic() }, done = Duties(), has_returned = false
+  var call = Call { polled_at: Clock.monotonic() }, done = Duties()
+  var has_returned = false, is_first_round = true
   loop {
     call.has_advanced = false
-    poll = call.poll(edit link)
+    poll = call.poll(node, edit link)
 
     // A node that has lost its disk knows no swap, and can't tell which of its pieces it needs.
-    if poll.standing is not :no_swap {
-      for task in poll.tasks {
-        is_new = call.attempt(edit link, it => done.carry_out(node, edit it, task))
-        if is_new == true { call.has_advanced = true }
-      }
-    }
+    knows_swap = poll.standing is not :no_swap
+    if knows_swap { call.do_tasks(node, edit link, edit done, poll.tasks) }
 
     if poll.wants_pieces and not has_returned {
-      call.return_wanted(edit link)
+      call.return_wanted(node, edit link)
       has_returned = true
     }
 
+    if is_first_round {
+      call.withdraw_forgotten(node, edit link)  // Their room may have been given to other pieces.
+      call.fetch_wanted(node, edit link)
+      is_first_round = false
+    }
+
+    if knows_swap { call.check_copies(node, edit link) }
     if not call.has_advanced { return }
   }
 }
 
-fn Call.poll(edit self, edit link: Link) -> Poll {
-  if not database.state().swaps.is_offered(link.name) { fail Refusal.no_swap }
+fn Call.poll(edit self, node: Node, edit link: Link) -> Poll {
+  name = copy link.name
+  if not database.state().swaps.is_offered(name) { fail Refusal.no_swap }
 
   @polled_at = Clock.monotonic()
   poll = requests.poll(edit link)
-  polls.record(link.name, _ => {})
+  polls.record(name, state => {
+    if poll.standing is :active { state.place_pieces(name, node.home) }
+  })
+
+  if poll.standing is :no_swap {
+    errands.lose_all_copies(name)
+    @report(name, "it knows no swap, so send OFFER again")
+  }
+
   poll
 }
 
 // Does one job. Returns none if either side refused, which settles nothing and lets the call go on.
 fn Call.attempt<T: Owned>(
   edit self,
+  node: Node,
   edit link: Link,
   job: fn(edit Link) -> T fails Refusal | Refused | CallFailure,
 ) -> T? {
   // A round of large pieces can take hours, in which neither side should look absent.
-  if Clock.monotonic() - @polled_at >= poll_interval { _ = @poll(edit link) }
+  if Clock.monotonic() - @polled_at >= poll_interval { _ = @poll(node, edit link) }
 
   job(edit link) catch failure {
     setback: LogLine = match failure {
@@ -65,19 +81,53 @@ fn Call.attempt<T: Owned>(
       else => fail failure
     }
 
-    if @setbacks.add(setback) {
-      Log.line("a call to {link.name} left work undone: {setback}")
-    }
-
+    @report(link.name, setback)
     return none
   }
 }
 
-fn Call.return_wanted(edit self, edit link: Link) {
-  node = copy @node
-  for id in @attempt(edit link, it => duties.list_returns(edit it)) else [] {
-    if @attempt(edit link, it => duties.give_back(node, edit it, id)) is not none {
+fn Call.report(edit self, name: Name, setback: LogLine) {
+  if @setbacks.add(setback) { Log.line("a call to {name} left work undone: {setback}") }
+}
+
+fn Call.do_tasks(edit self, node: Node, edit link: Link, edit done: Duties, tasks: [Task]) {
+  for task in tasks {
+    is_new = @attempt(node, edit link, it => done.carry_out(node, edit it, task))
+    if is_new == true { @has_advanced = true }
+  }
+}
+
+fn Call.return_wanted(edit self, node: Node, edit link: Link) {
+  for id in @attempt(node, edit link, it => duties.list_returns(edit it)) else [] {
+    if @attempt(node, edit link, it => duties.give_back(node, edit it, id)) is not none {
       @has_advanced = true  // The piece's checks start again.
     }
   }
+}
+
+fn Call.withdraw_forgotten(edit self, node: Node, edit link: Link) {
+  for id in database.state().pieces.releases_for(link.name, limit: Size.largest()) {
+    _ = @attempt(node, edit link, it => errands.withdraw(edit it, id))
+  }
+}
+
+fn Call.fetch_wanted(edit self, node: Node, edit link: Link) {
+  for id in database.state().pieces.all_wanted() {
+    if @attempt(node, edit link, it => errands.fetch_wanted(node, edit it, id)) is not none {
+      @has_advanced = true  // The piece can be placed again.
+    }
+  }
+}
+
+fn Call.check_copies(edit self, node: Node, edit link: Link) {
+  for id in next_checks(link.name, @unsettled) {
+    has_passed = @attempt(node, edit link, it => errands.check(node, edit it, id))
+    if has_passed != true { @unsettled.add(id) }
+    @has_advanced = true
+  }
+}
+
+fn next_checks(name: Name, skipped: Set<PieceId>) -> List<PieceId> {
+  saved = database.state()
+  saved.pieces.other_open_checks(name, saved.hour, skipped)
 }

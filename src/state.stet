@@ -19,7 +19,7 @@ import ./units {
 }
 
 // The most rows that background work edits in one change, since other changes wait for it.
-const batch_size = 1000
+pub const batch_size = 1000
 
 // After this many hours in a row with no poll, it may be the node that can't be reached.
 const max_silent_hours = 24
@@ -347,10 +347,12 @@ pub fn State.forget_piece(edit self, id: PieceId) {
   if @pieces.forget(id) is some(file) { @release_file(file) }
 }
 
-// A partner is given more pieces once it has dealt with those that it has.
+// A partner is given more pieces once it has dealt with those that it has. A node that's called may
+// refuse some, which holds up no others until there's a page of them.
 pub fn State.place_pieces(edit self, name: Name, home: Location) {
   if not @swaps.by_partner.has(name) { return }
-  if not @pieces.checks_open_by(name, @hour, 1).is_empty() { return }
+  backlog = if @swaps.is_offered(name) { page_size } else { 1 }
+  if @pieces.checks_open_by(name, @hour, backlog).size == backlog { return }
 
   for id in placement.choose(@pieces, @swaps, name, home) {
     invariant @pieces.adds_no_pass(old @pieces)
@@ -379,6 +381,19 @@ pub fn State.hand_out(edit self, name: Name, id: PieceId) {
   now = @hour
   was_lost = @pieces.update_copy(id, name, remote => remote.hand_out(now))
   if was_lost { @swaps.add_strike(name, now) }
+}
+
+// The partner's node has said that it doesn't have these. It's blamed only for one that it was
+// sent.
+pub fn State.lose_copies(edit self, name: Name, ids: [PieceId]) {
+  now = @hour
+  for id in ids {
+    invariant @pieces.adds_no_pass(old @pieces)
+
+    stage = @pieces.rows.get(id)?.copies.get(name)?.stage else continue  // It was just forgotten.
+    @pieces.update_copy(id, name, remote => remote.lose(now))
+    if stage is not :assigned { @swaps.add_strike(name, now) }
+  }
 }
 
 // Stops a copy from counting until this answer has been judged.

@@ -1,0 +1,58 @@
+// What this node does in a call with the owner's pieces.
+import ./copies { Answer }
+import ./link { Link, Refused }
+import ./node { Node }
+import ./originals
+import ./refusal { Refusal }
+import ./requests
+import ./state { batch_size, change, database }
+import ./units { Name, PieceId }
+
+pub fn withdraw(edit link: Link, id: PieceId) {
+  // The owner may have asked for the piece back since the call began.
+  name = copy link.name
+  if not database.state().pieces.is_released(name, id) { return }
+
+  requests.withdraw(edit link, id) catch Refused { reason: :missing } {}
+  change(state => state.pieces.confirm_release(name, id))
+}
+
+pub fn fetch_wanted(node: Node, edit link: Link, id: PieceId) {
+  originals.take_back(node, id, link.download("FETCH {id}", id))
+}
+
+// Makes a copy's open check, and first sends the piece if that's needed. Returns true if it passed.
+pub fn check(node: Node, edit link: Link, id: PieceId) -> Bool {
+  name = copy link.name
+  if database.state().pieces.copy_at(id, name).stage is :assigned { deposit(node, edit link, id) }
+
+  piece = database.state().pieces.get(id)
+  asked = piece.copies.get(name)?.next_check else fail Refusal.missing
+
+  // An answer that was left in doubt can't be changed, so it's judged without asking again.
+  digest = asked.doubted else {
+    requests.prove_spot(edit link, id, asked.spot(piece.size)) catch Refused(refused) {
+      if refused.reason is not some(:missing | :damaged) { fail refused }
+      change(state => state.lose_copies(name, [id]))
+      return false
+    }
+  }
+
+  originals.judge(node, name, id, Answer { nonce: asked.nonce, digest })
+}
+
+// It's recorded only once it's confirmed, so a deposit that's cut off is made again.
+fn deposit(node: Node, edit link: Link, id: PieceId) {
+  name = copy link.name
+  if database.state().swaps.get(name).notice is not none { fail Refusal.ending }
+
+  bytes = originals.load(node, id)
+  _ = link.ask("DEPOSIT {id} {bytes.size}", bytes)
+  change(state => state.hand_out(name, id))
+}
+
+pub fn lose_all_copies(name: Name) {
+  for ids in database.state().pieces.not_lost_at(name).chunks(batch_size) {
+    change(state => state.lose_copies(name, ids))
+  }
+}
