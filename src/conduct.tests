@@ -1,4 +1,4 @@
-import ./swaps { Swaps, Terms }
+import ./swaps { Notice, Swaps, Terms }
 
 // Whether a check that opened in hour 100 was ignored by a partner who polled only in this hour.
 fn is_ignored(follows_a_miss: Bool, polled: Hour) -> Bool {
@@ -30,4 +30,21 @@ test "notice takes three strikes that are five days apart, within thirty days" {
   expect step_after([0, 120, 239], 240) == :carry_on
   expect step_after([0, 120, 719], 719) == :give_notice(:failed_checks)
   expect step_after([0, 120, 719], 720) == :carry_on
+}
+
+// The step for a partner who is always there, with this notice on a swap that the owner offered.
+fn step_under(notice: Notice, strikes: List<Hour>) -> Step {
+  terms = Terms { gives: 0, takes: 0 }
+  review(Swap { location: "salta", terms, began: 0, notice, strikes, is_offered: true }, 100, 240)
+}
+
+test "a notice for absence stays once it has been sent" {
+  expect step_under(Notice { reason: :unavailable }, []) == :take_notice_back
+  expect step_under(Notice { reason: :unavailable, is_sent: true }, []) == :carry_on
+}
+
+test "a node can't wait its strikes out under a notice of its own" {
+  theirs = Notice { reason: :partner_asked, received: 130 }
+  expect step_under(theirs, [0, 120]) == :carry_on
+  expect step_under(theirs, [0, 120, 240]) == :give_notice(:failed_checks)
 }

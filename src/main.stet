@@ -17,6 +17,7 @@ import ./deposits { Deposits }
 import ./duties
 import ./hourly
 import ./node { Node }
+import ./notices
 import ./originals
 import ./owner
 import ./partner
@@ -44,7 +45,13 @@ claim never uses Swaps.agree except [State.propose, State.record_offer]
 
 // **Rule 2.** It takes a request to start a grace period or to withdraw a piece, and these
 // functions' claims say which.
-claim never uses Swaps.receive_notice except [owner.serve, partner.serve]
+claim never uses Swaps.receive_notice except [
+  owner.serve,
+  partner.serve,
+  notices.follow,
+  notices.send_own,
+]
+
 claim never uses Deposits.withdraw except [partner.serve, duties.release]
 
 // Only the owner forgives a partner's strikes.

@@ -4,7 +4,7 @@ import net
 import system { FakeDisk }
 import server/scenarios { host }
 import ./main
-import ./scene { tokens }
+import ./scene { pass_silent_hours, tokens }
 import ./units { id_of }
 
 const all_tokens = "{tokens}rosa 0 secret-token-of-rosa\n"
@@ -103,4 +103,15 @@ pub fn lose_disk(member: Str) {
   host(member).write_file("tokens", all_tokens)
   host(member).start()
   expect tell(member, "SPACE 1000") == "OK set_aside=1000 promised=0"
+}
+
+// Lets my node count this many hours. A member with no swap polls it, so that the count goes on.
+pub fn count_hours(count: Int) {
+  for hour in 0..count {
+    if hour % 24 == 0 {
+      expect ask_at("rosa", "bystander", "POLL\n").starts_with("OK")
+    }
+
+    pass_silent_hours(1)
+  }
 }

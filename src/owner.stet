@@ -15,8 +15,11 @@ pub fn serve(edit connection: Connection, node: Node, request: OwnerRequest) {
   // **Rule 1.** The space set aside is what the owner said.
   claim before Swaps.set_space(_, space) { request == :space(space) }
 
-  // **Rule 2.** The owner starts a grace period only by saying that this partner was told.
-  claim before Swaps.receive_notice(_, noticed, _) { request is :told(named) and noticed == named }
+  // **Rule 2.** The owner starts a grace period only by saying that this partner was told, or by a
+  // call that passes the notice on.
+  claim before Swaps.receive_notice(_, noticed, _) {
+    request is :told(named) | :call(named) and noticed == named
+  }
 
   // Only the partner who was named is pardoned.
   claim before Swaps.pardon(_, pardoned, _) { request is :pardon(named) and pardoned == named }

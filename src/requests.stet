@@ -63,6 +63,10 @@ pub fn prove_spot(edit link: Link, id: PieceId, spot: Spot) -> Digest {
 
 pub fn withdraw(edit link: Link, id: PieceId) { _ = link.ask("WITHDRAW {id}") }
 
+pub fn acknowledge(edit link: Link) { _ = link.ask("ACK") }
+
+pub fn leave(edit link: Link) { _ = link.ask("LEAVE") }
+
 // Returns the ids on all the pages of a listing, in order.
 pub fn list_all(edit link: Link, command: Str) -> List<PieceId> {
   var ids = List<PieceId>()

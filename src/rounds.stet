@@ -3,6 +3,7 @@ import ./duties { Duties }
 import ./errands
 import ./link { CallFailure, Link, Refused }
 import ./node { Node }
+import ./notices
 import ./polls
 import ./refusal { Refusal }
 import ./requests { Poll, Task }
@@ -53,6 +54,7 @@ fn Call.poll(edit self, node: Node, edit link: Link) -> Poll {
   @polled_at = Clock.monotonic()
   poll = requests.poll(edit link)
   polls.record(name, state => {
+    notices.follow(edit state.swaps, name, poll.standing, state.hour)
     if poll.standing is :active { state.place_pieces(name, node.home) }
   })
 
@@ -61,19 +63,31 @@ fn Call.poll(edit self, node: Node, edit link: Link) -> Poll {
     @report(name, "it knows no swap, so send OFFER again")
   }
 
+  if poll.standing is :notice {
+    _ = @unless_refused(edit link, it => requests.acknowledge(edit it))
+  }
+
+  _ = @unless_refused(edit link, it => notices.send_own(edit it, poll.standing))
   poll
 }
 
-// Does one job. Returns none if either side refused, which settles nothing and lets the call go on.
+// Does one job of a round. That can take hours in all, in which neither side should look absent.
 fn Call.attempt<T: Owned>(
   edit self,
   node: Node,
   edit link: Link,
   job: fn(edit Link) -> T fails Refusal | Refused | CallFailure,
 ) -> T? {
-  // A round of large pieces can take hours, in which neither side should look absent.
   if Clock.monotonic() - @polled_at >= poll_interval { _ = @poll(node, edit link) }
+  @unless_refused(edit link, job)
+}
 
+// Returns none if either side refused, which settles nothing and lets the call go on.
+fn Call.unless_refused<T: Owned>(
+  edit self,
+  edit link: Link,
+  job: fn(edit Link) -> T fails Refusal | Refused | CallFailure,
+) -> T? {
   job(edit link) catch failure {
     setback: LogLine = match failure {
       Refused(refused) => "it answered {refused}"

@@ -443,9 +443,17 @@ pub fn State.expire_checks(edit self, name: Name) -> Bool {
   opened = Hour.of(now - hours_to_answer) else return true
   overdue = @pieces.checks_open_by(name, opened, batch_size)
   attendance = @attendance_of(name)
-  if overdue.any(id => conduct.was_ignored(@pieces.copy_at(id, name), attendance)) {
-    @swaps.add_strike(name, now)
-  }
+
+  // **Rule 6.** Under notice a call deposits nothing, so the partner had no way to get those
+  // pieces.
+  has_stopped_sending = @swaps.is_offered(name) and @swaps.get(name).notice is not none
+  is_to_blame = overdue.any(id => {
+    remote = @pieces.copy_at(id, name)
+    conduct.was_ignored(remote, attendance)
+      and not (has_stopped_sending and remote.stage is :assigned)
+  })
+
+  if is_to_blame { @swaps.add_strike(name, now) }
 
   for id in overdue {
     invariant @pieces.adds_no_pass(old @pieces)

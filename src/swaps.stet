@@ -17,7 +17,11 @@ pub data Terms {
 pub type Reason = unavailable | failed_checks | owner_asked | partner_asked
 
 // The grace period starts only once the partner has received the notice.
-pub data Notice { reason: Reason, received: Hour? = none }
+pub data Notice {
+  reason: Reason,
+  received: Hour? = none,
+  is_sent: Bool = false,  // A call has sent LEAVE, or was about to.
+}
 
 pub data Swap {
   location: Location,
@@ -32,6 +36,9 @@ pub data Swap {
 pub fn Swap.last_hour(self) -> Int? { (try @notice?.received) + grace_hours }
 
 pub fn Swap.has_ended(self, now: Hour) -> Bool { @last_hour() is some(last) and now > last }
+
+// Whether its notice came from the node that's called, which can take it back.
+pub fn Swap.has_their_notice(self) -> Bool { @is_offered and @notice?.reason == :partner_asked }
 
 pub fn Swap.recent_strikes(self, now: Hour) -> Size {
   @strikes.count(hour => now - hour < strike_lifetime_hours)
@@ -137,7 +144,14 @@ pub fn Swaps.add_strike(edit self, name: Name, now: Hour) {
 // If there's a notice already, only its reason changes.
 pub fn Swaps.give_notice(edit self, name: Name, reason: Reason) {
   swap = @get(name)
-  @by_partner[name] = Swap { ..swap, notice: Notice { reason, received: swap.notice?.received } }
+  earlier = swap.notice else Notice { reason }
+  @by_partner[name] = Swap { ..swap, notice: Notice { ..earlier, reason } }
+}
+
+pub fn Swaps.mark_notice_sent(edit self, name: Name) {
+  swap = @get(name)
+  notice = swap.notice else fail Refusal.no_notice
+  @by_partner[name] = Swap { ..swap, notice: Notice { ..notice, is_sent: true } }
 }
 
 // Starts the grace period, unless it has started already.

@@ -1,0 +1,36 @@
+// Passes notice between this node and one that it calls.
+import ./link { Link }
+import ./requests { Standing }
+import ./state { change, database }
+import ./swaps { Swaps }
+import ./units { Hour, Name }
+
+// Follows what a poll said of the swap. A notice of this node's own is left as it is.
+pub fn follow(edit swaps: Swaps, name: Name, standing: Standing, now: Hour) {
+  swap = swaps.get(name)
+  if standing is :notice | :grace and swap.notice is none {
+    swaps.give_notice(name, :partner_asked)
+    swaps.receive_notice(name, now)
+  } else if standing is :active and swap.has_their_notice() and not swap.has_ended(now) {
+    swaps.take_notice_back(name, now)
+  }
+}
+
+// Sends this node's notice, unless the other node is known to have it.
+pub fn send_own(edit link: Link, standing: Standing) {
+  name = copy link.name
+  swap = database.state().swaps.get(name)
+  notice = swap.notice else return
+  has_arrived = notice.is_sent and notice.received is not none and standing is not :active
+  if swap.has_their_notice() or has_arrived { return }
+
+  // This comes first, since a LEAVE whose reply is lost may still have taken effect.
+  change(state => state.swaps.mark_notice_sent(name))
+  requests.leave(edit link)
+  change(state => {
+    // The owner may have pardoned the member meanwhile, and even given a new notice.
+    if state.swaps.get(name).notice?.is_sent == true {
+      state.swaps.receive_notice(name, state.hour)
+    }
+  })
+}
