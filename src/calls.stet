@@ -1,11 +1,13 @@
 // The calls that this node makes to other members' nodes.
+import queue
+import tasks
 import server/slots
 import ./link { CallFailure, Link, Refused }
 import ./node { Node }
 import ./offers { Decision }
 import ./refusal { Refusal }
 import ./requests
-import ./rounds
+import ./rounds { poll_interval }
 import ./state { change, database }
 import ./swaps { Terms }
 import ./units { Location, Name }
@@ -14,9 +16,10 @@ import ./units { Location, Name }
 fn in_turn<T: Owned>(
   node: Node,
   name: Name,
+  max_wait: Duration = forever,
   work: fn(edit Link) -> T fails Refusal | Refused | CallFailure,
 ) -> T {
-  slots.run_when_free("calls to {name}", () => 1, forever, () => {
+  slots.run_when_free("calls to {name}", () => 1, max_wait, () => {
     var link = Link(node, name)
     work(edit link) catch failure {
       match failure {
@@ -31,6 +34,23 @@ fn in_turn<T: Owned>(
 }
 
 pub fn call(node: Node, name: Name) { in_turn(node, name, link => rounds.run(node, edit link)) }
+
+// Calls each member whose swap the owner offered, now and then twice an hour, until the node stops.
+// No call waits for another member's, and one that gets no turn gives way to the next.
+pub fn keep_calling(node: Node) {
+  queue.Queue<Name>.new(64).feed_workers(
+    max_tasks: tasks.unlimited,
+    start => loop {
+      swaps = copy database.state().swaps
+      for name, swap in swaps.by_partner {
+        if swap.is_offered and not start(name) { return }
+      }
+
+      if tasks.sleep(poll_interval) is not :woke { return }
+    },
+    name => in_turn(node, name, poll_interval, link => rounds.run(node, edit link)) catch _ {},
+  ) catch _ {}  // Each failure has been logged.
+}
 
 pub fn offer(node: Node, name: Name, location: Location, terms: Terms) -> Decision {
   in_turn(node, name, link => {

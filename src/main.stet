@@ -12,6 +12,7 @@ import server/listener
 import server/saved_state
 import server/slots
 import ./attendance { Attendance }
+import ./calls
 import ./copies { RemoteCopy }
 import ./deposits { Deposits }
 import ./duties
@@ -134,6 +135,7 @@ fn run_listener(node: Node, address: net.Address, tokens_file: Path) {
     background: () => {
       _ = tasks.all(
         hourly.run,
+        () => calls.keep_calling(node),
         () => vault.sweep(node),
         () => config.reload_tokens(tokens_file, forever),
       )
