@@ -7,6 +7,7 @@ import ./node { Node }
 import ./offers { Decision }
 import ./refusal { Refusal }
 import ./requests
+import ./restore { Tally }
 import ./rounds { poll_interval }
 import ./state { change, database }
 import ./swaps { Terms }
@@ -50,6 +51,10 @@ pub fn keep_calling(node: Node) {
     },
     name => in_turn(node, name, poll_interval, link => rounds.run(node, edit link)) catch _ {},
   ) catch _ {}  // Each failure has been logged.
+}
+
+pub fn restore_from(node: Node, name: Name) -> Tally {
+  in_turn(node, name, link => restore.run(node, edit link))
 }
 
 pub fn offer(node: Node, name: Name, location: Location, terms: Terms) -> Decision {

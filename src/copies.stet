@@ -57,10 +57,11 @@ pub type RemoteCopy {
 
 pub RemoteCopy is store.Row
 
-pub fn RemoteCopy.new(now: Hour) -> RemoteCopy {
+pub fn RemoteCopy.new(now: Hour, is_there: Bool = false) -> RemoteCopy {
   claim result.verdict is :unchecked
 
-  RemoteCopy { stage: :assigned, verdict: :unchecked, next_check: new_check(now) }
+  stage: Stage = if is_there { :sent } else { :assigned }
+  RemoteCopy { stage, verdict: :unchecked, next_check: new_check(now) }
 }
 
 pub fn RemoteCopy.is_check_open(self, now: Hour) -> Bool { @next_check.opens <= now }

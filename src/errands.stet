@@ -19,6 +19,7 @@ pub fn withdraw(edit link: Link, id: PieceId) {
 
 pub fn fetch_wanted(node: Node, edit link: Link, id: PieceId) {
   originals.take_back(node, id, link.download("FETCH {id}", id))
+  change(state => state.pieces.note_kept(id, link.name))
 }
 
 // Makes a copy's open check, and first sends the piece if that's needed. Returns true if it passed.

@@ -54,11 +54,37 @@ pub CallFailure is Shown {
 type Session { socket: net.Conn, connection: Connection }
 
 // It dials when there's a request to send.
-pub type Link { pub readonly name: Name, peer: Peer, is_allowed: Bool, session: Session? = none }
+pub type Link {
+  pub readonly name: Name,
+  peer: Peer,
+  is_allowed: Bool,
+  session: Session? = none,
+  setbacks: Set<Text> = Set(),  // those that have been logged
+}
 
 pub fn Link.new(node: Node, name: Name) -> Link {
   peer = database.state().peers.get(name) else fail Refusal.no_peer
   Link { name, is_allowed: node.allows(peer.security), peer }
+}
+
+// Does one job. Returns none if either side refused, which settles nothing and lets the call go on.
+pub fn Link.unless_refused<T: Owned>(
+  edit self,
+  job: fn(edit Link) -> T fails Refusal | Refused | CallFailure,
+) -> T? {
+  job(edit self) catch failure {
+    @report(match failure {
+      Refused(refused) => "it answered {refused}"
+      Refusal(own) if own is not :down => "this node found {own.name}"
+      else => fail failure
+    })
+
+    return none
+  }
+}
+
+pub fn Link.report(edit self, setback: LogLine) {
+  if @setbacks.add(setback) { Log.line("a call to {@name} left work undone: {setback}") }
 }
 
 // Sends a request and any bytes that go with it, and returns the words that follow OK.

@@ -81,6 +81,7 @@ test "every one of the owner's commands is closed to a partner" {
       "PEER beto beto:8090 plain secret",
       "OFFER beto salta 1 1",
       "CALL beto",
+      "RESTORE beto",
     ]
 
     for request in requests { expect ask("ana", request) == "ERR forbidden" }

@@ -36,6 +36,10 @@ pub fn start_node(member: Str) {
 // Starts a member's node, and tells mine how to reach it.
 pub fn start_peer(member: Str) {
   start_node(member)
+  save_peer(member)
+}
+
+pub fn save_peer(member: Str) {
   expect mine("PEER {member} {member}:8090 plain secret-token-of-rosa") == "OK"
 }
 

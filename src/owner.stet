@@ -58,5 +58,9 @@ pub fn serve(edit connection: Connection, node: Node, request: OwnerRequest) {
       calls.call(node, name)
       connection.send("OK\n")
     }
+    :restore(name) => {
+      tally = calls.restore_from(node, name)
+      connection.send("OK restored={tally.restored} failed={tally.failed}\n")
+    }
   }
 }

@@ -8,7 +8,8 @@ pub data Piece {
   size: PieceSize,
   file: FileId?,
   copies: Map<Name, RemoteCopy> = Map(),
-  is_wanted: Bool = false,  // The file is damaged or absent, so checks wait until it's returned.
+  is_wanted: Bool = false,   // The file is damaged or absent, so checks wait until it's returned.
+  kept_by: List<Name> = [],  // Their nodes turned out to have it, and it isn't yet a copy there.
 }
 
 pub data PieceIndexes {
@@ -17,12 +18,14 @@ pub data PieceIndexes {
   usage: store.Index<Name>,
   checks: store.Index<(Name, Hour)>,    // by partner, and by when the next check opens
   passes: store.Index<(Name, Moment)>,  // by partner, and by the date of the pass
+  kept: store.Index<Name>,
 }
 
 pub PieceIndexes is store.Indexes<PieceId, Piece> {
   fn add_keys(edit self, id: PieceId, piece: Piece) {
     if piece.file is some(file) { @file.add_unique(file) }
     if piece.is_wanted { @wanted.add(id) }
+    for name in piece.kept_by { @kept.add(name) }
     for name, remote in piece.copies {
       @usage.add_amount(name, footprint(piece.size))
       if piece.is_wanted { continue }
@@ -61,7 +64,7 @@ pub fn Pieces.put(edit self, id: PieceId, size: PieceSize, file: FileId, now: Ho
     for _, edit remote in copies { remote.restart_check(now) }
   }
 
-  @rows.put(id, Piece { size, file, copies })
+  @rows.put(id, Piece { size, file, copies, kept_by: earlier.kept_by })
   earlier.file
 }
 
@@ -73,7 +76,7 @@ fn Pieces.check_room(self, id: PieceId) {
 pub fn Pieces.forget(edit self, id: PieceId) -> FileId? {
   piece = @get(id)
   @rows.remove(id)
-  for name, _ in piece.copies { @releases.put((name, id), Release {}) }
+  for name in piece.copies.keys() + piece.kept_by { @releases.put((name, id), Release {}) }
   piece.file
 }
 
@@ -103,6 +106,23 @@ pub fn Pieces.wanted_count(self) -> Size { @rows.all_by(it => it.wanted).count()
 pub fn Pieces.wanted_page(self, after: PieceId?) -> List<PieceId> {
   rows = @rows.all_by(it => it.wanted).limit(page_size)
   if after is some(id) { rows.after(id).keys() } else { rows.keys() }
+}
+
+// Whether the node has a copy of its own, as far as it knows.
+pub fn Pieces.is_here(self, id: PieceId) -> Bool { @rows.get(id)?.is_wanted == false }
+
+// Whether the owner forgot it, and one of these members has yet to delete it.
+pub fn Pieces.is_forgotten(self, id: PieceId, members: [Name]) -> Bool {
+  not @rows.has(id) and members.any(name => @releases.has((name, id)))
+}
+
+// Records that a member's node has this piece, so that it needn't be sent there.
+pub fn Pieces.note_kept(edit self, id: PieceId, name: Name) {
+  var piece = @rows.get(id) else return
+  if piece.is_wanted or piece.copies.has(name) or piece.kept_by.has(name) { return }
+  piece.kept_by.push(name)
+  @rows.put(id, piece)
+  @releases.remove((name, id))
 }
 
 pub fn Pieces.all_wanted(self) -> List<PieceId> { @rows.all_by(it => it.wanted).keys() }
@@ -135,7 +155,8 @@ pub spec fn Pieces.adds_no_pass(self, before: Pieces) -> Bool {
 
 pub fn Pieces.entrust(edit self, id: PieceId, name: Name, now: Hour) {
   var piece = @get(id)
-  piece.copies[name] = RemoteCopy(now)
+  piece.copies[name] = RemoteCopy(now, is_there: piece.kept_by.has(name))
+  piece.kept_by.retain(keeper => keeper != name)
   @rows.put(id, piece)
   @releases.remove((name, id))
 }
@@ -220,6 +241,14 @@ pub fn Pieces.forget_partner(edit self, name: Name, limit: Size) -> Bool {
     _ = @rows.update(id, piece => piece.copies.retain((holder, _) => holder != name))
   }
 
+  for id in @rows.all_with_key(it => it.kept, name).limit(limit).keys() {
+    invariant @adds_no_pass(old self)
+
+    _ = @rows.update(id, piece => piece.kept_by.retain(keeper => keeper != name))
+  }
+
   _ = @releases.remove_range(:under(name), limit)
-  @bytes_entrusted_to(name) == 0 and @releases.count_under(name) == 0
+  @bytes_entrusted_to(name) == 0
+    and @rows.count_by(it => it.kept, name) == 0
+    and @releases.count_under(name) == 0
 }

@@ -10,6 +10,9 @@ pub fn choose(pieces: Pieces, swaps: Swaps, name: Name, home: Location) -> List<
   var room = bytes_in(swap.terms.gives) - pieces.bytes_entrusted_to(name)
   if swap.notice is not none or room <= 0 { return [] }
 
+  kept = choose_kept(pieces, name, room)
+  if not kept.is_empty() { return kept }
+
   var by_copies = List.filled(wanted_copies + 1, List<(PieceId, Size)>())
   for row in pieces.rows.all() {
     piece = row.value()
@@ -31,6 +34,20 @@ pub fn choose(pieces: Pieces, swaps: Swaps, name: Name, home: Location) -> List<
       chosen.push(id)
       room -= size
     }
+  }
+
+  chosen
+}
+
+// The pieces that the partner's node has already take up its room, so they come before any other.
+fn choose_kept(pieces: Pieces, name: Name, room: Int) -> List<PieceId> {
+  var chosen = List<PieceId>(), left = room
+  for row in pieces.rows.all_with_key(it => it.kept, name) {
+    size = footprint(row.value().size)
+    if size > left { continue }
+    chosen.push(row.key())
+    left -= size
+    if chosen.size == page_size { break }
   }
 
   chosen

@@ -25,6 +25,7 @@ pub type OwnerRequest =
   | peer(Name, Peer)
   | offer(Name, Location, Terms)
   | call(Name)
+  | restore(Name)
 
 pub type PartnerRequest =
   | poll
@@ -69,6 +70,7 @@ pub fn parse(line: [u8]) -> Request {
     ["OFFER", name, location, gives, takes] =>
       :of_owner(:offer(parse_name(name), parse_location(location), parse_terms(gives, takes)))
     ["CALL", name] => :of_owner(:call(parse_name(name)))
+    ["RESTORE", name] => :of_owner(:restore(parse_name(name)))
     ["POLL"] => :of_partner(:poll)
     ["PROPOSE", location, gives, takes] =>
       :of_partner(:propose(parse_location(location), parse_terms(gives, takes)))

@@ -15,7 +15,6 @@ pub const poll_interval = 30m
 
 type Call {
   polled_at: MonotonicTime,
-  setbacks: Set<Text> = Set(),      // those that have been logged
   unsettled: Set<PieceId> = Set(),  // the copies that didn't pass, and wait for the next call
   has_advanced: Bool = false,       // This round has done something new.
 }
@@ -60,14 +59,12 @@ fn Call.poll(edit self, node: Node, edit link: Link) -> Poll {
 
   if poll.standing is :no_swap {
     errands.lose_all_copies(name)
-    @report(name, "it knows no swap, so send OFFER again")
+    link.report("it knows no swap, so send OFFER again")
   }
 
-  if poll.standing is :notice {
-    _ = @unless_refused(edit link, it => requests.acknowledge(edit it))
-  }
+  if poll.standing is :notice { _ = link.unless_refused(it => requests.acknowledge(edit it)) }
 
-  _ = @unless_refused(edit link, it => notices.send_own(edit it, poll.standing))
+  _ = link.unless_refused(it => notices.send_own(edit it, poll.standing))
   poll
 }
 
@@ -79,29 +76,7 @@ fn Call.attempt<T: Owned>(
   job: fn(edit Link) -> T fails Refusal | Refused | CallFailure,
 ) -> T? {
   if Clock.monotonic() - @polled_at >= poll_interval { _ = @poll(node, edit link) }
-  @unless_refused(edit link, job)
-}
-
-// Returns none if either side refused, which settles nothing and lets the call go on.
-fn Call.unless_refused<T: Owned>(
-  edit self,
-  edit link: Link,
-  job: fn(edit Link) -> T fails Refusal | Refused | CallFailure,
-) -> T? {
-  job(edit link) catch failure {
-    setback: LogLine = match failure {
-      Refused(refused) => "it answered {refused}"
-      Refusal(own) if own is not :down => "this node found {own.name}"
-      else => fail failure
-    }
-
-    @report(link.name, setback)
-    return none
-  }
-}
-
-fn Call.report(edit self, name: Name, setback: LogLine) {
-  if @setbacks.add(setback) { Log.line("a call to {name} left work undone: {setback}") }
+  link.unless_refused(job)
 }
 
 fn Call.do_tasks(edit self, node: Node, edit link: Link, edit done: Duties, tasks: [Task]) {

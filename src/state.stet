@@ -347,6 +347,10 @@ pub fn State.forget_piece(edit self, id: PieceId) {
   if @pieces.forget(id) is some(file) { @release_file(file) }
 }
 
+pub fn State.is_forgotten(self, id: PieceId) -> Bool {
+  @pieces.is_forgotten(id, @swaps.by_partner.keys() + @peers.all().keys())
+}
+
 // A partner is given more pieces once it has dealt with those that it has. A node that's called may
 // refuse some, which holds up no others until there's a page of them.
 pub fn State.place_pieces(edit self, name: Name, home: Location) {

@@ -1,0 +1,45 @@
+// Gets the owner's pieces back from a member's node, whose word it takes for which they are.
+import ./link { Link }
+import ./node { Node }
+import ./refusal { Refusal }
+import ./requests
+import ./state { batch_size, change, database }
+import ./units { PieceId }
+import ./vault
+
+pub data Tally { restored: Size = 0, failed: Size = 0 }
+
+pub fn run(node: Node, edit link: Link) -> Tally {
+  var tally = Tally {}
+  for ids in requests.list_all(edit link, "LIST").chunks(batch_size) {
+    for id in ids {
+      if not is_needed(id) { continue }
+      if link.unless_refused(it => fetch(node, edit it, id)) is none {
+        tally.failed += 1
+      } else {
+        tally.restored += 1
+      }
+    }
+
+    // It has also kept the pieces that were here already, as from another member's node.
+    change(state => {
+      for id in ids { state.pieces.note_kept(id, link.name) }
+    })
+  }
+
+  tally
+}
+
+fn is_needed(id: PieceId) -> Bool {
+  saved = database.state()
+  not saved.pieces.is_here(id) and not saved.is_forgotten(id)
+}
+
+fn fetch(node: Node, edit link: Link, id: PieceId) {
+  bytes = link.download("FETCH {id}", id)
+  vault.store(node, bytes, (state, file) => {
+    if state.is_forgotten(id) { fail Refusal.missing }  // It was forgotten while it was on its way.
+    state.add_piece(id, bytes.size, file)
+    state.pieces.note_kept(id, link.name)
+  })
+}

@@ -1,0 +1,130 @@
+// Getting my pieces back from another member's node.
+import server/scenarios { host }
+import ./nodes {
+  add, ask_at, call, lose_disk, mine, offer_to, overwrite, save_peer, start_peer, swap_with_ana,
+  tell, with_my_node,
+}
+import ./units { id_of }
+
+with scenarios
+
+const work = id_of("my work")
+
+// A piece that's deposited again is put in a new file.
+fn piece_files_of(member: Str) -> List<Text> {
+  host(member)
+    .edit_disk(disk => disk.files.keys().filter(path => path.contains("pieces/")).sorted())
+}
+
+fn lose_my_disk() {
+  lose_disk("rosa")
+  save_peer("ana")
+}
+
+test "after a restore and an offer, in either order, her copies count without being sent again" {
+  set_time_limit(120s)
+  with_my_node(() => {
+    swap_with_ana()
+    pieces = List.filled_by(250, i => "piece {i}")
+    for piece in pieces { add("rosa", piece) }
+    call("ana")
+    files = piece_files_of("ana")
+    lose_my_disk()
+    expect mine("RESTORE nadie") == "ERR no_peer"
+
+    offers_first = each(false, true)
+    if offers_first {
+      offer_to("ana")
+      call("ana")
+    }
+
+    expect mine("RESTORE ana") == "OK restored=251 failed=0"
+    for piece in pieces {
+      expect mine("GET {id_of(piece)}") == "OK {piece.size}\n{piece}"
+    }
+
+    expect mine("RESTORE ana") == "OK restored=0 failed=0"
+    expect mine("REPORT") == "OK protected=0 weak=0 unprotected=251 wanted=0"
+
+    if not offers_first { offer_to("ana") }
+    call("ana")
+    expect mine("REPORT") == "OK protected=0 weak=251 unprotected=0 wanted=0"
+    expect mine("PARTNERS").contains("strikes=0")
+    expect piece_files_of("ana") == files
+  })
+}
+
+test "a second member's copies count too, though nothing is fetched from it" {
+  with_my_node(() => {
+    swap_with_ana()
+    start_peer("beto")
+    offer_to("beto")
+    call("beto")
+    files = piece_files_of("beto")
+    lose_my_disk()
+    save_peer("beto")
+    expect mine("RESTORE ana") == "OK restored=1 failed=0"
+    expect mine("RESTORE beto") == "OK restored=0 failed=0"
+    offer_to("beto")
+    call("beto")
+    expect mine("PIECES").ends_with("weak copies=1 locations=1 beto:passed")
+    expect piece_files_of("beto") == files
+  })
+}
+
+test "a piece that can't be fetched is counted, and the rest are restored" {
+  with_my_node(() => {
+    swap_with_ana()
+    add("rosa", "more")
+    call("ana")
+    overwrite("ana", "my work", "no work")
+    lose_my_disk()
+    expect mine("RESTORE ana") == "OK restored=1 failed=1"
+    expect mine("GET {work}") == "ERR missing"
+    host("ana").kill()
+    expect mine("RESTORE ana") == "ERR call_failed"
+  })
+}
+
+test "a restore mends a piece that's wanted" {
+  with_my_node(() => {
+    swap_with_ana()
+    overwrite("rosa", "my work", "no work")
+    expect mine("GET {work}") == "ERR wanted"
+    expect mine("RESTORE ana") == "OK restored=1 failed=0"
+    expect mine("GET {work}") == "OK 7\nmy work"
+  })
+}
+
+test "a piece that I forgot stays forgotten, even if I had only just restored it" {
+  with_my_node(() => {
+    swap_with_ana()
+    if each(false, true) {
+      lose_my_disk()
+      expect mine("RESTORE ana") == "OK restored=1 failed=0"
+    }
+
+    expect mine("FORGET {work}") == "OK"
+    expect mine("RESTORE ana") == "OK restored=0 failed=0"
+    offer_to("ana")
+    call("ana")
+    expect ask_at("ana", "rosa", "LIST\n") == "OK lines=0"
+  })
+}
+
+test "she can restore from my node, and then my copy of hers only needs a check" {
+  with_my_node(() => {
+    swap_with_ana()
+    lose_disk("ana")
+    call("ana")
+    expect tell("ana", "PEER rosa rosa:8090 plain secret-token-of-ana") == "OK"
+    expect tell("ana", "RESTORE rosa") == "OK restored=1 failed=0"
+    expect tell("ana", "GET {id_of("her work")}") == "OK 8\nher work"
+
+    files = piece_files_of("rosa")
+    offer_to("ana")
+    call("ana")
+    expect tell("ana", "PIECES").ends_with("rosa:passed")
+    expect piece_files_of("rosa") == files
+  })
+}
