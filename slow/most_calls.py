@@ -1,0 +1,91 @@
+#!/usr/bin/env python3
+"""Has two built nodes swap the most pieces that they allow, and times each kind of call.
+
+Run it in an empty folder, with the program's path in PROGRAM. It takes about ten minutes.
+"""
+import hashlib
+import os
+import shutil
+import socket
+import subprocess
+import time
+from concurrent.futures import ThreadPoolExecutor
+
+MOST = int(os.environ.get("PIECES", 100_000))
+RUNNING = []
+
+
+class Node:
+    def __init__(self, name, home):
+        self.name = name
+        self.process = subprocess.Popen(
+            [os.environ["PROGRAM"], "--listen", "127.0.0.1:0", "--home", home,
+             "--tokens", "tokens", "--data", name],
+            env={**os.environ, "PLAINTEXT": "1"}, stdout=subprocess.PIPE)
+        RUNNING.append(self.process)
+        self.port = int(self.process.stdout.readline().rpartition(b":")[2])
+        self.ask("SPACE 1000")
+
+    def send(self, requests, status):
+        with socket.create_connection(("127.0.0.1", self.port), timeout=3600) as connection:
+            replies = connection.makefile()
+            connection.sendall(b"HELLO secret-token-of-owner\n")
+            replies.readline()
+            for request in requests:
+                connection.sendall(request)
+                reply = replies.readline()
+                assert reply.startswith(status), (request, reply)
+
+    def ask(self, request, status="OK"):
+        began = time.monotonic()
+        self.send([f"{request}\n".encode()], status)
+        print(f"{self.name}: {request}: {time.monotonic() - began:.3f} s", flush=True)
+
+    def fill(self):
+        pieces = [f"{self.name} {i}" for i in range(MOST)]
+        requests = [f"ADD {hashlib.sha256(piece.encode()).hexdigest()} {len(piece)}\n{piece}".encode()
+                    for piece in pieces]
+        with ThreadPoolExecutor(3) as pool:
+            list(pool.map(lambda i: self.send(requests[i::3], "OK"), range(3)))
+
+    def lose_disk(self):
+        self.process.kill()
+        self.process.wait()
+        shutil.rmtree(self.name)
+
+
+def introduce(mine, hers):
+    mine.ask(f"PEER ana 127.0.0.1:{hers.port} plain secret-token-of-rosa")
+
+
+with open("tokens", "w") as file:
+    file.write("owner 1 secret-token-of-owner\nrosa 0 secret-token-of-rosa\n")
+
+try:
+    mine, hers = Node("rosa", "rosario"), Node("ana", "cordoba")
+    with ThreadPoolExecutor(2) as pool:
+        list(pool.map(Node.fill, [mine, hers]))
+    introduce(mine, hers)
+    mine.ask("OFFER ana cordoba 500 500", "OK accepted")
+    for _ in range(2):
+        mine.ask("CALL ana")
+    for node in [mine, hers]:
+        node.ask("REPORT", f"OK protected=0 weak={MOST} ")
+
+    mine.lose_disk()
+    mine = Node("rosa", "rosario")
+    introduce(mine, hers)
+    mine.ask("RESTORE ana", f"OK restored={MOST} failed=0")
+    mine.ask("RESTORE ana", "OK restored=0 failed=0")
+    mine.ask("OFFER ana cordoba 500 500", "OK accepted")
+    mine.ask("CALL ana")
+    mine.ask("REPORT", f"OK protected=0 weak={MOST} ")
+
+    hers.lose_disk()
+    hers = Node("ana", "cordoba")
+    introduce(mine, hers)
+    mine.ask("CALL ana")
+    mine.ask("REPORT", f"OK protected=0 weak=0 unprotected={MOST} ")
+finally:
+    for process in RUNNING:
+        process.kill()
