@@ -2,6 +2,7 @@
 import server/scenarios { becomes_true, host, wait }
 import ./nodes {
   add, call, count_hours, mine, offer_to, start_peer, swap_with_ana, tell, with_my_node,
+  move_clocks, overwrite, try_request,
 }
 import ./scene { pass_silent_hours }
 
@@ -59,5 +60,46 @@ test "a node that stays away gets notice, and keeps its pieces until it has hear
     call("ana")
     expect mine("PARTNERS").ends_with("reason=unavailable swap=grace hours_left=720")
     expect tell("ana", "PARTNERS").ends_with("reason=partner_asked swap=grace hours_left=720")
+  })
+}
+
+// After a read error, a node takes its own copy for damaged, and there may be no other to fetch.
+fn add_if_wanted(member: Str, piece: Str) {
+  if tell(member, "REPORT").ends_with("wanted=1") { add(member, piece) }
+}
+
+test "whatever fails during a call, the next one finishes the work and nobody is blamed" {
+  set_time_limit(120s)
+  with_my_node(() => {
+    start_peer("ana")
+    offer_to("ana")
+    add("rosa", "my work")
+    add("ana", "her work")
+    simulate(() => try_request("rosa", "CALL ana"))
+    add_if_wanted("rosa", "my work")
+    add_if_wanted("ana", "her work")
+
+    call("ana")
+    for member in ["rosa", "ana"] {
+      expect tell(member, "PIECES").ends_with(":passed")
+      expect tell(member, "PARTNERS")
+        .ends_with("deposited=4096 entrusted=4096 strikes=0 swap=active")
+    }
+  })
+}
+
+test "whatever fails during a check, a wrong answer ends in a strike" {
+  set_time_limit(120s)
+  with_my_node(() => {
+    swap_with_ana()
+    overwrite("ana", "my work", "no work")
+    move_clocks(["rosa"], 48h)
+    simulate(() => try_request("rosa", "CALL ana"))
+    add_if_wanted("rosa", "my work")
+    move_clocks(["rosa"], 48h)  // A power failure may have put the date back.
+
+    for _ in 0..2 { call("ana") }
+    expect mine("PIECES").ends_with("ana:passed")
+    expect mine("PARTNERS").contains("strikes=1")
   })
 }

@@ -3,7 +3,7 @@ import net
 import tasks
 import server/listener
 import server/scenarios { checkpoint, host, wait }
-import ./nodes { add, ask_at, call, mine, move_clocks, swap_with_ana, with_my_node }
+import ./nodes { add, ask_at, call, mine, swap_with_ana, try_request, with_my_node }
 import ./units { id_of }
 
 with scenarios
@@ -253,6 +253,30 @@ test "what the owner says during a call holds for the rest of it" {
       )
 
       expect reply == if is_recalled { "OK" } else { "ERR call_failed" }
+    },
+  )
+}
+
+test "a long round goes on polling, and doesn't hold up a shutdown" {
+  set_time_limit(120s)
+  with_dani(
+    (words, polls) => match words {
+      ["POLL"] if polls == 1 => poll_with(List.filled_by(100, i => "release {i.zero_pad(64)}"))
+      ["POLL"] => poll_with([], swap: "grace")
+      ["RELEASED", _] => {
+        _ = tasks.sleep(100s)
+        none
+      }
+      else => none
+    },
+    () => {
+      _ = tasks.all(() => try_request("rosa", "CALL dani"), () => wait(32m, jumps: 100))
+      expect standing_of_dani().contains("swap=grace")
+
+      since = checkpoint()
+      host("rosa").send_sigterm()
+      expect since.exit_codes(on: host("rosa")) == [0]
+      expect checkpoint().at - since.at < 5000
     },
   )
 }

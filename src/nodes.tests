@@ -2,6 +2,7 @@
 // as the partner rosa.
 import net
 import system { FakeDisk }
+import tasks
 import server/scenarios { host }
 import ./main
 import ./scene { pass_silent_hours, tokens }
@@ -58,6 +59,15 @@ pub fn ask_at(node: Str, member: Str, requests: Str) -> Text {
 // Makes a request of a member's node, as its owner.
 pub fn tell(member: Str, request: Str, body: Str = "") -> Text {
   ask_at(member, "owner", "{request}\n{body}")
+}
+
+// The same, for a node that may be down or stop partway. It waits for the reply, and ignores it.
+pub fn try_request(member: Str, request: Str) {
+  :ok(socket) = Net.connect(net.any_host(member), scenarios.port) else return
+  tasks.limit_waits(5m, () => {
+    socket.add("HELLO secret-token-of-owner\n{request}\nBYE\n")
+    while socket.next() is not none {}
+  }) catch _ {}
 }
 
 pub fn mine(request: Str) -> Text { tell("rosa", request) }
