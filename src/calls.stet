@@ -9,8 +9,8 @@ import ./refusal { Refusal }
 import ./requests
 import ./restore { Tally }
 import ./rounds { poll_interval }
-import ./state { change, database }
-import ./swaps { Terms }
+import ./state { State, change, database }
+import ./swaps { Swaps, Terms }
 import ./units { Location, Name }
 
 // **Rule 15.** A member's calls go one at a time, and wait for nothing that another's can hold.
@@ -34,7 +34,11 @@ fn in_turn<T: Owned>(
   }) else fail Refusal.busy
 }
 
-pub fn call(node: Node, name: Name) { in_turn(node, name, link => rounds.run(node, edit link)) }
+pub fn call(node: Node, name: Name) {
+  claim before Swaps.receive_notice(_, noticed, _) { noticed == name }
+
+  in_turn(node, name, link => rounds.run(node, edit link))
+}
 
 // Calls each member whose swap the owner offered, now and then twice an hour, until the node stops.
 // No call waits for another member's, and one that gets no turn gives way to the next.
@@ -58,6 +62,11 @@ pub fn restore_from(node: Node, name: Name) -> Tally {
 }
 
 pub fn offer(node: Node, name: Name, location: Location, terms: Terms) -> Decision {
+  // **Rule 14.** The other node can only accept the owner's terms, and can't choose them.
+  claim before State.record_offer(_, who, place, recorded) {
+    who == name and place == location and recorded == terms and requests.propose returned :accept
+  }
+
   in_turn(node, name, link => {
     if database.state().objection_to_offer(name, location, terms) is some(objection) {
       return :decline(objection)

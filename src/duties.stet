@@ -1,4 +1,5 @@
 // What this node does in a call as an honest partner, with the other member's pieces.
+import ./deposits { Deposits }
 import ./link { Link }
 import ./node { Node }
 import ./partner
@@ -17,6 +18,11 @@ pub fn Duties.new() -> Duties { Duties {} }
 
 // Returns true if it did something new, so that another poll may bring more.
 pub fn Duties.carry_out(edit self, node: Node, edit link: Link, task: Task) -> Bool {
+  // **Rule 2.** A piece is deleted only if the member's node named it.
+  claim before Deposits.withdraw(_, holder, deleted) {
+    holder == old link.name and task is :release(named) and deleted == named
+  }
+
   match task {
     :release(id) => release(edit link, id)
     :collect(id, size) => @collect(node, edit link, id, size)

@@ -3,13 +3,18 @@ import ./copies { Answer }
 import ./link { Link, Refused }
 import ./node { Node }
 import ./originals
+import ./pieces { Pieces }
 import ./refusal { Refusal }
 import ./requests
 import ./state { batch_size, change, database }
 import ./units { Name, PieceId }
 
 pub fn withdraw(edit link: Link, id: PieceId) {
-  // The owner may have asked for the piece back since the call began.
+  // **Rule 7.** The owner may have asked for the piece back since the call began.
+  claim before requests.withdraw(_, withdrawn) {
+    Pieces.is_released(_, old link.name, withdrawn) returned true
+  }
+
   name = copy link.name
   if not database.state().pieces.is_released(name, id) { return }
 

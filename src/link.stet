@@ -63,6 +63,8 @@ pub type Link {
 }
 
 pub fn Link.new(node: Node, name: Name) -> Link {
+  claim if succeeds { result.name == name }
+
   peer = database.state().peers.get(name) else fail Refusal.no_peer
   Link { name, is_allowed: node.allows(peer.security), peer }
 }
@@ -152,6 +154,10 @@ fn Link.exchange<T: Owned>(
 }
 
 fn sign_in(peer: Peer) -> Session {
+  // **Rule 13.** Nothing can be sent, not even the token, until the certificate has been checked.
+  claim before listener.wrap_outgoing(_, _) { dial(peer) returned _ }
+  claim dial.calls.size <= 1
+
   socket = dial(peer)
   var connection = listener.wrap_outgoing(socket.id(), max_silence)
   _ = round_trip(edit connection, "HELLO {peer.token}") catch Refused(refused) {
@@ -162,6 +168,18 @@ fn sign_in(peer: Peer) -> Session {
 }
 
 fn dial(peer: Peer) -> net.Conn {
+  // **Rule 13.** It makes one connection, sends nothing on it, and returns it only if it's to the
+  // node that the owner named.
+  claim if succeeds and peer.security is :certificate(expected) {
+    Tls.connect returned :secured
+      and any Tls.peer_certificate(_) returned shown {
+        shown is some(certificate) and codec.hex(certificate.sha256) == expected
+      }
+  }
+
+  claim net.connect.calls.size <= 1
+  claim never uses Net.write
+
   host = net.any_host(peer.host)
   port = net.Port.of(peer.port) else panic("a PortNumber is a port")
   socket = net.connect(host, port) catch failure { fail CallFailure.unreachable("{failure}") }

@@ -17,6 +17,7 @@ import ./copies { RemoteCopy }
 import ./deposits { Deposits }
 import ./duties
 import ./hourly
+import ./link
 import ./node { Node }
 import ./notices
 import ./originals
@@ -43,9 +44,10 @@ claim never uses auth.verify_token_text except [auth_throttle.verify_token_text]
 // **Rule 1.** Only the owner sets space aside, and only an offer that's accepted promises any.
 claim never uses Swaps.set_space except [owner.serve]
 claim never uses Swaps.agree except [State.propose, State.record_offer]
+claim never uses State.record_offer except [calls.offer]
 
-// **Rule 2.** It takes a request to start a grace period or to withdraw a piece, and these
-// functions' claims say which.
+// **Rule 2.** It takes a request or a called node's reply to start a grace period or to withdraw a
+// piece, and these functions' claims say which.
 claim never uses Swaps.receive_notice except [
   owner.serve,
   partner.serve,
@@ -53,7 +55,7 @@ claim never uses Swaps.receive_notice except [
   notices.send_own,
 ]
 
-claim never uses Deposits.withdraw except [partner.serve, duties.release]
+claim never uses Deposits.withdraw except [partner.serve, duties.Duties.carry_out]
 
 // Only the owner forgives a partner's strikes.
 claim never uses Swaps.pardon except [owner.serve]
@@ -78,12 +80,17 @@ claim before Pieces.put(_, _, _, held, _) inside vault.store {
 // **Rule 7.** Only the owner drops one of the owner's pieces.
 claim never uses Pieces.forget except [owner.serve]
 
-// **Rule 8.** It takes a partner's poll to keep the hours running.
+// **Rule 8.** It takes a partner's poll, or its node's answer to one, to keep the hours running.
 claim never uses Attendance.mark_seen except [State.mark_seen]
 claim never uses State.mark_seen except [partner.serve, rounds.Call.poll]
 
 // **Rule 11.** Only the owner changes a swap's location.
 claim never uses Swaps.locate except [owner.serve]
+
+// **Rule 13.** There's one way to reach another node.
+claim never uses Net.connect except [link.dial]
+claim never uses link.dial except [link.sign_in]
+claim never uses listener.wrap_outgoing except [link.sign_in]
 
 // Every change waits while pieces are placed, so no request does that without taking its turn.
 claim before State.place_pieces(_, _, _) inside slots.run_when_free { true }

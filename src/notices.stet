@@ -7,6 +7,17 @@ import ./units { Hour, Name }
 
 // Follows what a poll said of the swap. A notice of this node's own is left as it is.
 pub fn follow(edit swaps: Swaps, name: Name, standing: Standing, now: Hour) {
+  // **Rule 2.** This starts a grace period only if the member's own node is ending the swap.
+  claim before Swaps.receive_notice(_, noticed, _) {
+    noticed == name and standing is :notice | :grace
+  }
+
+  // Whatever that node says, it can't lift or change a notice of this one's.
+  claim if (old swaps).by_partner.get(name)?.notice is some(notice)
+      and notice.reason is not :partner_asked {
+    identical(swaps, old swaps)
+  }
+
   swap = swaps.get(name)
   if standing is :notice | :grace and swap.notice is none {
     swaps.give_notice(name, :partner_asked)
@@ -18,6 +29,11 @@ pub fn follow(edit swaps: Swaps, name: Name, standing: Standing, now: Hour) {
 
 // Sends this node's notice, unless the other node is known to have it.
 pub fn send_own(edit link: Link, standing: Standing) {
+  // **Rule 2.** The grace period starts only once the member's node has confirmed the notice.
+  claim before Swaps.receive_notice(_, noticed, _) {
+    noticed == old link.name and requests.leave returned _
+  }
+
   name = copy link.name
   swap = database.state().swaps.get(name)
   notice = swap.notice else return

@@ -125,6 +125,14 @@ pub fn Pieces.note_kept(edit self, id: PieceId, name: Name) {
   @releases.remove((name, id))
 }
 
+pub fn Pieces.note_all_kept(edit self, ids: [PieceId], name: Name) {
+  for id in ids {
+    invariant @adds_no_pass(old self)
+
+    @note_kept(id, name)
+  }
+}
+
 pub fn Pieces.all_wanted(self) -> List<PieceId> { @rows.all_by(it => it.wanted).keys() }
 
 // ## Copies

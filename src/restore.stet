@@ -1,15 +1,24 @@
 // Gets the owner's pieces back from a member's node, whose word it takes for which they are.
+import ./deposits { Deposits }
 import ./link { Link }
 import ./node { Node }
+import ./pieces { Pieces }
 import ./refusal { Refusal }
 import ./requests
 import ./state { batch_size, change, database }
-import ./units { PieceId }
+import ./transfers
+import ./units { PieceId, id_of }
 import ./vault
 
 pub data Tally { restored: Size = 0, failed: Size = 0 }
 
 pub fn run(node: Node, edit link: Link) -> Tally {
+  // **Rules 14 and 15,** as for any other call.
+  claim never uses Deposits.withdraw
+  claim never uses Deposits.discard
+  claim never uses Pieces.forget
+  claim never uses transfers.in_turn
+
   var tally = Tally {}
   for ids in requests.list_all(edit link, "LIST").chunks(batch_size) {
     for id in ids {
@@ -22,9 +31,7 @@ pub fn run(node: Node, edit link: Link) -> Tally {
     }
 
     // It has also kept the pieces that were here already, as from another member's node.
-    change(state => {
-      for id in ids { state.pieces.note_kept(id, link.name) }
-    })
+    change(state => state.pieces.note_all_kept(ids, link.name))
   }
 
   tally
@@ -36,6 +43,9 @@ fn is_needed(id: PieceId) -> Bool {
 }
 
 fn fetch(node: Node, edit link: Link, id: PieceId) {
+  claim before Pieces.put(_, stored, _, _, _) { stored == id }
+  claim before vault.store(_, written, _) { id_of(written) == id }
+
   bytes = link.download("FETCH {id}", id)
   vault.store(node, bytes, (state, file) => {
     if state.is_forgotten(id) { fail Refusal.missing }  // It was forgotten while it was on its way.

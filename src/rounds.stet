@@ -1,13 +1,17 @@
 // The course of one call: a poll and then a round of work, until a round does nothing new.
+import ./deposits { Deposits }
 import ./duties { Duties }
 import ./errands
 import ./link { CallFailure, Link, Refused }
 import ./node { Node }
 import ./notices
+import ./pieces { Pieces }
 import ./polls
 import ./refusal { Refusal }
 import ./requests { Poll, Task }
-import ./state { database }
+import ./state { State, database }
+import ./swaps { Swaps }
+import ./transfers
 import ./units { Name, PieceId }
 
 // How often a partner has to poll.
@@ -20,6 +24,21 @@ type Call {
 }
 
 pub fn run(node: Node, edit link: Link) {
+  // **Rules 4 and 14.** A call reads, stores and deletes no deposit but the called member's, and
+  // can't change the terms or drop one of the owner's pieces.
+  claim before Deposits.get(_, holder, _) { holder == old link.name }
+  claim before Deposits.put(_, _, holder, _, _) { holder == old link.name }
+  claim before Deposits.withdraw(_, holder, _) { holder == old link.name }
+  claim never uses Deposits.discard
+  claim never uses Pieces.forget
+  claim never uses Swaps.agree
+
+  // **Rule 2.** Nor can it start anyone else's grace period.
+  claim before Swaps.receive_notice(_, noticed, _) { noticed == old link.name }
+
+  // **Rule 15.** A node that hangs can't keep a turn that other members share.
+  claim never uses transfers.in_turn
+
   var call = Call { polled_at: Clock.monotonic() }, done = Duties()
   var has_returned = false, is_first_round = true
   loop {
@@ -47,6 +66,9 @@ pub fn run(node: Node, edit link: Link) {
 }
 
 fn Call.poll(edit self, node: Node, edit link: Link) -> Poll {
+  // **Rule 8.** Only a poll that was answered counts.
+  claim before State.mark_seen(_, seen) { seen == old link.name and requests.poll returned _ }
+
   name = copy link.name
   if not database.state().swaps.is_offered(name) { fail Refusal.no_swap }
 

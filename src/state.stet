@@ -303,6 +303,8 @@ pub fn State.objection_to_offer(
   location: Location,
   offer: Terms,
 ) -> offers.Objection? {
+  claim if succeeds and result is none { offer.takes <= @swaps.room_for(name) }
+
   if @swaps.by_partner.get(name) is some(swap) {
     if not swap.is_offered { fail Refusal.called }
     if swap.notice is not none { return :ending }
@@ -321,6 +323,20 @@ pub fn State.record_offer(
   location: Location,
   offer: Terms,
 ) -> offers.Decision {
+  // **Rules 1 and 11.** What's recorded is just what the owner offered.
+  claim if succeeds and result is :accept {
+    @swaps.by_partner.get(name) is some(swap)
+      and swap.terms == offer
+      and swap.location == location
+      and swap.is_offered
+  } else {
+    identical(@swaps, old @swaps)
+  }
+
+  claim every other: Name {
+    other == name or @swaps.by_partner.get(other) == (old @swaps).by_partner.get(other)
+  }
+
   if @objection_to_offer(name, location, offer) is some(objection) { return :decline(objection) }
   @swaps.agree(name, location, offer, @hour, is_offered: true)
   @attendance.put(name, @attendance_of(name))
@@ -391,13 +407,17 @@ pub fn State.hand_out(edit self, name: Name, id: PieceId) {
 // sent.
 pub fn State.lose_copies(edit self, name: Name, ids: [PieceId]) {
   now = @hour
+  var was_any_sent = false
   for id in ids {
     invariant @pieces.adds_no_pass(old @pieces)
 
-    stage = @pieces.rows.get(id)?.copies.get(name)?.stage else continue  // It was just forgotten.
+    // The owner may just have forgotten it.
+    stage = @pieces.rows.get(id)?.copies.get(name)?.stage else continue
+    if stage is not :assigned { was_any_sent = true }
     @pieces.update_copy(id, name, remote => remote.lose(now))
-    if stage is not :assigned { @swaps.add_strike(name, now) }
   }
+
+  if was_any_sent { @swaps.add_strike(name, now) }
 }
 
 // Stops a copy from counting until this answer has been judged.

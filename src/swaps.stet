@@ -58,6 +58,12 @@ pub type Swaps { pub readonly set_aside: Mib = 0, pub readonly by_partner: Map<N
       if (old @by_partner).get(name) is some(earlier) { swap.location == earlier.location }
     }
   }
+  // The side that calls never changes.
+  claim every method {
+    every name, swap in @by_partner {
+      if (old @by_partner).get(name) is some(earlier) { swap.is_offered == earlier.is_offered }
+    }
+  }
   // Strikes leave with time, or with a pardon.
   claim every method except [add_strike, pardon] {
     every name, swap in @by_partner {
