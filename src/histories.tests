@@ -4,6 +4,7 @@ import codec
 import server/saved_state
 import ./copies { Answer }
 import ./deposits { Deposit, DepositKey }
+import ./notices
 import ./protection
 import ./refusal { Refusal }
 import ./replies
@@ -25,6 +26,10 @@ table Delay | hours: Int {
 type Step =
   | set_space(Amount)
   | propose(Member, Amount)
+  | offer(Member, Amount)
+  | hear(Member, is_ending: Bool)
+  | lose(Member)
+  | find_kept(Member, Label)
   | deposit(Member, Label)
   | withdraw(Member, Label)
   | end(Member, is_received: Bool)
@@ -46,6 +51,7 @@ data Model {
   was_polled: Bool = false,  // in this hour
   space: Int = 3,
   promised: Map<Text, Int> = Map(),
+  offered: Set<Text> = Set(),  // the swaps that the owner offered
   noticed: Map<Text, Int> = Map(),
   deposits: Set<DepositKey> = Set(),
   passes: Map<(Text, Text), Time> = Map(),  // the copies whose latest check passed, and when
@@ -74,9 +80,23 @@ fn take_step(edit state: State, edit model: Model, step: Step) {
     }
     :propose(member, takes) => {
       terms = Terms { gives: 10, takes }
-      if state.propose(member.name, member.name, terms, "home") is :accept {
+      if model.offered.has(member.name) {
+        expect state.propose(member.name, member.name, terms, "home") fails :called
+      } else if state.propose(member.name, member.name, terms, "home") is :accept {
         model.promised[member.name] = takes
       }
+    }
+    :offer(member, takes) => offer(edit state, edit model, member.name, takes)
+    :hear(member, is_ending) => hear(edit state, edit model, member.name, is_ending)
+    :lose(member) => {
+      ids = state.pieces.not_lost_at(member.name)
+      expect attempt(edit state, draft => draft.lose_copies(member.name, ids))
+      model.passes.retain((key, _) => key.0 != member.name)
+    }
+    :find_kept(member, label) => {
+      id = id_of(label.name)
+      expect attempt(edit state, draft => draft.pieces.note_kept(id, member.name))
+      if state.pieces.is_here(id) { model.entrusted.add((member.name, id)) }
     }
     :deposit(member, label) => {
       id = id_of(label.name)
@@ -126,6 +146,39 @@ fn take_step(edit state: State, edit model: Model, step: Step) {
     :set_clock(delay, is_forward) =>
       model.date += 1h * (if is_forward { delay.hours } else { -delay.hours })
   }
+}
+
+// The member's node accepts whatever this one may offer.
+fn offer(edit state: State, edit model: Model, name: Str, takes: Amount) {
+  terms = Terms { gives: 10, takes }
+  if model.promised.has(name) and not model.offered.has(name) {
+    expect state.record_offer(name, name, terms) fails :called
+    return
+  }
+
+  to_others = model.promised.values().sum() - (model.promised.get(name) else 0)
+  is_allowed = model.deposits.count(key => key.0 == name) <= takes <= model.space - to_others
+    and state.swaps.by_partner.get(name)?.notice is none
+  expect attempt(edit state, draft => {
+    expect (draft.record_offer(name, name, terms) is :accept) == is_allowed
+  })
+
+  if is_allowed {
+    model.promised[name] = takes
+    model.offered.add(name)
+  }
+}
+
+// A poll of the member's node says whether that node is ending the swap.
+fn hear(edit state: State, edit model: Model, name: Str, is_ending: Bool) {
+  if not model.offered.has(name) { return }
+  reason = copy state.swaps.get(name).notice?.reason
+  expect attempt(edit state, draft => {
+    notices.follow(edit draft.swaps, name, if is_ending { :notice } else { :active }, draft.hour)
+  })
+
+  if is_ending and reason is none { model.noticed[name] = model.hour }
+  if not is_ending and reason == :partner_asked { _ = model.noticed.swap_remove(name) }
 }
 
 fn mark_seen(edit state: State, edit model: Model, name: Str) {
@@ -182,7 +235,7 @@ fn expect_right_releases(state: State, model: Model) {
     reply = replies.tasks_for(state, member.name)
     for id in Label.all.map(label => id_of(label.name)) {
       is_of_use = state.pieces.rows.get(id) is some(piece)
-        and (piece.is_wanted or piece.copies.has(member.name))
+        and (piece.is_wanted or piece.copies.has(member.name) or piece.kept_by.has(member.name))
       expect reply.contains("release {id}")
         == (model.entrusted.has((member.name, id)) and not is_of_use)
     }
@@ -217,6 +270,7 @@ fn pass(edit state: State, edit model: Model, hours: Int, is_reachable: Bool) {
     if model.hour - noticed <= 720 { continue }
     _ = model.noticed.swap_remove(name)
     _ = model.promised.swap_remove(name)
+    model.offered.swap_remove(name)
     model.deposits.retain(key => key.0 != name)
     model.passes.retain((key, _) => key.0 != name)
     model.entrusted.retain(key => key.0 != name)
@@ -228,7 +282,7 @@ test "any history agrees with the model" (steps: List<Step>) {
   opening: List<Step> = [
     :set_space(3),
     :propose(:ana, 1),
-    :propose(:beto, 1),
+    each(Step.propose(:beto, 1), Step.offer(:beto, 1)),
     :deposit(:ana, :one),
     :add(:one),
     :work(:ana, true),
