@@ -16,6 +16,7 @@ import ./calls
 import ./copies { RemoteCopy }
 import ./deposits { Deposits }
 import ./duties
+import ./errands
 import ./hourly
 import ./link
 import ./node { Node }
@@ -25,6 +26,7 @@ import ./owner
 import ./partner
 import ./pieces { Pieces }
 import ./placement
+import ./requests
 import ./rounds
 import ./state { State, database }
 import ./swaps { Swaps }
@@ -79,6 +81,7 @@ claim before Pieces.put(_, _, _, held, _) inside vault.store {
 
 // **Rule 7.** Only the owner drops one of the owner's pieces.
 claim never uses Pieces.forget except [owner.serve]
+claim never uses requests.withdraw except [errands.withdraw]
 
 // **Rule 8.** It takes a partner's poll, or its node's answer to one, to keep the hours running.
 claim never uses Attendance.mark_seen except [State.mark_seen]
