@@ -3,6 +3,7 @@
 ## Open questions
 - Should `RESTORE` have a limit? It needs no swap, so no offer bounds it. For now it stores whatever the other node lists, up to the owner's 100,000 pieces, and rule 14 is read as being about that node's own pieces.
 - Should a node be able to poll without a swap? If I lose my disk and stay away until the other node gives notice, my new offer is declined as `ending`. For now its owner has to pardon me. `RESTORE` still works.
+- Should an offer that's waiting for its answer keep that member from proposing? For now it doesn't, since only acceptance changes a swap. So if two owners offer to each other at the same moment, each node can accept the other's, and both get `ERR called`. Neither then calls, and that swap has to be wound down.
 
 ## Rules that must always hold
 1. I never promise more space than I set aside.
@@ -51,4 +52,4 @@
 - `swap=none` is a strike if a copy had been sent. Nothing is placed, collected or released there until an `OFFER` is accepted again, and meanwhile the lost copies miss their checks.
 - Nothing is deposited under notice, and a copy that misses its check for that reason isn't a strike. A third strike turns the other node's notice into one of mine.
 - My notice counts as sent from just before `LEAVE` goes out, and is sent again whenever the other node says `swap=active`.
-- `RESTORE` notes each listed piece that I have, even one that it didn't fetch. It becomes a copy at a poll under a swap with room for it, whichever side calls, and is withdrawn if I forget it.
+- `RESTORE` notes each listed piece that I have, even one that it didn't fetch. It becomes a copy at a poll under a swap with room for it and no notice, whichever side calls, and is withdrawn if I forget it.
