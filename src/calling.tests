@@ -1,5 +1,5 @@
 // The calls that my node makes by itself.
-import server/scenarios { becomes_true, host, wait }
+import server/scenarios { becomes_true, checkpoint, host, wait }
 import ./nodes {
   add, call, count_hours, mine, offer_to, start_peer, swap_with_ana, tell, with_my_node,
   move_clocks, overwrite, try_request,
@@ -68,22 +68,29 @@ fn add_if_wanted(member: Str, piece: Str) {
   if tell(member, "REPORT").ends_with("wanted=1") { add(member, piece) }
 }
 
-test "whatever fails during a call, the next one finishes the work and nobody is blamed" {
+test "whatever fails during a call, the next one finishes it, and only a lost copy is a strike" {
   set_time_limit(120s)
   with_my_node(() => {
     start_peer("ana")
     offer_to("ana")
     add("rosa", "my work")
     add("ana", "her work")
+    since = checkpoint()
     simulate(() => try_request("rosa", "CALL ana"))
     add_if_wanted("rosa", "my work")
     add_if_wanted("ana", "her work")
 
+    // If her node can't read my piece, it answers ERR damaged.
+    was_lost = mine("PIECES").ends_with("ana:lost")
+    if was_lost {
+      expect since.was_logged("can't read a piece", on: host("ana"))
+    }
+
     call("ana")
-    for member in ["rosa", "ana"] {
+    for (member, strikes) in [("rosa", if was_lost { 1 } else { 0 }), ("ana", 0)] {
       expect tell(member, "PIECES").ends_with(":passed")
       expect tell(member, "PARTNERS")
-        .ends_with("deposited=4096 entrusted=4096 strikes=0 swap=active")
+        .ends_with("deposited=4096 entrusted=4096 strikes={strikes} swap=active")
     }
   })
 }
