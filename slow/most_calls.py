@@ -1,7 +1,8 @@
 #!/usr/bin/env python3
 """Has two built nodes swap the most pieces that they allow, and times each kind of call.
 
-Run it in an empty folder, with the program's path in PROGRAM. It takes about ten minutes.
+Run it in an empty folder, with the program's path in PROGRAM. It takes about twenty minutes,
+nearly all of it in waits for the disk.
 """
 import hashlib
 import os
