@@ -338,6 +338,8 @@ pub fn State.record_offer(
   }
 
   if @objection_to_offer(name, location, offer) is some(objection) { return :decline(objection) }
+
+  // allow(slow-guard): it adds up the swaps' terms, once for each offer.
   @swaps.agree(name, location, offer, @hour, is_offered: true)
   @attendance.put(name, @attendance_of(name))
   :accept
