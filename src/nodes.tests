@@ -105,6 +105,18 @@ pub fn overwrite(member: Str, piece: Str, bytes: Str?) {
   })
 }
 
+// A piece that's deposited again is put in a new file.
+pub fn piece_files_of(member: Str) -> List<Text> {
+  host(member)
+    .edit_disk(disk => disk.files.keys().filter(path => path.contains("pieces/")).sorted())
+}
+
+// The line that a member's node has for this piece in PIECES.
+pub fn line_of(member: Str, piece: Str) -> Text {
+  id = id_of(piece)
+  tell(member, "PIECES").lines().first_where(line => line.starts_with(id)) else panic("no {id}")
+}
+
 // Sets the clocks of these members' machines forward.
 pub fn move_clocks(members: [Str], by: Duration) {
   for member in members { host(member).move_clock(by) }
@@ -117,6 +129,11 @@ pub fn lose_disk(member: Str) {
   host(member).write_file("tokens", all_tokens)
   host(member).start()
   expect tell(member, "SPACE 1000") == "OK set_aside=1000 promised=0"
+}
+
+pub fn lose_my_disk() {
+  lose_disk("rosa")
+  save_peer("ana")
 }
 
 // Lets my node count this many hours. A member with no swap polls it, so that the count goes on.

@@ -1,25 +1,14 @@
 // Getting my pieces back from another member's node.
 import server/scenarios { host }
 import ./nodes {
-  add, ask_at, call, lose_disk, mine, offer_to, overwrite, save_peer, start_peer, swap_with_ana,
-  tell, with_my_node,
+  add, ask_at, call, lose_disk, lose_my_disk, mine, offer_to, overwrite, piece_files_of, save_peer,
+  start_peer, swap_with_ana, tell, with_my_node,
 }
 import ./units { id_of }
 
 with scenarios
 
 const work = id_of("my work")
-
-// A piece that's deposited again is put in a new file.
-fn piece_files_of(member: Str) -> List<Text> {
-  host(member)
-    .edit_disk(disk => disk.files.keys().filter(path => path.contains("pieces/")).sorted())
-}
-
-fn lose_my_disk() {
-  lose_disk("rosa")
-  save_peer("ana")
-}
 
 test "after a restore and an offer, in either order, her copies count without being sent again" {
   set_time_limit(120s)

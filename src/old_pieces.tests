@@ -1,0 +1,118 @@
+// After a lost disk, the room at a partner's node is still taken by the old pieces. My node calls
+// by itself in each hour that passes.
+import server/scenarios
+import ./nodes {
+  add, call, line_of, lose_disk, lose_my_disk, mine, piece_files_of, save_peer, start_peer, tell,
+  with_my_node,
+}
+import ./scene { pass_silent_hours }
+import ./units { id_of }
+
+with scenarios
+
+// Four of these fill a swap of 2 MiB.
+fn add_large(member: Str, letters: Str) -> List<Text> {
+  pieces = letters.char_list().map(letter => "{letter}".repeat(512 << 10))
+  for piece in pieces { add(member, piece) }
+  pieces
+}
+
+fn offer_and_call() {
+  expect mine("OFFER ana cordoba 2 2") == "OK accepted"
+  call("ana")
+}
+
+// A member swaps its large pieces, loses its disk and adds four new ones, and I offer and call
+// again. Returns the old pieces and the new ones.
+fn start_again(member: Str, old_letters: Str) -> (List<Text>, List<Text>) {
+  start_peer("ana")
+  earlier = add_large(member, old_letters)
+  offer_and_call()
+  if member == "rosa" { lose_my_disk() } else { lose_disk(member) }
+  later = add_large(member, "wxyz")
+  offer_and_call()
+  (earlier, later)
+}
+
+fn let_her_restore() -> Text {
+  expect tell("ana", "PEER rosa rosa:8090 plain secret-token-of-ana") == "OK"
+  tell("ana", "RESTORE rosa")
+}
+
+const half_weak = "OK protected=0 weak=4 unprotected=4 wanted=0"
+
+test "the pieces that she kept take the place of those that she had no room for" {
+  set_time_limit(120s)
+  with_my_node(() => {
+    (earlier, later) = start_again("rosa", "abcd")
+    files = piece_files_of("ana")
+    expect mine("RESTORE ana") == "OK restored=4 failed=0"
+    call("ana")
+    expect mine("REPORT") == half_weak
+    for piece in earlier { expect line_of("rosa", piece).ends_with("ana:passed") }
+    for piece in later {
+      expect line_of("rosa", piece).ends_with("unprotected copies=0 locations=0")
+    }
+
+    expect piece_files_of("ana") == files
+
+    pass_silent_hours(400)
+    expect mine("REPORT") == half_weak
+    expect mine("PARTNERS").ends_with("entrusted=2097152 strikes=0 swap=active")
+
+    for piece in earlier { expect mine("FORGET {id_of(piece)}") == "OK" }
+    for _ in 0..2 { call("ana") }
+    expect mine("REPORT") == "OK protected=0 weak=4 unprotected=0 wanted=0"
+  })
+}
+
+test "the new pieces that she has taken stay" {
+  set_time_limit(120s)
+  with_my_node(() => {
+    _ = start_again("rosa", "ab")
+    files = piece_files_of("ana")
+    expect mine("RESTORE ana") == "OK restored=2 failed=0"
+    call("ana")
+    expect mine("REPORT") == "OK protected=0 weak=4 unprotected=2 wanted=0"
+    expect piece_files_of("ana") == files
+    pass_silent_hours(400)
+    expect mine("PARTNERS").contains("strikes=0")
+  })
+}
+
+test "pieces that I restored from one member give way to those that another kept" {
+  set_time_limit(120s)
+  with_my_node(() => {
+    _ = add_large("rosa", "abcdefgh")
+    for member in ["ana", "beto"] { start_peer(member) }
+    offer_and_call_both()
+    lose_my_disk()
+    save_peer("beto")
+    expect mine("RESTORE ana") == "OK restored=4 failed=0"
+    offer_and_call_both()
+    expect mine("RESTORE beto") == "OK restored=4 failed=0"
+    for member in ["ana", "beto"] { call(member) }
+    expect mine("REPORT") == "OK protected=0 weak=8 unprotected=0 wanted=0"
+    pass_silent_hours(400)
+    expect mine("PARTNERS").count("strikes=0") == 2
+  })
+}
+
+fn offer_and_call_both() {
+  expect mine("OFFER ana cordoba 2 2") == "OK accepted"
+  expect mine("OFFER beto salta 2 2") == "OK accepted"
+  for member in ["ana", "beto"] { call(member) }
+}
+
+test "if the lost disk is hers, the pieces that I kept count after my next call" {
+  set_time_limit(120s)
+  with_my_node(() => {
+    (earlier, _) = start_again("ana", "abcd")
+    expect let_her_restore() == "OK restored=4 failed=0"
+    call("ana")
+    expect tell("ana", "REPORT") == half_weak
+    for piece in earlier { expect line_of("ana", piece).ends_with("rosa:passed") }
+    pass_silent_hours(400)
+    expect tell("ana", "PARTNERS").ends_with("strikes=0 swap=active")
+  })
+}
