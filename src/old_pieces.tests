@@ -1,6 +1,6 @@
 // After a lost disk, the room at a partner's node is still taken by the old pieces. My node calls
 // by itself in each hour that passes.
-import server/scenarios
+import server/scenarios { host }
 import ./nodes {
   add, call, line_of, lose_disk, lose_my_disk, mine, piece_files_of, save_peer, start_peer, tell,
   with_my_node,
@@ -17,8 +17,8 @@ fn add_large(member: Str, letters: Str) -> List<Text> {
   pieces
 }
 
-fn offer_and_call() {
-  expect mine("OFFER ana cordoba 2 2") == "OK accepted"
+fn offer_and_call(space: Int = 2) {
+  expect mine("OFFER ana cordoba {space} {space}") == "OK accepted"
   call("ana")
 }
 
@@ -114,5 +114,89 @@ test "if the lost disk is hers, the pieces that I kept count after my next call"
     for piece in earlier { expect line_of("ana", piece).ends_with("rosa:passed") }
     pass_silent_hours(400)
     expect tell("ana", "PARTNERS").ends_with("strikes=0 swap=active")
+  })
+}
+
+// ## Generated recoveries
+
+// The swap is of 1 MiB.
+table Share | size: Int {
+  tiny      | 100
+  quarter   | 256 << 10
+  half      | 512 << 10
+  most      | 900 << 10
+}
+
+type Shares = List<Share> where it.size <= 3
+
+// A check has 72 hours.
+table Delay  | hours: Int {
+  at_once    | 0
+  just_in    | 71
+  just_after | 73
+}
+
+data Recovery {
+  is_my_disk: Bool,
+  earlier: Shares,
+  later: Shares,
+  restores: Delay,
+  is_caller_away: Bool,  // for the hours after the restore
+  forgets_earlier: Bool,
+}
+
+fn add_shares(member: Str, label: Str, shares: [Share]) -> List<Text> {
+  pieces = List.filled_by(shares.size, i => "{label} {i}".pad_end(shares[i].size))
+  for piece in pieces { add(member, piece) }
+  pieces
+}
+
+fn field_of(member: Str, key: Str) -> Text {
+  word = tell(member, "PARTNERS").words().first_where(each => each.starts_with("{key}="))
+  (word else panic("no {key}")).trim_prefix("{key}=")
+}
+
+// My node is off for two hours, which Ana's goes on counting.
+fn stay_away() {
+  host("rosa").kill()
+  pass_silent_hours(2)
+  host("rosa").start()
+}
+
+test "after any restore, both nodes agree on what's held, it all counts, and no strike follows" (
+  recovery: Recovery,
+) {
+  set_time_limit(120s)
+  with_my_node(() => {
+    (loser, keeper) = if recovery.is_my_disk { ("rosa", "ana") } else { ("ana", "rosa") }
+    start_peer("ana")
+    earlier = add_shares(loser, "earlier", [Share.half] + recovery.earlier)
+    offer_and_call(1)
+    kept = earlier.filter(piece => line_of(loser, piece).ends_with(":passed"))
+
+    if recovery.is_my_disk { lose_my_disk() } else { lose_disk("ana") }
+    _ = add_shares(loser, "later", [Share.half] + recovery.later)
+    offer_and_call(1)
+    pass_silent_hours(recovery.restores.hours)
+
+    files = piece_files_of(keeper)
+    restored = if recovery.is_my_disk { mine("RESTORE ana") } else { let_her_restore() }
+    expect restored == "OK restored={kept.size} failed=0"
+    strikes = field_of(loser, "strikes")
+    if recovery.forgets_earlier {
+      for piece in kept { expect tell(loser, "FORGET {id_of(piece)}") == "OK" }
+    }
+
+    if recovery.is_caller_away { stay_away() }
+    call("ana")
+    expect field_of(loser, "entrusted") == field_of(keeper, "deposited")
+    expect tell(loser, "PIECES").count(":") == tell(loser, "PIECES").count(":passed")
+    if not recovery.forgets_earlier {
+      for piece in kept { expect line_of(loser, piece).ends_with(":passed") }
+      expect piece_files_of(keeper) == files
+    }
+
+    pass_silent_hours(145)  // That's long enough for a second strike.
+    expect field_of(loser, "strikes") == strikes
   })
 }
