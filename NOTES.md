@@ -35,7 +35,7 @@
 - The node's hour starts afresh at each restart. A poll in any part of an hour makes it count, even one from a member with no swap.
 - A check that's due by the clock opens at its partner's next poll, up to 100 at a time. As with any check, the hour in which it opens is the first of its 72.
 - A pass is aged by the clock as it reads now. So one that lapsed only because the clock was ahead counts again once that's put right, and one that's dated in the future goes by counted hours until the clock catches up.
-- A copy stays with its partner until the piece is forgotten or the swap ends, even if it has been replaced and other pieces need the room. A forgotten copy's room is given out again at once, before its release is confirmed.
+- A copy that its partner has taken stays until the piece is forgotten or the swap ends, even if it has been replaced and other pieces need the room. A forgotten copy's room is given out again at once, before its release is confirmed.
 - While the node's own copy of a piece is damaged, that piece isn't checked or placed, and its copies stop counting as their passes lapse. `ADD` or `RETURN` mends it, and a check that was open starts again. Missing that one is a strike only if the partner polled in a later hour.
 - If an answer is left `doubted`, as by a crash, and the partner doesn't send it again, its check is missed.
 - A partner deletes a piece of the owner's only when a poll names it, or when its swap has ended. `swap=none` alone isn't a reason, since a node that lost its disk says that too. A poll says `swap=ended` only for a moment, so a partner has to go by `hours_left`, or ask the owner.
@@ -52,4 +52,5 @@
 - `swap=none` is a strike if a copy had been sent. Nothing is placed, collected or released there until an `OFFER` is accepted again, and meanwhile the lost copies miss their checks.
 - Nothing is deposited under notice, and a copy that misses its check for that reason isn't a strike. A third strike turns the other node's notice into one of mine.
 - My notice counts as sent from just before `LEAVE` goes out, and is sent again whenever the other node says `swap=active`.
-- `RESTORE` notes each listed piece that I have, even one that it didn't fetch. It becomes a copy at a poll under a swap with room for it and no notice, whichever side calls, and is withdrawn if I forget it.
+- `RESTORE` notes each listed piece that I have, even one that it didn't fetch. It becomes a copy at a poll under a swap with room for it, even under notice, and is withdrawn if I forget it.
+- Only as many copies give way as the kept pieces need, and no release is sent for them. A copy is taken once its node has confirmed the deposit, answered a check on it or listed it. One that was only collected gives way last.

@@ -51,6 +51,7 @@ pub type RemoteCopy {
   pub readonly stage: Stage,
   pub readonly verdict: Verdict,
   pub readonly next_check: SpotCheck,
+  was_taken: Bool = false,  // Use `is_taken`, since an earlier release didn't save this.
 }
   // Nothing but a right answer records a pass.
   claim every method except [judge] { @verdict is :failed(_) or @verdict == old @verdict }
@@ -61,7 +62,17 @@ pub fn RemoteCopy.new(now: Hour, is_there: Bool = false) -> RemoteCopy {
   claim result.verdict is :unchecked
 
   stage: Stage = if is_there { :sent } else { :assigned }
-  RemoteCopy { stage, verdict: :unchecked, next_check: new_check(now) }
+  RemoteCopy { stage, verdict: :unchecked, next_check: new_check(now), was_taken: is_there }
+}
+
+// Whether the partner has shown that it took the piece, even if it has spoiled it since. Collecting
+// doesn't show that, since a download can be cut off.
+pub fn RemoteCopy.is_taken(self) -> Bool { @was_taken or @stage is :held }
+
+// The partner's node has confirmed a deposit of the piece, or has listed it.
+pub fn RemoteCopy.mark_taken(edit self) {
+  if not @is_taken() { @stage = :sent }  // One that has failed since is still sent again.
+  @was_taken = true
 }
 
 pub fn RemoteCopy.is_check_open(self, now: Hour) -> Bool { @next_check.opens <= now }
@@ -107,6 +118,7 @@ pub fn RemoteCopy.hand_out(edit self, now: Hour) -> Bool {
 pub fn RemoteCopy.judge(edit self, is_right: Bool, now: Time) {
   claim if is_right { @verdict == :passed(now) } else { @verdict is :failed(:wrong) }
 
+  @was_taken = true
   if is_right {
     @verdict = :passed(now)
     @stage = :held

@@ -54,7 +54,7 @@ fn deposit(node: Node, edit link: Link, id: PieceId) {
 
   bytes = originals.load(node, id)
   _ = link.ask("DEPOSIT {id} {bytes.size}", bytes)
-  change(state => state.hand_out(name, id))
+  change(state => state.confirm_deposit(name, id))
 }
 
 pub fn lose_all_copies(name: Name) {

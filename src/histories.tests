@@ -189,6 +189,7 @@ fn mark_seen(edit state: State, edit model: Model, name: Str) {
 fn work(edit state: State, edit model: Model, name: Str, is_honest: Bool) {
   mark_seen(edit state, edit model, name)
   expect attempt(edit state, draft => draft.open_due_checks(name, model.date))
+  expect attempt(edit state, draft => draft.take_up_kept(name))
   expect attempt(edit state, draft => draft.place_pieces(name, "home"))
   for id in state.pieces.checks_open_by(name, state.hour, 100) {
     model.entrusted.add((name, id))

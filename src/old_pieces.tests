@@ -1,9 +1,10 @@
 // After a lost disk, the room at a partner's node is still taken by the old pieces. My node calls
 // by itself in each hour that passes.
+import tasks
 import server/scenarios { host }
 import ./nodes {
-  add, call, line_of, lose_disk, lose_my_disk, mine, piece_files_of, save_peer, start_peer, tell,
-  with_my_node,
+  add, ask_at, call, line_of, lose_disk, lose_my_disk, mine, move_clocks, overwrite, piece_files_of,
+  save_peer, start_peer, tell, with_my_node,
 }
 import ./scene { pass_silent_hours }
 import ./units { id_of }
@@ -22,19 +23,24 @@ fn offer_and_call(space: Int = 2) {
   call("ana")
 }
 
+fn lose_disk_of(member: Str) {
+  if member == "rosa" { lose_my_disk() } else { lose_disk(member) }
+}
+
 // A member swaps its large pieces, loses its disk and adds four new ones, and I offer and call
 // again. Returns the old pieces and the new ones.
 fn start_again(member: Str, old_letters: Str) -> (List<Text>, List<Text>) {
   start_peer("ana")
   earlier = add_large(member, old_letters)
   offer_and_call()
-  if member == "rosa" { lose_my_disk() } else { lose_disk(member) }
+  lose_disk_of(member)
   later = add_large(member, "wxyz")
   offer_and_call()
   (earlier, later)
 }
 
-fn let_her_restore() -> Text {
+fn restore_by(member: Str) -> Text {
+  if member == "rosa" { return mine("RESTORE ana") }
   expect tell("ana", "PEER rosa rosa:8090 plain secret-token-of-ana") == "OK"
   tell("ana", "RESTORE rosa")
 }
@@ -108,12 +114,75 @@ test "if the lost disk is hers, the pieces that I kept count after my next call"
   set_time_limit(120s)
   with_my_node(() => {
     (earlier, _) = start_again("ana", "abcd")
-    expect let_her_restore() == "OK restored=4 failed=0"
+    expect restore_by("ana") == "OK restored=4 failed=0"
     call("ana")
     expect tell("ana", "REPORT") == half_weak
     for piece in earlier { expect line_of("ana", piece).ends_with("rosa:passed") }
     pass_silent_hours(400)
     expect tell("ana", "PARTNERS").ends_with("strikes=0 swap=active")
+  })
+}
+
+test "a new piece that she took and then spoiled stays, and is sent again" {
+  with_my_node(() => {
+    (_, later) = start_again("rosa", "ab")
+    spoiled = later.filter(piece => line_of("rosa", piece).ends_with(":passed"))[each(0, 1)]
+    overwrite("ana", spoiled, each(some("?".repeat(512 << 10)), none))
+    move_clocks(["rosa"], 48h)
+    call("ana")
+    expect mine("RESTORE ana") == "OK restored=2 failed=0"
+    call("ana")
+    expect line_of("rosa", spoiled).ends_with("ana:passed")
+    expect mine("REPORT") == "OK protected=0 weak=4 unprotected=2 wanted=0"
+  })
+}
+
+test "a copy whose download was cut off gives way too" {
+  with_my_node(() => {
+    (_, later) = start_again("ana", "abcd")
+    expect ask_at("ana", "rosa", "COLLECT {id_of(later[0])}\n").starts_with("OK")
+    expect restore_by("ana") == "OK restored=4 failed=0"
+    call("ana")
+    expect tell("ana", "REPORT") == half_weak
+  })
+}
+
+test "kept pieces count under notice" {
+  with_my_node(() => {
+    member = each("rosa", "ana")
+    _ = start_again(member, "abcd")
+    expect tell("ana", "END rosa") == "OK"
+    call("ana")
+    expect restore_by(member) == "OK restored=4 failed=0"
+    call("ana")
+    expect tell(member, "REPORT") == half_weak
+  })
+}
+
+test "one call is enough when there's more than a page of old pieces, and of new ones" {
+  set_time_limit(120s)
+  with_my_node(() => {
+    member = each("rosa", "ana")
+    start_peer("ana")
+    for i in 0..256 { add(member, "old {i}") }
+    offer_and_call(1)
+    lose_disk_of(member)
+    for i in 0..150 { add(member, "new {i}") }
+    offer_and_call(1)
+    expect restore_by(member) == "OK restored=256 failed=0"
+    call("ana")
+    expect tell(member, "REPORT") == "OK protected=0 weak=256 unprotected=150 wanted=0"
+  })
+}
+
+test "a restore that meets a call ends the same way" {
+  set_time_limit(120s)
+  with_my_node(() => {
+    _ = start_again("ana", "ab")
+    _ = simulate(only: [], () => tasks.all(() => restore_by("ana"), () => call("ana")))
+    call("ana")
+    expect tell("ana", "REPORT") == "OK protected=0 weak=4 unprotected=2 wanted=0"
+    expect tell("ana", "PARTNERS").contains("entrusted=2097152 strikes=0")
   })
 }
 
@@ -174,14 +243,13 @@ test "after any restore, both nodes agree on what's held, it all counts, and no 
     offer_and_call(1)
     kept = earlier.filter(piece => line_of(loser, piece).ends_with(":passed"))
 
-    if recovery.is_my_disk { lose_my_disk() } else { lose_disk("ana") }
+    lose_disk_of(loser)
     _ = add_shares(loser, "later", [Share.half] + recovery.later)
     offer_and_call(1)
     pass_silent_hours(recovery.restores.hours)
 
     files = piece_files_of(keeper)
-    restored = if recovery.is_my_disk { mine("RESTORE ana") } else { let_her_restore() }
-    expect restored == "OK restored={kept.size} failed=0"
+    expect restore_by(loser) == "OK restored={kept.size} failed=0"
     strikes = field_of(loser, "strikes")
     if recovery.forgets_earlier {
       for piece in kept { expect tell(loser, "FORGET {id_of(piece)}") == "OK" }
@@ -193,7 +261,9 @@ test "after any restore, both nodes agree on what's held, it all counts, and no 
     expect tell(loser, "PIECES").count(":") == tell(loser, "PIECES").count(":passed")
     if not recovery.forgets_earlier {
       for piece in kept { expect line_of(loser, piece).ends_with(":passed") }
-      expect piece_files_of(keeper) == files
+
+      // Nothing was withdrawn or sent again, though a small piece may have been added.
+      expect Set.of(piece_files_of(keeper)).has_all(Set.of(files))
     }
 
     pass_silent_hours(145)  // That's long enough for a second strike.

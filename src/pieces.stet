@@ -25,7 +25,7 @@ pub PieceIndexes is store.Indexes<PieceId, Piece> {
   fn add_keys(edit self, id: PieceId, piece: Piece) {
     if piece.file is some(file) { @file.add_unique(file) }
     if piece.is_wanted { @wanted.add(id) }
-    for name in piece.kept_by { @kept.add(name) }
+    for name in piece.kept_by { @kept.add_amount(name, footprint(piece.size)) }
     for name, remote in piece.copies {
       @usage.add_amount(name, footprint(piece.size))
       if piece.is_wanted { continue }
@@ -119,8 +119,14 @@ pub fn Pieces.is_forgotten(self, id: PieceId, members: [Name]) -> Bool {
 // Records that a member's node has this piece, so that it needn't be sent there.
 pub fn Pieces.note_kept(edit self, id: PieceId, name: Name) {
   var piece = @rows.get(id) else return
-  if piece.is_wanted or piece.copies.has(name) or piece.kept_by.has(name) { return }
-  piece.kept_by.push(name)
+  if edit piece.copies.get(name) is some(remote) {
+    if remote.is_taken() { return }
+    remote.mark_taken()
+  } else {
+    if piece.is_wanted or piece.kept_by.has(name) { return }
+    piece.kept_by.push(name)
+  }
+
   @rows.put(id, piece)
   @releases.remove((name, id))
 }
@@ -138,6 +144,8 @@ pub fn Pieces.all_wanted(self) -> List<PieceId> { @rows.all_by(it => it.wanted).
 // ## Copies
 
 pub fn Pieces.bytes_entrusted_to(self, name: Name) -> Size { @rows.sum_by(it => it.usage, name) }
+
+pub fn Pieces.bytes_kept_by(self, name: Name) -> Size { @rows.sum_by(it => it.kept, name) }
 
 pub fn Pieces.copy_at(self, id: PieceId, name: Name) -> RemoteCopy {
   @get(id).copies.get(name) else fail Refusal.missing
@@ -167,6 +175,11 @@ pub fn Pieces.entrust(edit self, id: PieceId, name: Name, now: Hour) {
   piece.kept_by.retain(keeper => keeper != name)
   @rows.put(id, piece)
   @releases.remove((name, id))
+}
+
+// Takes a copy off the records, without telling the partner to delete it.
+pub fn Pieces.drop_copy(edit self, id: PieceId, name: Name) {
+  _ = @rows.update(id, piece => piece.copies.retain((holder, _) => holder != name))
 }
 
 pub fn Pieces.update_copy<T: Owned>(
@@ -246,7 +259,7 @@ pub fn Pieces.forget_partner(edit self, name: Name, limit: Size) -> Bool {
   for id in @rows.all_with_key(it => it.usage, name).limit(limit).keys() {
     invariant @adds_no_pass(old self)
 
-    _ = @rows.update(id, piece => piece.copies.retain((holder, _) => holder != name))
+    @drop_copy(id, name)
   }
 
   for id in @rows.all_with_key(it => it.kept, name).limit(limit).keys() {

@@ -1,17 +1,14 @@
 // Chooses which of the owner's pieces to entrust to a partner.
 import ./coverage { Coverage, wanted_copies, wanted_locations }
 import ./pieces { Piece, Pieces }
-import ./swaps { Swaps }
-import ./units { Location, Name, PieceId, bytes_in, footprint, page_size }
+import ./swaps { Swap, Swaps }
+import ./units { Location, Name, PieceId, bytes_in, footprint, max_pieces, page_size }
 
 // Returns up to a page of pieces that fit in what the partner gives, with the least covered first.
 pub fn choose(pieces: Pieces, swaps: Swaps, name: Name, home: Location) -> List<PieceId> {
   swap = swaps.get(name)
-  var room = bytes_in(swap.terms.gives) - pieces.bytes_entrusted_to(name)
+  var room = room_at(pieces, swap, name)
   if swap.notice is not none or room <= 0 { return [] }
-
-  kept = choose_kept(pieces, name, room)
-  if not kept.is_empty() { return kept }
 
   var by_copies = List.filled(wanted_copies + 1, List<(PieceId, Size)>())
   for row in pieces.rows.all() {
@@ -39,18 +36,8 @@ pub fn choose(pieces: Pieces, swaps: Swaps, name: Name, home: Location) -> List<
   chosen
 }
 
-// The pieces that the partner's node has already take up its room, so they come before any other.
-fn choose_kept(pieces: Pieces, name: Name, room: Int) -> List<PieceId> {
-  var chosen = List<PieceId>(), left = room
-  for row in pieces.rows.all_with_key(it => it.kept, name) {
-    size = footprint(row.value().size)
-    if size > left { continue }
-    chosen.push(row.key())
-    left -= size
-    if chosen.size == page_size { break }
-  }
-
-  chosen
+fn room_at(pieces: Pieces, swap: Swap, name: Name) -> Int {
+  bytes_in(swap.terms.gives) - pieces.bytes_entrusted_to(name)
 }
 
 // The locations of the copies that can be expected to last. One that's on its way is included, and
@@ -66,4 +53,55 @@ fn would_help(holders: [Location], location: Location, home: Location) -> Bool {
   coverage = Coverage.of(holders, home)
   is_new_location = location != home and not holders.has(location)
   coverage.copies < wanted_copies or (coverage.locations < wanted_locations and is_new_location)
+}
+
+// ## Pieces that a partner's node has kept
+
+// Returns up to a page of them that fit in what the partner gives.
+pub fn choose_kept(pieces: Pieces, swap: Swap, name: Name) -> List<PieceId> {
+  kept_within(pieces, name, room_at(pieces, swap, name), page_size).map(((id, _)) => id)
+}
+
+fn kept_within(pieces: Pieces, name: Name, room: Int, limit: Size) -> List<(PieceId, Size)> {
+  var chosen = List<(PieceId, Size)>(), left = room
+  for row in pieces.rows.all_with_key(it => it.kept, name) {
+    if chosen.size == limit or left <= 0 { break }
+    size = footprint(row.value().size)
+    if size > left { continue }
+    chosen.push((row.key(), size))
+    left -= size
+  }
+
+  chosen
+}
+
+// The copies that have to give way, since the kept pieces turn out to be using their room.
+pub fn crowded_out(pieces: Pieces, swap: Swap, name: Name) -> List<PieceId> {
+  room = room_at(pieces, swap, name)
+  if pieces.bytes_kept_by(name) <= room { return [] }
+
+  untaken = untaken_copies(pieces, name)
+  kept = kept_within(pieces, name, room + untaken.sum(((_, size)) => size), max_pieces)
+  var chosen = List<PieceId>(), lacking = kept.sum(((_, size)) => size) - room
+  for (id, size) in untaken {
+    if lacking <= 0 { break }
+    chosen.push(id)
+    lacking -= size
+  }
+
+  chosen
+}
+
+// Those that were collected come last, since the partner may be about to answer for them.
+fn untaken_copies(pieces: Pieces, name: Name) -> List<(PieceId, Size)> {
+  var assigned = List<(PieceId, Size)>(), collected = List<(PieceId, Size)>()
+  for row in pieces.rows.all_with_key(it => it.usage, name) {
+    piece = row.value()
+    remote = piece.copies.get(name) else panic("it's indexed by its copies")
+    if remote.is_taken() { continue }
+    edit group = if remote.stage is :assigned { assigned } else { collected }
+    group.push((row.key(), footprint(piece.size)))
+  }
+
+  assigned + collected
 }

@@ -50,3 +50,16 @@ test "a copy that failed, or whose swap is ending, is replaced" {
   expect choose(pieces, swaps, "dani", "home").sorted() == [id_of("a"), id_of("b")].sorted()
   expect choose(pieces, swaps, "caro", "home") == []
 }
+
+test "copies give way only as far as the kept pieces need, and never if they were taken" {
+  var pieces = Pieces()
+  swap = all_swaps().get("ana")
+  for label in ["taken", "collected", "assigned"] { add(edit pieces, label, 1 << 18, ["ana"]) }
+  pieces.note_kept(id_of("taken"), "ana")
+  _ = pieces.update_copy(id_of("collected"), "ana", remote => remote.hand_out(0))
+
+  (quarters, count) = each((1, 0), (2, 1), (3, 2), (4, 0))
+  add(edit pieces, "kept", quarters << 18, [])
+  pieces.note_kept(id_of("kept"), "ana")
+  expect crowded_out(pieces, swap, "ana") == [id_of("assigned"), id_of("collected")][..count]
+}

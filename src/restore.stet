@@ -34,6 +34,8 @@ pub fn run(node: Node, edit link: Link) -> Tally {
     change(state => state.pieces.note_all_kept(ids, link.name))
   }
 
+  // This can't wait for a poll, since the time to collect those copies may run out first.
+  change(state => state.make_room_for_kept(link.name))
   tally
 }
 

@@ -369,6 +369,28 @@ pub fn State.is_forgotten(self, id: PieceId) -> Bool {
   @pieces.is_forgotten(id, @swaps.by_partner.keys() + @peers.all().keys())
 }
 
+// The pieces that a member's node kept are using its room, so copies that it hasn't taken give way.
+pub fn State.make_room_for_kept(edit self, name: Name) {
+  swap = @swaps.by_partner.get(name) else return
+  for id in placement.crowded_out(@pieces, swap, name).first_items(batch_size) {
+    invariant @pieces.adds_no_pass(old @pieces)
+
+    @pieces.drop_copy(id, name)
+  }
+}
+
+// Makes copies of a page of those pieces. They're there already, so this doesn't wait for the
+// partner's other work, and a notice doesn't stop it.
+pub fn State.take_up_kept(edit self, name: Name) {
+  swap = @swaps.by_partner.get(name) else return
+  @make_room_for_kept(name)
+  for id in placement.choose_kept(@pieces, swap, name) {
+    invariant @pieces.adds_no_pass(old @pieces)
+
+    @pieces.entrust(id, name, @hour)
+  }
+}
+
 // A partner is given more pieces once it has dealt with those that it has. A node that's called may
 // refuse some, which holds up no others until there's a page of them.
 pub fn State.place_pieces(edit self, name: Name, home: Location) {
@@ -403,6 +425,11 @@ pub fn State.hand_out(edit self, name: Name, id: PieceId) {
   now = @hour
   was_lost = @pieces.update_copy(id, name, remote => remote.hand_out(now))
   if was_lost { @swaps.add_strike(name, now) }
+}
+
+pub fn State.confirm_deposit(edit self, name: Name, id: PieceId) {
+  @hand_out(name, id)
+  @pieces.update_copy(id, name, remote => remote.mark_taken())
 }
 
 // The partner's node has said that it doesn't have these. It's blamed only for one that it was

@@ -245,8 +245,8 @@ test "kept pieces become copies only as far as the swap has room, and leave with
     if i > 0 or each(true, false) { state.pieces.note_kept(i.zero_pad(64), "ana") }
   }
 
-  expect is_allowed_from(state, draft => draft.place_pieces("ana", "home"))
-  state.place_pieces("ana", "home")
+  expect is_allowed_from(state, draft => draft.take_up_kept("ana"))
+  state.take_up_kept("ana")
   copies = state.pieces.rows.all().values().filter_map(row => row.copies.get("ana")?.stage)
   expect copies == [:sent, :sent]
 
