@@ -4,6 +4,7 @@ import tasks
 import server/listener
 import server/scenarios { checkpoint, host, wait }
 import ./nodes { add, ask_at, call, mine, swap_with_ana, try_request, with_my_node }
+import ./scene { pass_silent_hours }
 import ./units { id_of }
 
 with scenarios
@@ -205,6 +206,22 @@ test "a refusal settles nothing, and the remaining work goes on" {
         .contains("{work} 7 here unprotected copies=0 locations=0 dani:unchecked")
       expect mine("REPORT") == "OK protected=0 weak=1 unprotected=1 wanted=0"
       expect standing_of_dani().contains("strikes=0")
+    },
+  )
+}
+
+test "a refused deposit is missed after 72 hours, and is a strike unless it was for quota" {
+  (refusal, strikes) = each(("quota", 0), ("full", 1), ("busy", 1), ("unheard-of", 1))
+  with_dani(
+    (words, _) => if words is ["DEPOSIT", ..] { "ERR {refusal}\n" } else { none },
+    () => {
+      add("rosa", "my work")
+      call("dani")
+      pass_silent_hours(71)
+      expect mine("PIECES").ends_with("dani:unchecked") and standing_of_dani().contains("strikes=0")
+      pass_silent_hours(1)
+      expect mine("PIECES").ends_with("dani:missed")
+      expect standing_of_dani().contains("strikes={strikes}")
     },
   )
 }

@@ -1,7 +1,7 @@
 // After a lost disk, the room at a partner's node is still taken by the old pieces. My node calls
 // by itself in each hour that passes.
 import tasks
-import server/scenarios { host }
+import server/scenarios { checkpoint, host }
 import ./nodes {
   add, ask_at, call, line_of, lose_disk, lose_my_disk, mine, move_clocks, overwrite, piece_files_of,
   save_peer, start_peer, tell, with_my_node,
@@ -120,6 +120,22 @@ test "if the lost disk is hers, the pieces that I kept count after my next call"
     for piece in earlier { expect line_of("ana", piece).ends_with("rosa:passed") }
     pass_silent_hours(400)
     expect tell("ana", "PARTNERS").ends_with("strikes=0 swap=active")
+  })
+}
+
+test "if I don't restore, she gets no strike for having no room, and the log tells me to" {
+  set_time_limit(120s)
+  with_my_node(() => {
+    since = checkpoint()
+    _ = start_again("rosa", "abcd")
+    pass_silent_hours(400)
+    expect mine("REPORT") == "OK protected=0 weak=0 unprotected=4 wanted=0"
+    expect mine("PARTNERS").ends_with("strikes=0 swap=active")
+    expect since.was_logged("send RESTORE", on: host("rosa"))
+
+    expect mine("RESTORE ana") == "OK restored=4 failed=0"
+    call("ana")
+    expect mine("REPORT") == half_weak
   })
 }
 
