@@ -3,7 +3,7 @@ import net
 import tasks
 import server/listener
 import server/scenarios { checkpoint, host, wait }
-import ./nodes { add, ask_at, call, mine, swap_with_ana, try_request, with_my_node }
+import ./nodes { add, ask_at, call, count_hours, mine, swap_with_ana, try_request, with_my_node }
 import ./scene { pass_silent_hours }
 import ./units { id_of }
 
@@ -296,4 +296,87 @@ test "a long round goes on polling, and doesn't hold up a shutdown" {
       expect checkpoint().at - since.at < 5000
     },
   )
+}
+
+// ## Generated timelines
+
+// How Dani's node answers. It passes every check on a piece that it has taken.
+type Mood = willing | over_quota | full | away
+
+type Moods { current: Mood = :willing }
+
+fn Moods.get(self) -> Mood { @current }
+fn Moods.set(edit self, mood: Mood) { @current = mood }
+
+shared port Dani = Moods { get, set }
+
+// A check has 72 hours, and has to be shown in the first 48.
+table Span | hours: Int {
+  an_hour  | 1
+  two_days | 49
+  almost   | 71
+  over     | 73
+}
+
+type Phases = List<(Mood, Span)> where it.size <= 4
+
+fn reply_in(mood: Mood, words: [Str]) -> Text? {
+  match (mood, words) {
+    (:away, _) => "ERR busy\n"
+    (:over_quota, ["DEPOSIT", ..]) => "ERR quota\n"
+    (:full, ["DEPOSIT", ..]) => "ERR full\n"
+    (_, ["PROVE", id, nonce, ..]) => {
+      number = try [0, 1, 2, 3].first_where(each => id_of("{each}") == id)
+      "OK {id_of("{nonce}{number}")}\n"
+    }
+    else => none
+  }
+}
+
+fn strikes_of_dani() -> Int {
+  standing_of_dani().cut_text("strikes=").1?.cut(' ').0.to_int() else panic("it has strikes")
+}
+
+// Each phase begins with a new piece and a call.
+fn expect_fair_strikes(phases: [(Mood, Span)]) {
+  with Dani = Moods {} {
+    with_dani(
+      (words, _) => reply_in(Dani.get(), words),
+      () => {
+        var hours_at_fault: Int? = none  // since it began to refuse for a reason of its own
+        for number, (mood, span) in phases {
+          if not standing_of_dani().ends_with("swap=active") { return }
+          Dani.set(mood)
+          add("rosa", "{number}")
+          _ = mine("CALL dani")
+          hours_at_fault = match mood {
+            :full => hours_at_fault else 0
+            :away => hours_at_fault
+            :willing | :over_quota => none
+          }
+
+          for _ in 0..span.hours {
+            strikes = strikes_of_dani()
+            count_hours(1)
+            hours_at_fault = hours_at_fault.map(hours => hours + 1)
+            if strikes_of_dani() > strikes { expect hours_at_fault is some(hours) and hours >= 24 }
+          }
+
+          if mood is :full and span.hours >= 72 { expect strikes_of_dani() > 0 }
+        }
+      },
+    )
+  }
+}
+
+test "on any timeline, it takes a day of refusing for its own reasons to earn a strike" (
+  phases: Phases,
+) {
+  set_time_limit(120s)
+  expect_fair_strikes(phases)
+}
+
+test "time that went by for lack of quota is never held against it later" {
+  set_time_limit(120s)
+  expect_fair_strikes([(:over_quota, :almost), (each(Mood.all), :over), (:away, :an_hour)])
 }
