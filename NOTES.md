@@ -49,6 +49,7 @@
 - A call ends when a poll brings nothing new. It collects each piece once at most, and stops collecting when it has taken as much as the swap holds.
 - If I'm asked about a piece that I lack or can't read, the call collects it again.
 - Copies that a call can't settle don't stop new placements until there are 100 of them. A copy that missed its check is checked again, and not sent again.
+- A copy that's refused as `ERR quota` is tried again at each call, and misses its checks like any other. It can earn a strike again only by polls from the hour in which its node takes it or gives another refusal.
 - `swap=none` is a strike if a copy had been sent. Nothing is placed, collected or released there until an `OFFER` is accepted again, and meanwhile the lost copies miss their checks.
 - Nothing is deposited under notice, and a copy that misses its check for that reason isn't a strike. A third strike turns the other node's notice into one of mine.
 - My notice counts as sent from just before `LEAVE` goes out, and is sent again whenever the other node says `swap=active`.

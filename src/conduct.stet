@@ -61,5 +61,12 @@ pub fn was_ignored(remote: RemoteCopy, attendance: Attendance) -> Bool {
     opens
   }
 
-  attendance.was_seen(from, opens + hours_to_answer - 24)
+  // It couldn't be asked while the owner's older pieces may have been using its room.
+  has_had_room_from = match remote.shortage {
+    none => 0
+    some(:lasting) => return false
+    some(:ended(hour)) => hour
+  }
+
+  attendance.was_seen(max(from, has_had_room_from), opens + hours_to_answer - 24)
 }

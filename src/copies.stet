@@ -47,11 +47,15 @@ pub fn SpotCheck.spot(self, size: PieceSize) -> Spot {
 
 pub data Answer { nonce: Nonce, digest: Digest }
 
+// The partner's node refused the piece as ERR quota. That lasts until it gives any other answer.
+pub type Shortage = lasting | ended(Hour)
+
 pub type RemoteCopy {
   pub readonly stage: Stage,
   pub readonly verdict: Verdict,
   pub readonly next_check: SpotCheck,
   was_taken: Bool = false,  // Use `is_taken`, since an earlier release didn't save this.
+  pub readonly shortage: Shortage? = none,
 }
   // Nothing but a right answer records a pass.
   claim every method except [judge] { @verdict is :failed(_) or @verdict == old @verdict }
@@ -70,9 +74,14 @@ pub fn RemoteCopy.new(now: Hour, is_there: Bool = false) -> RemoteCopy {
 pub fn RemoteCopy.is_taken(self) -> Bool { @was_taken or @stage is :held }
 
 // The partner's node has confirmed a deposit of the piece, or has listed it.
-pub fn RemoteCopy.mark_taken(edit self) {
+pub fn RemoteCopy.mark_taken(edit self, now: Hour) {
   if not @is_taken() { @stage = :sent }  // One that has failed since is still sent again.
   @was_taken = true
+  @note_room(is_short: false, now)
+}
+
+pub fn RemoteCopy.note_room(edit self, is_short: Bool, now: Hour) {
+  if is_short { @shortage = :lasting } else if @shortage == :lasting { @shortage = :ended(now) }
 }
 
 pub fn RemoteCopy.is_check_open(self, now: Hour) -> Bool { @next_check.opens <= now }

@@ -24,7 +24,7 @@ pub fn withdraw(edit link: Link, id: PieceId) {
 
 pub fn fetch_wanted(node: Node, edit link: Link, id: PieceId) {
   originals.take_back(node, id, link.download("FETCH {id}", id))
-  change(state => state.pieces.note_kept(id, link.name))
+  change(state => state.pieces.note_kept(id, link.name, state.hour))
 }
 
 // Makes a copy's open check, and first sends the piece if that's needed. Returns true if it passed.
@@ -53,8 +53,26 @@ fn deposit(node: Node, edit link: Link, id: PieceId) {
   if database.state().swaps.get(name).notice is not none { fail Refusal.ending }
 
   bytes = originals.load(node, id)
-  _ = link.ask("DEPOSIT {id} {bytes.size}", bytes)
+  _ = link.ask("DEPOSIT {id} {bytes.size}", bytes) catch Refused(refused) {
+    note_refusal(edit link, id, refused)
+    fail refused
+  }
+
   change(state => state.confirm_deposit(name, id))
+}
+
+// Placement stays within the swap, so ERR quota means that it has pieces this node doesn't know of.
+fn note_refusal(edit link: Link, id: PieceId, refused: Refused) {
+  name = copy link.name
+  is_for_quota = refused.reason == :quota
+  if is_for_quota {
+    link.report("older pieces may be using its room, so send RESTORE {name}")
+  }
+
+  was_for_quota = database.state().pieces.copy_at(id, name).shortage == :lasting
+  if is_for_quota != was_for_quota {
+    change(state => state.note_refused_deposit(name, id, is_for_quota))
+  }
 }
 
 pub fn lose_all_copies(name: Name) {

@@ -362,7 +362,10 @@ fn expect_fair_strikes(phases: [(Mood, Span)]) {
             if strikes_of_dani() > strikes { expect hours_at_fault is some(hours) and hours >= 24 }
           }
 
-          if mood is :full and span.hours >= 72 { expect strikes_of_dani() > 0 }
+          // Under a notice for absence, it isn't sent anything that it could refuse.
+          if mood is :full and span.hours >= 72 and not standing_of_dani().contains("unavailable") {
+            expect strikes_of_dani() > 0
+          }
         }
       },
     )

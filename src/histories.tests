@@ -95,7 +95,7 @@ fn take_step(edit state: State, edit model: Model, step: Step) {
     }
     :find_kept(member, label) => {
       id = id_of(label.name)
-      expect attempt(edit state, draft => draft.pieces.note_kept(id, member.name))
+      expect attempt(edit state, draft => draft.pieces.note_kept(id, member.name, draft.hour))
       if state.pieces.is_here(id) { model.entrusted.add((member.name, id)) }
     }
     :deposit(member, label) => {

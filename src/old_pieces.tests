@@ -267,6 +267,7 @@ test "after any restore, both nodes agree on what's held, it all counts, and no 
     files = piece_files_of(keeper)
     expect restore_by(loser) == "OK restored={kept.size} failed=0"
     strikes = field_of(loser, "strikes")
+    if recovery.is_my_disk or recovery.restores.hours < 72 { expect strikes == "0" }
     if recovery.forgets_earlier {
       for piece in kept { expect tell(loser, "FORGET {id_of(piece)}") == "OK" }
     }

@@ -117,11 +117,11 @@ pub fn Pieces.is_forgotten(self, id: PieceId, members: [Name]) -> Bool {
 }
 
 // Records that a member's node has this piece, so that it needn't be sent there.
-pub fn Pieces.note_kept(edit self, id: PieceId, name: Name) {
+pub fn Pieces.note_kept(edit self, id: PieceId, name: Name, now: Hour) {
   var piece = @rows.get(id) else return
   if edit piece.copies.get(name) is some(remote) {
     if remote.is_taken() { return }
-    remote.mark_taken()
+    remote.mark_taken(now)
   } else {
     if piece.is_wanted or piece.kept_by.has(name) { return }
     piece.kept_by.push(name)
@@ -131,11 +131,11 @@ pub fn Pieces.note_kept(edit self, id: PieceId, name: Name) {
   @releases.remove((name, id))
 }
 
-pub fn Pieces.note_all_kept(edit self, ids: [PieceId], name: Name) {
+pub fn Pieces.note_all_kept(edit self, ids: [PieceId], name: Name, now: Hour) {
   for id in ids {
     invariant @adds_no_pass(old self)
 
-    @note_kept(id, name)
+    @note_kept(id, name, now)
   }
 }
 

@@ -55,11 +55,11 @@ test "copies give way only as far as the kept pieces need, and never if they wer
   var pieces = Pieces()
   swap = all_swaps().get("ana")
   for label in ["taken", "collected", "assigned"] { add(edit pieces, label, 1 << 18, ["ana"]) }
-  pieces.note_kept(id_of("taken"), "ana")
+  pieces.note_kept(id_of("taken"), "ana", 0)
   _ = pieces.update_copy(id_of("collected"), "ana", remote => remote.hand_out(0))
 
   (quarters, count) = each((1, 0), (2, 1), (3, 2), (4, 0))
   add(edit pieces, "kept", quarters << 18, [])
-  pieces.note_kept(id_of("kept"), "ana")
+  pieces.note_kept(id_of("kept"), "ana", 0)
   expect crowded_out(pieces, swap, "ana") == [id_of("assigned"), id_of("collected")][..count]
 }

@@ -31,7 +31,7 @@ pub fn run(node: Node, edit link: Link) -> Tally {
     }
 
     // It has also kept the pieces that were here already, as from another member's node.
-    change(state => state.pieces.note_all_kept(ids, link.name))
+    change(state => state.pieces.note_all_kept(ids, link.name, state.hour))
   }
 
   // This can't wait for a poll, since the time to collect those copies may run out first.
@@ -52,6 +52,6 @@ fn fetch(node: Node, edit link: Link, id: PieceId) {
   vault.store(node, bytes, (state, file) => {
     if state.is_forgotten(id) { fail Refusal.missing }  // It was forgotten while it was on its way.
     state.add_piece(id, bytes.size, file)
-    state.pieces.note_kept(id, link.name)
+    state.pieces.note_kept(id, link.name, state.hour)
   })
 }

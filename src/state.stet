@@ -428,8 +428,14 @@ pub fn State.hand_out(edit self, name: Name, id: PieceId) {
 }
 
 pub fn State.confirm_deposit(edit self, name: Name, id: PieceId) {
+  now = @hour
   @hand_out(name, id)
-  @pieces.update_copy(id, name, remote => remote.mark_taken())
+  @pieces.update_copy(id, name, remote => remote.mark_taken(now))
+}
+
+pub fn State.note_refused_deposit(edit self, name: Name, id: PieceId, is_for_quota: Bool) {
+  now = @hour
+  @pieces.update_copy(id, name, remote => remote.note_room(is_short: is_for_quota, now))
 }
 
 // The partner's node has said that it doesn't have these. It's blamed only for one that it was

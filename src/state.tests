@@ -242,7 +242,7 @@ test "kept pieces become copies only as far as the swap has room, and leave with
   state.swaps.pardon("ana", 20)
   for i in 0..3 {
     state.add_piece(i.zero_pad(64), 1 << 19, i.zero_pad(32))
-    if i > 0 or each(true, false) { state.pieces.note_kept(i.zero_pad(64), "ana") }
+    if i > 0 or each(true, false) { state.pieces.note_kept(i.zero_pad(64), "ana", 0) }
   }
 
   expect is_allowed_from(state, draft => draft.take_up_kept("ana"))
