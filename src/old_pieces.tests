@@ -163,6 +163,39 @@ test "a copy whose download was cut off gives way too" {
   })
 }
 
+test "the room of an old piece that can't be restored earns no strike, and isn't lost for good" {
+  set_time_limit(120s)
+  with_my_node(() => {
+    (earlier, _) = start_again("ana", "abcd")
+    overwrite("rosa", earlier[0], "?".repeat(512 << 10))
+    expect restore_by("ana") == "OK restored=3 failed=1"
+    pass_silent_hours(73)
+    expect tell("ana", "REPORT") == "OK protected=0 weak=3 unprotected=4 wanted=0"
+    expect tell("ana", "PARTNERS").ends_with("strikes=0 swap=active")
+
+    // She finds the piece elsewhere, and can then have it released.
+    add("ana", earlier[0])
+    expect restore_by("ana") == "OK restored=0 failed=0"
+    expect tell("ana", "FORGET {id_of(earlier[0])}") == "OK"
+    call("ana")
+    expect tell("ana", "REPORT") == half_weak
+  })
+}
+
+test "a copy that gets its room just before the restore isn't blamed for the wait" {
+  with_my_node(() => {
+    (_, later) = start_again("ana", "ab")
+    pass_silent_hours(71)
+    for piece in later.filter(each => line_of("ana", each).ends_with(":passed")) {
+      expect tell("ana", "FORGET {id_of(piece)}") == "OK"
+    }
+
+    expect restore_by("ana") == "OK restored=2 failed=0"
+    stay_away()
+    expect tell("ana", "PARTNERS").ends_with("strikes=0 swap=active")
+  })
+}
+
 test "kept pieces count under notice" {
   with_my_node(() => {
     member = each("rosa", "ana")
