@@ -45,6 +45,17 @@ fn restore_by(member: Str) -> Text {
   tell("ana", "RESTORE rosa")
 }
 
+fn held_of(member: Str, pieces: [Text]) -> List<Text> {
+  pieces.filter(piece => line_of(member, piece).ends_with(":passed"))
+}
+
+// My node is off for two hours, which Ana's goes on counting.
+fn stay_away() {
+  host("rosa").kill()
+  pass_silent_hours(2)
+  host("rosa").start()
+}
+
 const half_weak = "OK protected=0 weak=4 unprotected=4 wanted=0"
 
 test "the pieces that she kept take the place of those that she had no room for" {
@@ -142,7 +153,7 @@ test "if I don't restore, she gets no strike for having no room, and the log tel
 test "a new piece that she took and then spoiled stays, and is sent again" {
   with_my_node(() => {
     (_, later) = start_again("rosa", "ab")
-    spoiled = later.filter(piece => line_of("rosa", piece).ends_with(":passed"))[each(0, 1)]
+    spoiled = held_of("rosa", later)[each(0, 1)]
     overwrite("ana", spoiled, each(some("?".repeat(512 << 10)), none))
     move_clocks(["rosa"], 48h)
     call("ana")
@@ -186,9 +197,7 @@ test "a copy that gets its room just before the restore isn't blamed for the wai
   with_my_node(() => {
     (_, later) = start_again("ana", "ab")
     pass_silent_hours(71)
-    for piece in later.filter(each => line_of("ana", each).ends_with(":passed")) {
-      expect tell("ana", "FORGET {id_of(piece)}") == "OK"
-    }
+    for piece in held_of("ana", later) { expect tell("ana", "FORGET {id_of(piece)}") == "OK" }
 
     expect restore_by("ana") == "OK restored=2 failed=0"
     stay_away()
@@ -254,13 +263,16 @@ table Delay  | hours: Int {
   just_after | 73
 }
 
+type Batch = nothing | earlier | later
+
 data Recovery {
   is_my_disk: Bool,
   earlier: Shares,
   later: Shares,
   restores: Delay,
+  is_one_spoiled: Bool,  // of the earlier pieces
   is_caller_away: Bool,  // for the hours after the restore
-  forgets_earlier: Bool,
+  forgets: Batch,
 }
 
 fn add_shares(member: Str, label: Str, shares: [Share]) -> List<Text> {
@@ -269,16 +281,9 @@ fn add_shares(member: Str, label: Str, shares: [Share]) -> List<Text> {
   pieces
 }
 
-fn field_of(member: Str, key: Str) -> Text {
+fn field_of(member: Str, key: Str) -> Int {
   word = tell(member, "PARTNERS").words().first_where(each => each.starts_with("{key}="))
-  (word else panic("no {key}")).trim_prefix("{key}=")
-}
-
-// My node is off for two hours, which Ana's goes on counting.
-fn stay_away() {
-  host("rosa").kill()
-  pass_silent_hours(2)
-  host("rosa").start()
+  word?.trim_prefix("{key}=").to_int() else panic("no {key}")
 }
 
 test "after any restore, both nodes agree on what's held, it all counts, and no strike follows" (
@@ -290,30 +295,39 @@ test "after any restore, both nodes agree on what's held, it all counts, and no 
     start_peer("ana")
     earlier = add_shares(loser, "earlier", [Share.half] + recovery.earlier)
     offer_and_call(1)
-    kept = earlier.filter(piece => line_of(loser, piece).ends_with(":passed"))
+    var kept = held_of(loser, earlier)
+    spoiled = if recovery.is_one_spoiled { kept.split_off(kept.size - 1) } else { [] }
+    for piece in spoiled { overwrite(keeper, piece, "junk") }
 
     lose_disk_of(loser)
-    _ = add_shares(loser, "later", [Share.half] + recovery.later)
+    later = add_shares(loser, "later", [Share.half] + recovery.later)
     offer_and_call(1)
     pass_silent_hours(recovery.restores.hours)
 
     files = piece_files_of(keeper)
-    expect restore_by(loser) == "OK restored={kept.size} failed=0"
+    expect restore_by(loser) == "OK restored={kept.size} failed={spoiled.size}"
     strikes = field_of(loser, "strikes")
-    if recovery.is_my_disk or recovery.restores.hours < 72 { expect strikes == "0" }
-    if recovery.forgets_earlier {
-      for piece in kept { expect tell(loser, "FORGET {id_of(piece)}") == "OK" }
+    if recovery.is_my_disk or recovery.restores.hours < 72 { expect strikes == 0 }
+
+    forgotten = match recovery.forgets {
+      :nothing => []
+      :earlier => copy kept
+      :later => held_of(loser, later)
     }
 
+    for piece in forgotten { expect tell(loser, "FORGET {id_of(piece)}") == "OK" }
     if recovery.is_caller_away { stay_away() }
     call("ana")
-    expect field_of(loser, "entrusted") == field_of(keeper, "deposited")
-    expect tell(loser, "PIECES").count(":") == tell(loser, "PIECES").count(":passed")
-    if not recovery.forgets_earlier {
-      for piece in kept { expect line_of(loser, piece).ends_with(":passed") }
+    if recovery.forgets is not :earlier { expect held_of(loser, kept) == kept }
 
-      // Nothing was withdrawn or sent again, though a small piece may have been added.
-      expect Set.of(piece_files_of(keeper)).has_all(Set.of(files))
+    // Nothing was withdrawn or sent again, though a small piece may have been added.
+    if forgotten.is_empty() { expect Set.of(piece_files_of(keeper)).has_all(Set.of(files)) }
+
+    // A node that calls goes on trying to use a spoiled piece's room, since it sees the refusals.
+    if spoiled.is_empty() or not recovery.is_my_disk {
+      expect field_of(loser, "entrusted") + spoiled.sum(piece => piece.size.round_up(4096))
+        == field_of(keeper, "deposited")
+      expect tell(loser, "PIECES").count(":") == tell(loser, "PIECES").count(":passed")
     }
 
     pass_silent_hours(145)  // That's long enough for a second strike.
