@@ -22,6 +22,7 @@
 14. Whatever a called node says, it can't make mine store more than I offered it, or delete any piece but its own.
 15. A node that hangs or sends junk holds up no other member's calls or requests.
 16. No reply and no line of the log has the token that I gave with `PEER`.
+17. Once I've restored, the room that my old pieces take never earns a partner a strike.
 
 ## Other rules
 - A notice that's neither acknowledged, confirmed as a `LEAVE` nor recorded with `TOLD` starts no grace period, and that space stays promised until the owner acts.
@@ -55,3 +56,4 @@
 - My notice counts as sent from just before `LEAVE` goes out, and is sent again whenever the other node says `swap=active`.
 - `RESTORE` notes each listed piece that I have, even one that it didn't fetch. It becomes a copy at a poll under a swap with room for it, even under notice, and is withdrawn if I forget it.
 - Only as many copies give way as the kept pieces need, and no release is sent for them. A copy is taken once its node has confirmed the deposit, answered a check on it or listed it. One that was only collected gives way last.
+- At a member who calls, the room of pieces that `RESTORE` listed and didn't get is held back until the next `RESTORE` or the end of the swap. That member's polls from before a `RESTORE` that found old pieces don't count toward a strike for a copy that it hasn't taken.

@@ -49,8 +49,8 @@ pub fn review(swap: Swap, availability: Percent, now: Hour) -> Step {
 }
 
 // Whether the partner was shown an overdue check with a day to spare. If not, it was just away,
-// which its availability already reflects.
-pub fn was_ignored(remote: RemoteCopy, attendance: Attendance) -> Bool {
+// which its availability already reflects. Polls before `earliest` don't count.
+pub fn was_ignored(remote: RemoteCopy, attendance: Attendance, earliest: Hour = 0) -> Bool {
   opens = remote.next_check.opens
 
   from = if remote.next_check.is_restarted {
@@ -68,5 +68,5 @@ pub fn was_ignored(remote: RemoteCopy, attendance: Attendance) -> Bool {
     some(:ended(hour)) => hour
   }
 
-  attendance.was_seen(max(from, has_had_room_from), opens + hours_to_answer - 24)
+  attendance.was_seen(max(from, max(earliest, has_had_room_from)), opens + hours_to_answer - 24)
 }

@@ -73,7 +73,7 @@ fn Duties.collect(
 
 // Returns the pieces that the member has lost, and that this node holds for it.
 pub fn list_returns(edit link: Link) -> List<PieceId> {
-  wanted = requests.list_all(edit link, "WANTED")
+  wanted = requests.list_all(edit link, "WANTED").map(line => line.id)
   saved = database.state()
   wanted.filter(id => saved.deposits.rows.has((link.name, id)))
 }

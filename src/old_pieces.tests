@@ -4,7 +4,7 @@ import tasks
 import server/scenarios { checkpoint, host }
 import ./nodes {
   add, ask_at, call, line_of, lose_disk, lose_my_disk, mine, move_clocks, overwrite, piece_files_of,
-  save_peer, start_peer, tell, with_my_node,
+  save_peer, start_peer, swap_with_ana, tell, with_my_node,
 }
 import ./scene { pass_silent_hours }
 import ./units { id_of }
@@ -189,7 +189,20 @@ test "the room of an old piece that can't be restored earns no strike, and isn't
     expect restore_by("ana") == "OK restored=0 failed=0"
     expect tell("ana", "FORGET {id_of(earlier[0])}") == "OK"
     call("ana")
-    expect tell("ana", "REPORT") == half_weak
+    expect tell("ana", "REPORT") == "OK protected=0 weak=4 unprotected=3 wanted=0"
+  })
+}
+
+test "a caller that doesn't collect still earns a strike after a restore that found nothing" {
+  with_my_node(() => {
+    swap_with_ana()
+    add("ana", "more")
+    expect ask_at("ana", "rosa", "POLL\n").contains("collect")
+    host("rosa").set_disk_fault(:full)
+    pass_silent_hours(71)
+    expect restore_by("ana") == "OK restored=0 failed=0"
+    pass_silent_hours(1)
+    expect tell("ana", "PARTNERS").ends_with("strikes=1 swap=active")
   })
 }
 

@@ -39,9 +39,17 @@ pub PieceIndexes is store.Indexes<PieceId, Piece> {
 // a node that has lost its records can never lead them to delete the owner's backups.
 data Release {}
 
+// What RESTORE has shown of the room that older pieces take at a member's node. If that member
+// makes the calls, this node has no other way to learn that it's short of room.
+pub data Restored {
+  left_behind: Size = 0,  // the room of those that the latest one listed and didn't get
+  found_at: Hour = 0,     // when one last listed a piece that wasn't known to be there
+}
+
 pub type Pieces {
   pub readonly rows: store.Table<PieceId, Piece, store.InMemory, PieceIndexes> = store.Table(),
   releases: store.Table<(Name, PieceId), Release> = store.Table(),
+  restores: store.Table<Name, Restored> = store.Table(),
 }
 
 pub Pieces is store.Tables
@@ -137,6 +145,19 @@ pub fn Pieces.note_all_kept(edit self, ids: [PieceId], name: Name, now: Hour) {
 
     @note_kept(id, name, now)
   }
+}
+
+// Whether the records allow for that member's having this piece.
+pub fn Pieces.is_known_at(self, id: PieceId, name: Name) -> Bool {
+  @releases.has((name, id))
+    or (@rows.get(id) is some(piece) and (piece.copies.has(name) or piece.kept_by.has(name)))
+}
+
+pub fn Pieces.restored_from(self, name: Name) -> Restored { @restores.get(name) else Restored {} }
+
+pub fn Pieces.note_restore(edit self, name: Name, left_behind: Size, found_any: Bool, now: Hour) {
+  found_at = if found_any { now } else { @restored_from(name).found_at }
+  @restores.put(name, Restored { left_behind, found_at })
 }
 
 pub fn Pieces.all_wanted(self) -> List<PieceId> { @rows.all_by(it => it.wanted).keys() }
@@ -268,6 +289,7 @@ pub fn Pieces.forget_partner(edit self, name: Name, limit: Size) -> Bool {
     _ = @rows.update(id, piece => piece.kept_by.retain(keeper => keeper != name))
   }
 
+  @restores.remove(name)
   _ = @releases.remove_range(:under(name), limit)
   @bytes_entrusted_to(name) == 0
     and @rows.count_by(it => it.kept, name) == 0

@@ -7,7 +7,7 @@ import ./units { Location, Name, PieceId, bytes_in, footprint, max_pieces, page_
 // Returns up to a page of pieces that fit in what the partner gives, with the least covered first.
 pub fn choose(pieces: Pieces, swaps: Swaps, name: Name, home: Location) -> List<PieceId> {
   swap = swaps.get(name)
-  var room = room_at(pieces, swap, name)
+  var room = room_at(pieces, swap, name) - room_held_back(pieces, swap, name)
   if swap.notice is not none or room <= 0 { return [] }
 
   var by_copies = List.filled(wanted_copies + 1, List<(PieceId, Size)>())
@@ -38,6 +38,12 @@ pub fn choose(pieces: Pieces, swaps: Swaps, name: Name, home: Location) -> List<
 
 fn room_at(pieces: Pieces, swap: Swap, name: Name) -> Int {
   bytes_in(swap.terms.gives) - pieces.bytes_entrusted_to(name)
+}
+
+// The room of older pieces that couldn't be restored. A node that calls needn't go by that, which
+// may be out of date, since it's told ERR quota.
+fn room_held_back(pieces: Pieces, swap: Swap, name: Name) -> Size {
+  if swap.is_offered { 0 } else { pieces.restored_from(name).left_behind }
 }
 
 // The locations of the copies that can be expected to last. One that's on its way is included, and
@@ -75,14 +81,15 @@ fn kept_within(pieces: Pieces, name: Name, room: Int, limit: Size) -> List<(Piec
   chosen
 }
 
-// The copies that have to give way, since the kept pieces turn out to be using their room.
+// The copies that have to give way, since older pieces turn out to be using their room.
 pub fn crowded_out(pieces: Pieces, swap: Swap, name: Name) -> List<PieceId> {
   room = room_at(pieces, swap, name)
-  if pieces.bytes_kept_by(name) <= room { return [] }
+  held_back = room_held_back(pieces, swap, name)
+  if pieces.bytes_kept_by(name) + held_back <= room { return [] }
 
   untaken = untaken_copies(pieces, name)
   kept = kept_within(pieces, name, room + untaken.sum(((_, size)) => size), max_pieces)
-  var chosen = List<PieceId>(), lacking = kept.sum(((_, size)) => size) - room
+  var chosen = List<PieceId>(), lacking = kept.sum(((_, size)) => size) + held_back - room
   for (id, size) in untaken {
     if lacking <= 0 { break }
     chosen.push(id)

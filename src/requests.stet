@@ -10,6 +10,9 @@ pub type Standing = no_swap | active | notice | grace
 
 pub type Task = release(PieceId) | collect(PieceId, PieceSize) | check(PieceId, Spot)
 
+// A line of a listing. Only LIST gives sizes.
+pub data Listed { id: PieceId, size: PieceSize? }
+
 pub data Poll { standing: Standing, wants_pieces: Bool, tasks: List<Task> }
 
 // Both the offer and a counter are as this node sees them, so each is turned around on the way.
@@ -67,23 +70,28 @@ pub fn acknowledge(edit link: Link) { _ = link.ask("ACK") }
 
 pub fn leave(edit link: Link) { _ = link.ask("LEAVE") }
 
-// Returns the ids on all the pages of a listing, in order.
-pub fn list_all(edit link: Link, command: Str) -> List<PieceId> {
-  var ids = List<PieceId>()
+// Returns the lines on all the pages of a listing, in order.
+pub fn list_all(edit link: Link, command: Str) -> List<Listed> {
+  var lines = List<Listed>()
   loop {
-    request = if ids.last() is some(after) { "{command} {after}" } else { "{command}" }
-    (_, page) =
-      link.listing(request, words => parse_digest(words.first() else fail CallFailure.junk))
+    request = if lines.last() is some(after) { "{command} {after.id}" } else { "{command}" }
+    (_, page) = link.listing(request, parse_listed)
 
     // Each page has to get further, so the listing ends whatever the other node says.
-    size_before = ids.size
-    for id in page.sorted() {
-      if ids.last().map(last => id > last) != false { ids.push(id) }
+    size_before = lines.size
+    for line in page.sorted_by(each => each.id[..]) {
+      if lines.last().map(last => line.id > last.id) != false { lines.push(line) }
     }
 
-    if ids.size == size_before { return ids }
-    if ids.size > max_pieces { fail CallFailure.junk }
+    if lines.size == size_before { return lines }
+    if lines.size > max_pieces { fail CallFailure.junk }
   }
+}
+
+fn parse_listed(words: [Text]) -> Listed {
+  id = parse_digest(words.first() else fail CallFailure.junk)
+  size = words.get(1)?.parse_digits(10) else return Listed { id, size: none }
+  Listed { id, size: PieceSize.of(size) }
 }
 
 fn parse_digest(word: Str) -> Digest { Digest.of(word) else fail CallFailure.junk }

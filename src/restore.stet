@@ -4,10 +4,10 @@ import ./link { Link }
 import ./node { Node }
 import ./pieces { Pieces }
 import ./refusal { Refusal }
-import ./requests
+import ./requests { Listed }
 import ./state { batch_size, change, database }
 import ./transfers
-import ./units { PieceId, id_of }
+import ./units { Name, PieceId, footprint, id_of }
 import ./vault
 
 pub data Tally { restored: Size = 0, failed: Size = 0 }
@@ -19,8 +19,10 @@ pub fn run(node: Node, edit link: Link) -> Tally {
   claim never uses Pieces.forget
   claim never uses transfers.in_turn
 
+  listed = requests.list_all(edit link, "LIST")
+  unknown = unknown_among(listed, link.name)
   var tally = Tally {}
-  for ids in requests.list_all(edit link, "LIST").chunks(batch_size) {
+  for ids in listed.map(line => line.id).chunks(batch_size) {
     for id in ids {
       if not is_needed(id) { continue }
       if link.unless_refused(it => fetch(node, edit it, id)) is none {
@@ -34,9 +36,17 @@ pub fn run(node: Node, edit link: Link) -> Tally {
     change(state => state.pieces.note_all_kept(ids, link.name, state.hour))
   }
 
-  // This can't wait for a poll, since the time to collect those copies may run out first.
-  change(state => state.make_room_for_kept(link.name))
+  left_behind = unknown_among(unknown, link.name).filter_map(line => line.size).sum(footprint)
+  change(state => {
+    state.pieces.note_restore(link.name, left_behind, found_any: not unknown.is_empty(), state.hour)
+  })
+
   tally
+}
+
+fn unknown_among(listed: [Listed], name: Name) -> List<Listed> {
+  saved = database.state()
+  listed.filter(line => not saved.pieces.is_known_at(line.id, name))
 }
 
 fn is_needed(id: PieceId) -> Bool {

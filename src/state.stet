@@ -369,21 +369,16 @@ pub fn State.is_forgotten(self, id: PieceId) -> Bool {
   @pieces.is_forgotten(id, @swaps.by_partner.keys() + @peers.all().keys())
 }
 
-// The pieces that a member's node kept are using its room, so copies that it hasn't taken give way.
-pub fn State.make_room_for_kept(edit self, name: Name) {
+// Makes copies of a page of the pieces that a member's node kept, and has those that it hasn't
+// taken give way. They're there already, so neither its other work nor a notice holds this up.
+pub fn State.take_up_kept(edit self, name: Name) {
   swap = @swaps.by_partner.get(name) else return
   for id in placement.crowded_out(@pieces, swap, name).first_items(batch_size) {
     invariant @pieces.adds_no_pass(old @pieces)
 
     @pieces.drop_copy(id, name)
   }
-}
 
-// Makes copies of a page of those pieces. They're there already, so this doesn't wait for the
-// partner's other work, and a notice doesn't stop it.
-pub fn State.take_up_kept(edit self, name: Name) {
-  swap = @swaps.by_partner.get(name) else return
-  @make_room_for_kept(name)
   for id in placement.choose_kept(@pieces, swap, name) {
     invariant @pieces.adds_no_pass(old @pieces)
 
@@ -506,9 +501,12 @@ pub fn State.expire_checks(edit self, name: Name) -> Bool {
   // **Rule 6.** Under notice a call deposits nothing, so the partner had no way to get those
   // pieces.
   has_stopped_sending = @swaps.is_offered(name) and @swaps.get(name).notice is not none
+
+  // **Rule 17.** A member that calls doesn't say when it has no room to collect a piece.
+  had_room_from = if @swaps.is_offered(name) { 0 } else { @pieces.restored_from(name).found_at }
   is_to_blame = overdue.any(id => {
     remote = @pieces.copy_at(id, name)
-    conduct.was_ignored(remote, attendance)
+    conduct.was_ignored(remote, attendance, if remote.is_taken() { 0 } else { had_room_from })
       and not (has_stopped_sending and remote.stage is :assigned)
   })
 
