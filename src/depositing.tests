@@ -5,6 +5,7 @@ import ./nodes {
   add, ask_at, call, lose_disk, mine, move_clocks, offer_to, overwrite, start_peer, swap_with_ana,
   tell, with_my_node,
 }
+import ./scene { pass_silent_hours }
 import ./units { id_of }
 
 with scenarios
@@ -114,6 +115,25 @@ test "if she loses her disk, my copies are lost and I keep hers, until we start 
     call("ana")
     expect mine("PIECES").count("ana:passed") == 2
     expect tell("ana", "PIECES").ends_with("rosa:passed")
+  })
+}
+
+test "her lost disk is one strike, however long it is until I offer again" {
+  set_time_limit(120s)
+  with_my_node(() => {
+    swap_with_ana()
+    lose_disk("ana")
+    call("ana")
+    (hours_to_offer, hours_to_call) = each((400, 0), (143, 1))
+    pass_silent_hours(hours_to_offer)
+    expect mine("PIECES").ends_with("unprotected copies=0 locations=0 ana:lost")
+    expect mine("PARTNERS").ends_with("deposited=4096 entrusted=4096 strikes=1 swap=active")
+
+    offer_to("ana")
+    pass_silent_hours(hours_to_call)
+    call("ana")
+    expect mine("PIECES").ends_with("ana:passed")
+    expect mine("PARTNERS").ends_with("strikes=1 swap=active")
   })
 }
 
