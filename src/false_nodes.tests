@@ -301,7 +301,7 @@ test "a long round goes on polling, and doesn't hold up a shutdown" {
 // ## Generated timelines
 
 // How Dani's node answers. It passes every check on a piece that it has taken.
-type Mood = willing | over_quota | full | away
+type Mood = willing | over_quota | full | knows_no_swap | away
 
 type Moods { current: Mood = :willing }
 
@@ -309,6 +309,8 @@ fn Moods.get(self) -> Mood { @current }
 fn Moods.set(edit self, mood: Mood) { @current = mood }
 
 shared port Dani = Moods { get, set }
+
+with Dani = Moods {}
 
 // A check has 72 hours, and has to be shown in the first 48.
 table Span | hours: Int {
@@ -318,11 +320,15 @@ table Span | hours: Int {
   over     | 73
 }
 
-type Phases = List<(Mood, Span)> where it.size <= 4
+// It begins with a new piece, perhaps a new offer, and a call.
+data Phase { mood: Mood, span: Span, offers: Bool = false }
+
+type Phases = List<Phase> where it.size <= 4
 
 fn reply_in(mood: Mood, words: [Str]) -> Text? {
   match (mood, words) {
     (:away, _) => "ERR busy\n"
+    (:knows_no_swap, ["POLL"]) => poll_with([], swap: "none")
     (:over_quota, ["DEPOSIT", ..]) => "ERR quota\n"
     (:full, ["DEPOSIT", ..]) => "ERR full\n"
     (_, ["PROVE", id, nonce, ..]) => {
@@ -337,49 +343,75 @@ fn strikes_of_dani() -> Int {
   standing_of_dani().cut_text("strikes=").1?.cut(' ').0.to_int() else panic("it has strikes")
 }
 
-// Each phase begins with a new piece and a call.
-fn expect_fair_strikes(phases: [(Mood, Span)]) {
-  with Dani = Moods {} {
-    with_dani(
-      (words, _) => reply_in(Dani.get(), words),
-      () => {
-        var hours_at_fault: Int? = none  // since it began to refuse for a reason of its own
-        for number, (mood, span) in phases {
-          if not standing_of_dani().ends_with("swap=active") { return }
-          Dani.set(mood)
-          add("rosa", "{number}")
-          _ = mine("CALL dani")
-          hours_at_fault = match mood {
-            :full => hours_at_fault else 0
-            :away => hours_at_fault
-            :willing | :over_quota => none
-          }
+fn with_moody_dani(scene: fn()) { with_dani((words, _) => reply_in(Dani.get(), words), scene) }
 
-          for _ in 0..span.hours {
-            strikes = strikes_of_dani()
-            count_hours(1)
-            hours_at_fault = hours_at_fault.map(hours => hours + 1)
-            if strikes_of_dani() > strikes { expect hours_at_fault is some(hours) and hours >= 24 }
-          }
+fn expect_fair_strikes(phases: [Phase]) {
+  var hours_at_fault: Int? = none  // since it began to refuse for a reason of its own
+  var has_paid_for_no_swap = false
+  for number, phase in phases {
+    if not standing_of_dani().ends_with("swap=active") { return }
+    if phase.offers {
+      Dani.set(:willing)
+      expect mine("OFFER dani mendoza 1 1") == "OK accepted"
+      has_paid_for_no_swap = false
+    }
 
-          // Under a notice for absence, it isn't sent anything that it could refuse.
-          if mood is :full and span.hours >= 72 and not standing_of_dani().contains("unavailable") {
-            expect strikes_of_dani() > 0
-          }
-        }
-      },
-    )
+    hours_at_fault = match phase.mood {
+      :full => hours_at_fault else 0
+      :away => hours_at_fault
+      :willing | :over_quota | :knows_no_swap => none
+    }
+
+    var strikes = strikes_of_dani()
+    Dani.set(phase.mood)
+    add("rosa", "{number}")
+    _ = mine("CALL dani")
+    if strikes_of_dani() > strikes {
+      expect phase.mood is :knows_no_swap and not has_paid_for_no_swap
+      has_paid_for_no_swap = true
+    }
+
+    for _ in 0..phase.span.hours {
+      strikes = strikes_of_dani()
+      count_hours(1)
+      hours_at_fault = hours_at_fault.map(hours => hours + 1)
+      if strikes_of_dani() > strikes { expect hours_at_fault is some(hours) and hours >= 24 }
+    }
+
+    // Under a notice for absence, it isn't sent anything that it could refuse.
+    if phase.mood is :full and phase.span.hours >= 72 {
+      expect strikes_of_dani() > 0 or standing_of_dani().contains("unavailable")
+    }
   }
 }
 
-test "on any timeline, it takes a day of refusing for its own reasons to earn a strike" (
+test "on any timeline, a strike is for a day of its own refusals, or is its one for swap=none" (
   phases: Phases,
 ) {
   set_time_limit(120s)
-  expect_fair_strikes(phases)
+  with_moody_dani(() => expect_fair_strikes(phases))
 }
 
-test "time that went by for lack of quota is never held against it later" {
+test "time that went by for lack of quota or of a swap is never held against it later" {
   set_time_limit(120s)
-  expect_fair_strikes([(:over_quota, :almost), (each(Mood.all), :over), (:away, :an_hour)])
+  with_moody_dani(() => expect_fair_strikes([
+    Phase { mood: :full, span: :an_hour },
+    Phase { mood: each(Mood.over_quota, Mood.knows_no_swap), span: :almost },
+    Phase { mood: each(Mood.all), span: :over, offers: true },
+  ]))
+}
+
+test "a node that forgets the swap twice gets a second strike only if I offered in between" {
+  set_time_limit(120s)
+  offers = each(false, true)
+  with_moody_dani(() => {
+    expect_fair_strikes([
+      Phase { mood: :willing, span: :an_hour },
+      Phase { mood: :knows_no_swap, span: :over },
+      Phase { mood: :willing, span: :over, offers },
+      Phase { mood: :knows_no_swap, span: :an_hour },
+    ])
+
+    expect strikes_of_dani() == if offers { 2 } else { 1 }
+  })
 }
