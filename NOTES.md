@@ -23,6 +23,7 @@
 15. A node that hangs or sends junk holds up no other member's calls or requests.
 16. No reply and no line of the log has the token that I gave with `PEER`.
 17. Once I've restored, the room that my old pieces take never earns a partner a strike.
+18. A node that knows no swap earns one strike at most for that, until I offer again.
 
 ## Other rules
 - A notice that's neither acknowledged, confirmed as a `LEAVE` nor recorded with `TOLD` starts no grace period, and that space stays promised until the owner acts.
@@ -51,7 +52,7 @@
 - If I'm asked about a piece that I lack or can't read, the call collects it again.
 - Copies that a call can't settle don't stop new placements until there are 100 of them. A copy that missed its check is checked again, and not sent again.
 - A copy that's refused as `ERR quota` is tried again at each call, and misses its checks like any other. It can earn a strike again only by polls from the hour in which its node takes it or gives another refusal.
-- `swap=none` is a strike if a copy had been sent. Nothing is placed, collected or released there until an `OFFER` is accepted again, and meanwhile the lost copies miss their checks.
+- `swap=none` is a strike if a copy had been sent. Nothing is placed, collected or released there until an `OFFER` is accepted again, and meanwhile the lost copies miss their checks. No poll up to the hour of the latest `swap=none` counts toward a strike for a missed check.
 - Nothing is deposited under notice, and a copy that misses its check for that reason isn't a strike. A third strike turns the other node's notice into one of mine.
 - My notice counts as sent from just before `LEAVE` goes out, and is sent again whenever the other node says `swap=active`.
 - `RESTORE` notes each listed piece that I have, even one that it didn't fetch. It becomes a copy at a poll under a swap with room for it, even under notice, and is withdrawn if I forget it.

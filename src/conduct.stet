@@ -2,6 +2,7 @@
 import ./attendance { Attendance }
 import ./copies { RemoteCopy, hours_to_answer }
 import ./offers { min_availability }
+import ./pieces { Restored }
 import ./swaps { Reason, Swap }
 import ./units { Hour, Percent }
 
@@ -50,7 +51,7 @@ pub fn review(swap: Swap, availability: Percent, now: Hour) -> Step {
 
 // Whether the partner was shown an overdue check with a day to spare. If not, it was just away,
 // which its availability already reflects. Polls before `earliest` don't count.
-pub fn was_ignored(remote: RemoteCopy, attendance: Attendance, earliest: Hour = 0) -> Bool {
+pub fn was_ignored(remote: RemoteCopy, attendance: Attendance, earliest: Int = 0) -> Bool {
   opens = remote.next_check.opens
 
   from = if remote.next_check.is_restarted {
@@ -61,12 +62,20 @@ pub fn was_ignored(remote: RemoteCopy, attendance: Attendance, earliest: Hour = 
     opens
   }
 
-  // It couldn't be asked while the owner's older pieces may have been using its room.
-  has_had_room_from = match remote.shortage {
-    none => 0
-    some(:lasting) => return false
+  attendance.was_seen(max(from, earliest), opens + hours_to_answer - 24)
+}
+
+// The first hour in which a poll gave the partner a fair chance at this copy's check, if there has
+// been one.
+pub fn askable_from(remote: RemoteCopy, swap: Swap, restored: Restored) -> Int? {
+  // **Rule 17.** The owner's older pieces may have been using its room. A member who makes the
+  // calls doesn't say so, and it takes a RESTORE to find that out.
+  had_room = match remote.shortage {
+    some(:lasting) => return none
     some(:ended(hour)) => hour
+    none => if swap.is_offered or remote.is_taken() { 0 } else { restored.found_at }
   }
 
-  attendance.was_seen(max(from, max(earliest, has_had_room_from)), opens + hours_to_answer - 24)
+  // **Rule 18.** Nothing is asked of a node that knows no swap.
+  if swap.last_denied is some(hour) { max(had_room, hour + 1) } else { had_room }
 }

@@ -39,7 +39,7 @@ pub fn check(node: Node, edit link: Link, id: PieceId) -> Bool {
   digest = asked.doubted else {
     requests.prove_spot(edit link, id, asked.spot(piece.size)) catch Refused(refused) {
       if refused.reason is not some(:missing | :damaged) { fail refused }
-      change(state => state.lose_copies(name, [id]))
+      change(state => state.lose_copies(name, [id], knows_swap: true))
       return false
     }
   }
@@ -77,6 +77,6 @@ fn note_refusal(edit link: Link, id: PieceId, refused: Refused) {
 
 pub fn lose_all_copies(name: Name) {
   for ids in database.state().pieces.not_lost_at(name).chunks(batch_size) {
-    change(state => state.lose_copies(name, ids))
+    change(state => state.lose_copies(name, ids, knows_swap: false))
   }
 }

@@ -28,7 +28,7 @@ type Step =
   | propose(Member, Amount)
   | offer(Member, Amount)
   | hear(Member, is_ending: Bool)
-  | lose(Member)
+  | lose(Member, knows_swap: Bool)
   | find_kept(Member, Label)
   | deposit(Member, Label)
   | withdraw(Member, Label)
@@ -88,9 +88,9 @@ fn take_step(edit state: State, edit model: Model, step: Step) {
     }
     :offer(member, takes) => offer(edit state, edit model, member.name, takes)
     :hear(member, is_ending) => hear(edit state, edit model, member.name, is_ending)
-    :lose(member) => {
+    :lose(member, knows_swap) => {
       ids = state.pieces.not_lost_at(member.name)
-      expect attempt(edit state, draft => draft.lose_copies(member.name, ids))
+      expect attempt(edit state, draft => draft.lose_copies(member.name, ids, knows_swap))
       model.passes.retain((key, _) => key.0 != member.name)
     }
     :find_kept(member, label) => {

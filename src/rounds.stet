@@ -77,6 +77,7 @@ fn Call.poll(edit self, node: Node, edit link: Link) -> Poll {
   polls.record(name, state => {
     notices.follow(edit state.swaps, name, poll.standing, state.hour)
     if poll.standing is :active { state.place_pieces(name, node.home) }
+    if poll.standing is :no_swap { state.swaps.note_denial(name, state.hour) }
   })
 
   if poll.standing is :no_swap {

@@ -434,8 +434,8 @@ pub fn State.note_refused_deposit(edit self, name: Name, id: PieceId, is_for_quo
 }
 
 // The partner's node has said that it doesn't have these. It's blamed only for one that it was
-// sent.
-pub fn State.lose_copies(edit self, name: Name, ids: [PieceId]) {
+// sent, and only once for knowing no swap.
+pub fn State.lose_copies(edit self, name: Name, ids: [PieceId], knows_swap: Bool) {
   now = @hour
   var was_any_sent = false
   for id in ids {
@@ -447,7 +447,9 @@ pub fn State.lose_copies(edit self, name: Name, ids: [PieceId]) {
     @pieces.update_copy(id, name, remote => remote.lose(now))
   }
 
-  if was_any_sent { @swaps.add_strike(name, now) }
+  if was_any_sent and (knows_swap or @swaps.charge_for_denial(name)) {
+    @swaps.add_strike(name, now)
+  }
 }
 
 // Stops a copy from counting until this answer has been judged.
@@ -497,16 +499,15 @@ pub fn State.expire_checks(edit self, name: Name) -> Bool {
   opened = Hour.of(now - hours_to_answer) else return true
   overdue = @pieces.checks_open_by(name, opened, batch_size)
   attendance = @attendance_of(name)
+  swap = @swaps.get(name)
 
   // **Rule 6.** Under notice a call deposits nothing, so the partner had no way to get those
   // pieces.
-  has_stopped_sending = @swaps.is_offered(name) and @swaps.get(name).notice is not none
-
-  // **Rule 17.** A member that calls doesn't say when it has no room to collect a piece.
-  had_room_from = if @swaps.is_offered(name) { 0 } else { @pieces.restored_from(name).found_at }
+  has_stopped_sending = swap.is_offered and swap.notice is not none
   is_to_blame = overdue.any(id => {
     remote = @pieces.copy_at(id, name)
-    conduct.was_ignored(remote, attendance, if remote.is_taken() { 0 } else { had_room_from })
+    conduct.askable_from(remote, swap, @pieces.restored_from(name)) is some(earliest)
+      and conduct.was_ignored(remote, attendance, earliest)
       and not (has_stopped_sending and remote.stage is :assigned)
   })
 

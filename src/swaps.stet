@@ -28,8 +28,10 @@ pub data Swap {
   terms: Terms,
   began: Hour,  // when it was first agreed, or last pardoned
   notice: Notice? = none,
-  strikes: List<Hour> = [],  // when it failed spot checks
-  is_offered: Bool = false,  // The owner offered it, so this node makes the calls.
+  strikes: List<Hour> = [],           // when it failed spot checks
+  is_offered: Bool = false,           // The owner offered it, so this node makes the calls.
+  last_denied: Hour? = none,          // when the node that's called last said that it knew no swap
+  has_paid_for_denial: Bool = false,  // It has had its strike for that, since the latest offer.
 }
 
 // The hour in which the notice was received had already begun, so it isn't part of the period.
@@ -122,7 +124,7 @@ pub fn Swaps.agree(
   require terms.takes <= @room_for(name)
 
   earlier = @by_partner.get(name) else Swap { location, terms, began: now, is_offered }
-  @by_partner[name] = Swap { ..copy earlier, terms }
+  @by_partner[name] = Swap { ..copy earlier, terms, has_paid_for_denial: false }
 }
 
 pub fn Swaps.locate(edit self, name: Name, location: Location) {
@@ -145,6 +147,17 @@ pub fn Swaps.add_strike(edit self, name: Name, now: Hour) {
   swap.strikes.retain(hour => now - hour < strike_lifetime_hours)
   swap.strikes.push(now)
   @by_partner[name] = swap
+}
+
+pub fn Swaps.note_denial(edit self, name: Name, now: Hour) {
+  @by_partner[name] = Swap { ..@get(name), last_denied: now }
+}
+
+// Returns true if this is the first time since the latest offer.
+pub fn Swaps.charge_for_denial(edit self, name: Name) -> Bool {
+  swap = copy @get(name)
+  @by_partner[name] = Swap { ..copy swap, has_paid_for_denial: true }
+  not swap.has_paid_for_denial
 }
 
 // If there's a notice already, only its reason changes.
