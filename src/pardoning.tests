@@ -1,0 +1,78 @@
+// A pardon for a member who has been away for so long that its offers are declined.
+import server/scenarios
+import ./nodes { ask_at, call, lose_my_disk, mine, offer_to, swap_with_ana, tell, with_my_node }
+import ./scene { pass_silent_hours }
+
+with scenarios
+
+const offer = "OFFER ana cordoba 80 100"
+
+// Ana's node counts these hours, since Beto polls it in each.
+fn stay_away(hours: Int) {
+  for _ in 0..hours {
+    expect ask_at("ana", "beto", "POLL\n").starts_with("OK")
+    pass_silent_hours(1)
+  }
+}
+
+fn her_view() -> Text { tell("ana", "PARTNERS") }
+
+fn lose_my_disk_and_stay_away() {
+  swap_with_ana()
+  lose_my_disk()
+  stay_away(600)
+  expect her_view().contains("availability=0 ") and her_view().ends_with("swap=notice")
+}
+
+test "after her pardon I'm a newcomer, whose offer is accepted and whose first week starts then" {
+  set_time_limit(120s)
+  with_my_node(() => {
+    lose_my_disk_and_stay_away()
+    expect mine("RESTORE ana") == "OK restored=1 failed=0"
+    expect mine(offer) == "OK declined ending"
+    expect tell("ana", "PARDON rosa") == "OK"
+    expect her_view().contains("availability=50 ") and her_view().ends_with("strikes=0 swap=active")
+
+    comes_back = each(true, false)
+    if comes_back {
+      offer_to("ana")
+      call("ana")
+      expect mine("PIECES").ends_with("ana:passed")
+      expect tell("ana", "PIECES").ends_with("rosa:passed")
+    } else {
+      stay_away(84)
+      expect her_view().contains("availability=25 ")
+      stay_away(83)
+      expect her_view().ends_with("swap=active")
+      stay_away(1)
+      expect her_view().ends_with("reason=unavailable swap=notice")
+    }
+  })
+}
+
+test "she can pardon me after the swap has ended, and that waits for my offer" {
+  set_time_limit(120s)
+  with_my_node(() => {
+    lose_my_disk_and_stay_away()
+    expect tell("ana", "TOLD rosa") == "OK"
+    stay_away(721)
+    expect mine(offer) == "OK declined unavailable"
+    expect tell("ana", "PARDON rosa") == "OK"
+    for name in ["rosa", "nadie"] { expect tell("ana", "PARDON {name}") == "ERR no_swap" }
+
+    stay_away(200)
+    offer_to("ana")
+    expect her_view().contains("availability=50 ")
+  })
+}
+
+test "a pardon leaves the availability of a member who has been there" {
+  set_time_limit(120s)
+  with_my_node(() => {
+    swap_with_ana()
+    pass_silent_hours(200)
+    expect tell("ana", "PARDON rosa") == "ERR no_notice"
+    expect tell("ana", "END rosa") == "OK" and tell("ana", "PARDON rosa") == "OK"
+    expect her_view().contains("availability=100 ")
+  })
+}
