@@ -120,7 +120,7 @@ fn take_step(edit state: State, edit model: Model, step: Step) {
       }
     }
     :pardon(member) => {
-      _ = attempt(edit state, draft => draft.swaps.pardon(member.name, draft.hour))
+      _ = attempt(edit state, draft => draft.pardon(member.name))
       _ = model.noticed.swap_remove(member.name)
     }
     :add(label) =>

@@ -39,7 +39,7 @@ pub fn serve(edit connection: Connection, node: Node, request: OwnerRequest) {
     :partners => connection.send(replies.partners(database.state()))
     :end(name) => confirm(edit connection, state => state.swaps.give_notice(name, :owner_asked))
     :told(name) => confirm(edit connection, state => state.swaps.receive_notice(name, state.hour))
-    :pardon(name) => confirm(edit connection, state => state.swaps.pardon(name, state.hour))
+    :pardon(name) => confirm(edit connection, state => state.pardon(name))
     :locate(name, location) => confirm(edit connection, state => state.swaps.locate(name, location))
     :add(id, size) =>
       transfers.receive(edit connection, :owner, id, size, bytes => originals.add(node, id, bytes))

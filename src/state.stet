@@ -535,6 +535,21 @@ pub fn State.review(edit self, name: Name) -> conduct.Step {
   step
 }
 
+pub fn State.pardon(edit self, name: Name) {
+  // A member can always be let back: after the owner has asked, it's never too unavailable to
+  // trade.
+  claim @availability(name) >= offers.min_availability
+  claim if (old self).availability(name) < 20 {
+    succeeds and @availability(name) == 50
+  } else {
+    identical(@attendance, old @attendance)
+  }
+
+  claim @is_counting_hours() == (old self).is_counting_hours()
+
+  @swaps.pardon(name, @hour)
+}
+
 pub fn State.ended_swaps(self) -> List<Name> {
   @swaps.by_partner.filter_map((name, swap) => if swap.has_ended(@hour) { name } else { none })
 }
