@@ -24,6 +24,7 @@
 16. No reply and no line of the log has the token that I gave with `PEER`.
 17. Once I've restored, the room that my old pieces take never earns a partner a strike.
 18. A node that knows no swap earns one strike at most for that, until I offer again.
+19. Only the owner's pardon gives a member's availability a fresh start.
 
 ## Other rules
 - A notice that's neither acknowledged, confirmed as a `LEAVE` nor recorded with `TOLD` starts no grace period, and that space stays promised until the owner acts.

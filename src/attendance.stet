@@ -8,8 +8,9 @@ const window_hours = 30 * 24
 // one lucky or unlucky hour doesn't decide its first swap.
 const settling_hours = 7 * 24
 
-// `seen` has the recent hours in which the member polled, in order.
-pub type Attendance { first_seen: Hour, seen: List<Hour> }
+// `seen` has the recent hours in which the member polled, in order. `first_seen` is when its
+// first week began, and is none while that waits to begin again.
+pub type Attendance { first_seen: Hour?, seen: List<Hour> }
 
 pub Attendance is store.Row
 
@@ -22,7 +23,16 @@ pub fn Attendance.was_seen(self, from: Int, until: Int) -> Bool {
   @seen.any(hour => from <= hour < until)
 }
 
+pub fn Attendance.is_watched(self) -> Bool { @first_seen is not none }
+
+// Begins the member's first week, unless that has begun already.
+pub fn Attendance.watch(edit self, now: Hour) { @first_seen = @first_seen else now }
+
+// Makes the member a newcomer. Its polls stay on record, since the count of hours goes by them.
+pub fn Attendance.start_afresh(edit self) { @first_seen = none }
+
 pub fn Attendance.mark_seen(edit self, now: Hour) {
+  @watch(now)
   @seen.retain(hour => hour >= now - window_hours)
   @seen.push_unique(now)
 }
@@ -30,7 +40,7 @@ pub fn Attendance.mark_seen(edit self, now: Hour) {
 // The share of the recent hours in which the member polled. The current hour isn't over, so it's
 // left out.
 pub fn Attendance.availability(self, now: Hour) -> Percent {
-  from = max(@first_seen, now - window_hours)
+  from = max(@first_seen else now, now - window_hours)
   present = @seen.count(hour => from <= hour < now)
   watched = now - from
   unwatched = max(settling_hours - watched, 0)

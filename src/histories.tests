@@ -47,8 +47,10 @@ type Step =
 data Model {
   hour: Int = 0,
   date: Moment = Moment.epoch(),
-  silent_hours: Int = 0,     // how many have been counted in a row with no poll
-  was_polled: Bool = false,  // in this hour
+  silent_hours: Int = 0,                // how many have been counted in a row with no poll
+  was_polled: Bool = false,             // in this hour
+  polls: Set<(Text, Int)> = Set(),      // who polled in which hour
+  first_hours: Map<Text, Int> = Map(),  // when each member's first week began
   space: Int = 3,
   promised: Map<Text, Int> = Map(),
   offered: Set<Text> = Set(),  // the swaps that the owner offered
@@ -57,6 +59,14 @@ data Model {
   passes: Map<(Text, Text), Time> = Map(),  // the copies whose latest check passed, and when
   doubted: Set<(Text, Text)> = Set(),  // the copies with an answer that hasn't been judged
   entrusted: Set<(Text, Text)> = Set(),  // the copies that partners were given, and may still have
+}
+
+fn Model.begin_week(edit self, name: Str) { _ = @first_hours.get_or_insert(name, @hour) }
+
+fn Model.availability(self, name: Str) -> Int {
+  hours = min(@hour - (@first_hours.get(name) else @hour), 720)
+  present = @polls.count(((who, hour)) => who == name and @hour - hours <= hour < @hour)
+  (100 * present + 50 * max(168 - hours, 0)) / max(hours, 168)
 }
 
 // Makes one change as the store would. Returns false if it was refused.
@@ -84,6 +94,7 @@ fn take_step(edit state: State, edit model: Model, step: Step) {
         expect state.propose(member.name, member.name, terms, "home") fails :called
       } else if state.propose(member.name, member.name, terms, "home") is :accept {
         model.promised[member.name] = takes
+        model.begin_week(member.name)
       }
     }
     :offer(member, takes) => offer(edit state, edit model, member.name, takes)
@@ -119,10 +130,7 @@ fn take_step(edit state: State, edit model: Model, step: Step) {
         _ = model.noticed.get_or_insert(member.name, model.hour)
       }
     }
-    :pardon(member) => {
-      _ = attempt(edit state, draft => draft.pardon(member.name))
-      _ = model.noticed.swap_remove(member.name)
-    }
+    :pardon(member) => pardon(edit state, edit model, member.name)
     :add(label) =>
       expect attempt(edit state, draft => draft.add_piece(id_of(label.name), 5, new_file()))
     :forget(label) => {
@@ -166,6 +174,18 @@ fn offer(edit state: State, edit model: Model, name: Str, takes: Amount) {
   if is_allowed {
     model.promised[name] = takes
     model.offered.add(name)
+    model.begin_week(name)
+  }
+}
+
+fn pardon(edit state: State, edit model: Model, name: Str) {
+  is_full = model.availability(name) < 20
+  is_allowed = is_full or state.swaps.by_partner.get(name)?.notice is not none
+  expect attempt(edit state, draft => draft.pardon(name)) == is_allowed
+  _ = model.noticed.swap_remove(name)
+  if is_full {
+    _ = model.first_hours.swap_remove(name)
+    if model.promised.has(name) { model.begin_week(name) }
   }
 }
 
@@ -184,6 +204,8 @@ fn hear(edit state: State, edit model: Model, name: Str, is_ending: Bool) {
 fn mark_seen(edit state: State, edit model: Model, name: Str) {
   _ = state.mark_seen(name)
   model.was_polled = true
+  model.polls.add((name, model.hour))
+  model.begin_week(name)
 }
 
 fn work(edit state: State, edit model: Model, name: Str, is_honest: Bool) {
@@ -292,6 +314,10 @@ test "any history agrees with the model" (steps: List<Step>) {
 
   for step in opening + steps {
     take_step(edit state, edit model, step)
+
+    for member in Member.all {
+      expect state.availability(member.name) == model.availability(member.name)
+    }
 
     expect_checks_secret(state)
     expect_right_releases(state, model)

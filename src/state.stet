@@ -233,12 +233,19 @@ pub fn State.availability(self, name: Name) -> Percent { @attendance_of(name).av
 // Records a poll. Returns true if it started the count of hours again.
 pub fn State.mark_seen(edit self, name: Name) -> Bool {
   var attendance = @attendance_of(name)
-  if attendance.was_seen(@hour, @hour + 1) { return false }
+  if attendance.is_watched() and attendance.was_seen(@hour, @hour + 1) { return false }
 
   was_stopped = not @is_counting_hours()
   attendance.mark_seen(@hour)
   @attendance.put(name, attendance)
   was_stopped
+}
+
+// A partner's first week begins with its swap, even if it hasn't polled.
+fn State.watch(edit self, name: Name) {
+  var attendance = @attendance_of(name)
+  attendance.watch(@hour)
+  @attendance.put(name, attendance)
 }
 
 // ## Offers
@@ -281,9 +288,7 @@ pub fn State.propose(
 
   if decision is :accept {
     @swaps.agree(name, location, offer, @hour)
-
-    // This starts the watch on a partner who has never polled.
-    @attendance.put(name, @attendance_of(name))
+    @watch(name)
   }
 
   decision
@@ -341,7 +346,7 @@ pub fn State.record_offer(
 
   // allow(slow-guard): it adds up the swaps' terms, once for each offer.
   @swaps.agree(name, location, offer, @hour, is_offered: true)
-  @attendance.put(name, @attendance_of(name))
+  @watch(name)
   :accept
 }
 
@@ -547,7 +552,21 @@ pub fn State.pardon(edit self, name: Name) {
 
   claim @is_counting_hours() == (old self).is_counting_hours()
 
-  @swaps.pardon(name, @hour)
+  if @availability(name) >= offers.min_availability {
+    if @swaps.get(name).notice is none { fail Refusal.no_notice }
+    return @swaps.pardon(name, @hour)
+  }
+
+  var attendance = @attendance_of(name)
+  attendance.start_afresh()
+
+  // A swap that has ended is as good as gone, even if it's still being cleared out.
+  if @swaps.by_partner.get(name) is some(swap) and not swap.has_ended(@hour) {
+    @swaps.pardon(name, @hour)
+    attendance.watch(@hour)
+  }
+
+  @attendance.put(name, attendance)
 }
 
 pub fn State.ended_swaps(self) -> List<Name> {

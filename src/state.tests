@@ -84,6 +84,44 @@ test "a swap that has ended can't be pardoned, since some of its pieces may be g
   expect state.swaps.pardon("ana", 730) succeeds
 }
 
+test "a pardon in the moment that a swap has ended counts as one with no swap" {
+  var state = state_at(10)
+  _ = state.mark_seen("ana")
+  state.hour = 731
+  state.pardon("ana")
+  expect state.ended_swaps() == ["ana"]
+  state.hour = 999
+  expect state.availability("ana") == 50
+}
+
+test "a full pardon needs no notice, and clears the strikes" {
+  var state = State {}
+  state.swaps.set_space(1)
+  expect state.propose("ana", "salta", Terms { gives: 1, takes: 1 }, "home") is :accept
+  state.swaps.add_strike("ana", 0)
+  state.hour = 100
+  expect state.availability("ana") == 20
+  expect state.pardon("ana") fails :no_notice
+
+  state.hour = 101
+  state.pardon("ana")
+  expect state.swaps.get("ana").strikes == [] and state.swaps.get("ana").began == 101
+}
+
+test "with no swap, the week starts at the next poll, and the last one keeps the hours running" {
+  var state = State {}
+  _ = state.mark_seen("ana")
+  state.hour = 500
+  _ = state.mark_seen("ana")
+  state.pardon("ana")
+  expect state.is_counting_hours()
+
+  polls_again = each(true, false)
+  if polls_again { expect not state.mark_seen("ana") }
+  state.hour = 584
+  expect state.availability("ana") == if polls_again { 25 } else { 50 }
+}
+
 test "a partner can't be asked to hold more than it offered" {
   size = each(1 << 20, (1 << 20) + 1)
   expect (size == 1 << 20) == is_allowed(20, state => {

@@ -194,10 +194,11 @@ pub fn Swaps.take_notice_back(edit self, name: Name, now: Hour) {
   @by_partner[name] = Swap { ..swap, notice: none }
 }
 
-// Takes a notice back, and gives the partner a fresh start.
+// Takes any notice back, clears the strikes and starts a new trial week.
 pub fn Swaps.pardon(edit self, name: Name, now: Hour) {
-  @take_notice_back(name, now)
-  @by_partner[name] = Swap { ..@get(name), began: now, strikes: [] }
+  swap = @get(name)
+  if swap.has_ended(now) { fail Refusal.ended }
+  @by_partner[name] = Swap { ..swap, notice: none, began: now, strikes: [] }
 }
 
 // Frees the space of a swap that has ended.
