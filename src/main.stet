@@ -62,6 +62,11 @@ claim never uses Deposits.withdraw except [partner.serve, duties.Duties.carry_ou
 // Only the owner forgives a partner's strikes.
 claim never uses Swaps.pardon except [owner.serve]
 
+// **Rule 19.** Only the owner gives a member's availability a fresh start.
+claim never uses State.pardon except [owner.serve]
+claim never uses Attendance.start_afresh except [State.pardon]
+claim never uses Attendance.new except [State.attendance_of]
+
 // **Rule 3.** It takes an answer that was judged to record a pass.
 claim never uses RemoteCopy.judge except [State.judge_answer]
 claim never uses State.judge_answer except [originals.judge]
@@ -82,6 +87,9 @@ claim before Pieces.put(_, _, _, held, _) inside vault.store {
 // **Rule 7.** Only the owner drops one of the owner's pieces.
 claim never uses Pieces.forget except [owner.serve]
 claim never uses requests.withdraw except [errands.withdraw]
+
+// A copy is dropped only to give way, or with its swap.
+claim never uses Pieces.drop_copy except [State.take_up_kept, Pieces.forget_partner]
 
 // **Rule 8.** It takes a partner's poll, or its node's answer to one, to keep the hours running.
 claim never uses Attendance.mark_seen except [State.mark_seen]

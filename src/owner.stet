@@ -7,7 +7,7 @@ import ./pieces { Pieces }
 import ./protocol { OwnerRequest }
 import ./refusal { Refusal }
 import ./replies { confirm }
-import ./state { change, database }
+import ./state { State, change, database }
 import ./swaps { Swaps }
 import ./transfers
 
@@ -23,6 +23,7 @@ pub fn serve(edit connection: Connection, node: Node, request: OwnerRequest) {
 
   // Only the partner who was named is pardoned.
   claim before Swaps.pardon(_, pardoned, _) { request is :pardon(named) and pardoned == named }
+  claim before State.pardon(_, pardoned) { request is :pardon(named) and pardoned == named }
 
   // **Rule 7.** A piece is dropped only if the owner named it.
   claim before Pieces.forget(_, id) { request is :forget(named) and id == named }

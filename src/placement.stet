@@ -83,6 +83,8 @@ fn kept_within(pieces: Pieces, name: Name, room: Int, limit: Size) -> List<(Piec
 
 // The copies that have to give way, since older pieces turn out to be using their room.
 pub fn crowded_out(pieces: Pieces, swap: Swap, name: Name) -> List<PieceId> {
+  claim every id in result { is_untaken(pieces, id, name) }
+
   room = room_at(pieces, swap, name)
   held_back = room_held_back(pieces, swap, name)
   if pieces.bytes_kept_by(name) + held_back <= room { return [] }
@@ -101,6 +103,8 @@ pub fn crowded_out(pieces: Pieces, swap: Swap, name: Name) -> List<PieceId> {
 
 // Those that were collected come last, since the partner may be about to answer for them.
 fn untaken_copies(pieces: Pieces, name: Name) -> List<(PieceId, Size)> {
+  claim every (id, _) in result { is_untaken(pieces, id, name) }
+
   var assigned = List<(PieceId, Size)>(), collected = List<(PieceId, Size)>()
   for row in pieces.rows.all_with_key(it => it.usage, name) {
     piece = row.value()
@@ -111,4 +115,8 @@ fn untaken_copies(pieces: Pieces, name: Name) -> List<(PieceId, Size)> {
   }
 
   assigned + collected
+}
+
+spec fn is_untaken(pieces: Pieces, id: PieceId, name: Name) -> Bool {
+  pieces.rows.row(id)?.copies.get(name) is some(remote) and not remote.is_taken()
 }

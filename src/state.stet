@@ -441,6 +441,12 @@ pub fn State.note_refused_deposit(edit self, name: Name, id: PieceId, is_for_quo
 // The partner's node has said that it doesn't have these. It's blamed only for one that it was
 // sent, and only once for knowing no swap.
 pub fn State.lose_copies(edit self, name: Name, ids: [PieceId], knows_swap: Bool) {
+  // **Rule 18.** A strike for knowing no swap is the first since the latest offer.
+  claim if not knows_swap and strikes_in(self, name) != strikes_in(old self, name) {
+    (old @swaps).by_partner.get(name)?.has_paid_for_denial == false
+      and @swaps.by_partner.get(name)?.has_paid_for_denial == true
+  }
+
   now = @hour
   var was_any_sent = false
   for id in ids {
@@ -498,8 +504,25 @@ spec fn copy_in(state: State, id: PieceId, name: Name) -> RemoteCopy? {
   state.pieces.rows.row(id)?.copies.get(name)
 }
 
+spec fn strikes_in(state: State, name: Name) -> List<Hour>? {
+  state.swaps.by_partner.get(name)?.strikes
+}
+
 // Fails a batch of a partner's overdue checks. Returns true if none are left.
 pub fn State.expire_checks(edit self, name: Name) -> Bool {
+  // **Rules 17 and 18.** A strike takes a copy that isn't waiting for quota, and a poll since the
+  // partner's node last knew no swap.
+  claim if strikes_in(self, name) != strikes_in(old self, name) {
+    any id: PieceId {
+      copy_in(old self, id, name) is some(remote) and remote.shortage != :lasting
+    }
+  }
+
+  claim if strikes_in(self, name) != strikes_in(old self, name)
+      and (old @swaps).by_partner.get(name)?.last_denied is some(denied) {
+    (old self).attendance_of(name).was_seen(denied + 1, Int.max_value())
+  }
+
   now = @hour
   opened = Hour.of(now - hours_to_answer) else return true
   overdue = @pieces.checks_open_by(name, opened, batch_size)
@@ -550,6 +573,7 @@ pub fn State.pardon(edit self, name: Name) {
     identical(@attendance, old @attendance)
   }
 
+  claim @attendance.differs_only_at(old @attendance, name)
   claim @is_counting_hours() == (old self).is_counting_hours()
 
   if @availability(name) >= offers.min_availability {

@@ -72,6 +72,12 @@ pub type Swaps { pub readonly set_aside: Mib = 0, pub readonly by_partner: Map<N
       if (old @by_partner).get(name) is some(earlier) { swap.strikes == earlier.strikes }
     }
   }
+  // **Rule 18.** It takes a new offer for a node to be charged again for knowing no swap.
+  claim every method except [agree] {
+    every name, swap in @by_partner {
+      if (old @by_partner).get(name)?.has_paid_for_denial == true { swap.has_paid_for_denial }
+    }
+  }
   // **Rule 2.** There's only one way to start a grace period.
   claim every method except [receive_notice] {
     every name, swap in @by_partner { starts_no_grace(old self, name, swap) }
