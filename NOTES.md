@@ -1,9 +1,8 @@
 # Notes
 
 ## Open questions
-- Should `RESTORE` have a limit? It needs no swap, so no offer bounds it. For now it stores whatever the other node lists, up to the owner's 100,000 pieces, and rule 14 is read as being about that node's own pieces.
-- Should a node be able to poll without a swap? If I lose my disk and stay away until the other node gives notice, my new offer is declined as `ending`. For now its owner has to pardon me. `RESTORE` still works.
-- Should an offer that's waiting for its answer keep that member from proposing? For now it doesn't, since only acceptance changes a swap. So if two owners offer to each other at the same moment, each node can accept the other's, and both get `ERR called`. Neither then calls, and that swap has to be wound down.
+- Should the pieces that a node kept count while its swap is under notice? For now they do, as any other copy does until the swap ends.
+- Should it be a strike if a piece that `RESTORE` listed is gone when it's first checked? For now it is, even if that node rightly discarded it because its old swap ended before my new offer.
 
 ## Rules that must always hold
 1. I never promise more space than I set aside.
@@ -35,6 +34,7 @@
 - Without a token, a partner can't fetch its pieces.
 - A swap isn't valued again until the partner proposes new terms. Those have to leave room for what's already stored on both sides.
 - A swap under notice takes no deposits and no new terms, but its copies are still checked, and count until it ends. The owner's pardon clears the strikes and starts a new trial week, and coming back from an absence does neither.
+- A member under 20% whose swap has ended, and is still being cleared out, is pardoned as one with no swap.
 - The node's hour starts afresh at each restart. A poll in any part of an hour makes it count, even one from a member with no swap.
 - A check that's due by the clock opens at its partner's next poll, up to 100 at a time. As with any check, the hour in which it opens is the first of its 72.
 - A pass is aged by the clock as it reads now. So one that lapsed only because the clock was ahead counts again once that's put right, and one that's dated in the future goes by counted hours until the clock catches up.
@@ -56,6 +56,7 @@
 - `swap=none` is a strike if a copy had been sent. Nothing is placed, collected or released there until an `OFFER` is accepted again, and meanwhile the lost copies miss their checks. No poll up to the hour of the latest `swap=none` counts toward a strike for a missed check.
 - Nothing is deposited under notice, and a copy that misses its check for that reason isn't a strike. A third strike turns the other node's notice into one of mine.
 - My notice counts as sent from just before `LEAVE` goes out, and is sent again whenever the other node says `swap=active`.
+- `RESTORE` has no limit but the owner's 100,000 pieces, so rule 14 is about the other node's own pieces.
 - `RESTORE` notes each listed piece that I have, even one that it didn't fetch. It becomes a copy at a poll under a swap with room for it, even under notice, and is withdrawn if I forget it.
 - Only as many copies give way as the kept pieces need, and no release is sent for them. A copy is taken once its node has confirmed the deposit, answered a check on it or listed it. One that was only collected gives way last.
 - At a member who calls, the room of pieces that `RESTORE` listed and didn't get is held back until the next `RESTORE` or the end of the swap. That member's polls from before a `RESTORE` that found old pieces don't count toward a strike for a copy that it hasn't taken.

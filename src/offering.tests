@@ -1,7 +1,9 @@
 // Offering a swap to another member's node, with a whole node on each side.
 import tasks
 import server/scenarios { checkpoint, host, wait }
-import ./nodes { ask_at, mine, offer_to, start_node, start_peer, tell, with_my_node }
+import ./nodes {
+  add, ask_at, call, count_hours, mine, offer_to, start_node, start_peer, tell, with_my_node,
+}
 import ./scene { ask, with_node }
 import ./units { id_of }
 
@@ -131,5 +133,34 @@ test "a member whose swap I offered can only list and fetch" {
     expect tell("ana", "OFFER rosa-too rosario 10 10") == "ERR called"
     expect mine("PARTNERS")
       .ends_with("gives=80 takes=100 deposited=0 entrusted=0 strikes=0 swap=active")
+  })
+}
+
+test "offers that crossed can be undone by ending my side, or at once under a new name" {
+  set_time_limit(120s)
+  with_my_node(() => {
+    start_peer("ana")
+    expect ask_at("rosa", "ana", "PROPOSE cordoba 80 80\n") == "OK accepted"
+    expect ask_at("ana", "rosa", "PROPOSE rosario 80 80\n") == "OK accepted"
+    expect mine("OFFER ana cordoba 80 80") == "ERR called"
+    expect mine("END ana") == "OK" and mine("TOLD ana") == "OK"
+
+    name = each("ana", "ana-2")
+    if name == "ana" {
+      for _ in 0..31 {
+        expect ask_at("ana", "beto", "POLL\n").starts_with("OK")
+        count_hours(24)
+      }
+
+      expect mine("OFFER ana cordoba 80 80") == "OK declined ending"
+      expect tell("ana", "PARDON rosa") == "OK"
+    } else {
+      expect mine("PEER ana-2 ana:8090 plain secret-token-of-rosa") == "OK"
+    }
+
+    expect mine("OFFER {name} cordoba 80 80") == "OK accepted"
+    for member in ["rosa", "ana"] { add(member, "work of {member}") }
+    call(name)
+    for member in ["rosa", "ana"] { expect tell(member, "PIECES").ends_with(":passed") }
   })
 }
