@@ -1,8 +1,8 @@
 # Notes
 
 ## Open questions
-- Should the pieces that a node kept count while its swap is under notice? For now they do, as any other copy does until the swap ends.
-- Should it be a strike if a piece that `RESTORE` listed is gone when it's first checked? For now it is, even if that node rightly discarded it because its old swap ended before my new offer.
+- Should `GRACE` change a grace period that's already running? For now it doesn't. A shorter one would break rule 2, and a longer one is left alone too, so that `hours_left` can be relied on.
+- Should two nodes with different lengths agree on one? For now each keeps the other's pieces for its own length, and the node that's called isn't told the caller's. So its owner's pieces can be discarded while its `PARTNERS` still shows hours left.
 
 ## Rules that must always hold
 1. I never promise more space than I set aside.
@@ -24,8 +24,12 @@
 17. Once I've restored, the room that my old pieces take never earns a partner a strike.
 18. A node that knows no swap earns one strike at most for that, until I offer again.
 19. Only the owner's pardon gives a member's availability a fresh start.
+20. Only I can change the length of the grace period, and it's always from 168 to 2160 hours.
+21. A grace period keeps the length that was set when it started.
 
 ## Other rules
+- A notice that's still waiting for its grace period gets the length that's set when that starts, and so does a new notice after a pardon.
+- A partner's `GRACE` gets `ERR forbidden` whatever follows it, even if the owner would get `ERR syntax`.
 - A notice that's neither acknowledged, confirmed as a `LEAVE` nor recorded with `TOLD` starts no grace period, and that space stays promised until the owner acts.
 - Whoever has a token may trade, with no approval from the owner. One offer may take all the free space, on a promise that's tested only as pieces are placed.
 - A partner whose swap has ended may propose another, with no strikes and from any location. To keep one out, remove its token after the grace period.
@@ -53,10 +57,11 @@
 - If I'm asked about a piece that I lack or can't read, the call collects it again.
 - Copies that a call can't settle don't stop new placements until there are 100 of them. A copy that missed its check is checked again, and not sent again.
 - A copy that's refused as `ERR quota` is tried again at each call, and misses its checks like any other. It can earn a strike again only by polls from the hour in which its node takes it or gives another refusal.
-- `swap=none` is a strike if a copy had been sent. Nothing is placed, collected or released there until an `OFFER` is accepted again, and meanwhile the lost copies miss their checks. No poll up to the hour of the latest `swap=none` counts toward a strike for a missed check.
+- `swap=none` is a strike if a copy had been sent, even if that node's grace period was just shorter than mine. Nothing is placed, collected or released there until an `OFFER` is accepted again, and meanwhile the lost copies miss their checks. No poll up to the hour of the latest `swap=none` counts toward a strike for a missed check.
 - Nothing is deposited under notice, and a copy that misses its check for that reason isn't a strike. A third strike turns the other node's notice into one of mine.
 - My notice counts as sent from just before `LEAVE` goes out, and is sent again whenever the other node says `swap=active`.
 - `RESTORE` has no limit but the owner's 100,000 pieces, so rule 14 is about the other node's own pieces.
 - `RESTORE` notes each listed piece that I have, even one that it didn't fetch. It becomes a copy at a poll under a swap with room for it, even under notice, and is withdrawn if I forget it.
+- A piece that `RESTORE` listed and that's gone at its first check is a strike, even if that node rightly discarded it because its old swap ended before my new offer.
 - Only as many copies give way as the kept pieces need, and no release is sent for them. A copy is taken once its node has confirmed the deposit, answered a check on it or listed it. One that was only collected gives way last.
 - At a member who calls, the room of pieces that `RESTORE` listed and didn't get is held back until the next `RESTORE` or the end of the swap. That member's polls from before a `RESTORE` that found old pieces don't count toward a strike for a copy that it hasn't taken.
