@@ -66,6 +66,7 @@ test "every one of the owner's commands is closed to a partner" {
     id = "a".repeat(64)
     requests = [
       "SPACE",
+      "GRACE",
       "PARTNERS",
       "END beto",
       "TOLD beto",

@@ -37,6 +37,11 @@ pub fn serve(edit connection: Connection, node: Node, request: OwnerRequest) {
       swaps = copy database.state().swaps
       connection.send("OK set_aside={swaps.set_aside} promised={swaps.promised()}\n")
     }
+    :grace(wanted) => {
+      if wanted is some(hours) { change(state => state.swaps.set_grace(hours)) }
+      connection.send("OK grace_hours={wanted else database.state().swaps.grace_hours}\n")
+    }
+    :bad_grace => fail Refusal.syntax
     :partners => connection.send(replies.partners(database.state()))
     :end(name) => confirm(edit connection, state => state.swaps.give_notice(name, :owner_asked))
     :told(name) => confirm(edit connection, state => state.swaps.receive_notice(name, state.hour))

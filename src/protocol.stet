@@ -5,12 +5,14 @@ import ./peers { Peer }
 import ./refusal { Refusal }
 import ./spots { Spot }
 import ./swaps { Terms }
-import ./units { Digest, Location, Mib, Name, Nonce, PieceId, PieceSize }
+import ./units { Digest, GraceHours, Location, Mib, Name, Nonce, PieceId, PieceSize }
 
 pub type Request = of_owner(OwnerRequest) | of_partner(PartnerRequest)
 
 pub type OwnerRequest =
   | space(Mib?)
+  | grace(GraceHours?)
+  | bad_grace  // It's a syntax error only for the owner, since no partner may send any GRACE.
   | partners
   | end(Name)
   | told(Name)
@@ -53,6 +55,9 @@ pub fn parse(line: [u8]) -> Request {
   match words_of(line) {
     ["SPACE"] => :of_owner(:space(none))
     ["SPACE", space] => :of_owner(:space(parse_mib(space)))
+    ["GRACE"] => :of_owner(:grace(none))
+    ["GRACE", hours] => :of_owner(parse_new_grace(hours))
+    ["GRACE", ..] => :of_owner(:bad_grace)
     ["PARTNERS"] => :of_owner(:partners)
     ["END", name] => :of_owner(:end(parse_name(name)))
     ["TOLD", name] => :of_owner(:told(parse_name(name)))
@@ -101,6 +106,12 @@ fn words_of(line: [u8]) -> List<Str> { (line.utf8() else fail Refusal.syntax).wo
 fn parse_number(word: Str) -> Int { word.parse_digits(10) else fail Refusal.syntax }
 
 fn parse_mib(word: Str) -> Mib { Mib.of(parse_number(word)) else fail Refusal.syntax }
+
+fn parse_new_grace(word: Str) -> OwnerRequest {
+  number = word.parse_digits(10) else return :bad_grace
+  hours = GraceHours.of(number) else return :bad_grace
+  :grace(hours)
+}
 
 fn parse_terms(gives: Str, takes: Str) -> Terms {
   Terms { gives: parse_mib(gives), takes: parse_mib(takes) }

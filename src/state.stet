@@ -156,8 +156,9 @@ fn can_be_held(before: State, after: State, file: FileId) -> Bool {
 
 // This is kept apart from `Swap.has_ended`, so that one slip can't change both.
 fn has_had_full_grace(state: State, name: Name) -> Bool {
-  state.swaps.by_partner.get(name)?.notice?.received is some(received)
-    and state.hour - (received + 1) >= 720
+  state.swaps.by_partner.get(name)?.notice is some(notice)
+    and notice.received is some(received)
+    and state.hour - (received + 1) >= notice.grace_hours
 }
 
 // Whether there was a poll in this hour or the 24 before it. A new node has its first 24 hours.

@@ -1,9 +1,10 @@
 // The space that the owner has set aside, and the swaps that it's promised to.
 import server/store
 import ./refusal { Refusal }
-import ./units { Hour, Location, Mib, Name }
+import ./units { GraceHours, Hour, Location, Mib, Name }
 
-pub const grace_hours = 30 * 24
+// Data from an earlier release is read with this too, so it can't change.
+const default_grace_hours = 30 * 24
 
 // One accident, such as a dead disk, fails many checks over several days, but is only one strike.
 const hours_between_strikes = 5 * 24
@@ -21,6 +22,9 @@ pub data Notice {
   reason: Reason,
   received: Hour? = none,
   is_sent: Bool = false,  // A call has sent LEAVE, or was about to.
+
+  // The length of its grace period. It's fixed when the notice is received, and unused until then.
+  grace_hours: GraceHours = default_grace_hours,
 }
 
 pub data Swap {
@@ -35,7 +39,10 @@ pub data Swap {
 }
 
 // The hour in which the notice was received had already begun, so it isn't part of the period.
-pub fn Swap.last_hour(self) -> Int? { (try @notice?.received) + grace_hours }
+pub fn Swap.last_hour(self) -> Int? {
+  notice = try @notice
+  (try notice.received) + notice.grace_hours
+}
 
 pub fn Swap.has_ended(self, now: Hour) -> Bool { @last_hour() is some(last) and now > last }
 
@@ -46,7 +53,11 @@ pub fn Swap.recent_strikes(self, now: Hour) -> Size {
   @strikes.count(hour => now - hour < strike_lifetime_hours)
 }
 
-pub type Swaps { pub readonly set_aside: Mib = 0, pub readonly by_partner: Map<Name, Swap> = Map() }
+pub type Swaps {
+  pub readonly set_aside: Mib = 0,
+  pub readonly by_partner: Map<Name, Swap> = Map(),
+  pub readonly grace_hours: GraceHours = default_grace_hours,  // for periods that have yet to start
+}
   // **Rule 1.** Space promised never exceeds the space set aside.
   claim @by_partner.values().sum(swap => swap.terms.takes) <= @set_aside
   // Neither side of that changes by the way, as when a strike or a notice is recorded.
@@ -179,6 +190,8 @@ pub fn Swaps.mark_notice_sent(edit self, name: Name) {
   @by_partner[name] = Swap { ..swap, notice: Notice { ..notice, is_sent: true } }
 }
 
+pub fn Swaps.set_grace(edit self, hours: GraceHours) { @grace_hours = hours }
+
 // Starts the grace period, unless it has started already.
 pub fn Swaps.receive_notice(edit self, name: Name, now: Hour) {
   claim succeeds == (old @by_partner.get(name)?.notice is not none)
@@ -187,9 +200,10 @@ pub fn Swaps.receive_notice(edit self, name: Name, now: Hour) {
 
   swap = @get(name)
   notice = swap.notice else fail Refusal.no_notice
+  if notice.received is not none { return }
   @by_partner[name] = Swap {
     ..swap,
-    notice: Notice { ..notice, received: notice.received else now },
+    notice: Notice { ..notice, received: now, grace_hours: @grace_hours },
   }
 }
 

@@ -33,6 +33,9 @@ pub Time is store.Row {
   fn upgrade(take old: Hour) -> Time { Time { hour: old, date: Moment.epoch() - forever } }
 }
 
+// The length of a grace period, in counted hours. It's from a week to ninety days.
+pub type GraceHours = Int where 168 <= it <= 2160
+
 pub type Percent = Int where 0 <= it <= 100
 
 pub const max_piece_size = 16 << 20
