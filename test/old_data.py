@@ -1,11 +1,14 @@
 #!/usr/bin/env python3
-"""Starts the built node on data from a release that saved passes without their dates.
+"""Starts the built node on data from earlier releases.
 
-In that data, Ana, Beto and Caro have each just passed a check on the owner's piece, "work".
+One saved passes without their dates. In its data, Ana, Beto and Caro have each just passed a check
+on the owner's piece, "work".
+Another had no GRACE. In its data, Ana has just sent LEAVE, and Beto has yet to acknowledge a notice.
 The test runner sets PROGRAM and PORT, and starts this in an empty folder.
 """
 import hashlib
 import os
+import shutil
 import socket
 import subprocess
 from pathlib import Path
@@ -47,12 +50,19 @@ def pass_check(name):
     assert ask(name, f"ANSWER {piece} {nonce} {answer}") == ["OK passed"]
 
 
-fixture = Path(__file__).parent / "fixtures" / "undated_passes.tar.gz"
-subprocess.run(["tar", "-xzf", fixture], check=True)
+def unpack(fixture):
+    subprocess.run(["tar", "-xzf", Path(__file__).parent / "fixtures" / fixture], check=True)
+
+
+def last_fields():
+    return [line.split()[-1] for line in ask("owner", "PARTNERS")[1:]]
+
+
 with open("tokens", "w") as file:
     file.write("owner 1 secret-token-of-owner\n")
     file.writelines(f"{name} 0 secret-token-of-{name}\n" for name in PARTNERS)
 
+unpack("undated_passes.tar.gz")
 node = start()
 try:
     expect_piece("unprotected copies=0 locations=0 ana:lapsed beto:lapsed caro:lapsed")
@@ -66,5 +76,24 @@ try:
     pass_check("beto")
     pass_check("caro")
     expect_piece("protected copies=3 locations=3 ana:passed beto:passed caro:passed")
+finally:
+    node.kill()
+    node.wait()
+
+shutil.rmtree("data")
+unpack("fixed_grace.tar.gz")
+node = start()
+try:
+    assert ask("owner", "GRACE") == ["OK grace_hours=720"]
+    assert last_fields() == ["hours_left=720", "swap=notice"]
+
+    # Only the grace period that starts afterward gets the new length.
+    assert ask("owner", "GRACE 168") == ["OK grace_hours=168"]
+    assert ask("beto", "ACK") == ["OK"]
+    node.kill()
+    node.wait()
+    node = start()
+    assert ask("owner", "GRACE") == ["OK grace_hours=168"]
+    assert last_fields() == ["hours_left=720", "hours_left=168"]
 finally:
     node.kill()
