@@ -10,7 +10,7 @@ import ./refusal { Refusal }
 import ./replies
 import ./state { State }
 import ./swaps { Terms }
-import ./units { Time, id_of }
+import ./units { GraceHours, Time, id_of }
 
 type Member = ana | beto
 type Label = one | two
@@ -23,8 +23,16 @@ table Delay | hours: Int {
   a_month   | 720
 }
 
+// Each is a sum of delays, so that a history can stop in a grace period's last hour.
+table Grace    | hours: GraceHours {
+  a_week       | 168
+  a_month      | 720
+  three_months | 2160
+}
+
 type Step =
   | set_space(Amount)
+  | set_grace(Grace)
   | propose(Member, Amount)
   | offer(Member, Amount)
   | hear(Member, is_ending: Bool)
@@ -54,7 +62,8 @@ data Model {
   space: Int = 3,
   promised: Map<Text, Int> = Map(),
   offered: Set<Text> = Set(),  // the swaps that the owner offered
-  noticed: Map<Text, Int> = Map(),
+  grace: Int = 720,
+  hours_left: Map<Text, Int> = Map(),  // in each grace period that has started
   deposits: Set<DepositKey> = Set(),
   passes: Map<(Text, Text), Time> = Map(),  // the copies whose latest check passed, and when
   doubted: Set<(Text, Text)> = Set(),  // the copies with an answer that hasn't been judged
@@ -87,6 +96,10 @@ fn take_step(edit state: State, edit model: Model, step: Step) {
       is_allowed = space >= model.promised.values().sum()
       expect attempt(edit state, draft => draft.swaps.set_space(space)) == is_allowed
       if is_allowed { model.space = space }
+    }
+    :set_grace(length) => {
+      expect attempt(edit state, draft => draft.swaps.set_grace(length.hours))
+      model.grace = length.hours
     }
     :propose(member, takes) => {
       terms = Terms { gives: 10, takes }
@@ -127,7 +140,7 @@ fn take_step(edit state: State, edit model: Model, step: Step) {
       if attempt(edit state, draft => draft.swaps.give_notice(member.name, :owner_asked))
           and is_received {
         expect attempt(edit state, draft => draft.swaps.receive_notice(member.name, draft.hour))
-        _ = model.noticed.get_or_insert(member.name, model.hour)
+        _ = model.hours_left.get_or_insert(member.name, model.grace)
       }
     }
     :pardon(member) => pardon(edit state, edit model, member.name)
@@ -182,7 +195,7 @@ fn pardon(edit state: State, edit model: Model, name: Str) {
   is_full = model.availability(name) < 20
   is_allowed = is_full or state.swaps.by_partner.get(name)?.notice is not none
   expect attempt(edit state, draft => draft.pardon(name)) == is_allowed
-  _ = model.noticed.swap_remove(name)
+  _ = model.hours_left.swap_remove(name)
   if is_full {
     _ = model.first_hours.swap_remove(name)
     if model.promised.has(name) { model.begin_week(name) }
@@ -197,8 +210,8 @@ fn hear(edit state: State, edit model: Model, name: Str, is_ending: Bool) {
     notices.follow(edit draft.swaps, name, if is_ending { :notice } else { :active }, draft.hour)
   })
 
-  if is_ending and reason is none { model.noticed[name] = model.hour }
-  if not is_ending and reason == :partner_asked { _ = model.noticed.swap_remove(name) }
+  if is_ending and reason is none { model.hours_left[name] = model.grace }
+  if not is_ending and reason == :partner_asked { _ = model.hours_left.swap_remove(name) }
 }
 
 fn mark_seen(edit state: State, edit model: Model, name: Str) {
@@ -273,6 +286,7 @@ fn pass(edit state: State, edit model: Model, hours: Int, is_reachable: Bool) {
 
     if model.was_polled or model.silent_hours < 24 {
       model.hour += 1
+      for name in model.hours_left.keys() { model.hours_left[name] -= 1 }
       model.silent_hours = if model.was_polled { 0 } else { model.silent_hours + 1 }
       model.was_polled = false
     }
@@ -289,9 +303,9 @@ fn pass(edit state: State, edit model: Model, hours: Int, is_reachable: Bool) {
     expect attempt(edit state, draft => { _ = draft.clear_out(name) })
   }
 
-  for name, noticed in copy model.noticed {
-    if model.hour - noticed <= 720 { continue }
-    _ = model.noticed.swap_remove(name)
+  for name, left in copy model.hours_left {
+    if left >= 0 { continue }
+    _ = model.hours_left.swap_remove(name)
     _ = model.promised.swap_remove(name)
     model.offered.swap_remove(name)
     model.deposits.retain(key => key.0 != name)
@@ -317,6 +331,8 @@ test "any history agrees with the model" (steps: List<Step>) {
 
     for member in Member.all {
       expect state.availability(member.name) == model.availability(member.name)
+      shown = replies.standing(state, member.name).first_where(it => it.starts_with("hours_left="))
+      expect shown == model.hours_left.get(member.name).map(left => "hours_left={left}")
     }
 
     expect_checks_secret(state)
