@@ -1,7 +1,11 @@
 // Notice between my node and one that it calls.
 import tasks
 import server/scenarios { host, wait }
-import ./nodes { add, call, count_hours, lose_disk, mine, swap_with_ana, tell, with_my_node }
+import ./nodes {
+  add, ask_at, call, count_hours, lose_disk, mine, offer_to, swap_with_ana, tell, with_my_node,
+}
+import ./scene { pass_silent_hours }
+import ./units { id_of }
 
 with scenarios
 
@@ -100,5 +104,61 @@ test "a piece that her notice kept me from sending isn't held against her" {
     count_hours(73)
     expect mine("PIECES").contains("ana:missed")
     expect mine("PARTNERS").contains("strikes=0")
+  })
+}
+
+// ## Lengths that the owners chose
+
+fn with_lengths(my_hours: Int, her_hours: Int, scene: fn()) {
+  with_my_node(() => {
+    swap_with_ana()
+    expect mine("GRACE {my_hours}") == "OK grace_hours={my_hours}"
+    expect tell("ana", "GRACE {her_hours}") == "OK grace_hours={her_hours}"
+    scene()
+  })
+}
+
+// My node's own calls keep both counts going.
+test "with the same length, both sides end together" {
+  set_time_limit(120s)
+  with_lengths(336, 336, () => {
+    expect mine("END ana") == "OK"
+    call("ana")
+    expect both_end_with("hours_left=336", "hours_left=336")
+    pass_silent_hours(337)
+    expect both_end_with("OK lines=0", "OK lines=0")
+  })
+}
+
+test "her shorter length doesn't shorten mine, whoever gave notice" {
+  set_time_limit(120s)
+  with_lengths(336, 168, () => {
+    expect (if each(true, false) { mine("END ana") } else { tell("ana", "END rosa") }) == "OK"
+    call("ana")
+    expect both_end_with("hours_left=336", "hours_left=168")
+
+    pass_silent_hours(169)
+    call("ana")
+    expect both_end_with("hours_left=167", "OK lines=0")
+    expect mine("PARTNERS").contains("strikes=1") and mine("PIECES").ends_with("ana:lost")
+    expect ask_at("rosa", "ana", "FETCH {id_of("her work")}\n") == "OK 8\nher work"
+  })
+}
+
+test "her longer length doesn't draw mine out, and her pardon lets us start again" {
+  set_time_limit(120s)
+  with_lengths(168, 336, () => {
+    expect (if each(true, false) { mine("END ana") } else { tell("ana", "END rosa") }) == "OK"
+    call("ana")
+    expect both_end_with("hours_left=168", "hours_left=336")
+
+    pass_silent_hours(169)
+    expect both_end_with("OK lines=0", "hours_left=167")
+    expect ask_at("rosa", "ana", "FETCH {id_of("her work")}\n") == "ERR missing"
+    expect ask_at("ana", "rosa", "FETCH {id_of("my work")}\n") == "OK 7\nmy work"
+
+    expect mine("OFFER ana cordoba 80 100") == "OK declined ending"
+    expect tell("ana", "PARDON rosa") == "OK"
+    offer_to("ana")
   })
 }
