@@ -59,6 +59,9 @@ claim never uses Swaps.receive_notice except [
 
 claim never uses Deposits.withdraw except [partner.serve, duties.Duties.carry_out]
 
+// **Rule 20.** Only the owner changes the length of the grace period.
+claim never uses Swaps.set_grace except [owner.serve]
+
 // Only the owner forgives a partner's strikes.
 claim never uses Swaps.pardon except [owner.serve]
 

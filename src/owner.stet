@@ -15,6 +15,9 @@ pub fn serve(edit connection: Connection, node: Node, request: OwnerRequest) {
   // **Rule 1.** The space set aside is what the owner said.
   claim before Swaps.set_space(_, space) { request == :space(space) }
 
+  // **Rule 20.** So is the length of the grace period.
+  claim before Swaps.set_grace(_, hours) { request == :grace(hours) }
+
   // **Rule 2.** The owner starts a grace period only by saying that this partner was told, or by a
   // call that passes the notice on.
   claim before Swaps.receive_notice(_, noticed, _) {

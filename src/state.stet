@@ -15,7 +15,8 @@ import ./placement
 import ./refusal { Refusal }
 import ./swaps { Swaps, Terms }
 import ./units {
-  FileId, Hour, Location, Name, Percent, PieceId, PieceSize, Time, bytes_in, mib_for, page_size,
+  FileId, GraceHours, Hour, Location, Name, Percent, PieceId, PieceSize, Time, bytes_in, mib_for,
+  page_size,
 }
 
 // The most rows that background work edits in one change, since other changes wait for it.
@@ -68,6 +69,14 @@ pub State is saved_state.Stored {
 
     kept_start = tx.keeps_rule("a grace period never starts in the past", no_backdating)
     proved require kept_start
+
+    // **Rule 21.** No new length cuts short the hours that a partner was told it had.
+    lengths_stand = after.swaps.by_partner.all((name, swap) => {
+      swap.notice?.received is none or swap.notice?.grace_hours == grace_owed(before, name)
+    })
+
+    kept_length = tx.keeps_rule("a grace period keeps the length it started with", lengths_stand)
+    proved require kept_length
 
     is_withdrawal = after.deposits.withdrawals > before.deposits.withdrawals
     only_after_grace = after.deposits.rows.all_changes(before.deposits.rows, (key, _, held) => {
@@ -159,6 +168,15 @@ fn has_had_full_grace(state: State, name: Name) -> Bool {
   state.swaps.by_partner.get(name)?.notice is some(notice)
     and notice.received is some(received)
     and state.hour - (received + 1) >= notice.grace_hours
+}
+
+// The length of the partner's grace period if it's running, or else of one that starts now.
+fn grace_owed(state: State, name: Name) -> GraceHours {
+  if state.swaps.by_partner.get(name)?.notice is some(notice) and notice.received is not none {
+    notice.grace_hours
+  } else {
+    state.swaps.grace_hours
+  }
 }
 
 // Whether there was a poll in this hour or the 24 before it. A new node has its first 24 hours.

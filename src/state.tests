@@ -59,6 +59,31 @@ test "a grace period can't be cut short by backdating it or by skipping hours" {
   })
 }
 
+test "pieces are discarded by the length that their grace period started with" {
+  hours = each(168, 2160)
+  var before = state_at(20)
+  before.swaps.pardon("ana", 20)
+  before.swaps.set_grace(hours)
+  before.swaps.give_notice("ana", :owner_asked)
+  before.swaps.receive_notice("ana", 20)
+  before.swaps.set_grace(720)
+
+  before.hour = 20 + hours
+  expect not is_allowed_from(before, state => { _ = state.deposits.discard("ana", 1) })
+  before.hour += 1
+  expect is_allowed_from(before, state => { _ = state.deposits.discard("ana", 1) })
+}
+
+test "a grace period that's running can't be given a new length" {
+  hours = each(168, 720, 2160)
+  expect (hours == 720) == is_allowed(10, state => {
+    state.swaps.set_grace(hours)
+    state.swaps.pardon("ana", 10)
+    state.swaps.give_notice("ana", :owner_asked)
+    state.swaps.receive_notice("ana", 10)
+  })
+}
+
 test "an hour can't be counted after 24 with no poll" {
   expect is_allowed(23, state => { state.hour += 1 })
   expect not is_allowed(24, state => { state.hour += 1 })

@@ -93,6 +93,8 @@ pub type Swaps {
   claim every method except [receive_notice] {
     every name, swap in @by_partner { starts_no_grace(old self, name, swap) }
   }
+  // **Rule 20.** There's only one way to change the length.
+  claim every method except [set_grace] { @grace_hours == old @grace_hours }
 
 spec fn starts_no_grace(before: Swaps, name: Name, swap: Swap) -> Bool {
   received = swap.notice?.received
@@ -101,7 +103,11 @@ spec fn starts_no_grace(before: Swaps, name: Name, swap: Swap) -> Bool {
 
 pub Swaps is store.Row
 
-pub fn Swaps.new() -> Swaps { Swaps {} }
+pub fn Swaps.new() -> Swaps {
+  claim result.grace_hours == 720
+
+  Swaps {}
+}
 
 pub fn Swaps.promised(self) -> Mib { @by_partner.values().sum(swap => swap.terms.takes) }
 
@@ -190,7 +196,13 @@ pub fn Swaps.mark_notice_sent(edit self, name: Name) {
   @by_partner[name] = Swap { ..swap, notice: Notice { ..notice, is_sent: true } }
 }
 
-pub fn Swaps.set_grace(edit self, hours: GraceHours) { @grace_hours = hours }
+pub fn Swaps.set_grace(edit self, hours: GraceHours) {
+  // **Rules 20 and 21.** It's for the periods that start later, so no swap changes.
+  claim @grace_hours == hours and 168 <= @grace_hours <= 2160
+  claim identical(@by_partner, old @by_partner)
+
+  @grace_hours = hours
+}
 
 // Starts the grace period, unless it has started already.
 pub fn Swaps.receive_notice(edit self, name: Name, now: Hour) {
