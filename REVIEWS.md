@@ -49,3 +49,51 @@ These may be deliberate, but each could hurt someone. I saw them all happen.
 - **Three members can block every fetch,** even with no swap. While they trickled deposits, another's `FETCH` got `ERR busy`.
 - **A lone partner who has quit keeps its space.** With `GRACE 168`, `END` and `TOLD`, it still had `hours_left=143` after 400 hours. That's the small disk that `GRACE` was meant for.
 - **`RESTORE` stored a piece that I never added,** and **the token from `PEER` can be read in the data folder,** both as README.md warns.
+
+## 2027-01-07, at 1d77e41
+The code is the same as in the review above, so I looked where that one didn't.
+
+### What I tried
+- TLS on the built node: RSA, EC, Ed25519, version 1 and expired certificates, IPv6, a killed TLS helper, and strangers who filled every slot. Also 12 SIGTERMs around calls with 16 MiB pieces, odd tokens files, and commands that were cut short. None showed a bug.
+- Six built nodes on a RAM disk, with 100,000 pieces placed three times, and placed again after an `END`. Each of those calls took under 90 seconds, and the totals were right.
+- Piece files that are lost while the records survive, restoring from two members, writes that fail, a second swap with the same member, and nodes that run for part of the day.
+
+I didn't fill a real disk. Whatever takes hours was seen in scenes that I didn't commit, with real nodes on a simulated clock.
+
+### Bugs
+In each, my node makes the calls, and the others know me as `rosa`.
+
+**1. `RESTORE` reports nothing to do when my piece files are gone, and the pieces can then be lost for good.**
+- Input: Ana holds my pieces. My data/pieces folder is lost, and the records beside it survive. I start the node, even with `DATA_THERE=1`, and send `RESTORE ana`.
+- Right: they're all fetched. README.md says that it fetches "the pieces that node lists and yours lacks or wants".
+- Seen, on the built node: `OK restored=0 failed=0`. The folder stays empty, `PIECES` says `here`, `REPORT` says `wanted=0`, and the log says nothing about it. A piece is restored only after something has tried to read it, such as a `GET`.
+- In a scene, my file was removed with 20 hours of her grace period left, and `RESTORE` gave the same reply. A day later she had discarded the only copy, and `GET` got `ERR wanted`.
+
+**2. A second swap is ended for absence, because of hours in which my node never called.**
+- Input: my swap with Ana ends, and my node counts 720 more hours with no swap, so it makes no calls. Then my `OFFER ana cordoba 80 100` is accepted. Her node runs for 16 hours a day for eight days, and then all the time.
+- Right: the swap stays active. She answered in two thirds of the hours in which she was called, and rule 6 says that she isn't blamed for my node's faults. The same hours in a first swap give `availability=66` and no notice.
+- Seen: her line starts at `availability=0`, and after a week has `availability=15 … reason=unavailable`. The next call sends `LEAVE`, so the notice stays even at 59%. The swap then ends on both nodes, and both sides' pieces are discarded.
+
+**3. A called node whose files are gone gets them back at about 150 an hour, and gives the honest caller a strike.**
+- Input: my node holds 16,000 small pieces of Ana's, which have passed. Her piece files are removed, and her records survive. Both nodes stay on, on a fast line.
+- Right: her checks show the loss after 48 hours, and the pieces then go back in a call or two. I get no strike, since rule 6 says that I'm never blamed for her node's own copy being damaged.
+- Seen: about 100 go back in a call at best. Three days after the checks opened, she had 9,756 files, her `REPORT` had `unprotected=13881 wanted=0`, and I had `strikes=1`. All my copies were sound. If my node runs for eight hours a day, 6,000 pieces are enough for the strike.
+
+**4. A piece that I forget between two restores keeps its room at the second member, and the log's advice brings it back.**
+- Input: Ana and Beto each hold my two pieces of 1 MiB, in swaps of 2 MiB. I lose my disk, and offer again to both. I send `RESTORE ana`, `FORGET` for one piece, and `RESTORE beto`. Then I add a new piece of 1 MiB, and call both.
+- Right: the forgotten piece is withdrawn from both, and the new one takes its room. Beto's node listed it while mine knew it as forgotten, and README.md says that `RESTORE` skips "forgotten ones that have yet to be withdrawn".
+- Seen, on the built node: Beto keeps it, and refuses the new piece with `ERR quota`. The log says "send RESTORE beto". That gets `restored=1`, the forgotten piece is in `PIECES` again, and the new one gives way to it. No swap ended, as one did in bug 5 above.
+
+**5. When my node can't write a piece, one call downloads it over and over.**
+- Input: Ana adds five pieces of 16 MiB, and I add 2,000 small ones. My node's writes of hers fail, by a file size limit of 8 MiB that stood in for a nearly full disk. I send `CALL ana`.
+- Right: five downloads at most. NOTES.md says that a call "collects each piece once at most, and stops collecting when it has taken as much as the swap holds".
+- Seen, on the built node through a counting relay: 21 `COLLECT`s for each piece, and 1,680 MiB in that one call, for a swap of 100 MiB.
+
+### For the owner to decide
+These may be deliberate, but each could hurt someone. I saw them all happen.
+- **A copy that both nodes have found damaged can count as one of the three.** One byte of Ana's copy of a 4 MiB piece changed, and after I lost my disk, `RESTORE ana` said `failed=1`. I restored it from Beto, and sent `RESTORE ana` again. Her copy passed checks on other blocks, and was never mended. After 200 hours the piece was `protected`, while her `FETCH` gave `ERR damaged`.
+- **Agreeing on a length isn't enough if one node runs for fewer hours.** Both had 720, and Ana's ran for six hours a day. I came back from a month away, to her notice for absence. My node discarded her piece after 30 days, before I could reach 30%. She saw `hours_left=534`, and her `REPORT` still counted the copy.
+- **A called node's holiday ends its swap, however long `GRACE` is.** Both had 1440, and Ana was off for 25 days. The first call after that sent `LEAVE`. A month later she had `availability=100`, and the grace period was still running. It takes both owners' pardons to stop it.
+- **Answered calls keep the hours running for those who can't reach my node.** With no incoming poll at all, as when a router stops forwarding the port, my calls to Ana used up Beto's whole grace period, and his piece was discarded.
+- **An old piece that can't be restored holds its room, and I can't withdraw it.** `FORGET` got `ERR missing`, and `RECALL` and then `FORGET` withdrew nothing. Each call uploaded a new 16 MiB piece in full, only to get `ERR quota`.
+- **After I lose my disk, my old terms may be declined, so my node can't poll.** Once another member in my town had joined Ana, the same `OFFER` got `declined in_use`. After her `LOCATE rosa funes` it got `declined moved`, since my node always proposes its `--home`.
