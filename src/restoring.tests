@@ -117,3 +117,39 @@ test "she can restore from my node, and then my copy of hers only needs a check"
     expect piece_files_of("rosa") == files
   })
 }
+
+// ## Files that are lost while the records survive
+
+const four: List<Text> = ["one", "two", "three", "four"]
+
+fn with_four_pieces(scene: fn()) {
+  with_my_node(() => {
+    start_peer("ana")
+    offer_to("ana")
+    for piece in four { add("rosa", piece) }
+    call("ana")
+    scene()
+  })
+}
+
+test "a restore fetches the pieces whose files are removed, changed or cut short" {
+  with_four_pieces(() => {
+    overwrite("rosa", "one", none)
+    overwrite("rosa", "two", "twO")
+    overwrite("rosa", "three", "thre")
+    expect mine("RESTORE ana") == "OK restored=3 failed=0"
+    expect mine("RESTORE ana") == "OK restored=0 failed=0"
+    host("ana").kill()
+    for piece in four {
+      expect mine("GET {id_of(piece)}") == "OK {piece.size}\n{piece}"
+    }
+  })
+}
+
+test "a piece whose file is gone from both nodes fails, and is wanted" {
+  with_four_pieces(() => {
+    for member in ["rosa", "ana"] { overwrite(member, "one", none) }
+    expect mine("RESTORE ana") == "OK restored=0 failed=1"
+    expect mine("REPORT").ends_with("wanted=1")
+  })
+}
