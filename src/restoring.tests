@@ -153,3 +153,71 @@ test "a piece whose file is gone from both nodes fails, and is wanted" {
     expect mine("REPORT").ends_with("wanted=1")
   })
 }
+
+// What has become of one of my pieces on my own node.
+type Fate =
+  | sound
+  | removed
+  | changed
+  | shortened
+  | lengthened
+  | found_damaged  // A GET has already found that.
+  | recovered      // A GET found it damaged, and the fault has passed.
+  | unknown        // Its record is gone too.
+  | forgotten
+
+data Mishap { fate: Fate, is_hers_spoiled: Bool }
+
+type Mishaps = List<Mishap> where it.size <= 5
+
+fn befall(piece: Str, fate: Fate) {
+  match fate {
+    :sound | :unknown => {}
+    :removed => overwrite("rosa", piece, none)
+    :changed => overwrite("rosa", piece, piece.upper_ascii())
+    :shortened => overwrite("rosa", piece, piece[1..])
+    :lengthened => overwrite("rosa", piece, "{piece}.")
+    :found_damaged | :recovered => {
+      overwrite("rosa", piece, piece.upper_ascii())
+      expect mine("GET {id_of(piece)}") == "ERR wanted"
+      if fate is :recovered { overwrite("rosa", piece.upper_ascii(), piece) }
+    }
+    :forgotten => expect mine("FORGET {id_of(piece)}") == "OK"
+  }
+}
+
+test "a restore leaves each listed piece sound, or else counted and wanted" (mishaps: Mishaps) {
+  set_time_limit(120s)
+  with_my_node(() => {
+    start_peer("ana")
+    offer_to("ana")
+    pieces = List.filled_by(mishaps.size, i => "piece {i}")
+    for i, piece in pieces {
+      if mishaps[i].fate is :unknown {
+        expect ask_at("ana", "rosa", "DEPOSIT {id_of(piece)} {piece.size}\n{piece}") == "OK"
+      } else {
+        add("rosa", piece)
+      }
+    }
+
+    call("ana")
+    for i, piece in pieces {
+      befall(piece, mishaps[i].fate)
+      if mishaps[i].is_hers_spoiled { overwrite("ana", piece, "junk") }
+    }
+
+    needed = mishaps.filter(mishap => mishap.fate is not :sound | :recovered | :forgotten)
+    failed = needed.count(mishap => mishap.is_hers_spoiled)
+    expect mine("RESTORE ana") == "OK restored={needed.size - failed} failed={failed}"
+    expect mine("REPORT").ends_with("wanted={failed}")
+
+    host("ana").kill()
+    for i, piece in pieces {
+      expect mine("GET {id_of(piece)}") == match mishaps[i].fate {
+        :forgotten => "ERR missing"
+        fate if mishaps[i].is_hers_spoiled and fate is not :sound | :recovered => "ERR wanted"
+        else => "OK {piece.size}\n{piece}"
+      }
+    }
+  })
+}
