@@ -26,6 +26,7 @@
 19. Only the owner's pardon gives a member's availability a fresh start.
 20. Only I can change the length of the grace period, and it's always from 168 to 2160 hours.
 21. A grace period keeps the length that was set when it started.
+22. After a `RESTORE` with `failed=0`, every listed piece that I haven't forgotten is sound on my disk.
 
 ## Other rules
 - A notice that's still waiting for its grace period gets the length that's set when that starts, and so does a new notice after a pardon.
@@ -61,6 +62,8 @@
 - Nothing is deposited under notice, and a copy that misses its check for that reason isn't a strike. A third strike turns the other node's notice into one of mine.
 - My notice counts as sent from just before `LEAVE` goes out, and is sent again whenever the other node says `swap=active`.
 - `RESTORE` has no limit but the owner's 100,000 pieces, so rule 14 is about the other node's own pieces.
+- `RESTORE` doesn't fetch a wanted piece whose file reads back after all, and that piece is no longer wanted. A read that fails for a reason that may pass has the piece fetched, but doesn't make it wanted.
+- A piece that `RESTORE` can't fetch is wanted even if my node had no record of it, so it's in `PIECES` and `REPORT` until it's returned or I forget it.
 - `RESTORE` notes each listed piece that I have, even one that it didn't fetch. It becomes a copy at a poll under a swap with room for it, even under notice, and is withdrawn if I forget it.
 - A piece that `RESTORE` listed and that's gone at its first check is a strike, even if that node rightly discarded it because its old swap ended before my new offer.
 - Only as many copies give way as the kept pieces need, and no release is sent for them. A copy is taken once its node has confirmed the deposit, answered a check on it or listed it. One that was only collected gives way last.

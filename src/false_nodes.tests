@@ -107,7 +107,7 @@ test "bytes that don't match their id are never stored" {
       expect mine("RECALL {work} 7") == "OK"
       call("dani")
       expect mine("RESTORE dani") == "OK restored=0 failed=2"
-      expect mine("REPORT") == "OK protected=0 weak=0 unprotected=1 wanted=1"
+      expect mine("REPORT") == "OK protected=0 weak=0 unprotected=2 wanted=2"
       expect standing_of_dani().contains("deposited=0 ")
     },
   )

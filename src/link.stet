@@ -16,6 +16,9 @@ const max_line_size = 512
 // An honest node may take a minute to say that it's busy.
 const max_silence = 2m
 
+// A node closes a connection after five idle minutes, which can pass while this one reads its disk.
+const max_idle = 4m
+
 // The other node answered ERR. `reason` is none for a word that this node doesn't know.
 pub data Refused { reason: Refusal? }
 
@@ -59,6 +62,7 @@ pub type Link {
   peer: Peer,
   is_allowed: Bool,
   session: Session? = none,
+  used_at: MonotonicTime,       // when its last request ended
   setbacks: Set<Text> = Set(),  // those that have been logged
 }
 
@@ -66,7 +70,7 @@ pub fn Link.new(node: Node, name: Name) -> Link {
   claim if succeeds { result.name == name }
 
   peer = database.state().peers.get(name) else fail Refusal.no_peer
-  Link { name, is_allowed: node.allows(peer.security), peer }
+  Link { name, is_allowed: node.allows(peer.security), peer, used_at: Clock.monotonic() }
 }
 
 // Does one job. Returns none if either side refused, which settles nothing and lets the call go on.
@@ -136,7 +140,9 @@ fn Link.exchange<T: Owned>(
   // A connection can outlive the certificate that it was checked against.
   if database.state().peers.get(@name) != @peer { fail CallFailure.peer_changed }
 
-  tasks.limit_waits(transfers.time_limit, () => {
+  if Clock.monotonic() - @used_at >= max_idle { @session = none }
+
+  outcome = tasks.limit_waits(transfers.time_limit, () => {
     if @session is none { @session = sign_in(@peer) }
     edit session = @session else panic("it has just been opened")
     words = round_trip(edit session.connection, request, body)
@@ -144,6 +150,7 @@ fn Link.exchange<T: Owned>(
   }) catch failure {
     match failure {
       Refused(refused) => {
+        @used_at = Clock.monotonic()
         if refused.reason?.ends_connection() != false { @session = none }
         fail refused
       }
@@ -151,6 +158,9 @@ fn Link.exchange<T: Owned>(
       listener.EndReason(reason) => fail CallFailure.cut_off(reason)
     }
   }
+
+  @used_at = Clock.monotonic()
+  outcome
 }
 
 fn sign_in(peer: Peer) -> Session {

@@ -181,7 +181,7 @@ test "the room of an old piece that can't be restored earns no strike, and isn't
     overwrite("rosa", earlier[0], "?".repeat(512 << 10))
     expect restore_by("ana") == "OK restored=3 failed=1"
     pass_silent_hours(73)
-    expect tell("ana", "REPORT") == "OK protected=0 weak=3 unprotected=4 wanted=0"
+    expect tell("ana", "REPORT") == "OK protected=0 weak=3 unprotected=5 wanted=1"
     expect tell("ana", "PARTNERS").ends_with("strikes=0 swap=active")
 
     // She finds the piece elsewhere, and can then have it released.

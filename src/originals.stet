@@ -36,6 +36,17 @@ pub fn load(node: Node, id: PieceId) -> List<u8> {
   read_file(id, file, () => vault.load(node, file, id))
 }
 
+// Whether the piece can be read back byte for byte. If so, it's no longer wanted.
+pub fn reads_back(node: Node, id: PieceId) -> Bool {
+  claim if succeeds and result {
+    any load(_, _) returned bytes { id_of(bytes) == id }
+  }
+
+  bytes = load(node, id) catch :missing | :wanted | :busy { return false }
+  if not database.state().pieces.is_here(id) { take_back(node, id, bytes) }
+  true
+}
+
 // If the file turns out to be damaged, the partners are asked for the piece.
 fn read_file<T: Owned>(id: PieceId, file: FileId, read: fn() -> T fails Refusal) -> T {
   read() catch :damaged {

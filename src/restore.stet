@@ -2,10 +2,11 @@
 import ./deposits { Deposits }
 import ./link { Link }
 import ./node { Node }
+import ./originals
 import ./pieces { Pieces }
 import ./refusal { Refusal }
 import ./requests { Listed }
-import ./state { batch_size, change, database }
+import ./state { State, batch_size, change, database }
 import ./transfers
 import ./units { Name, PieceId, footprint, id_of }
 import ./vault
@@ -22,17 +23,18 @@ pub fn run(node: Node, edit link: Link) -> Tally {
   listed = requests.list_all(edit link, "LIST")
   unknown = unknown_among(listed, link.name)
   var tally = Tally {}
-  for ids in listed.map(line => line.id).chunks(batch_size) {
-    for id in ids {
-      if not is_needed(id) { continue }
-      if link.unless_refused(it => fetch(node, edit it, id)) is none {
+  for lines in listed.chunks(batch_size) {
+    for line in lines {
+      was_fetched = link.unless_refused(it => fetch_if_needed(node, edit it, line.id))
+      if was_fetched == true { tally.restored += 1 }
+      if was_fetched is none {
         tally.failed += 1
-      } else {
-        tally.restored += 1
+        ask_for(line)
       }
     }
 
     // It has also kept the pieces that were here already, as from another member's node.
+    ids = lines.map(line => line.id)
     change(state => state.pieces.note_all_kept(ids, link.name, state.hour))
   }
 
@@ -49,9 +51,18 @@ fn unknown_among(listed: [Listed], name: Name) -> List<Listed> {
   listed.filter(line => not saved.pieces.is_known_at(line.id, name))
 }
 
-fn is_needed(id: PieceId) -> Bool {
-  saved = database.state()
-  not saved.pieces.is_here(id) and not saved.is_forgotten(id)
+// Returns true if it fetched the piece.
+fn fetch_if_needed(node: Node, edit link: Link, id: PieceId) -> Bool {
+  // **Rule 22.** The records alone never pass a piece as sound.
+  claim if succeeds {
+    State.is_forgotten(_, id) returned true
+      or originals.reads_back(_, id) returned true
+      or fetch(_, _, id) returned _
+  }
+
+  if database.state().is_forgotten(id) or originals.reads_back(node, id) { return false }
+  fetch(node, edit link, id)
+  true
 }
 
 fn fetch(node: Node, edit link: Link, id: PieceId) {
@@ -64,4 +75,12 @@ fn fetch(node: Node, edit link: Link, id: PieceId) {
     state.add_piece(id, bytes.size, file)
     state.pieces.note_kept(id, link.name, state.hour)
   })
+}
+
+// Makes a piece wanted though it has no record. One whose file is damaged is wanted already.
+fn ask_for(line: Listed) {
+  size = line.size else return
+  change(state => {
+    if not state.is_forgotten(line.id) { state.pieces.recall(line.id, size) }
+  }) catch :quota {}  // The owner has all the pieces that it may have.
 }

@@ -1,5 +1,6 @@
 // Getting my pieces back from another member's node.
-import server/scenarios { host }
+import tasks
+import server/scenarios { host, wait }
 import ./nodes {
   add, ask_at, call, lose_disk, lose_my_disk, mine, offer_to, overwrite, piece_files_of, save_peer,
   start_peer, swap_with_ana, tell, with_my_node,
@@ -69,7 +70,7 @@ test "a piece that can't be fetched is counted, and the rest are restored" {
     overwrite("ana", "my work", "no work")
     lose_my_disk()
     expect mine("RESTORE ana") == "OK restored=1 failed=1"
-    expect mine("GET {work}") == "ERR missing"
+    expect mine("GET {work}") == "ERR wanted"
     host("ana").kill()
     expect mine("RESTORE ana") == "ERR call_failed"
   })
@@ -219,5 +220,21 @@ test "a restore leaves each listed piece sound, or else counted and wanted" (mis
         else => "OK {piece.size}\n{piece}"
       }
     }
+  })
+}
+
+test "a restore goes on after my disk has kept her node waiting for too long" {
+  with_four_pieces(() => {
+    overwrite("rosa", "one", none)
+    host("rosa").set_disk_fault(:stalled("data/pieces"))
+    (reply, _) = tasks.all(
+      () => mine("RESTORE ana"),
+      () => {
+        wait(6m)
+        host("rosa").set_disk_fault(:ok)
+      },
+    )
+
+    expect reply == "OK restored=1 failed=0"
   })
 }
