@@ -298,6 +298,39 @@ test "a long round goes on polling, and doesn't hold up a shutdown" {
   )
 }
 
+// ## Grace periods
+
+// What Dani's node says after "swap=".
+type Sign { text: Text = "active" }
+
+fn Sign.get(self) -> Text { @text }
+fn Sign.set(edit self, text: Text) { @text = text }
+
+shared port Standing = Sign { get, set }
+
+with Standing = Sign {}
+
+test "a node can stretch my own notice to 2160 hours from its start, and no further" {
+  set_time_limit(120s)
+  with_dani(
+    (words, _) => match words {
+      ["POLL"] => poll_with(["collect {hers} 8"], swap: Standing.get())
+      ["COLLECT", _] => download_of("her work")
+      else => none
+    },
+    () => {
+      call("dani")
+      expect mine("GRACE 168") == "OK grace_hours=168" and mine("END dani") == "OK"
+      Standing.set("grace hours_left=2160")
+      call("dani")
+      pass_silent_hours(2160)
+      expect ask_at("rosa", "dani", "FETCH {hers}\n") == download_of("her work")
+      pass_silent_hours(1)
+      expect mine("PARTNERS") == "OK lines=0"
+    },
+  )
+}
+
 // ## Generated timelines
 
 // How Dani's node answers. It passes every check on a piece that it has taken.

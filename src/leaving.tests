@@ -162,3 +162,69 @@ test "her longer length doesn't draw mine out, and her pardon lets us start agai
     offer_to("ana")
   })
 }
+
+// ## Her hours, when they outlast mine
+
+fn has_her_piece() -> Bool {
+  ask_at("rosa", "ana", "FETCH {id_of("her work")}\n") == "OK 8\nher work"
+}
+
+test "a notice that she renews between two calls gets its whole grace period here" {
+  set_time_limit(120s)
+  with_lengths(168, 168, () => {
+    expect tell("ana", "END rosa") == "OK"
+    call("ana")
+    pass_silent_hours(160)
+    for member in ["rosa", "ana"] { expect tell(member, "GRACE 1440") == "OK grace_hours=1440" }
+    expect ask_at("ana", "owner", "PARDON rosa\nEND rosa\n") == "OK\nOK"
+    call("ana")
+    expect both_end_with("hours_left=1440", "hours_left=1440")
+
+    pass_silent_hours(1440)
+    expect has_her_piece()
+    pass_silent_hours(1)
+    expect both_end_with("OK lines=0", "OK lines=0")
+  })
+}
+
+test "my period takes her longer length in the call that starts it, and my setting stays" {
+  with_lengths(168, 720, () => {
+    expect mine("END ana") == "OK"
+    call("ana")
+    expect both_end_with("hours_left=720", "hours_left=720")
+
+    host("ana").kill()
+    host("rosa").kill()
+    host("rosa").start()
+    expect mine("PARTNERS").ends_with("hours_left=720")
+    expect mine("GRACE") == "OK grace_hours=168"
+  })
+}
+
+test "a node whose shorter period has run out gets no strike for knowing no swap" {
+  set_time_limit(120s)
+  with_lengths(720, 168, () => {
+    expect mine("END ana") == "OK"
+    call("ana")
+    pass_silent_hours(200)
+    expect mine("PARTNERS").ends_with("strikes=0 reason=owner_asked swap=grace hours_left=520")
+    expect has_her_piece()
+  })
+}
+
+test "a node that runs for six hours a day has its piece kept for all of its own hours" {
+  set_time_limit(120s)
+  with_lengths(720, 720, () => {
+    expect tell("ana", "END rosa") == "OK"
+    call("ana")
+    for _ in 0..100 {
+      pass_silent_hours(6)
+      host("ana").kill()
+      pass_silent_hours(18)
+      host("ana").start()
+    }
+
+    expect tell("ana", "PARTNERS").ends_with("hours_left=120")
+    expect has_her_piece()
+  })
+}
