@@ -8,6 +8,7 @@ import ./notices
 import ./protection
 import ./refusal { Refusal }
 import ./replies
+import ./requests { Standing }
 import ./state { State }
 import ./swaps { Terms }
 import ./units { GraceHours, Time, id_of }
@@ -30,12 +31,21 @@ table Grace    | hours: GraceHours {
   three_months | 2160
 }
 
+// What a member's node shows at a poll.
+table Sign     | standing: Standing {
+  active       | :active
+  notice       | :notice
+  last_hour    | :grace(0)
+  a_month      | :grace(720)
+  three_months | :grace(2160)
+}
+
 type Step =
   | set_space(Amount)
   | set_grace(Grace)
   | propose(Member, Amount)
   | offer(Member, Amount)
-  | hear(Member, is_ending: Bool)
+  | hear(Member, Sign)
   | lose(Member, knows_swap: Bool)
   | find_kept(Member, Label)
   | deposit(Member, Label)
@@ -63,7 +73,9 @@ data Model {
   promised: Map<Text, Int> = Map(),
   offered: Set<Text> = Set(),  // the swaps that the owner offered
   grace: Int = 720,
-  hours_left: Map<Text, Int> = Map(),  // in each grace period that has started
+  hours_left: Map<Text, Int> = Map(),    // in each grace period that has started
+  grace_starts: Map<Text, Int> = Map(),  // the hour in which each of those started
+  shown_ends: Map<Text, Int> = Map(),    // the last hour of each that a called node last showed
   deposits: Set<DepositKey> = Set(),
   passes: Map<(Text, Text), Time> = Map(),  // the copies whose latest check passed, and when
   doubted: Set<(Text, Text)> = Set(),  // the copies with an answer that hasn't been judged
@@ -71,6 +83,12 @@ data Model {
 }
 
 fn Model.begin_week(edit self, name: Str) { _ = @first_hours.get_or_insert(name, @hour) }
+
+fn Model.begin_grace(edit self, name: Str) {
+  if @hours_left.has(name) { return }
+  @hours_left[name] = max(@grace, (@shown_ends.get(name) else 0) - @hour)
+  @grace_starts[name] = @hour
+}
 
 fn Model.availability(self, name: Str) -> Int {
   hours = min(@hour - (@first_hours.get(name) else @hour), 720)
@@ -111,10 +129,15 @@ fn take_step(edit state: State, edit model: Model, step: Step) {
       }
     }
     :offer(member, takes) => offer(edit state, edit model, member.name, takes)
-    :hear(member, is_ending) => hear(edit state, edit model, member.name, is_ending)
+    :hear(member, sign) => hear(edit state, edit model, member.name, sign.standing)
     :lose(member, knows_swap) => {
       ids = state.pieces.not_lost_at(member.name)
+      strikes = copy state.swaps.by_partner.get(member.name)?.strikes
       expect attempt(edit state, draft => draft.lose_copies(member.name, ids, knows_swap))
+      if not knows_swap and model.shown_ends.has(member.name) {
+        expect state.swaps.by_partner.get(member.name)?.strikes == strikes
+      }
+
       model.passes.retain((key, _) => key.0 != member.name)
     }
     :find_kept(member, label) => {
@@ -140,7 +163,7 @@ fn take_step(edit state: State, edit model: Model, step: Step) {
       if attempt(edit state, draft => draft.swaps.give_notice(member.name, :owner_asked))
           and is_received {
         expect attempt(edit state, draft => draft.swaps.receive_notice(member.name, draft.hour))
-        _ = model.hours_left.get_or_insert(member.name, model.grace)
+        model.begin_grace(member.name)
       }
     }
     :pardon(member) => pardon(edit state, edit model, member.name)
@@ -187,6 +210,7 @@ fn offer(edit state: State, edit model: Model, name: Str, takes: Amount) {
   if is_allowed {
     model.promised[name] = takes
     model.offered.add(name)
+    _ = model.shown_ends.swap_remove(name)
     model.begin_week(name)
   }
 }
@@ -203,15 +227,21 @@ fn pardon(edit state: State, edit model: Model, name: Str) {
 }
 
 // A poll of the member's node says whether that node is ending the swap.
-fn hear(edit state: State, edit model: Model, name: Str, is_ending: Bool) {
+fn hear(edit state: State, edit model: Model, name: Str, standing: Standing) {
   if not model.offered.has(name) { return }
   reason = copy state.swaps.get(name).notice?.reason
-  expect attempt(edit state, draft => {
-    notices.follow(edit draft.swaps, name, if is_ending { :notice } else { :active }, draft.hour)
-  })
+  expect attempt(edit state, draft => notices.follow(edit draft.swaps, name, standing, draft.hour))
 
-  if is_ending and reason is none { model.hours_left[name] = model.grace }
-  if not is_ending and reason == :partner_asked { _ = model.hours_left.swap_remove(name) }
+  _ = model.shown_ends.swap_remove(name)
+  if standing is not :active and reason is none { model.begin_grace(name) }
+  if standing is :active and reason == :partner_asked { _ = model.hours_left.swap_remove(name) }
+
+  :grace(shown) = standing else return
+  model.shown_ends[name] = model.hour + shown
+  left = model.hours_left.get(name) else return
+  is_mine = reason is some(given) and given is not :partner_asked
+  most = if is_mine { 2160 - (model.hour - model.grace_starts[name]) } else { 2160 }
+  model.hours_left[name] = max(left, min(shown, most))
 }
 
 fn mark_seen(edit state: State, edit model: Model, name: Str) {
@@ -307,6 +337,7 @@ fn pass(edit state: State, edit model: Model, hours: Int, is_reachable: Bool) {
     if left >= 0 { continue }
     _ = model.hours_left.swap_remove(name)
     _ = model.promised.swap_remove(name)
+    _ = model.shown_ends.swap_remove(name)
     model.offered.swap_remove(name)
     model.deposits.retain(key => key.0 != name)
     model.passes.retain((key, _) => key.0 != name)

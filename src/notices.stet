@@ -9,7 +9,19 @@ import ./units { Hour, Name }
 pub fn follow(edit swaps: Swaps, name: Name, standing: Standing, now: Hour) {
   // **Rule 2.** This starts a grace period only if the member's own node is ending the swap.
   claim before Swaps.receive_notice(_, noticed, _) {
-    noticed == name and standing is :notice | :grace
+    noticed == name and standing is :notice | :grace(_)
+  }
+
+  // **Rule 23.** A grace period here lasts for the hours that node shows, unless it's over already
+  // or is for a notice of this one's, which need only last 2160 hours in all.
+  claim if succeeds
+      and standing is :grace(left)
+      and swaps.by_partner.get(name) is some(swap)
+      and swap.notice?.received is some(received)
+      and swap.last_hour() is some(last) {
+    last >= now + left
+      or (old swaps).by_partner.get(name)?.has_ended(now) == true
+      or (not swap.has_their_notice() and last >= received + 2160)
   }
 
   // Whatever that node says, it can't lift or change a notice of this one's.
@@ -19,7 +31,7 @@ pub fn follow(edit swaps: Swaps, name: Name, standing: Standing, now: Hour) {
   }
 
   swap = swaps.get(name)
-  if standing is :notice | :grace and swap.notice is none {
+  if standing is :notice | :grace(_) and swap.notice is none {
     swaps.give_notice(name, :partner_asked)
     swaps.receive_notice(name, now)
   } else if standing is :active and swap.has_their_notice() and not swap.has_ended(now) {

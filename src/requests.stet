@@ -3,10 +3,10 @@ import ./link { CallFailure, Link, parse_number }
 import ./offers { Decision, Objection }
 import ./spots { Spot }
 import ./swaps { Terms }
-import ./units { Digest, Location, Mib, Nonce, PieceId, PieceSize, max_pieces }
+import ./units { Digest, HoursLeft, Location, Mib, Nonce, PieceId, PieceSize, max_grace_hours, max_pieces }
 
 // What the other node says of the swap.
-pub type Standing = no_swap | active | notice | grace
+pub type Standing = no_swap | active | notice | grace(HoursLeft)
 
 pub type Task = release(PieceId) | collect(PieceId, PieceSize) | check(PieceId, Spot)
 
@@ -32,11 +32,20 @@ pub fn poll(edit link: Link) -> Poll {
     "none" => :no_swap
     "active" => :active
     "notice" => :notice
-    "grace" | "ended" => :grace
+    "grace" => :grace(hours_left_in(fields))
+    "ended" => :grace(0)
     else => fail CallFailure.junk
   }
 
   Poll { standing, wants_pieces: parse_number(field_in(fields, "wanted=")) > 0, tasks }
+}
+
+// A node that doesn't say is promised no hours, and any number is taken as 2160 at most.
+fn hours_left_in(fields: [Text]) -> HoursLeft {
+  word = field_in(fields, "hours_left=") catch _ { return 0 }
+  if word.is_empty() or not word.bytes.all(c => c.is_digit()) { fail CallFailure.junk }
+  hours = word.parse_digits(10) else return max_grace_hours  // It's too large for an Int.
+  min(hours, max_grace_hours)
 }
 
 fn field_in(fields: [Text], prefix: Str) -> Text {

@@ -36,6 +36,11 @@ pub Time is store.Row {
 // The length of a grace period, in counted hours. It's from a week to ninety days.
 pub type GraceHours = Int where 168 <= it <= 2160
 
+pub const max_grace_hours = 2160
+
+// What another node has left of its grace period.
+pub type HoursLeft = Int where 0 <= it <= max_grace_hours
+
 pub type Percent = Int where 0 <= it <= 100
 
 pub const max_piece_size = 16 << 20
