@@ -1,8 +1,7 @@
 # Notes
 
 ## Open questions
-- Should `GRACE` change a grace period that's already running? For now it doesn't. A shorter one would break rule 2, and a longer one is left alone too, so that `hours_left` can be relied on.
-- Should two nodes with different lengths agree on one? For now each keeps the other's pieces for its own length, and the node that's called isn't told the caller's. So its owner's pieces can be discarded while its `PARTNERS` still shows hours left.
+None.
 
 ## Rules that must always hold
 1. I never promise more space than I set aside.
@@ -25,8 +24,9 @@
 18. A node that knows no swap earns one strike at most for that, until I offer again.
 19. Only the owner's pardon gives a member's availability a fresh start.
 20. Only I can change the length of the grace period, and it's always from 168 to 2160 hours.
-21. A grace period keeps the length that was set when it started.
+21. Nothing shortens a grace period. It keeps the length that was set when it started, unless rule 23 draws it out.
 22. After a `RESTORE` with `failed=0`, every listed piece that I haven't forgotten is sound on my disk.
+23. My node keeps a called member's pieces for the hours that its node last showed, up to 2160 at a time. If the notice is mine, that's up to 2160 from the start of the period.
 
 ## Other rules
 - A notice that's still waiting for its grace period gets the length that's set when that starts, and so does a new notice after a pardon.
@@ -58,8 +58,10 @@
 - If I'm asked about a piece that I lack or can't read, the call collects it again.
 - Copies that a call can't settle don't stop new placements until there are 100 of them. A copy that missed its check is checked again, and not sent again.
 - A copy that's refused as `ERR quota` is tried again at each call, and misses its checks like any other. It can earn a strike again only by polls from the hour in which its node takes it or gives another refusal.
-- `swap=none` is a strike if a copy had been sent, even if that node's grace period was just shorter than mine. Nothing is placed, collected or released there until an `OFFER` is accepted again, and meanwhile the lost copies miss their checks. No poll up to the hour of the latest `swap=none` counts toward a strike for a missed check.
+- `swap=none` is a strike if a copy had been sent, unless the last other standing that node showed since my latest accepted offer was `swap=grace` or `swap=ended`. Nothing is placed, collected or released there until an `OFFER` is accepted again, and meanwhile the lost copies miss their checks. No poll up to the hour of the latest `swap=none` counts toward a strike for a missed check.
 - Nothing is deposited under notice, and a copy that misses its check for that reason isn't a strike. A third strike turns the other node's notice into one of mine.
+- The hours that a called node last showed also hold for a period that starts here afterward, as by `TOLD`. A `swap=grace` with no `hours_left` shows none. A period that has already ended here isn't drawn out.
+- When the other node's notice becomes mine, by `END` or a third strike, the period keeps its start and the hours that it has. From then on the limit of 2160 from that start applies.
 - My notice counts as sent from just before `LEAVE` goes out, and is sent again whenever the other node says `swap=active`.
 - `RESTORE` has no limit but the owner's 100,000 pieces, so rule 14 is about the other node's own pieces.
 - `RESTORE` doesn't fetch a wanted piece whose file reads back after all, and that piece is no longer wanted. A read that fails for a reason that may pass has the piece fetched, but doesn't make it wanted.

@@ -331,6 +331,26 @@ test "a node can stretch my own notice to 2160 hours from its start, and no furt
   )
 }
 
+test "any number of hours is taken as 2160 at most, and a smaller one shortens nothing" {
+  with_dani(
+    (words, _) => if words is ["POLL"] { poll_with([], swap: Standing.get()) } else { none },
+    () => {
+      Standing.set("grace hours_left={each("2160", "2161", "9".repeat(30))}")
+      call("dani")
+      expect standing_of_dani().ends_with("reason=partner_asked swap=grace hours_left=2160")
+
+      for shown in ["grace hours_left=1", "grace", "ended", "notice", "none"] {
+        Standing.set(shown)
+        call("dani")
+        expect standing_of_dani().ends_with("hours_left=2160")
+      }
+
+      Standing.set("grace hours_left=-1")
+      expect mine("CALL dani") == "ERR call_failed"
+    },
+  )
+}
+
 // ## Generated timelines
 
 // How Dani's node answers. It passes every check on a piece that it has taken.

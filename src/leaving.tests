@@ -55,13 +55,18 @@ test "her notice is acknowledged, and lifts when she takes it back" {
 test "a notice that I passed on myself is still sent, and keeps its start" {
   with_my_node(() => {
     swap_with_ana()
+    (her_hours, my_hours) = each((168, 718), (720, 720))
+    expect tell("ana", "GRACE {her_hours}") == "OK grace_hours={her_hours}"
     host("ana").kill()
     expect mine("END ana") == "OK" and mine("TOLD ana") == "OK"
     count_hours(2)
     host("ana").start()
     if each(true, false) { expect tell("ana", "END rosa") == "OK" }
     call("ana")
-    expect both_end_with("reason=owner_asked swap=grace hours_left=718", was_told)
+    expect both_end_with(
+      "reason=owner_asked swap=grace hours_left={my_hours}",
+      "reason=partner_asked swap=grace hours_left={her_hours}",
+    )
   })
 }
 
@@ -140,23 +145,24 @@ test "her shorter length doesn't shorten mine, whoever gave notice" {
     pass_silent_hours(169)
     call("ana")
     expect both_end_with("hours_left=167", "OK lines=0")
-    expect mine("PARTNERS").contains("strikes=1") and mine("PIECES").ends_with("ana:lost")
+    expect mine("PARTNERS").contains("strikes=0") and mine("PIECES").ends_with("ana:lost")
     expect ask_at("rosa", "ana", "FETCH {id_of("her work")}\n") == "OK 8\nher work"
   })
 }
 
-test "her longer length doesn't draw mine out, and her pardon lets us start again" {
+test "her longer length draws mine out, whoever gave notice, and then we can start again" {
   set_time_limit(120s)
   with_lengths(168, 336, () => {
     expect (if each(true, false) { mine("END ana") } else { tell("ana", "END rosa") }) == "OK"
     call("ana")
-    expect both_end_with("hours_left=168", "hours_left=336")
+    expect both_end_with("hours_left=336", "hours_left=336")
 
     pass_silent_hours(169)
-    expect both_end_with("OK lines=0", "hours_left=167")
-    expect ask_at("rosa", "ana", "FETCH {id_of("her work")}\n") == "ERR missing"
+    expect both_end_with("hours_left=167", "hours_left=167")
+    expect has_her_piece()
     expect ask_at("ana", "rosa", "FETCH {id_of("my work")}\n") == "OK 7\nmy work"
 
+    expect mine("PARDON ana") == "OK"
     expect mine("OFFER ana cordoba 80 100") == "OK declined ending"
     expect tell("ana", "PARDON rosa") == "OK"
     offer_to("ana")

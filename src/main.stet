@@ -96,7 +96,7 @@ claim never uses Pieces.drop_copy except [State.take_up_kept, Pieces.forget_part
 
 // **Rule 8.** It takes a partner's poll, or its node's answer to one, to keep the hours running.
 claim never uses Attendance.mark_seen except [State.mark_seen]
-claim never uses State.mark_seen except [partner.serve, rounds.Call.poll]
+claim never uses State.mark_seen except [partner.serve, rounds.Call.poll_once]
 
 // **Rule 11.** Only the owner changes a swap's location.
 claim never uses Swaps.locate except [owner.serve]

@@ -2,10 +2,10 @@
 import ./link { Link }
 import ./requests { Standing }
 import ./state { change, database }
-import ./swaps { Swaps }
+import ./swaps { Notice, Swap, Swaps }
 import ./units { Hour, Name }
 
-// Follows what a poll said of the swap. A notice of this node's own is left as it is.
+// Follows what a poll said of the swap. A notice of this node's own can only be drawn out.
 pub fn follow(edit swaps: Swaps, name: Name, standing: Standing, now: Hour) {
   // **Rule 2.** This starts a grace period only if the member's own node is ending the swap.
   claim before Swaps.receive_notice(_, noticed, _) {
@@ -24,10 +24,28 @@ pub fn follow(edit swaps: Swaps, name: Name, standing: Standing, now: Hour) {
       or (not swap.has_their_notice() and last >= received + 2160)
   }
 
-  // Whatever that node says, it can't lift or change a notice of this one's.
-  claim if (old swaps).by_partner.get(name)?.notice is some(notice)
-      and notice.reason is not :partner_asked {
-    identical(swaps, old swaps)
+  // Whatever that node says, it can't lift a notice of this one's, or change it except by drawing
+  // it out to 2160 hours at most.
+  claim if (old swaps).by_partner.get(name) is some(earlier)
+      and earlier.notice is some(given)
+      and given.reason is not :partner_asked {
+    swaps.by_partner.get(name) is some(swap)
+      and swap.notice is some(notice)
+      and notice == Notice { ..given, stretched_to: notice.stretched_to }
+      and swap == Swap { ..earlier, notice, their_last_hour: swap.their_last_hour }
+      and (notice.stretched_to == given.stretched_to
+        or (given.received is some(received)
+          and given.stretched_to < notice.stretched_to <= received + 2160))
+  }
+
+  claim every other: Name {
+    other == name or swaps.by_partner.get(other) == (old swaps).by_partner.get(other)
+  }
+
+  match standing {
+    :no_swap => {}  // What it showed before that still tells why.
+    :active | :notice => swaps.note_their_grace(name, none, now)
+    :grace(hours_left) => swaps.note_their_grace(name, hours_left, now)
   }
 
   swap = swaps.get(name)
@@ -39,8 +57,8 @@ pub fn follow(edit swaps: Swaps, name: Name, standing: Standing, now: Hour) {
   }
 }
 
-// Sends this node's notice, unless the other node is known to have it.
-pub fn send_own(edit link: Link, standing: Standing) {
+// Sends this node's notice, unless the other node is known to have it. Returns true if it did.
+pub fn send_own(edit link: Link, standing: Standing) -> Bool {
   // **Rule 2.** The grace period starts only once the member's node has confirmed the notice.
   claim before Swaps.receive_notice(_, noticed, _) {
     noticed == old link.name and requests.leave returned _
@@ -48,9 +66,9 @@ pub fn send_own(edit link: Link, standing: Standing) {
 
   name = copy link.name
   swap = database.state().swaps.get(name)
-  notice = swap.notice else return
+  notice = swap.notice else return false
   has_arrived = notice.is_sent and notice.received is not none and standing is not :active
-  if swap.has_their_notice() or has_arrived { return }
+  if swap.has_their_notice() or has_arrived { return false }
 
   // This comes first, since a LEAVE whose reply is lost may still have taken effect.
   change(state => state.swaps.mark_notice_sent(name))
@@ -61,4 +79,6 @@ pub fn send_own(edit link: Link, standing: Standing) {
       state.swaps.receive_notice(name, state.hour)
     }
   })
+
+  true
 }

@@ -3,7 +3,9 @@ import ./link { CallFailure, Link, parse_number }
 import ./offers { Decision, Objection }
 import ./spots { Spot }
 import ./swaps { Terms }
-import ./units { Digest, HoursLeft, Location, Mib, Nonce, PieceId, PieceSize, max_grace_hours, max_pieces }
+import ./units {
+  Digest, HoursLeft, Location, Mib, Nonce, PieceId, PieceSize, max_grace_hours, max_pieces,
+}
 
 // What the other node says of the swap.
 pub type Standing = no_swap | active | notice | grace(HoursLeft)

@@ -65,7 +65,17 @@ pub fn run(node: Node, edit link: Link) {
   }
 }
 
+// Polls, and passes on any notice. That starts the other node's grace period, and it takes another
+// poll to learn how long that is.
 fn Call.poll(edit self, node: Node, edit link: Link) -> Poll {
+  poll = @poll_once(node, edit link)
+  has_acknowledged = poll.standing is :notice
+    and link.unless_refused(it => requests.acknowledge(edit it)) is not none
+  has_left = link.unless_refused(it => notices.send_own(edit it, poll.standing)) == true
+  if has_acknowledged or has_left { @poll_once(node, edit link) } else { poll }
+}
+
+fn Call.poll_once(edit self, node: Node, edit link: Link) -> Poll {
   // **Rule 8.** Only a poll that was answered counts.
   claim before State.mark_seen(_, seen) { seen == old link.name and requests.poll returned _ }
 
@@ -85,9 +95,6 @@ fn Call.poll(edit self, node: Node, edit link: Link) -> Poll {
     link.report("it knows no swap, so send OFFER again")
   }
 
-  if poll.standing is :notice { _ = link.unless_refused(it => requests.acknowledge(edit it)) }
-
-  _ = link.unless_refused(it => notices.send_own(edit it, poll.standing))
   poll
 }
 

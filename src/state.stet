@@ -78,6 +78,15 @@ pub State is saved_state.Stored {
     kept_length = tx.keeps_rule("a grace period keeps the length it started with", lengths_stand)
     proved require kept_length
 
+    // **Rule 23.** Nor is one cut short once it has been drawn out.
+    stretches_stand = after.swaps.by_partner.all((name, swap) => {
+      earlier = before.swaps.by_partner.get(name)?.notice?.stretched_to else return true
+      swap.notice.map(notice => notice.stretched_to >= earlier) else true
+    })
+
+    kept_stretch = tx.keeps_rule("a grace period that was drawn out stays so", stretches_stand)
+    proved require kept_stretch
+
     is_withdrawal = after.deposits.withdrawals > before.deposits.withdrawals
     only_after_grace = after.deposits.rows.all_changes(before.deposits.rows, (key, _, held) => {
       was_withdrawn = is_withdrawal and after.deposits.last_withdrawn == key
@@ -168,6 +177,7 @@ fn has_had_full_grace(state: State, name: Name) -> Bool {
   state.swaps.by_partner.get(name)?.notice is some(notice)
     and notice.received is some(received)
     and state.hour - (received + 1) >= notice.grace_hours
+    and state.hour > notice.stretched_to
 }
 
 // The length of the partner's grace period if it's running, or else of one that starts now.
@@ -458,12 +468,13 @@ pub fn State.note_refused_deposit(edit self, name: Name, id: PieceId, is_for_quo
 }
 
 // The partner's node has said that it doesn't have these. It's blamed only for one that it was
-// sent, and only once for knowing no swap.
+// sent, and only once for knowing no swap, unless its grace period may simply have run out.
 pub fn State.lose_copies(edit self, name: Name, ids: [PieceId], knows_swap: Bool) {
   // **Rule 18.** A strike for knowing no swap is the first since the latest offer.
   claim if not knows_swap and strikes_in(self, name) != strikes_in(old self, name) {
     (old @swaps).by_partner.get(name)?.has_paid_for_denial == false
       and @swaps.by_partner.get(name)?.has_paid_for_denial == true
+      and (old @swaps).by_partner.get(name)?.their_last_hour is none
   }
 
   now = @hour
@@ -477,7 +488,8 @@ pub fn State.lose_copies(edit self, name: Name, ids: [PieceId], knows_swap: Bool
     @pieces.update_copy(id, name, remote => remote.lose(now))
   }
 
-  if was_any_sent and (knows_swap or @swaps.charge_for_denial(name)) {
+  was_ending = @swaps.by_partner.get(name)?.their_last_hour is not none
+  if was_any_sent and (knows_swap or (not was_ending and @swaps.charge_for_denial(name))) {
     @swaps.add_strike(name, now)
   }
 }

@@ -84,6 +84,23 @@ test "a grace period that's running can't be given a new length" {
   })
 }
 
+test "a grace period that was drawn out can't be cut short, or its pieces discarded sooner" {
+  var before = state_at(20)
+  before.swaps.note_their_grace("ana", 1000, 20)
+  before.swaps.note_their_grace("ana", none, 20)
+  expect not is_allowed_from(before, state => { state.swaps = state_at(20).swaps })
+
+  before.hour = each(1020, 1021)
+  expect is_allowed_from(before, state => { _ = state.deposits.discard("ana", 1) })
+    == (before.hour == 1021)
+}
+
+test "a swap that has ended isn't drawn out, since some of its pieces may be gone" {
+  var state = state_at(731)
+  state.swaps.note_their_grace("ana", 1000, 731)
+  expect state.ended_swaps() == ["ana"]
+}
+
 test "an hour can't be counted after 24 with no poll" {
   expect is_allowed(23, state => { state.hour += 1 })
   expect not is_allowed(24, state => { state.hour += 1 })

@@ -1,7 +1,7 @@
 // The space that the owner has set aside, and the swaps that it's promised to.
 import server/store
 import ./refusal { Refusal }
-import ./units { GraceHours, Hour, Location, Mib, Name }
+import ./units { GraceHours, Hour, HoursLeft, Location, Mib, Name, max_grace_hours }
 
 // Data from an earlier release is read with this too, so it can't change.
 const default_grace_hours = 30 * 24
@@ -25,6 +25,7 @@ pub data Notice {
 
   // The length of its grace period. It's fixed when the notice is received, and unused until then.
   grace_hours: GraceHours = default_grace_hours,
+  stretched_to: Hour = 0,  // It also lasts through this hour, for the sake of the called node's.
 }
 
 pub data Swap {
@@ -36,18 +37,31 @@ pub data Swap {
   is_offered: Bool = false,           // The owner offered it, so this node makes the calls.
   last_denied: Hour? = none,          // when the node that's called last said that it knew no swap
   has_paid_for_denial: Bool = false,  // It has had its strike for that, since the latest offer.
+
+  // When the called node's grace period ends, by this one's count, if that's what it last showed.
+  their_last_hour: Hour? = none,
 }
 
 // The hour in which the notice was received had already begun, so it isn't part of the period.
 pub fn Swap.last_hour(self) -> Int? {
   notice = try @notice
-  (try notice.received) + notice.grace_hours
+  max((try notice.received) + notice.grace_hours, notice.stretched_to)
 }
 
 pub fn Swap.has_ended(self, now: Hour) -> Bool { @last_hour() is some(last) and now > last }
 
 // Whether its notice came from the node that's called, which can take it back.
 pub fn Swap.has_their_notice(self) -> Bool { @is_offered and @notice?.reason == :partner_asked }
+
+// **Rule 23.** Has a running grace period last as long as the called node's. That node can draw out
+// its own notice for as long as it likes, but not one of this node's.
+fn Swap.stretch(edit self) {
+  theirs = @their_last_hour else return
+  notice = @notice else return
+  received = notice.received else return
+  until = if @has_their_notice() { theirs } else { min(theirs, received + max_grace_hours) }
+  @notice = Notice { ..notice, stretched_to: max(notice.stretched_to, until) }
+}
 
 pub fn Swap.recent_strikes(self, now: Hour) -> Size {
   @strikes.count(hour => now - hour < strike_lifetime_hours)
@@ -147,7 +161,12 @@ pub fn Swaps.agree(
   require terms.takes <= @room_for(name)
 
   earlier = @by_partner.get(name) else Swap { location, terms, began: now, is_offered }
-  @by_partner[name] = Swap { ..copy earlier, terms, has_paid_for_denial: false }
+  @by_partner[name] = Swap {
+    ..copy earlier,
+    terms,
+    has_paid_for_denial: false,
+    their_last_hour: none,
+  }
 }
 
 pub fn Swaps.locate(edit self, name: Name, location: Location) {
@@ -183,6 +202,16 @@ pub fn Swaps.charge_for_denial(edit self, name: Name) -> Bool {
   not swap.has_paid_for_denial
 }
 
+// Records the hours that the called node has left, or that it's in no grace period.
+pub fn Swaps.note_their_grace(edit self, name: Name, hours_left: HoursLeft?, now: Hour) {
+  var swap = @get(name)
+  if swap.has_ended(now) { return }  // Some of its pieces may be gone.
+
+  swap.their_last_hour = if hours_left is some(hours) { now + hours } else { none }
+  swap.stretch()
+  if swap != @get(name) { @by_partner[name] = swap }
+}
+
 // If there's a notice already, only its reason changes.
 pub fn Swaps.give_notice(edit self, name: Name, reason: Reason) {
   swap = @get(name)
@@ -210,13 +239,20 @@ pub fn Swaps.receive_notice(edit self, name: Name, now: Hour) {
   claim if succeeds { @by_partner.get(name)?.notice?.received is not none }
   claim every other, swap in @by_partner { other == name or starts_no_grace(old self, other, swap) }
 
-  swap = @get(name)
+  // **Rule 23.** It lasts for the hours that the called node has already shown.
+  claim if succeeds
+      and (old @by_partner).get(name) is some(earlier)
+      and earlier.notice?.received is none
+      and earlier.their_last_hour is some(theirs) {
+    @by_partner.get(name)?.last_hour() is some(last) and last >= min(theirs, now + 2160)
+  }
+
+  var swap = @get(name)
   notice = swap.notice else fail Refusal.no_notice
   if notice.received is not none { return }
-  @by_partner[name] = Swap {
-    ..swap,
-    notice: Notice { ..notice, received: now, grace_hours: @grace_hours },
-  }
+  swap.notice = Notice { ..notice, received: now, grace_hours: @grace_hours }
+  swap.stretch()
+  @by_partner[name] = swap
 }
 
 pub fn Swaps.take_notice_back(edit self, name: Name, now: Hour) {
