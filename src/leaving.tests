@@ -2,7 +2,8 @@
 import tasks
 import server/scenarios { host, wait }
 import ./nodes {
-  add, ask_at, call, count_hours, lose_disk, mine, offer_to, swap_with_ana, tell, with_my_node,
+  add, ask_at, call, count_hours, lose_disk, mine, offer_to, start_peer, swap_with_ana, tell,
+  with_my_node,
 }
 import ./scene { pass_silent_hours }
 import ./units { id_of }
@@ -232,5 +233,49 @@ test "a node that runs for six hours a day has its piece kept for all of its own
 
     expect tell("ana", "PARTNERS").ends_with("hours_left=120")
     expect has_her_piece()
+  })
+}
+
+// ## Pieces that a notice keeps me from collecting
+
+// Her node runs these hours without mine, and Beto polls it daily.
+fn stay_off(hours: Int) {
+  for hour in 0..hours {
+    if hour % 24 == 0 { expect ask_at("ana", "beto", "POLL\n").starts_with("OK") }
+    pass_silent_hours(1)
+  }
+}
+
+test "coming back to her notice, I get no strike for the pieces that I have yet to collect" {
+  set_time_limit(120s)
+  with_my_node(() => {
+    start_peer("ana")
+    offer_to("ana")
+    host("rosa").kill()
+    for piece in ["one", "two"] { add("ana", piece) }
+
+    // To her node, this is a call that was cut off in its first download.
+    expect ask_at("ana", "rosa", "POLL\nCOLLECT {id_of("one")}\n").ends_with("OK 3\none")
+    stay_off(470)
+    expect tell("ana", "PARTNERS").ends_with("strikes=1 reason=unavailable swap=notice")
+
+    host("rosa").start()
+    pass_silent_hours(250)
+    expect tell("ana", "PARTNERS").ends_with("strikes=1 swap=active")
+    expect mine("PARTNERS").ends_with("swap=active")
+    expect tell("ana", "PIECES").count("rosa:passed") == 2
+  })
+}
+
+test "a piece that she adds just before my notice earns me no strike" {
+  set_time_limit(120s)
+  with_my_node(() => {
+    start_peer("ana")
+    offer_to("ana")
+    add("ana", "her work")
+    expect mine("END ana") == "OK"
+    call("ana")
+    pass_silent_hours(400)
+    expect tell("ana", "PARTNERS").contains("strikes=0")
   })
 }
