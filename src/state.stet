@@ -554,6 +554,16 @@ pub fn State.expire_checks(edit self, name: Name) -> Bool {
     (old self).attendance_of(name).was_seen(denied + 1, Int.max_value())
   }
 
+  // **Rule 24.** Under notice it takes a copy that the partner has no need to collect.
+  claim if strikes_in(self, name) != strikes_in(old self, name)
+      and (old @swaps).by_partner.get(name)?.notice is not none {
+    any id: PieceId {
+      copy_in(old self, id, name) is some(remote)
+        and remote.is_taken()
+        and remote.stage is not :assigned
+    }
+  }
+
   now = @hour
   opened = Hour.of(now - hours_to_answer) else return true
   overdue = @pieces.checks_open_by(name, opened, batch_size)

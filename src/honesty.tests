@@ -1,0 +1,135 @@
+// An honest caller does what its polls ask, on generated timelines. These run on the State alone,
+// so that they can have many pieces and hours.
+import ./copies { Answer }
+import ./replies
+import ./state { State }
+import ./swaps { Terms }
+import ./units { PieceId }
+
+// The node, and what Ana has of its pieces.
+type World { state: State, hers: Set<PieceId> = Set(), added: Size = 0 }
+
+fn World.new() -> World {
+  var state = State()
+  state.swaps.set_space(100)
+  expect state.propose("ana", "cordoba", Terms { gives: 100, takes: 100 }, "home") is :accept
+  World { state }
+}
+
+fn World.add(edit self, count: Size) {
+  for number in @added..@added + count {
+    @state.add_piece(number.zero_pad(64), 1, number.zero_pad(32))
+  }
+
+  @added += count
+}
+
+fn World.strikes(self) -> Size { @state.swaps.get("ana").strikes.size }
+
+fn World.is_under_notice(self) -> Bool { @state.swaps.get("ana").notice is not none }
+
+// Returns each task's piece, and whether it's to be collected.
+fn World.poll(edit self) -> List<(PieceId, Bool)> {
+  _ = @state.mark_seen("ana")
+  @state.place_pieces("ana", "home")
+  replies.tasks_for(@state, "ana").lines()[1..].map(line => {
+    [kind, id, ..] = line.words().list() else panic("a task names a piece")
+    (PieceId(id), kind == "collect")
+  })
+}
+
+fn World.answer(edit self, id: PieceId, is_right: Bool) {
+  answer = Answer { nonce: @state.pieces.copy_at(id, "ana").next_check.nonce, digest: id }
+  @state.judge_answer("ana", id, answer, is_right, Moment.epoch())
+}
+
+// Ana takes her tasks in order, and polls again until one does nothing. Under notice she skips
+// those that need a download.
+fn World.work(edit self) {
+  loop {
+    var has_advanced = false
+    for (id, is_to_collect) in @poll() {
+      if not is_to_collect and @hers.has(id) {
+        @answer(id, is_right: true)
+      } else if @is_under_notice() {
+        continue
+      } else {
+        @state.hand_out("ana", id)
+        @hers.add(id)
+      }
+
+      has_advanced = true
+    }
+
+    if not has_advanced { return }
+  }
+}
+
+fn World.pass_hour(edit self) {
+  _ = @state.mark_seen("bystander")
+  _ = @state.begin_next_hour()
+  while not @state.expire_checks("ana") {}
+}
+
+// ## Under notice
+
+// A poll has 100 tasks.
+table Batch | size: Size {
+  nothing   | 0
+  one       | 1
+  many      | 110
+}
+
+// A check has 72 hours, and the next is due 48 after a pass.
+table Span | hours: Int {
+  an_hour  | 1
+  two_days | 48
+  almost   | 71
+  long     | 150
+}
+
+// How far Ana gets with the new pieces before the notice.
+type Start = shown | cut_off | answered_wrong
+
+// The owner adds pieces and gives notice, which then lifts.
+data Spell { adds: Batch, start: Start, lasts: Span, is_pardon: Bool, away_after: Span? }
+
+type Spells = List<Spell> where it.size <= 3
+
+test "notice never earns an honest caller a strike, or keeps a sound copy from passing" (
+  spells: Spells,
+) {
+  set_time_limit(120s)
+  var world = World()
+  world.add(3)
+  world.work()
+  for spell in spells {
+    world.add(spell.adds.size)
+    for (id, is_to_collect) in world.poll() {
+      if not is_to_collect or spell.start is :shown { continue }
+      world.state.hand_out("ana", id)
+      if spell.start is :answered_wrong { world.answer(id, is_right: false) }
+    }
+
+    world.state.swaps.pardon("ana", world.state.hour)  // A wrong answer is rightly a strike.
+    world.state.swaps.give_notice("ana", :unavailable)
+    for _ in 0..spell.lasts.hours {
+      world.pass_hour()
+      world.work()
+      expect world.strikes() == 0
+      for id in world.hers {
+        expect world.state.pieces.copy_at(id, "ana").verdict is :passed(_)
+      }
+    }
+
+    if spell.is_pardon {
+      world.state.swaps.pardon("ana", world.state.hour)
+    } else {
+      world.state.swaps.take_notice_back("ana", world.state.hour)
+    }
+
+    for _ in 0..(spell.away_after?.hours else 0) { world.pass_hour() }
+    world.work()
+    expect world.strikes() == 0 and world.hers.size == world.added
+  }
+}
