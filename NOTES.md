@@ -1,7 +1,7 @@
 # Notes
 
 ## Open questions
-None.
+- Should a caller that lost pieces it had taken be spared under notice too? Its node can't collect them again then, which rule 24 would excuse. But the ticket has taken copies checked as before, so for now their missed checks are strikes.
 
 ## Rules that must always hold
 1. I never promise more space than I set aside.
@@ -27,6 +27,7 @@ None.
 21. Nothing shortens a grace period. It keeps the length that was set when it started, unless rule 23 draws it out.
 22. After a `RESTORE` with `failed=0`, every listed piece that I haven't forgotten is sound on my disk.
 23. My node keeps a called member's pieces for the hours that its node last showed, up to 2160 at a time. If the notice is mine, that's up to 2160 from the start of the period.
+24. Nobody gets a strike for a piece that notice kept it from collecting.
 
 ## Other rules
 - A notice that's still waiting for its grace period gets the length that's set when that starts, and so does a new notice after a pardon.
@@ -39,6 +40,7 @@ None.
 - Without a token, a partner can't fetch its pieces.
 - A swap isn't valued again until the partner proposes new terms. Those have to leave room for what's already stored on both sides.
 - A swap under notice takes no deposits and no new terms, but its copies are still checked, and count until it ends. The owner's pardon clears the strikes and starts a new trial week, and coming back from an absence does neither.
+- Under notice, whichever side calls, a missed check is no strike if that copy hasn't been taken, or has to be sent again after a failure. Once the notice lifts, only polls in later hours count toward one. Meanwhile a poll lists such copies after the others.
 - A member under 20% whose swap has ended, and is still being cleared out, is pardoned as one with no swap.
 - The node's hour starts afresh at each restart. A poll in any part of an hour makes it count, even one from a member with no swap.
 - A check that's due by the clock opens at its partner's next poll, up to 100 at a time. As with any check, the hour in which it opens is the first of its 72.
@@ -59,7 +61,7 @@ None.
 - Copies that a call can't settle don't stop new placements until there are 100 of them. A copy that missed its check is checked again, and not sent again.
 - A copy that's refused as `ERR quota` is tried again at each call, and misses its checks like any other. It can earn a strike again only by polls from the hour in which its node takes it or gives another refusal.
 - `swap=none` is a strike if a copy had been sent, unless the last other standing that node showed since my latest accepted offer was `swap=grace` or `swap=ended`. Nothing is placed, collected or released there until an `OFFER` is accepted again, and meanwhile the lost copies miss their checks. No poll up to the hour of the latest `swap=none` counts toward a strike for a missed check.
-- Nothing is deposited under notice, and a copy that misses its check for that reason isn't a strike. A third strike turns the other node's notice into one of mine.
+- Nothing is deposited or collected under notice. A third strike turns the other node's notice into one of mine.
 - The hours that a called node last showed also hold for a period that starts here afterward, as by `TOLD`. A `swap=grace` with no `hours_left` shows none. A period that has already ended here isn't drawn out.
 - When the other node's notice becomes mine, by `END` or a third strike, the period keeps its start and the hours that it has. From then on the limit of 2160 from that start applies.
 - My notice counts as sent from just before `LEAVE` goes out, and is sent again whenever the other node says `swap=active`.

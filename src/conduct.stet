@@ -76,6 +76,14 @@ pub fn askable_from(remote: RemoteCopy, swap: Swap, restored: Restored) -> Int? 
     none => if swap.is_offered or remote.is_taken() { 0 } else { restored.found_at }
   }
 
+  // **Rule 24.** A node under notice neither sends nor collects a piece, whichever side calls.
+  if remote.awaits_piece() and swap.notice is not none { return none }
+  could_get_piece = if remote.awaits_piece() { hour_after(swap.last_lifted) } else { 0 }
+
   // **Rule 18.** Nothing is asked of a node that knows no swap.
-  if swap.last_denied is some(hour) { max(had_room, hour + 1) } else { had_room }
+  max(max(had_room, could_get_piece), hour_after(swap.last_denied))
+}
+
+fn hour_after(event: Hour?) -> Int {
+  if event is some(hour) { hour + 1 } else { 0 }
 }

@@ -73,6 +73,9 @@ pub fn RemoteCopy.new(now: Hour, is_there: Bool = false) -> RemoteCopy {
 // doesn't show that, since a download can be cut off.
 pub fn RemoteCopy.is_taken(self) -> Bool { @was_taken or @stage is :held }
 
+// Whether the piece may have to be sent before the partner can answer for it.
+pub fn RemoteCopy.awaits_piece(self) -> Bool { @stage is :assigned or not @is_taken() }
+
 // The partner's node has confirmed a deposit of the piece, or has listed it.
 pub fn RemoteCopy.mark_taken(edit self, now: Hour) {
   if not @is_taken() { @stage = :sent }  // One that has failed since is still sent again.

@@ -237,6 +237,34 @@ pub fn Pieces.other_open_checks(
   ids
 }
 
+// A page of the same, which has the copies that pass the test before any others.
+pub fn Pieces.open_checks_favoring(
+  self,
+  name: Name,
+  hour: Hour,
+  test: fn(RemoteCopy) -> Bool,
+) -> List<PieceId> {
+  first = @open_checks_where(name, hour, page_size, test)
+  first + @open_checks_where(name, hour, page_size - first.size, remote => not test(remote))
+}
+
+pub fn Pieces.open_checks_where(
+  self,
+  name: Name,
+  hour: Hour,
+  limit: Size,
+  test: fn(RemoteCopy) -> Bool,
+) -> List<PieceId> {
+  var ids = List<PieceId>()
+  for row in @rows.all_by(it => it.checks).under(name).through((name, hour)) {
+    if ids.size == limit { break }
+    remote = row.value().copies.get(name) else panic("it's indexed by its copies")
+    if test(remote) { ids.push(row.key()) }
+  }
+
+  ids
+}
+
 pub fn Pieces.not_lost_at(self, name: Name) -> List<PieceId> {
   var ids = List<PieceId>()
   for row in @rows.all_with_key(it => it.usage, name) {

@@ -4,7 +4,7 @@ import ./copies { RemoteCopy, has_lapsed }
 import ./offers { Decision }
 import ./protection
 import ./state { Change, State, change }
-import ./units { Location, Name, PieceId, Time, page_size }
+import ./units { Location, Name, PieceId, Time }
 
 // Makes a change, and says OK once it's on disk.
 pub fn confirm(edit connection: Connection, apply: Change<()>) {
@@ -49,7 +49,7 @@ pub fn standing(state: State, name: Name) -> List<Text> {
 // The reply to a poll: the member's standing, and a line for each thing that it should do.
 pub fn tasks_for(state: State, name: Name) -> Text {
   var lines = state.pieces.releases_for(name).map(id => "release {id}")
-  for id in state.pieces.checks_open_by(name, state.hour, page_size) {
+  for id in state.checks_to_show(name) {
     size = state.pieces.get(id).size
     remote = state.pieces.copy_at(id, name)
     if remote.stage is :assigned {

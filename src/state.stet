@@ -446,6 +446,16 @@ pub fn State.open_due_checks(edit self, name: Name, date: Moment) {
   }
 }
 
+// The page of open checks that a poll shows. The oldest come first, except that under notice those
+// that wait for a piece mustn't hide the ones that can be answered.
+pub fn State.checks_to_show(self, name: Name) -> List<PieceId> {
+  if @swaps.by_partner.get(name)?.notice is none {
+    return @pieces.checks_open_by(name, @hour, page_size)
+  }
+
+  @pieces.open_checks_favoring(name, @hour, remote => not remote.awaits_piece())
+}
+
 pub fn State.hand_out(edit self, name: Name, id: PieceId) {
   claim if succeeds and copy_in(old self, id, name)?.stage == :held {
     copy_in(self, id, name)?.verdict == :failed(:lost)
@@ -569,15 +579,10 @@ pub fn State.expire_checks(edit self, name: Name) -> Bool {
   overdue = @pieces.checks_open_by(name, opened, batch_size)
   attendance = @attendance_of(name)
   swap = @swaps.get(name)
-
-  // **Rule 6.** Under notice a call deposits nothing, so the partner had no way to get those
-  // pieces.
-  has_stopped_sending = swap.is_offered and swap.notice is not none
   is_to_blame = overdue.any(id => {
     remote = @pieces.copy_at(id, name)
     conduct.askable_from(remote, swap, @pieces.restored_from(name)) is some(earliest)
       and conduct.was_ignored(remote, attendance, earliest)
-      and not (has_stopped_sending and remote.stage is :assigned)
   })
 
   if is_to_blame { @swaps.add_strike(name, now) }

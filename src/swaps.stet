@@ -40,6 +40,7 @@ pub data Swap {
 
   // When the called node's grace period ends, by this one's count, if that's what it last showed.
   their_last_hour: Hour? = none,
+  last_lifted: Hour? = none,  // when a notice was last taken back or pardoned
 }
 
 // The hour in which the notice was received had already begun, so it isn't part of the period.
@@ -259,14 +260,15 @@ pub fn Swaps.take_notice_back(edit self, name: Name, now: Hour) {
   swap = @get(name)
   if swap.notice is none { fail Refusal.no_notice }
   if swap.has_ended(now) { fail Refusal.ended }
-  @by_partner[name] = Swap { ..swap, notice: none }
+  @by_partner[name] = Swap { ..swap, notice: none, last_lifted: now }
 }
 
 // Takes any notice back, clears the strikes and starts a new trial week.
 pub fn Swaps.pardon(edit self, name: Name, now: Hour) {
   swap = @get(name)
   if swap.has_ended(now) { fail Refusal.ended }
-  @by_partner[name] = Swap { ..swap, notice: none, began: now, strikes: [] }
+  last_lifted: Hour? = if swap.notice is none { swap.last_lifted } else { now }
+  @by_partner[name] = Swap { ..swap, notice: none, last_lifted, began: now, strikes: [] }
 }
 
 // Frees the space of a swap that has ended.
