@@ -164,3 +164,32 @@ test "offers that crossed can be undone by ending my side, or at once under a ne
     for member in ["rosa", "ana"] { expect tell(member, "PIECES").ends_with(":passed") }
   })
 }
+
+test "my offer of a second swap makes her a newcomer, and new terms don't" {
+  set_time_limit(120s)
+  with_my_node(() => {
+    start_peer("ana")
+    offer_to("ana")
+    expect mine("END ana") == "OK"
+    call("ana")
+    count_hours(721)
+    for member in ["rosa", "ana"] { expect tell(member, "PARTNERS") == "OK lines=0" }
+
+    count_hours(720)
+    offer_to("ana")
+    expect mine("PARTNERS").contains("availability=50 ")
+    for _ in 0..8 {
+      call("ana")
+      count_hours(15)
+      call("ana")
+      host("ana").kill()
+      count_hours(9)
+      host("ana").start()
+    }
+
+    expect mine("PARTNERS").contains("availability=66 ")
+      and mine("PARTNERS").ends_with("swap=active")
+    expect mine("OFFER ana cordoba 90 100") == "OK accepted"
+    expect mine("PARTNERS").contains("availability=66 ")
+  })
+}
