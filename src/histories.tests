@@ -208,10 +208,10 @@ fn offer(edit state: State, edit model: Model, name: Str, takes: Amount) {
   })
 
   if is_allowed {
+    if not model.promised.has(name) { model.first_hours[name] = model.hour }
     model.promised[name] = takes
     model.offered.add(name)
     _ = model.shown_ends.swap_remove(name)
-    model.begin_week(name)
   }
 }
 

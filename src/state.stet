@@ -371,6 +371,16 @@ pub fn State.record_offer(
     other == name or @swaps.by_partner.get(other) == (old @swaps).by_partner.get(other)
   }
 
+  // **Rules 6 and 19.** This node made no calls without a swap, so a new one starts its member as a
+  // newcomer. New terms change nobody's availability.
+  claim if succeeds and result is :accept and not (old @swaps).by_partner.has(name) {
+    @availability(name) == 50
+  } else {
+    @availability(name) == (old self).availability(name)
+  }
+
+  claim @attendance.differs_only_at(old @attendance, name)
+
   if @objection_to_offer(name, location, offer) is some(objection) { return :decline(objection) }
 
   // allow(slow-guard): it adds up the swaps' terms, once for each offer.
