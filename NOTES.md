@@ -22,7 +22,7 @@
 16. No reply and no line of the log has the token that I gave with `PEER`.
 17. Once I've restored, the room that my old pieces take never earns a partner a strike.
 18. A node that knows no swap earns one strike at most for that, until I offer again.
-19. Only the owner's pardon gives a member's availability a fresh start.
+19. Only the owner's pardon, or an accepted `OFFER` of the owner's that begins a swap, gives a member's availability a fresh start.
 20. Only I can change the length of the grace period, and it's always from 168 to 2160 hours.
 21. Nothing shortens a grace period. It keeps the length that was set when it started, unless rule 23 draws it out.
 22. After a `RESTORE` with `failed=0`, every listed piece that I haven't forgotten is sound on my disk.

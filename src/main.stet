@@ -65,9 +65,10 @@ claim never uses Swaps.set_grace except [owner.serve]
 // Only the owner forgives a partner's strikes.
 claim never uses Swaps.pardon except [owner.serve]
 
-// **Rule 19.** Only the owner gives a member's availability a fresh start.
+// **Rule 19.** Only the owner gives a member's availability a fresh start, by a pardon or an offer.
 claim never uses State.pardon except [owner.serve]
-claim never uses Attendance.start_afresh except [State.pardon]
+claim never uses calls.offer except [owner.serve]
+claim never uses Attendance.start_afresh except [State.pardon, State.record_offer]
 claim never uses Attendance.new except [State.attendance_of]
 
 // **Rule 3.** It takes an answer that was judged to record a pass.

@@ -383,9 +383,13 @@ pub fn State.record_offer(
 
   if @objection_to_offer(name, location, offer) is some(objection) { return :decline(objection) }
 
+  var attendance = @attendance_of(name)
+  if not @swaps.by_partner.has(name) { attendance.start_afresh() }
+  attendance.watch(@hour)
+
   // allow(slow-guard): it adds up the swaps' terms, once for each offer.
   @swaps.agree(name, location, offer, @hour, is_offered: true)
-  @watch(name)
+  @attendance.put(name, attendance)
   :accept
 }
 
