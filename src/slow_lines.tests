@@ -3,7 +3,7 @@ import net
 import tasks
 import server/listener { Connection }
 import server/scenarios { host, wait }
-import ./nodes { ask_at, call, mine, start_node, tell, with_my_node }
+import ./nodes { ask_at, call, mine, overwrite, start_node, tell, with_my_node }
 import ./scene { pass_silent_hours }
 import ./units { id_of }
 
@@ -83,11 +83,28 @@ fn with_relay(scene: fn()) {
   )
 }
 
-fn add_many(member: Str, label: Str, count: Size) {
-  for pieces in List.filled_by(count, i => "{label} {i} of {member}").chunks(100) {
-    requests = pieces.map(piece => "ADD {id_of(piece)} {piece.size}\n{piece}").join("")
-    expect ask_at(member, "owner", requests).count("OK") == pieces.size
+// Makes a request of a node for each of many pieces, and expects that reply to each.
+fn ask_for_many(
+  node: Str,
+  member: Str,
+  pieces: [Text],
+  request: fn(Str) -> Text,
+  reply: Str = "OK",
+) {
+  for page in pieces.chunks(100) {
+    expect ask_at(node, member, page.map(piece => request(piece)).join("")).count(reply)
+      == page.size
   }
+}
+
+fn pieces_of(owner: Str, label: Str, count: Size) -> List<Text> {
+  List.filled_by(count, i => "{label} {i} of {owner}")
+}
+
+fn upload(command: Str, piece: Str) -> Text { "{command} {id_of(piece)} {piece.size}\n{piece}" }
+
+fn add_many(owner: Str, label: Str, count: Size) {
+  ask_for_many(owner, "owner", pieces_of(owner, label, count), piece => upload("ADD", piece))
 }
 
 // Does `work` with the relay slowed down, and runs `look` after each of these hours.
@@ -135,4 +152,79 @@ test "her checks are answered while one call deposits for days" {
 test "my checks are asked while one call collects for days" {
   set_time_limit(10m)
   expect_copies_keep_counting("rosa", 10_000, other: "ana")
+}
+
+// ## Any mix of transfers
+
+// Each has more than a page of pieces to move, and takes over 72 hours at the slowest pace.
+data Load { deposits: Bool, collects: Bool, returns: Bool, fetches: Fetching }
+
+type Fetching = nothing | wanted | restored
+
+const load_size = 160
+const slowest = 1700s  // A request may take 30 minutes.
+
+// Returns how many pieces have to be moved.
+fn prepare(load: Load) -> Size {
+  if load.returns {
+    add_many("ana", "spoiled", load_size)
+    call("ana")
+    spoiled = pieces_of("ana", "spoiled", load_size)
+    for piece in spoiled { overwrite("ana", piece, none) }
+    ask_for_many("ana", "owner", spoiled, piece => "GET {id_of(piece)}\n", "ERR wanted")
+  }
+
+  kept = pieces_of("rosa", "kept", if load.fetches is :nothing { 0 } else { load_size })
+  ask_for_many("ana", "rosa", kept, piece => upload("DEPOSIT", piece))
+  if load.fetches is :wanted {
+    ask_for_many("rosa", "owner", kept, piece => "RECALL {id_of(piece)} {piece.size}\n")
+  }
+
+  if load.deposits { add_many("rosa", "new", load_size) }
+  if load.collects { add_many("ana", "new", load_size) }
+  kept.size + load_size * [load.deposits, load.collects, load.returns].count(it => it)
+}
+
+// Whether the latest check on an owner's first piece passed, and hasn't lapsed.
+fn is_passing(owner: Str) -> Bool {
+  id = id_of("old 0 of {owner}")
+  line = Text(tell(owner, "PIECES {id[..56]}00000000").lines()[1])
+  line.starts_with(id) and line.ends_with(":passed")
+}
+
+fn expect_no_harm(load: Load) {
+  with_relay(() => {
+    for owner in ["rosa", "ana"] { add_many(owner, "old", 1) }
+    call("ana")
+    pass_silent_hours(47)
+    count = prepare(load)
+    slowly(
+      slowest,
+      hours: count / 2,
+      () => {
+        if load.fetches is :restored {
+          expect mine("RESTORE ana") == "OK restored={load_size} failed=0"
+        }
+
+        call("ana")
+        for owner in ["rosa", "ana"] {
+          expect tell(owner, "REPORT").ends_with("unprotected=0 wanted=0")
+        }
+      },
+      () => for owner in ["rosa", "ana"] { expect is_passing(owner) and has_strikes(owner, 0) },
+    )
+  })
+}
+
+test "whatever a slow call moves, sound copies go on passing, and nobody gets a strike" (
+  load: Load,
+) {
+  set_time_limit(5m)
+  expect_no_harm(load)
+}
+
+test "a slow call that moves every kind of piece does no harm either" {
+  set_time_limit(5m)
+  fetches = each(Fetching.wanted, Fetching.restored)
+  expect_no_harm(Load { deposits: true, collects: true, returns: true, fetches })
 }
