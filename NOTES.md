@@ -28,6 +28,7 @@
 22. After a `RESTORE` with `failed=0`, every listed piece that I haven't forgotten is sound on my disk.
 23. My node keeps a called member's pieces for the hours that its node last showed, up to 2160 at a time. If the notice is mine, that's up to 2160 from the start of the period.
 24. Nobody gets a strike for a piece that notice kept it from collecting.
+25. However long a call's transfers take, the checks that fall due meanwhile are asked and answered in time, on both sides.
 
 ## Other rules
 - A notice that's still waiting for its grace period gets the length that's set when that starts, and so does a new notice after a pardon.
@@ -40,7 +41,8 @@
 - Without a token, a partner can't fetch its pieces.
 - A swap isn't valued again until the partner proposes new terms. Those have to leave room for what's already stored on both sides.
 - A swap under notice takes no deposits and no new terms, but its copies are still checked, and count until it ends. The owner's pardon clears the strikes and starts a new trial week, and coming back from an absence does neither.
-- Under notice, whichever side calls, a missed check is no strike if that copy hasn't been taken, or has to be sent again after a failure. Once the notice lifts, only polls in later hours count toward one. Meanwhile a poll lists such copies after the others.
+- Under notice, whichever side calls, a missed check is no strike if that copy hasn't been taken, or has to be sent again after a failure. Once the notice lifts, only polls in later hours count toward one.
+- A poll lists the oldest open checks first. If there are more than 100, those that can be answered without a download come before the others.
 - A member under 20% whose swap has ended, and is still being cleared out, is pardoned as one with no swap.
 - The node's hour starts afresh at each restart. A poll in any part of an hour makes it count, even one from a member with no swap.
 - A check that's due by the clock opens at its partner's next poll, up to 100 at a time. As with any check, the hour in which it opens is the first of its 72.
@@ -57,6 +59,9 @@
 - A call stops if `PEER` changes that member's details. One that was saved as `plain` isn't called while the node runs with TLS.
 - An offer holds no space while it waits for its answer. If the space has gone by then, or the member has proposed its own swap, the offer is refused here though the other node accepted it, and the log says so. If that node answers `ERR called`, so does `OFFER`.
 - A call ends when a poll brings nothing new. It collects each piece once at most, and stops collecting when it has taken as much as the swap holds.
+- Twice an hour, a long call stops between transfers to answer and ask every open check. It takes turns at collecting a page of pieces, and at returning, fetching and depositing for up to four hours each. While pieces are moving, it tries a failed or refused copy again after four hours or more.
+- A copy that a long call kept waiting to be deposited still misses its check. That's a strike only if its node refused it.
+- A long `RESTORE` from a member whose swap I offered polls as well, so it passes notice on and does a partner's work. My own deposits and withdrawals wait for the next call.
 - If I'm asked about a piece that I lack or can't read, the call collects it again.
 - Copies that a call can't settle don't stop new placements until there are 100 of them. A copy that missed its check is checked again, and not sent again.
 - A copy that's refused as `ERR quota` is tried again at each call, and misses its checks like any other. It can earn a strike again only by polls from the hour in which its node takes it or gives another refusal.

@@ -76,6 +76,9 @@ pub fn askable_from(remote: RemoteCopy, swap: Swap, restored: Restored) -> Int? 
     none => if swap.is_offered or remote.is_taken() { 0 } else { restored.found_at }
   }
 
+  // **Rule 6.** It was this node that didn't get to sending the piece.
+  if remote.next_check.deposit is :held_up { return none }
+
   // **Rule 24.** A node under notice neither sends nor collects a piece, whichever side calls.
   if remote.awaits_piece() and swap.notice is not none { return none }
   could_get_piece = if remote.awaits_piece() { hour_after(swap.last_lifted) } else { 0 }

@@ -21,6 +21,12 @@ pub type Failure =
 // The result of the latest spot check.
 pub type Verdict = unchecked | passed(Time) | failed(Failure)
 
+// Why a call hasn't deposited a piece that a check is waiting for.
+pub type Unsent =
+  | untried
+  | held_up  // It was in line behind the other work of a long call.
+  | refused  // The partner's node wouldn't take it.
+
 // A copy always has its next check ready, which stays secret until it opens.
 pub data SpotCheck {
   opens: Hour,
@@ -29,6 +35,7 @@ pub data SpotCheck {
   // An answer that didn't match, kept while the node makes sure of its own copy of the piece.
   doubted: Digest? = none,
   is_restarted: Bool = false,  // It replaced a check that the node couldn't judge.
+  deposit: Unsent = :untried,
 }
 
 fn new_check(opens: Hour) -> SpotCheck {
@@ -83,7 +90,16 @@ pub fn RemoteCopy.mark_taken(edit self, now: Hour) {
   @note_room(is_short: false, now)
 }
 
-pub fn RemoteCopy.note_room(edit self, is_short: Bool, now: Hour) {
+pub fn RemoteCopy.hold_up(edit self) {
+  if @next_check.deposit is :untried { @next_check.deposit = :held_up }
+}
+
+pub fn RemoteCopy.note_refusal(edit self, is_for_quota: Bool, now: Hour) {
+  @next_check.deposit = :refused
+  @note_room(is_short: is_for_quota, now)
+}
+
+fn RemoteCopy.note_room(edit self, is_short: Bool, now: Hour) {
   if is_short { @shortage = :lasting } else if @shortage == :lasting { @shortage = :ended(now) }
 }
 

@@ -3,18 +3,25 @@ import ./deposits { Deposits }
 import ./link { Link }
 import ./node { Node }
 import ./partner
+import ./refusal { Refusal }
 import ./requests { Task }
+import ./spots { Spot }
 import ./state { change, database }
-import ./units { Digest, PieceId, PieceSize, bytes_in, footprint, max_pieces }
+import ./units { Nonce, PieceId, PieceSize, bytes_in, footprint, max_pieces }
 
 // What one call has done so far. Only so much counts as new, so the call ends whatever it's asked.
 pub type Duties {
   collected: Set<PieceId> = Set(),
   bytes_collected: Size = 0,
-  answered: Set<PieceId> = Set(),  // since they were last collected
+  answered: Map<PieceId, Nonce> = Map(),  // each one's latest check, since it was last collected
 }
 
 pub fn Duties.new() -> Duties { Duties {} }
+
+pub fn Duties.collected_count(self) -> Size { @collected.size }
+
+// Has each piece's next answer count as new.
+pub fn Duties.forget_answers(edit self) { @answered.clear() }
 
 // Returns true if it did something new, so that another poll may bring more.
 pub fn Duties.carry_out(edit self, node: Node, edit link: Link, task: Task) -> Bool {
@@ -26,18 +33,24 @@ pub fn Duties.carry_out(edit self, node: Node, edit link: Link, task: Task) -> B
   match task {
     :release(id) => release(edit link, id)
     :collect(id, size) => @collect(node, edit link, id, size)
-    :check(id, spot) => {
-      digest = partner.prove_spot(node, link.name, id, spot) catch refusal {
-        if refusal is not :missing | :damaged { fail refusal }
+    :check(id, spot) => @answer(node, edit link, id, spot) catch Refusal(refusal) {
+      if refusal is not :missing | :damaged { fail refusal }
 
-        // The download was cut off, or the piece has been lost since.
-        return @collect(node, edit link, id, spot.length)
-      }
-
-      _ = link.ask("ANSWER {id} {spot.nonce} {digest}")
-      @answered.add(id)
+      // The download was cut off, or the piece has been lost since.
+      @collect(node, edit link, id, spot.length)
     }
   }
+}
+
+// Returns true if it was new.
+pub fn Duties.answer(edit self, node: Node, edit link: Link, id: PieceId, spot: Spot) -> Bool {
+  if @answered.get(id) == spot.nonce { return false }  // Two polls have shown the same check.
+
+  digest = partner.prove_spot(node, link.name, id, spot)
+  _ = link.ask("ANSWER {id} {spot.nonce} {digest}")
+  is_new = not @answered.has(id)
+  @answered[id] = spot.nonce
+  is_new
 }
 
 fn release(edit link: Link, id: PieceId) -> Bool {
@@ -67,7 +80,7 @@ fn Duties.collect(
   partner.deposit(node, link.name, id, bytes)
   @collected.add(id)
   @bytes_collected += footprint(bytes.size)
-  @answered.swap_remove(id)
+  _ = @answered.swap_remove(id)
   true
 }
 

@@ -34,6 +34,7 @@ pub fn check(node: Node, edit link: Link, id: PieceId) -> Bool {
 
   piece = database.state().pieces.get(id)
   asked = piece.copies.get(name)?.next_check else fail Refusal.missing
+  if asked.opens > database.state().hour { return true }  // It passed while it waited its turn.
 
   // An answer that was left in doubt can't be changed, so it's judged without asking again.
   digest = asked.doubted else {
@@ -69,9 +70,16 @@ fn note_refusal(edit link: Link, id: PieceId, refused: Refused) {
     link.report("older pieces may be using its room, so send RESTORE {name}")
   }
 
-  was_for_quota = database.state().pieces.copy_at(id, name).shortage == :lasting
-  if is_for_quota != was_for_quota {
+  remote = database.state().pieces.copy_at(id, name)
+  if remote.next_check.deposit is not :refused or is_for_quota != (remote.shortage == :lasting) {
     change(state => state.note_refused_deposit(name, id, is_for_quota))
+  }
+}
+
+// Records that the pieces which have yet to be sent are waiting for the call's other work.
+pub fn excuse_unsent(name: Name) {
+  for ids in database.state().untried_deposits(name).chunks(batch_size) {
+    change(state => state.hold_up_deposits(name, ids))
   }
 }
 

@@ -21,7 +21,7 @@ pub fn serve(edit connection: Connection, node: Node, request: OwnerRequest) {
   // **Rule 2.** The owner starts a grace period only by saying that this partner was told, or by a
   // call that passes the notice on.
   claim before Swaps.receive_notice(_, noticed, _) {
-    request is :told(named) | :call(named) and noticed == named
+    request is :told(named) | :call(named) | :restore(named) and noticed == named
   }
 
   // Only the partner who was named is pardoned.

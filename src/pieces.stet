@@ -221,48 +221,36 @@ pub fn Pieces.checks_open_by(self, name: Name, hour: Hour, limit: Size) -> List<
   @rows.all_by(it => it.checks).under(name).through((name, hour)).limit(limit).keys()
 }
 
-// A page of the same, without those in `skipped`.
-pub fn Pieces.other_open_checks(
+// The same, for just the copies that pass the test.
+pub fn Pieces.open_checks_where(
   self,
   name: Name,
   hour: Hour,
-  skipped: Set<PieceId>,
+  limit: Size,
+  test: fn(PieceId, RemoteCopy) -> Bool,
 ) -> List<PieceId> {
   var ids = List<PieceId>()
   for row in @rows.all_by(it => it.checks).under(name).through((name, hour)) {
-    if not skipped.has(row.key()) { ids.push(row.key()) }
-    if ids.size == page_size { break }
+    if ids.size == limit { break }
+    remote = row.value().copies.get(name) else panic("it's indexed by its copies")
+    if test(row.key(), remote) { ids.push(row.key()) }
   }
 
   ids
 }
 
-// A page of the same, which has the copies that pass the test before any others.
+// A page of them. If they don't all fit, the copies that pass the test come before any others.
 pub fn Pieces.open_checks_favoring(
   self,
   name: Name,
   hour: Hour,
   test: fn(RemoteCopy) -> Bool,
 ) -> List<PieceId> {
-  first = @open_checks_where(name, hour, page_size, test)
-  first + @open_checks_where(name, hour, page_size - first.size, remote => not test(remote))
-}
+  oldest = @checks_open_by(name, hour, page_size + 1)
+  if oldest.size <= page_size { return oldest }
 
-pub fn Pieces.open_checks_where(
-  self,
-  name: Name,
-  hour: Hour,
-  limit: Size,
-  test: fn(RemoteCopy) -> Bool,
-) -> List<PieceId> {
-  var ids = List<PieceId>()
-  for row in @rows.all_by(it => it.checks).under(name).through((name, hour)) {
-    if ids.size == limit { break }
-    remote = row.value().copies.get(name) else panic("it's indexed by its copies")
-    if test(remote) { ids.push(row.key()) }
-  }
-
-  ids
+  first = @open_checks_where(name, hour, page_size, (_, remote) => test(remote))
+  first + @open_checks_where(name, hour, page_size - first.size, (_, remote) => not test(remote))
 }
 
 pub fn Pieces.not_lost_at(self, name: Name) -> List<PieceId> {

@@ -6,6 +6,7 @@ import ./originals
 import ./pieces { Pieces }
 import ./refusal { Refusal }
 import ./requests { Listed }
+import ./rounds { Call }
 import ./state { State, batch_size, change, database }
 import ./transfers
 import ./units { Name, PieceId, footprint, id_of }
@@ -15,16 +16,17 @@ pub data Tally { restored: Size = 0, failed: Size = 0 }
 
 pub fn run(node: Node, edit link: Link) -> Tally {
   // **Rules 14 and 15,** as for any other call.
-  claim never uses Deposits.withdraw
+  claim never uses Deposits.withdraw except [Call.tend_swap]
   claim never uses Deposits.discard
   claim never uses Pieces.forget
   claim never uses transfers.in_turn
 
   listed = requests.list_all(edit link, "LIST")
   unknown = unknown_among(listed, link.name)
-  var tally = Tally {}
+  var tally = Tally {}, call = Call()
   for lines in listed.chunks(batch_size) {
     for line in lines {
+      call.tend_swap(node, edit link)
       was_fetched = link.unless_refused(it => fetch_if_needed(node, edit it, line.id))
       if was_fetched == true { tally.restored += 1 }
       if was_fetched is none {

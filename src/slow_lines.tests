@@ -2,20 +2,28 @@
 import net
 import tasks
 import server/listener { Connection }
-import server/scenarios { host, wait }
+import server/scenarios { checkpoint, host, wait }
 import ./nodes { ask_at, call, mine, overwrite, start_node, tell, with_my_node }
 import ./scene { pass_silent_hours }
 import ./units { id_of }
 
-// How long the relay takes over each piece. It passes everything else on at once.
-type Speed { delay: Duration = 0s }
+type Settings {
+  per_piece: Duration = 0s,  // Everything else is passed on at once.
+  refusals: Size = 0,        // It answers this many more deposits with ERR full.
+}
 
-fn Speed.get(self) -> Duration { @delay }
-fn Speed.set(edit self, delay: Duration) { @delay = delay }
+fn Settings.delay(self) -> Duration { @per_piece }
+fn Settings.set_delay(edit self, per_piece: Duration) { @per_piece = per_piece }
+fn Settings.refuse_next(edit self, count: Size) { @refusals = count }
 
-shared port PerPiece = Speed { get, set }
+fn Settings.refuses(edit self) -> Bool {
+  @refusals = Size.of(@refusals - 1) else return false
+  true
+}
 
-with scenarios, PerPiece = Speed {}
+shared port Relay = Settings { delay, set_delay, refuse_next, refuses }
+
+with scenarios, Relay = Settings {}
 
 fn relay(client: net.Conn) {
   var caller = listener.wrap_outgoing(client.id(), forever)
@@ -31,10 +39,10 @@ fn relay(client: net.Conn) {
       request = read_line(edit caller)
       words = request.words().map(word => Text(word))
       if words is ["DEPOSIT" | "RETURN", _, size] { request += read_piece(edit caller, size) }
-      if words[0] is "DEPOSIT" | "RETURN" | "COLLECT" | "FETCH" and PerPiece.get() > 0s { break }
+      if words[0] is "DEPOSIT" | "RETURN" | "COLLECT" | "FETCH" and Relay.delay() > 0s { break }
     }
 
-    keep_waiting(edit caller, PerPiece.get())
+    keep_waiting(edit caller, Relay.delay())
   }
 }
 
@@ -49,6 +57,8 @@ fn keep_waiting(edit caller: Connection, time: Duration) {
 }
 
 fn exchange(edit called: Connection, request: Str) -> Text {
+  if request.starts_with("DEPOSIT") and Relay.refuses() { return "ERR full\n" }
+
   called.send(request)
   var reply = read_line(edit called)
   last = Text(reply.words().last() else "")
@@ -109,7 +119,7 @@ fn add_many(owner: Str, label: Str, count: Size) {
 
 // Does `work` with the relay slowed down, and runs `look` after each of these hours.
 fn slowly(per_piece: Duration, hours: Int, work: concurrent fn(), look: concurrent fn()) {
-  PerPiece.set(per_piece - 1s)  // so that it ends with a jump of the clock, and not after one
+  Relay.set_delay(per_piece - 1s)  // so that it ends with a jump of the clock, and not after one
   _ = tasks.all(
     work,
     () => for _ in 0..hours {
@@ -152,6 +162,34 @@ test "her checks are answered while one call deposits for days" {
 test "my checks are asked while one call collects for days" {
   set_time_limit(10m)
   expect_copies_keep_counting("rosa", 10_000, other: "ana")
+}
+
+test "a long call tries a refused deposit again, and it's a strike only if she goes on refusing" {
+  set_time_limit(5m)
+  (refusals, strikes) = each((1, 0), (1000, 1))
+  with_relay(() => {
+    add_many("rosa", "new", 1)
+    add_many("ana", "new", 400)
+    Relay.refuse_next(refusals)
+    slowly(15m, hours: 105, () => call("ana"), () => {})
+    expect has_strikes("rosa", strikes)
+  })
+}
+
+test "a call that moves nothing tries each deposit once, however long the refusals take" {
+  with_relay(() => {
+    add_many("rosa", "new", 30)
+    Relay.refuse_next(30)
+    slowly(
+      15m,
+      hours: 8,
+      () => {
+        call("ana")
+        expect mine("REPORT").contains("unprotected=30") and not Relay.refuses()
+      },
+      () => {},
+    )
+  })
 }
 
 // ## Any mix of transfers

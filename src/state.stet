@@ -15,8 +15,8 @@ import ./placement
 import ./refusal { Refusal }
 import ./swaps { Swaps, Terms }
 import ./units {
-  FileId, GraceHours, Hour, Location, Name, Percent, PieceId, PieceSize, Time, bytes_in, mib_for,
-  page_size,
+  FileId, GraceHours, Hour, Location, Name, Percent, PieceId, PieceSize, Time, bytes_in, max_pieces,
+  mib_for, page_size,
 }
 
 // The most rows that background work edits in one change, since other changes wait for it.
@@ -460,14 +460,13 @@ pub fn State.open_due_checks(edit self, name: Name, date: Moment) {
   }
 }
 
-// The page of open checks that a poll shows. The oldest come first, except that under notice those
-// that wait for a piece mustn't hide the ones that can be answered.
+// The open checks that a poll shows, oldest first. **Rule 25.** If there's more than a page, those
+// that wait for a piece come last, so that they can't hide the ones that can be answered.
 pub fn State.checks_to_show(self, name: Name) -> List<PieceId> {
-  if @swaps.by_partner.get(name)?.notice is none {
-    return @pieces.checks_open_by(name, @hour, page_size)
-  }
-
-  @pieces.open_checks_favoring(name, @hour, remote => not remote.awaits_piece())
+  is_under_notice = @swaps.by_partner.get(name)?.notice is not none
+  @pieces.open_checks_favoring(name, @hour, remote => {
+    if is_under_notice { not remote.awaits_piece() } else { remote.stage is not :assigned }
+  })
 }
 
 pub fn State.hand_out(edit self, name: Name, id: PieceId) {
@@ -488,7 +487,22 @@ pub fn State.confirm_deposit(edit self, name: Name, id: PieceId) {
 
 pub fn State.note_refused_deposit(edit self, name: Name, id: PieceId, is_for_quota: Bool) {
   now = @hour
-  @pieces.update_copy(id, name, remote => remote.note_room(is_short: is_for_quota, now))
+  @pieces.update_copy(id, name, remote => remote.note_refusal(is_for_quota, now))
+}
+
+pub fn State.untried_deposits(self, name: Name) -> List<PieceId> {
+  @pieces.open_checks_where(name, @hour, max_pieces, (_, remote) => {
+    remote.stage is :assigned and remote.next_check.deposit is :untried
+  })
+}
+
+pub fn State.hold_up_deposits(edit self, name: Name, ids: [PieceId]) {
+  for id in ids {
+    invariant @pieces.adds_no_pass(old @pieces)
+
+    // The owner may just have forgotten it.
+    @pieces.update_copy(id, name, remote => remote.hold_up()) catch :missing {}
+  }
 }
 
 // The partner's node has said that it doesn't have these. It's blamed only for one that it was
