@@ -1,6 +1,7 @@
 // An honest caller does what its polls ask, on generated timelines. These run on the State alone,
 // so that they can have many pieces and hours.
 import ./copies { Answer }
+import ./protection
 import ./replies
 import ./state { State }
 import ./swaps { Terms }
@@ -43,9 +44,10 @@ fn World.answer(edit self, id: PieceId, is_right: Bool) {
   @state.judge_answer("ana", id, answer, is_right, Moment.epoch())
 }
 
-// Ana takes her tasks in order, and polls again until one does nothing. Under notice she skips
-// those that need a download.
-fn World.work(edit self) {
+// Ana takes her tasks in order, and polls again until one does nothing, or she'd need one download
+// too many. Under notice she skips those that need one.
+fn World.work(edit self, downloads: Size = Size.largest()) {
+  var left = downloads
   loop {
     var has_advanced = false
     for (id, is_to_collect) in @poll() {
@@ -54,6 +56,7 @@ fn World.work(edit self) {
       } else if @is_under_notice() {
         continue
       } else {
+        left = Size.of(left - 1) else return
         @state.hand_out("ana", id)
         @hers.add(id)
       }
@@ -132,4 +135,39 @@ test "notice never earns an honest caller a strike, or keeps a sound copy from p
     world.work()
     expect world.strikes() == 0 and world.hers.size == world.added
   }
+}
+
+// ## Getting lost pieces back
+
+// Ana held 3,000 pieces, which had just passed, and has lost them all.
+fn World.after_loss() -> World {
+  var world = World()
+  world.add(3000)
+  world.work()
+  world.hers.clear()
+  world
+}
+
+test "a caller who collects 3,000 lost pieces at 10 an hour gets one strike" {
+  set_time_limit(120s)
+  var world = World.after_loss()
+  for _ in 0..500 {
+    world.work(downloads: 10)
+    world.pass_hour()
+  }
+
+  expect world.strikes() == 1
+  now = world.state.time_at(Moment.epoch())
+  expect protection.summarize(world.state.pieces, world.state.swaps, now, "home").weak == 3000
+}
+
+test "a caller who stops after 500 of them gets notice" {
+  set_time_limit(120s)
+  var world = World.after_loss()
+  for _ in 0..720 {
+    world.work(downloads: min(10, 500 - world.hers.size))
+    world.pass_hour()
+  }
+
+  expect world.state.review("ana") == :give_notice(:failed_checks)
 }

@@ -3,7 +3,7 @@ import net
 import tasks
 import server/listener { Connection }
 import server/scenarios { checkpoint, host, wait }
-import ./nodes { ask_at, call, mine, overwrite, start_node, tell, with_my_node }
+import ./nodes { ask_at, call, lose_disk, mine, overwrite, start_node, tell, with_my_node }
 import ./scene { pass_silent_hours }
 import ./units { id_of }
 
@@ -76,13 +76,17 @@ fn read_piece(edit connection: Connection, size: Str) -> Text {
   connection.read_exact(size.to_int() else panic("it's a size")).utf8_lossy()
 }
 
+fn begin_swap() {
+  expect mine("PEER ana relay:8090 plain secret-token-of-rosa") == "OK"
+  expect mine("OFFER ana cordoba 100 100") == "OK accepted"
+}
+
 fn with_relay(scene: fn()) {
   with_my_node(
     () => tasks.cancel_when(
       () => {
         start_node("ana")
-        expect mine("PEER ana relay:8090 plain secret-token-of-rosa") == "OK"
-        expect mine("OFFER ana cordoba 100 100") == "OK accepted"
+        begin_swap()
         scene()
       },
       () => host("relay").run_function(() => {
@@ -189,6 +193,20 @@ test "a call that moves nothing tries each deposit once, however long the refusa
       },
       () => {},
     )
+  })
+}
+
+test "a lost disk is one strike, though its pieces take a week to go back, whichever side calls" {
+  set_time_limit(5m)
+  (loser, owner) = each(("rosa", "ana"), ("ana", "rosa"))
+  with_relay(() => {
+    add_many(owner, "old", 700)
+    call("ana")
+    pass_silent_hours(47)
+    lose_disk(loser)
+    slowly(20m, hours: 240, begin_swap, () => {})
+    expect has_strikes(owner, 1)
+    expect tell(owner, "REPORT") == "OK protected=0 weak=700 unprotected=0 wanted=0"
   })
 }
 
