@@ -8,7 +8,12 @@ import ./swaps { Terms }
 import ./units { PieceId }
 
 // The node, and what Ana has of its pieces.
-type World { state: State, hers: Set<PieceId> = Set(), added: Size = 0 }
+type World {
+  state: State,
+  hers: Set<PieceId> = Set(),
+  spoiled: Set<PieceId> = Set(),  // those of hers for which she'd answer wrongly
+  added: Size = 0,
+}
 
 fn World.new() -> World {
   var state = State()
@@ -52,13 +57,14 @@ fn World.work(edit self, downloads: Size = Size.largest()) {
     var has_advanced = false
     for (id, is_to_collect) in @poll() {
       if not is_to_collect and @hers.has(id) {
-        @answer(id, is_right: true)
+        @answer(id, is_right: not @spoiled.has(id))
       } else if @is_under_notice() {
         continue
       } else {
         left = Size.of(left - 1) else return
         @state.hand_out("ana", id)
         @hers.add(id)
+        @spoiled.swap_remove(id)
       }
 
       has_advanced = true
@@ -170,4 +176,69 @@ test "a caller who stops after 500 of them gets notice" {
   }
 
   expect world.state.review("ana") == :give_notice(:failed_checks)
+}
+
+// She polls in every hour, and can download this many pieces once in each period.
+table Pace | pieces: Size | period: Int | is_enough: Bool {
+  hourly   | 2            | 1           | true
+  daily    | 34           | 24          | true
+  barely   | 100          | 72          | true
+  too_few  | 33           | 24          | false
+}
+
+// What she does in hour 200.
+type Sequel = carries_on | stops | loses_one_again
+
+data Accident {
+  pace: Pace,
+  sequel: Sequel,
+  is_spoiled: Bool,    // The files are there, with other bytes.
+  is_partial: Bool,    // One in seven is unharmed.
+  is_staggered: Bool,  // They had passed in different hours.
+}
+
+fn World.lose(edit self, id: PieceId, is_spoiled: Bool) {
+  if is_spoiled { @spoiled.add(id) } else { @hers.swap_remove(id) }
+}
+
+fn World.work_through(edit self, from: Int, until: Int, pace: Pace?) {
+  for hour in from..until {
+    @work(downloads: if pace is some(kept) and hour % kept.period == 0 { kept.pieces } else { 0 })
+    @pass_hour()
+  }
+}
+
+fn World.has_passed(self, id: PieceId) -> Bool {
+  @state.pieces.copy_at(id, "ana").verdict is :passed(_)
+}
+
+test "each loss is one strike for a caller who keeps the pace, and more for one who doesn't" (
+  accident: Accident,
+) {
+  set_time_limit(120s)
+  var world = World()
+  for _ in 0..7 {
+    world.add(100)
+    world.work()
+    for _ in 0..(if accident.is_staggered { 6 } else { 0 }) { world.pass_hour() }
+  }
+
+  all = world.hers.keys()
+  for i, id in all {
+    if i % 7 > 0 or not accident.is_partial { world.lose(id, accident.is_spoiled) }
+  }
+
+  world.work_through(0, 200, accident.pace)
+  if accident.sequel is :loses_one_again {
+    id = all.first_where(each => world.has_passed(each)) else panic("some have passed since")
+    world.lose(id, accident.is_spoiled)
+  }
+
+  world.work_through(200, 680, if accident.sequel is :stops { none } else { accident.pace })
+  if accident.sequel is :stops or not accident.pace.is_enough {
+    expect world.strikes() >= 3
+  } else {
+    expect world.strikes() == if accident.sequel is :carries_on { 1 } else { 2 }
+    expect all.all(id => world.has_passed(id))
+  }
 }
