@@ -29,6 +29,7 @@
 23. My node keeps a called member's pieces for the hours that its node last showed, up to 2160 at a time. If the notice is mine, that's up to 2160 from the start of the period.
 24. Nobody gets a strike for a piece that notice kept it from collecting.
 25. However long a call's transfers take, the checks that fall due meanwhile are asked and answered in time, on both sides.
+26. One loss is one strike, so long as the partner gets at least 100 pieces back in every 72 hours.
 
 ## Other rules
 - A notice that's still waiting for its grace period gets the length that's set when that starts, and so does a new notice after a pardon.
@@ -42,7 +43,8 @@
 - A swap isn't valued again until the partner proposes new terms. Those have to leave room for what's already stored on both sides.
 - A swap under notice takes no deposits and no new terms, but its copies are still checked, and count until it ends. The owner's pardon clears the strikes and starts a new trial week, and coming back from an absence does neither.
 - Under notice, whichever side calls, a missed check is no strike if that copy hasn't been taken, or has to be sent again after a failure. Once the notice lifts, only polls in later hours count toward one.
-- A poll lists the oldest open checks first. If there are more than 100, those that can be answered without a download come before the others.
+- A poll lists the oldest open checks first. If there are more than 100, those that can be answered without a download come before the others. The copies that a loss may include come next, and those that have to be collected last.
+- A loss begins with a wrong answer or a `lost` copy, whichever side calls, and covers the copies that haven't been sent or passed since. A piece is back when it's collected or deposited again, and new pieces don't count toward the 100. If a copy fails after it's back, that's a new loss. One that's found within 120 hours of a strike gets its own only if its copies are still failing after those.
 - A member under 20% whose swap has ended, and is still being cleared out, is pardoned as one with no swap.
 - The node's hour starts afresh at each restart. A poll in any part of an hour makes it count, even one from a member with no swap.
 - A check that's due by the clock opens at its partner's next poll, up to 100 at a time. As with any check, the hour in which it opens is the first of its 72.

@@ -63,6 +63,9 @@ pub type RemoteCopy {
   pub readonly next_check: SpotCheck,
   was_taken: Bool = false,  // Use `is_taken`, since an earlier release didn't save this.
   pub readonly shortage: Shortage? = none,
+
+  // How many losses the swap had had when this copy was last sent, or last passed.
+  pub readonly losses_outlived: Size = 0,
 }
   // Nothing but a right answer records a pass.
   claim every method except [judge] { @verdict is :failed(_) or @verdict == old @verdict }
@@ -89,6 +92,8 @@ pub fn RemoteCopy.mark_taken(edit self, now: Hour) {
   @was_taken = true
   @note_room(is_short: false, now)
 }
+
+pub fn RemoteCopy.outlive(edit self, losses: Size) { @losses_outlived = losses }
 
 pub fn RemoteCopy.hold_up(edit self) {
   if @next_check.deposit is :untried { @next_check.deposit = :held_up }

@@ -105,10 +105,7 @@ data Spell { adds: Batch, start: Start, lasts: Span, is_pardon: Bool, away_after
 
 type Spells = List<Spell> where it.size <= 3
 
-test "notice never earns an honest caller a strike, or keeps a sound copy from passing" (
-  spells: Spells,
-) {
-  set_time_limit(120s)
+fn expect_no_blame(spells: [Spell]) {
   var world = World()
   world.add(3)
   world.work()
@@ -141,6 +138,19 @@ test "notice never earns an honest caller a strike, or keeps a sound copy from p
     world.work()
     expect world.strikes() == 0 and world.hers.size == world.added
   }
+}
+
+test "notice never earns an honest caller a strike, or keeps a sound copy from passing" (
+  spells: Spells,
+) {
+  set_time_limit(120s)
+  expect_no_blame(spells)
+}
+
+test "a page of failed copies doesn't hide the checks on those that have yet to pass again" {
+  expect_no_blame([
+    Spell { adds: :many, start: :answered_wrong, lasts: :long, is_pardon: false, away_after: none },
+  ])
 }
 
 // ## Getting lost pieces back
@@ -241,4 +251,26 @@ test "each loss is one strike for a caller who keeps the pace, and more for one 
     expect world.strikes() == if accident.sequel is :carries_on { 1 } else { 2 }
     expect all.all(id => world.has_passed(id))
   }
+}
+
+test "a second lost disk gets its strike, even if it's found too soon after the first's" {
+  set_time_limit(120s)
+  var world = World.after_loss()
+  world.work_through(0, 60, :hourly)
+  world.hers.clear()
+  world.work_through(60, 500, :hourly)
+  expect world.strikes() == 2
+}
+
+test "a caller who keeps the pace still has to answer for the pieces that have passed since" {
+  set_time_limit(120s)
+  var world = World.after_loss()
+  world.work_through(0, 200, :hourly)
+  for number in 2000..2260 {
+    _ = world.poll()
+    world.state.hand_out("ana", number.zero_pad(64))
+    if number % 2 == 1 { world.pass_hour() }
+  }
+
+  expect world.strikes() == 2
 }

@@ -239,18 +239,27 @@ pub fn Pieces.open_checks_where(
   ids
 }
 
-// A page of them. If they don't all fit, the copies that pass the test come before any others.
-pub fn Pieces.open_checks_favoring(
+// Whether a partner has to download a piece before it can answer for it.
+pub type Download = needless | possible | needed
+
+// A page of open checks, oldest first. **Rule 25.** If they don't all fit, those that wait for a
+// download come last, so that they can't hide the ones that can be answered.
+pub fn Pieces.page_of_checks(
   self,
   name: Name,
   hour: Hour,
-  test: fn(RemoteCopy) -> Bool,
+  download_for: fn(RemoteCopy) -> Download,
 ) -> List<PieceId> {
   oldest = @checks_open_by(name, hour, page_size + 1)
   if oldest.size <= page_size { return oldest }
 
-  first = @open_checks_where(name, hour, page_size, (_, remote) => test(remote))
-  first + @open_checks_where(name, hour, page_size - first.size, (_, remote) => not test(remote))
+  var ids = List<PieceId>()
+  for kind in Download.all {
+    room = page_size - ids.size
+    ids.append(@open_checks_where(name, hour, room, (_, remote) => download_for(remote) == kind))
+  }
+
+  ids
 }
 
 pub fn Pieces.not_lost_at(self, name: Name) -> List<PieceId> {

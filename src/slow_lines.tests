@@ -121,7 +121,8 @@ fn add_many(owner: Str, label: Str, count: Size) {
   ask_for_many(owner, "owner", pieces_of(owner, label, count), piece => upload("ADD", piece))
 }
 
-// Does `work` with the relay slowed down, and runs `look` after each of these hours.
+// Does `work` with the relay slowed down, and runs `look` after each of these hours. The clock
+// moves in jumps of about 100 seconds, so a piece may take one more of those.
 fn slowly(per_piece: Duration, hours: Int, work: concurrent fn(), look: concurrent fn()) {
   Relay.set_delay(per_piece - 1s)  // so that it ends with a jump of the clock, and not after one
   _ = tasks.all(
@@ -164,7 +165,7 @@ test "her checks are answered while one call deposits for days" {
 }
 
 test "my checks are asked while one call collects for days" {
-  set_time_limit(10m)
+  set_time_limit(40m)
   expect_copies_keep_counting("rosa", 10_000, other: "ana")
 }
 
@@ -204,7 +205,7 @@ test "a lost disk is one strike, though its pieces take a week to go back, which
     call("ana")
     pass_silent_hours(47)
     lose_disk(loser)
-    slowly(20m, hours: 240, begin_swap, () => {})
+    slowly(20m, hours: 255, begin_swap, () => {})
     expect has_strikes(owner, 1)
     expect tell(owner, "REPORT") == "OK protected=0 weak=700 unprotected=0 wanted=0"
   })

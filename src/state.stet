@@ -8,6 +8,7 @@ import ./attendance { Attendance }
 import ./conduct
 import ./copies { Answer, RemoteCopy, hours_between_checks, hours_to_answer }
 import ./deposits { Deposit, Deposits }
+import ./losses { Loss }
 import ./offers
 import ./peers { Peer }
 import ./pieces { Pieces }
@@ -37,6 +38,7 @@ pub type State {
   pub pieces: Pieces = Pieces(),
   loose_files: store.Table<FileId, LooseFile> = store.Table(),
   pub peers: store.Table<Name, Peer> = store.Table(),
+  losses: store.Table<Name, Loss> = store.Table(),
 }
 
 pub State is store.Tables
@@ -460,12 +462,13 @@ pub fn State.open_due_checks(edit self, name: Name, date: Moment) {
   }
 }
 
-// The open checks that a poll shows, oldest first. **Rule 25.** If there's more than a page, those
-// that wait for a piece come last, so that they can't hide the ones that can be answered.
+// The open checks that a poll shows.
 pub fn State.checks_to_show(self, name: Name) -> List<PieceId> {
   is_under_notice = @swaps.by_partner.get(name)?.notice is not none
-  @pieces.open_checks_favoring(name, @hour, remote => {
-    if is_under_notice { not remote.awaits_piece() } else { remote.stage is not :assigned }
+  loss = @loss_of(name)
+  @pieces.page_of_checks(name, @hour, remote => {
+    if remote.stage is :assigned or (is_under_notice and remote.awaits_piece()) { return :needed }
+    if loss.may_include(remote) { :possible } else { :needless }
   })
 }
 
@@ -474,9 +477,37 @@ pub fn State.hand_out(edit self, name: Name, id: PieceId) {
     copy_in(self, id, name)?.verdict == :failed(:lost)
   }
 
+  // **Rule 26.** No recovery excuses the loss of a piece that has passed since.
+  claim if succeeds and has_passed_since_loss(old self, id, name) { has_fresh_strike(self, name) }
+
   now = @hour
+  earlier = @pieces.copy_at(id, name)
   was_lost = @pieces.update_copy(id, name, remote => remote.hand_out(now))
-  if was_lost { @swaps.add_strike(name, now) }
+  if was_lost {
+    @note_loss(name, earlier)
+    @strike_for_loss(name)
+  }
+
+  var loss = @loss_of(name)
+  if not loss.may_include(earlier) { return }
+
+  @pieces.update_copy(id, name, remote => remote.outlive(loss.number))
+  if earlier.is_taken() {
+    loss.regain(now)
+    @losses.put(name, loss)
+  }
+}
+
+fn State.loss_of(self, name: Name) -> Loss { @losses.get(name) else Loss() }
+
+// This copy has turned out to be gone or wrong. That's a new loss, unless the latest explains it.
+fn State.note_loss(edit self, name: Name, remote: RemoteCopy) {
+  loss = @loss_of(name)
+  if not loss.may_include(remote) { @losses.put(name, loss.next(@hour)) }
+}
+
+fn State.strike_for_loss(edit self, name: Name) {
+  if not @loss_of(name).is_excused(@swaps.get(name), @hour) { @swaps.add_strike(name, @hour) }
 }
 
 pub fn State.confirm_deposit(edit self, name: Name, id: PieceId) {
@@ -521,14 +552,18 @@ pub fn State.lose_copies(edit self, name: Name, ids: [PieceId], knows_swap: Bool
     invariant @pieces.adds_no_pass(old @pieces)
 
     // The owner may just have forgotten it.
-    stage = @pieces.rows.get(id)?.copies.get(name)?.stage else continue
-    if stage is not :assigned { was_any_sent = true }
+    earlier = @pieces.rows.get(id)?.copies.get(name) else continue
+    if earlier.stage is not :assigned {
+      was_any_sent = true
+      @note_loss(name, earlier)
+    }
+
     @pieces.update_copy(id, name, remote => remote.lose(now))
   }
 
   was_ending = @swaps.by_partner.get(name)?.their_last_hour is not none
   if was_any_sent and (knows_swap or (not was_ending and @swaps.charge_for_denial(name))) {
-    @swaps.add_strike(name, now)
+    @strike_for_loss(name)
   }
 }
 
@@ -563,10 +598,24 @@ pub fn State.judge_answer(
       == if is_right { :passed(Time { hour: @hour, date }) } else { :failed(:wrong) }
   }
 
+  // **Rule 26,** as for `hand_out`.
+  claim if succeeds and is_right { has_passed_since_loss(self, id, name) }
+  claim if succeeds and not is_right and has_passed_since_loss(old self, id, name) {
+    has_fresh_strike(self, name)
+  }
+
   now = @time_at(date)
   @pieces.check_asked(id, name, answer, now.hour)
-  @pieces.update_copy(id, name, remote => remote.judge(is_right, now))
-  if not is_right { @swaps.add_strike(name, now.hour) }
+  if not is_right {
+    @note_loss(name, @pieces.copy_at(id, name))
+    @strike_for_loss(name)
+  }
+
+  losses = @loss_of(name).number
+  @pieces.update_copy(id, name, remote => {
+    remote.judge(is_right, now)
+    if is_right { remote.outlive(losses) }
+  })
 }
 
 spec fn copy_in(state: State, id: PieceId, name: Name) -> RemoteCopy? {
@@ -575,6 +624,16 @@ spec fn copy_in(state: State, id: PieceId, name: Name) -> RemoteCopy? {
 
 spec fn strikes_in(state: State, name: Name) -> List<Hour>? {
   state.swaps.by_partner.get(name)?.strikes
+}
+
+spec fn has_passed_since_loss(state: State, id: PieceId, name: Name) -> Bool {
+  copy_in(state, id, name) is some(remote)
+    and remote.stage is :held
+    and remote.losses_outlived == (state.losses.row(name)?.number else 0)
+}
+
+spec fn has_fresh_strike(state: State, name: Name) -> Bool {
+  strikes_in(state, name) is some(strikes) and strikes.any(hour => state.hour - hour < 120)
 }
 
 // Fails a batch of a partner's overdue checks. Returns true if none are left.
@@ -607,8 +666,12 @@ pub fn State.expire_checks(edit self, name: Name) -> Bool {
   overdue = @pieces.checks_open_by(name, opened, batch_size)
   attendance = @attendance_of(name)
   swap = @swaps.get(name)
+  loss = @loss_of(name)
+  is_recovering = loss.is_excused(swap, now)
   is_to_blame = overdue.any(id => {
     remote = @pieces.copy_at(id, name)
+    if is_recovering and loss.still_affects(remote) { return false }
+
     conduct.askable_from(remote, swap, @pieces.restored_from(name)) is some(earliest)
       and conduct.was_ignored(remote, attendance, earliest)
   })
@@ -678,6 +741,7 @@ pub fn State.clear_out(edit self, name: Name) -> Bool {
   has_no_copies = @pieces.forget_partner(name, batch_size)
   if not has_no_copies or @deposits.rows.count_under(name) > 0 { return false }
 
+  @losses.remove(name)
   @swaps.close(name)
   true
 }
