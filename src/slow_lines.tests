@@ -211,6 +211,18 @@ test "a lost disk is one strike, though its pieces take a week to go back, which
   })
 }
 
+test "the copies that I still have go on passing while I collect those that I lost" {
+  set_time_limit(5m)
+  with_relay(() => {
+    add_many("ana", "spoiled", 400)
+    add_many("ana", "old", 20)
+    call("ana")
+    pass_silent_hours(47)
+    for piece in pieces_of("ana", "spoiled", 400) { overwrite("rosa", piece, none) }
+    slowly(20m, hours: 80, () => {}, () => for i in 0..20 { expect is_passing("ana", i) })
+  })
+}
+
 // ## Any mix of transfers
 
 // Each has more than a page of pieces to move, and takes over 72 hours at the slowest pace.
@@ -242,9 +254,9 @@ fn prepare(load: Load) -> Size {
   kept.size + load_size * [load.deposits, load.collects, load.returns].count(it => it)
 }
 
-// Whether the latest check on an owner's first piece passed, and hasn't lapsed.
-fn is_passing(owner: Str) -> Bool {
-  id = id_of("old 0 of {owner}")
+// Whether the latest check on one of an owner's old pieces passed, and hasn't lapsed.
+fn is_passing(owner: Str, number: Size = 0) -> Bool {
+  id = id_of("old {number} of {owner}")
   line = Text(tell(owner, "PIECES {id[..56]}00000000").lines()[1])
   line.starts_with(id) and line.ends_with(":passed")
 }
