@@ -43,7 +43,7 @@
 - A swap isn't valued again until the partner proposes new terms. Those have to leave room for what's already stored on both sides.
 - A swap under notice takes no deposits and no new terms, but its copies are still checked, and count until it ends. The owner's pardon clears the strikes and starts a new trial week, and coming back from an absence does neither.
 - Under notice, whichever side calls, a missed check is no strike if that copy hasn't been taken, or has to be sent again after a failure. Once the notice lifts, only polls in later hours count toward one.
-- A poll lists the oldest open checks first. If there are more than 100, those that can be answered without a download come before the others. The copies that a loss may include come next, and those that have to be collected last.
+- A poll lists the oldest open checks first. If there are more than 100, those that can be answered without a download come before the others. The copies that a loss may include come next, starting from a random one, and those that have to be collected last.
 - A loss begins with a wrong answer or a `lost` copy, whichever side calls, and covers the copies that haven't been sent or passed since. A piece is back when it's collected or deposited again, and new pieces don't count toward the 100. If a copy fails after it's back, that's a new loss. One that's found within 120 hours of a strike gets its own only if its copies are still failing after those.
 - A member under 20% whose swap has ended, and is still being cleared out, is pardoned as one with no swap.
 - The node's hour starts afresh at each restart. A poll in any part of an hour makes it count, even one from a member with no swap.

@@ -7,13 +7,14 @@ import ./refusal { Refusal }
 import ./requests { Task }
 import ./spots { Spot }
 import ./state { change, database }
-import ./units { Nonce, PieceId, PieceSize, bytes_in, footprint, max_pieces }
+import ./units { Name, Nonce, PieceId, PieceSize, bytes_in, footprint, max_pieces }
 
 // What one call has done so far. Only so much counts as new, so the call ends whatever it's asked.
 pub type Duties {
   collected: Set<PieceId> = Set(),
   bytes_collected: Size = 0,
   answered: Map<PieceId, Nonce> = Map(),  // each one's latest check, since it was last collected
+  damaged: Set<PieceId> = Set(),          // those that it couldn't read, and hasn't collected since
 }
 
 pub fn Duties.new() -> Duties { Duties {} }
@@ -42,11 +43,20 @@ pub fn Duties.carry_out(edit self, node: Node, edit link: Link, task: Task) -> B
   }
 }
 
+// Whether this node has that member's piece, as far as the call has found.
+pub fn Duties.can_answer(self, name: Name, id: PieceId) -> Bool {
+  database.state().deposits.rows.has((name, id)) and not @damaged.has(id)
+}
+
 // Returns true if it was new.
 pub fn Duties.answer(edit self, node: Node, edit link: Link, id: PieceId, spot: Spot) -> Bool {
   if @answered.get(id) == spot.nonce { return false }  // Two polls have shown the same check.
 
-  digest = partner.prove_spot(node, link.name, id, spot)
+  digest = partner.prove_spot(node, link.name, id, spot) catch :damaged {
+    @damaged.add(id)
+    fail Refusal.damaged
+  }
+
   _ = link.ask("ANSWER {id} {spot.nonce} {digest}")
   is_new = not @answered.has(id)
   @answered[id] = spot.nonce
@@ -81,6 +91,7 @@ fn Duties.collect(
   @collected.add(id)
   @bytes_collected += footprint(bytes.size)
   _ = @answered.swap_remove(id)
+  @damaged.swap_remove(id)
   true
 }
 

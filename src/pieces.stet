@@ -253,13 +253,22 @@ pub fn Pieces.page_of_checks(
   oldest = @checks_open_by(name, hour, page_size + 1)
   if oldest.size <= page_size { return oldest }
 
-  var ids = List<PieceId>()
-  for kind in Download.all {
-    room = page_size - ids.size
-    ids.append(@open_checks_where(name, hour, room, (_, remote) => download_for(remote) == kind))
+  var ready = List<PieceId>(), unsure = List<PieceId>(), waiting = List<PieceId>()
+  for row in @rows.all_by(it => it.checks).under(name).through((name, hour)) {
+    remote = row.value().copies.get(name) else panic("it's indexed by its copies")
+    match download_for(remote) {
+      :needless => ready.push(row.key())
+      :possible => unsure.push(row.key())
+      :needed => if waiting.size < page_size { waiting.push(row.key()) }
+    }
+
+    if ready.size == page_size { return ready }
   }
 
-  ids
+  // Only the partner knows which of these it has, so each poll shows it a different run of them.
+  start = Random.below(unsure.size + 1)
+  run = unsure[start..].first_items(page_size) + unsure[..start].first_items(page_size)
+  (ready + run + waiting).first_items(page_size)
 }
 
 pub fn Pieces.not_lost_at(self, name: Name) -> List<PieceId> {

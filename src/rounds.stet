@@ -163,7 +163,7 @@ fn Call.answer_checks(
 ) {
   for task in tasks {
     :check(id, spot) = task else continue
-    if not database.state().deposits.rows.has((link.name, id)) or not tried.add(id) { continue }
+    if not @done.can_answer(link.name, id) or not tried.add(id) { continue }
 
     @keep_polling(node, edit link)
     is_new = link.unless_refused(it => @done.answer(node, edit it, id, spot))
