@@ -1,7 +1,8 @@
 # Notes
 
 ## Open questions
-- Should a caller that lost pieces it had taken be spared under notice too? Its node can't collect them again then, which rule 24 would excuse. But the ticket has taken copies checked as before, so for now their missed checks are strikes.
+- Should a caller that lost pieces it had taken be spared under notice too? Its node can't collect them again then, which rule 24 would excuse. But the ticket has taken copies checked as before, so for now their missed checks are strikes, even partway through a recovery. Only one that has failed and is waiting to be sent again is spared.
+- Should a caller be able to say that it lacks a piece? It can't, so rule 25 is only likely to hold for the sound copies of one that has lost over 100 others. README.md says how.
 
 ## Rules that must always hold
 1. I never promise more space than I set aside.
