@@ -11,7 +11,7 @@ const settling_hours = 7 * 24
 // `seen` has the recent hours in which the member polled, in order. `first_seen` is when its
 // first week began, and is none while that waits to begin again.
 pub type Attendance { first_seen: Hour?, seen: List<Hour> }
-  // **Rule 19.** There's only one way to start the first week again.
+  // **Rule 10.** There's only one way to start the first week again.
   claim every method except [start_afresh] {
     (old @first_seen) is none or @first_seen == old @first_seen
   }

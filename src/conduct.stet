@@ -55,7 +55,7 @@ pub fn was_ignored(remote: RemoteCopy, attendance: Attendance, earliest: Int = 0
   opens = remote.next_check.opens
 
   from = if remote.next_check.is_restarted {
-    opens + 1  // **Rule 6.** Polls showed no check until partway through that hour.
+    opens + 1  // **Rule 5.** Polls showed no check until partway through that hour.
   } else if remote.verdict is :failed(:missed) {
     opens - 24  // A poll on the last day of a missed check counts toward the one that replaced it.
   } else {
@@ -68,7 +68,7 @@ pub fn was_ignored(remote: RemoteCopy, attendance: Attendance, earliest: Int = 0
 // The first hour in which a poll gave the partner a fair chance at this copy's check, if there has
 // been one.
 pub fn askable_from(remote: RemoteCopy, swap: Swap, restored: Restored) -> Int? {
-  // **Rule 17.** The owner's older pieces may have been using its room. A member who makes the
+  // **Rule 6.** The owner's older pieces may have been using its room. A member who makes the
   // calls doesn't say so, and it takes a RESTORE to find that out.
   had_room = match remote.shortage {
     some(:lasting) => return none
@@ -76,14 +76,14 @@ pub fn askable_from(remote: RemoteCopy, swap: Swap, restored: Restored) -> Int? 
     none => if swap.is_offered or remote.is_taken() { 0 } else { restored.found_at }
   }
 
-  // **Rule 6.** It was this node that didn't get to sending the piece.
+  // **Rule 5.** It was this node that didn't get to sending the piece.
   if remote.next_check.deposit is :held_up { return none }
 
-  // **Rule 24.** A node under notice neither sends nor collects a piece, whichever side calls.
+  // **Rule 6.** A node under notice neither sends nor collects a piece, whichever side calls.
   if remote.awaits_piece() and swap.notice is not none { return none }
   could_get_piece = if remote.awaits_piece() { hour_after(swap.last_lifted) } else { 0 }
 
-  // **Rule 18.** Nothing is asked of a node that knows no swap.
+  // **Rule 6.** Nothing is asked of a node that knows no swap.
   max(max(had_room, could_get_piece), hour_after(swap.last_denied))
 }
 

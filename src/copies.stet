@@ -112,7 +112,7 @@ pub fn RemoteCopy.is_check_open(self, now: Hour) -> Bool { @next_check.opens <= 
 
 // Opens the next check ahead of its hour.
 pub fn RemoteCopy.open_check(edit self, now: Hour) {
-  // **Rule 10.** The time to answer starts now, unless it had started already.
+  // **Rule 5.** The time to answer starts now, unless it had started already.
   claim @next_check.opens == if (old self).is_check_open(now) { old @next_check.opens } else { now }
 
   @next_check.opens = min(@next_check.opens, now)

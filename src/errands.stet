@@ -10,7 +10,7 @@ import ./state { batch_size, change, database }
 import ./units { Name, PieceId }
 
 pub fn withdraw(edit link: Link, id: PieceId) {
-  // **Rule 7.** The owner may have asked for the piece back since the call began.
+  // **Rule 8.** The owner may have asked for the piece back since the call began.
   claim before requests.withdraw(_, withdrawn) {
     Pieces.is_released(_, old link.name, withdrawn) returned true
   }

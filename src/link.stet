@@ -22,7 +22,7 @@ const max_idle = 4m
 // The other node answered ERR. `reason` is none for a word that this node doesn't know.
 pub data Refused { reason: Refusal? }
 
-// Why a call can't go on. **Rule 16.** It never holds the other node's own words, since those could
+// Why a call can't go on. **Rule 13.** It never holds the other node's own words, since those could
 // repeat the token.
 pub type CallFailure =
   | unreachable(why: Text)

@@ -5,7 +5,7 @@ import ./copies { RemoteCopy }
 import ./swaps { Swap }
 import ./units { Hour }
 
-// **Rule 26.** The slowest recovery that earns no more strikes.
+// **Rule 7.** The slowest recovery that earns no more strikes.
 const pace_pieces = 100
 const pace_hours = 72
 

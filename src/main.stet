@@ -59,13 +59,13 @@ claim never uses Swaps.receive_notice except [
 
 claim never uses Deposits.withdraw except [partner.serve, duties.Duties.carry_out]
 
-// **Rule 20.** Only the owner changes the length of the grace period.
+// **Rule 11.** Only the owner changes the length of the grace period.
 claim never uses Swaps.set_grace except [owner.serve]
 
 // Only the owner forgives a partner's strikes.
 claim never uses Swaps.pardon except [owner.serve]
 
-// **Rule 19.** Only the owner gives a member's availability a fresh start, by a pardon or an offer.
+// **Rule 10.** Only the owner gives a member's availability a fresh start, by a pardon or an offer.
 claim never uses State.pardon except [owner.serve]
 claim never uses calls.offer except [owner.serve]
 claim never uses Attendance.start_afresh except [State.pardon, State.record_offer]
@@ -88,18 +88,18 @@ claim before Pieces.put(_, _, _, held, _) inside vault.store {
   any State.finish_file(_, file) returned _ { file == held }
 }
 
-// **Rule 7.** Only the owner drops one of the owner's pieces.
+// **Rule 8.** Only the owner drops one of the owner's pieces.
 claim never uses Pieces.forget except [owner.serve]
 claim never uses requests.withdraw except [errands.withdraw]
 
 // A copy is dropped only to give way, or with its swap.
 claim never uses Pieces.drop_copy except [State.take_up_kept, Pieces.forget_partner]
 
-// **Rule 8.** It takes a partner's poll, or its node's answer to one, to keep the hours running.
+// **Rule 5.** It takes a partner's poll, or its node's answer to one, to keep the hours running.
 claim never uses Attendance.mark_seen except [State.mark_seen]
 claim never uses State.mark_seen except [partner.serve, rounds.Call.poll_once]
 
-// **Rule 11.** Only the owner changes a swap's location.
+// **Rule 9.** Only the owner changes a swap's location.
 claim never uses Swaps.locate except [owner.serve]
 
 // **Rule 13.** There's one way to reach another node.

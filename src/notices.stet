@@ -12,7 +12,7 @@ pub fn follow(edit swaps: Swaps, name: Name, standing: Standing, now: Hour) {
     noticed == name and standing is :notice | :grace(_)
   }
 
-  // **Rule 23.** A grace period here lasts for the hours that node shows, unless it's over already
+  // **Rule 2.** A grace period here lasts for the hours that node shows, unless it's over already
   // or is for a notice of this one's, which need only last 2160 hours in all.
   claim if succeeds
       and standing is :grace(left)

@@ -79,7 +79,7 @@ pub fn judge(node: Node, name: Name, id: PieceId, answer: Answer) -> Bool {
   claim after vault.answer(_, _, _) returned own { own == answer.digest or save_doubt called }
   claim before recheck(_, _, _, _) { save_doubt returned _ }
 
-  // **Rule 6.** An answer is judged wrong only by bytes that have the piece's id.
+  // **Rule 5.** An answer is judged wrong only by bytes that have the piece's id.
   claim before State.judge_answer(_, _, _, _, is_right, _) {
     is_right
       or any recheck(_, checked, _, _) returned own { checked == id and own != answer.digest }

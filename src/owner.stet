@@ -15,7 +15,7 @@ pub fn serve(edit connection: Connection, node: Node, request: OwnerRequest) {
   // **Rule 1.** The space set aside is what the owner said.
   claim before Swaps.set_space(_, space) { request == :space(space) }
 
-  // **Rule 20.** So is the length of the grace period.
+  // **Rule 11.** So is the length of the grace period.
   claim before Swaps.set_grace(_, hours) { request == :grace(hours) }
 
   // **Rule 2.** The owner starts a grace period only by saying that this partner was told, or by a
@@ -28,10 +28,10 @@ pub fn serve(edit connection: Connection, node: Node, request: OwnerRequest) {
   claim before Swaps.pardon(_, pardoned, _) { request is :pardon(named) and pardoned == named }
   claim before State.pardon(_, pardoned) { request is :pardon(named) and pardoned == named }
 
-  // **Rule 7.** A piece is dropped only if the owner named it.
+  // **Rule 8.** A piece is dropped only if the owner named it.
   claim before Pieces.forget(_, id) { request is :forget(named) and id == named }
 
-  // **Rule 11.** A swap moves only to where the owner said.
+  // **Rule 9.** A swap moves only to where the owner said.
   claim before Swaps.locate(_, moved, location) { request == :locate(moved, location) }
 
   match request {

@@ -30,7 +30,7 @@ pub fn serve(edit connection: Connection, node: Node, name: Name, request: Partn
   claim before Deposits.page(_, holder, _) { holder == name }
   claim before Deposits.put(_, _, holder, _, _) { holder == name }
 
-  // **Rule 8.** Only a poll shows that the node can be reached.
+  // **Rule 5.** Only a poll shows that the node can be reached.
   claim before State.mark_seen(_, seen) { seen == name and request is :poll }
 
   caller = Caller.partner(name)

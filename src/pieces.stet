@@ -242,7 +242,7 @@ pub fn Pieces.open_checks_where(
 // Whether a partner has to download a piece before it can answer for it.
 pub type Download = needless | possible | needed
 
-// A page of open checks, oldest first. **Rule 25.** If they don't all fit, those that wait for a
+// A page of open checks, oldest first. **Rule 17.** If they don't all fit, those that wait for a
 // download come last, so that they can't hide the ones that can be answered.
 pub fn Pieces.page_of_checks(
   self,
@@ -286,7 +286,7 @@ pub fn Pieces.passed_by(self, name: Name, date: Moment, limit: Size) -> List<Pie
 }
 
 pub fn Pieces.releases_for(self, name: Name, limit: Size = page_size) -> List<PieceId> {
-  // **Rule 7.** A partner's copy may be the last, so it's never told to delete one that's wanted.
+  // **Rule 8.** A partner's copy may be the last, so it's never told to delete one that's wanted.
   claim every id in result {
     @releases.has((name, id)) and @rows.row(id)?.is_wanted != true
   }

@@ -25,7 +25,7 @@ pub fn of(piece: Piece, swaps: Swaps, now: Time, home: Location) -> Protection {
   claim if result.level is :protected { not_failed >= 3 }
   claim if not_failed == 0 { result.level is :unprotected }
 
-  // **Rule 9.** Nor do passes that are five days old by the clock, whatever the count says.
+  // **Rule 3.** Nor do passes that are five days old by the clock, whatever the count says.
   claim result.coverage.copies <= piece.copies.count(
     (_, remote) => remote.verdict is :passed(pass) and now.date - pass.date < 120h
   )

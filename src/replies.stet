@@ -68,7 +68,7 @@ pub fn partners(state: State) -> Text {
 }
 
 pub fn report(state: State, home: Location) -> Text {
-  // **Rule 9.** Passes are aged by the clock as it reads now.
+  // **Rule 3.** Passes are aged by the clock as it reads now.
   claim before protection.summarize(_, _, now, _) { Clock.now() returned now.date }
 
   summary = protection.summarize(state.pieces, state.swaps, state.time_at(Clock.now()), home)

@@ -55,7 +55,7 @@ fn unknown_among(listed: [Listed], name: Name) -> List<Listed> {
 
 // Returns true if it fetched the piece.
 fn fetch_if_needed(node: Node, edit link: Link, id: PieceId) -> Bool {
-  // **Rule 22.** The records alone never pass a piece as sound.
+  // **Rule 16.** The records alone never pass a piece as sound.
   claim if succeeds {
     State.is_forgotten(_, id) returned true
       or originals.reads_back(_, id) returned true

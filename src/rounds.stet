@@ -106,7 +106,7 @@ fn Call.poll(edit self, node: Node, edit link: Link) -> Poll {
 }
 
 fn Call.poll_once(edit self, node: Node, edit link: Link) -> Poll {
-  // **Rule 8.** Only a poll that was answered counts.
+  // **Rule 5.** Only a poll that was answered counts.
   claim before State.mark_seen(_, seen) { seen == old link.name and requests.poll returned _ }
 
   name = copy link.name
@@ -134,7 +134,7 @@ fn Call.keep_polling(edit self, node: Node, edit link: Link) {
 
 // ## Checks that fall due during a call
 
-// **Rule 25.** Call this before each job of a round. Twice an hour, it answers and asks every open
+// **Rule 17.** Call this before each job of a round. Twice an hour, it answers and asks every open
 // check that needs no transfer, once each.
 fn Call.catch_up(edit self, node: Node, edit link: Link) {
   if not has_elapsed(poll_interval, since: @caught_up_at) { return }

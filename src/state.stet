@@ -57,7 +57,7 @@ pub State is saved_state.Stored {
     kept_pace = tx.keeps_rule("time passes an hour at a time", 0 <= after.hour - before.hour <= 1)
     proved require kept_pace
 
-    // **Rule 8.** An outage costs a partner a day at most.
+    // **Rule 5.** An outage costs a partner a day at most.
     only_within_reach = after.hour == before.hour or was_polled_within_a_day(before)
     kept_reach = tx.keeps_rule("at most 24 hours in a row count without a poll", only_within_reach)
     proved require kept_reach
@@ -72,7 +72,7 @@ pub State is saved_state.Stored {
     kept_start = tx.keeps_rule("a grace period never starts in the past", no_backdating)
     proved require kept_start
 
-    // **Rule 21.** No new length cuts short the hours that a partner was told it had.
+    // **Rule 2.** No new length cuts short the hours that a partner was told it had.
     lengths_stand = after.swaps.by_partner.all((name, swap) => {
       swap.notice?.received is none or swap.notice?.grace_hours == grace_owed(before, name)
     })
@@ -80,7 +80,7 @@ pub State is saved_state.Stored {
     kept_length = tx.keeps_rule("a grace period keeps the length it started with", lengths_stand)
     proved require kept_length
 
-    // **Rule 23.** Nor is one cut short once it has been drawn out.
+    // **Rule 2.** Nor is one cut short once it has been drawn out.
     stretches_stand = after.swaps.by_partner.all((name, swap) => {
       earlier = before.swaps.by_partner.get(name)?.notice?.stretched_to else return true
       swap.notice.map(notice => notice.stretched_to >= earlier) else true
@@ -301,7 +301,7 @@ pub fn State.propose(
     other == name or @swaps.by_partner.get(other) == (old @swaps).by_partner.get(other)
   }
 
-  // **Rule 11.** An offer is accepted only for the location that's on record.
+  // **Rule 9.** An offer is accepted only for the location that's on record.
   claim if succeeds and result is :accept { @swaps.by_partner.get(name)?.location == location }
 
   if @swaps.by_partner.get(name) is some(swap) {
@@ -359,7 +359,7 @@ pub fn State.record_offer(
   location: Location,
   offer: Terms,
 ) -> offers.Decision {
-  // **Rules 1 and 11.** What's recorded is just what the owner offered.
+  // **Rules 1 and 9.** What's recorded is just what the owner offered.
   claim if succeeds and result is :accept {
     @swaps.by_partner.get(name) is some(swap)
       and swap.terms == offer
@@ -373,7 +373,7 @@ pub fn State.record_offer(
     other == name or @swaps.by_partner.get(other) == (old @swaps).by_partner.get(other)
   }
 
-  // **Rules 6 and 19.** This node made no calls without a swap, so a new one starts its member as a
+  // **Rules 5 and 10.** This node made no calls without a swap, so a new one starts its member as a
   // newcomer. New terms change nobody's availability.
   claim if succeeds and result is :accept and not (old @swaps).by_partner.has(name) {
     @availability(name) == 50
@@ -477,7 +477,7 @@ pub fn State.hand_out(edit self, name: Name, id: PieceId) {
     copy_in(self, id, name)?.verdict == :failed(:lost)
   }
 
-  // **Rule 26.** No recovery excuses the loss of a piece that has passed since.
+  // **Rule 7.** No recovery excuses the loss of a piece that has passed since.
   claim if succeeds and has_passed_since_loss(old self, id, name) { has_fresh_strike(self, name) }
 
   now = @hour
@@ -539,7 +539,7 @@ pub fn State.hold_up_deposits(edit self, name: Name, ids: [PieceId]) {
 // The partner's node has said that it doesn't have these. It's blamed only for one that it was
 // sent, and only once for knowing no swap, unless its grace period may simply have run out.
 pub fn State.lose_copies(edit self, name: Name, ids: [PieceId], knows_swap: Bool) {
-  // **Rule 18.** A strike for knowing no swap is the first since the latest offer.
+  // **Rule 7.** A strike for knowing no swap is the first since the latest offer.
   claim if not knows_swap and strikes_in(self, name) != strikes_in(old self, name) {
     (old @swaps).by_partner.get(name)?.has_paid_for_denial == false
       and @swaps.by_partner.get(name)?.has_paid_for_denial == true
@@ -598,7 +598,7 @@ pub fn State.judge_answer(
       == if is_right { :passed(Time { hour: @hour, date }) } else { :failed(:wrong) }
   }
 
-  // **Rule 26,** as for `hand_out`.
+  // **Rule 7,** as for `hand_out`.
   claim if succeeds and is_right { has_passed_since_loss(self, id, name) }
   claim if succeeds and not is_right and has_passed_since_loss(old self, id, name) {
     has_fresh_strike(self, name)
@@ -638,7 +638,7 @@ spec fn has_fresh_strike(state: State, name: Name) -> Bool {
 
 // Fails a batch of a partner's overdue checks. Returns true if none are left.
 pub fn State.expire_checks(edit self, name: Name) -> Bool {
-  // **Rules 17 and 18.** A strike takes a copy that isn't waiting for quota, and a poll since the
+  // **Rule 6.** A strike takes a copy that isn't waiting for quota, and a poll since the
   // partner's node last knew no swap.
   claim if strikes_in(self, name) != strikes_in(old self, name) {
     any id: PieceId {
@@ -651,7 +651,7 @@ pub fn State.expire_checks(edit self, name: Name) -> Bool {
     (old self).attendance_of(name).was_seen(denied + 1, Int.max_value())
   }
 
-  // **Rule 24.** Under notice it takes a copy that the partner has no need to collect.
+  // **Rule 6.** Under notice it takes a copy that the partner has no need to collect.
   claim if strikes_in(self, name) != strikes_in(old self, name)
       and (old @swaps).by_partner.get(name)?.notice is not none {
     any id: PieceId {

@@ -54,7 +54,7 @@ pub fn Swap.has_ended(self, now: Hour) -> Bool { @last_hour() is some(last) and 
 // Whether its notice came from the node that's called, which can take it back.
 pub fn Swap.has_their_notice(self) -> Bool { @is_offered and @notice?.reason == :partner_asked }
 
-// **Rule 23.** Has a running grace period last as long as the called node's. That node can draw out
+// **Rule 2.** Has a running grace period last as long as the called node's. That node can draw out
 // its own notice for as long as it likes, but not one of this node's.
 fn Swap.stretch(edit self) {
   theirs = @their_last_hour else return
@@ -80,7 +80,7 @@ pub type Swaps {
   claim every method except [agree] {
     every name, swap in @by_partner { swap.terms == (old @by_partner).get(name)?.terms }
   }
-  // **Rule 11.** There's only one way to move a swap.
+  // **Rule 9.** There's only one way to move a swap.
   claim every method except [locate] {
     every name, swap in @by_partner {
       if (old @by_partner).get(name) is some(earlier) { swap.location == earlier.location }
@@ -98,7 +98,7 @@ pub type Swaps {
       if (old @by_partner).get(name) is some(earlier) { swap.strikes == earlier.strikes }
     }
   }
-  // **Rule 18.** It takes a new offer for a node to be charged again for knowing no swap.
+  // **Rule 7.** It takes a new offer for a node to be charged again for knowing no swap.
   claim every method except [agree] {
     every name, swap in @by_partner {
       if (old @by_partner).get(name)?.has_paid_for_denial == true { swap.has_paid_for_denial }
@@ -108,7 +108,7 @@ pub type Swaps {
   claim every method except [receive_notice] {
     every name, swap in @by_partner { starts_no_grace(old self, name, swap) }
   }
-  // **Rule 20.** There's only one way to change the length.
+  // **Rule 11.** There's only one way to change the length.
   claim every method except [set_grace] { @grace_hours == old @grace_hours }
 
 spec fn starts_no_grace(before: Swaps, name: Name, swap: Swap) -> Bool {
@@ -227,7 +227,7 @@ pub fn Swaps.mark_notice_sent(edit self, name: Name) {
 }
 
 pub fn Swaps.set_grace(edit self, hours: GraceHours) {
-  // **Rules 20 and 21.** It's for the periods that start later, so no swap changes.
+  // **Rules 2 and 11.** It's for the periods that start later, so no swap changes.
   claim @grace_hours == hours and 168 <= @grace_hours <= 2160
   claim identical(@by_partner, old @by_partner)
 
@@ -240,7 +240,7 @@ pub fn Swaps.receive_notice(edit self, name: Name, now: Hour) {
   claim if succeeds { @by_partner.get(name)?.notice?.received is not none }
   claim every other, swap in @by_partner { other == name or starts_no_grace(old self, other, swap) }
 
-  // **Rule 23.** It lasts for the hours that the called node has already shown.
+  // **Rule 2.** It lasts for the hours that the called node has already shown.
   claim if succeeds
       and (old @by_partner).get(name) is some(earlier)
       and earlier.notice?.received is none
