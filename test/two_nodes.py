@@ -1,79 +1,24 @@
 #!/usr/bin/env python3
-"""Has one built node call another over TLS, with self-signed certificates and the largest pieces.
-
-The test runner sets PROGRAM, and starts this in an empty folder.
-"""
-import hashlib
+"""Has one built node call another over TLS, with self-signed certificates and the largest pieces."""
 import os
-import shutil
 import socket
 import ssl
-import subprocess
 from concurrent.futures import ThreadPoolExecutor
-from pathlib import Path
 
-LARGEST = 16 << 20
-TOKEN = "secret-token-of-rosa"
+from harness import LARGEST_PIECE, Node, digest, expect, token_of, write_tokens
 
-
-def digest(data):
-    return hashlib.sha256(data).hexdigest()
+TOKEN = token_of("rosa")
 
 
-def expect(got, wanted):
-    assert got == wanted, f"got {got!r:.200}, wanted {wanted!r:.200}"
+def start(node, tls):
+    """Returns its owner's connection."""
+    owner = node.start(tls).sign_in()
+    owner.do("SPACE 1000")
+    return owner
 
 
-def make_certificate(name):
-    """Returns its fingerprint."""
-    subprocess.run(
-        f"openssl req -x509 -newkey rsa:2048 -nodes -keyout {name}.key -out {name}.pem -days 1"
-        f" -subj /CN={name}".split(), check=True, capture_output=True)
-    return digest(ssl.PEM_cert_to_DER_cert(Path(f"{name}.pem").read_text()))
-
-
-class Node:
-    def __init__(self, name, home):
-        self.name, self.home, self.fingerprint = name, home, make_certificate(name)
-        self.process = None
-
-    def start(self, plain=False):
-        self.stop()
-        tls = {"TLS_CERT": f"{self.name}.pem", "TLS_KEY": f"{self.name}.key"}
-        self.process = subprocess.Popen(
-            [os.environ["PROGRAM"], "--listen", "127.0.0.1:0", "--home", self.home,
-             "--tokens", "tokens", "--data", self.name],
-            env={**os.environ, **({"PLAINTEXT": "1"} if plain else tls)},
-            stdout=subprocess.PIPE, stderr=open(f"{self.name}.log", "a"))
-        self.port = int(self.process.stdout.readline().rpartition(b":")[2])
-        self.socket = socket.create_connection(("127.0.0.1", self.port), timeout=60)
-        if not plain:
-            context = ssl.create_default_context(cafile=f"{self.name}.pem")
-            context.check_hostname = False
-            self.socket = context.wrap_socket(self.socket)
-        self.input = self.socket.makefile("rb")
-        expect(self.ask("HELLO secret-token-of-owner"), "OK owner")
-        assert self.ask("SPACE 1000").startswith("OK")
-
-    def stop(self):
-        if self.process:
-            self.process.kill()
-            self.process.wait()
-
-    def ask(self, request, body=b""):
-        """Returns the last line of the reply."""
-        self.socket.sendall(request.encode() + b"\n" + body)
-        reply = self.input.readline().decode().strip()
-        for _ in range(int(reply.partition("lines=")[2] or 0)):
-            reply = self.input.readline().decode().strip()
-        assert TOKEN not in reply
-        return reply
-
-    def add(self, piece):
-        expect(self.ask(f"ADD {digest(piece)} {len(piece)}", piece), "OK")
-
-    def set_peer(self, port, fingerprint):
-        return self.ask(f"PEER ana 127.0.0.1:{port} {fingerprint} {TOKEN}")
+def peer(port, fingerprint):
+    return f"PEER ana 127.0.0.1:{port} {fingerprint} {TOKEN}"
 
 
 def overhear(listener):
@@ -88,53 +33,48 @@ def overhear(listener):
             return b""
 
 
-Path("tokens").write_text(f"owner 1 secret-token-of-owner\nrosa 0 {TOKEN}\n")
+write_tokens(["rosa"])
 mine, hers = Node("rosa", "rosario"), Node("ana", "cordoba")
-try:
-    mine.start()
-    hers.start()
-    expect(mine.set_peer(hers.port, hers.fingerprint), "OK")
-    expect(mine.ask("OFFER ana cordoba 80 100"), "OK accepted")
-    piece = os.urandom(LARGEST)
-    mine.add(piece)
-    hers.add(os.urandom(LARGEST))
-    expect(mine.ask("CALL ana"), "OK")
-    assert mine.ask("PIECES").endswith("weak copies=1 locations=1 ana:passed")
-    assert hers.ask("PIECES").endswith("weak copies=1 locations=1 rosa:passed")
+for node in [mine, hers]:
+    node.make_certificate()
 
-    # Only the certificate that was named is sent anything.
-    with socket.create_server(("127.0.0.1", 0)) as listener, ThreadPoolExecutor(1) as pool:
-        listener.settimeout(60)
-        for fingerprint, heard in [(mine.fingerprint, ""), (hers.fingerprint, f"HELLO {TOKEN}\n")]:
-            overheard = pool.submit(overhear, listener)
-            expect(mine.set_peer(listener.getsockname()[1], fingerprint), "OK")
-            expect(mine.ask("CALL ana"), "ERR call_failed")
-            expect(overheard.result().decode(), heard)
-    assert "certificate" in Path("rosa.log").read_text()
-    expect(mine.set_peer(hers.port, hers.fingerprint), "OK")
-    expect(mine.ask("CALL ana"), "OK")
-    expect(mine.set_peer(hers.port, "plain"), "ERR syntax")
+me, ana = start(mine, tls=True), start(hers, tls=True)
+expect(me.ask(peer(hers.port, hers.fingerprint)), "OK")
+expect(me.ask("OFFER ana cordoba 80 100"), "OK accepted")
+piece = os.urandom(LARGEST_PIECE)
+expect(me.upload("ADD", piece), "OK")
+expect(ana.upload("ADD", os.urandom(LARGEST_PIECE)), "OK")
+expect(me.ask("CALL ana"), "OK")
+assert me.ask("PIECES").endswith("weak copies=1 locations=1 ana:passed")
+assert ana.ask("PIECES").endswith("weak copies=1 locations=1 rosa:passed")
 
-    # My disk is lost. The new node runs unencrypted, and can still make an encrypted call.
-    mine.stop()
-    shutil.rmtree("rosa")
-    mine.start(plain=True)
-    expect(mine.set_peer(hers.port, hers.fingerprint), "OK")
-    expect(mine.ask("RESTORE ana"), "OK restored=1 failed=0")
-    expect(mine.ask(f"GET {digest(piece)}"), f"OK {LARGEST}")
-    expect(digest(mine.input.read(LARGEST)), digest(piece))
+# Only the certificate that was named is sent anything.
+with socket.create_server(("127.0.0.1", 0)) as listener, ThreadPoolExecutor(1) as pool:
+    listener.settimeout(60)
+    for fingerprint, heard in [(mine.fingerprint, ""), (hers.fingerprint, f"HELLO {TOKEN}\n")]:
+        overheard = pool.submit(overhear, listener)
+        expect(me.ask(peer(listener.getsockname()[1], fingerprint)), "OK")
+        expect(me.ask("CALL ana"), "ERR call_failed")
+        expect(overheard.result().decode(), heard)
+assert "certificate" in mine.log()
+expect(me.ask(peer(hers.port, hers.fingerprint)), "OK")
+expect(me.ask("CALL ana"), "OK")
+expect(me.ask(peer(hers.port, "plain")), "ERR syntax")
 
-    # A peer that was saved as plain isn't called once my node runs with TLS.
-    hers.start(plain=True)
-    expect(mine.set_peer(hers.port, "plain"), "OK")
-    expect(mine.ask("RESTORE ana"), "OK restored=0 failed=0")
-    mine.start()
-    expect(mine.ask("RESTORE ana"), "ERR call_failed")
+# My disk is lost. The new node runs unencrypted, and can still make an encrypted call.
+mine.lose_disk()
+me = start(mine, tls=False)
+expect(me.ask(peer(hers.port, hers.fingerprint)), "OK")
+expect(me.ask("RESTORE ana"), "OK restored=1 failed=0")
+expect(digest(me.download(f"GET {digest(piece)}")), digest(piece))
 
-    for node in [mine, hers]:
-        node.process.terminate()
-        expect(node.process.wait(20), 0)
-        assert TOKEN not in Path(f"{node.name}.log").read_text()
-finally:
-    mine.stop()
-    hers.stop()
+# A peer that was saved as plain isn't called once my node runs with TLS.
+start(hers, tls=False)
+expect(me.ask(peer(hers.port, "plain")), "OK")
+expect(me.ask("RESTORE ana"), "OK restored=0 failed=0")
+me = start(mine, tls=True)
+expect(me.ask("RESTORE ana"), "ERR call_failed")
+
+for node in [mine, hers]:
+    node.shut_down()
+    assert TOKEN not in node.log()
