@@ -1,10 +1,10 @@
 // The calls that my node makes by itself.
 import server/scenarios { becomes_true, checkpoint, host, wait }
 import ./nodes {
-  add, call, count_hours, mine, offer_to, start_peer, swap_with_ana, tell, with_my_node,
-  move_clocks, overwrite, try_request,
+  add, call, mine, move_clocks, offer_to, overwrite, start_peer, swap_with_ana, tell, try_request,
+  with_my_node,
 }
-import ./scene { pass_silent_hours }
+import ./scene { pass_hours, pass_silent_hours }
 
 with scenarios
 
@@ -54,7 +54,7 @@ test "a node that stays away gets notice, and keeps its pieces until it has hear
   with_my_node(() => {
     swap_with_ana()
     host("ana").kill()
-    count_hours(169)
+    pass_hours(169, at: "rosa")
     expect mine("PARTNERS").ends_with("strikes=0 reason=unavailable swap=notice")
     host("ana").start()
     call("ana")

@@ -2,10 +2,10 @@
 import tasks
 import server/scenarios { host }
 import ./nodes {
-  add, ask_at, call, lose_disk, mine, move_clocks, offer_to, overwrite, start_peer, swap_with_ana,
-  tell, with_my_node,
+  add, call, lose_disk, mine, move_clocks, offer_to, overwrite, start_peer, swap_with_ana, tell,
+  with_my_node,
 }
-import ./scene { pass_silent_hours }
+import ./scene { ask_at, pass_silent_hours }
 import ./units { id_of }
 
 with scenarios

@@ -3,8 +3,8 @@ import net
 import tasks
 import server/listener
 import server/scenarios { checkpoint, host, wait }
-import ./nodes { add, ask_at, call, count_hours, mine, swap_with_ana, try_request, with_my_node }
-import ./scene { pass_silent_hours }
+import ./nodes { add, call, field_of, mine, standing_of, swap_with_ana, try_request, with_my_node }
+import ./scene { ask_at, pass_hours, pass_silent_hours }
 import ./units { id_of }
 
 with scenarios
@@ -16,6 +16,20 @@ type Script = concurrent fn([Str], Int) -> Text?
 const token = "secret-token-of-rosa"
 const work = id_of("my work")
 const hers = id_of("her work")
+
+// How Dani's node answers, which a test can change as it goes.
+data Manner {
+  swap: Text = "active",  // what follows "swap=" in a poll
+  deposit: Text = "OK",   // its reply to a DEPOSIT
+  is_away: Bool = false,
+}
+
+fn Manner.get(self) -> Manner { self }
+fn Manner.set(edit self, manner: Manner) { self = manner }
+
+shared port Dani = Manner { get, set }
+
+with Dani = Manner {}
 
 // Runs the scene once Dani's false node has accepted a swap of 1 MiB each way.
 fn with_dani(script: Script, scene: fn()) { with_false_nodes(["dani"], script, scene) }
@@ -47,7 +61,12 @@ fn converse(client: net.Conn, script: Script) {
     words = line.words().list()
     if words is ["DEPOSIT", _, size] { _ = connection.read_exact(size.to_int() else 0) }
     if words is ["POLL"] { polls += 1 }
-    reply = script(words, polls) else plain_reply(words)
+    reply = if Dani.get().is_away {
+      "ERR busy\n"
+    } else {
+      script(words, polls) else plain_reply(words)
+    }
+
     connection.send(reply)
     connection.flush()
     if reply == "ERR busy\n" { return }
@@ -55,9 +74,11 @@ fn converse(client: net.Conn, script: Script) {
 }
 
 fn plain_reply(words: [Str]) -> Text {
+  manner = Dani.get()
   match words {
     ["PROPOSE", ..] => "OK accepted\n"
-    ["POLL"] => poll_with([])
+    ["POLL"] => poll_with([], manner.swap)
+    ["DEPOSIT", ..] => "{manner.deposit}\n"
     ["LIST", ..] | ["WANTED", ..] => "OK lines=0\n"
     else => "OK\n"
   }
@@ -68,10 +89,6 @@ fn poll_with(lines: [Text], swap: Str = "active") -> Text {
 }
 
 fn download_of(piece: Str) -> Text { "OK {piece.size}\n{piece}" }
-
-fn standing_of_dani() -> Text {
-  mine("PARTNERS").lines().first_where(line => line.starts_with("dani ")) else panic("no swap")
-}
 
 test "a node can't make mine store more than I offered, or delete another's piece" {
   pieces = ["a", "b", "c"].map(letter => letter.repeat(512 << 10))
@@ -88,7 +105,7 @@ test "a node can't make mine store more than I offered, or delete another's piec
     () => {
       swap_with_ana()
       for _ in 0..2 { call("dani") }
-      expect standing_of_dani().contains("deposited=1048576 ")
+      expect standing_of("dani").contains("deposited=1048576 ")
       expect mine("GET {work}") == download_of("my work")
       expect ask_at("rosa", "ana", "FETCH {hers}\n") == download_of("her work")
     },
@@ -108,7 +125,7 @@ test "bytes that don't match their id are never stored" {
       call("dani")
       expect mine("RESTORE dani") == "OK restored=0 failed=2"
       expect mine("REPORT") == "OK protected=0 weak=0 unprotected=2 wanted=2"
-      expect standing_of_dani().contains("deposited=0 ")
+      expect standing_of("dani").contains("deposited=0 ")
     },
   )
 }
@@ -205,7 +222,7 @@ test "a refusal settles nothing, and the remaining work goes on" {
       expect mine("PIECES")
         .contains("{work} 7 here unprotected copies=0 locations=0 dani:unchecked")
       expect mine("REPORT") == "OK protected=0 weak=1 unprotected=1 wanted=0"
-      expect standing_of_dani().contains("strikes=0")
+      expect standing_of("dani").contains("strikes=0")
     },
   )
 }
@@ -218,10 +235,11 @@ test "a refused deposit is missed after 72 hours, and is a strike unless it was 
       add("rosa", "my work")
       call("dani")
       pass_silent_hours(71)
-      expect mine("PIECES").ends_with("dani:unchecked") and standing_of_dani().contains("strikes=0")
+      expect mine("PIECES").ends_with("dani:unchecked")
+        and standing_of("dani").contains("strikes=0")
       pass_silent_hours(1)
       expect mine("PIECES").ends_with("dani:missed")
-      expect standing_of_dani().contains("strikes={strikes}")
+      expect standing_of("dani").contains("strikes={strikes}")
     },
   )
 }
@@ -236,7 +254,7 @@ test "a node that knows no swap can't have its pieces released" {
     },
     () => {
       call("dani")
-      expect standing_of_dani().ends_with("deposited=4096 entrusted=0 strikes=0 swap=active")
+      expect standing_of("dani").ends_with("deposited=4096 entrusted=0 strikes=0 swap=active")
     },
   )
 }
@@ -288,7 +306,7 @@ test "a long round goes on polling, and doesn't hold up a shutdown" {
     },
     () => {
       _ = tasks.all(() => try_request("rosa", "CALL dani"), () => wait(32m, jumps: 100))
-      expect standing_of_dani().contains("swap=grace")
+      expect standing_of("dani").contains("swap=grace")
 
       since = checkpoint()
       host("rosa").send_sigterm()
@@ -300,28 +318,18 @@ test "a long round goes on polling, and doesn't hold up a shutdown" {
 
 // ## Grace periods
 
-// What Dani's node says after "swap=".
-type Sign { text: Text = "active" }
-
-fn Sign.get(self) -> Text { @text }
-fn Sign.set(edit self, text: Text) { @text = text }
-
-shared port Standing = Sign { get, set }
-
-with Standing = Sign {}
-
 test "a node can stretch my own notice to 2160 hours from its start, and no further" {
   set_time_limit(120s)
   with_dani(
     (words, _) => match words {
-      ["POLL"] => poll_with(["collect {hers} 8"], swap: Standing.get())
+      ["POLL"] => poll_with(["collect {hers} 8"], swap: Dani.get().swap)
       ["COLLECT", _] => download_of("her work")
       else => none
     },
     () => {
       call("dani")
       expect mine("GRACE 168") == "OK grace_hours=168" and mine("END dani") == "OK"
-      Standing.set("grace hours_left=2160")
+      Dani.set(Manner { swap: "grace hours_left=2160" })
       call("dani")
       pass_silent_hours(2160)
       expect ask_at("rosa", "dani", "FETCH {hers}\n") == download_of("her work")
@@ -333,19 +341,19 @@ test "a node can stretch my own notice to 2160 hours from its start, and no furt
 
 test "any number of hours is taken as 2160 at most, and a smaller one shortens nothing" {
   with_dani(
-    (words, _) => if words is ["POLL"] { poll_with([], swap: Standing.get()) } else { none },
+    (_, _) => none,
     () => {
-      Standing.set("grace hours_left={each("2160", "2161", "9".repeat(30))}")
+      Dani.set(Manner { swap: "grace hours_left={each("2160", "2161", "9".repeat(30))}" })
       call("dani")
-      expect standing_of_dani().ends_with("reason=partner_asked swap=grace hours_left=2160")
+      expect standing_of("dani").ends_with("reason=partner_asked swap=grace hours_left=2160")
 
       for shown in ["grace hours_left=1", "grace", "ended", "notice", "none"] {
-        Standing.set(shown)
+        Dani.set(Manner { swap: shown })
         call("dani")
-        expect standing_of_dani().ends_with("hours_left=2160")
+        expect standing_of("dani").ends_with("hours_left=2160")
       }
 
-      Standing.set("grace hours_left=-1")
+      Dani.set(Manner { swap: "grace hours_left=-1" })
       expect mine("CALL dani") == "ERR call_failed"
     },
   )
@@ -353,17 +361,13 @@ test "any number of hours is taken as 2160 at most, and a smaller one shortens n
 
 // ## Generated timelines
 
-// How Dani's node answers. It passes every check on a piece that it has taken.
-type Mood = willing | over_quota | full | knows_no_swap | away
-
-type Moods { current: Mood = :willing }
-
-fn Moods.get(self) -> Mood { @current }
-fn Moods.set(edit self, mood: Mood) { @current = mood }
-
-shared port Dani = Moods { get, set }
-
-with Dani = Moods {}
+table Mood      | manner: Manner {
+  willing       | Manner {}
+  over_quota    | Manner { deposit: "ERR quota" }
+  full          | Manner { deposit: "ERR full" }
+  knows_no_swap | Manner { swap: "none" }
+  away          | Manner { is_away: true }
+}
 
 // A check has 72 hours, and has to be shown in the first 48.
 table Span | hours: Int {
@@ -378,33 +382,22 @@ data Phase { mood: Mood, span: Span, offers: Bool = false }
 
 type Phases = List<Phase> where it.size <= 4
 
-fn reply_in(mood: Mood, words: [Str]) -> Text? {
-  match (mood, words) {
-    (:away, _) => "ERR busy\n"
-    (:knows_no_swap, ["POLL"]) => poll_with([], swap: "none")
-    (:over_quota, ["DEPOSIT", ..]) => "ERR quota\n"
-    (:full, ["DEPOSIT", ..]) => "ERR full\n"
-    (_, ["PROVE", id, nonce, ..]) => {
-      number = try [0, 1, 2, 3].first_where(each => id_of("{each}") == id)
-      "OK {id_of("{nonce}{number}")}\n"
-    }
-    else => none
-  }
+// Dani's node passes every check on a piece that it has taken.
+fn with_moody_dani(scene: fn()) {
+  with_dani((words, _) => {
+    ["PROVE", id, nonce, ..] = words else return none
+    number = try [0, 1, 2, 3].first_where(each => id_of("{each}") == id)
+    "OK {id_of("{nonce}{number}")}\n"
+  }, scene)
 }
-
-fn strikes_of_dani() -> Int {
-  standing_of_dani().cut_text("strikes=").1?.cut(' ').0.to_int() else panic("it has strikes")
-}
-
-fn with_moody_dani(scene: fn()) { with_dani((words, _) => reply_in(Dani.get(), words), scene) }
 
 fn expect_fair_strikes(phases: [Phase]) {
   var hours_at_fault: Int? = none  // since it began to refuse for a reason of its own
   var has_paid_for_no_swap = false
   for number, phase in phases {
-    if not standing_of_dani().ends_with("swap=active") { return }
+    if not standing_of("dani").ends_with("swap=active") { return }
     if phase.offers {
-      Dani.set(:willing)
+      Dani.set(Mood.willing.manner)
       expect mine("OFFER dani mendoza 1 1") == "OK accepted"
       has_paid_for_no_swap = false
     }
@@ -415,25 +408,27 @@ fn expect_fair_strikes(phases: [Phase]) {
       :willing | :over_quota | :knows_no_swap => none
     }
 
-    var strikes = strikes_of_dani()
-    Dani.set(phase.mood)
+    var strikes = field_of("dani", "strikes")
+    Dani.set(phase.mood.manner)
     add("rosa", "{number}")
     _ = mine("CALL dani")
-    if strikes_of_dani() > strikes {
+    if field_of("dani", "strikes") > strikes {
       expect phase.mood is :knows_no_swap and not has_paid_for_no_swap
       has_paid_for_no_swap = true
     }
 
     for _ in 0..phase.span.hours {
-      strikes = strikes_of_dani()
-      count_hours(1)
+      strikes = field_of("dani", "strikes")
+      pass_hours(1, at: "rosa")
       hours_at_fault = hours_at_fault.map(hours => hours + 1)
-      if strikes_of_dani() > strikes { expect hours_at_fault is some(hours) and hours >= 24 }
+      if field_of("dani", "strikes") > strikes {
+        expect hours_at_fault is some(hours) and hours >= 24
+      }
     }
 
     // Under a notice for absence, it isn't sent anything that it could refuse.
     if phase.mood is :full and phase.span.hours >= 72 {
-      expect strikes_of_dani() > 0 or standing_of_dani().contains("unavailable")
+      expect field_of("dani", "strikes") > 0 or standing_of("dani").contains("unavailable")
     }
   }
 }
@@ -465,6 +460,6 @@ test "a node that forgets the swap twice gets a second strike only if I offered 
       Phase { mood: :knows_no_swap, span: :an_hour },
     ])
 
-    expect strikes_of_dani() == if offers { 2 } else { 1 }
+    expect field_of("dani", "strikes") == if offers { 2 } else { 1 }
   })
 }

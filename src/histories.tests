@@ -1,5 +1,6 @@
-// Runs generated histories on the State, and compares it with a plain model of the three rules in
-// the brief. After each step, `State.rules` also has to accept the change.
+// Runs generated histories on the State, and compares it with a plain model of space, counted
+// hours, availability, grace periods, deposits, releases and the copies that count. After each
+// step, `State.rules` also has to accept the change.
 import codec
 import server/saved_state
 import ./copies { Answer }

@@ -2,7 +2,7 @@
 import tasks
 import server/scenarios { close, main_host, power_loss, set_disk_fault, start, wait, write_bytes }
 import ./scene {
-  Loss, ask, make_swaps, pass_hours, piece_files, send, spoil_piece_files, tasks_of, upload,
+  Damage, ask, make_swaps, pass_hours, piece_files, send, spoil_piece_files, tasks_of, upload,
   with_node,
 }
 import ./units { id_of }
@@ -103,7 +103,7 @@ test "a damaged piece is never sent, and a new deposit mends it" {
   with_node(() => {
     make_swaps(["ana"])
     expect upload("ana", "DEPOSIT", "work") == "OK"
-    spoil_piece_files(each(Loss.all))
+    spoil_piece_files(each(Damage.all))
     expect ask("ana", "FETCH {id_of("work")}") == "ERR damaged"
     expect upload("ana", "DEPOSIT", "work") == "OK"
     expect ask("ana", "FETCH {id_of("work")}") == "OK 4\nwork"

@@ -2,10 +2,9 @@
 import tasks
 import server/scenarios { host, wait }
 import ./nodes {
-  add, ask_at, call, count_hours, lose_disk, mine, offer_to, start_peer, swap_with_ana, tell,
-  with_my_node,
+  add, call, keep_off, lose_disk, mine, offer_to, start_peer, swap_with_ana, tell, with_my_node,
 }
-import ./scene { pass_silent_hours }
+import ./scene { ask_at, pass_hours, pass_silent_hours }
 import ./units { id_of }
 
 with scenarios
@@ -60,7 +59,7 @@ test "a notice that I passed on myself is still sent, and keeps its start" {
     expect tell("ana", "GRACE {her_hours}") == "OK grace_hours={her_hours}"
     host("ana").kill()
     expect mine("END ana") == "OK" and mine("TOLD ana") == "OK"
-    count_hours(2)
+    pass_hours(2, at: "rosa")
     host("ana").start()
     if each(true, false) { expect tell("ana", "END rosa") == "OK" }
     call("ana")
@@ -107,7 +106,7 @@ test "a piece that her notice kept me from sending isn't held against her" {
     host("ana").set_disk_fault(:ok)
     expect tell("ana", "END rosa") == "OK"
     call("ana")
-    count_hours(73)
+    pass_hours(73, at: "rosa")
     expect mine("PIECES").contains("ana:missed")
     expect mine("PARTNERS").contains("strikes=0")
   })
@@ -226,9 +225,7 @@ test "a node that runs for six hours a day has its piece kept for all of its own
     call("ana")
     for _ in 0..100 {
       pass_silent_hours(6)
-      host("ana").kill()
-      pass_silent_hours(18)
-      host("ana").start()
+      keep_off("ana", 18)
     }
 
     expect tell("ana", "PARTNERS").ends_with("hours_left=120")
@@ -237,14 +234,6 @@ test "a node that runs for six hours a day has its piece kept for all of its own
 }
 
 // ## Pieces that a notice keeps me from collecting
-
-// Her node runs these hours without mine, and Beto polls it daily.
-fn stay_off(hours: Int) {
-  for hour in 0..hours {
-    if hour % 24 == 0 { expect ask_at("ana", "beto", "POLL\n").starts_with("OK") }
-    pass_silent_hours(1)
-  }
-}
 
 test "coming back to her notice, I get no strike for the pieces that I have yet to collect" {
   set_time_limit(120s)
@@ -256,7 +245,7 @@ test "coming back to her notice, I get no strike for the pieces that I have yet 
 
     // To her node, this is a call that was cut off in its first download.
     expect ask_at("ana", "rosa", "POLL\nCOLLECT {id_of("one")}\n").ends_with("OK 3\none")
-    stay_off(470)
+    pass_hours(470, at: "ana")
     expect tell("ana", "PARTNERS").ends_with("strikes=1 reason=unavailable swap=notice")
 
     host("rosa").start()

@@ -5,7 +5,7 @@ import system { FakeDisk }
 import tasks
 import server/scenarios { host }
 import ./main
-import ./scene { pass_silent_hours, tokens }
+import ./scene { ask_at, pass_silent_hours, tokens }
 import ./units { id_of }
 
 const all_tokens = "{tokens}rosa 0 secret-token-of-rosa\n"
@@ -42,18 +42,6 @@ pub fn start_peer(member: Str) {
 
 pub fn save_peer(member: Str) {
   expect mine("PEER {member} {member}:8090 plain secret-token-of-rosa") == "OK"
-}
-
-// Sends requests to a member's node on one connection. Returns what follows the greeting, without
-// its last line break.
-pub fn ask_at(node: Str, member: Str, requests: Str) -> Text {
-  :ok(socket) = Net.connect(net.any_host(node), scenarios.port) else panic("the node is listening")
-
-  // A line that isn't a command has the node close the connection, once it has done the rest.
-  socket.add("HELLO secret-token-of-{member}\n{requests}BYE\n")
-  var replies = List<u8>()
-  while socket.next() is some(bytes) { replies.append(bytes) }
-  (replies.utf8_lossy().cut('\n').1 else "").trim_suffix("ERR syntax\n").trim_suffix("\n")
 }
 
 // Makes a request of a member's node, as its owner.
@@ -117,6 +105,24 @@ pub fn line_of(member: Str, piece: Str) -> Text {
   tell(member, "PIECES").lines().first_where(line => line.starts_with(id)) else panic("no {id}")
 }
 
+// The line that a node has for this partner in PARTNERS.
+pub fn standing_of(partner: Str, at: Str = "rosa") -> Text {
+  tell(at, "PARTNERS").lines().first_where(line => line.starts_with("{partner} "))
+    else panic("{at} has no swap with {partner}")
+}
+
+// A number from that line, such as "strikes".
+pub fn field_of(partner: Str, key: Str, at: Str = "rosa") -> Int {
+  standing_of(partner, at).cut_text(" {key}=").1?.cut(' ').0.to_int() else panic("no {key}")
+}
+
+// Keeps a member's node off for this many hours, while the others run.
+pub fn keep_off(member: Str, hours: Int) {
+  host(member).kill()
+  pass_silent_hours(hours)
+  host(member).start()
+}
+
 // Sets the clocks of these members' machines forward.
 pub fn move_clocks(members: [Str], by: Duration) {
   for member in members { host(member).move_clock(by) }
@@ -134,15 +140,4 @@ pub fn lose_disk(member: Str) {
 pub fn lose_my_disk() {
   lose_disk("rosa")
   save_peer("ana")
-}
-
-// Lets my node count this many hours. A member with no swap polls it, so that the count goes on.
-pub fn count_hours(count: Int) {
-  for hour in 0..count {
-    if hour % 24 == 0 {
-      expect ask_at("rosa", "bystander", "POLL\n").starts_with("OK")
-    }
-
-    pass_silent_hours(1)
-  }
 }

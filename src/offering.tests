@@ -1,10 +1,8 @@
 // Offering a swap to another member's node, with a whole node on each side.
 import tasks
 import server/scenarios { checkpoint, host, wait }
-import ./nodes {
-  add, ask_at, call, count_hours, mine, offer_to, start_node, start_peer, tell, with_my_node,
-}
-import ./scene { ask, with_node }
+import ./nodes { add, call, mine, offer_to, start_node, start_peer, tell, with_my_node }
+import ./scene { ask, ask_at, pass_hours, with_node }
 import ./units { id_of }
 
 with scenarios
@@ -149,7 +147,7 @@ test "offers that crossed can be undone by ending my side, or at once under a ne
     if name == "ana" {
       for _ in 0..31 {
         expect ask_at("ana", "beto", "POLL\n").starts_with("OK")
-        count_hours(24)
+        pass_hours(24, at: "rosa")
       }
 
       expect mine("OFFER ana cordoba 80 80") == "OK declined ending"
@@ -172,18 +170,18 @@ test "my offer of a second swap makes her a newcomer, and new terms don't" {
     offer_to("ana")
     expect mine("END ana") == "OK"
     call("ana")
-    count_hours(721)
+    pass_hours(721, at: "rosa")
     for member in ["rosa", "ana"] { expect tell(member, "PARTNERS") == "OK lines=0" }
 
-    count_hours(720)
+    pass_hours(720, at: "rosa")
     offer_to("ana")
     expect mine("PARTNERS").contains("availability=50 ")
     for _ in 0..8 {
       call("ana")
-      count_hours(15)
+      pass_hours(15, at: "rosa")
       call("ana")
       host("ana").kill()
-      count_hours(9)
+      pass_hours(9, at: "rosa")
       host("ana").start()
     }
 

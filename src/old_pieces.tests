@@ -3,10 +3,10 @@
 import tasks
 import server/scenarios { checkpoint, host }
 import ./nodes {
-  add, ask_at, call, line_of, lose_disk, lose_my_disk, mine, move_clocks, overwrite, piece_files_of,
-  save_peer, start_peer, swap_with_ana, tell, with_my_node,
+  add, call, field_of, keep_off, line_of, lose_disk, lose_my_disk, mine, move_clocks, overwrite,
+  piece_files_of, save_peer, start_peer, swap_with_ana, tell, with_my_node,
 }
-import ./scene { pass_silent_hours }
+import ./scene { ask_at, pass_silent_hours }
 import ./units { id_of }
 
 with scenarios
@@ -47,13 +47,6 @@ fn restore_by(member: Str) -> Text {
 
 fn held_of(member: Str, pieces: [Text]) -> List<Text> {
   pieces.filter(piece => line_of(member, piece).ends_with(":passed"))
-}
-
-// My node is off for two hours, which Ana's goes on counting.
-fn stay_away() {
-  host("rosa").kill()
-  pass_silent_hours(2)
-  host("rosa").start()
 }
 
 const half_weak = "OK protected=0 weak=4 unprotected=4 wanted=0"
@@ -213,7 +206,7 @@ test "a copy that gets its room just before the restore isn't blamed for the wai
     for piece in held_of("ana", later) { expect tell("ana", "FORGET {id_of(piece)}") == "OK" }
 
     expect restore_by("ana") == "OK restored=2 failed=0"
-    stay_away()
+    keep_off("rosa", 2)
     expect tell("ana", "PARTNERS").ends_with("strikes=0 swap=active")
   })
 }
@@ -294,11 +287,6 @@ fn add_shares(member: Str, label: Str, shares: [Share]) -> List<Text> {
   pieces
 }
 
-fn field_of(member: Str, key: Str) -> Int {
-  word = tell(member, "PARTNERS").words().first_where(each => each.starts_with("{key}="))
-  word?.trim_prefix("{key}=").to_int() else panic("no {key}")
-}
-
 test "after any restore, both nodes agree on what's held, it all counts, and no strike follows" (
   recovery: Recovery,
 ) {
@@ -319,7 +307,7 @@ test "after any restore, both nodes agree on what's held, it all counts, and no 
 
     files = piece_files_of(keeper)
     expect restore_by(loser) == "OK restored={kept.size} failed={spoiled.size}"
-    strikes = field_of(loser, "strikes")
+    strikes = field_of(keeper, "strikes", at: loser)
     if recovery.is_my_disk or recovery.restores.hours < 72 { expect strikes == 0 }
 
     forgotten = match recovery.forgets {
@@ -329,7 +317,7 @@ test "after any restore, both nodes agree on what's held, it all counts, and no 
     }
 
     for piece in forgotten { expect tell(loser, "FORGET {id_of(piece)}") == "OK" }
-    if recovery.is_caller_away { stay_away() }
+    if recovery.is_caller_away { keep_off("rosa", 2) }
     call("ana")
     if recovery.forgets is not :earlier { expect held_of(loser, kept) == kept }
 
@@ -338,12 +326,13 @@ test "after any restore, both nodes agree on what's held, it all counts, and no 
 
     // A node that calls goes on trying to use a spoiled piece's room, since it sees the refusals.
     if spoiled.is_empty() or not recovery.is_my_disk {
-      expect field_of(loser, "entrusted") + spoiled.sum(piece => piece.size.round_up(4096))
-        == field_of(keeper, "deposited")
+      expect field_of(keeper, "entrusted", at: loser)
+          + spoiled.sum(piece => piece.size.round_up(4096))
+        == field_of(loser, "deposited", at: keeper)
       expect tell(loser, "PIECES").count(":") == tell(loser, "PIECES").count(":passed")
     }
 
     pass_silent_hours(145)  // That's long enough for a second strike.
-    expect field_of(loser, "strikes") == strikes
+    expect field_of(keeper, "strikes", at: loser) == strikes
   })
 }

@@ -1,27 +1,20 @@
 // A pardon for a member who has been away for so long that its offers are declined.
 import server/scenarios
-import ./nodes { ask_at, call, lose_my_disk, mine, offer_to, swap_with_ana, tell, with_my_node }
-import ./scene { pass_silent_hours }
+import ./nodes {
+  call, lose_my_disk, mine, offer_to, standing_of, swap_with_ana, tell, with_my_node,
+}
+import ./scene { pass_hours, pass_silent_hours }
 
 with scenarios
 
 const offer = "OFFER ana cordoba 80 100"
 
-// Ana's node counts these hours, since Beto polls it in each.
-fn stay_away(hours: Int) {
-  for _ in 0..hours {
-    expect ask_at("ana", "beto", "POLL\n").starts_with("OK")
-    pass_silent_hours(1)
-  }
-}
-
-fn her_view() -> Text { tell("ana", "PARTNERS") }
-
 fn lose_my_disk_and_stay_away() {
   swap_with_ana()
   lose_my_disk()
-  stay_away(600)
-  expect her_view().contains("availability=0 ") and her_view().ends_with("swap=notice")
+  pass_hours(600, at: "ana", polling: ["beto"])
+  expect standing_of("rosa", at: "ana").contains("availability=0 ")
+    and standing_of("rosa", at: "ana").ends_with("swap=notice")
 }
 
 test "after her pardon I'm a newcomer, whose offer is accepted and whose first week starts then" {
@@ -31,7 +24,8 @@ test "after her pardon I'm a newcomer, whose offer is accepted and whose first w
     expect mine("RESTORE ana") == "OK restored=1 failed=0"
     expect mine(offer) == "OK declined ending"
     expect tell("ana", "PARDON rosa") == "OK"
-    expect her_view().contains("availability=50 ") and her_view().ends_with("strikes=0 swap=active")
+    expect standing_of("rosa", at: "ana").contains("availability=50 ")
+      and standing_of("rosa", at: "ana").ends_with("strikes=0 swap=active")
 
     comes_back = each(true, false)
     if comes_back {
@@ -40,12 +34,12 @@ test "after her pardon I'm a newcomer, whose offer is accepted and whose first w
       expect mine("PIECES").ends_with("ana:passed")
       expect tell("ana", "PIECES").ends_with("rosa:passed")
     } else {
-      stay_away(84)
-      expect her_view().contains("availability=25 ")
-      stay_away(83)
-      expect her_view().ends_with("swap=active")
-      stay_away(1)
-      expect her_view().ends_with("reason=unavailable swap=notice")
+      pass_hours(84, at: "ana", polling: ["beto"])
+      expect standing_of("rosa", at: "ana").contains("availability=25 ")
+      pass_hours(83, at: "ana", polling: ["beto"])
+      expect standing_of("rosa", at: "ana").ends_with("swap=active")
+      pass_hours(1, at: "ana", polling: ["beto"])
+      expect standing_of("rosa", at: "ana").ends_with("reason=unavailable swap=notice")
     }
   })
 }
@@ -55,14 +49,14 @@ test "she can pardon me after the swap has ended, and that waits for my offer" {
   with_my_node(() => {
     lose_my_disk_and_stay_away()
     expect tell("ana", "TOLD rosa") == "OK"
-    stay_away(721)
+    pass_hours(721, at: "ana", polling: ["beto"])
     expect mine(offer) == "OK declined unavailable"
     expect tell("ana", "PARDON rosa") == "OK"
     for name in ["rosa", "nadie"] { expect tell("ana", "PARDON {name}") == "ERR no_swap" }
 
-    stay_away(200)
+    pass_hours(200, at: "ana", polling: ["beto"])
     offer_to("ana")
-    expect her_view().contains("availability=50 ")
+    expect standing_of("rosa", at: "ana").contains("availability=50 ")
   })
 }
 
@@ -73,6 +67,6 @@ test "a pardon leaves the availability of a member who has been there" {
     pass_silent_hours(200)
     expect tell("ana", "PARDON rosa") == "ERR no_notice"
     expect tell("ana", "END rosa") == "OK" and tell("ana", "PARDON rosa") == "OK"
-    expect her_view().contains("availability=100 ")
+    expect standing_of("rosa", at: "ana").contains("availability=100 ")
   })
 }

@@ -1,7 +1,7 @@
 // Getting the owner's pieces back from partners, on the whole node.
 import server/scenarios
 import ./scene {
-  Loss, answer_to, ask, damage_piece_files, do_tasks, make_swaps, pass_hours, spoil_piece_files,
+  Damage, answer_to, ask, damage_piece_files, do_tasks, make_swaps, pass_hours, spoil_piece_files,
   tasks_of, upload, with_node,
 }
 import ./units { id_of }
@@ -16,7 +16,7 @@ test "a partner isn't blamed for the node's own damaged copy, and can mend it" {
     expect upload("owner", "ADD", "work") == "OK"
     do_tasks("ana", ["work"])
     pass_hours(48)
-    spoil_piece_files(each(Loss.all))
+    spoil_piece_files(each(Damage.all))
     expect ask("ana", answer_to(tasks_of("ana")[0], "work")) == "ERR wanted"
     expect ask("owner", "GET {work}") == "ERR wanted"
     expect ask("owner", "REPORT") == "OK protected=0 weak=1 unprotected=0 wanted=1"

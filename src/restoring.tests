@@ -2,9 +2,10 @@
 import tasks
 import server/scenarios { host, wait }
 import ./nodes {
-  add, ask_at, call, lose_disk, lose_my_disk, mine, offer_to, overwrite, piece_files_of, save_peer,
+  add, call, lose_disk, lose_my_disk, mine, offer_to, overwrite, piece_files_of, save_peer,
   start_peer, swap_with_ana, tell, with_my_node,
 }
+import ./scene { ask_at, carrying }
 import ./units { id_of }
 
 with scenarios
@@ -195,7 +196,7 @@ test "a restore leaves each listed piece sound, or else counted and wanted" (mis
     pieces = List.filled_by(mishaps.size, i => "piece {i}")
     for i, piece in pieces {
       if mishaps[i].fate is :unknown {
-        expect ask_at("ana", "rosa", "DEPOSIT {id_of(piece)} {piece.size}\n{piece}") == "OK"
+        expect ask_at("ana", "rosa", carrying("DEPOSIT", piece)) == "OK"
       } else {
         add("rosa", piece)
       }

@@ -1,4 +1,5 @@
 // Helpers for tests that run the real main on a simulated network, disk and clock.
+import net
 import server/scenarios { close, main_host, wait, write_bytes }
 import ./main
 import ./units { id_of }
@@ -40,24 +41,41 @@ pub fn ask(member: Str, request: Str, body: Str = "") -> Text {
   reply.trim_suffix("\n")
 }
 
-// Lets the node run for this many hours, in each of which these members poll. They're all counted,
-// since a member with no swap also polls once a day.
-pub fn pass_hours(count: Int, polling: [Str] = []) {
+// Sends requests to the node on that machine, on one connection. Returns what follows the greeting,
+// without its last line break.
+pub fn ask_at(node: Str, member: Str, requests: Str) -> Text {
+  :ok(socket) = Net.connect(net.any_host(node), scenarios.port) else panic("the node is listening")
+
+  // A line that isn't a command has the node close the connection, once it has done the rest.
+  socket.add("HELLO secret-token-of-{member}\n{requests}BYE\n")
+  var replies = List<u8>()
+  while socket.next() is some(bytes) { replies.append(bytes) }
+  (replies.utf8_lossy().cut('\n').1 else "").trim_suffix("ERR syntax\n").trim_suffix("\n")
+}
+
+// Lets this many hours pass, in each of which these members poll the node on that machine. It
+// counts them all, since a member with no swap also polls it once a day.
+pub fn pass_hours(count: Int, at: Str = "127.0.0.1", polling: [Str] = []) {
   for hour in 0..count {
-    if hour % 24 == 0 { expect ask("bystander", "POLL").starts_with("OK") }
-    for member in polling { expect ask(member, "POLL").starts_with("OK") }
+    if hour % 24 == 0 { expect ask_at(at, "bystander", "POLL\n").starts_with("OK") }
+    for member in polling { expect ask_at(at, member, "POLL\n").starts_with("OK") }
     pass_silent_hours(1)
   }
 }
 
-// Lets the node run for this many hours, in which nobody calls.
+// Lets this many hours pass, in which only the nodes themselves make calls.
 pub fn pass_silent_hours(count: Int) {
   for _ in 0..count {
     wait(1h + 200ms, jumps: 1)  // The node's next hour starts only when its upkeep is done.
   }
 }
 
-// Sends a command such as DEPOSIT, with a piece.
+// A request such as DEPOSIT, with its piece.
+pub fn carrying(command: Str, piece: Str) -> Text {
+  "{command} {id_of(piece)} {piece.size}\n{piece}"
+}
+
+// Makes that request as a member.
 pub fn upload(member: Str, command: Str, piece: Str) -> Text {
   ask(member, "{command} {id_of(piece)} {piece.size}", piece)
 }
@@ -81,13 +99,17 @@ pub fn damage_piece_files() {
   }
 }
 
-pub type Loss = changed | shortened | removed
+pub type Damage = changed | shortened | removed
 
-pub fn spoil_piece_files(loss: Loss) {
-  if loss is :changed { return damage_piece_files() }
+pub fn spoil_piece_files(damage: Damage) {
+  if damage is :changed { return damage_piece_files() }
   for path in piece_files() {
     main_host().edit_disk(disk => {
-      if loss is :shortened { _ = disk.files[path].pop() } else { _ = disk.files.swap_remove(path) }
+      if damage is :shortened {
+        _ = disk.files[path].pop()
+      } else {
+        _ = disk.files.swap_remove(path)
+      }
     })
   }
 }

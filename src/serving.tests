@@ -1,8 +1,9 @@
 // My node as an honest partner of the node that it calls.
 import server/scenarios
 import ./nodes {
-  add, ask_at, call, mine, move_clocks, overwrite, start_peer, swap_with_ana, tell, with_my_node,
+  add, call, mine, move_clocks, overwrite, start_peer, swap_with_ana, tell, with_my_node,
 }
+import ./scene { ask_at }
 import ./units { id_of }
 
 with scenarios

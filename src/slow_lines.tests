@@ -3,8 +3,8 @@ import net
 import tasks
 import server/listener { Connection }
 import server/scenarios { checkpoint, host, wait }
-import ./nodes { ask_at, call, lose_disk, mine, overwrite, start_node, tell, with_my_node }
-import ./scene { pass_silent_hours }
+import ./nodes { call, lose_disk, mine, overwrite, standing_of, start_node, tell, with_my_node }
+import ./scene { ask_at, carrying, pass_silent_hours }
 import ./units { id_of }
 
 type Settings {
@@ -115,10 +115,8 @@ fn pieces_of(owner: Str, label: Str, count: Size) -> List<Text> {
   List.filled_by(count, i => "{label} {i} of {owner}")
 }
 
-fn upload(command: Str, piece: Str) -> Text { "{command} {id_of(piece)} {piece.size}\n{piece}" }
-
 fn add_many(owner: Str, label: Str, count: Size) {
-  ask_for_many(owner, "owner", pieces_of(owner, label, count), piece => upload("ADD", piece))
+  ask_for_many(owner, "owner", pieces_of(owner, label, count), piece => carrying("ADD", piece))
 }
 
 // Does `work` with the relay slowed down, and runs `look` after each of these hours. The clock
@@ -134,8 +132,9 @@ fn slowly(per_piece: Duration, hours: Int, work: concurrent fn(), look: concurre
   )
 }
 
-fn has_strikes(node: Str, count: Size) -> Bool {
-  tell(node, "PARTNERS").ends_with("strikes={count} swap=active")
+fn expect_no_strikes() {
+  expect standing_of("ana").ends_with("strikes=0 swap=active")
+  expect standing_of("rosa", at: "ana").ends_with("strikes=0 swap=active")
 }
 
 // One owner's old pieces passed 47 hours ago, and one call moves 3,000 new ones of the other's.
@@ -155,7 +154,7 @@ fn expect_copies_keep_counting(owner: Str, old_count: Size, other: Str) {
       () => expect tell(owner, "REPORT").contains(" unprotected=0 "),
     )
 
-    expect has_strikes("rosa", 0) and has_strikes("ana", 0)
+    expect_no_strikes()
   })
 }
 
@@ -177,7 +176,7 @@ test "a long call tries a refused deposit again, and it's a strike only if she g
     add_many("ana", "new", 400)
     Relay.refuse_next(refusals)
     slowly(15m, hours: 105, () => call("ana"), () => {})
-    expect has_strikes("rosa", strikes)
+    expect standing_of("ana").ends_with("strikes={strikes} swap=active")
   })
 }
 
@@ -206,7 +205,7 @@ test "a lost disk is one strike, though its pieces take a week to go back, which
     pass_silent_hours(47)
     lose_disk(loser)
     slowly(20m, hours: 255, begin_swap, () => {})
-    expect has_strikes(owner, 1)
+    expect standing_of(loser, at: owner).ends_with("strikes=1 swap=active")
     expect tell(owner, "REPORT") == "OK protected=0 weak=700 unprotected=0 wanted=0"
   })
 }
@@ -244,7 +243,7 @@ fn prepare(load: Load) -> Size {
   }
 
   kept = pieces_of("rosa", "kept", if load.fetches is :nothing { 0 } else { load_size })
-  ask_for_many("ana", "rosa", kept, piece => upload("DEPOSIT", piece))
+  ask_for_many("ana", "rosa", kept, piece => carrying("DEPOSIT", piece))
   if load.fetches is :wanted {
     ask_for_many("rosa", "owner", kept, piece => "RECALL {id_of(piece)} {piece.size}\n")
   }
@@ -280,7 +279,10 @@ fn expect_no_harm(load: Load) {
           expect tell(owner, "REPORT").ends_with("unprotected=0 wanted=0")
         }
       },
-      () => for owner in ["rosa", "ana"] { expect is_passing(owner) and has_strikes(owner, 0) },
+      () => {
+        expect is_passing("rosa") and is_passing("ana")
+        expect_no_strikes()
+      },
     )
   })
 }
