@@ -1,94 +1,15 @@
-// Calls to a false node, which says whatever a test has it say.
-import net
+// Calls to a node that lies, hangs, refuses or sends junk.
 import tasks
-import server/listener
 import server/scenarios { checkpoint, host, wait }
-import ./nodes { add, call, field_of, mine, standing_of, swap_with_ana, try_request, with_my_node }
-import ./scene { ask_at, pass_hours, pass_silent_hours }
+import ./nodes { add, call, mine, standing_of, swap_with_ana, try_request }
+import ./scene { ask_at }
+import ./scripted { Dani, Manner, download_of, poll_with, token, with_dani, with_false_nodes }
 import ./units { id_of }
 
-with scenarios
+with scenarios, Dani = Manner {}
 
-// It's given a request's words, and how many polls there have been on that connection. With no
-// reply, the false node gives the one in `plain_reply`.
-type Script = concurrent fn([Str], Int) -> Text?
-
-const token = "secret-token-of-rosa"
 const work = id_of("my work")
 const hers = id_of("her work")
-
-// How Dani's node answers, which a test can change as it goes.
-data Manner {
-  swap: Text = "active",  // what follows "swap=" in a poll
-  deposit: Text = "OK",   // its reply to a DEPOSIT
-  is_away: Bool = false,
-}
-
-fn Manner.get(self) -> Manner { self }
-fn Manner.set(edit self, manner: Manner) { self = manner }
-
-shared port Dani = Manner { get, set }
-
-with Dani = Manner {}
-
-// Runs the scene once Dani's false node has accepted a swap of 1 MiB each way.
-fn with_dani(script: Script, scene: fn()) { with_false_nodes(["dani"], script, scene) }
-
-fn with_false_nodes(members: [Str], script: Script, scene: fn()) {
-  with_my_node(
-    () => tasks.cancel_when(
-      () => {
-        wait(1s)
-        for member in members {
-          expect mine("PEER {member} dani:8090 plain {token}") == "OK"
-          expect mine("OFFER {member} mendoza 1 1") == "OK accepted"
-        }
-
-        scene()
-      },
-      () => host("dani").run_function(() => {
-        socket = net.listen("0.0.0.0", scenarios.port) catch _ { panic("the port is free") }
-        tasks.workers(() => socket.next_client(), client => converse(client, script) catch _ {})
-      }),
-    )
-  )
-}
-
-fn converse(client: net.Conn, script: Script) {
-  var connection = listener.wrap_outgoing(client.id(), forever), polls = 0
-  loop {
-    line = connection.read_line(512).utf8_lossy()
-    words = line.words().list()
-    if words is ["DEPOSIT", _, size] { _ = connection.read_exact(size.to_int() else 0) }
-    if words is ["POLL"] { polls += 1 }
-    reply = if Dani.get().is_away {
-      "ERR busy\n"
-    } else {
-      script(words, polls) else plain_reply(words)
-    }
-
-    connection.send(reply)
-    connection.flush()
-    if reply == "ERR busy\n" { return }
-  }
-}
-
-fn plain_reply(words: [Str]) -> Text {
-  manner = Dani.get()
-  match words {
-    ["PROPOSE", ..] => "OK accepted\n"
-    ["POLL"] => poll_with([], manner.swap)
-    ["DEPOSIT", ..] => "{manner.deposit}\n"
-    ["LIST", ..] | ["WANTED", ..] => "OK lines=0\n"
-    else => "OK\n"
-  }
-}
-
-fn poll_with(lines: [Text], swap: Str = "active") -> Text {
-  "OK swap={swap} wanted=0 lines={lines.size}\n{lines.map(line => "{line}\n").join("")}"
-}
-
-fn download_of(piece: Str) -> Text { "OK {piece.size}\n{piece}" }
 
 test "a node can't make mine store more than I offered, or delete another's piece" {
   pieces = ["a", "b", "c"].map(letter => letter.repeat(512 << 10))
@@ -227,23 +148,6 @@ test "a refusal settles nothing, and the remaining work goes on" {
   )
 }
 
-test "a refused deposit is missed after 72 hours, and is a strike unless it was for quota" {
-  (refusal, strikes) = each(("quota", 0), ("full", 1), ("busy", 1), ("unheard-of", 1))
-  with_dani(
-    (words, _) => if words is ["DEPOSIT", ..] { "ERR {refusal}\n" } else { none },
-    () => {
-      add("rosa", "my work")
-      call("dani")
-      pass_silent_hours(71)
-      expect mine("PIECES").ends_with("dani:unchecked")
-        and standing_of("dani").contains("strikes=0")
-      pass_silent_hours(1)
-      expect mine("PIECES").ends_with("dani:missed")
-      expect standing_of("dani").contains("strikes={strikes}")
-    },
-  )
-}
-
 test "a node that knows no swap can't have its pieces released" {
   with_dani(
     (words, polls) => match words {
@@ -314,152 +218,4 @@ test "a long round goes on polling, and doesn't hold up a shutdown" {
       expect checkpoint().at - since.at < 5000
     },
   )
-}
-
-// ## Grace periods
-
-test "a node can stretch my own notice to 2160 hours from its start, and no further" {
-  set_time_limit(120s)
-  with_dani(
-    (words, _) => match words {
-      ["POLL"] => poll_with(["collect {hers} 8"], swap: Dani.get().swap)
-      ["COLLECT", _] => download_of("her work")
-      else => none
-    },
-    () => {
-      call("dani")
-      expect mine("GRACE 168") == "OK grace_hours=168" and mine("END dani") == "OK"
-      Dani.set(Manner { swap: "grace hours_left=2160" })
-      call("dani")
-      pass_silent_hours(2160)
-      expect ask_at("rosa", "dani", "FETCH {hers}\n") == download_of("her work")
-      pass_silent_hours(1)
-      expect mine("PARTNERS") == "OK lines=0"
-    },
-  )
-}
-
-test "any number of hours is taken as 2160 at most, and a smaller one shortens nothing" {
-  with_dani(
-    (_, _) => none,
-    () => {
-      Dani.set(Manner { swap: "grace hours_left={each("2160", "2161", "9".repeat(30))}" })
-      call("dani")
-      expect standing_of("dani").ends_with("reason=partner_asked swap=grace hours_left=2160")
-
-      for shown in ["grace hours_left=1", "grace", "ended", "notice", "none"] {
-        Dani.set(Manner { swap: shown })
-        call("dani")
-        expect standing_of("dani").ends_with("hours_left=2160")
-      }
-
-      Dani.set(Manner { swap: "grace hours_left=-1" })
-      expect mine("CALL dani") == "ERR call_failed"
-    },
-  )
-}
-
-// ## Generated timelines
-
-table Mood      | manner: Manner {
-  willing       | Manner {}
-  over_quota    | Manner { deposit: "ERR quota" }
-  full          | Manner { deposit: "ERR full" }
-  knows_no_swap | Manner { swap: "none" }
-  away          | Manner { is_away: true }
-}
-
-// A check has 72 hours, and has to be shown in the first 48.
-table Span | hours: Int {
-  an_hour  | 1
-  two_days | 49
-  almost   | 71
-  over     | 73
-}
-
-// It begins with a new piece, perhaps a new offer, and a call.
-data Phase { mood: Mood, span: Span, offers: Bool = false }
-
-type Phases = List<Phase> where it.size <= 4
-
-// Dani's node passes every check on a piece that it has taken.
-fn with_moody_dani(scene: fn()) {
-  with_dani((words, _) => {
-    ["PROVE", id, nonce, ..] = words else return none
-    number = try [0, 1, 2, 3].first_where(each => id_of("{each}") == id)
-    "OK {id_of("{nonce}{number}")}\n"
-  }, scene)
-}
-
-fn expect_fair_strikes(phases: [Phase]) {
-  var hours_at_fault: Int? = none  // since it began to refuse for a reason of its own
-  var has_paid_for_no_swap = false
-  for number, phase in phases {
-    if not standing_of("dani").ends_with("swap=active") { return }
-    if phase.offers {
-      Dani.set(Mood.willing.manner)
-      expect mine("OFFER dani mendoza 1 1") == "OK accepted"
-      has_paid_for_no_swap = false
-    }
-
-    hours_at_fault = match phase.mood {
-      :full => hours_at_fault else 0
-      :away => hours_at_fault
-      :willing | :over_quota | :knows_no_swap => none
-    }
-
-    var strikes = field_of("dani", "strikes")
-    Dani.set(phase.mood.manner)
-    add("rosa", "{number}")
-    _ = mine("CALL dani")
-    if field_of("dani", "strikes") > strikes {
-      expect phase.mood is :knows_no_swap and not has_paid_for_no_swap
-      has_paid_for_no_swap = true
-    }
-
-    for _ in 0..phase.span.hours {
-      strikes = field_of("dani", "strikes")
-      pass_hours(1, at: "rosa")
-      hours_at_fault = hours_at_fault.map(hours => hours + 1)
-      if field_of("dani", "strikes") > strikes {
-        expect hours_at_fault is some(hours) and hours >= 24
-      }
-    }
-
-    // Under a notice for absence, it isn't sent anything that it could refuse.
-    if phase.mood is :full and phase.span.hours >= 72 {
-      expect field_of("dani", "strikes") > 0 or standing_of("dani").contains("unavailable")
-    }
-  }
-}
-
-test "on any timeline, a strike is for a day of its own refusals, or is its one for swap=none" (
-  phases: Phases,
-) {
-  set_time_limit(120s)
-  with_moody_dani(() => expect_fair_strikes(phases))
-}
-
-test "time that went by for lack of quota or of a swap is never held against it later" {
-  set_time_limit(120s)
-  with_moody_dani(() => expect_fair_strikes([
-    Phase { mood: :full, span: :an_hour },
-    Phase { mood: each(Mood.over_quota, Mood.knows_no_swap), span: :almost },
-    Phase { mood: each(Mood.all), span: :over, offers: true },
-  ]))
-}
-
-test "a node that forgets the swap twice gets a second strike only if I offered in between" {
-  set_time_limit(120s)
-  offers = each(false, true)
-  with_moody_dani(() => {
-    expect_fair_strikes([
-      Phase { mood: :willing, span: :an_hour },
-      Phase { mood: :knows_no_swap, span: :over },
-      Phase { mood: :willing, span: :over, offers },
-      Phase { mood: :knows_no_swap, span: :an_hour },
-    ])
-
-    expect field_of("dani", "strikes") == if offers { 2 } else { 1 }
-  })
 }

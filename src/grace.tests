@@ -1,14 +1,76 @@
-// Choosing the length of the grace period, on the whole node.
+// How long a grace period lasts, on one node.
 import tasks
-import server/scenarios { kill, power_loss, start }
+import server/scenarios { day, kill, move_clock, power_loss, start, wait }
 import ./scene {
-  answer_to, ask, do_tasks, pass_hours, pass_silent_hours, tasks_of, upload, with_node,
+  answer_to, ask, do_tasks, is_deposit_kept, pass_hours, pass_silent_hours, piece_files, tasks_of,
+  upload, with_deposit, with_node,
 }
 import ./units { id_of }
 
 with scenarios
 
-const diary = id_of("diary")
+test "pieces stay for the whole grace period, and then their space is freed" {
+  with_deposit(() => {
+    wait(50m, jumps: 1)
+    expect ask("owner", "END ana") == "OK"
+    expect ask("ana", "POLL").contains("reason=owner_asked swap=notice")
+    expect ask("ana", "ACK") == "OK"
+    expect ask("ana", "POLL").contains("swap=grace hours_left=720")
+
+    pass_hours(720)
+    expect ask("ana", "ACK") == "OK"
+    expect ask("ana", "POLL").contains("swap=grace hours_left=0")
+    expect is_deposit_kept()
+    expect ask("owner", "SPACE") == "OK set_aside=100 promised=1"
+
+    pass_hours(1)
+    expect ask("ana", "FETCH {id_of("work")}") == "ERR missing"
+    expect piece_files().is_empty()
+    expect ask("owner", "SPACE") == "OK set_aside=100 promised=0"
+  })
+}
+
+test "neither the node's being off nor a wrong date uses up a grace period" {
+  with_deposit(() => {
+    expect ask("ana", "LEAVE") == "OK"
+    power_loss()
+    wait(day * 90)
+    start([])
+    move_clock(day * 3650)
+    pass_hours(2)
+    expect ask("ana", "POLL").contains("reason=partner_asked swap=grace hours_left=718")
+    expect is_deposit_kept()
+  })
+}
+
+test "restarts never make the hours pass sooner" {
+  with_deposit(() => {
+    expect ask("ana", "LEAVE") == "OK"
+    for _ in 0..3 {
+      wait(59m, jumps: 1)
+      kill()
+      start([])
+    }
+
+    expect ask("ana", "POLL").contains("hours_left=720")
+  })
+}
+
+test "a restart in the last hour discards nothing, and a pardon is still in time" {
+  with_deposit(() => {
+    expect ask("ana", "LEAVE") == "OK"
+    pass_hours(720)
+    power_loss()
+    start([])
+    wait(59m, jumps: 1)
+    expect is_deposit_kept()
+    expect ask("owner", "PARDON ana") == "OK"
+    pass_hours(2)
+    expect is_deposit_kept()
+  })
+}
+
+// ## Choosing the length
 
 fn set_grace(hours: Int) {
   expect ask("owner", "GRACE {hours}") == "OK grace_hours={hours}"
@@ -20,13 +82,11 @@ fn with_grace(hours: Int, scene: fn()) {
     expect ask("owner", "SPACE 1000") == "OK set_aside=1000 promised=0"
     set_grace(hours)
     expect ask("ana", "PROPOSE cordoba 100 100") == "OK accepted"
-    expect upload("ana", "DEPOSIT", "diary") == "OK"
+    expect upload("ana", "DEPOSIT", "work") == "OK"
     expect tasks_of("ana") == []
     scene()
   })
 }
-
-fn is_kept() -> Bool { ask("ana", "FETCH {diary}") == "OK 5\ndiary" }
 
 fn has_left(hours: Int) -> Bool { ask("owner", "PARTNERS").ends_with(" hours_left={hours}") }
 
@@ -59,11 +119,11 @@ test "a week's grace period ends after 168 hours" {
 
     pass_hours(168, polling: ["ana"])
     expect ask("ana", "POLL").contains("swap=grace hours_left=0 ")
-    expect is_kept()
+    expect is_deposit_kept()
 
     pass_hours(1)
     expect ask("ana", "POLL").contains("swap=none")
-    expect ask("ana", "FETCH {diary}") == "ERR missing"
+    expect ask("ana", "FETCH {id_of("work")}") == "ERR missing"
     expect ask("owner", "SPACE") == "OK set_aside=1000 promised=0"
   })
 }
@@ -74,7 +134,7 @@ test "two months' grace period goes on past 720 hours" {
     expect ask("ana", "LEAVE") == "OK"
     expect has_left(1440)
     pass_hours(721, polling: ["ana"])
-    expect has_left(719) and is_kept()
+    expect has_left(719) and is_deposit_kept()
     pass_hours(720, polling: ["ana"])
     expect ask("owner", "PARTNERS") == "OK lines=0"
   })
@@ -84,7 +144,7 @@ test "an outage takes only a day of a short grace period" {
   with_grace(168, () => {
     expect ask("owner", "END ana") == "OK" and ask("owner", "TOLD ana") == "OK"
     pass_silent_hours(1000)
-    expect has_left(143) and is_kept()
+    expect has_left(143) and is_deposit_kept()
   })
 }
 
@@ -119,7 +179,7 @@ test "a grace period that's running isn't cut short or drawn out" {
     expect has_left(30)
 
     pass_hours(30)
-    expect has_left(0) and is_kept()
+    expect has_left(0) and is_deposit_kept()
     pass_hours(1)
     expect ask("owner", "PARTNERS") == "OK lines=0"
   })

@@ -77,6 +77,11 @@ pub fn swap_with_ana() {
   call("ana")
 }
 
+// Whether PARTNERS ends with these on my node and on Ana's.
+pub fn both_end_with(my_line: Str, her_line: Str) -> Bool {
+  mine("PARTNERS").ends_with(my_line) and tell("ana", "PARTNERS").ends_with(her_line)
+}
+
 pub fn call(member: Str) { expect mine("CALL {member}") == "OK" }
 
 // Changes the file in which a member's node has that piece. With no bytes, the file is removed.

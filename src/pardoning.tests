@@ -1,11 +1,38 @@
-// A pardon for a member who has been away for so long that its offers are declined.
+// The owner's pardon.
+import tasks
 import server/scenarios
 import ./nodes {
   call, lose_my_disk, mine, offer_to, standing_of, swap_with_ana, tell, with_my_node,
 }
-import ./scene { pass_hours, pass_silent_hours }
+import ./scene { ask, pass_hours, pass_silent_hours, upload, with_deposit }
 
 with scenarios
+
+test "after a pardon, a second notice gets a whole new grace period" {
+  with_deposit(() => {
+    expect ask("ana", "LEAVE") == "OK"
+    pass_hours(5)
+    expect ask("owner", "PARDON ana") == "OK"
+    expect upload("ana", "DEPOSIT", "more") == "OK"
+    expect ask("owner", "END ana") == "OK"
+    expect ask("ana", "POLL").contains("swap=notice")
+    expect ask("ana", "ACK") == "OK"
+    expect ask("ana", "POLL").contains("hours_left=720")
+  })
+}
+
+test "a pardon that meets an acknowledgment leaves no grace period running" {
+  with_deposit(() => {
+    expect ask("owner", "END ana") == "OK"
+    _ = simulate(
+      only: [],
+      () => tasks.all(() => ask("ana", "ACK"), () => ask("owner", "PARDON ana")),
+    )
+    expect ask("ana", "POLL").contains("swap=active")
+  })
+}
+
+// ## A member who has been away for so long that its offers are declined
 
 const offer = "OFFER ana cordoba 80 100"
 

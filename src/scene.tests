@@ -88,6 +88,17 @@ pub fn make_swaps(members: [Str]) {
   }
 }
 
+// Ana has a swap, and has deposited "work".
+pub fn with_deposit(scene: fn()) {
+  with_node(() => {
+    make_swaps(["ana"])
+    expect upload("ana", "DEPOSIT", "work") == "OK"
+    scene()
+  })
+}
+
+pub fn is_deposit_kept() -> Bool { ask("ana", "FETCH {id_of("work")}") == "OK 4\nwork" }
+
 pub fn piece_files() -> List<Text> {
   main_host().edit_disk(disk => disk.files.keys().filter(path => path.contains("pieces/")))
 }
