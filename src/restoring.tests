@@ -2,7 +2,7 @@
 import tasks
 import server/scenarios { host, wait }
 import ./nodes {
-  add, call, lose_disk, lose_my_disk, mine, offer_to, overwrite, piece_files_of, save_peer,
+  add, call, line_of, lose_disk, lose_my_disk, mine, offer_to, overwrite, piece_files_of, save_peer,
   start_peer, swap_with_ana, tell, with_my_node,
 }
 import ./scene { ask_at, carrying }
@@ -74,6 +74,18 @@ test "a piece that can't be fetched is counted, and the rest are restored" {
     expect mine("GET {work}") == "ERR wanted"
     host("ana").kill()
     expect mine("RESTORE ana") == "ERR call_failed"
+  })
+}
+
+test "a piece that can't be fetched after a lost disk is wanted until I forget it" {
+  with_my_node(() => {
+    swap_with_ana()
+    overwrite("ana", "my work", none)
+    lose_my_disk()
+    expect mine("RESTORE ana") == "OK restored=0 failed=1"
+    expect line_of("rosa", "my work").ends_with("wanted unprotected copies=0 locations=0")
+    expect mine("FORGET {work}") == "OK"
+    expect mine("REPORT") == "OK protected=0 weak=0 unprotected=0 wanted=0"
   })
 }
 

@@ -222,6 +222,29 @@ test "the copies that I still have go on passing while I collect those that I lo
   })
 }
 
+test "a long restore passes my notice on" {
+  with_relay(() => {
+    add_many("rosa", "old", 6)
+    call("ana")
+    for piece in pieces_of("rosa", "old", 6) { overwrite("rosa", piece, none) }
+    Relay.set_delay(20m)
+    (reply, _) = tasks.all(
+      () => mine("RESTORE ana"),
+      () => {
+        wait(10m, jumps: 6)
+        expect mine("END ana") == "OK"
+        wait(100m, jumps: 60)
+        expect mine("REPORT").ends_with("wanted=1")  // That's the piece that is on its way.
+        expect standing_of("ana").contains("reason=owner_asked swap=grace")
+        expect standing_of("rosa", at: "ana").contains("reason=partner_asked swap=grace")
+        wait(30m, jumps: 18)
+      },
+    )
+
+    expect reply == "OK restored=6 failed=0"
+  })
+}
+
 // ## Any mix of transfers
 
 // Each has more than a page of pieces to move, and takes over 72 hours at the slowest pace.

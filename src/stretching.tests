@@ -102,6 +102,37 @@ test "my period takes her longer length in the call that starts it, and my setti
   })
 }
 
+test "the hours that she last showed hold for a period that I start after a pardon" {
+  with_lengths(168, 720, () => {
+    expect tell("ana", "END rosa") == "OK"
+    call("ana")
+    host("ana").kill()
+    expect mine("PARDON ana") == "OK"
+    expect standing_of("ana").ends_with("swap=active")
+    expect mine("END ana") == "OK" and mine("TOLD ana") == "OK"
+    expect standing_of("ana").ends_with("reason=owner_asked swap=grace hours_left=720")
+  })
+}
+
+test "her notice keeps its hours when I make it mine, and is sent again after her pardon" {
+  set_time_limit(120s)
+  with_lengths(336, 336, () => {
+    expect tell("ana", "END rosa") == "OK"
+    call("ana")
+    pass_silent_hours(100)
+    expect mine("END ana") == "OK"
+    call("ana")
+    expect standing_of("ana").ends_with("reason=owner_asked swap=grace hours_left=236")
+
+    expect tell("ana", "PARDON rosa") == "OK"
+    call("ana")
+    expect both_end_with(
+      "reason=owner_asked swap=grace hours_left=336",
+      "reason=partner_asked swap=grace hours_left=336",
+    )
+  })
+}
+
 test "a node whose shorter period has run out gets no strike for knowing no swap" {
   set_time_limit(120s)
   with_lengths(720, 168, () => {

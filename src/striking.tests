@@ -5,7 +5,7 @@ import ./nodes {
 }
 import ./scene {
   answer_to, ask, ask_at, do_tasks, is_deposit_kept, pass_hours, pass_silent_hours, tasks_of,
-  upload, with_deposit,
+  upload, with_deposit, with_node,
 }
 import ./scripted { Dani, Manner, with_dani }
 import ./units { id_of }
@@ -104,6 +104,22 @@ test "a partner who polls but never collects gets notice, however it times its p
 }
 
 // ## Under notice
+
+test "under notice, a copy that was taken is still checked, and missing that is a strike" {
+  with_node(() => {
+    expect ask("owner", "SPACE 1000").starts_with("OK")
+    expect ask("ana", "PROPOSE cordoba 100 100") == "OK accepted"
+    expect upload("owner", "ADD", "mine") == "OK"
+    do_tasks("ana", ["mine"])
+    expect ask("owner", "END ana") == "OK"
+
+    pass_hours(119, polling: ["ana"])
+    expect ask("owner", "PARTNERS").ends_with("strikes=0 reason=owner_asked swap=notice")
+    pass_hours(1, polling: ["ana"])
+    expect ask("owner", "PARTNERS").contains("strikes=1")
+    expect ask("owner", "PIECES").ends_with("ana:missed")
+  })
+}
 
 test "a piece that her notice kept me from sending isn't held against her" {
   with_my_node(() => {

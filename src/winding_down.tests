@@ -3,6 +3,7 @@ import tasks
 import server/scenarios { day, kill, move_clock, power_loss, start, wait }
 import ./scene {
   ask, do_tasks, is_deposit_kept, make_swaps, pass_hours, send, tasks_of, upload, with_deposit,
+  with_node,
 }
 import ./units { id_of }
 
@@ -78,6 +79,30 @@ test "a swap under notice takes no new pieces or terms, and its location is open
     expect upload("ana", "DEPOSIT", "more") == "ERR ending"
     expect ask("ana", "PROPOSE ana-town 1 1") == "OK declined ending"
     expect ask("beto", "PROPOSE ana-town 1 1") == "OK accepted"
+  })
+}
+
+test "a partner whose swap has ended can begin another, anywhere and with no strikes" {
+  with_node(() => {
+    for request in ["SPACE 1000", "GRACE 168"] { expect ask("owner", request).starts_with("OK") }
+    expect ask("ana", "PROPOSE cordoba 100 100") == "OK accepted"
+    expect upload("owner", "ADD", "mine") == "OK"
+    do_tasks("ana", ["mine"])
+    expect ask("ana", "COLLECT {id_of("mine")}") == "OK 4\nmine"
+    expect ask("owner", "PARTNERS").contains("strikes=1")
+    do_tasks("ana", ["mine"])
+    expect ask("ana", "LEAVE") == "OK"
+    for _ in 0..169 {
+      do_tasks("ana", ["mine"])
+      pass_hours(1)
+    }
+
+    expect ask("owner", "PARTNERS") == "OK lines=0"
+    expect ask("ana", "PROPOSE salta 100 200") == "OK accepted"
+    expect ask("owner", "PARTNERS") == """
+      OK lines=1
+      ana availability=100 location=salta gives=100 takes=200 deposited=0 entrusted=0 strikes=0 swap=active
+      """
   })
 }
 

@@ -3,7 +3,7 @@
 import subprocess
 from pathlib import Path
 
-from harness import Node, expect, write_tokens
+from harness import Node, digest, expect, write_tokens
 
 write_tokens(["ana", "beto", "caro"])
 node = Node()
@@ -65,6 +65,30 @@ def notices_from_before_grace():
     expect(last_fields(), ["hours_left=720", "hours_left=168"])
 
 
-for check in [passes_without_dates, notices_from_before_grace]:
+def copies_at_every_stage():
+    """Each of the owner's pieces is named for how far Ana's copy has got.
+
+    Dani's node refused two of them, took the rest, and then said swap=none.
+    """
+    start_on("every_stage.tar.gz")
+    pieces = [b"assigned", b"collected", b"taken", b"held", b"spoiled"]
+    expect(ask("owner", "PARTNERS").count("strikes=1 swap=active"), 2)
+
+    # Whether "held" is due for a check depends on today's date.
+    ana = node.sign_in("ana")
+    kinds = {task[1]: task[0] for task in ana.tasks()}
+    expect([kinds[digest(piece)] for piece in pieces if piece != b"held"],
+           ["collect", "check", "check", "collect"])
+
+    # Collecting again fails only the copy that had passed.
+    for piece in pieces:
+        expect(ana.download(f"COLLECT {digest(piece)}"), piece)
+    restart()
+    lines = {line.split()[0]: line for line in ask("owner", "PIECES").splitlines()[1:]}
+    for piece, verdict in zip(pieces, ["unchecked", "unchecked", "lost", "lost", "wrong"]):
+        expect(lines[digest(piece)].split()[-2:], [f"ana:{verdict}", "dani:lost"])
+
+
+for check in [passes_without_dates, notices_from_before_grace, copies_at_every_stage]:
     check()
     node.lose_disk()
