@@ -1,0 +1,144 @@
+// Spot checks on the owner's pieces: opening them, and recording how they end.
+part of state
+
+// Opens a page of the partner's checks that are due by the clock. That waits for its poll, and is
+// saved, so that its time to answer doesn't depend on where the clock goes next.
+pub fn State.open_due_checks(edit self, name: Name, date: Moment) {
+  now = @hour
+  for id in @pieces.passed_by(name, date - 1h * hours_between_checks, page_size) {
+    invariant @pieces.adds_no_pass(old @pieces)
+
+    if @pieces.copy_at(id, name).is_check_open(now) { continue }
+    @pieces.update_copy(id, name, remote => remote.open_check(now))
+  }
+}
+
+// The open checks that a poll shows.
+pub fn State.checks_to_show(self, name: Name) -> List<PieceId> {
+  is_under_notice = @swaps.by_partner.get(name)?.notice is not none
+  loss = @loss_of(name)
+  @pieces.page_of_checks(name, @hour, remote => {
+    if remote.stage is :assigned or (is_under_notice and remote.awaits_piece()) { return :needed }
+    if loss.may_include(remote) { :possible } else { :needless }
+  })
+}
+
+// Stops a copy from counting until this answer has been judged.
+pub fn State.doubt_answer(edit self, name: Name, id: PieceId, answer: Answer) {
+  claim if succeeds { copy_in(self, id, name)?.next_check.doubted == answer.digest }
+  claim if succeeds {
+    (copy_in(old self, id, name)?.next_check.doubted else answer.digest) == answer.digest
+  }
+
+  @pieces.check_asked(id, name, answer, @hour)
+  @pieces.update_copy(id, name, remote => remote.doubt(answer.digest))
+}
+
+// A check is judged once, so of several answers only the first counts.
+pub fn State.judge_answer(
+  edit self,
+  name: Name,
+  id: PieceId,
+  answer: Answer,
+  is_right: Bool,
+  date: Moment,
+) {
+  claim if succeeds {
+    copy_in(old self, id, name) is some(asked)
+      and asked.next_check.nonce == answer.nonce
+      and (asked.next_check.doubted else answer.digest) == answer.digest
+  }
+
+  claim if succeeds {
+    copy_in(self, id, name)?.verdict
+      == if is_right { :passed(Time { hour: @hour, date }) } else { :failed(:wrong) }
+  }
+
+  // **Rule 7,** as for `hand_out`.
+  claim if succeeds and is_right { has_passed_since_loss(self, id, name) }
+  claim if succeeds and not is_right and has_passed_since_loss(old self, id, name) {
+    has_fresh_strike(self, name)
+  }
+
+  now = @time_at(date)
+  @pieces.check_asked(id, name, answer, now.hour)
+  if not is_right {
+    @note_loss(name, @pieces.copy_at(id, name))
+    @strike_for_loss(name)
+  }
+
+  losses = @loss_of(name).number
+  @pieces.update_copy(id, name, remote => {
+    remote.judge(is_right, now)
+    if is_right { remote.outlive(losses) }
+  })
+}
+
+// Fails a batch of a partner's overdue checks. Returns true if none are left.
+pub fn State.expire_checks(edit self, name: Name) -> Bool {
+  // **Rule 6.** A strike takes a copy that isn't waiting for quota, and a poll since the
+  // partner's node last knew no swap.
+  claim if strikes_in(self, name) != strikes_in(old self, name) {
+    any id: PieceId {
+      copy_in(old self, id, name) is some(remote) and remote.shortage != :lasting
+    }
+  }
+
+  claim if strikes_in(self, name) != strikes_in(old self, name)
+      and (old @swaps).by_partner.get(name)?.last_denied is some(denied) {
+    (old self).attendance_of(name).was_seen(denied + 1, Int.max_value())
+  }
+
+  // **Rule 6.** Under notice it takes a copy that the partner has no need to collect.
+  claim if strikes_in(self, name) != strikes_in(old self, name)
+      and (old @swaps).by_partner.get(name)?.notice is not none {
+    any id: PieceId {
+      copy_in(old self, id, name) is some(remote)
+        and remote.is_taken()
+        and remote.stage is not :assigned
+    }
+  }
+
+  now = @hour
+  opened = Hour.of(now - hours_to_answer) else return true
+  overdue = @pieces.checks_open_by(name, opened, batch_size)
+  attendance = @attendance_of(name)
+  swap = @swaps.get(name)
+  loss = @loss_of(name)
+  is_recovering = loss.is_excused(swap, now)
+  is_to_blame = overdue.any(id => {
+    remote = @pieces.copy_at(id, name)
+    if is_recovering and loss.still_affects(remote) { return false }
+
+    conduct.askable_from(remote, swap, @pieces.restored_from(name)) is some(earliest)
+      and conduct.was_ignored(remote, attendance, earliest)
+  })
+
+  if is_to_blame { @swaps.add_strike(name, now) }
+
+  for id in overdue {
+    invariant @pieces.adds_no_pass(old @pieces)
+
+    @pieces.update_copy(id, name, remote => remote.miss(now))
+  }
+
+  overdue.size < batch_size
+}
+
+spec fn copy_in(state: State, id: PieceId, name: Name) -> RemoteCopy? {
+  state.pieces.rows.row(id)?.copies.get(name)
+}
+
+spec fn strikes_in(state: State, name: Name) -> List<Hour>? {
+  state.swaps.by_partner.get(name)?.strikes
+}
+
+spec fn has_passed_since_loss(state: State, id: PieceId, name: Name) -> Bool {
+  copy_in(state, id, name) is some(remote)
+    and remote.stage is :held
+    and remote.losses_outlived == (state.losses.row(name)?.number else 0)
+}
+
+spec fn has_fresh_strike(state: State, name: Name) -> Bool {
+  strikes_in(state, name) is some(strikes) and strikes.any(hour => state.hour - hour < 120)
+}
