@@ -30,16 +30,13 @@ pub fn State.pardon(edit self, name: Name) {
     return @swaps.pardon(name, @hour)
   }
 
-  var attendance = @attendance_of(name)
-  attendance.start_afresh()
+  @start_afresh(name)
 
   // A swap that has ended is as good as gone, even if it's still being cleared out.
   if @swaps.by_partner.get(name) is some(swap) and not swap.has_ended(@hour) {
     @swaps.pardon(name, @hour)
-    attendance.watch(@hour)
+    @watch(name)
   }
-
-  @attendance.put(name, attendance)
 }
 
 pub fn State.ended_swaps(self) -> List<Name> {

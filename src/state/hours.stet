@@ -53,3 +53,10 @@ fn State.watch(edit self, name: Name) {
   attendance.watch(@hour)
   @attendance.put(name, attendance)
 }
+
+// Makes the member a newcomer, whose first week has yet to begin.
+fn State.start_afresh(edit self, name: Name) {
+  var attendance = @attendance_of(name)
+  attendance.start_afresh()
+  @attendance.put(name, attendance)
+}

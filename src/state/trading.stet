@@ -24,10 +24,8 @@ pub fn State.propose(
   // **Rule 9.** An offer is accepted only for the location that's on record.
   claim if succeeds and result is :accept { @swaps.by_partner.get(name)?.location == location }
 
-  if @swaps.by_partner.get(name) is some(swap) {
-    if swap.is_offered { fail Refusal.called }
-    if swap.notice is not none { return :decline(:ending) }
-    if swap.location != location { return :decline(:moved) }
+  if @objection_from_swap(name, location, is_offered: false) is some(objection) {
+    return :decline(objection)
   }
 
   decision = offers.decide(offer, offers.Facts {
@@ -43,6 +41,20 @@ pub fn State.propose(
   }
 
   decision
+}
+
+// Why the swap that the member already has can't take new terms, whatever they are. `is_offered`
+// says whether they're the owner's, since only the side that began a swap may change it.
+fn State.objection_from_swap(
+  self,
+  name: Name,
+  location: Location,
+  is_offered: Bool,
+) -> offers.Objection? {
+  swap = try @swaps.by_partner.get(name)
+  if swap.is_offered != is_offered { fail Refusal.called }
+  if swap.notice is not none { return :ending }
+  if swap.location != location { :moved } else { none }
 }
 
 fn State.space_in_use(self, name: Name) -> Terms {
@@ -61,12 +73,7 @@ pub fn State.objection_to_offer(
 ) -> offers.Objection? {
   claim if succeeds and result is none { offer.takes <= @swaps.room_for(name) }
 
-  if @swaps.by_partner.get(name) is some(swap) {
-    if not swap.is_offered { fail Refusal.called }
-    if swap.notice is not none { return :ending }
-    if swap.location != location { return :moved }
-  }
-
+  if @objection_from_swap(name, location, is_offered: true) is some(objection) { return objection }
   if offer.takes > @swaps.room_for(name) { return :no_space }
   in_use = @space_in_use(name)
   if offer.takes < in_use.takes or offer.gives < in_use.gives { :in_use } else { none }
@@ -105,12 +112,10 @@ pub fn State.record_offer(
 
   if @objection_to_offer(name, location, offer) is some(objection) { return :decline(objection) }
 
-  var attendance = @attendance_of(name)
-  if not @swaps.by_partner.has(name) { attendance.start_afresh() }
-  attendance.watch(@hour)
+  if not @swaps.by_partner.has(name) { @start_afresh(name) }
 
   // allow(slow-guard): it adds up the swaps' terms, once for each offer.
   @swaps.agree(name, location, offer, @hour, is_offered: true)
-  @attendance.put(name, attendance)
+  @watch(name)
   :accept
 }
