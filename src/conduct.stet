@@ -1,8 +1,5 @@
 // Decides when a partnership has gone bad, and when it has recovered.
-import ./attendance { Attendance }
-import ./copies { RemoteCopy, hours_to_answer }
 import ./offers { min_availability }
-import ./pieces { Restored }
 import ./swaps { Reason, Swap }
 import ./units { Hour, Percent }
 
@@ -47,46 +44,4 @@ pub fn review(swap: Swap, availability: Percent, now: Hour) -> Step {
   }
 
   :carry_on
-}
-
-// Whether the partner was shown an overdue check with a day to spare. If not, it was just away,
-// which its availability already reflects. Polls before `earliest` don't count.
-pub fn was_ignored(remote: RemoteCopy, attendance: Attendance, earliest: Int = 0) -> Bool {
-  opens = remote.next_check.opens
-
-  from = if remote.next_check.is_restarted {
-    opens + 1  // **Rule 5.** Polls showed no check until partway through that hour.
-  } else if remote.verdict is :failed(:missed) {
-    opens - 24  // A poll on the last day of a missed check counts toward the one that replaced it.
-  } else {
-    opens
-  }
-
-  attendance.was_seen(max(from, earliest), opens + hours_to_answer - 24)
-}
-
-// The first hour in which a poll gave the partner a fair chance at this copy's check, if there has
-// been one.
-pub fn askable_from(remote: RemoteCopy, swap: Swap, restored: Restored) -> Int? {
-  // **Rule 6.** The owner's older pieces may have been using its room. A member who makes the
-  // calls doesn't say so, and it takes a RESTORE to find that out.
-  had_room = match remote.shortage {
-    some(:lasting) => return none
-    some(:ended(hour)) => hour
-    none => if swap.is_offered or remote.is_taken() { 0 } else { restored.found_at }
-  }
-
-  // **Rule 5.** It was this node that didn't get to sending the piece.
-  if remote.next_check.deposit is :held_up { return none }
-
-  // **Rule 6.** A node under notice neither sends nor collects a piece, whichever side calls.
-  if remote.awaits_piece() and swap.notice is not none { return none }
-  could_get_piece = if remote.awaits_piece() { hour_after(swap.last_lifted) } else { 0 }
-
-  // **Rule 6.** Nothing is asked of a node that knows no swap.
-  max(max(had_room, could_get_piece), hour_after(swap.last_denied))
-}
-
-fn hour_after(event: Hour?) -> Int {
-  if event is some(hour) { hour + 1 } else { 0 }
 }

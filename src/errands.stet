@@ -40,7 +40,7 @@ pub fn check(node: Node, edit link: Link, id: PieceId) -> Bool {
   digest = asked.doubted else {
     requests.prove_spot(edit link, id, asked.spot(piece.size)) catch Refused(refused) {
       if refused.reason is not some(:missing | :damaged) { fail refused }
-      change(state => state.lose_copies(name, [id], knows_swap: true))
+      change(state => state.lose_copy(name, id))
       return false
     }
   }
@@ -85,6 +85,6 @@ pub fn excuse_unsent(name: Name) {
 
 pub fn lose_all_copies(name: Name) {
   for ids in database.state().pieces.not_lost_at(name).chunks(batch_size) {
-    change(state => state.lose_copies(name, ids, knows_swap: false))
+    change(state => state.lose_copies_to_no_swap(name, ids))
   }
 }

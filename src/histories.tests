@@ -134,7 +134,11 @@ fn take_step(edit state: State, edit model: Model, step: Step) {
     :lose(member, knows_swap) => {
       ids = state.pieces.not_lost_at(member.name)
       strikes = copy state.swaps.by_partner.get(member.name)?.strikes
-      expect attempt(edit state, draft => draft.lose_copies(member.name, ids, knows_swap))
+      expect attempt(edit state, draft => {
+        if not knows_swap { return draft.lose_copies_to_no_swap(member.name, ids) }
+        for id in ids { draft.lose_copy(member.name, id) }
+      })
+
       if not knows_swap and model.shown_ends.has(member.name) {
         expect state.swaps.by_partner.get(member.name)?.strikes == strikes
       }

@@ -62,6 +62,9 @@ claim never uses Deposits.withdraw except [partner.serve, duties.Duties.carry_ou
 // **Rule 11.** Only the owner changes the length of the grace period.
 claim never uses Swaps.set_grace except [owner.serve]
 
+// A strike is recorded only where src/strikes.stet is asked.
+claim never uses Swaps.add_strike except [State.blame_for_loss, State.expire_checks]
+
 // Only the owner forgives a partner's strikes.
 claim never uses Swaps.pardon except [owner.serve]
 

@@ -117,7 +117,7 @@ fn Call.poll_once(edit self, node: Node, edit link: Link) -> Poll {
   polls.record(name, state => {
     notices.follow(edit state.swaps, name, poll.standing, state.hour)
     if poll.standing is :active { state.place_pieces(name, node.home) }
-    if poll.standing is :no_swap { state.swaps.note_denial(name, state.hour) }
+    if poll.standing is :no_swap { state.swaps.note_no_swap(name, state.hour) }
   })
 
   if poll.standing is :no_swap {

@@ -23,6 +23,7 @@ import ./peers { Peer }
 import ./pieces { Pieces }
 import ./placement
 import ./refusal { Refusal }
+import ./strikes
 import ./swaps { Swaps, Terms }
 import ./units {
   FileId, GraceHours, Hour, Location, Name, Percent, PieceId, PieceSize, Time, bytes_in, max_pieces,

@@ -6,8 +6,6 @@ import ./units { GraceHours, Hour, HoursLeft, Location, Mib, Name, max_grace_hou
 // Data from an earlier release is read with this too, so it can't change.
 const default_grace_hours = 30 * 24
 
-// One accident, such as a dead disk, fails many checks over several days, but is only one strike.
-const hours_between_strikes = 5 * 24
 const strike_lifetime_hours = 30 * 24
 
 pub data Terms {
@@ -33,14 +31,19 @@ pub data Swap {
   terms: Terms,
   began: Hour,  // when it was first agreed, or last pardoned
   notice: Notice? = none,
-  strikes: List<Hour> = [],           // when it failed spot checks
-  is_offered: Bool = false,           // The owner offered it, so this node makes the calls.
-  last_denied: Hour? = none,          // when the node that's called last said that it knew no swap
-  has_paid_for_denial: Bool = false,  // It has had its strike for that, since the latest offer.
+  strikes: List<Hour> = [],            // when it failed spot checks
+  is_offered: Bool = false,            // The owner offered it, so this node makes the calls.
+  last_knew_no_swap: Hour? = none,     // when the called node last said swap=none
+  has_paid_for_no_swap: Bool = false,  // It has been blamed for that since the latest offer.
 
   // When the called node's grace period ends, by this one's count, if that's what it last showed.
   their_last_hour: Hour? = none,
   last_lifted: Hour? = none,  // when a notice was last taken back or pardoned
+}
+
+pub Swap is store.Row {
+  last_knew_no_swap as "last_denied"
+  has_paid_for_no_swap as "has_paid_for_denial"
 }
 
 // The hour in which the notice was received had already begun, so it isn't part of the period.
@@ -101,7 +104,7 @@ pub type Swaps {
   // **Rule 7.** It takes a new offer for a node to be charged again for knowing no swap.
   claim every method except [agree] {
     every name, swap in @by_partner {
-      if (old @by_partner).get(name)?.has_paid_for_denial == true { swap.has_paid_for_denial }
+      if (old @by_partner).get(name)?.has_paid_for_no_swap == true { swap.has_paid_for_no_swap }
     }
   }
   // **Rule 2.** There's only one way to start a grace period.
@@ -165,7 +168,7 @@ pub fn Swaps.agree(
   @by_partner[name] = Swap {
     ..copy earlier,
     terms,
-    has_paid_for_denial: false,
+    has_paid_for_no_swap: false,
     their_last_hour: none,
   }
 }
@@ -184,23 +187,20 @@ pub fn Swaps.locate(edit self, name: Name, location: Location) {
 
 // ## Winding down
 
+// src/strikes.stet decides when one is earned.
 pub fn Swaps.add_strike(edit self, name: Name, now: Hour) {
   var swap = @get(name)
-  if swap.strikes.any(hour => now - hour < hours_between_strikes) { return }
   swap.strikes.retain(hour => now - hour < strike_lifetime_hours)
   swap.strikes.push(now)
   @by_partner[name] = swap
 }
 
-pub fn Swaps.note_denial(edit self, name: Name, now: Hour) {
-  @by_partner[name] = Swap { ..@get(name), last_denied: now }
+pub fn Swaps.note_no_swap(edit self, name: Name, now: Hour) {
+  @by_partner[name] = Swap { ..@get(name), last_knew_no_swap: now }
 }
 
-// Returns true if this is the first time since the latest offer.
-pub fn Swaps.charge_for_denial(edit self, name: Name) -> Bool {
-  swap = copy @get(name)
-  @by_partner[name] = Swap { ..copy swap, has_paid_for_denial: true }
-  not swap.has_paid_for_denial
+pub fn Swaps.mark_paid_for_no_swap(edit self, name: Name) {
+  @by_partner[name] = Swap { ..@get(name), has_paid_for_no_swap: true }
 }
 
 // Records the hours that the called node has left, or that it's in no grace period.

@@ -64,7 +64,7 @@ pub fn State.judge_answer(
   @pieces.check_asked(id, name, answer, now.hour)
   if not is_right {
     @note_loss(name, @pieces.copy_at(id, name))
-    @strike_for_loss(name)
+    @blame_for_loss(name)
   }
 
   losses = @loss_of(name).number
@@ -85,8 +85,8 @@ pub fn State.expire_checks(edit self, name: Name) -> Bool {
   }
 
   claim if strikes_in(self, name) != strikes_in(old self, name)
-      and (old @swaps).by_partner.get(name)?.last_denied is some(denied) {
-    (old self).attendance_of(name).was_seen(denied + 1, Int.max_value())
+      and (old @swaps).by_partner.get(name)?.last_knew_no_swap is some(latest) {
+    (old self).attendance_of(name).was_seen(latest + 1, Int.max_value())
   }
 
   // **Rule 6.** Under notice it takes a copy that the partner has no need to collect.
@@ -102,19 +102,17 @@ pub fn State.expire_checks(edit self, name: Name) -> Bool {
   now = @hour
   opened = Hour.of(now - hours_to_answer) else return true
   overdue = @pieces.checks_open_by(name, opened, batch_size)
-  attendance = @attendance_of(name)
-  swap = @swaps.get(name)
-  loss = @loss_of(name)
-  is_recovering = loss.is_excused(swap, now)
-  is_to_blame = overdue.any(id => {
-    remote = @pieces.copy_at(id, name)
-    if is_recovering and loss.still_affects(remote) { return false }
+  facts = strikes.Facts {
+    swap: @swaps.get(name),
+    loss: @loss_of(name),
+    attendance: @attendance_of(name),
+    restored: @pieces.restored_from(name),
+    now,
+  }
 
-    conduct.askable_from(remote, swap, @pieces.restored_from(name)) is some(earliest)
-      and conduct.was_ignored(remote, attendance, earliest)
-  })
-
-  if is_to_blame { @swaps.add_strike(name, now) }
+  if overdue.any(id => strikes.is_earned_by_miss(@pieces.copy_at(id, name), facts)) {
+    @swaps.add_strike(name, now)
+  }
 
   for id in overdue {
     invariant @pieces.adds_no_pass(old @pieces)
@@ -140,5 +138,5 @@ spec fn has_passed_since_loss(state: State, id: PieceId, name: Name) -> Bool {
 }
 
 spec fn has_fresh_strike(state: State, name: Name) -> Bool {
-  strikes_in(state, name) is some(strikes) and strikes.any(hour => state.hour - hour < 120)
+  strikes_in(state, name) is some(struck) and struck.any(hour => state.hour - hour < 120)
 }

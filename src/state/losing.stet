@@ -9,20 +9,35 @@ fn State.note_loss(edit self, name: Name, remote: RemoteCopy) {
   if not loss.may_include(remote) { @losses.put(name, loss.next(@hour)) }
 }
 
-fn State.strike_for_loss(edit self, name: Name) {
-  if not @loss_of(name).is_excused(@swaps.get(name), @hour) { @swaps.add_strike(name, @hour) }
+fn State.blame_for_loss(edit self, name: Name) {
+  if strikes.is_earned_by_loss(@swaps.get(name), @loss_of(name), @hour) {
+    @swaps.add_strike(name, @hour)
+  }
 }
 
-// The partner's node has said that it doesn't have these. It's blamed only for one that it was
-// sent, and only once for knowing no swap, unless its grace period may simply have run out.
-pub fn State.lose_copies(edit self, name: Name, ids: [PieceId], knows_swap: Bool) {
+// The partner's node has answered a check with ERR missing or ERR damaged.
+pub fn State.lose_copy(edit self, name: Name, id: PieceId) {
+  if @mark_lost(name, [id]) { @blame_for_loss(name) }
+}
+
+// The partner's node has said swap=none, so it has none of these.
+pub fn State.lose_copies_to_no_swap(edit self, name: Name, ids: [PieceId]) {
   // **Rule 7.** A strike for knowing no swap is the first since the latest offer.
-  claim if not knows_swap and strikes_in(self, name) != strikes_in(old self, name) {
-    (old @swaps).by_partner.get(name)?.has_paid_for_denial == false
-      and @swaps.by_partner.get(name)?.has_paid_for_denial == true
+  claim if strikes_in(self, name) != strikes_in(old self, name) {
+    (old @swaps).by_partner.get(name)?.has_paid_for_no_swap == false
+      and @swaps.by_partner.get(name)?.has_paid_for_no_swap == true
       and (old @swaps).by_partner.get(name)?.their_last_hour is none
   }
 
+  was_any_sent = @mark_lost(name, ids)
+  if was_any_sent and strikes.must_pay_for_no_swap(@swaps.get(name)) {
+    @swaps.mark_paid_for_no_swap(name)
+    @blame_for_loss(name)
+  }
+}
+
+// Fails these copies as lost. Returns true if any had been sent, so that it's the partner's loss.
+fn State.mark_lost(edit self, name: Name, ids: [PieceId]) -> Bool {
   now = @hour
   var was_any_sent = false
   for id in ids {
@@ -38,8 +53,5 @@ pub fn State.lose_copies(edit self, name: Name, ids: [PieceId], knows_swap: Bool
     @pieces.update_copy(id, name, remote => remote.lose(now))
   }
 
-  was_ending = @swaps.by_partner.get(name)?.their_last_hour is not none
-  if was_any_sent and (knows_swap or (not was_ending and @swaps.charge_for_denial(name))) {
-    @strike_for_loss(name)
-  }
+  was_any_sent
 }

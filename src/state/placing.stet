@@ -47,7 +47,7 @@ pub fn State.hand_out(edit self, name: Name, id: PieceId) {
   was_lost = @pieces.update_copy(id, name, remote => remote.hand_out(now))
   if was_lost {
     @note_loss(name, earlier)
-    @strike_for_loss(name)
+    @blame_for_loss(name)
   }
 
   var loss = @loss_of(name)
