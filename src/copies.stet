@@ -1,17 +1,14 @@
 // One partner's copy of one of the owner's pieces, and how its spot checks have gone.
 import codec
 import server/store
+import ./old_copies { RemoteCopyV1 }
+import ./progress { Delivery, Stage }
 import ./spots { Spot }
 import ./units { Digest, Hour, Nonce, PieceSize, Time }
 
 pub const hours_between_checks = 48
 pub const hours_to_answer = 72
 const pass_lifetime_hours = hours_between_checks + hours_to_answer
-
-pub type Stage =
-  | assigned  // The partner has to collect the piece.
-  | sent      // It has collected it, and hasn't passed a check since.
-  | held
 
 pub type Failure =
   | wrong   // The answer was wrong.
@@ -21,12 +18,6 @@ pub type Failure =
 // The result of the latest spot check.
 pub type Verdict = unchecked | passed(Time) | failed(Failure)
 
-// Why a call hasn't deposited a piece that a check is waiting for.
-pub type Unsent =
-  | untried
-  | held_up  // It was in line behind the other work of a long call.
-  | refused  // The partner's node wouldn't take it.
-
 // A copy always has its next check ready, which stays secret until it opens.
 pub data SpotCheck {
   opens: Hour,
@@ -35,7 +26,6 @@ pub data SpotCheck {
   // An answer that didn't match, kept while the node makes sure of its own copy of the piece.
   doubted: Digest? = none,
   is_restarted: Bool = false,  // It replaced a check that the node couldn't judge.
-  deposit: Unsent = :untried,
 }
 
 fn new_check(opens: Hour) -> SpotCheck {
@@ -54,15 +44,11 @@ pub fn SpotCheck.spot(self, size: PieceSize) -> Spot {
 
 pub data Answer { nonce: Nonce, digest: Digest }
 
-// The partner's node refused the piece as ERR quota. That lasts until it gives any other answer.
-pub type Shortage = lasting | ended(Hour)
-
 pub type RemoteCopy {
   pub readonly stage: Stage,
+  pub readonly delivery: Delivery = Delivery {},
   pub readonly verdict: Verdict,
   pub readonly next_check: SpotCheck,
-  was_taken: Bool = false,  // Use `is_taken`, since an earlier release didn't save this.
-  pub readonly shortage: Shortage? = none,
 
   // How many losses the swap had had when this copy was last sent, or last passed.
   pub readonly losses_outlived: Size = 0,
@@ -70,42 +56,45 @@ pub type RemoteCopy {
   // Nothing but a right answer records a pass.
   claim every method except [judge] { @verdict is :failed(_) or @verdict == old @verdict }
 
-pub RemoteCopy is store.Row
+pub RemoteCopy is store.Row {
+  version = 2
+  fn upgrade(take old: RemoteCopyV1) -> RemoteCopy {
+    RemoteCopy {
+      stage: old_copies.stage_of(old.stage, old.was_taken),
+      delivery: old_copies.delivery_of(old.next_check.deposit, old.shortage),
+      verdict: old.verdict,
+      next_check: old_copies.check_of(old.next_check),
+      losses_outlived: old.losses_outlived,
+    }
+  }
+}
 
 pub fn RemoteCopy.new(now: Hour, is_there: Bool = false) -> RemoteCopy {
   claim result.verdict is :unchecked
 
-  stage: Stage = if is_there { :sent } else { :assigned }
-  RemoteCopy { stage, verdict: :unchecked, next_check: new_check(now), was_taken: is_there }
+  stage: Stage = if is_there { :taken } else { :assigned }
+  RemoteCopy { stage, verdict: :unchecked, next_check: new_check(now) }
 }
 
-// Whether the partner has shown that it took the piece, even if it has spoiled it since. Collecting
-// doesn't show that, since a download can be cut off.
-pub fn RemoteCopy.is_taken(self) -> Bool { @was_taken or @stage is :held }
-
-// Whether the piece may have to be sent before the partner can answer for it.
-pub fn RemoteCopy.awaits_piece(self) -> Bool { @stage is :assigned or not @is_taken() }
+fn RemoteCopy.renew_check(edit self, opens: Hour) {
+  @next_check = new_check(opens)
+  @delivery.attempt = :untried
+}
 
 // The partner's node has confirmed a deposit of the piece, or has listed it.
 pub fn RemoteCopy.mark_taken(edit self, now: Hour) {
-  if not @is_taken() { @stage = :sent }  // One that has failed since is still sent again.
-  @was_taken = true
-  @note_room(is_short: false, now)
+  @stage = :taken
+  @delivery = @delivery.after_success(now)
 }
 
 pub fn RemoteCopy.outlive(edit self, losses: Size) { @losses_outlived = losses }
 
 pub fn RemoteCopy.hold_up(edit self) {
-  if @next_check.deposit is :untried { @next_check.deposit = :held_up }
+  if @delivery.attempt is :untried { @delivery.attempt = :held_up }
 }
 
 pub fn RemoteCopy.note_refusal(edit self, is_for_quota: Bool, now: Hour) {
-  @next_check.deposit = :refused
-  @note_room(is_short: is_for_quota, now)
-}
-
-fn RemoteCopy.note_room(edit self, is_short: Bool, now: Hour) {
-  if is_short { @shortage = :lasting } else if @shortage == :lasting { @shortage = :ended(now) }
+  @delivery = @delivery.after_refusal(is_for_quota, now)
 }
 
 pub fn RemoteCopy.is_check_open(self, now: Hour) -> Bool { @next_check.opens <= now }
@@ -120,7 +109,7 @@ pub fn RemoteCopy.open_check(edit self, now: Hour) {
 
 // An answer that's in doubt can be sent again, but can't be changed.
 pub fn RemoteCopy.takes_answer(self, answer: Answer, now: Hour) -> Bool {
-  is_asked = @stage is not :assigned and @is_check_open(now) and @next_check.nonce == answer.nonce
+  is_asked = not @stage.is_unsent and @is_check_open(now) and @next_check.nonce == answer.nonce
   is_asked and (@next_check.doubted is none or @next_check.doubted == answer.digest)
 }
 
@@ -132,44 +121,39 @@ pub fn RemoteCopy.drop_doubt(edit self) { @next_check.doubted = none }
 // Records that the piece is being sent. A partner who needs it again can't have kept it, and could
 // otherwise pass every check by downloading the piece first. Returns true in that case.
 pub fn RemoteCopy.hand_out(edit self, now: Hour) -> Bool {
-  claim result == (old @stage is :held)
+  claim result == (old @stage is :held | :held_of_old)
   claim if result { @verdict is :failed(:lost) }
 
   // Collecting over and over doesn't put a deadline off.
   claim result or @next_check == old @next_check
 
-  was_held = @stage is :held
-  if was_held {
-    @verdict = :failed(:lost)
-    @next_check = new_check(now)
-  }
-
-  @stage = :sent
+  was_held = @stage.is_held
+  if was_held { @lose(now) }
+  @stage = progress.after_download(@stage)
   was_held
 }
 
 pub fn RemoteCopy.judge(edit self, is_right: Bool, now: Time) {
   claim if is_right { @verdict == :passed(now) } else { @verdict is :failed(:wrong) }
 
-  @was_taken = true
   if is_right {
     @verdict = :passed(now)
     @stage = :held
-    @next_check = new_check(now.hour + hours_between_checks)
+    @renew_check(now.hour + hours_between_checks)
   } else {
     // The partner has to start again, so that it can't keep trying until it meets a block it has.
     @verdict = :failed(:wrong)
-    @stage = :assigned
-    @next_check = new_check(now.hour)
+    @stage = :spoiled
+    @renew_check(now.hour)
   }
 }
 
 pub fn RemoteCopy.lose(edit self, now: Hour) {
-  claim @verdict is :failed(:lost) and @stage is :assigned
+  claim @verdict is :failed(:lost) and @stage is :assigned | :spoiled
 
   @verdict = :failed(:lost)
-  @stage = :assigned
-  @next_check = new_check(now)
+  @stage = progress.after_loss(@stage)
+  @renew_check(now)
 }
 
 // A partner who was away can answer the new check when it's back, without collecting again.
@@ -177,13 +161,14 @@ pub fn RemoteCopy.miss(edit self, now: Hour) {
   claim @verdict is :failed(:missed)
 
   @verdict = :failed(:missed)
-  @next_check = new_check(now)
+  @renew_check(now)
 }
 
 // Gives the partner its full time again for a check that the node couldn't judge.
 pub fn RemoteCopy.restart_check(edit self, now: Hour) {
   if @is_check_open(now) {
-    @next_check = SpotCheck { ..new_check(now), is_restarted: true }
+    @renew_check(now)
+    @next_check.is_restarted = true
   }
 }
 

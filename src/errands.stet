@@ -30,7 +30,7 @@ pub fn fetch_wanted(node: Node, edit link: Link, id: PieceId) {
 // Makes a copy's open check, and first sends the piece if that's needed. Returns true if it passed.
 pub fn check(node: Node, edit link: Link, id: PieceId) -> Bool {
   name = copy link.name
-  if database.state().pieces.copy_at(id, name).stage is :assigned { deposit(node, edit link, id) }
+  if database.state().pieces.copy_at(id, name).stage.is_unsent { deposit(node, edit link, id) }
 
   piece = database.state().pieces.get(id)
   asked = piece.copies.get(name)?.next_check else fail Refusal.missing
@@ -70,8 +70,10 @@ fn note_refusal(edit link: Link, id: PieceId, refused: Refused) {
     link.report("older pieces may be using its room, so send RESTORE {name}")
   }
 
-  remote = database.state().pieces.copy_at(id, name)
-  if remote.next_check.deposit is not :refused or is_for_quota != (remote.shortage == :lasting) {
+  // Each call tries the piece again, and the same refusal needn't be saved each time.
+  saved = database.state()
+  delivery = saved.pieces.copy_at(id, name).delivery
+  if delivery.after_refusal(is_for_quota, saved.hour) != delivery {
     change(state => state.note_refused_deposit(name, id, is_for_quota))
   }
 }

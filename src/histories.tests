@@ -264,7 +264,7 @@ fn work(edit state: State, edit model: Model, name: Str, is_honest: Bool) {
   for id in state.pieces.checks_open_by(name, state.hour, 100) {
     model.entrusted.add((name, id))
     remote = state.pieces.copy_at(id, name)
-    if remote.stage is :assigned { state.hand_out(name, id) }
+    if remote.stage is :assigned | :spoiled { state.hand_out(name, id) }
     answer = Answer { nonce: remote.next_check.nonce, digest: id_of("any") }
     expect attempt(edit state, draft => draft.judge_answer(name, id, answer, is_honest, model.date))
     model.doubted.swap_remove((name, id))
@@ -293,7 +293,7 @@ fn expect_checks_secret(state: State) {
     for (_, piece) in state.pieces.page(none) {
       for name, remote in piece.copies {
         is_open = remote.next_check.opens <= state.hour and not piece.is_wanted
-        may_know = name == member.name and is_open and remote.stage is not :assigned
+        may_know = name == member.name and is_open and remote.stage is not :assigned | :spoiled
         expect reply.contains(remote.next_check.nonce) == may_know
       }
     }

@@ -109,8 +109,8 @@ fn untaken_copies(pieces: Pieces, name: Name) -> List<(PieceId, Size)> {
   for row in pieces.rows.all_with_key(it => it.usage, name) {
     piece = row.value()
     remote = piece.copies.get(name) else panic("it's indexed by its copies")
-    if remote.is_taken() { continue }
-    edit group = if remote.stage is :assigned { assigned } else { collected }
+    if remote.stage.is_taken { continue }
+    edit group = if remote.stage.is_unsent { assigned } else { collected }
     group.push((row.key(), footprint(piece.size)))
   }
 
@@ -118,5 +118,5 @@ fn untaken_copies(pieces: Pieces, name: Name) -> List<(PieceId, Size)> {
 }
 
 spec fn is_untaken(pieces: Pieces, id: PieceId, name: Name) -> Bool {
-  pieces.rows.row(id)?.copies.get(name) is some(remote) and not remote.is_taken()
+  pieces.rows.row(id)?.copies.get(name) is some(remote) and remote.stage is :assigned | :collected
 }

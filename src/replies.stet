@@ -52,7 +52,7 @@ pub fn tasks_for(state: State, name: Name) -> Text {
   for id in state.checks_to_show(name) {
     size = state.pieces.get(id).size
     remote = state.pieces.copy_at(id, name)
-    if remote.stage is :assigned {
+    if remote.stage.is_unsent {
       lines.push("collect {id} {size}")
     } else {
       spot = remote.next_check.spot(size)

@@ -174,7 +174,7 @@ fn Call.answer_checks(
 fn Call.ask_checks(edit self, node: Node, edit link: Link, edit tried: Set<PieceId>) {
   for id in next_checks(
     link.name,
-    (id, remote) => remote.stage is not :assigned and not tried.has(id),
+    (id, remote) => not remote.stage.is_unsent and not tried.has(id),
   ) {
     tried.add(id)
     @keep_polling(node, edit link)
@@ -273,7 +273,7 @@ fn Call.withdraw_forgotten(edit self, node: Node, edit link: Link) {
 fn Call.check_copies(edit self, node: Node, edit link: Link) {
   began = Clock.monotonic()
   for id in next_checks(link.name, (id, _) => not @unsettled.has(id)) {
-    is_unsent = database.state().pieces.rows.get(id)?.copies.get(link.name)?.stage == :assigned
+    is_unsent = database.state().pieces.rows.get(id)?.copies.get(link.name)?.stage.is_unsent == true
     if @attempt(node, edit link, it => errands.check(node, edit it, id)) != true {
       @unsettled.add(id)
     } else if is_unsent {

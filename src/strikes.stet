@@ -55,7 +55,7 @@ pub fn is_earned_by_miss(remote: RemoteCopy, facts: Facts) -> Bool {
   if is_too_soon(facts.swap, facts.now) { return false }
 
   // A copy that has been sent again is still part of the loss until it passes.
-  is_in_loss = facts.loss.may_include(remote) or remote.stage is not :held
+  is_in_loss = facts.loss.may_include(remote) or not remote.stage.is_held
   if is_in_loss and is_recovering(facts.swap, facts.loss, facts.now) { return false }
 
   could_answer = answerable_from(remote, facts) else return false
@@ -77,7 +77,7 @@ fn shown_from(remote: RemoteCopy) -> Int {
 // The first hour in which nothing kept the partner from answering, or none if something still does.
 fn answerable_from(remote: RemoteCopy, facts: Facts) -> Int? {
   // It was this node that didn't get to sending the piece.
-  if remote.next_check.deposit is :held_up { return none }
+  if remote.delivery.attempt is :held_up { return none }
 
   had_room = try had_room_from(remote, facts)
   could_get_piece = try could_get_piece_from(remote, facts.swap)
@@ -88,16 +88,14 @@ fn answerable_from(remote: RemoteCopy, facts: Facts) -> Int? {
 // The owner's older pieces may have been using its room. A node that's called says ERR quota. A
 // member who makes the calls says nothing, and it takes a RESTORE to find that out.
 fn had_room_from(remote: RemoteCopy, facts: Facts) -> Int? {
-  match remote.shortage {
-    some(:lasting) => none
-    some(:ended(hour)) => hour
-    none => if facts.swap.is_offered or remote.is_taken() { 0 } else { facts.restored.found_at }
-  }
+  room_since = try remote.delivery.room_since
+  if facts.swap.is_offered or remote.stage.is_taken { return room_since }
+  max(room_since, facts.restored.found_at)
 }
 
 // A node under notice neither sends nor collects a piece, whichever side calls.
 fn could_get_piece_from(remote: RemoteCopy, swap: Swap) -> Int? {
-  if not remote.awaits_piece() { return 0 }
+  if not remote.stage.awaits_piece() { return 0 }
   if swap.notice is none { hour_after(swap.last_lifted) } else { none }
 }
 

@@ -65,13 +65,21 @@ pub fn Pieces.open_checks_where(
   test: fn(PieceId, RemoteCopy) -> Bool,
 ) -> List<PieceId> {
   var ids = List<PieceId>()
-  for row in @rows.all_by(it => it.checks).under(name).through((name, hour)) {
-    if ids.size == limit { break }
-    remote = row.value().copies.get(name) else panic("it's indexed by its copies")
-    if test(row.key(), remote) { ids.push(row.key()) }
-  }
+  @walk_open_checks(name, hour, (id, remote) => {
+    if ids.size == limit { return false }
+    if test(id, remote) { ids.push(id) }
+    true
+  })
 
   ids
+}
+
+// Visits the copies whose check is open, oldest first, for as long as `visit` returns true.
+fn Pieces.walk_open_checks(self, name: Name, hour: Hour, visit: fn(PieceId, RemoteCopy) -> Bool) {
+  for row in @rows.all_by(it => it.checks).under(name).through((name, hour)) {
+    remote = row.value().copies.get(name) else panic("it's indexed by its copies")
+    if not visit(row.key(), remote) { return }
+  }
 }
 
 // Whether a partner has to download a piece before it can answer for it.
@@ -89,16 +97,17 @@ pub fn Pieces.page_of_checks(
   if oldest.size <= page_size { return oldest }
 
   var ready = List<PieceId>(), unsure = List<PieceId>(), waiting = List<PieceId>()
-  for row in @rows.all_by(it => it.checks).under(name).through((name, hour)) {
-    remote = row.value().copies.get(name) else panic("it's indexed by its copies")
+  @walk_open_checks(name, hour, (id, remote) => {
     match download_for(remote) {
-      :needless => ready.push(row.key())
-      :possible => unsure.push(row.key())
-      :needed => if waiting.size < page_size { waiting.push(row.key()) }
+      :needless => ready.push(id)
+      :possible => unsure.push(id)
+      :needed => if waiting.size < page_size { waiting.push(id) }
     }
 
-    if ready.size == page_size { return ready }
-  }
+    ready.size < page_size
+  })
+
+  if ready.size == page_size { return ready }
 
   // Only the partner knows which of these it has, so each poll shows it a different run of them.
   start = Random.below(unsure.size + 1)

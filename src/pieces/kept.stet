@@ -14,7 +14,7 @@ pub fn Pieces.bytes_kept_by(self, name: Name) -> Size { @rows.sum_by(it => it.ke
 pub fn Pieces.note_kept(edit self, id: PieceId, name: Name, now: Hour) {
   var piece = @rows.get(id) else return
   if edit piece.copies.get(name) is some(remote) {
-    if remote.is_taken() { return }
+    if remote.stage.is_taken { return }
     remote.mark_taken(now)
   } else {
     if piece.is_wanted or piece.kept_by.has(name) { return }

@@ -18,7 +18,9 @@ pub fn State.checks_to_show(self, name: Name) -> List<PieceId> {
   is_under_notice = @swaps.by_partner.get(name)?.notice is not none
   loss = @loss_of(name)
   @pieces.page_of_checks(name, @hour, remote => {
-    if remote.stage is :assigned or (is_under_notice and remote.awaits_piece()) { return :needed }
+    // Under notice, a download that was cut off can't be made again.
+    is_needed = if is_under_notice { remote.stage.awaits_piece() } else { remote.stage.is_unsent }
+    if is_needed { return :needed }
     if loss.may_include(remote) { :possible } else { :needless }
   })
 }
@@ -62,10 +64,7 @@ pub fn State.judge_answer(
 
   now = @time_at(date)
   @pieces.check_asked(id, name, answer, now.hour)
-  if not is_right {
-    @note_loss(name, @pieces.copy_at(id, name))
-    @blame_for_loss(name)
-  }
+  if not is_right { @record_bad_copy(name, @pieces.copy_at(id, name)) }
 
   losses = @loss_of(name).number
   @pieces.update_copy(id, name, remote => {
@@ -80,7 +79,7 @@ pub fn State.expire_checks(edit self, name: Name) -> Bool {
   // partner's node last knew no swap.
   claim if strikes_in(self, name) != strikes_in(old self, name) {
     any id: PieceId {
-      copy_in(old self, id, name) is some(remote) and remote.shortage != :lasting
+      copy_in(old self, id, name) is some(remote) and remote.delivery.room_since is not none
     }
   }
 
@@ -93,9 +92,7 @@ pub fn State.expire_checks(edit self, name: Name) -> Bool {
   claim if strikes_in(self, name) != strikes_in(old self, name)
       and (old @swaps).by_partner.get(name)?.notice is not none {
     any id: PieceId {
-      copy_in(old self, id, name) is some(remote)
-        and remote.is_taken()
-        and remote.stage is not :assigned
+      copy_in(old self, id, name) is some(remote) and remote.stage is :taken | :held | :held_of_old
     }
   }
 
@@ -133,7 +130,7 @@ spec fn strikes_in(state: State, name: Name) -> List<Hour>? {
 
 spec fn has_passed_since_loss(state: State, id: PieceId, name: Name) -> Bool {
   copy_in(state, id, name) is some(remote)
-    and remote.stage is :held
+    and remote.stage is :held | :held_of_old
     and remote.losses_outlived == (state.losses.row(name)?.number else 0)
 }
 

@@ -15,6 +15,12 @@ fn State.blame_for_loss(edit self, name: Name) {
   }
 }
 
+// The partner has given a wrong answer for this copy, or has had to collect it again.
+fn State.record_bad_copy(edit self, name: Name, remote: RemoteCopy) {
+  @note_loss(name, remote)
+  @blame_for_loss(name)
+}
+
 // The partner's node has answered a check with ERR missing or ERR damaged.
 pub fn State.lose_copy(edit self, name: Name, id: PieceId) {
   if @mark_lost(name, [id]) { @blame_for_loss(name) }
@@ -45,7 +51,7 @@ fn State.mark_lost(edit self, name: Name, ids: [PieceId]) -> Bool {
 
     // The owner may just have forgotten it.
     earlier = @pieces.rows.get(id)?.copies.get(name) else continue
-    if earlier.stage is not :assigned {
+    if not earlier.stage.is_unsent {
       was_any_sent = true
       @note_loss(name, earlier)
     }
@@ -54,4 +60,17 @@ fn State.mark_lost(edit self, name: Name, ids: [PieceId]) -> Bool {
   }
 
   was_any_sent
+}
+
+// A piece has just been sent, so the latest loss no longer includes it. If the partner had taken it
+// before, it counts toward the pace of the recovery.
+fn State.note_recovery(edit self, name: Name, id: PieceId, earlier: RemoteCopy) {
+  var loss = @loss_of(name)
+  if not loss.may_include(earlier) { return }
+
+  @pieces.update_copy(id, name, remote => remote.outlive(loss.number))
+  if earlier.stage.is_taken {
+    loss.regain(@hour)
+    @losses.put(name, loss)
+  }
 }

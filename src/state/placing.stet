@@ -34,8 +34,9 @@ pub fn State.place_pieces(edit self, name: Name, home: Location) {
 
 // ## Sending
 
+// The partner is collecting the piece.
 pub fn State.hand_out(edit self, name: Name, id: PieceId) {
-  claim if succeeds and copy_in(old self, id, name)?.stage == :held {
+  claim if succeeds and copy_in(old self, id, name)?.stage is some(:held | :held_of_old) {
     copy_in(self, id, name)?.verdict == :failed(:lost)
   }
 
@@ -45,25 +46,16 @@ pub fn State.hand_out(edit self, name: Name, id: PieceId) {
   now = @hour
   earlier = @pieces.copy_at(id, name)
   was_lost = @pieces.update_copy(id, name, remote => remote.hand_out(now))
-  if was_lost {
-    @note_loss(name, earlier)
-    @blame_for_loss(name)
-  }
-
-  var loss = @loss_of(name)
-  if not loss.may_include(earlier) { return }
-
-  @pieces.update_copy(id, name, remote => remote.outlive(loss.number))
-  if earlier.is_taken() {
-    loss.regain(now)
-    @losses.put(name, loss)
-  }
+  if was_lost { @record_bad_copy(name, earlier) }
+  @note_recovery(name, id, earlier)
 }
 
+// The partner's node has confirmed a call's deposit of a copy that was unsent.
 pub fn State.confirm_deposit(edit self, name: Name, id: PieceId) {
   now = @hour
-  @hand_out(name, id)
+  earlier = @pieces.copy_at(id, name)
   @pieces.update_copy(id, name, remote => remote.mark_taken(now))
+  @note_recovery(name, id, earlier)
 }
 
 pub fn State.note_refused_deposit(edit self, name: Name, id: PieceId, is_for_quota: Bool) {
@@ -73,7 +65,7 @@ pub fn State.note_refused_deposit(edit self, name: Name, id: PieceId, is_for_quo
 
 pub fn State.untried_deposits(self, name: Name) -> List<PieceId> {
   @pieces.open_checks_where(name, @hour, max_pieces, (_, remote) => {
-    remote.stage is :assigned and remote.next_check.deposit is :untried
+    remote.stage.is_unsent and remote.delivery.attempt is :untried
   })
 }
 

@@ -9,7 +9,7 @@ test "kept pieces become copies only as far as the swap has room, and leave with
   expect is_allowed_from(state, draft => draft.take_up_kept("ana"))
   state.take_up_kept("ana")
   copies = state.pieces.rows.all().values().filter_map(row => row.copies.get("ana")?.stage)
-  expect copies == [:sent, :sent]
+  expect copies == [:taken, :taken]
 
   expect state.pieces.forget_partner("ana", 3)
   expect state.pieces.rows.all().values().all(row => row.kept_by.is_empty())

@@ -156,7 +156,9 @@ fn is_fair_verdict(earlier: RemoteCopy?, remote: RemoteCopy, now: Hour) -> Bool 
   :passed(pass) = remote.verdict else return true
   asked = earlier else return false
   asked.verdict == remote.verdict
-    or (pass.hour == now and asked.stage is not :assigned and asked.next_check.opens <= now)
+    or (pass.hour == now
+      and asked.stage is not :assigned | :spoiled
+      and asked.next_check.opens <= now)
 }
 
 // ## Space and files, which are checked on each change and aren't proved
