@@ -2,24 +2,20 @@
 import queue
 import tasks
 import server/slots
-import ./link { CallFailure, Link, Refused }
+import ./link { CallFailure, Job, Link, Refused }
 import ./node { Node }
 import ./offers { Decision }
+import ./pace { poll_interval }
 import ./refusal { Refusal }
 import ./requests
 import ./restore { Tally }
-import ./rounds { poll_interval }
+import ./rounds
 import ./state { State, change, database }
 import ./swaps { Swaps, Terms }
 import ./units { Location, Name }
 
 // **Rule 15.** A member's calls go one at a time, and wait for nothing that another's can hold.
-fn in_turn<T: Owned>(
-  node: Node,
-  name: Name,
-  max_wait: Duration = forever,
-  work: fn(edit Link) -> T fails Refusal | Refused | CallFailure,
-) -> T {
+fn in_turn<T: Owned>(node: Node, name: Name, max_wait: Duration = forever, work: Job<T>) -> T {
   slots.run_when_free("calls to {name}", () => 1, max_wait, () => {
     var link = Link(node, name)
     work(edit link) catch failure {

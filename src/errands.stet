@@ -1,5 +1,5 @@
 // What this node does in a call with the owner's pieces.
-import ./copies { Answer }
+import ./copies { Answer, RemoteCopy }
 import ./link { Link, Refused }
 import ./node { Node }
 import ./originals
@@ -7,7 +7,7 @@ import ./pieces { Pieces }
 import ./refusal { Refusal }
 import ./requests
 import ./state { batch_size, change, database }
-import ./units { Name, PieceId }
+import ./units { Name, PieceId, page_size }
 
 pub fn withdraw(edit link: Link, id: PieceId) {
   // **Rule 8.** The owner may have asked for the piece back since the call began.
@@ -27,25 +27,37 @@ pub fn fetch_wanted(node: Node, edit link: Link, id: PieceId) {
   change(state => state.pieces.note_kept(id, link.name, state.hour))
 }
 
-// Makes a copy's open check, and first sends the piece if that's needed. Returns true if it passed.
-pub fn check(node: Node, edit link: Link, id: PieceId) -> Bool {
+// A page of the pieces whose check with that member is open, and whose copy passes the test.
+pub fn open_checks(name: Name, test: fn(PieceId, RemoteCopy) -> Bool) -> List<PieceId> {
+  saved = database.state()
+  saved.pieces.open_checks_where(name, saved.hour, page_size, test)
+}
+
+pub type CheckOutcome =
+  | passed
+  | failed
+  | not_due  // Nothing was asked, since the copy passed while it waited its turn.
+
+// Makes a copy's open check, and first sends the piece if that's needed.
+pub fn check(node: Node, edit link: Link, id: PieceId) -> CheckOutcome {
   name = copy link.name
   if database.state().pieces.copy_at(id, name).stage.is_unsent { deposit(node, edit link, id) }
 
   piece = database.state().pieces.get(id)
   asked = piece.copies.get(name)?.next_check else fail Refusal.missing
-  if asked.opens > database.state().hour { return true }  // It passed while it waited its turn.
+  if asked.opens > database.state().hour { return :not_due }
 
   // An answer that was left in doubt can't be changed, so it's judged without asking again.
   digest = asked.doubted else {
     requests.prove_spot(edit link, id, asked.spot(piece.size)) catch Refused(refused) {
       if refused.reason is not some(:missing | :damaged) { fail refused }
       change(state => state.lose_copy(name, id))
-      return false
+      return :failed
     }
   }
 
-  originals.judge(node, name, id, Answer { nonce: asked.nonce, digest })
+  has_passed = originals.judge(node, name, id, Answer { nonce: asked.nonce, digest })
+  if has_passed { :passed } else { :failed }
 }
 
 // It's recorded only once it's confirmed, so a deposit that's cut off is made again.

@@ -73,11 +73,10 @@ pub fn Link.new(node: Node, name: Name) -> Link {
   Link { name, is_allowed: node.allows(peer.security), peer, used_at: Clock.monotonic() }
 }
 
+pub type Job<T: Any> = fn(edit Link) -> T fails Refusal | Refused | CallFailure
+
 // Does one job. Returns none if either side refused, which settles nothing and lets the call go on.
-pub fn Link.unless_refused<T: Owned>(
-  edit self,
-  job: fn(edit Link) -> T fails Refusal | Refused | CallFailure,
-) -> T? {
+pub fn Link.unless_refused<T: Owned>(edit self, job: Job<T>) -> T? {
   job(edit self) catch failure {
     @report(match failure {
       Refused(refused) => "it answered {refused}"

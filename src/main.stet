@@ -23,11 +23,11 @@ import ./node { Node }
 import ./notices
 import ./originals
 import ./owner
+import ./pace
 import ./partner
 import ./pieces { Pieces }
 import ./placement
 import ./requests
-import ./rounds
 import ./state { State, database }
 import ./swaps { Swaps }
 import ./talk
@@ -57,7 +57,7 @@ claim never uses Swaps.receive_notice except [
   notices.send_own,
 ]
 
-claim never uses Deposits.withdraw except [partner.serve, duties.Duties.carry_out]
+claim never uses Deposits.withdraw except [partner.serve, duties.carry_out]
 
 // **Rule 11.** Only the owner changes the length of the grace period.
 claim never uses Swaps.set_grace except [owner.serve]
@@ -100,7 +100,7 @@ claim never uses Pieces.drop_copy except [State.take_up_kept, Pieces.forget_part
 
 // **Rule 5.** It takes a partner's poll, or its node's answer to one, to keep the hours running.
 claim never uses Attendance.mark_seen except [State.mark_seen]
-claim never uses State.mark_seen except [partner.serve, rounds.Call.poll_once]
+claim never uses State.mark_seen except [partner.serve, pace.Pace.poll_once]
 
 // **Rule 9.** Only the owner changes a swap's location.
 claim never uses Swaps.locate except [owner.serve]

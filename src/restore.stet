@@ -6,8 +6,10 @@ import ./originals
 import ./pieces { Pieces }
 import ./refusal { Refusal }
 import ./requests { Listed }
-import ./rounds { Call }
+import ./rounds { Call, turn_length }
 import ./state { State, batch_size, change, database }
+import ./swaps { Swaps }
+import ./timers { Timer }
 import ./transfers
 import ./units { Name, PieceId, footprint, id_of }
 import ./vault
@@ -16,17 +18,19 @@ pub data Tally { restored: Size = 0, failed: Size = 0 }
 
 pub fn run(node: Node, edit link: Link) -> Tally {
   // **Rules 14 and 15,** as for any other call.
-  claim never uses Deposits.withdraw except [Call.tend_swap]
+  claim never uses Deposits.withdraw except [tend_swap]
   claim never uses Deposits.discard
   claim never uses Pieces.forget
   claim never uses transfers.in_turn
 
   listed = requests.list_all(edit link, "LIST")
-  unknown = unknown_among(listed, link.name)
-  var tally = Tally {}, call = Call()
+
+  // This has to come before the fetches, which put what they get on record.
+  discovered = unknown_among(listed, link.name)
+  var tally = Tally {}, call = Call(), next_serving = Timer(turn_length)
   for lines in listed.chunks(batch_size) {
     for line in lines {
-      call.tend_swap(node, edit link)
+      tend_swap(node, edit link, edit call, edit next_serving)
       was_fetched = link.unless_refused(it => fetch_if_needed(node, edit it, line.id))
       if was_fetched == true { tally.restored += 1 }
       if was_fetched is none {
@@ -40,14 +44,40 @@ pub fn run(node: Node, edit link: Link) -> Tally {
     change(state => state.pieces.note_all_kept(ids, link.name, state.hour))
   }
 
-  left_behind = unknown_among(unknown, link.name).filter_map(line => line.size).sum(footprint)
+  // Those that are still unknown weren't restored, and take up room there that no copy accounts
+  // for.
+  left_behind = unknown_among(discovered, link.name).filter_map(line => line.size).sum(footprint)
   change(state => {
-    state.pieces.note_restore(link.name, left_behind, found_any: not unknown.is_empty(), state.hour)
+    state.pieces.note_restore(
+      link.name,
+      left_behind,
+      found_any: not discovered.is_empty(),
+      state.hour,
+    )
   })
 
   tally
 }
 
+// Keeps any swap going between the fetches, since a RESTORE holds up that member's other calls.
+fn tend_swap(node: Node, edit link: Link, edit call: Call, edit next_serving: Timer) {
+  // **Rules 2, 4 and 14,** as for `rounds.run`.
+  claim before Deposits.get(_, holder, _) { holder == old link.name }
+  claim before Deposits.put(_, _, holder, _, _) { holder == old link.name }
+  claim before Deposits.withdraw(_, holder, _) { holder == old link.name }
+  claim before Swaps.receive_notice(_, noticed, _) { noticed == old link.name }
+
+  if not database.state().swaps.is_offered(link.name) { return }
+  _ = link.unless_refused(it => {
+    call.catch_up(node, edit it)
+    if next_serving.is_due() {
+      _ = call.serve(node, edit it)
+      next_serving.restart()
+    }
+  })
+}
+
+// The listed pieces that the records don't place at that member's node.
 fn unknown_among(listed: [Listed], name: Name) -> List<Listed> {
   saved = database.state()
   listed.filter(line => not saved.pieces.is_known_at(line.id, name))
