@@ -65,20 +65,23 @@ pub fn Pieces.open_checks_where(
   test: fn(PieceId, RemoteCopy) -> Bool,
 ) -> List<PieceId> {
   var ids = List<PieceId>()
-  @walk_open_checks(name, hour, (id, remote) => {
+  @walk_open_checks(name, hour, (row, remote) => {
     if ids.size == limit { return false }
-    if test(id, remote) { ids.push(id) }
+    if test(row.key(), remote) { ids.push(row.key()) }
     true
   })
 
   ids
 }
 
+// A walk passes on the row and not its id, which would be copied even for a row that's skipped.
+type CheckRow = store.IndexRow<(Name, Hour), PieceId, Piece>
+
 // Visits the copies whose check is open, oldest first, for as long as `visit` returns true.
-fn Pieces.walk_open_checks(self, name: Name, hour: Hour, visit: fn(PieceId, RemoteCopy) -> Bool) {
+fn Pieces.walk_open_checks(self, name: Name, hour: Hour, visit: fn(CheckRow, RemoteCopy) -> Bool) {
   for row in @rows.all_by(it => it.checks).under(name).through((name, hour)) {
     remote = row.value().copies.get(name) else panic("it's indexed by its copies")
-    if not visit(row.key(), remote) { return }
+    if not visit(row, remote) { return }
   }
 }
 
@@ -97,11 +100,11 @@ pub fn Pieces.page_of_checks(
   if oldest.size <= page_size { return oldest }
 
   var ready = List<PieceId>(), unsure = List<PieceId>(), waiting = List<PieceId>()
-  @walk_open_checks(name, hour, (id, remote) => {
+  @walk_open_checks(name, hour, (row, remote) => {
     match download_for(remote) {
-      :needless => ready.push(id)
-      :possible => unsure.push(id)
-      :needed => if waiting.size < page_size { waiting.push(id) }
+      :needless => ready.push(row.key())
+      :possible => unsure.push(row.key())
+      :needed => if waiting.size < page_size { waiting.push(row.key()) }
     }
 
     ready.size < page_size
