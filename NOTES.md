@@ -30,7 +30,7 @@
 - After a pardon under 20%, a member's first week starts at once if it has a swap, and otherwise at its next poll or accepted offer. A swap that has ended, and is still being cleared out, counts as none.
 
 ### Offers
-- `ending` comes before `moved`, and `moved` before any other reason to decline. A declined offer changes nothing.
+- A swap's location is the one in its first accepted offer. `ending` comes before `moved`, and `moved` before any other reason to decline. A declined offer changes nothing.
 - A swap isn't valued again until the partner proposes new terms. Those have to leave room for what's already stored on both sides.
 - A partner whose swap has ended may propose another, with no strikes and from any location. To keep one out, remove its token after the grace period, since it needs the token to fetch its pieces.
 - My `OFFER` holds no space while it waits for its answer. If the space has gone by then, or the member has proposed its own swap, the offer is refused here though the other node accepted it, and the log says so. If that node answers `ERR called`, so does `OFFER`.
@@ -57,14 +57,14 @@
 ### Requests
 - A partner's `GRACE` gets `ERR forbidden` whatever follows it, even if I would get `ERR syntax`.
 - Eight pieces are transferred at a time, and three for one member. Each has 30 minutes. Judging an answer never waits for them. A member's polls are answered one at a time. A request that has waited a minute for a turn gets `ERR busy`.
-- After about 30 wrong tokens, a public address gets one more try every 2 seconds. That doesn't apply to a token of 16 bytes or more, or to a local or private address.
+- After about 30 wrong tokens, a public address gets `ERR busy`, and one more try every 2 seconds. That doesn't apply to a token of 16 bytes or more, or to a local or private address.
 
 ### Calls
 - `OFFER`, `CALL`, `RESTORE` and the node's own calls go one at a time for each member, and mine wait for as long as that takes. A call moves one piece at a time, outside the eight transfers.
 - A call fails after two minutes of silence, 30 minutes on one request, a reply that isn't in the protocol, or a refused `HELLO`, `POLL`, `PROPOSE` or `LIST`. After any other refusal that closes the connection, it dials again.
 - A call stops if `PEER` changes that member's details. One that was saved as `plain` isn't called while the node runs with TLS.
 - A call ends when a poll brings nothing new. It collects each piece once at most, and stops collecting when it has taken as much as the swap holds. If I'm asked about a piece that I lack or can't read, it collects that again.
-- A called node's `ERR missing` or `ERR damaged` fails a check as `lost`. A copy that's `lost` or `wrong` is sent again at the next call, and one that's `missed` is only checked again. Any other refusal settles nothing, and is tried again at each call. Such copies don't stop new placements until there are 100 of them.
+- A call checks each piece as soon as it has deposited it. A called node's `ERR missing` or `ERR damaged` fails a check as `lost`. A copy that's `lost` or `wrong` is sent again at the next call, and one that's `missed` is only checked again. Any other refusal settles nothing, and is tried again at each call, while the check's 72 hours go on running. For `ERR quota` the log tells me to send `RESTORE`. Such copies don't stop new placements until there are 100 of them.
 - Twice an hour, a long call stops between transfers to answer and ask every open check. It takes turns at collecting a page of pieces, and at returning, fetching and depositing for up to four hours each. While pieces are moving, it tries a failed or refused copy again after four hours or more.
 
 ### Restoring
